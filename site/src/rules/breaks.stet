@@ -1,0 +1,43 @@
+// Where the record is broken, so that weights on one side can't be compared with those on the
+// other.
+import ./units { Micrograms, Seconds }
+import ./weighings { Reading }
+
+// A gap counts too, since the balance may have been reset while nothing was being logged.
+pub table Break | label: Str       | reason: Str {
+  marked        | "Balance reset"  | "The log marks a reset here."
+  by_hand       | "Balance reset"  | "You marked a reset here."
+  fall          | "Balance reset"  | "The weight fell by more than the reset threshold."
+  zeroed        | "Balance reset"  | "The weight jumped from below zero to zero."
+  gap           | "Gap in the log" | "Readings are missing, so a reset could have gone unseen."
+}
+
+// `by_hand` has the times of the readings that the person marked as following a reset.
+pub data Limits { largest_fall: Micrograms, longest_gap: Seconds, by_hand: List<Seconds> = [] }
+  where largest_fall >= 0
+
+pub fn between(before: Reading, after: Reading, limits: Limits) -> Break? {
+  // A reset that's marked, or that shows as a fall, is never let through, and nor is a gap.
+  claim if after.is_marked or limits.by_hand.has(after.time) { result is not none }
+  claim if before.weight - after.weight > limits.largest_fall { result is not none }
+  claim if after.time - before.time > limits.longest_gap { result is not none }
+
+  // A burst from the pump isn't mistaken for a reset, however large, unless it starts below zero.
+  claim if result is some(found) and 0 <= before.weight <= after.weight {
+    found == :marked or found == :by_hand or found == :gap
+  }
+
+  if after.is_marked { return :marked }
+  if limits.by_hand.has(after.time) { return :by_hand }
+  if before.weight - after.weight > limits.largest_fall { return :fall }
+  if is_zeroed(before, after, limits) { return :zeroed }
+  if after.time - before.time > limits.longest_gap { return :gap }
+  none
+}
+
+// Evaporation can take a reading below zero, and then a tare makes it jump up.
+fn is_zeroed(before: Reading, after: Reading, limits: Limits) -> Bool {
+  before.weight < 0
+    and before.weight < -limits.largest_fall
+    and after.weight.abs() * 10 <= limits.largest_fall
+}

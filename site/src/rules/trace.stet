@@ -1,0 +1,95 @@
+// The record with evaporation taken out, as a delivered dose beside the commanded one.
+import ./breaks { Break, Limits }
+import ./schedule { Schedule }
+import ./units { Dose, Micrograms, Seconds, Strength, hour }
+import ./weighings { Reading, Weighings }
+
+// A run is a stretch with no break in it, and `run_start` is the index of its first point. The
+// doses are running totals, so only a difference between two points of one run means anything.
+pub data Point {
+  time: Seconds,
+  weight: Micrograms,
+  delivered: Dose,
+  commanded: Dose,
+  break_before: Break?,
+  run_start: Int,
+}
+
+// How a weight becomes a dose. `evaporation` is the weight that's lost each hour.
+pub data Correction { evaporation: Micrograms, strength: Strength }
+
+pub fn Correction.delivered(self, reading: Reading) -> Dose {
+  @strength.dose_of(reading.weight + @evaporation * reading.time / hour)
+}
+
+pub type Trace { pub readonly points: List<Point> }
+  claim is_in_order(@points) and has_true_runs(@points)
+
+pub spec fn is_in_order(points: [Point]) -> Bool {
+  every later in 0..points.size {
+    every earlier in 0..later { points[earlier].time < points[later].time }
+  }
+}
+
+pub spec fn is_unbroken(points: [Point], first: Int, last: Int) -> Bool {
+  every i in first + 1..last + 1 { points[i].break_before is none }
+}
+
+pub spec fn has_true_runs(points: [Point]) -> Bool {
+  every i, point in points {
+    0 <= point.run_start <= i
+      and is_unbroken(points, point.run_start, i)
+      and (point.run_start == 0 or points[point.run_start].break_before is not none)
+  }
+}
+
+pub fn Trace.new(
+  weighings: Weighings,
+  schedule: Schedule,
+  correction: Correction,
+  limits: Limits,
+) -> Trace {
+  // Each reading becomes one point, and each break between two readings is kept.
+  claim result.points.size == weighings.readings.size
+  claim every i, reading in weighings.readings {
+    point = result.points[i]
+    point.time == reading.time
+      and point.delivered == correction.delivered(reading)
+      and point.commanded == schedule.commanded_by(reading.time)
+      and point.break_before == break_at(weighings.readings, i, limits)
+  }
+
+  var points = List<Point>(), run_start = 0
+  for i, reading in weighings.readings {
+    break_before = break_at(weighings.readings, i, limits)
+    if break_before is not none { run_start = i }
+    points.push(Point {
+      time: reading.time,
+      weight: reading.weight,
+      delivered: correction.delivered(reading),
+      commanded: schedule.commanded_by(reading.time),
+      break_before,
+      run_start,
+    })
+  }
+
+  Trace { points }
+}
+
+pub fn break_at(readings: [Reading], i: Int, limits: Limits) -> Break? {
+  if i == 0 { none } else { breaks.between(readings[i - 1], readings[i], limits) }
+}
+
+// The index of the last point at or before this time, or of the first point if there's none.
+pub fn Trace.index_at(self, time: Seconds) -> Int {
+  claim result == 0 or 0 < result < @points.size
+
+  max(@points.partition_point(point => point.time <= time) - 1, 0)
+}
+
+// The index of the last point in the same run as this one.
+pub fn Trace.run_end(self, index: Int) -> Int {
+  @points.partition_point(point => point.run_start <= index) - 1
+}
+
+pub fn Trace.duration(self) -> Seconds { @points.last()?.time else 0 }

@@ -1,0 +1,38 @@
+import ./helpers { traced, usual_limits, weighed }
+import ./units { one_unit }
+
+test "evaporation is put back before a weight becomes a dose" {
+  // The balance loses 10 µg between readings, and one unit of water lands before the third.
+  points = traced(weighed([0, -10, 9962, 9952]), [(0, 36 * one_unit)], evaporation: 3600).points
+  expect points.map(point => point.delivered) == [0, 0, one_unit, one_unit]
+  expect points.map(point => point.commanded) == [0, 100_000, 200_000, 300_000]
+}
+
+test "a fall, and a jump to zero from below, each begin a run" {
+  trace = traced(weighed([5000, 4000, 2999, 90_000, -3000, 20, 30]), [])
+  expect trace.points.map(point => point.break_before)
+    == [none, none, some(:fall), none, some(:fall), some(:zeroed), none]
+  expect trace.points.map(point => point.run_start) == [0, 0, 2, 2, 4, 5, 5]
+  expect List.filled_by(7, i => trace.run_end(i)) == [1, 1, 3, 3, 4, 6, 6]
+}
+
+test "a mark or a gap breaks the record even though the weight carries on" {
+  var weighings = weighed([0, 0])
+  weighings.add(Reading { time: 20, weight: 0, is_marked: true })
+  weighings.add(Reading { time: 80, weight: 0 })
+  weighings.add(Reading { time: 141, weight: 0 })
+  limits = Limits { ..usual_limits, by_hand: [10] }
+  expect List.filled_by(5, i => break_at(weighings.readings, i, limits))
+    == [none, some(:by_hand), some(:marked), none, some(:gap)]
+}
+
+test "a time is found among the points" {
+  trace = traced(weighed([0, 0, 0]), [])
+  expect [-5, 0, 9, 10, 99].map(time => trace.index_at(time)) == [0, 0, 0, 1, 2]
+}
+
+test "the balance's last digit and its interval are read from the log" {
+  expect weighed([0, 300, 1200]).last_digit() == 100
+  expect weighed([0, 300, -1201]).last_digit() == 1
+  expect weighed([0, 0, 0], interval: 7).usual_interval() == 7
+}

@@ -1,0 +1,41 @@
+// What the balance said.
+import ./units { Micrograms, Seconds }
+
+// `is_marked` says that the log, or the person, noted a reset just before this reading.
+pub data Reading { time: Seconds, weight: Micrograms, is_marked: Bool = false }
+
+pub type Weighings { pub readonly readings: List<Reading> = [] }
+  // The readings are in order of time, and no two share a second.
+  claim every later in 0..@readings.size {
+    every earlier in 0..later { @readings[earlier].time < @readings[later].time }
+  }
+
+pub fn Weighings.new() -> Weighings { Weighings {} }
+
+// Returns false, and adds nothing, unless the reading is later than all the others.
+pub fn Weighings.add(edit self, reading: Reading) -> ignorable Bool {
+  claim result == every other in old @readings { other.time < reading.time }
+  claim @readings == if result { old @readings + [reading] } else { old @readings }
+
+  if @readings.last() is some(last) and last.time >= reading.time { return false }
+  @readings.push(reading)
+  true
+}
+
+pub fn Weighings.duration(self) -> Seconds { @readings.last()?.time else 0 }
+
+// The median time from one reading to the next.
+pub fn Weighings.usual_interval(self) -> Seconds {
+  if @readings.size < 2 { return 0 }
+  intervals = List.filled_by(@readings.size - 1, i => @readings[i + 1].time - @readings[i].time)
+  intervals.sorted()[intervals.size / 2]
+}
+
+// What the last digit of the balance is worth, judged by the digits that ever change.
+pub fn Weighings.last_digit(self) -> Micrograms {
+  for digit in [10_000, 1000, 100, 10] {
+    if @readings.all(reading => reading.weight % digit == 0) { return digit }
+  }
+
+  1
+}
