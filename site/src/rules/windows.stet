@@ -1,0 +1,148 @@
+// Slides a window along the record, to find its greatest excess and shortfall.
+import ./trace { Point, Trace, is_unbroken }
+import ./units { Dose, Seconds, hour }
+
+pub table Scale | label: Str {
+  percent       | "Percent"
+  units         | "Units"
+}
+
+// How a window's error is measured. `slowest_rate` is the slowest that the pump was told to run.
+pub data Measure { scale: Scale, slowest_rate: Dose }
+
+// A share is counted in millionths, so this is 100%.
+pub const whole = 1_000_000
+
+// The error from one point to another, which is a share or a dose, according to the scale.
+pub fn Measure.error(self, from: Point, to: Point) -> Int {
+  spec delivered = to.delivered - from.delivered
+  spec commanded = to.commanded - from.commanded
+  claim if @scale == :units { result == delivered - commanded }
+
+  // An excess is never shown as a shortfall, or the reverse.
+  claim if delivered >= commanded { result >= 0 }
+  claim if delivered <= commanded { result <= 0 }
+
+  // If the pump was told to give at least its slowest rate, a share is of the commanded dose.
+  claim if @scale == :percent and commanded >= max(@slowest_dose(from, to), 1) {
+    result == (delivered - commanded) * whole / commanded
+  }
+
+  dose = to.commanded - from.commanded
+  surplus = to.delivered - from.delivered - dose
+  match @scale {
+    :units => surplus
+    // A share of nothing has no meaning, and a share of next to nothing would swamp the funnel.
+    // This floor lets windows in which the pump was stopped be compared with all the others.
+    :percent => surplus * whole / max(max(dose, @slowest_dose(from, to)), 1)
+  }
+}
+
+pub fn Measure.slowest_dose(self, from: Point, to: Point) -> Dose {
+  @slowest_rate * (to.time - from.time) / hour
+}
+
+// A window is measured from the point `first` to the point `last`.
+pub data Window { first: Int, last: Int, error: Int }
+
+// `excess` has the highest error and `shortfall` the lowest, whatever their signs are.
+pub data Extremes { excess: Window, shortfall: Window }
+
+// A complete window begins at a reading, and the record goes on without a break for its whole
+// length. It's measured up to its last reading, which has to be in its last tenth. If the readings
+// are evenly spaced and the length is a multiple of their interval, that one is right at its end.
+pub spec fn is_complete(points: [Point], first: Int, last: Int, length: Seconds) -> Bool {
+  if not (0 <= first < last < points.size) { return false }
+  span = points[last].time - points[first].time
+  9 * length <= 10 * span
+    and span <= length
+    and is_unbroken(points, first, last)
+    and (span == length
+      or (last + 1 < points.size
+        and points[last + 1].break_before is none
+        and points[last + 1].time - points[first].time > length))
+}
+
+pub spec fn is_true(window: Window, points: [Point], length: Seconds, measure: Measure) -> Bool {
+  is_complete(points, window.first, window.last, length)
+    and window.error == measure.error(points[window.first], points[window.last])
+}
+
+// Whether no complete window that begins before the point `end` is outside these extremes.
+pub spec fn bounds(
+  found: Extremes?,
+  points: [Point],
+  end: Int,
+  length: Seconds,
+  measure: Measure,
+) -> Bool {
+  every first in 0..end {
+    every last in 0..points.size {
+      if is_complete(points, first, last, length) {
+        error = measure.error(points[first], points[last])
+        found is some(extremes) and extremes.shortfall.error <= error <= extremes.excess.error
+      }
+    }
+  }
+}
+
+// Returns none only if there's no complete window. Of windows that tie, the earliest is chosen.
+pub fn extremes(trace: Trace, length: Seconds, measure: Measure) -> Extremes? {
+  require length > 0
+
+  // Each extreme links to a complete window, and is that window's own error.
+  claim if result is some(found) {
+    is_true(found.excess, trace.points, length, measure)
+      and is_true(found.shortfall, trace.points, length, measure)
+  }
+
+  // No complete window is worse.
+  claim bounds(result, trace.points, trace.points.size, length, measure)
+
+  // However "complete" is defined, no break lies strictly within the time that a window covers.
+  claim if result is some(found) {
+    every window in [found.excess, found.shortfall] {
+      start = trace.points[window.first].time
+      every point in trace.points {
+        if start < point.time <= start + length { point.break_before is none }
+      }
+    }
+  }
+
+  points = trace.points
+  var found: Extremes? = none, last = 0
+  for first in 0..points.size {
+    invariant bounds(found, points, first, length, measure)
+    invariant last == 0
+      or (first > 0 and last < points.size and points[last].time <= points[first - 1].time + length)
+
+    end = points[first].time + length
+    while last + 1 < points.size and points[last + 1].time <= end { last += 1 }
+
+    // The only complete window that can begin here is the one that ends at `last`.
+    prove every other in 0..points.size {
+      if is_complete(points, first, other, length) { other == last }
+    }
+
+    if not can_measure(points, first, last, length) { continue }
+    window = Window { first, last, error: measure.error(points[first], points[last]) }
+    found = widened(found, window)
+  }
+
+  found
+}
+
+// `last` is the last point within `length` of `first`.
+fn can_measure(points: [Point], first: Int, last: Int, length: Seconds) -> Bool {
+  span = points[last].time - points[first].time
+  reach = if span == length { last } else { last + 1 }
+  9 * length <= 10 * span and reach < points.size and points[reach].run_start <= first
+}
+
+fn widened(found: Extremes?, window: Window) -> Extremes {
+  so_far = found else return Extremes { excess: window, shortfall: window }
+  Extremes {
+    excess: if window.error > so_far.excess.error { window } else { so_far.excess },
+    shortfall: if window.error < so_far.shortfall.error { window } else { so_far.shortfall },
+  }
+}
