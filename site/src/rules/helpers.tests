@@ -1,5 +1,7 @@
 // Small recordings for the tests of the rules.
 import ./breaks { Limits }
+import ./commands { Command }
+import ./pulses { Search }
 import ./schedule { Schedule }
 import ./trace { Correction, Trace }
 import ./units { Dose, Micrograms, Seconds }
@@ -16,4 +18,20 @@ pub fn weighed(weights: [Micrograms], interval: Seconds = 10) -> Weighings {
 
 pub fn traced(weighings: Weighings, rates: [(Seconds, Dose)], evaporation: Int = 0) -> Trace {
   Trace(weighings, Schedule.of(rates), Correction { evaporation, strength: :u100 }, usual_limits)
+}
+
+// One pulse of 0.05 U weighs about this much, and at 1 U/h there's one every three minutes.
+pub const pulse_weight = 499
+
+// Readings 10 seconds apart, in which each drop lands `lag` seconds after its three minutes end.
+pub fn dripped(drops: [Micrograms], lag: Seconds = 0) -> List<Micrograms> {
+  List.filled_by(
+    drops.size * 18 + 18,
+    i => drops[..((i * 10 - lag) / 180).clamp(0, drops.size)].sum(),
+  )
+}
+
+pub fn searched(weighings: Weighings, count: Int, last_digit: Dose = 100) -> Search {
+  commands = List.filled_by(count, i => Command { due: (i + 1) * 180, size: 50_000 })
+  pulses.find(traced(weighings, [(0, 1_000_000)]), commands, last_digit)
 }

@@ -1,0 +1,124 @@
+// Looks for each commanded pulse on the balance.
+import ./commands { Command }
+import ./slots { Slot }
+import ./trace { Trace, is_unbroken }
+import ./units { Dose, Seconds }
+
+pub table Verdict | label: Str {
+  seen            | "Seen"
+  missed          | "Missed"
+  too_small       | "Too small to resolve"
+}
+
+// A pulse has to be this many times the noise, or the balance's last digit, to be resolved.
+const clearance = 3
+
+// It also needs this many readings in its slot, to be told from its neighbors.
+const fewest_readings = 3
+
+// `resolution` is the smallest pulse that the balance could resolve at the time.
+pub data Pulse { due: Seconds, size: Dose, slot: Slot, resolution: Dose, verdict: Verdict }
+
+// `lag` is how long after its command a drop usually lands.
+pub data Search { pulses: List<Pulse>, lag: Seconds }
+
+// `last_digit` is what the last digit of the balance is worth.
+pub fn find(trace: Trace, commands: [Command], last_digit: Dose) -> Search {
+  require trace.points.size > 0
+
+  // Every commanded pulse is listed once, in order.
+  claim result.pulses.size == commands.size
+  claim every i, pulse in result.pulses {
+    pulse.due == commands[i].due and pulse.size == commands[i].size
+  }
+
+  claim every pulse in result.pulses { is_fair(pulse, trace, last_digit) }
+
+  // The pump's own timing isn't known, so a first pass finds it, and the second centers the slots.
+  lag = usual_lag(judge_all(trace, commands, last_digit, 0))
+  Search { pulses: judge_all(trace, commands, last_digit, lag), lag }
+}
+
+pub spec fn is_fair(pulse: Pulse, trace: Trace, last_digit: Dose) -> Bool {
+  slot = pulse.slot
+  is_clear =
+    pulse.size >= 3 * slot.noise and pulse.size >= 3 * last_digit and slot.last - slot.first >= 3
+  slots.is_true(slot, trace.points) and match pulse.verdict {
+    // A pump isn't given credit for noise.
+    :seen => is_clear and 2 * slot.gain >= pulse.size
+    // It isn't blamed for a reset, for noise, or for a pulse of which half arrived.
+    :missed => is_clear
+      and is_unbroken(trace.points, slot.first, slot.last)
+      and 2 * (trace.points[slot.last].delivered - trace.points[slot.first].delivered) < pulse.size
+    // And it isn't let off when the balance had a clear view.
+    :too_small => not (is_clear and slot.is_whole)
+  }
+}
+
+fn judge_all(trace: Trace, commands: [Command], last_digit: Dose, lag: Seconds) -> List<Pulse> {
+  require trace.points.size > 0
+
+  edges = slots.edges(commands, lag, trace.duration())
+  List.filled_by(commands.size, i => {
+    judge(commands[i], slots.observe(trace, edges[i], edges[i + 1]), last_digit)
+  })
+}
+
+fn judge(command: Command, slot: Slot, last_digit: Dose) -> Pulse {
+  resolution = clearance * max(slot.noise, last_digit)
+  verdict: Verdict = if command.size < resolution or is_crowded(slot) {
+    :too_small
+  } else if 2 * slot.gain >= command.size {
+    :seen
+  } else if slot.is_whole {
+    :missed
+  } else {
+    :too_small
+  }
+
+  Pulse { due: command.due, size: command.size, slot, resolution, verdict }
+}
+
+pub fn is_crowded(slot: Slot) -> Bool { slot.last - slot.first < fewest_readings }
+
+fn usual_lag(pulses: [Pulse]) -> Seconds {
+  lags =
+    pulses.filter(pulse => pulse.verdict == :seen).map(pulse => pulse.slot.steepest - pulse.due)
+  if lags.is_empty() { 0 } else { lags.sorted()[lags.size / 2] }
+}
+
+// What landed beyond the pulse itself, if that's clear of the noise and at least half a pulse.
+pub fn Pulse.burst(self) -> Dose? {
+  surplus = @slot.gain - @size
+  if 2 * surplus >= max(@size, @resolution) and not is_crowded(@slot) { surplus } else { none }
+}
+
+// What a missed pulse left undelivered.
+pub fn Pulse.owed(self) -> Dose {
+  if @verdict == :missed { @size - @slot.gain } else { 0 }
+}
+
+pub data Tally { seen: Int, missed: Int, too_small: Int }
+
+pub fn tally(pulses: [Pulse]) -> Tally {
+  claim result.seen + result.missed + result.too_small == pulses.size
+  claim result.seen == pulses.count(pulse => pulse.verdict == :seen)
+  claim result.missed == pulses.count(pulse => pulse.verdict == :missed)
+
+  var counts = Tally { seen: 0, missed: 0, too_small: 0 }
+  for pulse in pulses {
+    match pulse.verdict {
+      :seen => counts.seen += 1
+      :missed => counts.missed += 1
+      :too_small => counts.too_small += 1
+    }
+  }
+
+  counts
+}
+
+// The pulses that were due after `from`, up to and including `to`.
+pub fn due_in(pulses: [Pulse], from: Seconds, to: Seconds) -> [Pulse] {
+  start = pulses.partition_point(pulse => pulse.due <= from)
+  pulses[start..max(pulses.partition_point(pulse => pulse.due <= to), start)]
+}

@@ -1,0 +1,65 @@
+import ./helpers { dripped, pulse_weight, searched, weighed }
+import ./weighings { Reading, Weighings }
+
+const p = pulse_weight
+
+fn verdicts(weights: [Int], count: Int, last_digit: Dose = 100) -> List<Verdict> {
+  searched(weighed(weights), count, last_digit: last_digit).pulses.map(pulse => pulse.verdict)
+}
+
+test "a pulse is seen if half of it lands" {
+  expect verdicts(dripped([p, 0, 251, 248, p]), 5) == [:seen, :missed, :seen, :missed, :seen]
+}
+
+test "a burst is measured, and doesn't excuse the pulses that were missed" {
+  found = searched(weighed(dripped([p, 0, 0, 3 * p, p])), 5).pulses
+  expect tally(found) == Tally { seen: 3, missed: 2, too_small: 0 }
+  expect found.map(pulse => pulse.owed()) == [0, 50_000, 50_000, 0, 0]
+  expect found.map(pulse => pulse.burst().map(dose => (dose + 500) / 1000))
+    == [none, none, none, some(100), none]
+}
+
+test "the slots follow a pump that's early or late" {
+  lag = each(-80, -30, 0, 40, 80, 90)
+  search = searched(weighed(dripped([p, p, 0, p, p, p], lag: lag) + List.filled(9, 5 * p)), 6)
+  expect search.lag == lag
+  expect search.pulses.find_where(pulse => pulse.verdict != :seen) == some(2)
+  expect tally(search.pulses).seen == 5
+}
+
+test "a pulse that creeps out over a minute is still seen" {
+  weights = List.filled_by(72, i => (i - 15).clamp(0, 6) * 83 + (i - 33).clamp(0, 6) * 83)
+  expect verdicts(weights, 3) == [:seen, :seen, :missed]
+}
+
+test "a pulse under three digits of the balance is too small to resolve" {
+  expect verdicts(dripped([p, 0]), 2, last_digit: 16_666) == [:seen, :missed]
+  expect verdicts(dripped([p, 0]), 2, last_digit: 16_667) == [:too_small, :too_small]
+}
+
+test "noise hides only the pulses that are near it" {
+  var weights = dripped([p, p, p, 0, p, p, p])
+  weights[72] -= 200
+  expect verdicts(weights, 7) == [:seen, :seen, :too_small, :too_small, :too_small, :seen, :seen]
+}
+
+test "a pulse that may have landed during a reset isn't called missed" {
+  var weights = dripped([p, p, p, p, p, p])
+  for i in 72..weights.size { weights[i] -= 4 * p }
+  expect verdicts(weights, 6) == [:seen, :seen, :seen, :too_small, :seen, :seen]
+}
+
+test "nor is one that's due in a gap, or as the record ends" {
+  var weighings = Weighings()
+  for i, weight in dripped([p, p, p, p, p, p, 0])[..127] {
+    if not 34 < i < 75 { weighings.add(Reading { time: i * 10, weight }) }
+  }
+
+  expect searched(weighings, 7).pulses.map(pulse => pulse.verdict)
+    == [:seen, :too_small, :too_small, :too_small, :seen, :seen, :too_small]
+}
+
+test "a pulse at the very start of a stretch belongs to the stretch before" {
+  found = searched(weighed(dripped([p, p, p, p])), 4).pulses
+  expect due_in(found, 180, 540).map(pulse => pulse.due) == [360, 540]
+}
