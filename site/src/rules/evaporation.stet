@@ -1,0 +1,83 @@
+// Measures evaporation from the stretches in which the pump was stopped.
+import ./breaks { Limits }
+import ./schedule { Schedule }
+import ./trace { break_at }
+import ./units { Micrograms, Seconds, hour, minute }
+import ./weighings { Reading, Weighings }
+
+// The line goes on dripping for a while after the pump stops.
+const settling_time = 5 * minute
+
+// A shorter stretch says more about noise than about evaporation.
+pub const shortest_stretch = 10 * minute
+
+// `rate` is the weight that's lost each hour, and `seconds` is how much of the record showed it.
+pub data Estimate { rate: Micrograms, seconds: Seconds }
+
+// Fits one slope to all the quiet stretches by least squares, or returns none if there are none.
+pub fn estimate(weighings: Weighings, schedule: Schedule, limits: Limits) -> Estimate? {
+  // A stopped pump that leaks mustn't have its leak subtracted as "negative evaporation".
+  claim if result is some(found) { found.rate >= 0 }
+
+  stretches = quiet_stretches(weighings, schedule, limits)
+  if stretches.is_empty() { return none }
+  var covariance = 0.0, variance = 0.0, seconds = 0
+  for (first, last) in stretches {
+    readings = weighings.readings[first..last + 1]
+    middle = F64(readings.sum(reading => reading.time)) / F64(readings.size)
+    for reading in readings {
+      offset = F64(reading.time) - middle
+      covariance += offset * F64(reading.weight - readings[0].weight)
+      variance += offset * offset
+    }
+
+    seconds += weighings.readings[last].time - weighings.readings[first].time
+  }
+
+  rate = (-covariance / variance * F64(hour)).round().to_int_clamped()
+  Estimate { rate: max(rate, 0), seconds }
+}
+
+// The first and last index of each stretch with no pumping, no break and no stray drop.
+fn quiet_stretches(weighings: Weighings, schedule: Schedule, limits: Limits) -> List<(Int, Int)> {
+  readings = weighings.readings
+  is_idle = List.filled_by(readings.size, i => {
+    i > 0
+      and break_at(readings, i, limits) is none
+      and is_stopped(schedule, readings[i - 1], readings[i])
+  })
+
+  drop = smallest_drop(weighings, is_idle)
+
+  var stretches = List<(Int, Int)>(), first = 0
+  for i in 1..=readings.size {
+    if i < readings.size and is_idle[i] and readings[i].weight - readings[i - 1].weight < drop {
+      continue
+    }
+
+    if readings[i - 1].time - readings[first].time >= shortest_stretch {
+      stretches.push((first, i - 1))
+    }
+
+    first = i
+  }
+
+  stretches
+}
+
+fn is_stopped(schedule: Schedule, from: Reading, to: Reading) -> Bool {
+  schedule.commanded_by(from.time - settling_time) == schedule.commanded_by(to.time)
+}
+
+// A rise of this much is a drop and not noise, judging by how the idle balance usually moves.
+fn smallest_drop(weighings: Weighings, is_idle: [Bool]) -> Micrograms {
+  var moves = List<Micrograms>()
+  for i, reading in weighings.readings {
+    if is_idle[i] {
+      moves.push((reading.weight - weighings.readings[i - 1].weight).abs())
+    }
+  }
+
+  usual = moves.sorted().get(moves.size / 2) else 0
+  max(8 * usual, 3 * weighings.last_digit())
+}

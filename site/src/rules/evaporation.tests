@@ -1,0 +1,30 @@
+import ./helpers { usual_limits, weighed }
+import ./units { one_unit }
+
+fn estimated(weights: [Int], rates: [(Seconds, Int)]) -> Estimate? {
+  estimate(weighed(weights), Schedule.of(rates), usual_limits)
+}
+
+test "only the time before the pump starts, and after it has settled, is used" {
+  // The balance loses 3 µg a reading, and gains 20 while the pump runs or the line drips.
+  weights = List.filled_by(541, i => -3 * i + 20 * (i - 180).clamp(0, 200))
+  expect estimated(weights, [(1800, one_unit), (3600, 0)])
+    == some(Estimate { rate: 1080, seconds: 3300 })
+}
+
+test "a stray drop or a reset doesn't tilt the slope" {
+  jump = each(500, -5000)
+  weights = List.filled_by(181, i => -3 * i + if i > 90 { jump } else { 0 })
+  expect estimated(weights, []) == some(Estimate { rate: 1080, seconds: 1790 })
+}
+
+test "there's no estimate without ten quiet minutes" {
+  expect estimated(List.filled_by(60, i => -i), []) is none
+  expect estimated(List.filled_by(61, i => -i), [])?.rate == some(360)
+  expect estimated(List.filled_by(500, i => -i), [(0, one_unit)]) is none
+  expect estimated([], []) is none
+}
+
+test "a slow leak isn't taken for evaporation" {
+  expect estimated(List.filled_by(100, i => i), [])?.rate == some(0)
+}
