@@ -1,0 +1,78 @@
+// Groups missed pulses with the catch-up bursts that follow them.
+import ./pulses { Pulse }
+import ./trace { Trace }
+import ./units { Dose, Seconds, hour }
+
+// A burst that comes later than this after the last sign of trouble isn't counted as catching up.
+const longest_wait = hour
+
+// Pulses that were missed, from the one due at `from` to the one due at `to`.
+pub data Stall { from: Seconds, to: Seconds, missed: Int, owed: Dose }
+
+// `surplus` is what landed on top of the pulse that was due.
+pub data Burst { time: Seconds, surplus: Dose }
+
+// A stall and then its bursts. Either may be absent, but not both.
+pub data Episode { start: Seconds, end: Seconds, stall: Stall?, bursts: List<Burst> }
+
+pub fn Episode.missed(self) -> Int { @stall?.missed else 0 }
+pub fn Episode.owed(self) -> Dose { @stall?.owed else 0 }
+pub fn Episode.caught_up(self) -> Dose { @bursts.sum(burst => burst.surplus) }
+
+// How long it was from the first missed pulse to the first burst.
+pub fn Episode.delay(self) -> Seconds? { (try @bursts.first()).time - (try @stall).from }
+
+pub fn find(trace: Trace, pulses: [Pulse]) -> List<Episode> {
+  // Every missed pulse is counted in an episode, once.
+  claim result.sum(episode => episode.missed()) == pulses.count(pulse => pulse.verdict == :missed)
+
+  var episodes = List<Episode>()
+  for i, pulse in pulses {
+    if pulse.verdict == :missed {
+      // A stall is a row of missed pulses, so any other verdict ends it.
+      is_same_stall = i > 0 and pulses[i - 1].verdict == :missed
+      add_miss(edit episodes, pulse, is_same_stall)
+    } else if pulse.burst() is some(surplus) {
+      burst = Burst { time: pulse.slot.steepest, surplus }
+      is_linked = episodes.last() is some(last) and follows(last, burst, pulse.size, trace)
+      add_burst(edit episodes, burst, is_linked)
+    }
+  }
+
+  episodes
+}
+
+fn add_miss(edit episodes: List<Episode>, pulse: Pulse, is_same_stall: Bool) {
+  var stall = Stall { from: pulse.due, to: pulse.due, missed: 1, owed: pulse.owed() }
+  if is_same_stall and episodes.pop()?.stall is some(earlier) {
+    stall = Stall {
+      ..earlier,
+      to: pulse.due,
+      missed: earlier.missed + 1,
+      owed: earlier.owed + pulse.owed(),
+    }
+  }
+
+  episodes.push(Episode { start: stall.from, end: stall.to, stall, bursts: [] })
+}
+
+fn add_burst(edit episodes: List<Episode>, burst: Burst, is_linked: Bool) {
+  fresh = Episode { start: burst.time, end: burst.time, stall: none, bursts: [] }
+  var episode = if is_linked { episodes.pop() else fresh } else { fresh }
+  episode.bursts.push(burst)
+  episode.end = burst.time
+  episodes.push(episode)
+}
+
+// A burst catches up if it comes soon after a stall, with no break between, while half a pulse or
+// more is still owed.
+fn follows(episode: Episode, burst: Burst, pulse_size: Dose, trace: Trace) -> Bool {
+  is_same_run = trace.points[trace.index_at(burst.time)].run_start <= trace.index_at(episode.end)
+  is_owed = episode.owed() - episode.caught_up() >= max(pulse_size / 2, 1)
+  is_owed and is_same_run and burst.time - episode.end <= longest_wait
+}
+
+// The episodes that overlap the time after `from`, up to and including `to`.
+pub fn during(episodes: [Episode], from: Seconds, to: Seconds) -> List<Episode> {
+  episodes.filter(episode => episode.end > from and episode.start <= to)
+}

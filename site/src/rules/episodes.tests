@@ -1,0 +1,33 @@
+import ./helpers { dripped, pulse_weight, searched, traced, weighed }
+
+// Each count is how many pulses' worth landed when one was due.
+fn episodes_of(counts: [Int], reset_at: Int = 9999) -> List<Episode> {
+  var weights = dripped(counts.map(count => count * pulse_weight))
+  for i in reset_at..weights.size { weights[i] -= 50_000 }
+  find(traced(weighed(weights), []), searched(weighed(weights), counts.size).pulses)
+}
+
+// The pulses that each episode missed, and how many each of its bursts gave back.
+fn outline(episodes: [Episode]) -> List<(Int, List<Int>)> {
+  episodes.map(it => (it.missed(), it.bursts.map(burst => (burst.surplus + 25_000) / 50_000)))
+}
+
+test "a stall is measured with the bursts that repay it" {
+  episodes = episodes_of([1, 0, 0, 0, 1, 3, 2, 1])
+  expect outline(episodes) == [(3, [2, 1])]
+  expect episodes[0].stall == some(Stall { from: 360, to: 720, missed: 3, owed: 150_000 })
+  expect (episodes[0].start, episodes[0].end, episodes[0].delay()) == (360, 1260, some(720))
+  expect during(episodes, 1260, 2000).is_empty() and during(episodes, 0, 360).size == 1
+}
+
+test "a burst stands alone if nothing is owed" {
+  expect outline(episodes_of([1, 2, 1, 0, 2, 3, 1])) == [(0, [1]), (1, [1]), (0, [2])]
+}
+
+test "a burst after more than an hour, or after a reset, isn't a catch-up" {
+  expect outline(episodes_of([1, 0] + List.filled(19, 1) + [2])) == [(1, [1])]
+  expect outline(episodes_of([1, 0] + List.filled(20, 1) + [2])) == [(1, []), (0, [1])]
+  expect outline(episodes_of([1, 0, 1, 1, 2, 1], reset_at: 60)) == [(1, []), (0, [1])]
+}
+
+test "a steady pump has no episodes" { expect episodes_of([1, 1, 1]).is_empty() }
