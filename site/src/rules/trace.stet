@@ -43,6 +43,21 @@ pub spec fn has_true_runs(points: [Point]) -> Bool {
   }
 }
 
+// Whether the points are broken wherever a reset was marked, or the weight fell too far.
+pub spec fn keeps_resets(
+  points: [Point],
+  readings: [Reading],
+  largest_fall: Micrograms,
+  by_hand: [Seconds],
+) -> Bool {
+  points.size == readings.size and every i in 1..readings.size {
+    is_reset = readings[i].is_marked
+      or by_hand.has(readings[i].time)
+      or readings[i - 1].weight - readings[i].weight > largest_fall
+    points[i].time == readings[i].time and (not is_reset or points[i].break_before is not none)
+  }
+}
+
 pub fn Trace.new(
   weighings: Weighings,
   schedule: Schedule,
@@ -58,6 +73,8 @@ pub fn Trace.new(
       and point.commanded == schedule.commanded_by(reading.time)
       and point.break_before == break_at(weighings.readings, i, limits)
   }
+
+  claim keeps_resets(result.points, weighings.readings, limits.largest_fall, limits.by_hand)
 
   var points = List<Point>(), run_start = 0
   for i, reading in weighings.readings {

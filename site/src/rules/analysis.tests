@@ -1,0 +1,32 @@
+import ./helpers { dripped, pulse_weight, weighed }
+import ./units { one_unit }
+
+fn recorded(weights: [Int], rates: [(Seconds, Dose)] = [(0, one_unit)]) -> Recording {
+  Recording { weighings: weighed(weights), schedule: Schedule.of(rates) }
+}
+
+test "a recording that can't say anything is refused" {
+  expect analyze(recorded([0]), Settings {}) fails Refusal.too_short
+  expect analyze(recorded([0, 0], [(10, one_unit)]), Settings {}) fails Refusal.never_ran
+  expect analyze(recorded(List.filled(100, 0)), Settings {
+    pulsing: :fixed_size(1),
+  }) fails Refusal.too_many_pulses
+}
+
+test "a typed evaporation takes the place of the measured one" {
+  recording = recorded(List.filled_by(100, i => -i), [(900, one_unit)])
+  expect analyze(recording, Settings {}).correction.evaporation == 360
+  expect analyze(recording, Settings { evaporation: 0 }).correction.evaporation == 0
+}
+
+test "the totals leave out what happened across a break" {
+  recording = recorded([0, 9982, -9982, 0, 9982, 19_964], [(0, 360 * one_unit)])
+  expect analyze(recording, Settings {}).totals()
+    == Totals { delivered: 3 * one_unit, commanded: 3 * one_unit }
+}
+
+test "a reset that's marked by hand takes a false burst away" {
+  recording = recorded(dripped([pulse_weight, 20 * pulse_weight, pulse_weight]))
+  expect analyze(recording, Settings {}).episodes.size == 1
+  expect analyze(recording, Settings { resets_by_hand: [360] }).episodes.is_empty()
+}
