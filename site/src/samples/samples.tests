@@ -1,0 +1,58 @@
+// The simulated bench knows what really happened, so these check the whole analysis against it.
+import ../rules/analysis { Analysis, Settings, analyze }
+import ../rules/pulses { tally }
+
+fn analyzed(bench: Bench) -> Analysis {
+  analyze(bench.record(), Settings { pulsing: bench.pulsing }) catch e { panic("{e.message}") }
+}
+
+fn check_verdicts(bench: Bench, found: Analysis) {
+  drips = bench.drips()
+  expect found.pulses.map(it => (it.due, it.size)) == drips.map(it => (it.due, it.size))
+  for i, pulse in found.pulses {
+    if pulse.verdict == :missed { expect drips[i].dose == 0.0 }
+    if pulse.verdict == :seen { expect drips[i].dose > 0.0 }
+  }
+}
+
+test "no verdict on a sample is wrong, and its evaporation is found" {
+  bench = bench_for(each(Sample.all))
+  found = analyzed(bench)
+  check_verdicts(bench, found)
+  expect (found.correction.evaporation - bench.evaporation).abs() <= 3
+}
+
+test "the sticky pump's stalls, resets and gap are all found" {
+  bench = bench_for(:sticky)
+  found = analyzed(bench)
+  expect tally(found.pulses).missed == bench.drips().count(drip => drip.dose == 0.0)
+  expect found.episodes.map(episode => episode.bursts.is_empty())
+    == [false, false, false, true, false, false]
+  expect found.trace.points.filter_map(point => point.break_before.map(kind => (point.time, kind)))
+    == [(at(26, 30), :marked), (at(56, 15), :fall), (at(62, 58), :gap)]
+}
+
+test "every pulse of the steady pump is seen" {
+  found = analyzed(bench_for(:steady))
+  expect found.pulses.size == 920 and tally(found.pulses).seen == 920
+  expect found.episodes.is_empty()
+}
+
+test "no verdict is wrong, whatever the noise and the lag" (
+  seed: u16,
+  noise: u8,
+  lag: u8,
+  start: u8,
+) {
+  from = at(1, Int(start % 60))
+  bench = Bench {
+    seed,
+    duration: at(3),
+    rates: [(at(0, 30), 1_000_000)],
+    noise: F64(noise) / 2.0,
+    lag: lag % 70,
+    mishaps: [:stall(from, from + 600, 0.7), :tare(at(2), true)],
+  }
+
+  check_verdicts(bench, analyzed(bench))
+}
