@@ -1,0 +1,57 @@
+.funnel {
+  flex: 1;
+  min-height: 21rem;
+  margin-right: 0.5rem;
+  margin-bottom: 1.4rem;
+
+  & .body { fill: color-mix(in oklab, var(--water) 13%, transparent) }
+  & .edge { stroke: var(--tone); stroke-width: 2 }
+
+  & .target {
+    position: absolute;
+    min-width: 0;
+    min-height: 0;
+    padding: 0;
+    border-radius: 0;
+    cursor: pointer;
+
+    &:hover { background: var(--rule) }
+  }
+
+  & .dot {
+    position: absolute;
+    width: 6px;
+    height: 6px;
+    border-radius: 50%;
+    background: var(--tone);
+    translate: -50% -50%;
+    pointer-events: none;
+
+    & span {
+      display: none;
+      position: absolute;
+      left: 0;
+      padding: 0.15rem 0.5rem;
+      border: 1px solid var(--tone);
+      border-radius: 0.4rem;
+      background: var(--popover);
+      white-space: nowrap;
+    }
+
+    & b { color: var(--tone) }
+    &.leftward span { left: auto; right: 0 }
+    &.excess span { bottom: calc(100% + 0.5rem) }
+    &.shortfall span { top: calc(100% + 0.5rem) }
+  }
+
+  & .target:is(:hover, [aria-pressed=true]) + .dot {
+    z-index: 1;
+    width: 12px;
+    height: 12px;
+    box-shadow: 0 0 0 2px var(--card), 0 0 0 4px color-mix(in oklab, var(--tone) 45%, transparent);
+
+    & span { display: block }
+  }
+
+  & .target:hover + .dot { z-index: 2 }
+}
