@@ -1,0 +1,144 @@
+// Reads a CSV file that has weights, commanded rates or both.
+import csv
+import time
+import ../rules/units { Dose, Micrograms, one_unit }
+import ./columns { Meaning }
+
+// These are far beyond any bench, and keep the arithmetic well within range.
+const heaviest: Micrograms = 1_000_000_000
+const fastest: Dose = 100 * one_unit
+const slowest: Dose = one_unit / 1000
+const latest_ms = 1_000_000_000_000_000
+
+pub data Problem { message: Text }
+
+pub type Clock = elapsed | dated
+
+// `ms` is the time on the file's own clock.
+pub data Row { ms: Int, weight: Micrograms?, rate: Dose?, is_reset: Bool }
+
+// The rows are in order of time.
+pub data Log { name: Text, clock: Clock, rows: List<Row> }
+
+pub fn Log.weight_count(self) -> Int { @rows.count(row => row.weight is not none) }
+pub fn Log.rate_count(self) -> Int { @rows.count(row => row.rate is not none) }
+
+pub fn read(name: Str, text: Str) -> Log {
+  read_rows(name, text) catch csv.ParseError(e) {
+    fail Problem { message: "Line {e.line} isn't valid CSV: {e.kind.message()}." }
+  }
+}
+
+fn read_rows(name: Str, text: Str) -> Log {
+  separator = csv.guess_separator(text)
+  repaired = csv.repair(text, separator)
+  var reader = csv.reader(repaired, separator)
+  if not reader.next() { fail Problem { message: "It's empty." } }
+  layout = Layout.of(reader.row, has_decimal_comma: separator == ';')
+
+  var rows = List<Row>()
+  while reader.next() {
+    if reader.row.all(cell => cell.is_blank()) { continue }
+    row = layout.row(reader.row) catch e {
+      fail Problem { message: "Line {reader.line}: {e.message}" }
+    }
+
+    if rows.last() is some(last) and row.ms < last.ms {
+      fail Problem { message: "Line {reader.line}: the time goes backward." }
+    }
+
+    rows.push(row)
+  }
+
+  log = Log { name, clock: layout.clock, rows }
+  if log.weight_count() + log.rate_count() == 0 {
+    fail Problem { message: "It has no weights or rates under its headings." }
+  }
+
+  log
+}
+
+data Layout { meanings: List<Meaning>, clock: Clock, has_decimal_comma: Bool }
+
+fn Layout.of(headings: [Text], has_decimal_comma: Bool = false) -> Layout {
+  var meanings = headings.map(heading => columns.meaning(heading))
+
+  // A logger often writes the date beside the elapsed time, and only one of them is needed.
+  clock: Clock = if meanings.any(it => it is :elapsed(_)) { :elapsed } else { :dated }
+  time_column = meanings.find_where(it => it is :elapsed(_))
+    else meanings.find(:date)
+    else fail Problem {
+      message: "It has no time column. Name one time_s, time_min, time_h or timestamp.",
+    }
+
+  for i in 0..meanings.size {
+    if i != time_column and meanings[i] is :elapsed(_) | :date { meanings[i] = :ignored }
+  }
+
+  (weights, rates) = (meanings.count(it => it is :weight(_)), meanings.count(it => it == :rate))
+  if weights + rates == 0 {
+    fail Problem {
+      message: "It has no weight or rate column. Name them weight_g or weight_mg, and rate_u_h.",
+    }
+  }
+
+  if weights > 1 or rates > 1 {
+    fail Problem { message: "It has more than one column of weights or of rates." }
+  }
+
+  Layout { meanings, clock, has_decimal_comma }
+}
+
+fn Layout.row(self, cells: [Text]) -> Row {
+  // This is what a decimal comma looks like in a file that's split at commas.
+  if cells.size > @meanings.size and cells[@meanings.size..].any(cell => not cell.is_blank()) {
+    fail Problem { message: "there are more cells than headings." }
+  }
+
+  var ms: Int? = none, weight: Micrograms? = none, rate: Dose? = none, is_reset = false
+  for i, meaning in @meanings {
+    cell = cells.get(i)?.trim() else ""
+    if cell.is_empty() { continue }
+    match meaning {
+      :elapsed(factor) => ms = @number(cell, factor, latest_ms, "a time")
+      :date => ms = date_ms(cell)
+      :weight(factor) => weight = @number(cell, factor, heaviest, "a weight of at most 1 kg")
+      :rate => rate = @rate(cell)
+      :note => is_reset =
+        is_reset or ["reset", "tare", "zero"].any(word => cell.lower_ascii().contains(word))
+      :reset_flag => is_reset = is_reset or not ["0", "false", "no"].has(cell.lower_ascii())
+      :ignored => {}
+    }
+  }
+
+  Row { ms: ms else fail Problem { message: "the time is missing." }, weight, rate, is_reset }
+}
+
+fn Layout.number(self, cell: Str, factor: F64, limit: Int, wanted: Str) -> Int {
+  number = (if @has_decimal_comma { cell.replace(",", ".") } else { "{cell}" }).to_float()
+    else fail unreadable(cell, wanted)
+  (number * factor).round().to_int(low: -limit, high: limit) else fail unreadable(cell, wanted)
+}
+
+fn Layout.rate(self, cell: Str) -> Dose {
+  wanted = "0, or a rate from 0.001 to 100 U/h"
+  rate = @number(cell, F64(one_unit), fastest, wanted)
+  if rate != 0 and rate < slowest { fail unreadable(cell, wanted) }
+  rate
+}
+
+// Only differences between times matter, so a date with no zone is read as UTC.
+fn date_ms(cell: Str) -> Int {
+  stamp = cell.replace(" ", "T")
+  moment = time.parse(stamp)
+    else time.parse("{stamp}Z")
+    else fail unreadable(
+      cell,
+      "a date like 2027-01-09 14:30:00. For seconds, name the column time_s",
+    )
+  moment.ms()
+}
+
+fn unreadable(cell: Str, wanted: Str) -> Problem {
+  Problem { message: "“{cell.first_bytes(40)}” isn't {wanted}." }
+}

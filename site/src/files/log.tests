@@ -1,0 +1,46 @@
+fn problem_with(text: Str) -> Text {
+  _ = read("test.csv", text) catch e { return e.message }
+  "none"
+}
+
+test "columns are found by name, in any unit, and a cell may be blank" {
+  text =
+    "Note,Mass (g),Humidity,time_min,Rate (U/h)\n,1.000250,40,0,0.025\n,,,,\nTared,-0.0001,41,0.5\n"
+  expect read("a.csv", text).rows == [
+    Row { ms: 0, weight: 1_000_250, rate: 25_000, is_reset: false },
+    Row { ms: 30_000, weight: -100, rate: none, is_reset: true },
+  ]
+}
+
+test "a file may have dates, semicolons and decimal commas" {
+  log = read(
+    "a.csv",
+    "timestamp;weight_mg;reset\r\n2027-01-09 23:59:55;0,5;0\r\n2027-01-10T01:00:05+01:00;1,25;1\r\n",
+  )
+  expect log.clock == :dated and log.rows[1].ms - log.rows[0].ms == 10_000
+  expect log.rows.map(row => (row.weight, row.is_reset)) == [(some(500), false), (some(1250), true)]
+}
+
+test "elapsed time is preferred to a date" {
+  expect read("a.csv", "time,time_s,weight_mg\n14:30,7,1\n").rows[0].ms == 7000
+}
+
+test "a mistake is explained, with its line" {
+  expect problem_with("") == "It's empty."
+  expect problem_with("time_s,weight_mg\n") == "It has no weights or rates under its headings."
+  expect problem_with("weight_mg\n1\n").starts_with("It has no time column.")
+  expect problem_with("time_s,weight\n1,1\n").starts_with("It has no weight or rate column.")
+  expect problem_with("time_s,weight_g,weight_mg\n1,1,1\n").starts_with("It has more than one")
+  expect problem_with("time,weight_mg\n1,1\n").ends_with("For seconds, name the column time_s.")
+  expect problem_with("time_s,weight_mg\n5,1\n4,1\n") == "Line 3: the time goes backward."
+  expect problem_with("time_s,weight_mg\n,1\n") == "Line 2: the time is missing."
+  expect problem_with("time_s,weight_mg\n5,1,25\n") == "Line 2: there are more cells than headings."
+  expect problem_with("time_s,weight_g\n5,OL\n") == "Line 2: “OL” isn't a weight of at most 1 kg."
+  expect problem_with("time_s,weight_g\n5,1e300\n").starts_with("Line 2: “1e300” isn't a weight")
+  expect problem_with("time_s,rate_u_h\n5,-1\n").starts_with("Line 2: “-1” isn't 0, or a rate")
+  expect problem_with("time_s,weight_g\n5,\"1\n").starts_with("Line 2 isn't valid CSV")
+}
+
+test "no text makes it panic" (text: Text) {
+  _ = problem_with(each("", "time_s,weight_g,rate_u_h\n1,", "timestamp;weight_mg\n") + text)
+}
