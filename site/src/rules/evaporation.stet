@@ -2,14 +2,17 @@
 import ./breaks { Limits }
 import ./schedule { Schedule }
 import ./trace { break_at }
-import ./units { Micrograms, Seconds, hour, minute }
+import ./units { Micrograms, Seconds, hour, milligram, minute }
 import ./weighings { Reading, Weighings }
 
 // The line goes on dripping for a while after the pump stops.
 const settling_time = 5 * minute
 
 // A shorter stretch says more about noise than about evaporation.
-pub const shortest_stretch = 10 * minute
+const shortest_stretch = 10 * minute
+
+// No open beaker dries this fast, so a steeper slope is a spill or a fault in the balance.
+pub const fastest: Micrograms = 100 * milligram
 
 // `rate` is the weight that's lost each hour, and `seconds` is how much of the record showed it.
 pub data Estimate { rate: Micrograms, seconds: Seconds }
@@ -35,6 +38,7 @@ pub fn estimate(weighings: Weighings, schedule: Schedule, limits: Limits) -> Est
   }
 
   rate = (-covariance / variance * F64(hour)).round().to_int_clamped()
+  if rate > fastest { return none }
   Estimate { rate: max(rate, 0), seconds }
 }
 

@@ -28,3 +28,7 @@ test "there's no estimate without ten quiet minutes" {
 test "a slow leak isn't taken for evaporation" {
   expect estimated(List.filled_by(100, i => i), [])?.rate == some(0)
 }
+
+test "nor is a spill" {
+  expect estimated(List.filled_by(100, i => -900 * i), []) is none
+}
