@@ -1,0 +1,34 @@
+import ../rules/units { one_unit }
+
+fn assembled(weights: Str, rates: Str) -> Recording {
+  assemble(log.read("weights.csv", weights), :logged(Frozen.of(log.read("rates.csv", rates))))
+}
+
+fn marked_times(recording: Recording) -> List<Seconds> {
+  recording.weighings.readings.filter(reading => reading.is_marked).map(reading => reading.time)
+}
+
+test "two files are lined up by their clock, and time starts at the first weight" {
+  recording = assembled("time_s,weight_mg\n600,0\n4200,1\n", "time_min,rate_u_h\n0,1\n40,3\n99,9\n")
+  expect recording.weighings.readings.map(reading => reading.time) == [0, 3600]
+  expect recording.schedule.commanded_by(3600) == 2 * one_unit
+  expect recording.schedule.changes.size == 2
+}
+
+test "a reset isn't lost with a row that has no weight, or that shares a second" {
+  text = "time_s,weight_mg,rate_u_h,event\n0,1,1\n5,,,tare\n10,1\n20,1\n20.2,1,,reset\n30,1\n40,1\n"
+  expect marked_times(assembled(text, text)) == [10, 30]
+}
+
+test "a reset may be noted in the file of rates" {
+  weights = "time_s,weight_mg\n0,1\n10,1\n20,1\n30,1\n40,1\n50,1\n"
+  expect marked_times(assembled(weights, "time_s,rate_u_h,event\n0,1\n5,,tare\n30,,tare\n"))
+    == [10, 30, 40]
+}
+
+test "files that can't be lined up are refused" {
+  rates = "time_s,rate_u_h\n0,1\n"
+  expect assembled("timestamp,weight_mg\n2027-01-09 10:00:00,1\n", rates) fails Problem { .. }
+  expect assembled("time_h,weight_mg\n0,1\n1441,1\n", rates) fails Problem { .. }
+  expect assembled(rates, rates) fails Problem { .. }
+}
