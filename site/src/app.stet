@@ -1,9 +1,14 @@
 import ./funnel_card { FunnelCard }
-import ./study
+import ./summary { Summary }
+import ./top_bar { TopBar }
 
 view Page() {
+  <TopBar/>
   <main>
-    <h1>{study.current.title}</h1>
+    <Summary/>
     <div class="charts"><FunnelCard/></div>
+    <footer class="muted">
+      "For water on a balance only. This page is not a medical device, and says nothing about dosing a person."
+    </footer>
   </main>
 }

@@ -9,3 +9,14 @@ test "a click on the funnel chooses that length and side" {
   // Nothing landed in this window, and the balance's noise adds a little more.
   expect tab.texts(css("[aria-pressed=true] + .dot")) == ["−101.1% in 15 min"]
 }
+
+test "another sample brings its own figures" {
+  tab = open_tab("/")
+  tab.click("Samples")
+  tab.click("Steady pump")
+
+  // It runs for 46 hours at 1 U/h, which is 920 pulses.
+  expect tab.texts(css(".summary hgroup p")) == ["17,281 readings over 2 days"]
+  expect tab.texts(css(".summary .figure"))[1..] == ["920", "0", "0", "0.120 mg/h"]
+  expect tab.has_text(css(".summary"), "of 46.000 U")
+}

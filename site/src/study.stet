@@ -16,9 +16,11 @@ pub data Study {
 // One point of the funnel.
 pub data Choice { minutes: Minutes, side: Side }
 
+const first_choice = Choice { minutes: 60, side: :shortfall }
+
 pub var current = of_sample(:sticky)
 pub var scale = Scale.percent
-pub var choice = Choice { minutes: 60, side: :shortfall }
+pub var choice = first_choice
 
 pub live found = @current.analysis
 pub live rungs = funnel.usual_rungs(@found.trace, @found.measure(@scale))
@@ -40,3 +42,18 @@ fn of_sample(sample: Sample) -> Study {
 pub fn choose(point: Choice) { @choice = point }
 
 pub fn set_scale(chosen: Scale) { @scale = chosen }
+
+pub fn open_sample(sample: Sample) { begin(of_sample(sample)) }
+
+fn begin(take study: Study) {
+  @current = study
+  @choice = first_choice
+  keep_choice_valid()
+}
+
+// A short or broken recording may have no window of the chosen length, so the longest one is taken.
+fn keep_choice_valid() {
+  usable = @rungs.filter(rung => rung.extremes is not none)
+  if usable.any(rung => rung.minutes == @choice.minutes) { return }
+  if usable.last() is some(longest) { @choice.minutes = longest.minutes }
+}

@@ -9,6 +9,50 @@ main {
   padding: 1rem 1.5rem 2rem;
 }
 
+.top-bar {
+  display: flex;
+  flex-wrap: wrap;
+  align-items: center;
+  gap: 0.25rem 0.625rem;
+  padding: 0.5rem max(1.5rem, 50% - 46.5rem);
+  border-bottom: 1px solid var(--border);
+  background: var(--card);
+
+  & h1 { font-size: 1.0625rem }
+  & .row { --gap: 0.25rem }
+}
+
+.logo { width: 1.6rem; fill: none; stroke-width: 3.5; stroke-linecap: round }
+.logo path { stroke: var(--tone) }
+.samples small { display: block; max-width: 17rem; white-space: normal }
+
+main > footer { font-size: 0.8125rem; text-align: center }
+
+.summary {
+  display: flex;
+  flex-wrap: wrap;
+  align-items: center;
+  justify-content: space-between;
+  gap: 0.75rem 2rem;
+  padding-inline: 0.25rem;
+
+  & h2 { font-size: 1.5rem; overflow-wrap: anywhere }
+  & h2 .badge { margin-left: 0.6rem; vertical-align: middle; letter-spacing: 0 }
+}
+
+.figures {
+  display: flex;
+  flex-wrap: wrap;
+  gap: 0.75rem 2.25rem;
+  margin: 0;
+  font-size: 0.75rem;
+  font-variant-numeric: tabular-nums;
+
+  & dt { color: var(--muted-foreground); font-weight: 500 }
+  & dd { margin: 0 }
+  & .figure { color: var(--tone, inherit); font-size: 1.25rem; font-weight: 650; line-height: 1.3 }
+}
+
 .card {
   display: flex;
   flex-direction: column;
@@ -39,6 +83,7 @@ main {
 }
 
 @media (max-width: 40rem) {
-  main { padding-inline: 0.625rem }
+  main, .top-bar { padding-inline: 0.625rem }
+  .figures { column-gap: 1.25rem }
   .card { padding-inline: 0.75rem }
 }

@@ -1,0 +1,73 @@
+// The recording's name and its headline figures.
+import ./rules/analysis { Analysis }
+import ./rules/pulses
+import ./rules/windows { whole }
+import ./study
+import ./words
+
+pub view Summary() {
+  live readings = study.found.trace.points.size.with_noun("reading", "readings")
+
+  <section class="summary" aria-label="Summary">
+    <hgroup>
+      <h2>
+        {study.current.title} if study.current.sample is not none {
+          <span class="badge">"Simulated"</span>
+        }
+      </h2>
+      <p>"{@readings} over {words.length(study.found.trace.duration())}"</p>
+    </hgroup>
+    <dl class="figures">
+      <Overall/>
+      <Verdicts/>
+      <Figure
+        label="Evaporation subtracted"
+        figure="{words.weight(study.found.correction.evaporation)}/h"
+      >
+        {evaporation_source(study.found, study.current.settings.evaporation is not none)}
+      </Figure>
+    </dl>
+  </section>
+}
+
+pub view Figure(label: Str, figure: Str, children: view(), ...div) {
+  <div ...>
+    <dt>{label}</dt>
+    <dd class="figure">{figure}</dd>
+    <dd class="muted">children()</dd>
+  </div>
+}
+
+view Overall() {
+  live totals = study.found.totals()
+  live error = if @totals.commanded == 0 {
+    "None"
+  } else {
+    words.error((@totals.delivered - @totals.commanded) * whole / @totals.commanded, :percent)
+  }
+
+  <Figure label="Overall error" figure={@error}>
+    "{words.dose(@totals.delivered)} of {words.dose(@totals.commanded)}"
+  </Figure>
+}
+
+view Verdicts() {
+  live tally = pulses.tally(study.found.pulses)
+  live stalls = study.found.episodes.count(episode => episode.stall is not none)
+
+  <Figure label="Pulses seen" figure={@tally.seen.with_commas()}>
+    "of {study.found.pulses.size.with_commas()} commanded"
+  </Figure>
+  <Figure label="Missed" figure={@tally.missed.with_commas()} class.shortfall={@tally.missed > 0}>
+    "in {@stalls.with_noun("stall", "stalls")}"
+  </Figure>
+  <Figure label="Too small to resolve" figure={@tally.too_small.with_commas()}>
+    "for noise or breaks"
+  </Figure>
+}
+
+fn evaporation_source(found: Analysis, is_typed: Bool) -> Text {
+  if is_typed { return "as given in Settings" }
+  estimate = found.estimate else return "not measured: give it in Settings"
+  "from {words.length(estimate.seconds)} at rest"
+}

@@ -1,0 +1,34 @@
+// The page's name, and the ways to bring a recording in.
+import icons { Icon }
+import widgets/menus
+import ./samples/samples { Sample }
+import ./study
+
+pub view TopBar() {
+  <header class="top-bar">
+    <svg class="logo" viewBox="0 0 32 32" aria-hidden="true">
+      <path class="excess" d="M 3 3 Q 7 13 29 13"/>
+      <path class="shortfall" d="M 3 29 Q 7 19 29 19"/>
+    </svg>
+    <h1>"Pump Accuracy Window"</h1>
+    <span class="badge warning">"Bench data only"</span>
+    <div class="row end">
+      <SampleMenu/>
+    </div>
+  </header>
+}
+
+view SampleMenu() {
+  <menus.Menu class="ghost" popup_class="samples">
+    view label() { <Icon name={icons.flask_conical}/> "Samples" }
+    for sample in Sample.all {
+      <menus.RadioItem
+        aria-label={sample.title}
+        checked={study.current.sample == some(sample)}
+        on.click={study.open_sample(sample)}
+      >
+        <span>{sample.title} <small class="muted">{sample.summary}</small></span>
+      </menus.RadioItem>
+    }
+  </menus.Menu>
+}
