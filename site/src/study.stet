@@ -25,17 +25,21 @@ pub var choice = first_choice
 pub live found = @current.analysis
 pub live rungs = funnel.usual_rungs(@found.trace, @found.measure(@scale))
 
+fn Study.new(
+  title: Str,
+  sample: Sample?,
+  recording: Frozen<Recording>,
+  settings: Settings,
+) -> Study {
+  Study { title, sample, recording, settings, analysis: Frozen.of(analyze(recording, settings)) }
+}
+
 fn of_sample(sample: Sample) -> Study {
   bench = samples.bench_for(sample)
-  recording = bench.record()
-  settings = Settings { pulsing: bench.pulsing }
-  analysis = analyze(recording, settings) catch _ { panic("every sample can be analyzed") }
-  Study {
-    title: sample.title,
-    sample,
-    recording: Frozen.of(recording),
-    settings,
-    analysis: Frozen.of(analysis),
+  Study(sample.title, sample, Frozen.of(bench.record()), Settings {
+    pulsing: bench.pulsing,
+  }) catch _ {
+    panic("every sample can be analyzed")
   }
 }
 
@@ -44,6 +48,12 @@ pub fn choose(point: Choice) { @choice = point }
 pub fn set_scale(chosen: Scale) { @scale = chosen }
 
 pub fn open_sample(sample: Sample) { begin(of_sample(sample)) }
+
+// If these settings are refused, nothing changes.
+pub fn adjust(settings: Settings) {
+  @current = Study(@current.title, @current.sample, @current.recording, settings)
+  keep_choice_valid()
+}
 
 fn begin(take study: Study) {
   @current = study

@@ -2,9 +2,12 @@
 import icons { Icon }
 import widgets/menus
 import ./samples/samples { Sample }
+import ./settings { SettingsDialog }
 import ./study
 
 pub view TopBar() {
+  var is_adjusting = false
+
   <header class="top-bar">
     <svg class="logo" viewBox="0 0 32 32" aria-hidden="true">
       <path class="excess" d="M 3 3 Q 7 13 29 13"/>
@@ -14,8 +17,12 @@ pub view TopBar() {
     <span class="badge warning">"Bench data only"</span>
     <div class="row end">
       <SampleMenu/>
+      <button class="ghost" on.click={@is_adjusting = true}>
+        <Icon name={icons.sliders_horizontal}/>"Settings"
+      </button>
     </div>
   </header>
+  if @is_adjusting { <SettingsDialog on.close={@is_adjusting = false}/> }
 }
 
 view SampleMenu() {
