@@ -1,14 +1,19 @@
+import uploads
 import ./funnel_card { FunnelCard }
+import ./opening { OpenDialog }
 import ./summary { Summary }
 import ./top_bar { TopBar }
 
 view Page() {
-  <TopBar/>
-  <main>
-    <Summary/>
-    <div class="charts"><FunnelCard/></div>
-    <footer class="muted">
-      "For water on a balance only. This page is not a medical device, and says nothing about dosing a person."
-    </footer>
-  </main>
+  <uploads.DropZone class="page" on.files={opening.add_files(value)}>
+    <TopBar/>
+    <main>
+      <Summary/>
+      <div class="charts"><FunnelCard/></div>
+      <footer class="muted">
+        "For water on a balance only. This page is not a medical device, and says nothing about dosing a person."
+      </footer>
+    </main>
+    if opening.is_open { <OpenDialog/> }
+  </uploads.DropZone>
 }

@@ -49,6 +49,11 @@ pub fn set_scale(chosen: Scale) { @scale = chosen }
 
 pub fn open_sample(sample: Sample) { begin(of_sample(sample)) }
 
+// If the recording is refused, the one that's open stays.
+pub fn open(title: Str, take recording: Recording, settings: Settings) {
+  begin(Study(title, none, Frozen.of(recording), settings))
+}
+
 // If these settings are refused, nothing changes.
 pub fn adjust(settings: Settings) {
   @current = Study(@current.title, @current.sample, @current.recording, settings)

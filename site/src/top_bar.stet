@@ -1,6 +1,7 @@
 // The page's name, and the ways to bring a recording in.
 import icons { Icon }
 import widgets/menus
+import ./opening
 import ./samples/samples { Sample }
 import ./settings { SettingsDialog }
 import ./study
@@ -19,6 +20,9 @@ pub view TopBar() {
       <SampleMenu/>
       <button class="ghost" on.click={@is_adjusting = true}>
         <Icon name={icons.sliders_horizontal}/>"Settings"
+      </button>
+      <button class="primary" on.click={opening.show()}>
+        <Icon name={icons.folder_open}/>"Open a recording"
       </button>
     </div>
   </header>

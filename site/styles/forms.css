@@ -8,3 +8,25 @@ dialog { width: min(36rem, 100% - 1.5rem); max-width: none }
 
   & .both { grid-column: 1 / -1 }
 }
+
+/* The whole page takes dropped files, and only shows it while one is held over it. */
+.page.drop-zone { display: block; min-height: 100dvh; padding: 0; border: 0; border-radius: 0 }
+.page.dropping { outline: 3px dashed var(--water); outline-offset: -6px }
+
+.chooser {
+  display: grid;
+  justify-items: center;
+  gap: 0.4rem;
+  padding: 1rem;
+  border: 1.5px dashed var(--input);
+  border-radius: var(--radius);
+  font-size: 0.875rem;
+  text-align: center;
+}
+
+.dropping .chooser { border-color: var(--water); background: var(--selected) }
+.source { display: flex; align-items: center; gap: 0.5rem; overflow-wrap: anywhere }
+.source > svg { flex: none; color: var(--water) }
+.source + .source { margin-top: -0.75rem }
+.format { display: grid; gap: 0.6rem; font-size: 0.875rem }
+.format > * { margin: 0 }

@@ -1,0 +1,69 @@
+import test_tabs { css, open_tab, role }
+import ./jam { drop, jam_csv, jam_tab }
+
+with test_tabs
+
+const weights_only = "time_min,weight_g\n0,1.000000\n1,1.009982\n2,1.019964\n3,1.029946\n"
+
+test "a dropped file is analyzed" {
+  tab = jam_tab()
+  expect tab.texts(css(".summary hgroup > *")) == ["jam.csv", "911 readings over 2 h 31 min"]
+
+  // 39 pulses landed. 7,300 seconds were commanded, less the 10 across the reset.
+  expect tab.texts(css(".summary dd")) == [
+    "−3.7%",
+    "1.950 U of 2.025 U",
+    "36",
+    "of 40 commanded",
+    "4",
+    "in 1 stall",
+    "0",
+    "for noise or breaks",
+    "0.360 mg/h",
+    "from 30 min at rest",
+  ]
+}
+
+test "weights without rates need a rate to be typed" {
+  tab = open_tab("/")
+  tab.click("Open a recording")
+  expect tab.is_disabled("Analyze")
+  drop(tab, "w.csv", weights_only)
+  jam.analyze(tab)
+  expect tab.is_visible("4 weights from w.csv")
+  tab.type("Commanded rate (U/h)", "50")
+  jam.analyze(tab)
+  expect tab.is_visible("3.000 U of 2.500 U")
+    and tab.is_visible("not measured: give it in Settings")
+}
+
+test "rates may come first, in a file of their own" {
+  tab = open_tab("/")
+  drop(tab, "r.csv", "time_s,rate_u_h\n0,60\n120,0\n")
+  expect tab.is_disabled("Analyze")
+  drop(tab, "w.csv", weights_only)
+  jam.analyze(tab)
+  expect tab.is_visible("3.000 U of 2.000 U")
+}
+
+test "one recording's rates aren't applied to the next one's weights" {
+  tab = open_tab("/")
+  drop(tab, "jam.csv", jam_csv())
+  expect tab.texts(css(".source")) == ["911 weights from jam.csv", "911 rates from jam.csv"]
+  drop(tab, "w.csv", weights_only)
+  expect tab.texts(css(".source")) == ["4 weights from w.csv"]
+}
+
+test "a bad file is explained, and Cancel leaves the open recording alone" {
+  tab = jam_tab()
+  drop(tab, "bad.csv", "time_s,weight_mg\n0,0\n10,oops\n")
+  expect tab.texts(role(:alert)) == ["bad.csv: Line 3: “oops” isn't a weight of at most 1 kg."]
+  drop(tab, "idle.csv", "time_s,weight_mg,rate_u_h\n0,0,0\n10,0,0\n")
+  jam.analyze(tab)
+  expect tab.texts(role(:alert))
+    == ["The pump was never told to run while the balance was being read."]
+  tab.click("Cancel")
+  expect tab.texts(css(".summary h2")) == ["jam.csv"]
+  tab.click("Open a recording")
+  expect tab.count(css(".source")) == 0 and tab.count(role(:alert)) == 0
+}
