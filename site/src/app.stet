@@ -1,6 +1,7 @@
 import uploads
 import ./funnel_card { FunnelCard }
 import ./opening { OpenDialog }
+import ./stretch_card { StretchCard }
 import ./summary { Summary }
 import ./top_bar { TopBar }
 
@@ -9,7 +10,7 @@ view Page() {
     <TopBar/>
     <main>
       <Summary/>
-      <div class="charts"><FunnelCard/></div>
+      <div class="charts"><FunnelCard/><StretchCard/></div>
       <footer class="muted">
         "For water on a balance only. This page is not a medical device, and says nothing about dosing a person."
       </footer>

@@ -1,6 +1,7 @@
 // The recording that's open, and what has been found in it.
 import ./rules/analysis { Analysis, Recording, Settings, analyze }
 import ./rules/funnel { Minutes, Side }
+import ./rules/trace { Point }
 import ./rules/windows { Scale }
 import ./samples/samples { Sample }
 
@@ -16,14 +17,35 @@ pub data Study {
 // One point of the funnel.
 pub data Choice { minutes: Minutes, side: Side }
 
+// The window behind a point of the funnel. Its error is on the current scale.
+pub data Chosen { from: Point, to: Point, first: Int, error: Int }
+
 const first_choice = Choice { minutes: 60, side: :shortfall }
 
 pub var current = of_sample(:sticky)
 pub var scale = Scale.percent
 pub var choice = first_choice
 
+// This counts a point that's chosen again too, since that should bring its window back into view.
+pub var choices_made = 0
+
 pub live found = @current.analysis
 pub live rungs = funnel.usual_rungs(@found.trace, @found.measure(@scale))
+
+pub live duration = @found.trace.duration()
+
+pub live chosen = @rungs
+  .first_where(rung => rung.minutes == @choice.minutes)
+  ?.window(@choice.side)
+  .map(window => {
+    points = @found.trace.points
+    Chosen {
+      from: points[window.first],
+      to: points[window.last],
+      first: window.first,
+      error: window.error,
+    }
+  })
 
 fn Study.new(
   title: Str,
@@ -43,9 +65,15 @@ fn of_sample(sample: Sample) -> Study {
   }
 }
 
-pub fn choose(point: Choice) { @choice = point }
+pub fn choose(point: Choice) {
+  @choice = point
+  @choices_made += 1
+}
 
-pub fn set_scale(chosen: Scale) { @scale = chosen }
+pub fn set_scale(wanted: Scale) {
+  @scale = wanted
+  choose(@choice)
+}
 
 pub fn open_sample(sample: Sample) { begin(of_sample(sample)) }
 
@@ -57,18 +85,16 @@ pub fn open(title: Str, take recording: Recording, settings: Settings) {
 // If these settings are refused, nothing changes.
 pub fn adjust(settings: Settings) {
   @current = Study(@current.title, @current.sample, @current.recording, settings)
-  keep_choice_valid()
+  choose(nearest_usable(@choice))
 }
 
 fn begin(take study: Study) {
   @current = study
-  @choice = first_choice
-  keep_choice_valid()
+  choose(nearest_usable(first_choice))
 }
 
-// A short or broken recording may have no window of the chosen length, so the longest one is taken.
-fn keep_choice_valid() {
-  usable = @rungs.filter(rung => rung.extremes is not none)
-  if usable.any(rung => rung.minutes == @choice.minutes) { return }
-  if usable.last() is some(longest) { @choice.minutes = longest.minutes }
+// A short or broken recording may have no window of the chosen length, so a shorter one is taken.
+fn nearest_usable(point: Choice) -> Choice {
+  rung = @rungs.last_where(it => it.minutes <= point.minutes and it.extremes is not none)
+  Choice { ..point, minutes: rung?.minutes else point.minutes }
 }

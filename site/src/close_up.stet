@@ -1,0 +1,94 @@
+// The dose and the error over the part of the record that's in view.
+import ./charts/axis { Axis, Tick }
+import ./charts/curves
+import ./charts/plot { Lines, Plot }
+import ./rules/units { Dose, Seconds, one_unit }
+import ./study
+import ./viewport
+import ./words
+
+// One more point is taken at each end, so that the lines reach the edges.
+live first = study.found.trace.index_at(viewport.visible.first_second())
+
+live end =
+  min(study.found.trace.index_at(viewport.visible.last_second()) + 2, study.found.trace.points.size)
+
+// Doses are counted from the start of the chosen window, or from the left edge if that's out of
+// view.
+live origin = match study.chosen {
+  some(window) if @first <= window.first < @end => window.first - @first
+  else => 0
+}
+
+live across = viewport.visible.axis()
+live times = @across.time_ticks(6)
+
+pub view CloseUp() {
+  <div class="close-up">
+    <div class="bands">
+      if study.chosen is some(window) {
+        <Band
+          class="window {study.choice.side.name}"
+          across={@across}
+          from={window.from.time}
+          to={window.to.time}
+        />
+      }
+    </div>
+    <Doses/>
+    <Errors/>
+  </div>
+}
+
+pub view Band(across: Axis, from: Seconds, to: Seconds, children: view(), ...div) {
+  live left = max(across.at(from), 0.0)
+  live right = min(across.at(to), 100.0)
+
+  if @left <= @right {
+    <div class="band" style.left="{@left}%" style.width="{@right - @left}%" ...>children()</div>
+  }
+}
+
+fn dose_axis(values: [Dose]) -> Axis {
+  axis.upright(values.min() else 0, values.max() else 0, one_unit / 50)
+}
+
+fn dose_ticks(up: Axis, count: Int) -> List<Tick> {
+  up.round_ticks(count, dose => words.brief(dose, one_unit))
+}
+
+view Doses() {
+  live delivered = curves.total(study.found.trace.points[@first..@end], @origin, it => it.delivered)
+  live commanded = curves.total(study.found.trace.points[@first..@end], @origin, it => it.commanded)
+  live up = dose_axis(@delivered.values() + @commanded.values())
+
+  <Plot class="doses" across={@times} up={dose_ticks(@up, 6)} labels_across={false}>
+    <Lines>
+      <path class="commanded" d={@commanded.path(@across, @up)}/>
+      <path class="delivered" d={@delivered.path(@across, @up)}/>
+    </Lines>
+    <p class="legend">
+      <b>"Dose, U"</b>
+      <span class="key delivered">"delivered"</span>
+      <span class="key commanded">"commanded"</span>
+    </p>
+  </Plot>
+}
+
+view Errors() {
+  live error =
+    curves.total(study.found.trace.points[@first..@end], @origin, it => it.delivered - it.commanded)
+  live up = dose_axis(@error.values())
+  live area = @error.area(@across, @up)
+
+  <Plot class="errors" across={@times} up={dose_ticks(@up, 4)}>
+    <Lines>
+      <clipPath id="above-zero"><rect width="100" height={@up.at(0)}/></clipPath>
+      <clipPath id="below-zero"><rect y={@up.at(0)} width="100" height="100"/></clipPath>
+      <path class="area excess" clip-path="url(#above-zero)" d={@area}/>
+      <path class="area shortfall" clip-path="url(#below-zero)" d={@area}/>
+      <path class="error" d={@error.path(@across, @up)}/>
+    </Lines>
+    <p class="legend"><b>"Error, U"</b></p>
+  </Plot>
+}
