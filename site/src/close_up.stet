@@ -1,8 +1,10 @@
 // The dose and the error over the part of the record that's in view.
+import ./bands { Band, Breaks }
 import ./charts/axis { Axis, Tick }
 import ./charts/curves
 import ./charts/plot { Lines, Plot }
-import ./rules/units { Dose, Seconds, one_unit }
+import ./pulse_lane { PulseLane }
+import ./rules/units { Dose, one_unit }
 import ./study
 import ./viewport
 import ./words
@@ -34,19 +36,12 @@ pub view CloseUp() {
           to={window.to.time}
         />
       }
+      <Breaks across={@across}/>
     </div>
     <Doses/>
     <Errors/>
+    <PulseLane across={@across} times={@times}/>
   </div>
-}
-
-pub view Band(across: Axis, from: Seconds, to: Seconds, children: view(), ...div) {
-  live left = max(across.at(from), 0.0)
-  live right = min(across.at(to), 100.0)
-
-  if @left <= @right {
-    <div class="band" style.left="{@left}%" style.width="{@right - @left}%" ...>children()</div>
-  }
 }
 
 fn dose_axis(values: [Dose]) -> Axis {
@@ -81,7 +76,7 @@ view Errors() {
   live up = dose_axis(@error.values())
   live area = @error.area(@across, @up)
 
-  <Plot class="errors" across={@times} up={dose_ticks(@up, 4)}>
+  <Plot class="errors" across={@times} up={dose_ticks(@up, 4)} labels_across={false}>
     <Lines>
       <clipPath id="above-zero"><rect width="100" height={@up.at(0)}/></clipPath>
       <clipPath id="below-zero"><rect y={@up.at(0)} width="100" height="100"/></clipPath>

@@ -1,9 +1,11 @@
 // The chosen window's figures, above a close-up of its stretch of the record.
 import ./close_up { CloseUp }
+import ./findings
 import ./rules/pulses
 import ./rules/units { minute }
 import ./study { Chosen }
 import ./summary { Figure }
+import ./viewport
 import ./words
 
 pub view StretchCard() {
@@ -23,6 +25,7 @@ pub view StretchCard() {
       }
     </header>
     <CloseUp/>
+    <Episodes/>
   </section>
 }
 
@@ -50,4 +53,23 @@ view WindowFigures(window: Chosen) {
       "{@tally.seen.with_commas()} seen, {@tally.too_small.with_commas()} too small"
     </Figure>
   </dl>
+}
+
+// The largest come first, since there's only room for a few.
+view Episodes() {
+  live shown = viewport.episodes_in_view.sorted_by(it => -max(it.owed(), it.caught_up()))
+
+  <ul class="findings" aria-label="Stalls and bursts in view">
+    for i, episode in @shown.first_items(2) key i {
+      <li><b>{words.clock(episode.start)}</b>" {findings.of_episode(episode)}"</li>
+    }
+    if @shown.is_empty() {
+      <li class="muted">"No missed pulses or bursts were found in this stretch."</li>
+    }
+    if @shown.size > 2 {
+      <li class="muted">
+        "And {(@shown.size - 2).with_commas()} smaller, which are listed below."
+      </li>
+    }
+  </ul>
 }

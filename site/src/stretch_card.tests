@@ -43,3 +43,42 @@ test "a recording that's too short for any window says so" {
   jam.analyze(tab)
   expect tab.texts(css(".stretch-card h2")) == ["No complete window of 1 h"]
 }
+
+test "the stall and its catch-up are measured, though the burst came after the window" {
+  tab = jam_tab()
+  choose(tab, "Greatest shortfall in 12 min")
+  expect tab.texts(css(".findings li"))
+    == ["1:03 4 pulses missed, owing 0.200 U. After 12 min, 1 burst gave back 0.150 U (75%)."]
+  expect tab.texts(css(".pulses .size")) == ["+0.15"]
+  expect tab.texts(css(".pulses .stall")) == ["4 missed"]
+}
+
+// The corners of a path, as percentages of its chart.
+fn corners(tab: BrowserTab, selector: Str) -> List<(F64, F64)> {
+  path = tab.attribute(css(selector), "d") else panic("a path has a shape")
+  path.replace("M", " ").replace("h0", "").words().list().map(corner => {
+    (x, y) = corner.cut(',')
+    (x.to_float() else panic("x is a number"), y?.to_float() else panic("y is a number"))
+  })
+}
+
+test "the close-up draws the window, the stall and each pulse in its place" {
+  tab = jam_tab()
+
+  // The view is from 0:52 to 1:23, which is the window and the burst with 8 minutes on each side.
+  choose(tab, "Greatest shortfall in 12 min")
+  expect tab.texts(css(".pulses .rule-across")) == ["1:00", "1:10", "1:20"]
+  expect minutes(corners(tab, ".heads.missed")) == [63, 66, 69, 72]
+  expect minutes(corners(tab, ".heads.burst")) == [75]
+  expect minutes(corners(tab, ".heads.seen")) == [54, 57, 60, 78, 81]
+  expect tab.attribute(css(".close-up .window"), "style") == some("left: 25.806%; width: 38.71%;")
+
+  // The delivered line is level through the stall, and the error is lowest just before the burst.
+  level = corners(tab, "path.delivered").filter(((x, _)) => 25.8 < x < 74.0).map(((_, y)) => y)
+  expect level.size == 90 and level.all(y => y == level[0])
+  expect corners(tab, "path.error").max_by(((_, y)) => y)?.0 == some(73.656)
+}
+
+fn minutes(places: [(F64, F64)]) -> List<Int> {
+  places.map(((x, _)) => (52.0 + x * 0.31).round().to_int_clamped())
+}

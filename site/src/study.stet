@@ -32,6 +32,7 @@ pub var choices_made = 0
 pub live found = @current.analysis
 pub live rungs = funnel.usual_rungs(@found.trace, @found.measure(@scale))
 
+pub live breaks = @found.trace.interruptions()
 pub live duration = @found.trace.duration()
 
 pub live chosen = @rungs

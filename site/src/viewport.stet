@@ -1,5 +1,6 @@
 // Which part of the record the close-up shows.
 import ./charts/span { Span }
+import ./rules/episodes { during }
 import ./study
 
 const glide_ms = 450.0
@@ -7,6 +8,9 @@ const glide_ms = 450.0
 var wanted = Span.whole(study.duration)
 
 pub live visible = @wanted.within(study.duration)
+
+pub live episodes_in_view =
+  during(study.found.episodes, @visible.first_second(), @visible.last_second())
 
 // The span that shows the chosen window, or the whole record if it has no complete window.
 pub live home = match study.chosen {

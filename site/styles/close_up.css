@@ -4,11 +4,11 @@
   --gutter: 2.5rem;
   position: relative;
   display: grid;
-  gap: 0.625rem;
-  margin-bottom: 1.4rem;
+  gap: 1.6rem;
+  margin-block: 1.1rem 1.1rem;
 
-  & .doses { height: 10rem }
-  & .errors { height: 5.5rem }
+  & .doses { height: 8.5rem }
+  & .errors { height: 4.5rem }
   & path.delivered { stroke: var(--water); stroke-width: 2 }
   & path.commanded { stroke: var(--muted-foreground); stroke-width: 1.25; stroke-dasharray: 5 4 }
   & path.error { stroke: var(--foreground); stroke-width: 1 }
@@ -25,14 +25,13 @@
 
 .legend {
   position: absolute;
-  top: 0;
-  left: 0.25rem;
+  bottom: calc(100% + 0.1rem);
+  left: 0;
   display: flex;
   gap: 0.75rem;
   margin: 0;
-  padding: 0 0.25rem;
-  border-radius: 0.25rem;
-  background: color-mix(in oklab, var(--card) 80%, transparent);
+  padding-right: 0.25rem;
+  background: var(--card);
   color: var(--muted-foreground);
   white-space: nowrap;
   pointer-events: none;
@@ -50,3 +49,60 @@
 }
 
 .key.commanded::before { border-top: 2px dashed var(--muted-foreground) }
+
+.seen { --tone: var(--water) }
+.missed { --tone: var(--shortfall) }
+.burst { --tone: var(--excess) }
+.too_small { --tone: var(--input) }
+
+.pulses {
+  height: 6rem;
+
+  & .stalks { stroke: var(--tone); stroke-width: 1.5 }
+  & .stalks.too_small { stroke-dasharray: 2 2 }
+  & .heads { stroke: var(--tone); stroke-width: 6.5; stroke-linecap: round }
+  & .hollows { stroke: var(--card); stroke-width: 3.5; stroke-linecap: round }
+  & .baseline { position: absolute; inset-inline: 0 }
+  & .size { position: absolute; translate: -0.5rem -1.3rem; color: var(--tone); font-weight: 600 }
+  & .key::before { box-sizing: border-box; width: 7px; height: 7px; border: 3.5px solid var(--tone); border-radius: 50% }
+  & .key.missed::before { border-width: 1.5px }
+}
+
+/* A stall is a bar over its pulses, whose label only shows if there's room for it. */
+.band.stall {
+  container-type: inline-size;
+  inset-block: -0.45rem auto;
+  height: 0.2rem;
+  border-radius: 0.125rem;
+  background: var(--tone);
+
+  & span {
+    position: absolute;
+    bottom: 100%;
+    left: 50%;
+    translate: -50% 0;
+    color: var(--tone);
+    font-weight: 600;
+    white-space: nowrap;
+
+    @container (max-width: 1.25rem) { display: none }
+  }
+}
+
+.band.break {
+  z-index: 1;
+  background: repeating-linear-gradient(135deg, var(--muted-foreground) 0 1.5px, transparent 1.5px 5px);
+
+  & span { position: absolute; left: calc(100% + 0.25rem); color: var(--muted-foreground) }
+}
+
+.findings {
+  min-height: 3.75rem;
+  margin: 0;
+  padding: 0;
+  list-style: none;
+  font-size: 0.8125rem;
+  line-height: 1.25rem;
+
+  & li { margin: 0 }
+}

@@ -18,7 +18,7 @@ main {
   border-bottom: 1px solid var(--border);
   background: var(--card);
 
-  & h1 { font-size: 1.0625rem }
+  & h1 { margin: 0; font-size: 1.0625rem }
   & .row { --gap: 0.25rem }
 }
 

@@ -104,9 +104,23 @@ pub fn Trace.index_at(self, time: Seconds) -> Int {
   max(@points.partition_point(point => point.time <= time) - 1, 0)
 }
 
-// The index of the last point in the same run as this one.
-pub fn Trace.run_end(self, index: Int) -> Int {
-  @points.partition_point(point => point.run_start <= index) - 1
-}
-
 pub fn Trace.duration(self) -> Seconds { @points.last()?.time else 0 }
+
+// A break, with the times of the readings on either side, and how the weight changed between them.
+pub data Interruption { kind: Break, from: Seconds, key to: Seconds, jump: Micrograms }
+
+pub fn Trace.interruptions(self) -> List<Interruption> {
+  var found = List<Interruption>()
+  for i in 1..@points.size {
+    (before, after) = (@points[i - 1], @points[i])
+    kind = after.break_before else continue
+    found.push(Interruption {
+      kind,
+      from: before.time,
+      to: after.time,
+      jump: after.weight - before.weight,
+    })
+  }
+
+  found
+}

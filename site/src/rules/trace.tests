@@ -13,7 +13,8 @@ test "a fall, and a jump to zero from below, each begin a run" {
   expect trace.points.map(point => point.break_before)
     == [none, none, some(:fall), none, some(:fall), some(:zeroed), none]
   expect trace.points.map(point => point.run_start) == [0, 0, 2, 2, 4, 5, 5]
-  expect List.filled_by(7, i => trace.run_end(i)) == [1, 1, 3, 3, 4, 6, 6]
+  expect trace.interruptions().map(it => (it.from, it.to, it.jump))
+    == [(10, 20, -1001), (30, 40, -93_000), (40, 50, 3020)]
 }
 
 test "a mark or a gap breaks the record even though the weight carries on" {

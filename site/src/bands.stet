@@ -1,0 +1,45 @@
+// Stretches of time that are marked on a chart.
+import ./charts/axis { Axis }
+import ./rules/episodes { Episode }
+import ./rules/units { Seconds }
+import ./study
+
+// With more stalls or breaks than this in view, they show only in the lines and the pulses.
+const most_bands = 200
+const most_labels = 8
+
+pub view Band(across: Axis, from: Seconds, to: Seconds, children: view(), ...div) {
+  live left = max(across.at(from), 0.0)
+  live right = min(across.at(to), 100.0)
+
+  if @left <= @right {
+    <div class="band" style.left="{@left}%" style.width="{@right - @left}%" ...>children()</div>
+  }
+}
+
+pub view Stalls(across: Axis, episodes: [Episode]) {
+  if episodes.size <= most_bands {
+    for i, episode in episodes key i {
+      stall = episode.stall else continue
+      <Band class="stall shortfall" across={across} from={stall.from} to={stall.to}>
+        <span>"{stall.missed.with_commas()} missed"</span>
+      </Band>
+    }
+  }
+}
+
+pub view Breaks(across: Axis) {
+  live shown = study.breaks.filter(it => F64(it.to) >= across.start and F64(it.from) <= across.end)
+
+  if @shown.size <= most_bands {
+    for found in @shown {
+      <Band class="break" across={across} from={found.from} to={found.to}>
+        if @shown.size <= most_labels {
+          <span>
+            if found.kind == :gap { "gap" } else { "reset" }
+          </span>
+        }
+      </Band>
+    }
+  }
+}

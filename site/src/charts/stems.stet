@@ -1,0 +1,43 @@
+// Draws each pulse as a stem, which goes up by what landed, or down by what was missed.
+import ../rules/pulses { Pulse }
+import ../rules/units { Dose, Seconds }
+import ./axis { Axis }
+
+// Of the stems of one kind that are within this percentage of each other, only the longest is
+// drawn.
+const spacing = 0.1
+
+// These are in the order that they're painted, so that trouble is on top.
+pub type Kind = seen | too_small | burst | missed
+
+pub data Stem { kind: Kind, time: Seconds, height: Dose, surplus: Dose? = none }
+
+// A pulse that was seen is drawn when it landed, and any other when it was due.
+pub fn Stem.of(pulse: Pulse) -> Stem {
+  if pulse.burst() is some(surplus) {
+    return Stem { kind: :burst, time: pulse.slot.steepest, height: pulse.slot.gain, surplus }
+  }
+
+  match pulse.verdict {
+    :seen => Stem { kind: :seen, time: pulse.slot.steepest, height: pulse.slot.gain }
+    :missed => Stem { kind: :missed, time: pulse.due, height: -pulse.owed() }
+    :too_small => Stem { kind: :too_small, time: pulse.due, height: pulse.size }
+  }
+}
+
+// The stems of one kind that fall on the axis.
+pub fn visible(stems: [Stem], kind: Kind, across: Axis) -> List<Stem> {
+  stems
+    .filter(stem => stem.kind == kind and across.has(stem.time))
+    .chunks_by(stem => (across.at(stem.time) / spacing).floor().to_int_clamped())
+    .filter_map(group => group.max_by(stem => stem.height.abs()))
+}
+
+pub fn stalks(stems: [Stem], across: Axis, up: Axis) -> Text {
+  stems.map(stem => "M{across.at(stem.time)},{up.at(0)}V{up.at(stem.height)}").join("")
+}
+
+// A line of no length with round ends is a dot, which stays round however the chart is stretched.
+pub fn heads(stems: [Stem], across: Axis, up: Axis) -> Text {
+  stems.map(stem => "M{across.at(stem.time)},{up.at(stem.height)}h0").join("")
+}
