@@ -3,6 +3,7 @@
 @import "./styles/plot.css";
 @import "./styles/funnel.css";
 @import "./styles/close_up.css";
+@import "./styles/overview.css";
 @import "./styles/forms.css";
 
 @palette { color: #0e7c86; gray: cool; buttons: ink }

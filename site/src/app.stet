@@ -1,6 +1,8 @@
 import uploads
+import widgets/tooltips
 import ./funnel_card { FunnelCard }
 import ./opening { OpenDialog }
+import ./overview { Overview }
 import ./stretch_card { StretchCard }
 import ./summary { Summary }
 import ./top_bar { TopBar }
@@ -11,10 +13,12 @@ view Page() {
     <main>
       <Summary/>
       <div class="charts"><FunnelCard/><StretchCard/></div>
+      <Overview/>
       <footer class="muted">
         "For water on a balance only. This page is not a medical device, and says nothing about dosing a person."
       </footer>
     </main>
     if opening.is_open { <OpenDialog/> }
+    <tooltips.Tooltips/>
   </uploads.DropZone>
 }

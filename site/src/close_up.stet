@@ -6,6 +6,7 @@ import ./charts/plot { Lines, Plot }
 import ./pulse_lane { PulseLane }
 import ./rules/units { Dose, one_unit }
 import ./study
+import ./surface { Surface }
 import ./viewport
 import ./words
 
@@ -41,6 +42,7 @@ pub view CloseUp() {
     <Doses/>
     <Errors/>
     <PulseLane across={@across} times={@times}/>
+    <Surface/>
   </div>
 }
 

@@ -1,4 +1,5 @@
 // The chosen window's figures, above a close-up of its stretch of the record.
+import icons { Icon }
 import ./close_up { CloseUp }
 import ./findings
 import ./rules/pulses
@@ -25,7 +26,7 @@ pub view StretchCard() {
       }
     </header>
     <CloseUp/>
-    <Episodes/>
+    <footer><Episodes/><ZoomButtons/></footer>
   </section>
 }
 
@@ -72,4 +73,35 @@ view Episodes() {
       </li>
     }
   </ul>
+}
+
+view ZoomButtons() {
+  <div class="zoom-buttons">
+    <button
+      class="icon small"
+      aria-label="Zoom out"
+      data-tip="Zoom out"
+      data-tip-keys="-"
+      on.click={viewport.zoom(0.5)}
+    >
+      <Icon name={icons.zoom_out}/>
+    </button>
+    <button
+      class="icon small"
+      aria-label="Zoom in"
+      data-tip="Zoom in"
+      data-tip-keys="+"
+      on.click={viewport.zoom(2.0)}
+    >
+      <Icon name={icons.zoom_in}/>
+    </button>
+    <button
+      class="icon small"
+      aria-label="Back to the window"
+      data-tip="Back to the window"
+      on.click={viewport.glide_to(viewport.home)}
+    >
+      <Icon name={icons.locate_fixed}/>
+    </button>
+  </div>
 }

@@ -1,11 +1,16 @@
 // Which part of the record the close-up shows.
+import extra/gestures { Motion }
 import ./charts/span { Span }
 import ./rules/episodes { during }
+import ./rules/units { Seconds }
 import ./study
 
 const glide_ms = 450.0
 
 var wanted = Span.whole(study.duration)
+
+// The time that the person is pointing at, whose nearest pulse is described.
+pub var pointed: Seconds? = none
 
 pub live visible = @wanted.within(study.duration)
 
@@ -21,6 +26,7 @@ pub live home = match study.chosen {
 task follow_the_choice {
   restart on study.choices_made
 
+  @pointed = none
   glide_to(@home)
 }
 
@@ -39,3 +45,21 @@ pub action glide_to(goal: Span) {
 
   @wanted = goal
 }
+
+pub fn point_at(time: Seconds?) { @pointed = time }
+
+// The person's own move takes over from any glide.
+fn move_to(span: Span) {
+  glide_to.stop()
+  @wanted = span.within(study.duration)
+}
+
+// Follows a drag, a pinch or a key in a chart that's `width` pixels wide.
+pub fn follow(motion: Motion, width: F64) {
+  dragged = @visible.shifted(-motion.dx / width * @visible.width())
+  move_to(dragged.zoomed(motion.scale, motion.x / width, study.duration))
+}
+
+pub fn zoom(scale: F64) { move_to(@visible.zoomed(scale, 0.5, study.duration)) }
+
+pub fn center_on(time: F64) { move_to(@visible.shifted(time - @visible.time_at(0.5))) }

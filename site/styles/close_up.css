@@ -17,6 +17,7 @@
 
 .bands { position: absolute; inset: 0 0 0 var(--gutter); font-size: 0.75rem }
 .band { position: absolute; inset-block: 0; min-width: 2px }
+.baseline { position: absolute; inset-inline: 0 }
 
 .band.window {
   border-inline: 1.5px solid var(--tone);
@@ -62,7 +63,6 @@
   & .stalks.too_small { stroke-dasharray: 2 2 }
   & .heads { stroke: var(--tone); stroke-width: 6.5; stroke-linecap: round }
   & .hollows { stroke: var(--card); stroke-width: 3.5; stroke-linecap: round }
-  & .baseline { position: absolute; inset-inline: 0 }
   & .size { position: absolute; translate: -0.5rem -1.3rem; color: var(--tone); font-weight: 600 }
   & .key::before { box-sizing: border-box; width: 7px; height: 7px; border: 3.5px solid var(--tone); border-radius: 50% }
   & .key.missed::before { border-width: 1.5px }
@@ -96,7 +96,47 @@
   & span { position: absolute; left: calc(100% + 0.25rem); color: var(--muted-foreground) }
 }
 
+.stretch-card > footer { display: flex; align-items: start; gap: 1rem }
+.zoom-buttons { display: flex; gap: 0.25rem }
+
+.surface {
+  position: absolute;
+  inset: 0 0 0 var(--gutter, 0);
+  z-index: 2;
+  cursor: grab;
+  touch-action: pan-y;
+  user-select: none;
+
+  &:active { cursor: grabbing }
+}
+
+.probe {
+  position: absolute;
+  inset-block: 0;
+  border-left: 1px solid var(--tone);
+  pointer-events: none;
+
+  & p {
+    position: absolute;
+    top: 0;
+    left: 0.4rem;
+    display: grid;
+    width: max-content;
+    max-width: min(14rem, 40vw);
+    margin: 0;
+    padding: 0.3rem 0.55rem;
+    border: 1px solid var(--border);
+    border-radius: 0.4rem;
+    background: var(--popover);
+    box-shadow: 0 2px 8px rgb(0 0 0 / 10%);
+    font-size: 0.75rem;
+  }
+
+  &.leftward p { left: auto; right: 0.4rem }
+}
+
 .findings {
+  flex: 1;
   min-height: 3.75rem;
   margin: 0;
   padding: 0;

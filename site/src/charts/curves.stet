@@ -1,4 +1,5 @@
 // Turns the points of the record into lines.
+import ../rules/schedule { Schedule }
 import ../rules/trace { Point }
 import ../rules/units { Seconds }
 import ./axis { Axis }
@@ -55,6 +56,20 @@ pub fn total(points: [Point], origin: Int, value: fn(Point) -> Int) -> Line {
   }
 
   joined
+}
+
+// The commanded rate, as steps from the start to `end`.
+pub fn rates(schedule: Schedule, end: Seconds) -> Line {
+  var steps = List<Vertex>(), rate = 0
+  steps.push(Vertex { time: 0, value: 0 })
+  for change in schedule.changes {
+    steps.push(Vertex { time: change.time, value: rate })
+    rate = change.rate
+    steps.push(Vertex { time: change.time, value: rate })
+  }
+
+  steps.push(Vertex { time: end, value: rate })
+  Line { pieces: [steps] }
 }
 
 pub fn Line.values(self) -> List<Int> { @pieces.flat_map(piece => piece.map(it => it.value)) }

@@ -16,3 +16,9 @@ test "thinning keeps both ends, and a spike of one reading" {
   expect piece.filter(it => it.value != 0)
     == [Vertex { time: 7770, value: -900 }, Vertex { time: 43_210, value: 900 }]
 }
+
+test "a rate is drawn level until the next" {
+  line = rates(Schedule.of([(10, 4), (30, 2)]), 50)
+  expect line.path(Axis { start: 0.0, end: 50.0 }, Axis { start: 4.0, end: 0.0 })
+    == "M0,100 20,100 20,0 60,0 60,50 100,50"
+}

@@ -26,6 +26,17 @@ pub fn Span.within(self, duration: Seconds) -> Span {
   Span { from, to: from + width }
 }
 
+// Magnifies by `scale` about the place that's `share` of the way across, which stays where it is.
+pub fn Span.zoomed(self, scale: F64, share: F64, duration: Seconds) -> Span {
+  width = min(max(@width() / max(scale, 1e-9), narrowest), F64(duration))
+  from = @time_at(share) - share * width
+  Span { from, to: from + width }
+}
+
+pub fn Span.shifted(self, seconds: F64) -> Span {
+  Span { from: @from + seconds, to: @to + seconds }
+}
+
 // Shows a stretch with some room around it, and all of each episode that it touches. So a stall is
 // shown with its catch-up, even if that came after the stretch.
 pub fn Span.around(from: Seconds, to: Seconds, all: [Episode]) -> Span {
@@ -49,3 +60,4 @@ expect Span { from: -50.0, to: 250.0 }.within(1000) == Span { from: 0.0, to: 300
 expect Span { from: 500.0, to: 502.0 }.within(1000) == Span { from: 441.0, to: 561.0 }
 expect Span { from: 500.0, to: 9000.0 }.within(10) == Span.whole(10)
 expect Span.whole(1600).toward(Span.whole(100), 0.5) == Span.whole(400)
+expect Span.whole(1000).zoomed(2.0, 0.8, 1000) == Span { from: 400.0, to: 900.0 }

@@ -122,3 +122,9 @@ pub fn due_in(pulses: [Pulse], from: Seconds, to: Seconds) -> [Pulse] {
   start = pulses.partition_point(pulse => pulse.due <= from)
   pulses[start..max(pulses.partition_point(pulse => pulse.due <= to), start)]
 }
+
+// The pulse that was due closest to this time.
+pub fn nearest(pulses: [Pulse], time: Seconds) -> Pulse? {
+  next = pulses.partition_point(pulse => pulse.due < time)
+  pulses[max(next - 1, 0)..min(next + 1, pulses.size)].min_by(pulse => (pulse.due - time).abs())
+}
