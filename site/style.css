@@ -4,6 +4,7 @@
 @import "./styles/funnel.css";
 @import "./styles/close_up.css";
 @import "./styles/overview.css";
+@import "./styles/tables.css";
 @import "./styles/forms.css";
 
 @palette { color: #0e7c86; gray: cool; buttons: ink }

@@ -5,6 +5,7 @@ import ./opening { OpenDialog }
 import ./overview { Overview }
 import ./stretch_card { StretchCard }
 import ./summary { Summary }
+import ./tables/lists { Lists }
 import ./top_bar { TopBar }
 
 view Page() {
@@ -14,6 +15,7 @@ view Page() {
       <Summary/>
       <div class="charts"><FunnelCard/><StretchCard/></div>
       <Overview/>
+      <Lists/>
       <footer class="muted">
         "For water on a balance only. This page is not a medical device, and says nothing about dosing a person."
       </footer>

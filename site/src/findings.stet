@@ -21,7 +21,7 @@ pub fn of_pulse(pulse: Pulse) -> Text {
   if pulse.burst() is some(surplus) { return "Burst of {words.dose(surplus)} extra" }
   if pulse.verdict != :too_small { return "" }
   if pulse.size < pulse.resolution {
-    return "The balance could only resolve {words.dose(pulse.resolution)}"
+    return "The balance could only resolve {words.fine_dose(pulse.resolution)}"
   }
 
   if pulse.slot.is_whole and is_crowded(pulse.slot) { return "Too few readings between pulses" }

@@ -10,7 +10,7 @@ import ./viewport
 import ./words
 
 pub view StretchCard() {
-  <section class="card stretch-card" aria-label="Stretch">
+  <section id="stretch" class="card stretch-card" aria-label="Stretch">
     <header>
       if study.chosen is some(window) {
         <hgroup aria-live="polite">

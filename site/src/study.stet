@@ -2,6 +2,7 @@
 import ./rules/analysis { Analysis, Recording, Settings, analyze }
 import ./rules/funnel { Minutes, Side }
 import ./rules/trace { Point }
+import ./rules/units { Seconds }
 import ./rules/windows { Scale }
 import ./samples/samples { Sample }
 
@@ -28,6 +29,7 @@ pub var choice = first_choice
 
 // This counts a point that's chosen again too, since that should bring its window back into view.
 pub var choices_made = 0
+pub var recordings_opened = 0
 
 pub live found = @current.analysis
 pub live rungs = funnel.usual_rungs(@found.trace, @found.measure(@scale))
@@ -89,8 +91,17 @@ pub fn adjust(settings: Settings) {
   choose(nearest_usable(@choice))
 }
 
+pub fn mark_reset(time: Seconds, is_reset: Bool) {
+  var times = @current.settings.resets_by_hand.filter(other => other != time)
+  if is_reset { times.push(time) }
+  adjust(Settings { ..@current.settings, resets_by_hand: times }) catch _ {
+    panic("a reset is no reason to refuse a recording")
+  }
+}
+
 fn begin(take study: Study) {
   @current = study
+  @recordings_opened += 1
   choose(nearest_usable(first_choice))
 }
 

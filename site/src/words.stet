@@ -25,6 +25,12 @@ pub fn signed(number: Str) -> Text {
 }
 
 pub fn dose(amount: Dose) -> Text { "{decimal(amount, units.one_unit, 3)} U" }
+
+// A pulse's size is never zero, so a tiny one gets another place.
+pub fn fine_dose(amount: Dose) -> Text {
+  "{decimal(amount, units.one_unit, if amount < 10_000 { 4 } else { 3 })} U"
+}
+
 pub fn weight(amount: Micrograms) -> Text { "{decimal(amount, units.milligram, 3)} mg" }
 pub fn percent(share: Int) -> Text { "{decimal(share, whole / 100, 1)}%" }
 

@@ -4,12 +4,12 @@ import ./units { Micrograms, Seconds }
 import ./weighings { Reading }
 
 // A gap counts too, since the balance may have been reset while nothing was being logged.
-pub table Break | label: Str       | reason: Str {
-  marked        | "Balance reset"  | "The log marks a reset here."
-  by_hand       | "Balance reset"  | "You marked a reset here."
-  fall          | "Balance reset"  | "The weight fell by more than the reset threshold."
-  zeroed        | "Balance reset"  | "The weight jumped from below zero to zero."
-  gap           | "Gap in the log" | "Readings are missing, so a reset could have gone unseen."
+pub table Break | reason: Str {
+  marked        | "The log marks a reset here."
+  by_hand       | "You marked a reset here."
+  fall          | "The weight fell by more than the reset threshold."
+  zeroed        | "The weight jumped from below zero to zero."
+  gap           | "Readings are missing, so a reset could have gone unseen."
 }
 
 // `by_hand` has the times of the readings that the person marked as following a reset.

@@ -87,6 +87,11 @@ fn usual_lag(pulses: [Pulse]) -> Seconds {
   if lags.is_empty() { 0 } else { lags.sorted()[lags.size / 2] }
 }
 
+// What landed in the pulse's slot, unless that couldn't be measured.
+pub fn Pulse.landed(self) -> Dose? {
+  if @verdict == :too_small { none } else { @slot.gain }
+}
+
 // What landed beyond the pulse itself, if that's clear of the noise and at least half a pulse.
 pub fn Pulse.burst(self) -> Dose? {
   surplus = @slot.gain - @size

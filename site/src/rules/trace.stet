@@ -1,4 +1,5 @@
 // The record with evaporation taken out, as a delivered dose beside the commanded one.
+import fields
 import ./breaks { Break, Limits }
 import ./schedule { Schedule }
 import ./units { Dose, Micrograms, Seconds, Strength, hour }
@@ -108,6 +109,7 @@ pub fn Trace.duration(self) -> Seconds { @points.last()?.time else 0 }
 
 // A break, with the times of the readings on either side, and how the weight changed between them.
 pub data Interruption { kind: Break, from: Seconds, key to: Seconds, jump: Micrograms }
+pub Interruption is fields.Fields
 
 pub fn Trace.interruptions(self) -> List<Interruption> {
   var found = List<Interruption>()

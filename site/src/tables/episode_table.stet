@@ -1,0 +1,85 @@
+// Every stall and burst.
+import fields
+import extra/data_table { column }
+import ../rules/episodes { Episode }
+import ../rules/units { Dose, Seconds }
+import ../study
+import ../words
+import ./jump { Jump }
+
+data Row {
+  start: Seconds,
+  end: Seconds,
+  missed: Int,
+  owed: Dose,
+  delay: Seconds?,
+  bursts: Int,
+  largest: Dose?,
+  caught_up: Dose,
+  net: Dose,
+}
+
+Row is fields.Fields
+
+fn Row.of(episode: Episode) -> Row {
+  Row {
+    start: episode.start,
+    end: episode.end,
+    missed: episode.missed(),
+    owed: episode.owed(),
+    delay: episode.delay(),
+    bursts: episode.bursts.size,
+    largest: episode.bursts.map(burst => burst.surplus).max(),
+    caught_up: episode.caught_up(),
+    net: episode.caught_up() - episode.owed(),
+  }
+}
+
+pub view EpisodeTable() {
+  live columns = [
+    column("start", "Began"),
+    column("missed", "Pulses missed", numeric: true),
+    column("owed", "Owed", numeric: true),
+    column("delay", "First burst after", numeric: true),
+    column("bursts", "Bursts", numeric: true),
+    column("largest", "Largest", numeric: true),
+    column("caught_up", "All bursts", numeric: true),
+    column("net", "Net", numeric: true),
+    data_table.actions_column("Actions", width: 150),
+  ]
+  live rows = study.found.episodes.map(episode => Row.of(episode))
+  live table =
+    data_table.table(@rows, row => "{row.start} {row.missed}", @columns, default_sort: "start")
+
+  <data_table.Table
+    table={@table}
+    label="Stalls and bursts"
+    cards={false}
+    empty="No missed pulses or bursts were found."
+  >
+    view cell(row, field) {
+      match field {
+        "start" => <Jump from={row.start} to={row.end}/>
+        "owed" => "{words.dose(row.owed)}"
+        "delay" => "{row.delay.map(time => words.length(time)) else "–"}"
+        "largest" => "{row.largest.map(dose => words.dose(dose)) else "–"}"
+        "caught_up" => "{words.dose(row.caught_up)}"
+        "net" => "{words.error(row.net, :units)}"
+        "actions" => if row.missed == 0 { <MarkButton time={row.start}/> }
+        else => "{@table.cell_text(row, field)}"
+      }
+    }
+  </data_table.Table>
+  <data_table.Footer table={@table}/>
+}
+
+// A jump up can't be told from a burst, so only the person can say that it was the balance.
+view MarkButton(time: Seconds) {
+  <button
+    class="small"
+    aria-label="Mark as a reset at {words.exact_clock(time)}"
+    on.click={study.mark_reset(time, true)}
+  >
+    "Mark as a reset"
+  </button>
+}

@@ -1,0 +1,19 @@
+// The link in a table's row, which shows that row's part of the record in the close-up.
+import ../charts/span { Span }
+import ../rules/units { Seconds }
+import ../study
+import ../viewport
+import ../words
+
+pub view Jump(from: Seconds, to: Seconds, is_pulse: Bool = false) {
+  <button
+    class="link row-link"
+    on.click={
+      viewport.point_at(if is_pulse { from } else { none })
+      viewport.glide_to(Span.around(from, to, study.found.episodes).within(study.duration))
+      Window.scroll_into_view("stretch")
+    }
+  >
+    {words.exact_clock(from)}
+  </button>
+}
