@@ -2,11 +2,16 @@
 import ./charts/axis { Axis }
 import ./charts/funnel_shape { Column }
 import ./charts/plot { Lines, Plot }
-import ./rules/funnel { Side }
+import ./rules/funnel { Minutes, Side }
 import ./rules/units { minute }
-import ./rules/windows { Scale }
+import ./rules/windows { Scale, whole }
 import ./study { Choice }
 import ./words
+
+type Tolerance = Decimal(1) where 0 < it <= 100, "Give a percentage from 0.1 to 100."
+
+var tolerance: Tolerance = 5
+live allowed_share = @tolerance.units * whole / 1000
 
 pub view FunnelCard() {
   <section class="card funnel-card" aria-label="Funnel">
@@ -28,6 +33,9 @@ pub view FunnelCard() {
       </div>
     </header>
     <Funnel/>
+    <footer>
+      <AnyLength/> if study.scale == :percent { <Target/> }
+    </footer>
   </section>
 }
 
@@ -37,30 +45,43 @@ view Funnel() {
 
   <Plot
     class="funnel"
+    role="group"
+    tabindex="0"
+    aria-label="Funnel. Left and right choose the length, up the excess, and down the shortfall."
+    on.keydown.left.prevent={study.step(false)}
+    on.keydown.right.prevent={study.step(true)}
+    on.keydown.up.prevent={study.choose(Choice { ..study.choice, side: :excess })}
+    on.keydown.down.prevent={study.choose(Choice { ..study.choice, side: :shortfall })}
     across={funnel_shape.length_ticks()}
     up={funnel_shape.error_ticks(@errors, study.scale)}
   >
     <Lines>
+      if study.scale == :percent {
+        for share in [@allowed_share, -@allowed_share] {
+          <path class="tolerance" d="M0,{@errors.at(share)}H100"/>
+        }
+      }
       <polygon class="body" points={funnel_shape.body(@columns, @errors)}/>
       for side in Side.all {
         <polyline class="edge {side.name}" points={funnel_shape.edge(@columns, side, @errors)}/>
       }
     </Lines>
     for column in @columns {
-      for side in Side.all { <Target column={column} side={side} errors={@errors}/> }
+      for side in Side.all { <Point column={column} side={side} errors={@errors}/> }
     }
   </Plot>
 }
 
 // Each column is two buttons, which meet midway between its points, so no click needs careful aim.
-view Target(column: Column, side: Side, errors: Axis) {
+view Point(column: Column, side: Side, errors: Axis) {
   live point = Choice { minutes: column.minutes, side }
   live middle = (errors.at(column.excess) + errors.at(column.shortfall)) / 2.0
   live length = words.length(column.minutes * minute)
   live error = words.error(column.error(side), study.scale)
 
   <button
-    class="plain target"
+    class="plain point"
+    tabindex="-1"
     aria-label="{side.label} in {@length}"
     aria-description={@error}
     aria-pressed={@point == study.choice}
@@ -79,4 +100,37 @@ view Target(column: Column, side: Side, errors: Axis) {
   >
     <span><b>{@error}</b>" in {@length}"</span>
   </div>
+}
+
+view AnyLength() {
+  var minutes: Minutes? = none
+
+  <form
+    on.submit={
+      if @minutes is some(typed) { study.choose(Choice { ..study.choice, minutes: typed }) }
+    }
+  >
+    "Any length"
+    <input
+      aria-label="Window length in minutes"
+      required
+      inputmode="numeric"
+      placeholder="min"
+      value={edit @minutes}
+    />
+    <button class="small">"Show"</button>
+  </form>
+}
+
+view Target() {
+  <p class="target">
+    <span class="key">"Within ±"</span>
+    <input aria-label="Tolerance in percent" inputmode="decimal" value={edit @tolerance}/>
+    <output>
+      match funnel.settles_at(study.rungs, @allowed_share) {
+        some(minutes) => "% from {words.length(minutes * minute)} up"
+        none => "%: never settles"
+      }
+    </output>
+  </p>
 }

@@ -32,7 +32,13 @@ pub var choices_made = 0
 pub var recordings_opened = 0
 
 pub live found = @current.analysis
-pub live rungs = funnel.usual_rungs(@found.trace, @found.measure(@scale))
+live measure = @found.measure(@scale)
+live usual_rungs = funnel.usual_rungs(@found.trace, @measure)
+
+// A length that was typed has a rung for as long as it's chosen.
+pub live rungs = if funnel.usual_lengths.has(@choice.minutes) { @usual_rungs } else {
+  (@usual_rungs + [funnel.rung(@found.trace, @choice.minutes, @measure)]).sorted_by(it => it.minutes)
+}
 
 pub live breaks = @found.trace.interruptions()
 pub live duration = @found.trace.duration()
@@ -71,6 +77,13 @@ fn of_sample(sample: Sample) -> Study {
 pub fn choose(point: Choice) {
   @choice = point
   @choices_made += 1
+}
+
+// Moves the choice to the next longer or shorter rung that has a window, if there is one.
+pub fn step(is_longer: Bool) {
+  usable = @rungs.filter(rung => rung.extremes is not none).map(rung => rung.minutes)
+  next = if is_longer { usable.first_where(it => it > @choice.minutes) } else { usable.last_where(it => it < @choice.minutes) }
+  if next is some(minutes) { choose(Choice { ..@choice, minutes }) }
 }
 
 pub fn set_scale(wanted: Scale) {

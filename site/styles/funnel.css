@@ -5,9 +5,10 @@
   margin-bottom: 1.4rem;
 
   & .body { fill: color-mix(in oklab, var(--water) 13%, transparent) }
+  & .tolerance { stroke: var(--success-mark); stroke-width: 1.25; stroke-dasharray: 4 3 }
   & .edge { stroke: var(--tone); stroke-width: 2 }
 
-  & .target {
+  & .point {
     position: absolute;
     min-width: 0;
     min-height: 0;
@@ -44,7 +45,7 @@
     &.shortfall span { top: calc(100% + 0.5rem) }
   }
 
-  & .target:is(:hover, [aria-pressed=true]) + .dot {
+  & .point:is(:hover, [aria-pressed=true]) + .dot {
     z-index: 1;
     width: 12px;
     height: 12px;
@@ -53,5 +54,17 @@
     & span { display: block }
   }
 
-  & .target:hover + .dot { z-index: 2 }
+  & .point:hover + .dot { z-index: 2 }
+}
+
+.funnel-card > footer {
+  display: flex;
+  flex-wrap: wrap;
+  justify-content: space-between;
+  gap: 0.5rem 1rem;
+  font-size: 0.8125rem;
+
+  & > * { display: flex; flex-direction: row; align-items: center; gap: 0.35rem; margin: 0 }
+  & input { width: 3.4rem; min-height: 0; height: 1.75rem; padding: 0 0.4rem; font-size: inherit }
+  & .key::before { border-top: 2px dashed var(--success-mark) }
 }
