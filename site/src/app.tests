@@ -1,4 +1,4 @@
-import test_tabs { css, open_tab }
+import test_tabs { css, open_tab, wait }
 
 with test_tabs
 
@@ -19,4 +19,13 @@ test "another sample brings its own figures" {
   expect tab.texts(css(".summary hgroup p")) == ["17,281 readings over 2 days"]
   expect tab.texts(css(".summary .figure"))[1..] == ["920", "0", "0", "0.120 mg/h"]
   expect tab.has_text(css(".summary"), "of 46.000 U")
+}
+
+test "the page fits a phone, where a tap on the funnel brings the stretch into sight" {
+  tab = open_tab("/")
+  tab.resize(360, 640)
+  tab.click("Greatest excess in 8 h")
+  wait(1s)
+  expect not tab.overflows_horizontally(css("html"))
+  expect 0.0 <= tab.bounding_box(css(".close-up")).y < 320.0
 }

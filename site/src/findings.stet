@@ -1,6 +1,8 @@
 // Says in words what was found.
 import ./rules/episodes { Episode, Stall }
+import ./rules/funnel { Side }
 import ./rules/pulses { Pulse, is_crowded }
+import ./rules/units { Dose }
 import ./words
 
 pub fn of_episode(episode: Episode) -> Text {
@@ -14,6 +16,22 @@ pub fn of_episode(episode: Episode) -> Text {
 
 fn of_stall(stall: Stall) -> Text {
   "{stall.missed.with_noun("pulse", "pulses")} missed, owing {words.dose(stall.owed)}."
+}
+
+// A warning about how to read a window's error, if it needs one. `surplus` is that error as a dose,
+// and `nearby` is the pulse that's closest to the window.
+pub fn of_window(side: Side, surplus: Dose, missed: Int, nearby: Pulse?) -> Text? {
+  if side == :excess and surplus < 0 {
+    return "Every window this long fell short, and this one least."
+  }
+
+  if side == :shortfall and surplus > 0 {
+    return "Every window this long ran over, and this one least."
+  }
+
+  // A drop lands a little after it's due, so the gap between two can be worth a little over one pulse.
+  if missed > 0 or 4 * surplus.abs() > 5 * (try nearby).size { return none }
+  "This is about one pulse or less. Even a perfect pump shows that, as a window can end between pulses."
 }
 
 // Why a pulse couldn't be resolved, or what was unusual about it. This is empty for most.

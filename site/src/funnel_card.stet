@@ -10,6 +10,9 @@ import ./words
 
 type Tolerance = Decimal(1) where 0 < it <= 100, "Give a percentage from 0.1 to 100."
 
+// On a screen this narrow, page.css puts the stretch below the funnel, where it's out of sight.
+const is_stacked = "(max-width: 62rem)"
+
 var tolerance: Tolerance = 5
 live allowed_share = @tolerance.units * whole / 1000
 
@@ -66,6 +69,9 @@ view Funnel() {
         <polyline class="edge {side.name}" points={funnel_shape.edge(@columns, side, @errors)}/>
       }
     </Lines>
+    <p class="legend">
+      for side in Side.all { <span class="key {side.name}">{side.label}</span> }
+    </p>
     for column in @columns {
       for side in Side.all { <Point column={column} side={side} errors={@errors}/> }
     }
@@ -89,7 +95,10 @@ view Point(column: Column, side: Side, errors: Axis) {
     style.width="{column.right - column.left}%"
     style.top="{if side == :excess { 0.0 } else { @middle }}%"
     style.height="{if side == :excess { @middle } else { 100.0 - @middle }}%"
-    on.click={study.choose(@point)}
+    on.click={
+      study.choose(@point)
+      if Window.matches_media(is_stacked) { Window.scroll_into_view("stretch") }
+    }
   ></button>
   <div
     class="dot {side.name}"

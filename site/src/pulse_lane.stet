@@ -8,9 +8,8 @@ import ./study
 import ./viewport
 import ./words
 
-// With more pulses than these in view, their heads would merge, and then so would their labels.
+// With more pulses than this in view, their heads would merge.
 const most_heads = 160
-const most_labels = 60
 
 live all_stems = study.found.pulses.map(pulse => Stem.of(pulse))
 
@@ -45,16 +44,15 @@ pub view PulseLane(across: Axis, times: [Tick]) {
       <span class="key burst">"burst"</span>
       <span class="key too_small">"too small"</span>
     </p>
-    for i, stem in @shown key i {
-      if stem.surplus is some(surplus) and @shown.size <= most_labels {
-        <span
-          class="size burst"
-          style.left="{across.at(stem.time)}%"
-          style.top="{@up.at(stem.height)}%"
-        >
-          "+{words.decimal(surplus, one_unit, 2)}"
-        </span>
-      }
+    for i, stem in stems.labeled(@shown, across, @up) key i {
+      surplus = stem.surplus else continue
+      <span
+        class="size burst"
+        style.left="{across.at(stem.time)}%"
+        style.top="{@up.at(stem.height)}%"
+      >
+        "+{words.decimal(surplus, one_unit, 2)}"
+      </span>
     }
   </Plot>
 }

@@ -2,7 +2,7 @@
 import icons { Icon }
 import ./close_up { CloseUp }
 import ./findings
-import ./rules/pulses
+import ./rules/pulses { Tally }
 import ./rules/units { minute }
 import ./study { Chosen }
 import ./summary { Figure }
@@ -26,14 +26,32 @@ pub view StretchCard() {
       }
     </header>
     <CloseUp/>
-    <footer><Episodes/><ZoomButtons/></footer>
+    <footer>
+      <div class="findings">
+        if study.chosen is some(window) and warning_for(window) is some(warning) {
+          <p class="caveat">{warning}</p>
+        }
+        <Episodes/>
+      </div>
+      <ZoomButtons/>
+    </footer>
   </section>
+}
+
+fn tally_of(window: Chosen) -> Tally {
+  pulses.tally(pulses.due_in(study.found.pulses, window.from.time, window.to.time))
+}
+
+fn warning_for(window: Chosen) -> Text? {
+  surplus = study.found.measure(:units).error(window.from, window.to)
+  nearby = pulses.nearest(study.found.pulses, (window.from.time + window.to.time) / 2)
+  findings.of_window(study.choice.side, surplus, tally_of(window).missed, nearby)
 }
 
 view WindowFigures(window: Chosen) {
   live delivered = window.to.delivered - window.from.delivered
   live commanded = window.to.commanded - window.from.commanded
-  live tally = pulses.tally(pulses.due_in(study.found.pulses, window.from.time, window.to.time))
+  live tally = tally_of(window)
   live is_floored = @commanded < study.found.measure(:percent).slowest_dose(window.from, window.to)
 
   <dl class="figures">
@@ -60,7 +78,7 @@ view WindowFigures(window: Chosen) {
 view Episodes() {
   live shown = viewport.episodes_in_view.sorted_by(it => -max(it.owed(), it.caught_up()))
 
-  <ul class="findings" aria-label="Stalls and bursts in view">
+  <ul aria-label="Stalls and bursts in view">
     for i, episode in @shown.first_items(2) key i {
       <li><b>{words.clock(episode.start)}</b>" {findings.of_episode(episode)}"</li>
     }

@@ -82,3 +82,15 @@ test "the close-up draws the window, the stall and each pulse in its place" {
 fn minutes(places: [(F64, F64)]) -> List<Int> {
   places.map(((x, _)) => (52.0 + x * 0.31).round().to_int_clamped())
 }
+
+test "an error that could be misread comes with a warning" {
+  tab = jam_tab()
+  choose(tab, "Greatest shortfall in 12 min")
+  expect not tab.is_visible(css(".caveat"))
+  choose(tab, "Greatest excess in 2 h")
+  expect tab.texts(css(".caveat")) == ["Every window this long fell short, and this one least."]
+  tab.click("Samples")
+  tab.click("Steady pump")
+  choose(tab, "Greatest shortfall in 5 min")
+  expect tab.has_text(css(".caveat"), "about one pulse or less")
+}

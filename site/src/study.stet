@@ -36,8 +36,12 @@ live measure = @found.measure(@scale)
 live usual_rungs = funnel.usual_rungs(@found.trace, @measure)
 
 // A length that was typed has a rung for as long as it's chosen.
-pub live rungs = if funnel.usual_lengths.has(@choice.minutes) { @usual_rungs } else {
-  (@usual_rungs + [funnel.rung(@found.trace, @choice.minutes, @measure)]).sorted_by(it => it.minutes)
+pub live rungs = if funnel.usual_lengths.has(@choice.minutes) {
+  @usual_rungs
+} else {
+  (@usual_rungs + [funnel.rung(@found.trace, @choice.minutes, @measure)]).sorted_by(
+    it => it.minutes
+  )
 }
 
 pub live breaks = @found.trace.interruptions()
@@ -82,7 +86,12 @@ pub fn choose(point: Choice) {
 // Moves the choice to the next longer or shorter rung that has a window, if there is one.
 pub fn step(is_longer: Bool) {
   usable = @rungs.filter(rung => rung.extremes is not none).map(rung => rung.minutes)
-  next = if is_longer { usable.first_where(it => it > @choice.minutes) } else { usable.last_where(it => it < @choice.minutes) }
+  next = if is_longer {
+    usable.first_where(it => it > @choice.minutes)
+  } else {
+    usable.last_where(it => it < @choice.minutes)
+  }
+
   if next is some(minutes) { choose(Choice { ..@choice, minutes }) }
 }
 

@@ -16,6 +16,9 @@ pub view TopBar() {
     </svg>
     <h1>"Pump Accuracy Window"</h1>
     <span class="badge warning">"Bench data only"</span>
+    <p class="tagline muted">
+      "A pump drips onto a balance for days. How wrong does it get, and for how long?"
+    </p>
     <div class="row end">
       <SampleMenu/>
       <button class="ghost" on.click={@is_adjusting = true}>

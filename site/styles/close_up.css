@@ -31,8 +31,7 @@
   display: flex;
   gap: 0.75rem;
   margin: 0;
-  padding-right: 0.25rem;
-  background: var(--card);
+  padding-left: 0.1rem;
   color: var(--muted-foreground);
   white-space: nowrap;
   pointer-events: none;
@@ -63,7 +62,7 @@
   & .stalks.too_small { stroke-dasharray: 2 2 }
   & .heads { stroke: var(--tone); stroke-width: 6.5; stroke-linecap: round }
   & .hollows { stroke: var(--card); stroke-width: 3.5; stroke-linecap: round }
-  & .size { position: absolute; translate: -0.5rem -1.3rem; color: var(--tone); font-weight: 600 }
+  & .size { position: absolute; translate: 0.35rem -0.9rem; color: var(--tone); font-weight: 600 }
   & .key::before { box-sizing: border-box; width: 7px; height: 7px; border: 3.5px solid var(--tone); border-radius: 50% }
   & .key.missed::before { border-width: 1.5px }
 }
@@ -85,7 +84,7 @@
     font-weight: 600;
     white-space: nowrap;
 
-    @container (max-width: 1.25rem) { display: none }
+    @container (max-width: 2.25rem) { display: none }
   }
 }
 
@@ -138,11 +137,9 @@
 .findings {
   flex: 1;
   min-height: 3.75rem;
-  margin: 0;
-  padding: 0;
-  list-style: none;
   font-size: 0.8125rem;
   line-height: 1.25rem;
 
-  & li { margin: 0 }
+  & * { margin: 0; padding: 0; list-style: none }
+  & .caveat { color: var(--warning) }
 }

@@ -1,8 +1,8 @@
 .funnel {
   flex: 1;
   min-height: 21rem;
+  margin-block: 1.1rem;
   margin-right: 0.5rem;
-  margin-bottom: 1.4rem;
 
   & .body { fill: color-mix(in oklab, var(--water) 13%, transparent) }
   & .tolerance { stroke: var(--success-mark); stroke-width: 1.25; stroke-dasharray: 4 3 }

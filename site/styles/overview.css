@@ -12,6 +12,9 @@
   & .surface { cursor: ew-resize }
   & .band.stall { inset-block: -0.9rem auto; height: 0.9rem; min-width: 3px }
   & .band.stall span { display: none }
+  & .key::before { width: 4px; border-top-width: 0.7rem; border-radius: 2px }
+
+  @media (max-width: 40rem) { & .band.break span { display: none } }
 }
 
 .band.frame {

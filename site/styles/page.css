@@ -22,6 +22,7 @@ main {
   & .row { --gap: 0.25rem }
 }
 
+.tagline { margin: 0 0.25rem; font-size: 0.8125rem }
 .logo { width: 1.6rem; fill: none; stroke-width: 3.5; stroke-linecap: round }
 .logo path { stroke: var(--tone) }
 .samples small { display: block; max-width: 17rem; white-space: normal }
@@ -76,6 +77,10 @@ main > footer { font-size: 0.8125rem; text-align: center }
   display: grid;
   grid-template-columns: minmax(0, 5fr) minmax(0, 7fr);
   gap: 1rem;
+}
+
+@media (max-width: 84rem) {
+  .tagline { display: none }
 }
 
 @media (max-width: 62rem) {

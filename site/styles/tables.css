@@ -2,6 +2,7 @@
   font-variant-numeric: tabular-nums;
 
   & [role=tabpanel] { display: grid; grid-template-columns: minmax(0, 1fr); gap: 0.75rem; margin: 0; padding: 0 }
+  & td .link { color: var(--primary-text); font-weight: 500 }
   & td { white-space: nowrap }
 
   /* A row's own buttons lie above the link that covers it. */

@@ -9,7 +9,7 @@ pub type Curve = linear | logarithmic | compressed(knee: F64)
 pub data Axis { start: F64, end: F64, curve: Curve = :linear }
 
 // `at` is a percentage of the way along the axis.
-pub data Tick { at: F64, label: Text }
+pub data Tick { at: F64, label: Text, is_zero: Bool = false }
 
 fn Curve.bend(self, value: F64) -> F64 {
   match self {
@@ -35,7 +35,9 @@ pub fn upright(low: Int, high: Int, least_range: Int) -> Axis {
 }
 
 pub fn Axis.ticks(self, values: [Int], label: fn(Int) -> Text) -> List<Tick> {
-  values.filter(value => @has(value)).map(value => Tick { at: @at(value), label: label(value) })
+  values
+    .filter(value => @has(value))
+    .map(value => Tick { at: @at(value), label: label(value), is_zero: value == 0 })
 }
 
 // At most about `count` ticks, at multiples of 1, 2 or 5 times a power of ten.
@@ -66,7 +68,7 @@ fn Axis.multiples(self, step: Int) -> List<Int> {
 expect Axis { start: 10.0, end: 1000.0, curve: :logarithmic }.at(100) == 50.0
 
 expect Axis { start: 7.0, end: -3.0 }.round_ticks(3, it => "{it}")
-  == [Tick { at: 70.0, label: "0" }, Tick { at: 20.0, label: "5" }]
+  == [Tick { at: 70.0, label: "0", is_zero: true }, Tick { at: 20.0, label: "5" }]
 
 expect Axis { start: 500.0, end: 4000.0 }.time_ticks(4).map(it => it.label)
   == ["0:15", "0:30", "0:45", "1:00"]

@@ -61,7 +61,7 @@ pub fn length_ticks() -> List<Tick> {
 
 pub fn error_ticks(errors: Axis, scale: Scale) -> List<Tick> {
   if scale == :units {
-    return errors.round_ticks(8, it => words.signed(words.brief(it, one_unit)))
+    return errors.round_ticks(12, it => "{words.signed(words.brief(it, one_unit))} U")
   }
 
   var shown = List<Int>()

@@ -5,12 +5,7 @@ import ./axis { Tick }
 pub view Plot(across: [Tick], up: [Tick], children: view(), labels_across: Bool = true, ...div) {
   <div class="plot" ...>
     for i, tick in up key i {
-      <div
-        class="rule-up"
-        class.zero={tick.label == "0" or tick.label == "0%"}
-        style.top="{tick.at}%"
-        aria-hidden="true"
-      >
+      <div class="rule-up" class.zero={tick.is_zero} style.top="{tick.at}%" aria-hidden="true">
         <span>{tick.label}</span>
       </div>
     }

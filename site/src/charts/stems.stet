@@ -7,6 +7,10 @@ import ./axis { Axis }
 // drawn.
 const spacing = 0.1
 
+// The room that a label needs, as percentages of the chart on a narrow screen.
+const label_width = 12.0
+const label_height = 14.0
+
 // These are in the order that they're painted, so that trouble is on top.
 pub type Kind = seen | too_small | burst | missed
 
@@ -31,6 +35,21 @@ pub fn visible(stems: [Stem], kind: Kind, across: Axis) -> List<Stem> {
     .filter(stem => stem.kind == kind and across.has(stem.time))
     .chunks_by(stem => (across.at(stem.time) / spacing).floor().to_int_clamped())
     .filter_map(group => group.max_by(stem => stem.height.abs()))
+}
+
+// The bursts that have room for a label, which goes to the right of the head.
+pub fn labeled(stems: [Stem], across: Axis, up: Axis) -> List<Stem> {
+  var chosen = List<Stem>()
+  for stem in stems.filter(it => it.kind == :burst).sorted_by(it => -it.height) {
+    is_crowded = chosen.any(other => {
+      (across.at(other.time) - across.at(stem.time)).abs() < label_width
+        and (up.at(other.height) - up.at(stem.height)).abs() < label_height
+    })
+
+    if not is_crowded { chosen.push(stem) }
+  }
+
+  chosen
 }
 
 pub fn stalks(stems: [Stem], across: Axis, up: Axis) -> Text {

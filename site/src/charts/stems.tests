@@ -14,3 +14,14 @@ test "crowded stems are thinned to the longest" {
   thinned = visible(stems, :seen, Axis { start: 0.0, end: 10_000.0 })
   expect thinned.size <= 1001 and thinned.any(stem => stem.height == 9)
 }
+
+test "of two bursts whose labels would overlap, the larger gets one" {
+  bursts = [(10, 50), (12, 55), (14, 10), (60, 50)].map(((time, height)) => Stem {
+    kind: :burst,
+    time,
+    height,
+  })
+
+  percent = Axis { start: 0.0, end: 100.0 }
+  expect labeled(bursts, percent, percent).map(stem => stem.time) == [12, 60, 14]
+}

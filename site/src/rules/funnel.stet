@@ -11,9 +11,9 @@ pub const usual_lengths: List<Minutes> = [
   210, 240, 300, 360, 420, 480, 600, 720, 840, 1020, 1200, 1440,
 ]
 
-pub table Side | label: Str           | comparison: Str {
-  excess       | "Greatest excess"    | "more"
-  shortfall    | "Greatest shortfall" | "less"
+pub table Side | label: Str {
+  excess       | "Greatest excess"
+  shortfall    | "Greatest shortfall"
 }
 
 // `extremes` is none if the record has no complete window this long.
