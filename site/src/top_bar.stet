@@ -1,6 +1,7 @@
 // The page's name, and the ways to bring a recording in.
 import icons { Icon }
 import widgets/menus
+import ./downloads { DownloadMenu }
 import ./opening
 import ./samples/samples { Sample }
 import ./settings { SettingsDialog }
@@ -24,6 +25,7 @@ pub view TopBar() {
       <button class="ghost" on.click={@is_adjusting = true}>
         <Icon name={icons.sliders_horizontal}/>"Settings"
       </button>
+      <DownloadMenu/>
       <button class="primary" on.click={opening.show()}>
         <Icon name={icons.folder_open}/>"Open a recording"
       </button>
