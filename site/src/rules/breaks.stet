@@ -9,8 +9,12 @@ pub table Break | reason: Str {
   by_hand       | "You marked a reset here."
   fall          | "The weight fell by more than the reset threshold."
   zeroed        | "The weight jumped from below zero to zero."
+  leap | "The weight rose by over a gram, which is too much to be the pump."
   gap           | "Readings are missing, so a reset could have gone unseen."
 }
+
+// This is a third of a full reservoir. A rise like it is the beaker being put back or topped up.
+const largest_rise: Micrograms = 1_000_000
 
 // `by_hand` has the times of the readings that the person marked as following a reset.
 pub data Limits { largest_fall: Micrograms, longest_gap: Seconds, by_hand: List<Seconds> = [] }
@@ -22,8 +26,8 @@ pub fn between(before: Reading, after: Reading, limits: Limits) -> Break? {
   claim if before.weight - after.weight > limits.largest_fall { result is not none }
   claim if after.time - before.time > limits.longest_gap { result is not none }
 
-  // A burst from the pump isn't mistaken for a reset, however large, unless it starts below zero.
-  claim if result is some(found) and 0 <= before.weight <= after.weight {
+  // A burst from the pump isn't mistaken for a reset, unless it starts below zero or is over a gram.
+  claim if result is some(found) and 0 <= before.weight <= after.weight <= before.weight + 1_000_000 {
     found == :marked or found == :by_hand or found == :gap
   }
 
@@ -31,6 +35,7 @@ pub fn between(before: Reading, after: Reading, limits: Limits) -> Break? {
   if limits.by_hand.has(after.time) { return :by_hand }
   if before.weight - after.weight > limits.largest_fall { return :fall }
   if is_zeroed(before, after, limits) { return :zeroed }
+  if after.weight - before.weight > largest_rise { return :leap }
   if after.time - before.time > limits.longest_gap { return :gap }
   none
 }

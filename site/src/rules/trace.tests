@@ -37,3 +37,8 @@ test "the balance's last digit and its interval are read from the log" {
   expect weighed([0, 300, -1201]).last_digit() == 1
   expect weighed([0, 0, 0], interval: 7).usual_interval() == 7
 }
+
+test "a beaker that's lifted and put back isn't a delivery" {
+  trace = traced(weighed([5000, -20_000_000, 4000, 1_004_000]), [])
+  expect trace.points.map(point => point.break_before) == [none, some(:fall), some(:leap), none]
+}
