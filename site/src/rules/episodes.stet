@@ -6,6 +6,9 @@ import ./units { Dose, Seconds, hour }
 // A burst that comes later than this after the last sign of trouble isn't counted as catching up.
 const longest_wait = hour
 
+// A sticking pump may get a pulse out now and then, so this many in a row don't end a stall.
+const longest_lull = 2
+
 // Pulses that were missed, from the one due at `from` to the one due at `to`.
 pub data Stall { from: Seconds, to: Seconds, missed: Int, owed: Dose }
 
@@ -29,8 +32,8 @@ pub fn find(trace: Trace, pulses: [Pulse]) -> List<Episode> {
   var episodes = List<Episode>()
   for i, pulse in pulses {
     if pulse.verdict == :missed {
-      // A stall is a row of missed pulses, so any other verdict ends it.
-      is_same_stall = i > 0 and pulses[i - 1].verdict == :missed
+      is_same_stall = pulses[..i].last_items(longest_lull + 1).any(it => it.verdict == :missed)
+        and episodes.last()?.bursts.size == some(0)
       add_miss(edit episodes, pulse, is_same_stall)
     } else if pulse.burst() is some(surplus) {
       burst = Burst { time: pulse.slot.steepest, surplus }

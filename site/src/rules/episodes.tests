@@ -31,3 +31,9 @@ test "a burst after more than an hour, or after a reset, isn't a catch-up" {
 }
 
 test "a steady pump has no episodes" { expect episodes_of([1, 1, 1]).is_empty() }
+
+test "a stall outlasts a pulse or two that get through, but not three, or a burst" {
+  expect outline(episodes_of([1, 0, 0, 1, 1, 0, 4, 1])) == [(3, [3])]
+  expect outline(episodes_of([1, 0, 1, 1, 1, 0, 1])) == [(1, []), (1, [])]
+  expect outline(episodes_of([1, 0, 2, 0, 1])) == [(1, [1]), (1, [])]
+}
