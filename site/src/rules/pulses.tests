@@ -63,3 +63,8 @@ test "a pulse at the very start of a stretch belongs to the stretch before" {
   found = searched(weighed(dripped([p, p, p, p])), 4).pulses
   expect due_in(found, 180, 540).map(pulse => pulse.due) == [360, 540]
 }
+
+test "a lone pulse is missed only if the record goes on well past it" {
+  expect verdicts(List.filled(19, 0), 1) == [:too_small]
+  expect verdicts(List.filled(28, 0), 1) == [:missed]
+}

@@ -26,7 +26,8 @@ pub fn edges(commands: [Command], lag: Seconds, end: Seconds) -> List<Seconds> {
   claim result.size == commands.size + 1
 
   count = commands.size
-  if count < 2 { return List.filled_by(count + 1, i => i * end) }
+  if count == 0 { return [0] }
+  if count == 1 { return [0, max(commands[0].due * 3 / 2 + lag, end)] }
   (first, last) = (commands[0].due, commands[count - 1].due)
   opening = min(first - (commands[1].due - first) / 2 + lag, 0)
   closing = max(last + (last - commands[count - 2].due) / 2 + lag, end)
