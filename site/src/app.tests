@@ -29,3 +29,8 @@ test "the page fits a phone, where a tap on the funnel brings the stretch into s
   expect not tab.overflows_horizontally(css("html"))
   expect 0.0 <= tab.bounding_box(css(".close-up")).y < 320.0
 }
+
+test "clicking and typing at random breaks nothing" {
+  set_time_limit(3m)
+  open_tab("/").run_random_steps(80)
+}

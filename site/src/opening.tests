@@ -67,3 +67,13 @@ test "a bad file is explained, and Cancel leaves the open recording alone" {
   tab.click("Open a recording")
   expect tab.count(css(".source")) == 0 and tab.count(role(:alert)) == 0
 }
+
+test "a week of readings, one a second, is analyzed" {
+  set_time_limit(3m)
+  var text = "time_s,weight_ug,rate_u_h\n0,0,1\n"
+  for time in 1..=604_900 { text.add("{time},{time / 180 * 499 + time * 7919 % 11}\n") }
+  tab = open_tab("/")
+  drop(tab, "week.csv", text)
+  jam.analyze(tab)
+  expect tab.texts(css(".summary .figure"))[..4] == ["0.0%", "3,360", "0", "0"]
+}
