@@ -16,7 +16,8 @@ test "another sample brings its own figures" {
   tab.click("Steady pump")
 
   // It runs for 46 hours at 1 U/h, which is 920 pulses.
-  expect tab.texts(css(".summary hgroup p")) == ["17,281 readings over 2 days"]
+  expect tab.texts(css(".summary hgroup p"))
+    == ["A pump dripping onto a balance: 17,281 readings over 2 days"]
   expect tab.texts(css(".summary .figure"))[1..] == ["920", "0", "0", "0.120 mg/h"]
   expect tab.has_text(css(".summary"), "of 46.000 U")
 }
@@ -33,4 +34,12 @@ test "the page fits a phone, where a tap on the funnel brings the stretch into s
 test "clicking and typing at random breaks nothing" {
   set_time_limit(3m)
   open_tab("/").run_random_steps(80)
+}
+
+test "the method is explained" {
+  tab = open_tab("/")
+  tab.click("How it works")
+  expect tab.is_visible(css("h3", text: "Resets"))
+  tab.click("Close")
+  expect not tab.is_visible(css("h3", text: "Resets"))
 }

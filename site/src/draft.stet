@@ -3,12 +3,16 @@ import ./rules/analysis { Settings }
 import ./rules/commands { Pulsing }
 import ./rules/units { Strength }
 
-// These have six places for a dose and three for a weight, so their `units` are the rules' own.
-pub type PulseUnits = Decimal(6) where 0.0001 <= it <= 5, "Give a size from 0.0001 to 5 U."
+// A rate has six places and evaporation three, so their `units` are the ones that the rules count
+// in.
+pub type PulseUnits = Decimal(4) where 0.0001 <= it <= 5, "Give a size from 0.0001 to 5 U."
 pub type Rate = Decimal(6) where 0.001 <= it <= 100, "Give a rate from 0.001 to 100 U/h."
 pub type Evaporation = Decimal(3) where 0 <= it <= 100, "Give a rate from 0 to 100 mg/h."
-pub type Fall = Decimal(3) where 0.01 <= it <= 10_000, "Give a weight from 0.01 to 10,000 mg."
+pub type Fall = Decimal(2) where 0.01 <= it <= 10_000, "Give a weight from 0.01 to 10,000 mg."
 pub type Interval = Int where 1 <= it <= 7200, "Give a time from 1 to 7,200 seconds."
+
+const dose_per_size_unit = 100
+const micrograms_per_fall_unit = 10
 
 pub table PulseKind | label: Str {
   fixed_size        | "A fixed size, more or less often"
@@ -27,7 +31,7 @@ pub data Draft {
 // Returns none while a field that's needed is blank.
 pub fn Draft.settings(self) -> Settings? {
   pulsing: Pulsing = match @kind {
-    :fixed_size => :fixed_size((try @size).units)
+    :fixed_size => :fixed_size((try @size).units * dose_per_size_unit)
     :fixed_interval => :fixed_interval(try @interval)
   }
 
@@ -35,7 +39,7 @@ pub fn Draft.settings(self) -> Settings? {
     pulsing,
     strength: @strength,
     evaporation: @evaporation?.units,
-    largest_fall: (try @largest_fall).units,
+    largest_fall: (try @largest_fall).units * micrograms_per_fall_unit,
   }
 }
 
@@ -43,11 +47,11 @@ pub fn Draft.of(settings: Settings) -> Draft {
   common = Draft {
     strength: settings.strength,
     evaporation: settings.evaporation.map(rate => Evaporation.units(rate)),
-    largest_fall: Fall.units(settings.largest_fall),
+    largest_fall: Fall.units(settings.largest_fall / micrograms_per_fall_unit),
   }
 
   match settings.pulsing {
-    :fixed_size(size) => Draft { ..common, size: PulseUnits.units(size) }
+    :fixed_size(size) => Draft { ..common, size: PulseUnits.units(size / dose_per_size_unit) }
     :fixed_interval(interval) => Draft { ..common, kind: :fixed_interval, interval }
   }
 }

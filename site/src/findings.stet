@@ -29,7 +29,8 @@ pub fn of_window(side: Side, surplus: Dose, missed: Int, nearby: Pulse?) -> Text
     return "Every window this long ran over, and this one least."
   }
 
-  // A drop lands a little after it's due, so the gap between two can be worth a little over one pulse.
+  // A drop lands a little after it's due, so the gap between two can be worth a little over one
+  // pulse.
   if missed > 0 or 4 * surplus.abs() > 5 * (try nearby).size { return none }
   "This is about one pulse or less. Even a perfect pump shows that, as a window can end between pulses."
 }

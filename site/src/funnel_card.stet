@@ -102,7 +102,7 @@ view Point(column: Column, side: Side, errors: Axis) {
   ></button>
   <div
     class="dot {side.name}"
-    class.leftward={column.x > 60.0}
+    class.leftward={column.x > 72.0}
     style.left="{column.x}%"
     style.top="{errors.at(column.error(side))}%"
     aria-hidden="true"

@@ -7,7 +7,8 @@ const weights_only = "time_min,weight_g\n0,1.000000\n1,1.009982\n2,1.019964\n3,1
 
 test "a dropped file is analyzed" {
   tab = jam_tab()
-  expect tab.texts(css(".summary hgroup > *")) == ["jam.csv", "911 readings over 2 h 31 min"]
+  expect tab.texts(css(".summary hgroup > *"))
+    == ["jam.csv", "A pump dripping onto a balance: 911 readings over 2 h 31 min"]
 
   // 39 pulses landed. 7,300 seconds were commanded, less the 10 across the reset.
   expect tab.texts(css(".summary dd")) == [

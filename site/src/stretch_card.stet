@@ -15,7 +15,9 @@ pub view StretchCard() {
       if study.chosen is some(window) {
         <hgroup aria-live="polite">
           <h2>"{study.choice.side.label} in {words.length(study.choice.minutes * minute)}"</h2>
-          <p>"From {words.exact_clock(window.from.time)} to {words.exact_clock(window.to.time)}"</p>
+          <p>
+            "From {words.exact_clock(window.from.time)} to {words.exact_clock(window.to.time)} into the test"
+          </p>
         </hgroup>
         <WindowFigures window={window}/>
       } else {

@@ -12,7 +12,7 @@ test "the worst shortfall links to the stall" {
   tab = jam_tab()
   choose(tab, "Greatest shortfall in 12 min")
   expect tab.texts(css(".stretch-card hgroup > *"))
-    == ["Greatest shortfall in 12 min", "From 1:00:00 to 1:12:00"]
+    == ["Greatest shortfall in 12 min", "From 1:00:00 to 1:12:00 into the test"]
   expect tab.texts(css(".stretch-card dd"))
     == ["−100.0%", "−0.200 U", "0.000 U", "of 0.200 U", "4 missed", "0 seen, 0 too small"]
 }
@@ -30,7 +30,7 @@ test "the worst excess links to the burst, on either scale" {
 test "no window reaches across the reset" {
   tab = jam_tab()
   choose(tab, "Greatest shortfall in 2 h")
-  expect tab.texts(css(".stretch-card hgroup p")) == ["From 0:00:50 to 2:00:50"]
+  expect tab.texts(css(".stretch-card hgroup p")) == ["From 0:00:50 to 2:00:50 into the test"]
   expect not tab.is_visible("Greatest shortfall in 2 h 30 min")
 
   // This window includes the rest at the start, so its 0.064 U is a share of two hours at 1 U/h.

@@ -15,7 +15,9 @@ pub view Summary() {
           <span class="badge">"Simulated"</span>
         }
       </h2>
-      <p>"{@readings} over {words.length(study.found.trace.duration())}"</p>
+      <p>
+        "A pump dripping onto a balance: {@readings} over {words.length(study.found.trace.duration())}"
+      </p>
     </hgroup>
     <dl class="figures">
       <Overall/>

@@ -2,6 +2,7 @@
 import icons { Icon }
 import widgets/menus
 import ./downloads { DownloadMenu }
+import ./method { MethodSheet }
 import ./opening
 import ./samples/samples { Sample }
 import ./settings { SettingsDialog }
@@ -9,6 +10,7 @@ import ./study
 
 pub view TopBar() {
   var is_adjusting = false
+  var is_explaining = false
 
   <header class="top-bar">
     <svg class="logo" viewBox="0 0 32 32" aria-hidden="true">
@@ -17,20 +19,22 @@ pub view TopBar() {
     </svg>
     <h1>"Pump Accuracy Window"</h1>
     <span class="badge warning">"Bench data only"</span>
-    <p class="tagline muted">
-      "A pump drips onto a balance for days. How wrong does it get, and for how long?"
-    </p>
     <div class="row end">
+      <button class="ghost" on.click={@is_explaining = true}>
+        <Icon name={icons.book_open}/>"How it works"
+      </button>
       <SampleMenu/>
       <button class="ghost" on.click={@is_adjusting = true}>
         <Icon name={icons.sliders_horizontal}/>"Settings"
       </button>
       <DownloadMenu/>
-      <button class="primary" on.click={opening.show()}>
-        <Icon name={icons.folder_open}/>"Open a recording"
+      <button class="primary" aria-label="Open a recording" on.click={opening.show()}>
+        <Icon name={icons.folder_open}/>
+        <span>"Open"<span class="wide-only">" a recording"</span></span>
       </button>
     </div>
   </header>
+  if @is_explaining { <MethodSheet on.close={@is_explaining = false}/> }
   if @is_adjusting { <SettingsDialog on.close={@is_adjusting = false}/> }
 }
 

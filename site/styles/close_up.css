@@ -63,8 +63,8 @@
   & .heads { stroke: var(--tone); stroke-width: 6.5; stroke-linecap: round }
   & .hollows { stroke: var(--card); stroke-width: 3.5; stroke-linecap: round }
   & .size { position: absolute; translate: 0.35rem -0.9rem; color: var(--tone); font-weight: 600 }
-  & .key::before { box-sizing: border-box; width: 7px; height: 7px; border: 3.5px solid var(--tone); border-radius: 50% }
-  & .key.missed::before { border-width: 1.5px }
+  & .key::before { box-sizing: border-box; width: 7px; height: 7px; border: 1.5px solid var(--tone); border-radius: 50% }
+  & .key:not(.missed)::before { background: var(--tone) }
 }
 
 /* A stall is a bar over its pulses, whose label only shows if there's room for it. */

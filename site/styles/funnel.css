@@ -6,6 +6,7 @@
 
   & .body { fill: color-mix(in oklab, var(--water) 13%, transparent) }
   & .tolerance { stroke: var(--success-mark); stroke-width: 1.25; stroke-dasharray: 4 3 }
+  & .legend { left: auto; right: 0 }
   & .edge { stroke: var(--tone); stroke-width: 2 }
 
   & .point {

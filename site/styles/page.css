@@ -22,10 +22,17 @@ main {
   & .row { --gap: 0.25rem }
 }
 
-.tagline { margin: 0 0.25rem; font-size: 0.8125rem }
 .logo { width: 1.6rem; fill: none; stroke-width: 3.5; stroke-linecap: round }
 .logo path { stroke: var(--tone) }
+.samples button { padding-block: 0.4rem }
 .samples small { display: block; max-width: 17rem; white-space: normal }
+
+.method {
+  font-size: 0.875rem;
+
+  & header { display: flex; align-items: center; justify-content: space-between }
+  & h3 { font-size: 0.9375rem }
+}
 
 main > footer { font-size: 0.8125rem; text-align: center }
 
@@ -79,16 +86,16 @@ main > footer { font-size: 0.8125rem; text-align: center }
   gap: 1rem;
 }
 
-@media (max-width: 84rem) {
-  .tagline { display: none }
-}
-
 @media (max-width: 62rem) {
   .charts { grid-template-columns: minmax(0, 1fr) }
 }
 
 @media (max-width: 40rem) {
   main, .top-bar { padding-inline: 0.625rem }
+  .top-bar .row { flex: 1 0 100%; justify-content: space-between; gap: 0 }
+  .top-bar button { font-size: 0.8125rem }
+  .top-bar .ghost { padding-inline: 0.4rem }
+  .top-bar button svg { display: none }
   .figures { column-gap: 1.25rem }
   .card { padding-inline: 0.75rem }
 }

@@ -9,7 +9,7 @@ pub table Break | reason: Str {
   by_hand       | "You marked a reset here."
   fall          | "The weight fell by more than the reset threshold."
   zeroed        | "The weight jumped from below zero to zero."
-  leap | "The weight rose by over a gram, which is too much to be the pump."
+  leap          | "The weight rose by over a gram, which is too much to be the pump."
   gap           | "Readings are missing, so a reset could have gone unseen."
 }
 
@@ -26,8 +26,10 @@ pub fn between(before: Reading, after: Reading, limits: Limits) -> Break? {
   claim if before.weight - after.weight > limits.largest_fall { result is not none }
   claim if after.time - before.time > limits.longest_gap { result is not none }
 
-  // A burst from the pump isn't mistaken for a reset, unless it starts below zero or is over a gram.
-  claim if result is some(found) and 0 <= before.weight <= after.weight <= before.weight + 1_000_000 {
+  // A burst from the pump isn't mistaken for a reset, unless it starts below zero or is over a
+  // gram.
+  claim if result is some(found)
+      and 0 <= before.weight <= after.weight <= before.weight + 1_000_000 {
     found == :marked or found == :by_hand or found == :gap
   }
 

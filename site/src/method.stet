@@ -1,0 +1,52 @@
+// Explains how the figures are found.
+import widgets/dialog
+
+pub view MethodSheet(on.close) {
+  <dialog.Sheet side={:right} class="method" aria-label="How it works" on.close={on.close()}>
+    <header>
+      <h2>"How it works"</h2>
+      <button class="ghost" on.click={on.close()}>"Close"</button>
+    </header>
+    <p>
+      "A pump drips water onto a balance. The page adds back what evaporated, turns the weight into "
+      "the dose of insulin with the same volume, and compares that with the commanded rates."
+    </p>
+    <h3>"The funnel"</h3>
+    <p>
+      "A window of each length is tried at every reading, and the highest and lowest errors are "
+      "plotted. It counts only if it's complete, with no reset or gap anywhere in it. If the readings "
+      "are uneven, it's measured to its last reading, which has to be in its last tenth."
+    </p>
+    <p>
+      "A percentage is of the window's own commanded dose. If a stop made that less than the pump's "
+      "slowest rate would give, it's of that instead. Noise on the balance can take a short window "
+      "below −100%."
+    </p>
+    <h3>"Pulses"</h3>
+    <p>
+      "Each commanded pulse gets the time halfway to its neighbors, shifted by the pump's usual lag. "
+      "It's "<b>"seen"</b>" if at least half of it landed then, and "<b>"missed"</b>" if less did."
+    </p>
+    <p>
+      "Water only adds weight, so any fall is noise. A pulse is "<b>"too small to resolve"</b>" if "
+      "it's under three times the largest fall nearby, or three of the balance's last digit. So is one "
+      "with under three readings to itself, or one that may have landed during a break."
+    </p>
+    <h3>"Stalls and bursts"</h3>
+    <p>
+      "A burst is a pulse that's at least half as large again as it should be. It counts as catching "
+      "up if it comes within an hour of a stall or its last burst, while some of that is still owed."
+    </p>
+    <h3>"Resets"</h3>
+    <p>
+      "The record is broken where the log says reset, tare or zero, where the weight falls by more "
+      "than the threshold, jumps up to zero or leaps by a gram, and where readings are missing. A "
+      "smaller reset that nobody noted looks like noise or a burst, so note every one."
+    </p>
+    <h3>"Evaporation"</h3>
+    <p>
+      "One steady rate is fitted to the stretches of ten minutes or more in which the pump was "
+      "stopped. A slow leak at those times would make it too low. You can give your own in Settings."
+    </p>
+  </dialog.Sheet>
+}
