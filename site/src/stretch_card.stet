@@ -41,7 +41,7 @@ pub view StretchCard() {
 }
 
 fn tally_of(window: Chosen) -> Tally {
-  pulses.tally(pulses.due_in(study.found.pulses, window.from.time, window.to.time))
+  pulses.tally(pulses.between(study.found.pulses, window.from.time, window.to.time))
 }
 
 fn warning_for(window: Chosen) -> Text? {

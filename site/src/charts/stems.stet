@@ -16,16 +16,16 @@ pub type Kind = seen | too_small | burst | missed
 
 pub data Stem { kind: Kind, time: Seconds, height: Dose, surplus: Dose? = none }
 
-// A pulse that was seen is drawn when it landed, and any other when it was due.
 pub fn Stem.of(pulse: Pulse) -> Stem {
+  time = pulse.time()
   if pulse.burst() is some(surplus) {
-    return Stem { kind: :burst, time: pulse.slot.steepest, height: pulse.slot.gain, surplus }
+    return Stem { kind: :burst, time, height: pulse.slot.gain, surplus }
   }
 
   match pulse.verdict {
-    :seen => Stem { kind: :seen, time: pulse.slot.steepest, height: pulse.slot.gain }
-    :missed => Stem { kind: :missed, time: pulse.due, height: -pulse.owed() }
-    :too_small => Stem { kind: :too_small, time: pulse.due, height: pulse.size }
+    :seen => Stem { kind: :seen, time, height: pulse.slot.gain }
+    :missed => Stem { kind: :missed, time, height: -pulse.owed() }
+    :too_small => Stem { kind: :too_small, time, height: pulse.size }
   }
 }
 

@@ -122,14 +122,16 @@ pub fn tally(pulses: [Pulse]) -> Tally {
   counts
 }
 
-// The pulses that were due after `from`, up to and including `to`.
-pub fn due_in(pulses: [Pulse], from: Seconds, to: Seconds) -> [Pulse] {
-  start = pulses.partition_point(pulse => pulse.due <= from)
-  pulses[start..max(pulses.partition_point(pulse => pulse.due <= to), start)]
+// When the pulse landed, or when it was due if nothing was found.
+pub fn Pulse.time(self) -> Seconds {
+  if @verdict == :seen or @burst() is not none { @slot.steepest } else { @due }
 }
 
-// The pulse that was due closest to this time.
+// The pulses whose time is after `from`, up to and including `to`.
+pub fn between(pulses: [Pulse], from: Seconds, to: Seconds) -> List<Pulse> {
+  pulses.filter(pulse => from < pulse.time() <= to)
+}
+
 pub fn nearest(pulses: [Pulse], time: Seconds) -> Pulse? {
-  next = pulses.partition_point(pulse => pulse.due < time)
-  pulses[max(next - 1, 0)..min(next + 1, pulses.size)].min_by(pulse => (pulse.due - time).abs())
+  pulses.min_by(pulse => (pulse.time() - time).abs())
 }

@@ -59,9 +59,11 @@ test "nor is one that's due in a gap, or as the record ends" {
     == [:seen, :too_small, :too_small, :too_small, :seen, :seen, :too_small]
 }
 
-test "a pulse at the very start of a stretch belongs to the stretch before" {
-  found = searched(weighed(dripped([p, p, p, p])), 4).pulses
-  expect due_in(found, 180, 540).map(pulse => pulse.due) == [360, 540]
+test "a pulse belongs to the stretch in which it landed, and not to one that starts just then" {
+  found = searched(weighed(dripped([p, p, p, p], lag: 20)), 4).pulses
+  expect between(found, 200, 560).map(pulse => pulse.due) == [360, 540]
+  expect between(found, 190, 550).map(pulse => pulse.due) == [180, 360]
+  expect nearest(found, 280)?.due == some(180)
 }
 
 test "a lone pulse is missed only if the record goes on well past it" {

@@ -5,11 +5,11 @@ import ../study
 import ../viewport
 import ../words
 
-pub view Jump(from: Seconds, to: Seconds, is_pulse: Bool = false) {
+pub view Jump(from: Seconds, to: Seconds, pointed: Seconds? = none) {
   <button
     class="link row-link"
     on.click={
-      viewport.point_at(if is_pulse { from } else { none })
+      viewport.point_at(pointed)
       viewport.glide_to(Span.around(from, to, study.found.episodes).within(study.duration))
       Window.scroll_into_view("stretch")
     }

@@ -8,13 +8,23 @@ import ../study
 import ../words
 import ./jump { Jump }
 
-data Row { number: Int, due: Seconds, verdict: Verdict, size: Dose, landed: Dose?, remark: Text }
+data Row {
+  number: Int,
+  due: Seconds,
+  time: Seconds,
+  verdict: Verdict,
+  size: Dose,
+  landed: Dose?,
+  remark: Text,
+}
+
 Row is fields.Fields
 
 fn Row.of(number: Int, pulse: Pulse) -> Row {
   Row {
     number,
     due: pulse.due,
+    time: pulse.time(),
     verdict: pulse.verdict,
     size: pulse.size,
     landed: pulse.landed(),
@@ -51,7 +61,7 @@ pub view PulseTable() {
   >
     view cell(row, field) {
       match field {
-        "due" => <Jump from={row.due} to={row.due} is_pulse={true}/>
+        "due" => <Jump from={row.due} to={row.due} pointed={row.time}/>
         "verdict" => <span class="verdict {row.verdict.name}">{row.verdict.label}</span>
         "size" => "{words.fine_dose(row.size)}"
         "landed" => "{row.landed.map(dose => words.dose(dose)) else "–"}"
