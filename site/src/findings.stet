@@ -7,9 +7,9 @@ import ./words
 
 pub fn of_episode(episode: Episode) -> Text {
   caught_up = words.dose(episode.caught_up())
-  stall = episode.stall else return "A burst of {caught_up}, with no stall to explain it."
-  delay = episode.delay() else return "{of_stall(stall)} No burst gave it back."
   bursts = episode.bursts.size.with_noun("burst", "bursts")
+  stall = episode.stall else return "{bursts} added {caught_up}, with no stall found to explain it."
+  delay = episode.delay() else return "{of_stall(stall)} No burst gave it back."
   share = words.decimal(100 * episode.caught_up(), stall.owed, 0)
   "{of_stall(stall)} After {words.length(delay)}, {bursts} gave back {caught_up} ({share}%)."
 }

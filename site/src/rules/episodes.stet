@@ -15,7 +15,8 @@ pub data Stall { from: Seconds, to: Seconds, missed: Int, owed: Dose }
 // `surplus` is what landed on top of the pulse that was due.
 pub data Burst { time: Seconds, surplus: Dose }
 
-// A stall and then its bursts. Either may be absent, but not both.
+// A stall, and then the bursts that came while half a pulse or more of it was still owed. It may
+// have no bursts, or be just a cluster of bursts with no stall.
 pub data Episode { start: Seconds, end: Seconds, stall: Stall?, bursts: List<Burst> }
 
 pub fn Episode.missed(self) -> Int { @stall?.missed else 0 }
@@ -31,13 +32,20 @@ pub fn find(trace: Trace, pulses: [Pulse]) -> List<Episode> {
 
   var episodes = List<Episode>()
   for i, pulse in pulses {
+    recent = pulses[..i].last_items(longest_lull + 1)
     if pulse.verdict == :missed {
-      is_same_stall = pulses[..i].last_items(longest_lull + 1).any(it => it.verdict == :missed)
-        and episodes.last()?.bursts.size == some(0)
+      is_same_stall =
+        recent.any(it => it.verdict == :missed) and episodes.last()?.bursts.size == some(0)
       add_miss(edit episodes, pulse, is_same_stall)
     } else if pulse.burst() is some(surplus) {
       burst = Burst { time: pulse.slot.steepest, surplus }
-      is_linked = episodes.last() is some(last) and follows(last, burst, pulse.size, trace)
+      is_linked = episodes.last() is some(last)
+        and is_soon_after(last, burst, trace)
+        and match last.stall {
+          some(_) => last.owed() - last.caught_up() >= max(pulse.size / 2, 1)
+          none => recent.any(it => it.burst() is not none)
+        }
+
       add_burst(edit episodes, burst, is_linked)
     }
   }
@@ -67,12 +75,9 @@ fn add_burst(edit episodes: List<Episode>, burst: Burst, is_linked: Bool) {
   episodes.push(episode)
 }
 
-// A burst catches up if it comes soon after a stall, with no break between, while half a pulse or
-// more is still owed.
-fn follows(episode: Episode, burst: Burst, pulse_size: Dose, trace: Trace) -> Bool {
+fn is_soon_after(episode: Episode, burst: Burst, trace: Trace) -> Bool {
   is_same_run = trace.points[trace.index_at(burst.time)].run_start <= trace.index_at(episode.end)
-  is_owed = episode.owed() - episode.caught_up() >= max(pulse_size / 2, 1)
-  is_owed and is_same_run and burst.time - episode.end <= longest_wait
+  is_same_run and burst.time - episode.end <= longest_wait
 }
 
 // The episodes that overlap the time after `from`, up to and including `to`.

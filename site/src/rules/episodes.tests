@@ -37,3 +37,7 @@ test "a stall outlasts a pulse or two that get through, but not three, or a burs
   expect outline(episodes_of([1, 0, 1, 1, 1, 0, 1])) == [(1, []), (1, [])]
   expect outline(episodes_of([1, 0, 2, 0, 1])) == [(1, [1]), (1, [])]
 }
+
+test "bursts that come together with no stall are one episode" {
+  expect outline(episodes_of([1, 4, 2, 1, 1, 1, 2, 1])) == [(0, [3, 1]), (0, [1])]
+}

@@ -15,6 +15,7 @@ data Row {
   delay: Seconds?,
   bursts: Int,
   largest: Dose?,
+  largest_at: Seconds?,
   caught_up: Dose,
   net: Dose,
 }
@@ -22,6 +23,7 @@ data Row {
 Row is fields.Fields
 
 fn Row.of(episode: Episode) -> Row {
+  largest = episode.bursts.max_by(burst => burst.surplus)
   Row {
     start: episode.start,
     end: episode.end,
@@ -29,7 +31,8 @@ fn Row.of(episode: Episode) -> Row {
     owed: episode.owed(),
     delay: episode.delay(),
     bursts: episode.bursts.size,
-    largest: episode.bursts.map(burst => burst.surplus).max(),
+    largest: largest?.surplus,
+    largest_at: largest?.time,
     caught_up: episode.caught_up(),
     net: episode.caught_up() - episode.owed(),
   }
@@ -65,7 +68,9 @@ pub view EpisodeTable() {
         "largest" => "{row.largest.map(dose => words.dose(dose)) else "–"}"
         "caught_up" => "{words.dose(row.caught_up)}"
         "net" => "{words.error(row.net, :units)}"
-        "actions" => if row.missed == 0 { <MarkButton time={row.start}/> }
+        "actions" => if row.net > row.owed and row.largest_at is some(time) {
+          <MarkButton time={time}/>
+        }
         else => "{@table.cell_text(row, field)}"
       }
     }
@@ -73,7 +78,8 @@ pub view EpisodeTable() {
   <data_table.Footer table={@table}/>
 }
 
-// A jump up can't be told from a burst, so only the person can say that it was the balance.
+// A jump up can't be told from a burst, so only the person can say that it was the balance. This is
+// offered where the bursts are far more than any stall could explain.
 view MarkButton(time: Seconds) {
   <button
     class="small"
