@@ -35,6 +35,12 @@ pub fn of_window(side: Side, surplus: Dose, missed: Int, nearby: Pulse?) -> Text
   "This is about one pulse or less. Even a perfect pump shows that, as a window can end between pulses."
 }
 
+// Says so if a window's percentage isn't of its own commanded dose, but of the larger `floor`.
+pub fn of_stop(commanded: Dose, floor: Dose) -> Text? {
+  if commanded >= floor { return none }
+  "This takes in a stop, so its percentage is of the {words.dose(floor)} that the slowest rate gives."
+}
+
 // Why a pulse couldn't be resolved, or what was unusual about it. This is empty for most.
 pub fn of_pulse(pulse: Pulse) -> Text {
   if pulse.burst() is some(surplus) { return "Burst of {words.dose(surplus)} extra" }

@@ -30,8 +30,8 @@ pub view StretchCard() {
     <CloseUp/>
     <footer>
       <div class="findings">
-        if study.chosen is some(window) and warning_for(window) is some(warning) {
-          <p class="caveat">{warning}</p>
+        if study.chosen is some(window) {
+          for warning in warnings_for(window) { <p class="caveat">{warning}</p> }
         }
         <Episodes/>
       </div>
@@ -44,17 +44,20 @@ fn tally_of(window: Chosen) -> Tally {
   pulses.tally(pulses.between(study.found.pulses, window.from.time, window.to.time))
 }
 
-fn warning_for(window: Chosen) -> Text? {
+fn warnings_for(window: Chosen) -> List<Text> {
   surplus = study.found.measure(:units).error(window.from, window.to)
   nearby = pulses.nearest(study.found.pulses, (window.from.time + window.to.time) / 2)
-  findings.of_window(study.choice.side, surplus, tally_of(window).missed, nearby)
+  floor = study.found.measure(:percent).slowest_dose(window.from, window.to)
+  [
+    findings.of_window(study.choice.side, surplus, tally_of(window).missed, nearby),
+    findings.of_stop(window.to.commanded - window.from.commanded, floor),
+  ].filter_map(warning => warning)
 }
 
 view WindowFigures(window: Chosen) {
   live delivered = window.to.delivered - window.from.delivered
   live commanded = window.to.commanded - window.from.commanded
   live tally = tally_of(window)
-  live is_floored = @commanded < study.found.measure(:percent).slowest_dose(window.from, window.to)
 
   <dl class="figures">
     <Figure
@@ -67,7 +70,6 @@ view WindowFigures(window: Chosen) {
       } else {
         {words.error(@delivered - @commanded, :units)}
       }
-      if @is_floored { ", on the slowest rate" }
     </Figure>
     <Figure label="Delivered" figure={words.dose(@delivered)}>"of {words.dose(@commanded)}"</Figure>
     <Figure label="Pulses" figure="{@tally.missed.with_commas()} missed">

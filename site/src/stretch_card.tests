@@ -34,7 +34,9 @@ test "no window reaches across the reset" {
   expect not tab.is_visible("Greatest shortfall in 2 h 30 min")
 
   // This window includes the rest at the start, so its 0.064 U is a share of two hours at 1 U/h.
-  expect tab.texts(css(".stretch-card dd"))[..2] == ["−3.2%", "−0.064 U, on the slowest rate"]
+  expect tab.texts(css(".stretch-card dd"))[..2] == ["−3.2%", "−0.064 U"]
+  expect tab.texts(css(".caveat"))
+    == ["This takes in a stop, so its percentage is of the 2.000 U that the slowest rate gives."]
 }
 
 test "a recording that's too short for any window says so" {
@@ -88,9 +90,9 @@ test "an error that could be misread comes with a warning" {
   choose(tab, "Greatest shortfall in 12 min")
   expect not tab.is_visible(css(".caveat"))
   choose(tab, "Greatest excess in 2 h")
-  expect tab.texts(css(".caveat")) == ["Every window this long fell short, and this one least."]
+  expect tab.texts(css(".caveat"))[0] == "Every window this long fell short, and this one least."
   tab.click("Samples")
   tab.click("Steady pump")
   choose(tab, "Greatest shortfall in 5 min")
-  expect tab.has_text(css(".caveat"), "about one pulse or less")
+  expect tab.texts(css(".caveat"))[0].starts_with("This is about one pulse or less.")
 }

@@ -1,7 +1,6 @@
 // The recording's name and its headline figures.
 import ./rules/analysis { Analysis }
 import ./rules/pulses
-import ./rules/windows { whole }
 import ./study
 import ./words
 
@@ -25,6 +24,9 @@ pub view Summary() {
       <Figure
         label="Evaporation subtracted"
         figure="{words.weight(study.found.correction.evaporation)}/h"
+        class.unmeasured={
+          study.found.estimate is none and study.current.settings.evaporation is none
+        }
       >
         {evaporation_source(study.found, study.current.settings.evaporation is not none)}
       </Figure>
@@ -42,11 +44,7 @@ pub view Figure(label: Str, figure: Str, children: view(), ...div) {
 
 view Overall() {
   live totals = study.found.totals()
-  live error = if @totals.commanded == 0 {
-    "None"
-  } else {
-    words.error((@totals.delivered - @totals.commanded) * whole / @totals.commanded, :percent)
-  }
+  live error = @totals.error().map(share => words.error(share, :percent)) else "–"
 
   <Figure label="Overall error" figure={@error}>
     "{words.dose(@totals.delivered)} of {words.dose(@totals.commanded)}"

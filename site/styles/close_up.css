@@ -136,10 +136,19 @@
 
 .findings {
   flex: 1;
-  min-height: 3.75rem;
+  min-height: 5rem;
   font-size: 0.8125rem;
   line-height: 1.25rem;
 
   & * { margin: 0; padding: 0; list-style: none }
   & .caveat { color: var(--warning) }
+}
+
+/* Beside the funnel, a change in this card's height would move the points under the pointer. */
+@media (min-width: 62.01rem) {
+  .findings { height: 5rem; overflow-y: auto }
+}
+
+@media (min-width: 62.01rem) and (max-width: 76rem) {
+  .stretch-card > header { flex-direction: column }
 }

@@ -58,6 +58,7 @@ main > footer { font-size: 0.8125rem; text-align: center }
 
   & dt { color: var(--muted-foreground); font-weight: 500 }
   & dd { margin: 0 }
+  & .unmeasured dd { color: var(--warning) }
   & .figure { color: var(--tone, inherit); font-size: 1.25rem; font-weight: 650; line-height: 1.3 }
 }
 

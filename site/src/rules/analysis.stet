@@ -100,6 +100,13 @@ pub fn Analysis.measure(self, scale: Scale) -> Measure {
 
 pub data Totals { delivered: Dose, commanded: Dose }
 
+// The error as a share, or none if nothing was commanded or the share is too large to mean
+// anything.
+pub fn Totals.error(self) -> Int? {
+  share = F64(@delivered - @commanded) / F64(@commanded) * F64(windows.whole)
+  share.round().to_int(low: -1 << 50, high: 1 << 50)
+}
+
 // The doses over the whole record, leaving out both of them across each break.
 pub fn Analysis.totals(self) -> Totals {
   points = @trace.points

@@ -30,3 +30,6 @@ test "a reset that's marked by hand takes a false burst away" {
   expect analyze(recording, Settings {}).episodes.size == 1
   expect analyze(recording, Settings { resets_by_hand: [360] }).episodes.is_empty()
 }
+
+expect Totals { delivered: 3, commanded: 4 }.error() == some(-250_000)
+expect Totals { delivered: each(0, 3), commanded: 0 }.error() is none
