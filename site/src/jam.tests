@@ -36,3 +36,25 @@ pub fn jam_tab() -> BrowserTab {
   analyze(tab)
   tab
 }
+
+// The corners of a path, as percentages of its chart.
+pub fn corners(tab: BrowserTab, selector: Str) -> List<(F64, F64)> {
+  path = tab.attribute(css(selector), "d") else panic("a path has a shape")
+  path.replace("M", " ").replace("h0", "").cut('V').0.words().list().map(corner => {
+    (x, y) = corner.cut(',')
+    (x.to_float() else panic("x is a number"), y?.to_float() else panic("y is a number"))
+  })
+}
+
+// Reads a line's values off its chart, as a person would, by the first two labels on the left.
+pub fn values(tab: BrowserTab, chart: Str, line: Str) -> List<F64> {
+  frame = tab.bounding_box(css(chart))
+  marks = tab.texts(css("{chart} .rule-up"))[..2].map(
+    label => (
+      label.replace("−", "-").to_float() else panic("a label is a number"),
+      (tab.bounding_box(css("{chart} .rule-up", text: label)).y - frame.y) * 100.0 / frame.height,
+    )
+  )
+  slope = (marks[1].0 - marks[0].0) / (marks[1].1 - marks[0].1)
+  corners(tab, "{chart} {line}").map(((_, y)) => marks[0].0 + (y - marks[0].1) * slope)
+}

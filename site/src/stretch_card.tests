@@ -1,5 +1,5 @@
 import test_tabs { BrowserTab, css, open_tab, wait }
-import ./jam { drop, jam_tab }
+import ./jam { corners, drop, jam_tab, values }
 
 with test_tabs
 
@@ -55,15 +55,6 @@ test "the stall and its catch-up are measured, though the burst came after the w
   expect tab.texts(css(".pulses .stall")) == ["4 missed"]
 }
 
-// The corners of a path, as percentages of its chart.
-fn corners(tab: BrowserTab, selector: Str) -> List<(F64, F64)> {
-  path = tab.attribute(css(selector), "d") else panic("a path has a shape")
-  path.replace("M", " ").replace("h0", "").words().list().map(corner => {
-    (x, y) = corner.cut(',')
-    (x.to_float() else panic("x is a number"), y?.to_float() else panic("y is a number"))
-  })
-}
-
 test "the close-up draws the window, the stall and each pulse in its place" {
   tab = jam_tab()
 
@@ -95,4 +86,16 @@ test "an error that could be misread comes with a warning" {
   tab.click("Steady pump")
   choose(tab, "Greatest shortfall in 5 min")
   expect tab.texts(css(".caveat"))[0].starts_with("This is about one pulse or less.")
+}
+
+test "the close-up's doses are counted from the start of the window" {
+  tab = jam_tab()
+  choose(tab, "Greatest shortfall in 12 min")
+
+  // The first corner is at 0:52, and the one 72 readings after the window's start is at 1:12.
+  (start, end) = (48, 120)
+  for (line, at_end) in [("delivered", 0.0), ("commanded", 0.2), ("error", -0.2)] {
+    doses = values(tab, if line == "error" { ".errors" } else { ".doses" }, "path.{line}")
+    expect doses[start].is_near(0.0, 0.002) and doses[end].is_near(at_end, 0.002)
+  }
 }

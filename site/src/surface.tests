@@ -69,3 +69,12 @@ test "a press on the whole record moves the close-up there, even during a glide"
   wait(1s)
   expect times(tab).has("2:00") and tab.texts(css(".close-up .break")) == ["reset"]
 }
+
+test "a finger that the browser takes for scrolling doesn't leave the close-up dragging" {
+  tab = stall_tab()
+  tab.finger_down(css(close_up), 100.0, 200.0)
+  tab.finger_move(css(close_up), 100.0, 100.0)
+  tab.finger_up()
+  aim(tab, close_up, 0.9)
+  expect times(tab) == ["1:00", "1:10", "1:20"]
+}

@@ -72,3 +72,15 @@ test "a false burst can be marked as a reset, and unmarked" {
   tab.click("Unmark 0:08:20")
   expect tab.is_visible("The record is unbroken.")
 }
+
+test "the pulses can be filtered by verdict, until another recording is opened" {
+  tab = jam_tab()
+  tab.click(role(:tab, "Pulses"))
+  tab.click("Filter by Verdict")
+  tab.click(role(:checkbox, "Missed"))
+  tab.press("escape")
+  expect tab.texts(css("tbody .row-link")) == ["1:03:00", "1:06:00", "1:09:00", "1:12:00"]
+  tab.click("Samples")
+  tab.click("Steady pump")
+  expect tab.has_text(css(".lists"), "of 920")
+}
