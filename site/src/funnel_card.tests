@@ -58,3 +58,16 @@ test "a point is drawn at its own length and error, and a click near it chooses 
   tab.pointer_up()
   expect heading(tab) == "Greatest excess in 15 min"
 }
+
+test "each side's line goes through its own points" {
+  tab = jam_tab()
+  for side in Side.all {
+    corners =
+      tab.attribute(css(".edge.{side.name}"), "points")?.words().list().map(it => "{it}") else []
+    expect corners.size == 23
+    tab.click("{side.label} in 2 h")
+    (x, y) = corners[22].cut(',')
+    expect tab.attribute(css("[aria-pressed=true] + .dot"), "style")
+      == some("left: {x}%; top: {y else ""}%;")
+  }
+}

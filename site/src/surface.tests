@@ -77,4 +77,10 @@ test "a finger that the browser takes for scrolling doesn't leave the close-up d
   tab.finger_up()
   aim(tab, close_up, 0.9)
   expect times(tab) == ["1:00", "1:10", "1:20"]
+
+  // A finger that was still thought to be down would turn this drag into a pinch.
+  tab.pointer_down()
+  aim(tab, close_up, 0.1)
+  tab.pointer_up()
+  expect times(tab) == ["1:20", "1:30", "1:40"]
 }
