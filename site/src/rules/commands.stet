@@ -54,7 +54,6 @@ fn time_of(schedule: Schedule, dose: Dose, end: Size) -> Seconds {
   var low = 0, high: Int = end
   while low < high {
     invariant 0 <= low <= high <= end and schedule.commanded_by(high) >= dose
-    invariant low == 0 or schedule.commanded_by(low - 1) < dose
 
     middle = (low + high) / 2
     if schedule.commanded_by(middle) >= dose { high = middle } else { low = middle + 1 }

@@ -83,13 +83,7 @@ fn gain(points: [Point], first: Int, last: Int) -> Dose {
   }
 
   var total = 0
-  for i in first..last {
-    invariant if is_unbroken(points, first, last) {
-      total == points[i].delivered - points[first].delivered
-    }
-
-    total += rise(points, i + 1)
-  }
+  for i in first..last { total += rise(points, i + 1) }
 
   total
 }

@@ -99,7 +99,7 @@ pub fn extremes(trace: Trace, length: Seconds, measure: Measure) -> Extremes? {
   // No complete window is worse.
   claim bounds(result, trace.points, trace.points.size, length, measure)
 
-  // However "complete" is defined, no break lies strictly within the time that a window covers.
+  // However "complete" is defined, no break lies within the time that a window covers.
   claim if result is some(found) {
     every window in [found.excess, found.shortfall] {
       start = trace.points[window.first].time
@@ -112,6 +112,7 @@ pub fn extremes(trace: Trace, length: Seconds, measure: Measure) -> Extremes? {
   points = trace.points
   var found: Extremes? = none, last = 0
   for first in 0..points.size {
+    // No window that has been passed is worse than those that are kept.
     invariant bounds(found, points, first, length, measure)
     invariant last == 0
       or (first > 0 and last < points.size and points[last].time <= points[first - 1].time + length)
