@@ -2,7 +2,7 @@
 import ./rules/episodes { Episode, Stall }
 import ./rules/funnel { Side }
 import ./rules/pulses { Pulse, is_crowded }
-import ./rules/units { Dose }
+import ./rules/units { Dose, one_unit }
 import ./words
 
 pub fn of_episode(episode: Episode) -> Text {
@@ -33,6 +33,12 @@ pub fn of_window(side: Side, surplus: Dose, missed: Int, nearby: Pulse?) -> Text
   // pulse.
   if missed > 0 or 4 * surplus.abs() > 5 * (try nearby).size { return none }
   "This is about one pulse or less. Even a perfect pump shows that, as a window can end between pulses."
+}
+
+// Says so if a window delivered less than nothing, by enough to show.
+pub fn of_loss(delivered: Dose) -> Text? {
+  if delivered > -one_unit / 1000 { return none }
+  "The balance lost weight in this window, so some of the shortfall is noise or evaporation."
 }
 
 // Says so if a window's percentage isn't of its own commanded dose, but of the larger `floor`.

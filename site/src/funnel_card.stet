@@ -102,6 +102,7 @@ view Point(column: Column, side: Side, errors: Axis) {
   ></button>
   <div
     class="dot {side.name}"
+    class.upward={side == :excess or errors.at(column.error(side)) > 90.0}
     class.leftward={column.x > 72.0}
     style.left="{column.x}%"
     style.top="{errors.at(column.error(side))}%"

@@ -50,6 +50,7 @@ fn warnings_for(window: Chosen) -> List<Text> {
   floor = study.found.measure(:percent).slowest_dose(window.from, window.to)
   [
     findings.of_window(study.choice.side, surplus, tally_of(window).missed, nearby),
+    findings.of_loss(window.to.delivered - window.from.delivered),
     findings.of_stop(window.to.commanded - window.from.commanded, floor),
   ].filter_map(warning => warning)
 }

@@ -99,3 +99,9 @@ test "the close-up's doses are counted from the start of the window" {
     expect doses[start].is_near(0.0, 0.002) and doses[end].is_near(at_end, 0.002)
   }
 }
+
+test "a shortfall of over 100% is put down to the balance" {
+  tab = open_tab("/")
+  choose(tab, "Greatest shortfall in 2 min")
+  expect tab.texts(css(".caveat"))[0].starts_with("The balance lost weight in this window")
+}

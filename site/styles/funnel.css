@@ -42,8 +42,8 @@
 
     & b { color: var(--tone) }
     &.leftward span { left: auto; right: 0 }
-    &.excess span { bottom: calc(100% + 0.5rem) }
-    &.shortfall span { top: calc(100% + 0.5rem) }
+    &.upward span { bottom: calc(100% + 0.5rem) }
+    &:not(.upward) span { top: calc(100% + 0.5rem) }
   }
 
   & .point:is(:hover, [aria-pressed=true]) + .dot {

@@ -9,7 +9,7 @@
   & td button:not(.row-link) { position: relative; z-index: 1 }
 }
 
-.window-table { max-width: 40rem; max-height: 28rem }
+.window-table { max-height: 28rem }
 
 .verdict::before {
   content: "";

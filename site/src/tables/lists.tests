@@ -43,7 +43,9 @@ test "pulses that are too small are listed with the reason" {
 test "each figure of the funnel is listed, and leads to its window" {
   tab = jam_tab()
   tab.click(role(:tab, "Windows"))
-  expect row(tab, "15 min") == "15 min|−80.0%|+60.0%"
+  cells = row(tab, "15 min").split('|').list().map(cell => "{cell}")
+  expect (cells[1], cells[3]) == ("−80.0%", "+60.0%")
+  expect row(tab, "12 min").starts_with("12 min|−100.0%|1:00:00|+75.0%|1:1")
   tab.click(css("td button", text: "−80.0%"))
   expect tab.texts(css(".stretch-card h2")) == ["Greatest shortfall in 15 min"]
 }

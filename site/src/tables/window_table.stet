@@ -2,23 +2,35 @@
 import fields
 import extra/data_table { column }
 import ../rules/funnel { Minutes, Side }
-import ../rules/units { minute }
+import ../rules/units { Seconds, minute }
+import ../rules/windows
 import ../study { Choice }
 import ../words
 
-data Row { minutes: Minutes, shortfall: Int?, excess: Int? }
+data Row {
+  minutes: Minutes,
+  shortfall: Int?,
+  shortfall_start: Seconds?,
+  excess: Int?,
+  excess_start: Seconds?,
+}
+
 Row is fields.Fields
 
 pub view WindowTable() {
   live columns = [
     column("minutes", "Window"),
     column("shortfall", Side.shortfall.label, numeric: true),
+    column("shortfall_start", "Begins at", numeric: true),
     column("excess", Side.excess.label, numeric: true),
+    column("excess_start", "Begins at", numeric: true),
   ]
   live rows = study.rungs.map(rung => Row {
     minutes: rung.minutes,
     shortfall: rung.window(:shortfall)?.error,
+    shortfall_start: start_of(rung.window(:shortfall)),
     excess: rung.window(:excess)?.error,
+    excess_start: start_of(rung.window(:excess)),
   })
 
   live table = data_table.table(
@@ -40,10 +52,16 @@ pub view WindowTable() {
           point={Choice { minutes: row.minutes, side: :excess }}
           error={row.excess}
         />
+        "shortfall_start" => "{row.shortfall_start.map(time => words.exact_clock(time)) else "–"}"
+        "excess_start" => "{row.excess_start.map(time => words.exact_clock(time)) else "–"}"
         else => "{words.length(row.minutes * minute)}"
       }
     }
   </data_table.Table>
+}
+
+fn start_of(window: windows.Window?) -> Seconds? {
+  study.found.trace.points[(try window).first].time
 }
 
 view Extreme(point: Choice, error: Int?) {
