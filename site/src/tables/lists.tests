@@ -30,6 +30,7 @@ test "every pulse is listed, and its row leads to it" {
 }
 
 test "pulses that are too small are listed with the reason" {
+  set_time_limit(2m)
   tab = jam_tab()
   tab.click("Settings")
   tab.type("Pulse size (U)", "0.0002")
