@@ -7,18 +7,64 @@ pub data Change { time: Seconds, rate: Dose, earlier: Int }
 
 // The commanded rates. The pump counts as stopped until the first of them.
 pub type Schedule { pub readonly changes: List<Change> = [] }
+  claim every change in @changes { change.time >= 0 and change.rate >= 0 }
+  claim every later in 0..@changes.size {
+    every earlier in 0..later { @changes[earlier].time < @changes[later].time }
+  }
+  claim every i, change in @changes {
+    change.earlier == if i == 0 { 0 } else { carried_to(@changes[i - 1], change.time) }
+  }
 
-pub fn Schedule.new() -> Schedule { Schedule {} }
+spec fn carried_to(change: Change, time: Seconds) -> Int {
+  change.earlier + change.rate * (time - change.time)
+}
+
+// The rate during one second, which is the last one that was set by then.
+pub spec fn Schedule.rate_in(self, second: Seconds) -> Dose {
+  @changes.last_where(change => change.time <= second)?.rate else 0
+}
+
+// The rate in each second before `time`, added up.
+pub spec fn Schedule.rates_before(self, time: Seconds) -> Int {
+  if time <= 0 { 0 } else { @rates_before(time - 1) + @rate_in(time - 1) }
+}
+
+// The dose that those rates come to, rounded down.
+pub spec fn Schedule.dose_by(self, time: Seconds) -> Dose { @rates_before(time) / 3600 }
+
+pub fn Schedule.new() -> Schedule {
+  claim result.changes.is_empty()
+
+  Schedule {}
+}
 
 // Makes a schedule from pairs of a time and a rate, which are in order of time. A rate that was set
 // before the recording began takes effect at its start.
 pub fn Schedule.of(rates: [(Seconds, Dose)]) -> Schedule {
+  // Each rate holds until the next, and the pump is stopped before the first.
+  claim every second: Size { result.rate_in(second) == last_set(rates, second) }
+
   var schedule = Schedule()
-  for (time, rate) in rates { schedule.set(max(time, 0), rate) }
+  for i, (time, rate) in rates {
+    invariant every second: Size { schedule.rate_in(second) == last_set(rates[..i], second) }
+
+    schedule.set(max(time, 0), rate)
+  }
+
   schedule
 }
 
+pub spec fn last_set(rates: [(Seconds, Dose)], second: Seconds) -> Dose {
+  (time, rate) = rates.last() else return 0
+  if time <= second { rate } else { last_set(rates[..rates.size - 1], second) }
+}
+
 fn Schedule.set(edit self, time: Seconds, rate: Dose) {
+  require rate >= 0 and time >= (@changes.last()?.time else 0)
+  claim every second: Size {
+    @rate_in(second) == if second >= time { rate } else { (old self).rate_in(second) }
+  }
+
   earlier = @rate_seconds_by(time)
   if @changes.last()?.time == some(time) { _ = @changes.pop() }
   if rate != @rate_at(time) { @changes.push(Change { time, rate, earlier }) }
@@ -34,12 +80,54 @@ fn Schedule.rate_seconds_by(self, time: Seconds) -> Int {
   change.earlier + change.rate * (time - change.time)
 }
 
-pub fn Schedule.rate_at(self, time: Seconds) -> Dose { @change_at(time).rate }
+pub fn Schedule.rate_at(self, time: Seconds) -> Dose {
+  claim result == @rate_in(time)
+
+  @change_at(time).rate
+}
 
 // The whole dose that was commanded from the start until this time.
-pub fn Schedule.commanded_by(self, time: Seconds) -> Dose { @rate_seconds_by(time) / hour }
+pub fn Schedule.commanded_by(self, time: Seconds) -> Dose {
+  claim result == @dose_by(time)
+
+  proof adds_up(self, time)
+  @rate_seconds_by(time) / hour
+}
 
 // The slowest rate that the pump was told to run at before `end`, or none if it never ran.
 pub fn Schedule.slowest_rate(self, end: Seconds) -> Dose? {
+  claim (result is none) == not @runs_before(end)
+  claim if result is some(slowest) { @is_slowest(slowest, end) }
+
+  prove every change in @changes { @rate_in(change.time) == change.rate }
   @changes.filter(change => change.rate > 0 and change.time < end).map(change => change.rate).min()
+}
+
+pub spec fn Schedule.runs_before(self, end: Seconds) -> Bool {
+  any second in 0..end { @rate_in(second) > 0 }
+}
+
+pub spec fn Schedule.is_slowest(self, rate: Dose, end: Seconds) -> Bool {
+  rate > 0
+    and (any second in 0..end { @rate_in(second) == rate })
+    and every second in 0..end { @rate_in(second) == 0 or @rate_in(second) >= rate }
+}
+
+// The running total that a change keeps is the same as adding up second by second.
+proof fn adds_up(schedule: Schedule, time: Seconds) {
+  claim schedule.rates_before(time)
+    == if schedule.changes.last_where(change => change.time <= time) is some(change) {
+      carried_to(change, time)
+    } else {
+      0
+    }
+
+  if time > 0 { adds_up(schedule, time - 1) }
+}
+
+// The commanded dose never goes down, so the pump is never blamed for failing to suck water back.
+pub proof fn never_falls(schedule: Schedule, from: Seconds, to: Seconds) {
+  require from <= to
+  claim 0 <= schedule.rates_before(from) <= schedule.rates_before(to)
+  claim 0 <= schedule.dose_by(from) <= schedule.dose_by(to)
 }
