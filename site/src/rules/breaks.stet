@@ -21,6 +21,8 @@ pub data Limits { largest_fall: Micrograms, longest_gap: Seconds, by_hand: List<
   where largest_fall >= 0
 
 pub fn between(before: Reading, after: Reading, limits: Limits) -> Break? {
+  claim (result is not none) == is_broken(before, after, limits)
+
   // A reset that's marked, or that shows as a fall, is never let through, and nor is a gap.
   claim if after.is_marked or limits.by_hand.has(after.time) { result is not none }
   claim if before.weight - after.weight > limits.largest_fall { result is not none }
@@ -40,6 +42,17 @@ pub fn between(before: Reading, after: Reading, limits: Limits) -> Break? {
   if after.weight - before.weight > largest_rise { return :leap }
   if after.time - before.time > limits.longest_gap { return :gap }
   none
+}
+
+// These are the only reasons for a break, since each one costs the record some of its windows.
+pub spec fn is_broken(before: Reading, after: Reading, limits: Limits) -> Bool {
+  after.is_marked
+    or limits.by_hand.has(after.time)
+    or before.weight - after.weight > limits.largest_fall
+    or (before.weight < -limits.largest_fall
+      and -limits.largest_fall <= 10 * after.weight <= limits.largest_fall)
+    or after.weight - before.weight > 1_000_000
+    or after.time - before.time > limits.longest_gap
 }
 
 // Evaporation can take a reading below zero, and then a tare makes it jump up.

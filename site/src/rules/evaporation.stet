@@ -1,5 +1,6 @@
 // Measures evaporation from the stretches in which the pump was stopped.
-import ./breaks { Limits }
+import ./breaks { Limits, is_broken }
+import ./median
 import ./schedule { Schedule }
 import ./trace { break_at }
 import ./units { Micrograms, Seconds, hour, milligram, minute }
@@ -44,6 +45,14 @@ pub fn estimate(weighings: Weighings, schedule: Schedule, limits: Limits) -> Est
 
 // The first and last index of each stretch with no pumping, no break and no stray drop.
 fn quiet_stretches(weighings: Weighings, schedule: Schedule, limits: Limits) -> List<(Int, Int)> {
+  // Neither a reset nor the pump's own water is ever taken for evaporation.
+  claim every stretch in result {
+    (first, last) = stretch
+    0 <= first < last < weighings.readings.size
+      and weighings.readings[last].time - weighings.readings[first].time >= 600
+      and every i in first + 1..last + 1 { is_at_rest(weighings.readings, i, schedule, limits) }
+  }
+
   readings = weighings.readings
   is_idle = List.filled_by(readings.size, i => {
     i > 0
@@ -69,6 +78,13 @@ fn quiet_stretches(weighings: Weighings, schedule: Schedule, limits: Limits) -> 
   stretches
 }
 
+// Whether there's no break just before this reading, and nothing was commanded from five minutes
+// before the one that it follows.
+spec fn is_at_rest(readings: [Reading], i: Int, schedule: Schedule, limits: Limits) -> Bool {
+  not is_broken(readings[i - 1], readings[i], limits)
+    and schedule.dose_by(readings[i - 1].time - 300) == schedule.dose_by(readings[i].time)
+}
+
 fn is_stopped(schedule: Schedule, from: Reading, to: Reading) -> Bool {
   schedule.commanded_by(from.time - settling_time) == schedule.commanded_by(to.time)
 }
@@ -82,6 +98,5 @@ fn smallest_drop(weighings: Weighings, is_idle: [Bool]) -> Micrograms {
     }
   }
 
-  usual = moves.sorted().get(moves.size / 2) else 0
-  max(8 * usual, 3 * weighings.last_digit())
+  max(8 * median.of(moves), 3 * weighings.last_digit())
 }

@@ -1,6 +1,6 @@
 // The record with evaporation taken out, as a delivered dose beside the commanded one.
 import fields
-import ./breaks { Break, Limits }
+import ./breaks { Break, Limits, is_broken }
 import ./schedule { Schedule }
 import ./units { Dose, Micrograms, Seconds, Strength, hour }
 import ./weighings { Reading, Weighings }
@@ -25,6 +25,7 @@ pub fn Correction.delivered(self, reading: Reading) -> Dose {
 
 pub type Trace { pub readonly points: List<Point> }
   claim is_in_order(@points) and has_true_runs(@points)
+  claim every point in @points { point.time >= 0 }
 
 pub spec fn is_in_order(points: [Point]) -> Bool {
   every later in 0..points.size {
@@ -59,20 +60,38 @@ pub spec fn keeps_resets(
   }
 }
 
+// Whether there's one point for each reading, with that moment's two doses, and a break just where
+// there's a reason for one.
+pub spec fn follows(
+  points: [Point],
+  readings: [Reading],
+  schedule: Schedule,
+  correction: Correction,
+  limits: Limits,
+) -> Bool {
+  points.size == readings.size and every i, reading in readings {
+    point = points[i]
+    evaporated = correction.evaporation * reading.time / 3600
+    point.time == reading.time
+      and point.weight == reading.weight
+      and correction.strength.is_dose_of(point.delivered, reading.weight + evaporated)
+      and point.commanded == schedule.dose_by(reading.time)
+      and (point.break_before is not none)
+        == (i > 0 and is_broken(readings[i - 1], reading, limits))
+  }
+}
+
 pub fn Trace.new(
   weighings: Weighings,
   schedule: Schedule,
   correction: Correction,
   limits: Limits,
 ) -> Trace {
-  // Each reading becomes one point, and each break between two readings is kept.
-  claim result.points.size == weighings.readings.size
-  claim every i, reading in weighings.readings {
-    point = result.points[i]
-    point.time == reading.time
-      and point.delivered == correction.delivered(reading)
-      and point.commanded == schedule.commanded_by(reading.time)
-      and point.break_before == break_at(weighings.readings, i, limits)
+  claim follows(result.points, weighings.readings, schedule, correction, limits)
+
+  // Each break keeps its reason.
+  claim every i, point in result.points {
+    point.break_before == break_at(weighings.readings, i, limits)
   }
 
   claim keeps_resets(result.points, weighings.readings, limits.largest_fall, limits.by_hand)
@@ -100,9 +119,14 @@ pub fn break_at(readings: [Reading], i: Int, limits: Limits) -> Break? {
 
 // The index of the last point at or before this time, or of the first point if there's none.
 pub fn Trace.index_at(self, time: Seconds) -> Int {
-  claim result == 0 or 0 < result < @points.size
+  claim is_index_at(result, @points, time)
 
   max(@points.partition_point(point => point.time <= time) - 1, 0)
+}
+
+pub spec fn is_index_at(index: Int, points: [Point], time: Seconds) -> Bool {
+  (index == 0 or (0 < index < points.size and points[index].time <= time))
+    and (index + 1 >= points.size or time < points[index + 1].time)
 }
 
 pub fn Trace.duration(self) -> Seconds { @points.last()?.time else 0 }
@@ -112,6 +136,13 @@ pub data Interruption { kind: Break, from: Seconds, key to: Seconds, jump: Micro
 pub Interruption is fields.Fields
 
 pub fn Trace.interruptions(self) -> List<Interruption> {
+  // Each break is listed.
+  claim every i in 1..@points.size {
+    if @points[i].break_before is some(kind) {
+      any found in result { found.kind == kind and found.to == @points[i].time }
+    }
+  }
+
   var found = List<Interruption>()
   for i in 1..@points.size {
     (before, after) = (@points[i - 1], @points[i])

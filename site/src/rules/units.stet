@@ -27,7 +27,20 @@ pub table Strength | label: Str | units_per_milliliter: Int {
 
 // The dose that has the same volume as this weight of water.
 pub fn Strength.dose_of(self, weight: Micrograms) -> Dose {
+  claim @is_dose_of(result, weight)
+
   (weight * @units_per_milliliter * one_unit).floor_div(micrograms_per_milliliter)
+}
+
+// A milliliter weighs 998.2 mg and holds 100, 200 or 500 units. The dose is rounded down.
+pub spec fn Strength.is_dose_of(self, dose: Dose, weight: Micrograms) -> Bool {
+  units = match self {
+    :u100 => 100
+    :u200 => 200
+    :u500 => 500
+  }
+
+  dose * 998_200 <= weight * units * 1_000_000 < (dose + 1) * 998_200
 }
 
 pub fn Strength.weight_of(self, dose: Dose) -> Micrograms {

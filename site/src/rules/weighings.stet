@@ -1,19 +1,26 @@
 // What the balance said.
+import ./median { is_median }
 import ./units { Micrograms, Seconds }
 
 // `is_marked` says that the log, or the person, noted a reset just before this reading.
 pub data Reading { time: Seconds, weight: Micrograms, is_marked: Bool = false }
 
 pub type Weighings { pub readonly readings: List<Reading> = [] }
+  claim every reading in @readings { reading.time >= 0 }
   // The readings are in order of time, and no two share a second.
   claim every later in 0..@readings.size {
     every earlier in 0..later { @readings[earlier].time < @readings[later].time }
   }
 
-pub fn Weighings.new() -> Weighings { Weighings {} }
+pub fn Weighings.new() -> Weighings {
+  claim result.readings.is_empty()
+
+  Weighings {}
+}
 
 // Returns false, and adds nothing, unless the reading is later than all the others.
 pub fn Weighings.add(edit self, reading: Reading) -> ignorable Bool {
+  require reading.time >= 0
   claim result == every other in old @readings { other.time < reading.time }
   claim @readings == if result { old @readings + [reading] } else { old @readings }
 
@@ -26,13 +33,25 @@ pub fn Weighings.duration(self) -> Seconds { @readings.last()?.time else 0 }
 
 // The median time from one reading to the next.
 pub fn Weighings.usual_interval(self) -> Seconds {
-  if @readings.size < 2 { return 0 }
-  intervals = List.filled_by(@readings.size - 1, i => @readings[i + 1].time - @readings[i].time)
-  intervals.sorted()[intervals.size / 2]
+  claim is_median(result, @intervals())
+
+  count = max(@readings.size - 1, 0)
+  intervals = List.filled_by(count, i => @readings[i + 1].time - @readings[i].time)
+  prove intervals == @intervals()
+  median.of(intervals)
+}
+
+pub spec fn Weighings.intervals(self) -> [Seconds] {
+  range_list(0, @readings.size - 1).map(i => @readings[i + 1].time - @readings[i].time)
 }
 
 // What the last digit of the balance is worth, judged by the digits that ever change.
 pub fn Weighings.last_digit(self) -> Micrograms {
+  // Every weight is a whole number of it, and not of the next digit up, unless that's over 10 mg.
+  claim result is 1 | 10 | 100 | 1000 | 10_000
+  claim every reading in @readings { reading.weight % result == 0 }
+  claim result == 10_000 or any reading in @readings { reading.weight % (10 * result) != 0 }
+
   for digit in [10_000, 1000, 100, 10] {
     if @readings.all(reading => reading.weight % digit == 0) { return digit }
   }
