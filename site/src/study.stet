@@ -36,13 +36,7 @@ live measure = @found.measure(@scale)
 live usual_rungs = funnel.usual_rungs(@found.trace, @measure)
 
 // A length that was typed has a rung for as long as it's chosen.
-pub live rungs = if funnel.usual_lengths.has(@choice.minutes) {
-  @usual_rungs
-} else {
-  (@usual_rungs + [funnel.rung(@found.trace, @choice.minutes, @measure)]).sorted_by(
-    it => it.minutes
-  )
-}
+pub live rungs = funnel.with_length(@usual_rungs, @choice.minutes, @found.trace, @measure)
 
 pub live breaks = @found.trace.interruptions()
 pub live duration = @found.trace.duration()

@@ -22,6 +22,8 @@ pub data Rung { key minutes: Minutes, extremes: Extremes? }
 pub fn Rung.length(self) -> Seconds { @minutes * minute }
 
 pub fn Rung.window(self, side: Side) -> Window? {
+  claim result == if side == :excess { @extremes?.excess } else { @extremes?.shortfall }
+
   found = try @extremes
   match side {
     :excess => found.excess
@@ -38,11 +40,39 @@ pub fn rung(trace: Trace, minutes: Minutes, measure: Measure) -> Rung {
 pub fn usual_rungs(trace: Trace, measure: Measure) -> List<Rung> {
   claim every found in result { is_true(found, trace, measure) }
 
+  // No length is left out, and they rise from two minutes to a day.
+  claim result.size == usual_lengths.size
+  claim every i, found in result { found.minutes == usual_lengths[i] }
+  claim result.size == 37 and result[0].minutes == 2 and result[36].minutes == 1440
+  claim are_rising(result)
+
   usual_lengths.map(minutes => rung(trace, minutes, measure))
 }
 
+// These rungs, and one for `minutes` in its place if there isn't one already.
+pub fn with_length(rungs: [Rung], minutes: Minutes, trace: Trace, measure: Measure) -> List<Rung> {
+  claim any found in result { found.minutes == minutes }
+  claim every found in rungs { result.has(found) }
+  claim every found in result {
+    rungs.has(found) or (found.minutes == minutes and is_true(found, trace, measure))
+  }
+
+  claim if are_rising(rungs) { are_rising(result) }
+
+  var all: List<Rung> = rungs
+  at = rungs.find_where(it => it.minutes >= minutes) else rungs.size
+  if rungs.get(at)?.minutes != some(minutes) { all.insert(at, rung(trace, minutes, measure)) }
+  all
+}
+
+spec fn are_rising(rungs: [Rung]) -> Bool {
+  every later in 0..rungs.size {
+    every earlier in 0..later { rungs[earlier].minutes < rungs[later].minutes }
+  }
+}
+
 // Whether both extremes are complete windows of the rung's length, and no other is worse.
-spec fn is_true(found: Rung, trace: Trace, measure: Measure) -> Bool {
+pub spec fn is_true(found: Rung, trace: Trace, measure: Measure) -> Bool {
   length = found.minutes * 60
   windows.bounds(found.extremes, trace.points, trace.points.size, length, measure)
     and match found.extremes {
@@ -55,6 +85,21 @@ spec fn is_true(found: Rung, trace: Trace, measure: Measure) -> Bool {
 // The shortest length from which no longer rung strays outside ±`tolerance`. The funnel needn't
 // narrow steadily, so a rung that fits doesn't count if a longer one is outside again.
 pub fn settles_at(rungs: [Rung], tolerance: Size) -> Minutes? {
+  // A pump isn't passed at a length if it strays in that window or a longer one.
+  claim if are_rising(rungs) and result is some(minutes) {
+    (any found in rungs { found.minutes == minutes and found.extremes is not none })
+      and every found in rungs { found.minutes < minutes or fits(found, tolerance) }
+  }
+
+  // Nor is it failed at a length if it doesn't.
+  claim every i, found in rungs {
+    if are_rising(rungs)
+        and found.extremes is not none
+        and rungs[i..].all(it => fits(it, tolerance)) {
+      result is some(minutes) and minutes <= found.minutes
+    }
+  }
+
   var shortest: Minutes? = none
   for rung in reverse rungs {
     found = rung.extremes else continue
@@ -63,4 +108,9 @@ pub fn settles_at(rungs: [Rung], tolerance: Size) -> Minutes? {
   }
 
   shortest
+}
+
+spec fn fits(found: Rung, tolerance: Int) -> Bool {
+  both = found.extremes else return true
+  -tolerance <= both.shortfall.error and both.excess.error <= tolerance
 }

@@ -125,6 +125,17 @@ proof fn adds_up(schedule: Schedule, time: Seconds) {
   if time > 0 { adds_up(schedule, time - 1) }
 }
 
+// While the pump is told to run at `rate` or faster, it's commanded at least that rate's dose.
+pub proof fn keeps_up(schedule: Schedule, rate: Dose, from: Seconds, to: Seconds) {
+  require 0 <= from <= to and rate >= 0
+  require every second in from..to { schedule.rate_in(second) >= rate }
+  claim schedule.rates_before(to) - schedule.rates_before(from) >= rate * (to - from)
+  claim schedule.dose_by(to) - schedule.dose_by(from) >= rate * (to - from) / 3600
+
+  never_falls(schedule, from, to)
+  if from < to { keeps_up(schedule, rate, from, to - 1) }
+}
+
 // The commanded dose never goes down, so the pump is never blamed for failing to suck water back.
 pub proof fn never_falls(schedule: Schedule, from: Seconds, to: Seconds) {
   require from <= to

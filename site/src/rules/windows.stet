@@ -15,6 +15,8 @@ pub const whole = 1_000_000
 
 // The error from one point to another, which is a share or a dose, according to the scale.
 pub fn Measure.error(self, from: Point, to: Point) -> Int {
+  claim result == @true_error(from, to)
+
   spec delivered = to.delivered - from.delivered
   spec commanded = to.commanded - from.commanded
   claim if @scale == :units { result == delivered - commanded }
@@ -24,7 +26,7 @@ pub fn Measure.error(self, from: Point, to: Point) -> Int {
   claim if delivered <= commanded { result <= 0 }
 
   // If the pump was told to give at least its slowest rate, a share is of the commanded dose.
-  claim if @scale == :percent and commanded >= max(@slowest_dose(from, to), 1) {
+  claim if @scale == :percent and commanded >= max(@floor(from, to), 1) {
     result == (delivered - commanded) * whole / commanded
   }
 
@@ -38,7 +40,22 @@ pub fn Measure.error(self, from: Point, to: Point) -> Int {
   }
 }
 
+// A share is in millionths, rounded toward zero. It's of the commanded dose, or of the floor if a
+// stop made that the larger.
+pub spec fn Measure.true_error(self, from: Point, to: Point) -> Int {
+  (delivered, commanded) = (to.delivered - from.delivered, to.commanded - from.commanded)
+  if @scale == :units { return delivered - commanded }
+  base = if commanded >= @floor(from, to) { commanded } else { @floor(from, to) }
+  (delivered - commanded) * 1_000_000 / max(base, 1)
+}
+
+pub spec fn Measure.floor(self, from: Point, to: Point) -> Dose {
+  @slowest_rate * (to.time - from.time) / 3600
+}
+
 pub fn Measure.slowest_dose(self, from: Point, to: Point) -> Dose {
+  claim result == @floor(from, to)
+
   @slowest_rate * (to.time - from.time) / hour
 }
 
@@ -65,7 +82,7 @@ pub spec fn is_complete(points: [Point], first: Int, last: Int, length: Seconds)
 
 pub spec fn is_true(window: Window, points: [Point], length: Seconds, measure: Measure) -> Bool {
   is_complete(points, window.first, window.last, length)
-    and window.error == measure.error(points[window.first], points[window.last])
+    and window.error == measure.true_error(points[window.first], points[window.last])
 }
 
 // Whether no complete window that begins before the point `end` is outside these extremes.
@@ -79,7 +96,7 @@ pub spec fn bounds(
   every first in 0..end {
     every last in 0..points.size {
       if is_complete(points, first, last, length) {
-        error = measure.error(points[first], points[last])
+        error = measure.true_error(points[first], points[last])
         found is some(extremes) and extremes.shortfall.error <= error <= extremes.excess.error
       }
     }
