@@ -1,7 +1,7 @@
 // Looks for each commanded pulse on the balance.
-import ./commands { Command }
+import ./commands { Command, are_in_order }
 import ./slots { Slot }
-import ./trace { Trace, is_unbroken }
+import ./trace { Point, Trace, is_unbroken }
 import ./units { Dose, Seconds }
 
 pub table Verdict | label: Str {
@@ -25,6 +25,7 @@ pub data Search { pulses: List<Pulse>, lag: Seconds }
 // `last_digit` is what the last digit of the balance is worth.
 pub fn find(trace: Trace, commands: [Command], last_digit: Dose) -> Search {
   require trace.points.size > 0
+  proved require are_in_order(commands)
 
   // Every commanded pulse is listed once, in order.
   claim result.pulses.size == commands.size
@@ -32,31 +33,83 @@ pub fn find(trace: Trace, commands: [Command], last_digit: Dose) -> Search {
     pulse.due == commands[i].due and pulse.size == commands[i].size
   }
 
-  claim every pulse in result.pulses { is_fair(pulse, trace, last_digit) }
+  claim are_judged(result.pulses, commands, trace.points, last_digit, result.lag)
+
+  // No drop is credited to two pulses, or to none.
+  claim cover(result.pulses, trace.points)
 
   // The pump's own timing isn't known, so a first pass finds it, and the second centers the slots.
   lag = usual_lag(judge_all(trace, commands, last_digit, 0))
   Search { pulses: judge_all(trace, commands, last_digit, lag), lag }
 }
 
-pub spec fn is_fair(pulse: Pulse, trace: Trace, last_digit: Dose) -> Bool {
+// Whether each command has a pulse, with a true slot in its proper place and a fair verdict.
+pub spec fn are_judged(
+  pulses: [Pulse],
+  commands: [Command],
+  points: [Point],
+  last_digit: Dose,
+  lag: Seconds,
+) -> Bool {
+  end = points.last()?.time else 0
+  pulses.size == commands.size and every i, pulse in pulses {
+    (from, to) = (slots.edge(commands, i, lag, end), slots.edge(commands, i + 1, lag, end))
+    pulse.due == commands[i].due
+      and pulse.size == commands[i].size
+      and slots.is_true(pulse.slot, points, from, to)
+      and is_fair(pulse, points, last_digit)
+  }
+}
+
+// Whether the slots run from the first point to the last, each beginning where another ended.
+pub spec fn cover(pulses: [Pulse], points: [Point]) -> Bool {
+  pulses.is_empty()
+    or (pulses[0].slot.first == 0
+      and pulses[pulses.size - 1].slot.last == points.size - 1
+      and (every pulse in pulses { 0 <= pulse.slot.first <= pulse.slot.last < points.size })
+      and every i in 1..pulses.size { pulses[i].slot.first == pulses[i - 1].slot.last })
+}
+
+// So the pulses' gains add up to all that landed in the record.
+pub proof fn gains_add_up(pulses: [Pulse], points: [Point], count: Int) {
+  require cover(pulses, points) and 0 < count <= pulses.size
+  require every pulse in pulses {
+    pulse.slot.gain == slots.gained(points, pulse.slot.first, pulse.slot.last)
+  }
+
+  claim pulses[..count].sum(pulse => pulse.slot.gain)
+    == slots.gained(points, 0, pulses[count - 1].slot.last)
+
+  if count > 1 {
+    gains_add_up(pulses, points, count - 1)
+    slots.gains_join(points, 0, pulses[count - 1].slot.first, pulses[count - 1].slot.last)
+  }
+}
+
+pub spec fn is_fair(pulse: Pulse, points: [Point], last_digit: Dose) -> Bool {
   slot = pulse.slot
   is_clear =
     pulse.size >= 3 * slot.noise and pulse.size >= 3 * last_digit and slot.last - slot.first >= 3
-  slots.is_true(slot, trace.points) and match pulse.verdict {
-    // A pump isn't given credit for noise.
-    :seen => is_clear and 2 * slot.gain >= pulse.size
-    // It isn't blamed for a reset, for noise, or for a pulse of which half arrived.
-    :missed => is_clear
-      and is_unbroken(trace.points, slot.first, slot.last)
-      and 2 * (trace.points[slot.last].delivered - trace.points[slot.first].delivered) < pulse.size
-    // And it isn't let off when the balance had a clear view.
-    :too_small => not (is_clear and slot.is_whole)
-  }
+  0 <= slot.first <= slot.last < points.size
+    and pulse.resolution == 3 * max(slot.noise, last_digit)
+    and match pulse.verdict {
+      // A pump isn't given credit for noise.
+      :seen => is_clear and 2 * slot.gain >= pulse.size
+      // It isn't blamed for a reset, for noise, or for a pulse of which half arrived.
+      :missed => is_clear
+        and slot.is_whole
+        and is_unbroken(points, slot.first, slot.last)
+        and 2 * (points[slot.last].delivered - points[slot.first].delivered) < pulse.size
+      // And it isn't let off when the balance had a clear view, or denied what was plainly seen.
+      :too_small => not is_clear or (not slot.is_whole and 2 * slot.gain < pulse.size)
+    }
 }
 
 fn judge_all(trace: Trace, commands: [Command], last_digit: Dose, lag: Seconds) -> List<Pulse> {
   require trace.points.size > 0
+  proved require are_in_order(commands)
+  claim are_judged(result, commands, trace.points, last_digit, lag)
+  claim cover(result, trace.points)
 
   edges = slots.edges(commands, lag, trace.duration())
   List.filled_by(commands.size, i => {

@@ -1,7 +1,7 @@
 // Each commanded pulse has a slot, which runs halfway to its neighbors. The slots cover the whole
 // record and don't overlap, so no drop is counted twice, and a slow or late one is still counted.
-import ./commands { Command }
-import ./trace { Point, Trace, is_unbroken }
+import ./commands { Command, are_in_order }
+import ./trace { Point, Trace, is_index_at, is_unbroken }
 import ./units { Dose, Seconds }
 
 // The noise is judged from the slot and this many more readings on each side.
@@ -23,7 +23,13 @@ pub data Slot {
 // The times that separate the slots, of which there's one more than there are pulses. `lag` is how
 // long after its command a drop usually lands.
 pub fn edges(commands: [Command], lag: Seconds, end: Seconds) -> List<Seconds> {
+  proved require are_in_order(commands) and end >= 0
   claim result.size == commands.size + 1
+  claim every i, time in result { time == edge(commands, i, lag, end) }
+
+  // Whatever the lag is, the edges are in order and take in the whole record.
+  claim every i in 0..commands.size { result[i] <= result[i + 1] }
+  claim commands.is_empty() or (result[0] <= 0 and result[commands.size] >= end)
 
   count = commands.size
   if count == 0 { return [0] }
@@ -38,13 +44,36 @@ pub fn edges(commands: [Command], lag: Seconds, end: Seconds) -> List<Seconds> {
   })
 }
 
+// Where slot `i` begins, and the one before it ends. The two outer slots reach as far out as they
+// do in, or to the end of the record if that's further.
+pub spec fn edge(commands: [Command], i: Int, lag: Seconds, end: Seconds) -> Seconds {
+  count = commands.size
+  if 0 < i < count { return (commands[i - 1].due + commands[i].due) / 2 + lag }
+  if count == 0 { return 0 }
+  if count == 1 {
+    return if i == 0 { 0 } else { max(commands[0].due * 3 / 2 + lag, end) }
+  }
+
+  if i == 0 {
+    return min(commands[0].due - (commands[1].due - commands[0].due) / 2 + lag, 0)
+  }
+
+  max(commands[count - 1].due + (commands[count - 1].due - commands[count - 2].due) / 2 + lag, end)
+}
+
 pub fn observe(trace: Trace, from: Seconds, to: Seconds) -> Slot {
-  require trace.points.size > 0
-  claim is_true(result, trace.points)
+  require trace.points.size > 0 and from <= to
+  claim is_true(result, trace.points, from, to)
+
+  // A whole slot has no break in it, and its gain is the difference between its two ends.
+  claim if result.is_whole {
+    is_unbroken(trace.points, result.first, result.last)
+      and result.gain == trace.points[result.last].delivered - trace.points[result.first].delivered
+  }
 
   points = trace.points
   first = trace.index_at(from)
-  last = max(trace.index_at(to), first)
+  last = trace.index_at(to)
   reach = if points[last].time < to { last + 1 } else { last }
   Slot {
     first,
@@ -52,7 +81,9 @@ pub fn observe(trace: Trace, from: Seconds, to: Seconds) -> Slot {
     gain: gain(points, first, last),
     steepest: steepest(points, first, last),
     noise: largest_fall(
-      points[max(first - noise_margin, 0)..min(last + noise_margin + 1, points.size)]
+      points,
+      max(first - noise_margin, 0),
+      min(last + noise_margin, points.size - 1),
     ),
     is_whole: points[first].time <= from
       and reach < points.size
@@ -60,14 +91,71 @@ pub fn observe(trace: Trace, from: Seconds, to: Seconds) -> Slot {
   }
 }
 
-// A whole slot has no break in it, and its gain is the difference between its two ends.
-pub spec fn is_true(slot: Slot, points: [Point]) -> Bool {
-  0 <= slot.first <= slot.last < points.size
-    and if slot.is_whole {
-      is_unbroken(points, slot.first, slot.last)
-        and slot.gain == points[slot.last].delivered - points[slot.first].delivered
-    } else {
-      true
+// Whether all that the slot says is what the balance showed between these two times.
+pub spec fn is_true(slot: Slot, points: [Point], from: Seconds, to: Seconds) -> Bool {
+  (first, last) = (slot.first, slot.last)
+  0 <= first <= last < points.size
+    and is_index_at(first, points, from)
+    and is_index_at(last, points, to)
+    and slot.is_whole == is_in_view(points, from, to)
+    and slot.gain == gained(points, first, last)
+    and is_steepest(slot.steepest, points, first, last)
+    and is_largest_fall(slot.noise, points, max(first - 10, 0), min(last + 10, points.size - 1))
+}
+
+// Whether the record covers all of this time, and no break could have come within it.
+pub spec fn is_in_view(points: [Point], from: Seconds, to: Seconds) -> Bool {
+  points.size > 0
+    and points[0].time <= from
+    and to <= points[points.size - 1].time
+    and every i in 1..points.size {
+      if from < points[i].time and points[i - 1].time < to { points[i].break_before is none }
+    }
+}
+
+// What landed from the point `first` to the point `last`. The jump across a break isn't counted.
+pub spec fn gained(points: [Point], first: Int, last: Int) -> Dose {
+  decreases last - first
+
+  if last <= first {
+    0
+  } else {
+    gained(points, first, last - 1) + landed_before(points, last)
+  }
+}
+
+pub proof fn gains_join(points: [Point], first: Int, middle: Int, last: Int) {
+  require first <= middle <= last
+  claim gained(points, first, middle) + gained(points, middle, last) == gained(points, first, last)
+}
+
+spec fn landed_before(points: [Point], i: Int) -> Dose {
+  if not (0 < i < points.size) or points[i].break_before is not none { return 0 }
+  points[i].delivered - points[i - 1].delivered
+}
+
+spec fn is_steepest(time: Seconds, points: [Point], first: Int, last: Int) -> Bool {
+  if not (0 <= first <= last < points.size) { return false }
+  if first == last { return time == points[last].time }
+  any best in first + 1..last + 1 {
+    points[best].time == time
+      and every i in first + 1..last + 1 { landed_before(points, i) <= landed_before(points, best) }
+  }
+}
+
+// Whether the dose fell by just this much from one of these points to a later one, and never by
+// more. A fall across a break doesn't count.
+pub spec fn is_largest_fall(fall: Dose, points: [Point], first: Int, last: Int) -> Bool {
+  0 <= first <= last < points.size
+    and (any low in first..last + 1 {
+      any high in first..low + 1 {
+        is_unbroken(points, high, low) and points[high].delivered - points[low].delivered == fall
+      }
+    })
+    and every low in first..last + 1 {
+      every high in first..low + 1 {
+        if is_unbroken(points, high, low) { points[high].delivered - points[low].delivered <= fall }
+      }
     }
 }
 
@@ -78,6 +166,7 @@ fn rise(points: [Point], i: Int) -> Dose {
 
 fn gain(points: [Point], first: Int, last: Int) -> Dose {
   require 0 <= first <= last < points.size
+  claim result == gained(points, first, last)
   claim if is_unbroken(points, first, last) {
     result == points[last].delivered - points[first].delivered
   }
@@ -89,20 +178,42 @@ fn gain(points: [Point], first: Int, last: Int) -> Dose {
 }
 
 fn steepest(points: [Point], first: Int, last: Int) -> Seconds {
+  require 0 <= first <= last < points.size
+  claim is_steepest(result, points, first, last)
+
   var best = last
   for i in first + 1..last {
+    invariant (best == last or first < best < last)
+      and landed_before(points, last) <= landed_before(points, best)
+    invariant every other in first + 1..i {
+      landed_before(points, other) <= landed_before(points, best)
+    }
+
     if rise(points, i) > rise(points, best) { best = i }
   }
 
   points[best].time
 }
 
-fn largest_fall(points: [Point]) -> Dose {
-  var peak = 0, fall = 0
-  for i, point in points {
-    is_fresh = i == 0 or point.break_before is not none
-    peak = if is_fresh { point.delivered } else { max(peak, point.delivered) }
-    fall = max(fall, peak - point.delivered)
+fn largest_fall(points: [Point], first: Int, last: Int) -> Dose {
+  require 0 <= first <= last < points.size
+  claim is_largest_fall(result, points, first, last)
+
+  var peak = first, fall = 0
+  for i in first + 1..last + 1 {
+    invariant is_largest_fall(fall, points, first, i - 1)
+
+    // The peak is the highest point since the last break.
+    invariant first <= peak < i and is_unbroken(points, peak, i - 1)
+    invariant every other in first..i {
+      if is_unbroken(points, other, i - 1) { points[other].delivered <= points[peak].delivered }
+    }
+
+    if points[i].break_before is not none or points[i].delivered > points[peak].delivered {
+      peak = i
+    }
+
+    fall = max(fall, points[peak].delivered - points[i].delivered)
   }
 
   fall
