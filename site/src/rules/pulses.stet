@@ -1,5 +1,6 @@
 // Looks for each commanded pulse on the balance.
 import ./commands { Command, are_in_order }
+import ./median
 import ./slots { Slot }
 import ./trace { Point, Trace, is_unbroken }
 import ./units { Dose, Seconds }
@@ -35,6 +36,8 @@ pub fn find(trace: Trace, commands: [Command], last_digit: Dose) -> Search {
 
   claim are_judged(result.pulses, commands, trace.points, last_digit, result.lag)
 
+  claim is_within_reach(result.lag, result.pulses)
+
   // No drop is credited to two pulses, or to none.
   claim cover(result.pulses, trace.points)
 
@@ -59,6 +62,12 @@ pub spec fn are_judged(
       and slots.is_true(pulse.slot, points, from, to)
       and is_fair(pulse, points, last_digit)
   }
+}
+
+// Whether a lag is at most half the time between two pulses, and so can't move every slot off its
+// own pulse.
+pub spec fn is_within_reach(lag: Seconds, pulses: [Pulse]) -> Bool {
+  lag == 0 or any i in 1..pulses.size { 2 * max(lag, -lag) <= pulses[i].due - pulses[i - 1].due }
 }
 
 // Whether the slots run from the first point to the last, each beginning where another ended.
@@ -134,10 +143,28 @@ fn judge(command: Command, slot: Slot, last_digit: Dose) -> Pulse {
 
 pub fn is_crowded(slot: Slot) -> Bool { slot.last - slot.first < fewest_readings }
 
+// A slot beside a stop or an end of the record may be hours long, and a drop at its far end says
+// nothing about the pump's timing. So a lag counts only up to halfway to the nearer neighbor.
 fn usual_lag(pulses: [Pulse]) -> Seconds {
-  lags =
-    pulses.filter(pulse => pulse.verdict == :seen).map(pulse => pulse.slot.steepest - pulse.due)
-  if lags.is_empty() { 0 } else { lags.sorted()[lags.size / 2] }
+  claim is_within_reach(result, pulses)
+
+  var lags = List<Seconds>()
+  for i, pulse in pulses {
+    invariant every found in lags { is_within_reach(found, pulses) }
+
+    spacing = to_nearer_neighbor(pulses, i) else continue
+    lag = pulse.slot.steepest - pulse.due
+    if pulse.verdict == :seen and 2 * lag.abs() <= spacing { lags.push(lag) }
+  }
+
+  median.of(lags)
+}
+
+fn to_nearer_neighbor(pulses: [Pulse], i: Int) -> Seconds? {
+  if pulses.size < 2 { return none }
+  if i == 0 { return pulses[1].due - pulses[0].due }
+  since = pulses[i].due - pulses[i - 1].due
+  if i == pulses.size - 1 { since } else { min(since, pulses[i + 1].due - pulses[i].due) }
 }
 
 // What landed in the pulse's slot, unless that couldn't be measured.

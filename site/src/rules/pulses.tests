@@ -1,4 +1,4 @@
-import ./helpers { dripped, pulse_weight, searched, weighed }
+import ./helpers { dripped, pulse_weight, searched, traced, weighed }
 import ./weighings { Reading, Weighings }
 
 const p = pulse_weight
@@ -69,4 +69,15 @@ test "a pulse belongs to the stretch in which it landed, and not to one that sta
 test "a lone pulse is missed only if the record goes on well past it" {
   expect verdicts(List.filled(19, 0), 1) == [:too_small]
   expect verdicts(List.filled(28, 0), 1) == [:missed]
+}
+
+test "a drop long after the last pulse, or before the first, isn't taken for the pump's lag" {
+  // The pump gives only its third pulse. An hour after the fifth, the line lets go of the rest.
+  jammed = dripped([0, 0, p, 0, 0]) + List.filled(360, p) + List.filled(20, 5 * p)
+  expect verdicts(jammed, 5) == [:missed, :missed, :seen, :missed, :seen]
+
+  // The line drips an hour before the pump starts, and then the pump gives nothing.
+  primed = [0, 0] + List.filled(466, p)
+  commands = List.filled_by(5, i => Command { due: 3600 + (i + 1) * 180, size: 50_000 })
+  expect find(traced(weighed(primed), []), commands, 100).lag == 0
 }
