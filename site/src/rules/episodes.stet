@@ -23,8 +23,9 @@ pub fn Episode.missed(self) -> Int { @stall?.missed else 0 }
 pub fn Episode.owed(self) -> Dose { @stall?.owed else 0 }
 pub fn Episode.caught_up(self) -> Dose { @bursts.sum(burst => burst.surplus) }
 
-// How long it was from the first missed pulse to the first burst.
-pub fn Episode.delay(self) -> Seconds? { (try @bursts.first()).time - (try @stall).from }
+// How long it was from the first missed pulse to the first burst. If drops land early by the pump's
+// clock, that burst can come before the missed pulse was due, which counts as no time.
+pub fn Episode.delay(self) -> Seconds? { max((try @bursts.first()).time - (try @stall).from, 0) }
 
 pub fn find(trace: Trace, pulses: [Pulse]) -> List<Episode> {
   // Every missed pulse is counted in an episode, once.
@@ -71,7 +72,7 @@ fn add_burst(edit episodes: List<Episode>, burst: Burst, is_linked: Bool) {
   fresh = Episode { start: burst.time, end: burst.time, stall: none, bursts: [] }
   var episode = if is_linked { episodes.pop() else fresh } else { fresh }
   episode.bursts.push(burst)
-  episode.end = burst.time
+  episode.end = max(episode.end, burst.time)
   episodes.push(episode)
 }
 

@@ -1,3 +1,4 @@
+import ./commands { Command }
 import ./helpers { dripped, pulse_weight, searched, traced, weighed }
 
 // Each count is how many pulses' worth landed when one was due.
@@ -40,4 +41,18 @@ test "a stall outlasts a pulse or two that get through, but not three, or a burs
 
 test "bursts that come together with no stall are one episode" {
   expect outline(episodes_of([1, 4, 2, 1, 1, 1, 2, 1])) == [(0, [3, 1]), (0, [1])]
+}
+
+test "a burst that lands before the missed pulse was due doesn't run the stall backward" {
+  // The balance's clock is 80 seconds behind the pump's, which is more than the last pulses are
+  // apart.
+  dues = [180, 360, 540, 720, 900, 1080, 1140, 1200]
+  counts = [1, 1, 1, 1, 1, 1, 0, 2]
+  weights =
+    List.filled_by(130, i => counts[..dues.count(due => due - 80 <= i * 10)].sum() * pulse_weight)
+  trace = traced(weighed(weights), [])
+  episodes =
+    find(trace, pulses.find(trace, dues.map(due => Command { due, size: 50_000 }), 100).pulses)
+  expect outline(episodes) == [(1, [1])]
+  expect (episodes[0].start, episodes[0].end, episodes[0].delay()) == (1140, 1140, some(0))
 }
