@@ -1,6 +1,6 @@
 // Groups missed pulses with the catch-up bursts that follow them.
 import ./pulses { Pulse }
-import ./trace { Trace }
+import ./trace { Point, Trace }
 import ./units { Dose, Seconds, hour }
 
 // A burst that comes later than this after the last sign of trouble isn't counted as catching up.
@@ -16,69 +16,237 @@ pub data Stall { from: Seconds, to: Seconds, missed: Int, owed: Dose }
 pub data Burst { time: Seconds, surplus: Dose }
 
 // A stall, and then the bursts that came while half a pulse or more of it was still owed. It may
-// have no bursts, or be just a cluster of bursts with no stall.
-pub data Episode { start: Seconds, end: Seconds, stall: Stall?, bursts: List<Burst> }
+// have no bursts, or be just a cluster of bursts with no stall. `first` and `last` are the indexes
+// of its first and last pulse.
+pub data Episode {
+  first: Int,
+  last: Int,
+  start: Seconds,
+  end: Seconds,
+  stall: Stall?,
+  bursts: List<Burst>,
+}
 
 pub fn Episode.missed(self) -> Int { @stall?.missed else 0 }
 pub fn Episode.owed(self) -> Dose { @stall?.owed else 0 }
-pub fn Episode.caught_up(self) -> Dose { @bursts.sum(burst => burst.surplus) }
+
+pub fn Episode.caught_up(self) -> Dose {
+  claim result == @bursts.map(burst => burst.surplus).sum()
+
+  @bursts.sum(burst => burst.surplus)
+}
 
 // How long it was from the first missed pulse to the first burst. If drops land early by the pump's
 // clock, that burst can come before the missed pulse was due, which counts as no time.
 pub fn Episode.delay(self) -> Seconds? { max((try @bursts.first()).time - (try @stall).from, 0) }
 
 pub fn find(trace: Trace, pulses: [Pulse]) -> List<Episode> {
-  // Every missed pulse is counted in an episode, once.
-  claim result.sum(episode => episode.missed()) == pulses.count(pulse => pulse.verdict == :missed)
+  claim account_for(result, pulses, trace.points)
 
   var episodes = List<Episode>()
   for i, pulse in pulses {
-    recent = pulses[..i].last_items(longest_lull + 1)
-    if pulse.verdict == :missed {
-      is_same_stall =
-        recent.any(it => it.verdict == :missed) and episodes.last()?.bursts.size == some(0)
-      add_miss(edit episodes, pulse, is_same_stall)
-    } else if pulse.burst() is some(surplus) {
-      burst = Burst { time: pulse.slot.steepest, surplus }
-      is_linked = episodes.last() is some(last)
-        and is_soon_after(last, burst, trace)
-        and match last.stall {
-          some(_) => last.owed() - last.caught_up() >= max(pulse.size / 2, 1)
-          none => recent.any(it => it.burst() is not none)
-        }
+    invariant every episode in episodes { is_true(episode, pulses) }
+    invariant every episode in episodes { is_linked_fairly(episode, trace.points) }
+    invariant every n in 1..episodes.size {
+      are_apart(episodes[n - 1], episodes[n], pulses, trace.points)
+    }
 
-      add_burst(edit episodes, burst, is_linked)
+    invariant add_up(episodes, pulses[..i])
+    invariant if episodes.last() is some(last) { is_quiet_after(last, pulses, i) }
+
+    if pulse.verdict != :missed and pulse.burst() is none { continue }
+    if not episodes.is_empty() and goes_on(episodes[episodes.size - 1], pulses, i, trace) {
+      extend(edit episodes[episodes.size - 1], pulses, i)
+    } else {
+      episodes.push(begun(pulses, i))
     }
   }
 
   episodes
 }
 
-fn add_miss(edit episodes: List<Episode>, pulse: Pulse, is_same_stall: Bool) {
-  var stall = Stall { from: pulse.due, to: pulse.due, missed: 1, owed: pulse.owed() }
-  if is_same_stall and episodes.pop()?.stall is some(earlier) {
-    stall = Stall {
-      ..earlier,
-      to: pulse.due,
-      missed: earlier.missed + 1,
-      owed: earlier.owed + pulse.owed(),
-    }
+// Whether pulse `i`, which was missed or is a burst, belongs to the episode before it.
+fn goes_on(episode: Episode, pulses: [Pulse], i: Int, trace: Trace) -> Bool {
+  require 0 <= i < pulses.size
+  claim if result and pulses[i].verdict == :missed { episode.bursts.is_empty() }
+  claim if episode.stall is not none and pulses[i].verdict != :missed {
+    result == is_repaid_by(episode, pulses[i], trace.points)
   }
 
-  episodes.push(Episode { start: stall.from, end: stall.to, stall, bursts: [] })
+  pulse = pulses[i]
+  recent = pulses[..i].last_items(longest_lull + 1)
+  if pulse.verdict == :missed {
+    return recent.any(it => it.verdict == :missed) and episode.bursts.is_empty()
+  }
+
+  is_soon_after(episode, pulse.slot.steepest, trace) and match episode.stall {
+    some(_) => episode.owed() - episode.caught_up() >= max(pulse.size / 2, 1)
+    none => recent.any(it => it.burst() is not none)
+  }
 }
 
-fn add_burst(edit episodes: List<Episode>, burst: Burst, is_linked: Bool) {
-  fresh = Episode { start: burst.time, end: burst.time, stall: none, bursts: [] }
-  var episode = if is_linked { episodes.pop() else fresh } else { fresh }
-  episode.bursts.push(burst)
-  episode.end = max(episode.end, burst.time)
-  episodes.push(episode)
+// The episode that pulse `i` begins.
+fn begun(pulses: [Pulse], i: Int) -> Episode {
+  proved require 0 <= i < pulses.size and is_trouble(pulses[i])
+  claim is_true(result, pulses) and result.first == i and result.last == i
+  claim if pulses[i].verdict == :missed {
+    result.missed() == 1 and result.bursts.is_empty()
+  } else {
+    result.stall is none and result.bursts.size == 1
+  }
+
+  pulse = pulses[i]
+  prove pulses[i..i + 1] == [pulse]
+  if pulse.burst() is some(surplus) {
+    time = pulse.slot.steepest
+    bursts = [Burst { time, surplus }]
+    return Episode { first: i, last: i, start: time, end: time, stall: none, bursts }
+  }
+
+  stall = Stall { from: pulse.due, to: pulse.due, missed: 1, owed: pulse.owed() }
+  Episode { first: i, last: i, start: pulse.due, end: pulse.due, stall, bursts: [] }
 }
 
-fn is_soon_after(episode: Episode, burst: Burst, trace: Trace) -> Bool {
-  is_same_run = trace.points[trace.index_at(burst.time)].run_start <= trace.index_at(episode.end)
-  is_same_run and burst.time - episode.end <= longest_wait
+// Adds pulse `i` to the episode, in place, since a wrong setting can make every pulse a burst.
+fn extend(edit episode: Episode, pulses: [Pulse], i: Int) {
+  proved require is_true(episode, pulses) and is_quiet_after(episode, pulses, i)
+  proved require i < pulses.size and is_trouble(pulses[i])
+  proved require pulses[i].is_burst() or episode.bursts.is_empty()
+  spec before = old episode
+  claim is_true(episode, pulses) and episode.first == before.first and episode.last == i
+  claim (episode.stall is none) == (before.stall is none)
+  claim if pulses[i].verdict == :missed {
+    episode.missed() == before.missed() + 1 and episode.bursts.is_empty()
+  } else {
+    episode.stall == before.stall and episode.bursts.size == before.bursts.size + 1
+  }
+
+  claim every points: List<Point> {
+    may_join = before.stall is none
+      or pulses[i].verdict == :missed
+      or is_repaid_by(before, pulses[i], points)
+    if may_join and is_linked_fairly(before, points) { is_linked_fairly(episode, points) }
+  }
+
+  pulse = pulses[i]
+  proof one_more(pulses, episode.first, episode.last, i)
+  episode.last = i
+  if pulse.burst() is some(surplus) {
+    episode.bursts.push(Burst { time: pulse.slot.steepest, surplus })
+    episode.end = max(episode.end, pulse.slot.steepest)
+  } else if edit episode.stall is some(stall) {
+    stall.to = pulse.due
+    stall.missed += 1
+    stall.owed += pulse.owed()
+    episode.end = pulse.due
+  }
+}
+
+fn is_soon_after(episode: Episode, time: Seconds, trace: Trace) -> Bool {
+  claim result == is_soon(episode.end, time, trace.points)
+
+  is_same_run = trace.points[trace.index_at(time)].run_start <= trace.index_at(episode.end)
+  is_same_run and time - episode.end <= longest_wait
+}
+
+// Whether each missed pulse and each burst is in just one episode, whose figures are its own
+// pulses'.
+pub spec fn account_for(episodes: [Episode], pulses: [Pulse], points: [Point]) -> Bool {
+  (every episode in episodes {
+    is_true(episode, pulses) and is_linked_fairly(episode, points)
+  })
+    and every i in 1..episodes.size { are_apart(episodes[i - 1], episodes[i], pulses, points) }
+    and add_up(episodes, pulses)
+}
+
+spec fn add_up(episodes: [Episode], pulses: [Pulse]) -> Bool {
+  episodes.sum(it => it.missed()) == pulses.count(it => it.verdict == :missed)
+    and episodes.sum(it => it.bursts.size) == pulses.count(it => it.is_burst())
+}
+
+// A stall owes what its missed pulses were to give, less what landed in their slots. Each burst
+// gave what landed in its slot, less the pulse that was due there.
+spec fn is_true(episode: Episode, pulses: [Pulse]) -> Bool {
+  opaque
+
+  if not (0 <= episode.first <= episode.last < pulses.size) { return false }
+  own = pulses[episode.first..episode.last + 1]
+  (missed, bursts) = (own.filter(it => it.verdict == :missed), own.filter(it => it.is_burst()))
+  episode.missed() == missed.size
+    and episode.owed() == missed.sum(it => it.size - it.slot.gain)
+    and episode.bursts.map(it => it.time) == bursts.map(it => it.slot.steepest)
+    and episode.bursts.map(it => it.surplus) == bursts.map(it => it.slot.gain - it.size)
+    and match episode.stall {
+      some(stall) => not missed.is_empty()
+        and stall.owed > 0
+        and stall.from == missed[0].due
+        and stall.to == missed[missed.size - 1].due
+        and episode.start == stall.from
+        and episode.end == latest(stall.to, episode.bursts)
+      none => missed.is_empty()
+        and not episode.bursts.is_empty()
+        and episode.start == episode.bursts[0].time
+        and episode.end == latest(episode.start, episode.bursts)
+    }
+}
+
+spec fn latest(time: Seconds, bursts: [Burst]) -> Seconds {
+  last = bursts.last() else return time
+  max(latest(time, bursts[..bursts.size - 1]), last.time)
+}
+
+// A stall isn't excused by a burst that came over an hour later, after a break, or once it was
+// repaid.
+spec fn is_linked_fairly(episode: Episode, points: [Point]) -> Bool {
+  stall = episode.stall else return true
+  every i, burst in episode.bursts {
+    earlier = episode.bursts[..i]
+    is_soon(latest(stall.to, earlier), burst.time, points)
+      and earlier.sum(it => it.surplus) < stall.owed
+  }
+}
+
+// Two episodes share no pulse, and a stall isn't denied a burst that came soon enough to repay it.
+spec fn are_apart(earlier: Episode, later: Episode, pulses: [Pulse], points: [Point]) -> Bool {
+  0 <= earlier.last < later.first < pulses.size
+    and (later.stall is not none or not is_repaid_by(earlier, pulses[later.first], points))
+}
+
+spec fn is_repaid_by(episode: Episode, burst: Pulse, points: [Point]) -> Bool {
+  stall = episode.stall else return false
+  stall.owed - episode.bursts.sum(it => it.surplus) >= max(burst.size / 2, 1)
+    and is_soon(episode.end, burst.slot.steepest, points)
+}
+
+spec fn is_soon(from: Seconds, to: Seconds, points: [Point]) -> Bool {
+  opaque
+
+  to - from <= 3600 and every i in 1..points.size {
+    if from < points[i].time <= to { points[i].break_before is none }
+  }
+}
+
+spec fn is_trouble(pulse: Pulse) -> Bool { pulse.verdict == :missed or pulse.is_burst() }
+
+// Whether nothing went wrong after this episode and before pulse `next`.
+spec fn is_quiet_after(episode: Episode, pulses: [Pulse], next: Int) -> Bool {
+  0 <= episode.last < next <= pulses.size
+    and every i in episode.last + 1..next { not is_trouble(pulses[i]) }
+}
+
+// Going on through a quiet stretch to pulse `next` takes in no trouble but that pulse's.
+proof fn one_more(pulses: [Pulse], first: Int, last: Int, next: Int) {
+  require 0 <= first <= last < next < pulses.size
+  require every i in last + 1..next { not is_trouble(pulses[i]) }
+  claim pulses[first..next + 1].filter(it => it.verdict == :missed)
+    == (pulses[first..last + 1] + [pulses[next]]).filter(it => it.verdict == :missed)
+  claim pulses[first..next + 1].filter(it => it.is_burst())
+    == (pulses[first..last + 1] + [pulses[next]]).filter(it => it.is_burst())
+
+  prove pulses[first..next + 1] == pulses[first..last + 1] + pulses[last + 1..next] + [pulses[next]]
+
+  filter_none(pulses[last + 1..next], it => it.verdict == :missed)
+  filter_none(pulses[last + 1..next], it => it.is_burst())
 }
 
 // The episodes that overlap the time after `from`, up to and including `to`.

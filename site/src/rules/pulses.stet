@@ -18,7 +18,15 @@ const clearance = 3
 const fewest_readings = 3
 
 // `resolution` is the smallest pulse that the balance could resolve at the time.
-pub data Pulse { due: Seconds, size: Dose, slot: Slot, resolution: Dose, verdict: Verdict }
+pub type Pulse {
+  pub readonly due: Seconds,
+  pub readonly size: Dose,
+  pub readonly slot: Slot,
+  pub readonly resolution: Dose,
+  pub readonly verdict: Verdict,
+}
+  // So a missed pulse always owes something, and is never a burst.
+  claim if @verdict == :missed { @size >= 0 and 2 * @slot.gain < @size }
 
 // `lag` is how long after its command a drop usually lands.
 pub data Search { pulses: List<Pulse>, lag: Seconds }
@@ -127,6 +135,8 @@ fn judge_all(trace: Trace, commands: [Command], last_digit: Dose, lag: Seconds) 
 }
 
 fn judge(command: Command, slot: Slot, last_digit: Dose) -> Pulse {
+  require slot.noise >= 0
+
   resolution = clearance * max(slot.noise, last_digit)
   verdict: Verdict = if command.size < resolution or is_crowded(slot) {
     :too_small
@@ -174,8 +184,19 @@ pub fn Pulse.landed(self) -> Dose? {
 
 // What landed beyond the pulse itself, if that's clear of the noise and at least half a pulse.
 pub fn Pulse.burst(self) -> Dose? {
+  claim if result is some(found) {
+    @is_burst() and found == @slot.gain - @size
+  } else {
+    not @is_burst()
+  }
+
   surplus = @slot.gain - @size
   if 2 * surplus >= max(@size, @resolution) and not is_crowded(@slot) { surplus } else { none }
+}
+
+pub spec fn Pulse.is_burst(self) -> Bool {
+  surplus = @slot.gain - @size
+  2 * surplus >= @size and 2 * surplus >= @resolution and @slot.last - @slot.first >= 3
 }
 
 // What a missed pulse left undelivered.
