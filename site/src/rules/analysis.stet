@@ -3,9 +3,11 @@ import ./breaks { Limits }
 import ./commands { Pulsing }
 import ./episodes { Episode }
 import ./evaporation { Estimate }
+import ./funnel { Minutes, Side }
 import ./pulses { Pulse }
 import ./schedule { Schedule }
-import ./trace { Correction, Trace, keeps_resets }
+import ./slots
+import ./trace { Correction, Point, Trace, keeps_resets }
 import ./units { Dose, Micrograms, Seconds, Strength, milligram, minute }
 import ./weighings { Weighings }
 import ./windows { Measure, Scale }
@@ -24,14 +26,18 @@ pub data Settings {
   resets_by_hand: List<Seconds> = [],
 }
 
-pub data Analysis {
-  trace: Trace,
-  schedule: Schedule,
-  correction: Correction,
-  estimate: Estimate?,
-  pulses: List<Pulse>,
+// Only `analyze` can make one, so its claims hold for whatever the page shows. `last_digit` is the
+// dose that the last digit of the balance is worth.
+pub type Analysis {
+  pub readonly trace: Trace,
+  pub readonly schedule: Schedule,
+  pub readonly correction: Correction,
+  pub readonly estimate: Estimate?,
+  pub readonly pulses: List<Pulse>,
+  pub readonly episodes: List<Episode>,
+  limits: Limits,
+  last_digit: Dose,
   lag: Seconds,
-  episodes: List<Episode>,
   slowest_rate: Dose,
 }
 
@@ -42,6 +48,22 @@ pub table Refusal | message: Str {
 }
 
 pub fn analyze(recording: Recording, settings: Settings) -> Analysis {
+  // A recording is accepted unless there's one of these reasons, and the reason given is true.
+  spec duration = recording.weighings.duration()
+  spec is_short = recording.weighings.readings.size < 2
+  spec ran = recording.schedule.runs_before(duration)
+  spec has_too_many = commands.room_for(recording.schedule, settings.pulsing, duration) > 200_000
+  claim succeeds == (not is_short and ran and not has_too_many)
+  claim if fails :too_short { is_short }
+  claim if fails :never_ran { not ran }
+  claim if fails :too_many_pulses { has_too_many }
+
+  claim if succeeds { has_true_points(result, recording, settings) }
+  claim if succeeds { has_true_pulses(result, recording, settings) }
+  claim if succeeds {
+    episodes.account_for(result.episodes, result.pulses, result.trace.points)
+  }
+
   // The trace is broken at each reset that's marked, and each fall that's over the threshold.
   claim if succeeds {
     keeps_resets(
@@ -50,12 +72,9 @@ pub fn analyze(recording: Recording, settings: Settings) -> Analysis {
     )
   }
 
-  // The list of pulses is the list of commands.
-  claim if succeeds { lists_commands(result.pulses, recording, settings.pulsing) }
-
   (weighings, schedule) = (recording.weighings, recording.schedule)
   if weighings.readings.size < 2 { fail Refusal.too_short }
-  end = Size.of(weighings.duration()) else fail Refusal.too_short
+  end = Size(weighings.duration())
   slowest_rate = schedule.slowest_rate(end) else fail Refusal.never_ran
   if commands.most(schedule, settings.pulsing, end) > most_pulses { fail Refusal.too_many_pulses }
 
@@ -81,20 +100,41 @@ pub fn analyze(recording: Recording, settings: Settings) -> Analysis {
     correction,
     estimate,
     pulses: search.pulses,
+    limits,
+    last_digit,
     lag: search.lag,
     slowest_rate,
   }
 }
 
-spec fn lists_commands(pulses: [Pulse], recording: Recording, pulsing: Pulsing) -> Bool {
+// Whether the points have this recording's doses and breaks, under these settings.
+spec fn has_true_points(found: Analysis, recording: Recording, settings: Settings) -> Bool {
+  (weighings, schedule) = (recording.weighings, recording.schedule)
+  trace.follows(found.trace.points, weighings.readings, schedule, found.correction, found.limits)
+    and found.schedule == schedule
+    and schedule.is_slowest(found.slowest_rate, weighings.duration())
+    and found.limits.largest_fall == settings.largest_fall
+    and found.limits.by_hand == settings.resets_by_hand
+    and found.limits.longest_gap == max(3 * weighings.usual_interval(), 60)
+    and found.correction.strength == settings.strength
+    and found.estimate == evaporation.estimate(weighings, schedule, found.limits)
+    and found.correction.evaporation == (settings.evaporation else found.estimate?.rate else 0)
+}
+
+// Whether the pulses are this recording's commands, each fairly judged in a slot of its own.
+spec fn has_true_pulses(found: Analysis, recording: Recording, settings: Settings) -> Bool {
   end = Size.of(recording.weighings.duration()) else return false
-  commanded = commands.list(recording.schedule, pulsing, end)
-  pulses.size == commanded.size and every i, pulse in pulses {
-    pulse.due == commanded[i].due and pulse.size == commanded[i].size
-  }
+  commanded = commands.list(recording.schedule, settings.pulsing, end)
+  commands.are_commanded(commanded, recording.schedule, settings.pulsing, end)
+    and settings.strength.is_dose_of(found.last_digit, recording.weighings.last_digit())
+    and pulses.are_judged(found.pulses, commanded, found.trace.points, found.last_digit, found.lag)
+    and pulses.cover(found.pulses, found.trace.points)
+    and pulses.is_within_reach(found.lag, found.pulses)
 }
 
 pub fn Analysis.measure(self, scale: Scale) -> Measure {
+  claim result.scale == scale and result.slowest_rate == @slowest_rate
+
   Measure { scale, slowest_rate: @slowest_rate }
 }
 
@@ -109,6 +149,8 @@ pub fn Totals.error(self) -> Int? {
 
 // The doses over the whole record, leaving out both of them across each break.
 pub fn Analysis.totals(self) -> Totals {
+  claim result.delivered == slots.gained(@trace.points, 0, @trace.points.size - 1)
+
   points = @trace.points
   var totals = Totals { delivered: 0, commanded: 0 }
   for i in 1..points.size {
@@ -118,4 +160,63 @@ pub fn Analysis.totals(self) -> Totals {
   }
 
   totals
+}
+
+// From a recording to the funnel: no reported window takes in a reset that was marked, in the log
+// or by hand, or a fall over the threshold.
+pub proof fn no_window_spans_a_reset(
+  recording: Recording,
+  settings: Settings,
+  minutes: Minutes,
+  scale: Scale,
+  side: Side,
+) {
+  claim if analyze(recording, settings) returns found
+      and funnel.rung(found.trace, minutes, found.measure(scale)) returns rung
+      and rung.window(side) is some(window) {
+    readings = recording.weighings.readings
+    start = readings[window.first].time
+    every i in 1..readings.size {
+      if start < readings[i].time <= start + 60 * minutes {
+        not readings[i].is_marked
+          and not settings.resets_by_hand.has(readings[i].time)
+          and readings[i - 1].weight - readings[i].weight <= settings.largest_fall
+      }
+    }
+  }
+}
+
+// The floor under a percentage never flatters a pump that was told to run all through the window.
+pub proof fn only_a_stop_is_floored(
+  recording: Recording,
+  settings: Settings,
+  from: Point,
+  to: Point,
+) {
+  require from.time <= to.time
+  require every second in from.time..to.time { recording.schedule.rate_in(second) > 0 }
+  claim if analyze(recording, settings) returns found
+      and found.trace.points.has(from)
+      and found.trace.points.has(to) {
+    to.commanded - from.commanded >= found.measure(:percent).floor(from, to)
+  }
+
+  if analyze(recording, settings) returns found
+      and found.trace.points.has(from)
+      and found.trace.points.has(to) {
+    schedule.keeps_up(recording.schedule, found.slowest_rate, from.time, to.time)
+  }
+}
+
+// What the pulses are credited with is just what the whole record delivered.
+pub proof fn no_drop_is_lost_or_doubled(recording: Recording, settings: Settings) {
+  claim if analyze(recording, settings) returns found
+      and not found.pulses.is_empty()
+      and found.totals() returns totals {
+    found.pulses.sum(pulse => pulse.slot.gain) == totals.delivered
+  }
+
+  if analyze(recording, settings) returns found and not found.pulses.is_empty() {
+    pulses.gains_add_up(found.pulses, found.trace.points, found.pulses.size)
+  }
 }
