@@ -32,3 +32,9 @@ test "files that can't be lined up are refused" {
   expect assembled("time_h,weight_mg\n0,1\n1441,1\n", rates) fails Problem { .. }
   expect assembled(rates, rates) fails Problem { .. }
 }
+
+test "a reset in the file of rates counts even if that file has weights of its own" {
+  weights = "time_s,weight_mg\n0,1\n10,1\n20,1\n"
+  expect marked_times(assembled(weights, "time_s,rate_u_h,weight_mg,event\n0,1,7\n15,,,tare\n"))
+    == [20]
+}

@@ -17,8 +17,11 @@ pub type Clock = elapsed | dated
 // `ms` is the time on the file's own clock.
 pub data Row { ms: Int, weight: Micrograms?, rate: Dose?, is_reset: Bool }
 
-// The rows are in order of time.
-pub data Log { name: Text, clock: Clock, rows: List<Row> }
+pub type Log { pub readonly name: Text, pub readonly clock: Clock, pub readonly rows: List<Row> }
+  // The rows are in order of time.
+  claim every later in 0..@rows.size {
+    every earlier in 0..later { @rows[earlier].ms <= @rows[later].ms }
+  }
 
 pub fn Log.weight_count(self) -> Int { @rows.count(row => row.weight is not none) }
 pub fn Log.rate_count(self) -> Int { @rows.count(row => row.rate is not none) }
@@ -90,6 +93,12 @@ fn Layout.of(headings: [Text], has_decimal_comma: Bool = false) -> Layout {
 }
 
 fn Layout.row(self, cells: [Text]) -> Row {
+  // A mark in any column counts, whatever the other cells say.
+  claim if succeeds {
+    result.is_reset
+      == any i, meaning in @meanings { is_mark(meaning, cells.get(i)?.trim() else "") }
+  }
+
   // This is what a decimal comma looks like in a file that's split at commas.
   if cells.size > @meanings.size and cells[@meanings.size..].any(cell => not cell.is_blank()) {
     fail Problem { message: "there are more cells than headings." }
@@ -99,19 +108,25 @@ fn Layout.row(self, cells: [Text]) -> Row {
   for i, meaning in @meanings {
     cell = cells.get(i)?.trim() else ""
     if cell.is_empty() { continue }
+    is_reset = is_reset or is_mark(meaning, cell)
     match meaning {
       :elapsed(factor) => ms = @number(cell, factor, latest_ms, "a time")
       :date => ms = date_ms(cell)
       :weight(factor) => weight = @number(cell, factor, heaviest, "a weight of at most 1 kg")
       :rate => rate = @rate(cell)
-      :note => is_reset =
-        is_reset or ["reset", "tare", "zero"].any(word => cell.lower_ascii().contains(word))
-      :reset_flag => is_reset = is_reset or not ["0", "false", "no"].has(cell.lower_ascii())
-      :ignored => {}
+      :note | :reset_flag | :ignored => {}
     }
   }
 
   Row { ms: ms else fail Problem { message: "the time is missing." }, weight, rate, is_reset }
+}
+
+fn is_mark(meaning: Meaning, cell: Str) -> Bool {
+  match meaning {
+    :note => ["reset", "tare", "zero"].any(word => cell.lower_ascii().contains(word))
+    :reset_flag => not ["", "0", "false", "no"].has(cell.lower_ascii())
+    else => false
+  }
 }
 
 fn Layout.number(self, cell: Str, factor: F64, limit: Int, wanted: Str) -> Int {

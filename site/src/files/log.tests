@@ -44,3 +44,21 @@ test "a mistake is explained, with its line" {
 test "no text makes it panic" (text: Text) {
   _ = problem_with(each("", "time_s,weight_g,rate_u_h\n1,", "timestamp;weight_mg\n") + text)
 }
+
+test is_mark {
+  :note, "Balance RESET by JM" => true
+  :note, "tared"               => true
+  :note, "Re-zeroed"           => true
+  :note, "door opened"         => false
+  :reset_flag, "1"             => true
+  :reset_flag, "x"             => true
+  :reset_flag, "0"             => false
+  :reset_flag, "False"         => false
+  :reset_flag, "NO"            => false
+  :reset_flag, ""              => false
+  :ignored, "reset"            => false
+}
+
+test "a later cell doesn't undo a mark" {
+  expect read("a.csv", "time_s,weight_mg,event,tare,note\n0,1,reset,0,fine\n").rows[0].is_reset
+}
