@@ -30,7 +30,8 @@ pub view MethodSheet(on.close) {
     <p>
       "Water only adds weight, so any fall is noise. A pulse is "<b>"too small to resolve"</b>" if "
       "it's under three times the largest fall nearby, or three of the balance's last digit. So is one "
-      "with under three readings to itself, or one that may have landed during a break."
+      "with under three readings to itself, or one that may have landed during a break, or one that "
+      "noise at the two ends of its time may have hidden."
     </p>
     <h3>"Stalls and bursts"</h3>
     <p>

@@ -46,6 +46,12 @@ pub fn find(trace: Trace, commands: [Command], last_digit: Dose) -> Search {
 
   claim is_within_reach(result.lag, result.pulses)
 
+  // However unlucky the noise is, a pulse isn't called missed if the balance rose by nearly all of
+  // it.
+  claim every pulse in result.pulses {
+    if pulse.verdict == :missed { 6 * pulse.slot.rise < 5 * pulse.size }
+  }
+
   // No drop is credited to two pulses, or to none.
   claim cover(result.pulses, trace.points)
 
@@ -105,10 +111,16 @@ pub proof fn gains_add_up(pulses: [Pulse], points: [Point], count: Int) {
 
 pub spec fn is_fair(pulse: Pulse, points: [Point], last_digit: Dose) -> Bool {
   slot = pulse.slot
+  noise = if 2 * slot.gain >= pulse.size {
+    slot.fall
+  } else {
+    max(slot.fall, slot.rise - slot.gain)
+  }
+
   is_clear =
-    pulse.size >= 3 * slot.noise and pulse.size >= 3 * last_digit and slot.last - slot.first >= 3
+    pulse.size >= 3 * noise and pulse.size >= 3 * last_digit and slot.last - slot.first >= 3
   0 <= slot.first <= slot.last < points.size
-    and pulse.resolution == 3 * max(slot.noise, last_digit)
+    and pulse.resolution == 3 * max(noise, last_digit)
     and match pulse.verdict {
       // A pump isn't given credit for noise.
       :seen => is_clear and 2 * slot.gain >= pulse.size
@@ -135,9 +147,9 @@ fn judge_all(trace: Trace, commands: [Command], last_digit: Dose, lag: Seconds) 
 }
 
 fn judge(command: Command, slot: Slot, last_digit: Dose) -> Pulse {
-  require slot.noise >= 0
+  require slot.fall >= 0
 
-  resolution = clearance * max(slot.noise, last_digit)
+  resolution = clearance * max(noise_in(slot, command.size), last_digit)
   verdict: Verdict = if command.size < resolution or is_crowded(slot) {
     :too_small
   } else if 2 * slot.gain >= command.size {
@@ -149,6 +161,12 @@ fn judge(command: Command, slot: Slot, last_digit: Dose) -> Pulse {
   }
 
   Pulse { due: command.due, size: command.size, slot, resolution, verdict }
+}
+
+// Water only ever adds weight, so a fall is noise. So is any of a rise that the gain doesn't show,
+// which matters if the pulse seems to be missing: two unlucky readings at the ends can hide a drop.
+fn noise_in(slot: Slot, size: Dose) -> Dose {
+  if 2 * slot.gain >= size { slot.fall } else { max(slot.fall, slot.rise - slot.gain) }
 }
 
 pub fn is_crowded(slot: Slot) -> Bool { slot.last - slot.first < fewest_readings }

@@ -14,11 +14,14 @@ pub data Slot {
   gain: Dose,
   // The time of the reading that followed the steepest rise.
   steepest: Seconds,
-  // Water only ever adds weight, so the largest fall nearby shows how far noise can move a reading.
-  noise: Dose,
+  // The largest fall in or near the slot, and the largest rise within it.
+  fall: Dose,
+  rise: Dose,
   // False if a break, or an end of the record, hides part of the slot.
   is_whole: Bool,
 }
+
+type Way = up | down
 
 // The times that separate the slots, of which there's one more than there are pulses. `lag` is how
 // long after its command a drop usually lands.
@@ -75,16 +78,14 @@ pub fn observe(trace: Trace, from: Seconds, to: Seconds) -> Slot {
   first = trace.index_at(from)
   last = trace.index_at(to)
   reach = if points[last].time < to { last + 1 } else { last }
+  (before, after) = (max(first - noise_margin, 0), min(last + noise_margin, points.size - 1))
   Slot {
     first,
     last,
     gain: gain(points, first, last),
     steepest: steepest(points, first, last),
-    noise: largest_fall(
-      points,
-      max(first - noise_margin, 0),
-      min(last + noise_margin, points.size - 1),
-    ),
+    fall: largest_move(:down, points, before, after),
+    rise: largest_move(:up, points, first, last),
     is_whole: points[first].time <= from
       and reach < points.size
       and points[reach].run_start <= first,
@@ -100,7 +101,8 @@ pub spec fn is_true(slot: Slot, points: [Point], from: Seconds, to: Seconds) -> 
     and slot.is_whole == is_in_view(points, from, to)
     and slot.gain == gained(points, first, last)
     and is_steepest(slot.steepest, points, first, last)
-    and is_largest_fall(slot.noise, points, max(first - 10, 0), min(last + 10, points.size - 1))
+    and is_largest(slot.fall, :down, points, max(first - 10, 0), min(last + 10, points.size - 1))
+    and is_largest(slot.rise, :up, points, first, last)
 }
 
 // Whether the record covers all of this time, and no break could have come within it.
@@ -143,20 +145,24 @@ spec fn is_steepest(time: Seconds, points: [Point], first: Int, last: Int) -> Bo
   }
 }
 
-// Whether the dose fell by just this much from one of these points to a later one, and never by
-// more. A fall across a break doesn't count.
-pub spec fn is_largest_fall(fall: Dose, points: [Point], first: Int, last: Int) -> Bool {
+// Whether the dose moved this way by just this much from one of these points to a later one, and
+// never by more. A move across a break doesn't count.
+spec fn is_largest(move: Dose, way: Way, points: [Point], first: Int, last: Int) -> Bool {
   0 <= first <= last < points.size
-    and (any low in first..last + 1 {
-      any high in first..low + 1 {
-        is_unbroken(points, high, low) and points[high].delivered - points[low].delivered == fall
+    and (any to in first..last + 1 {
+      any from in first..to + 1 {
+        is_unbroken(points, from, to) and moved(way, points[from], points[to]) == move
       }
     })
-    and every low in first..last + 1 {
-      every high in first..low + 1 {
-        if is_unbroken(points, high, low) { points[high].delivered - points[low].delivered <= fall }
+    and every to in first..last + 1 {
+      every from in first..to + 1 {
+        if is_unbroken(points, from, to) { moved(way, points[from], points[to]) <= move }
       }
     }
+}
+
+spec fn moved(way: Way, from: Point, to: Point) -> Dose {
+  if way == :up { to.delivered - from.delivered } else { from.delivered - to.delivered }
 }
 
 // What the balance gained just before this point. Nothing is known to have landed during a break.
@@ -195,26 +201,28 @@ fn steepest(points: [Point], first: Int, last: Int) -> Seconds {
   points[best].time
 }
 
-fn largest_fall(points: [Point], first: Int, last: Int) -> Dose {
+fn largest_move(way: Way, points: [Point], first: Int, last: Int) -> Dose {
   require 0 <= first <= last < points.size
-  claim is_largest_fall(result, points, first, last)
+  claim is_largest(result, way, points, first, last)
 
-  var peak = first, fall = 0
+  var from = first, largest = 0
   for i in first + 1..last + 1 {
-    invariant is_largest_fall(fall, points, first, i - 1)
+    invariant is_largest(largest, way, points, first, i - 1)
 
-    // The peak is the highest point since the last break.
-    invariant first <= peak < i and is_unbroken(points, peak, i - 1)
+    // Of the points since the last break, `from` is the one that a move this way is largest from.
+    invariant first <= from < i and is_unbroken(points, from, i - 1)
     invariant every other in first..i {
-      if is_unbroken(points, other, i - 1) { points[other].delivered <= points[peak].delivered }
+      if is_unbroken(points, other, i - 1) { moved(way, points[from], points[other]) >= 0 }
     }
 
-    if points[i].break_before is not none or points[i].delivered > points[peak].delivered {
-      peak = i
+    change = points[i].delivered - points[from].delivered
+    move = if way == :up { change } else { -change }
+    if points[i].break_before is not none or move < 0 {
+      from = i
+    } else {
+      largest = max(largest, move)
     }
-
-    fall = max(fall, points[peak].delivered - points[i].delivered)
   }
 
-  fall
+  largest
 }

@@ -44,15 +44,24 @@ test "no verdict is wrong, whatever the noise and the lag" (
   lag: u8,
   start: u8,
 ) {
-  from = at(1, Int(start % 60))
-  bench = Bench {
+  bench = stalling(seed, F64(noise) / 2.0, lag % 70, at(1, Int(start % 60)))
+  check_verdicts(bench, analyzed(bench))
+}
+
+test "a pulse isn't called missed for a high reading at one end of its slot and a low one at the other" {
+  bench = stalling(10_001, 51.5, 61, at(1))
+  found = analyzed(bench)
+  check_verdicts(bench, found)
+  expect found.pulses.first_where(pulse => pulse.due == 7020)?.verdict == some(:too_small)
+}
+
+fn stalling(seed: Int, noise: F64, lag: Seconds, from: Seconds) -> Bench {
+  Bench {
     seed,
     duration: at(3),
     rates: [(at(0, 30), 1_000_000)],
-    noise: F64(noise) / 2.0,
-    lag: lag % 70,
+    noise,
+    lag,
     mishaps: [:stall(from, from + 600, 0.7), :tare(at(2), true)],
   }
-
-  check_verdicts(bench, analyzed(bench))
 }
