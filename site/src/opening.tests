@@ -38,6 +38,18 @@ test "weights without rates need a rate to be typed" {
     and tab.is_visible("not measured: give it in Settings")
 }
 
+test "the settings that are given with a file are the ones that are used" {
+  tab = open_tab("/")
+  drop(tab, "jam.csv", jam_csv())
+  tab.type("The water stands for", "U-200")
+  tab.type("Pulse size (U)", "0.1")
+  tab.type("Reset threshold (mg)", "15")
+  jam.analyze(tab)
+
+  // The reset of 14 mg is now under the threshold, so it takes 2.805 U from 39 drops of 0.1 U.
+  expect tab.is_visible("1.095 U of 2.028 U") and tab.is_visible("of 20 commanded")
+}
+
 test "rates may come first, in a file of their own" {
   tab = open_tab("/")
   drop(tab, "r.csv", "time_s,rate_u_h\n0,60\n120,0\n")

@@ -38,6 +38,9 @@ test "a mistake is explained, with its line" {
   expect problem_with("time_s,weight_g\n5,OL\n") == "Line 2: “OL” isn't a weight of at most 1 kg."
   expect problem_with("time_s,weight_g\n5,1e300\n").starts_with("Line 2: “1e300” isn't a weight")
   expect problem_with("time_s,rate_u_h\n5,-1\n").starts_with("Line 2: “-1” isn't 0, or a rate")
+  expect problem_with("time_s,rate_u_h\n5,0.0009\n").starts_with("Line 2: “0.0009” isn't 0, or")
+  expect problem_with("time_s,rate_u_h\n5,100.1\n").starts_with("Line 2: “100.1” isn't 0, or")
+  expect problem_with("time_s,rate_u_h\n5,0.001\n6,100\n7,0\n") == "none"
   expect problem_with("time_s,weight_g\n5,\"1\n").starts_with("Line 2 isn't valid CSV")
 }
 

@@ -1,4 +1,5 @@
 import ../rules/analysis { Settings, analyze }
+import ../rules/funnel
 import ../samples/samples { Sample }
 import ./assembly
 import ./log
@@ -9,4 +10,27 @@ test "a sample that's written out and read back is the same recording" {
   text = of_recording(analyze(recording, Settings { pulsing: bench.pulsing }))
   found = log.read("sample.csv", text)
   expect assembly.assemble(found, :logged(Frozen.of(found))) == recording
+}
+
+fn analyzed(text: Str, settings: Settings) -> Analysis {
+  found = log.read("a.csv", text)
+  analyze(assembly.assemble(found, :logged(Frozen.of(found))), settings)
+}
+
+// The pump is to give 1 U a minute, and gives 1, 0, 1 and 4.
+const uneven = "time_min,weight_ug,rate_u_h\n0,0,60\n1,9982\n2,9982\n3,19964\n4,59892\n"
+
+test "a reset that's marked by hand is still there when the recording is read back" {
+  text = of_recording(analyzed(uneven, Settings { resets_by_hand: [180] }))
+  expect analyzed(text, Settings {}).trace.interruptions().map(it => (it.kind, it.to))
+    == [(:marked, 180)]
+}
+
+test "each side of the funnel is written with its own window" {
+  found = analyzed(uneven, Settings {})
+  rungs = [funnel.rung(found.trace, 2, found.measure(:units))]
+  expect of_funnel(found, rungs, :units).lines()[1..] == [
+    "2,excess,3.000000,120,240,2.000000,5.000000",
+    "2,shortfall,-1.000000,0,120,2.000000,1.000000",
+  ]
 }

@@ -81,3 +81,23 @@ test "a drop long after the last pulse, or before the first, isn't taken for the
   commands = List.filled_by(5, i => Command { due: 3600 + (i + 1) * 180, size: 50_000 })
   expect find(traced(weighed(primed), []), commands, 100).lag == 0
 }
+
+test "a drip during a stop isn't taken for the lag either" {
+  // The third pulse is the last before an hour's stop, and the only drop comes 20 minutes into
+  // that.
+  commands = [180, 360, 540, 4320, 4500].map(due => Command { due, size: 50_000 })
+  weights = List.filled(174, 0) + List.filled(300, p)
+  expect find(traced(weighed(weights), []), commands, 100).lag == 0
+}
+
+test "the lag is the middle one, and not the first, the last or the mean" {
+  landings = [180 - 70, 360 + 10, 540 + 20, 720 + 30, 900 + 80]
+  weights = List.filled_by(120, i => landings.count(time => time <= i * 10) * p)
+  expect searched(weighed(weights), 5).lag == 20
+}
+
+test "what landed is read at the slot's ends, and not at a spike between them" {
+  var weights = dripped([p, p, p])
+  weights[40] += 100
+  expect searched(weighed(weights), 3).pulses[1].landed() == some(99_979 - 49_989)
+}

@@ -1,5 +1,6 @@
 import test_tabs { BrowserTab, css, open_tab, role, wait }
 import ../jam { drop, jam_tab }
+import ../rules/helpers { dripped, pulse_weight }
 
 with test_tabs
 
@@ -14,6 +15,34 @@ fn row(tab: BrowserTab, text: Str) -> Text {
 
 test "the stall is listed with its catch-up" {
   expect row(jam_tab(), "1:03:00") == "1:03:00|4|0.200 U|12 min|1|0.150 U|0.150 U|−0.050 U|"
+}
+
+// Each count is how many pulses' worth landed when one was due, at 1 U/h.
+fn tab_of(counts: [Int]) -> BrowserTab {
+  weights = dripped(counts.map(count => count * pulse_weight))
+  lines = List.filled_by(weights.size, i => "{i * 10},{weights[i]},1")
+  tab = open_tab("/")
+  drop(tab, "drops.csv", "time_s,weight_ug,rate_u_h\n{lines.join("\n")}")
+  jam.analyze(tab)
+  tab
+}
+
+test "a stall's bursts are added up, beside the largest" {
+  tab = tab_of([1, 0, 0, 0, 0, 1, 2, 3, 1])
+  expect row(tab, "0:06:00") == "0:06:00|4|0.200 U|15 min|2|0.100 U|0.150 U|−0.050 U|"
+}
+
+test "a second reset can be marked, and one unmarked, without losing the other" {
+  tab = tab_of([1, 20, 1, 1, 1, 1, 20, 1])
+  tab.click("Mark as a reset at 0:06:00")
+  tab.click("Mark as a reset at 0:21:00")
+
+  // Each hides the pulse that was due with it.
+  expect tab.texts(css(".summary .figure"))[1..4] == ["6", "0", "2"]
+  tab.click(role(:tab, "Resets and gaps"))
+  expect tab.texts(css("tbody .row-link")) == ["0:05:50", "0:20:50"]
+  tab.click("Unmark 0:06:00")
+  expect tab.texts(css("tbody .row-link")) == ["0:20:50"]
 }
 
 test "every pulse is listed, and its row leads to it" {
