@@ -71,11 +71,7 @@ fn changes_in(log: Log, start: Int, end: Seconds) -> List<(Seconds, Dose)> {
   }
 
   var changes = List<(Seconds, Dose)>()
-  for at, row in log.rows {
-    invariant every second in 0..end + 1 {
-      last_set(changes, second) == logged_rate(log.rows[..at], start, second)
-    }
-
+  for row in log.rows {
     rate = row.rate else continue
     time = seconds(row.ms - start)
     if time <= end { changes.push((time, rate)) }

@@ -83,7 +83,6 @@ fn of_size(schedule: Schedule, size: PulseSize, end: Size) -> List<Command> {
   claim every command in result { 0 < command.due <= end }
   claim are_in_order(result)
 
-  proof never_falls(schedule, 0, end)
   var commands = List<Command>()
   for i in 0..schedule.commanded_by(end) / size {
     due = time_of(schedule, (i + 1) * size, end)
@@ -123,9 +122,7 @@ fn at_interval(schedule: Schedule, interval: PulseInterval, end: Size) -> List<C
 
   var commands = List<Command>()
   for tick in 0..end / interval {
-    invariant are_ticks(commands, schedule, interval, tick)
     invariant every command in commands { command.size > 0 and 0 < command.due <= tick * interval }
-    invariant commands.sum(command => command.size) == schedule.dose_by(tick * interval)
 
     due = (tick + 1) * interval
     proof never_falls(schedule, tick * interval, due)

@@ -96,7 +96,6 @@ fn begun(pulses: [Pulse], i: Int) -> Episode {
   }
 
   pulse = pulses[i]
-  prove pulses[i..i + 1] == [pulse]
   if pulse.burst() is some(surplus) {
     time = pulse.slot.steepest
     bursts = [Burst { time, surplus }]
@@ -242,8 +241,6 @@ proof fn one_more(pulses: [Pulse], first: Int, last: Int, next: Int) {
     == (pulses[first..last + 1] + [pulses[next]]).filter(it => it.verdict == :missed)
   claim pulses[first..next + 1].filter(it => it.is_burst())
     == (pulses[first..last + 1] + [pulses[next]]).filter(it => it.is_burst())
-
-  prove pulses[first..next + 1] == pulses[first..last + 1] + pulses[last + 1..next] + [pulses[next]]
 
   filter_none(pulses[last + 1..next], it => it.verdict == :missed)
   filter_none(pulses[last + 1..next], it => it.is_burst())

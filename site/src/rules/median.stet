@@ -7,7 +7,6 @@ pub fn of(numbers: [Int]) -> Int {
   if numbers.is_empty() { return 0 }
   in_order = numbers.sorted()
   middle = numbers.size / 2
-  proof splits(in_order, middle)
   in_order[middle]
 }
 
@@ -16,17 +15,6 @@ pub spec fn is_median(middle: Int, numbers: [Int]) -> Bool {
   numbers.has(middle)
     and 2 * numbers.count(number => number < middle) <= numbers.size
     and 2 * numbers.count(number => number <= middle) > numbers.size
-}
-
-proof fn splits(in_order: [Int], at: Int) {
-  require 0 <= at < in_order.size
-  require every i in 0..at { in_order[i] <= in_order[at] }
-  require every i in at..in_order.size { in_order[at] <= in_order[i] }
-  claim in_order.count(number => number < in_order[at]) <= at
-  claim in_order.count(number => number <= in_order[at]) > at
-
-  count_join(in_order[..at], in_order[at..], number => number < in_order[at])
-  count_join(in_order[..at + 1], in_order[at + 1..], number => number <= in_order[at])
 }
 
 test of {

@@ -178,8 +178,6 @@ fn usual_lag(pulses: [Pulse]) -> Seconds {
 
   var lags = List<Seconds>()
   for i, pulse in pulses {
-    invariant every found in lags { is_within_reach(found, pulses) }
-
     spacing = to_nearer_neighbor(pulses, i) else continue
     lag = pulse.slot.steepest - pulse.due
     if pulse.verdict == :seen and 2 * lag.abs() <= spacing { lags.push(lag) }

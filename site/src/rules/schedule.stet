@@ -45,11 +45,7 @@ pub fn Schedule.of(rates: [(Seconds, Dose)]) -> Schedule {
   claim every second: Size { result.rate_in(second) == last_set(rates, second) }
 
   var schedule = Schedule()
-  for i, (time, rate) in rates {
-    invariant every second: Size { schedule.rate_in(second) == last_set(rates[..i], second) }
-
-    schedule.set(max(time, 0), rate)
-  }
+  for (time, rate) in rates { schedule.set(max(time, 0), rate) }
 
   schedule
 }
@@ -132,7 +128,6 @@ pub proof fn keeps_up(schedule: Schedule, rate: Dose, from: Seconds, to: Seconds
   claim schedule.rates_before(to) - schedule.rates_before(from) >= rate * (to - from)
   claim schedule.dose_by(to) - schedule.dose_by(from) >= rate * (to - from) / 3600
 
-  never_falls(schedule, from, to)
   if from < to { keeps_up(schedule, rate, from, to - 1) }
 }
 

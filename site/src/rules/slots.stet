@@ -207,6 +207,7 @@ fn largest_move(way: Way, points: [Point], first: Int, last: Int) -> Dose {
 
   var from = first, largest = 0
   for i in first + 1..last + 1 {
+    // `largest` is the answer for the points that have been passed.
     invariant is_largest(largest, way, points, first, i - 1)
 
     // Of the points since the last break, `from` is the one that a move this way is largest from.

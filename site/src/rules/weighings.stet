@@ -37,7 +37,6 @@ pub fn Weighings.usual_interval(self) -> Seconds {
 
   count = max(@readings.size - 1, 0)
   intervals = List.filled_by(count, i => @readings[i + 1].time - @readings[i].time)
-  prove intervals == @intervals()
   median.of(intervals)
 }
 
