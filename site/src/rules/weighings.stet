@@ -29,7 +29,12 @@ pub fn Weighings.add(edit self, reading: Reading) -> ignorable Bool {
   true
 }
 
-pub fn Weighings.duration(self) -> Seconds { @readings.last()?.time else 0 }
+pub fn Weighings.duration(self) -> Seconds {
+  claim every reading in @readings { reading.time <= result }
+  claim result == 0 or any reading in @readings { reading.time == result }
+
+  @readings.last()?.time else 0
+}
 
 // The median time from one reading to the next.
 pub fn Weighings.usual_interval(self) -> Seconds {
