@@ -30,8 +30,10 @@ fn shifted(recording: Recording, time: Seconds, offset: Micrograms) -> Recording
   Recording { ..recording, weighings }
 }
 
+// The reset threshold is kept above the flicker of the balance's last digit.
 fn analyzed(bench: Bench, recording: Recording) -> Analysis {
-  analyze(recording, Settings { pulsing: bench.pulsing }) catch e { panic("{e.message}") }
+  settings = Settings { pulsing: bench.pulsing, largest_fall: max(bench.last_digit, 1000) }
+  analyze(recording, settings) catch e { panic("{e.message}") }
 }
 
 test "pulses of 0.5 mg are too small for a 1 mg balance, even if its zero isn't a round number" {
@@ -44,4 +46,38 @@ test "pulses of 0.35 mg are too small for a balance that counts in steps of 0.5 
   bench = Bench { ..flawless(), last_digit: 500, pulsing: :fixed_size(35_000) }
   expect tally(analyzed(bench, bench.record()).pulses)
     == Tally { seen: 0, missed: 0, too_small: 57 }
+}
+
+const steps: List<Micrograms> = [10, 20, 50, 100, 200, 500, 1000, 2000, 5000, 20_000, 50_000]
+
+test "no balance's steps, zero or tare make a pulse look missed or doubled" (
+  tenths: u8,
+  zero: i16,
+  tare: u16,
+) {
+  // A pulse weighs from half a step to eight steps, and there's one every three minutes.
+  step = each(steps)
+  size = step * 10 * (5 + tenths % 76)
+  bench = Bench {
+    ..flawless(),
+    rates: [(hour, 20 * size), (3 * hour, 0)],
+    pulsing: :fixed_size(size),
+    last_digit: step,
+  }
+
+  recording = shifted(shifted(bench.record(), 0, zero), 2 * hour, -200_000 - tare - 8 * step)
+  expect analyzed(bench, recording).episodes.is_empty()
+}
+
+test "nor does a balance hide pulses that are well clear of its steps" (zero: u16) {
+  // The weights start above zero, since a jump to zero from below counts as a reset.
+  step = each(steps.filter(it => it >= 100))
+  bench = Bench {
+    ..flawless(),
+    rates: [(hour, 20 * 730 * step), (3 * hour, 0)],
+    pulsing: :fixed_size(730 * step),
+    last_digit: step,
+  }
+
+  expect tally(analyzed(bench, shifted(bench.record(), 0, zero)).pulses).seen == 40
 }
