@@ -5,6 +5,7 @@ import ./episodes { Episode }
 import ./evaporation { Estimate }
 import ./funnel { Minutes, Side }
 import ./pulses { Pulse }
+import ./readability
 import ./schedule { Schedule }
 import ./slots
 import ./trace { Correction, Point, Trace, keeps_resets }
@@ -91,7 +92,7 @@ pub fn analyze(recording: Recording, settings: Settings) -> Analysis {
   }
 
   trace = Trace(weighings, schedule, correction, limits)
-  last_digit = settings.strength.dose_of(weighings.last_digit())
+  last_digit = settings.strength.dose_of(readability.of(weighings, limits))
   search = pulses.find(trace, commands.list(schedule, settings.pulsing, end), last_digit)
   Analysis {
     episodes: episodes.find(trace, search.pulses),
@@ -126,7 +127,10 @@ spec fn has_true_pulses(found: Analysis, recording: Recording, settings: Setting
   end = Size.of(recording.weighings.duration()) else return false
   commanded = commands.list(recording.schedule, settings.pulsing, end)
   commands.are_commanded(commanded, recording.schedule, settings.pulsing, end)
-    and settings.strength.is_dose_of(found.last_digit, recording.weighings.last_digit())
+    and settings.strength.is_dose_of(
+      found.last_digit,
+      readability.of(recording.weighings, found.limits),
+    )
     and pulses.are_judged(found.pulses, commanded, found.trace.points, found.last_digit, found.lag)
     and pulses.cover(found.pulses, found.trace.points)
     and pulses.is_within_reach(found.lag, found.pulses)

@@ -1,6 +1,7 @@
 // Measures evaporation from the stretches in which the pump was stopped.
 import ./breaks { Limits, is_broken }
 import ./median
+import ./readability
 import ./schedule { Schedule }
 import ./trace { break_at }
 import ./units { Micrograms, Seconds, hour, milligram, minute }
@@ -60,7 +61,7 @@ fn quiet_stretches(weighings: Weighings, schedule: Schedule, limits: Limits) -> 
       and is_stopped(schedule, readings[i - 1], readings[i])
   })
 
-  drop = smallest_drop(weighings, is_idle)
+  drop = smallest_drop(weighings, is_idle, limits)
 
   var stretches = List<(Int, Int)>(), first = 0
   for i in 1..=readings.size {
@@ -90,7 +91,7 @@ fn is_stopped(schedule: Schedule, from: Reading, to: Reading) -> Bool {
 }
 
 // A rise of this much is a drop and not noise, judging by how the idle balance usually moves.
-fn smallest_drop(weighings: Weighings, is_idle: [Bool]) -> Micrograms {
+fn smallest_drop(weighings: Weighings, is_idle: [Bool], limits: Limits) -> Micrograms {
   var moves = List<Micrograms>()
   for i, reading in weighings.readings {
     if is_idle[i] {
@@ -98,5 +99,5 @@ fn smallest_drop(weighings: Weighings, is_idle: [Bool]) -> Micrograms {
     }
   }
 
-  max(8 * median.of(moves), 3 * weighings.last_digit())
+  max(8 * median.of(moves), 3 * readability.of(weighings, limits))
 }

@@ -32,9 +32,7 @@ test "a time is found among the points" {
   expect [-5, 0, 9, 10, 99].map(time => trace.index_at(time)) == [0, 0, 0, 1, 2]
 }
 
-test "the balance's last digit and its interval are read from the log" {
-  expect weighed([0, 300, 1200]).last_digit() == 100
-  expect weighed([0, 300, -1201]).last_digit() == 1
+test "the balance's interval is read from the log" {
   expect weighed([0, 0, 0], interval: 7).usual_interval() == 7
 }
 

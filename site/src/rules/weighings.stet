@@ -48,17 +48,3 @@ pub fn Weighings.usual_interval(self) -> Seconds {
 pub spec fn Weighings.intervals(self) -> [Seconds] {
   range_list(0, @readings.size - 1).map(i => @readings[i + 1].time - @readings[i].time)
 }
-
-// What the last digit of the balance is worth, judged by the digits that ever change.
-pub fn Weighings.last_digit(self) -> Micrograms {
-  // Every weight is a whole number of it, and not of the next digit up, unless that's over 10 mg.
-  claim result is 1 | 10 | 100 | 1000 | 10_000
-  claim every reading in @readings { reading.weight % result == 0 }
-  claim result == 10_000 or any reading in @readings { reading.weight % (10 * result) != 0 }
-
-  for digit in [10_000, 1000, 100, 10] {
-    if @readings.all(reading => reading.weight % digit == 0) { return digit }
-  }
-
-  1
-}
