@@ -32,3 +32,8 @@ test "a slow leak isn't taken for evaporation" {
 test "nor is a spill" {
   expect estimated(List.filled_by(100, i => -900 * i), []) is none
 }
+
+test "nor is a tare that's under the reset threshold" {
+  weights = List.filled_by(181, i => -3 * i - if i > 90 { 500 } else { 0 })
+  expect estimated(weights, [])?.rate == some(1080)
+}
