@@ -81,3 +81,12 @@ test "nor does a balance hide pulses that are well clear of its steps" (zero: u1
 
   expect tally(analyzed(bench, shifted(bench.record(), 0, zero)).pulses).seen == 40
 }
+
+// A jump of under 0.06 mg can't be told from this bench's noise.
+type Jump = Int where 60 <= it <= 3000
+
+test "no jump while the pump rests changes its evaporation" (jump: Jump, time: u16, rate: u8) {
+  bench = Bench { ..flawless(), evaporation: 4 * Int(rate) }
+  recording = shifted(bench.record(), time % (4 * hour), each(jump, -jump))
+  expect (analyzed(bench, recording).correction.evaporation - bench.evaporation).abs() <= 5
+}
