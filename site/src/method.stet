@@ -47,7 +47,8 @@ pub view MethodSheet(on.close) {
     <h3>"Evaporation"</h3>
     <p>
       "One steady rate is fitted to the stretches of ten minutes or more in which the pump was "
-      "stopped. A slow leak at those times would make it too low. You can give your own in Settings."
+      "stopped and the weight didn't jump. A slow leak at those times would make it too low. "
+      "You can give your own in Settings."
     </p>
   </dialog.Sheet>
 }

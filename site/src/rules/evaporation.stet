@@ -44,7 +44,7 @@ pub fn estimate(weighings: Weighings, schedule: Schedule, limits: Limits) -> Est
   Estimate { rate: max(rate, 0), seconds }
 }
 
-// The first and last index of each stretch with no pumping, no break and no stray drop.
+// The first and last index of each stretch with no pumping, no break and no jump.
 fn quiet_stretches(weighings: Weighings, schedule: Schedule, limits: Limits) -> List<(Int, Int)> {
   // Neither a reset nor the pump's own water is ever taken for evaporation.
   claim every stretch in result {
@@ -61,11 +61,13 @@ fn quiet_stretches(weighings: Weighings, schedule: Schedule, limits: Limits) -> 
       and is_stopped(schedule, readings[i - 1], readings[i])
   })
 
-  drop = smallest_drop(weighings, is_idle, limits)
+  jump = smallest_jump(weighings, is_idle, limits)
 
   var stretches = List<(Int, Int)>(), first = 0
   for i in 1..=readings.size {
-    if i < readings.size and is_idle[i] and readings[i].weight - readings[i - 1].weight < drop {
+    if i < readings.size
+        and is_idle[i]
+        and (readings[i].weight - readings[i - 1].weight).abs() < jump {
       continue
     }
 
@@ -90,8 +92,9 @@ fn is_stopped(schedule: Schedule, from: Reading, to: Reading) -> Bool {
   schedule.commanded_by(from.time - settling_time) == schedule.commanded_by(to.time)
 }
 
-// A rise of this much is a drop and not noise, judging by how the idle balance usually moves.
-fn smallest_drop(weighings: Weighings, is_idle: [Bool], limits: Limits) -> Micrograms {
+// A move of this much is a stray drop or a small tare, and not noise or evaporation, judging by how
+// the idle balance usually moves.
+fn smallest_jump(weighings: Weighings, is_idle: [Bool], limits: Limits) -> Micrograms {
   var moves = List<Micrograms>()
   for i, reading in weighings.readings {
     if is_idle[i] {

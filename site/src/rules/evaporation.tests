@@ -13,7 +13,7 @@ test "only the time before the pump starts, and after it has settled, is used" {
 }
 
 test "a stray drop or a reset doesn't tilt the slope" {
-  jump = each(500, -5000)
+  jump = each(500, -500, -5000)
   weights = List.filled_by(181, i => -3 * i + if i > 90 { jump } else { 0 })
   expect estimated(weights, []) == some(Estimate { rate: 1080, seconds: 1790 })
 }
@@ -31,9 +31,4 @@ test "a slow leak isn't taken for evaporation" {
 
 test "nor is a spill" {
   expect estimated(List.filled_by(100, i => -900 * i), []) is none
-}
-
-test "nor is a tare that's under the reset threshold" {
-  weights = List.filled_by(181, i => -3 * i - if i > 90 { 500 } else { 0 })
-  expect estimated(weights, [])?.rate == some(1080)
 }
