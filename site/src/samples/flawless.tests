@@ -1,4 +1,6 @@
 // A pump with nothing wrong is never blamed, however it was weighed.
+import ../files/assembly { Rates, assemble }
+import ../files/log
 import ../rules/analysis { Analysis, Recording, Settings, analyze }
 import ../rules/pulses { Tally, tally }
 import ../rules/units { Micrograms, Seconds, hour, one_unit }
@@ -28,6 +30,18 @@ fn shifted(recording: Recording, time: Seconds, offset: Micrograms) -> Recording
   }
 
   Recording { ..recording, weighings }
+}
+
+// The balance is logged only from `from` to `to`.
+fn excerpt(bench: Bench, from: Seconds, to: Seconds, rates: Rates) -> Recording {
+  readings = bench.record().weighings.readings.filter(reading => from <= reading.time <= to)
+  lines = readings.map(reading => "{reading.time},{reading.weight}\n")
+  assemble(log.read("weights.csv", "time_s,weight_ug\n{lines.join("")}"), rates)
+}
+
+fn pump_log(bench: Bench) -> Rates {
+  lines = bench.rates.map(((time, rate)) => "{time},{F64(rate) / 1e6}\n")
+  :logged(Frozen.of(log.read("rates.csv", "time_s,rate_u_h\n{lines.join("")}")))
 }
 
 // The reset threshold is kept above the flicker of the balance's last digit.
@@ -89,4 +103,16 @@ test "no jump while the pump rests changes its evaporation" (jump: Jump, time: u
   bench = Bench { ..flawless(), evaporation: 4 * Int(rate) }
   recording = shifted(bench.record(), time % (4 * hour), each(jump, -jump))
   expect (analyzed(bench, recording).correction.evaporation - bench.evaporation).abs() <= 5
+}
+
+test "no pulse is missed because the balance's log began two minutes after the pump's" {
+  rates = [(0, one_unit / 2), (9000, 2 * one_unit), (9900, one_unit / 2)]
+  bench = Bench { ..flawless(), rates }
+  expect tally(analyzed(bench, excerpt(bench, 120, 4 * hour, pump_log(bench))).pulses).missed == 0
+}
+
+test "nor because it began partway through one of the pump's intervals" {
+  bench = Bench { ..flawless(), pulsing: :fixed_interval(300) }
+  expect tally(analyzed(bench, excerpt(bench, 120, 4 * hour, pump_log(bench))).pulses)
+    == Tally { seen: 24, missed: 0, too_small: 0 }
 }
