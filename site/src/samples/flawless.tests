@@ -2,8 +2,9 @@
 import ../files/assembly { Rates, assemble }
 import ../files/log
 import ../rules/analysis { Analysis, Recording, Settings, analyze }
+import ../rules/commands { Pulsing }
 import ../rules/pulses { Tally, tally }
-import ../rules/units { Micrograms, Seconds, hour, one_unit }
+import ../rules/units { Dose, Micrograms, Seconds, hour, one_unit }
 import ../rules/weighings { Reading, Weighings }
 import ./bench { Bench }
 
@@ -115,4 +116,26 @@ test "nor because it began partway through one of the pump's intervals" {
   bench = Bench { ..flawless(), pulsing: :fixed_interval(300) }
   expect tally(analyzed(bench, excerpt(bench, 120, 4 * hour, pump_log(bench))).pulses)
     == Tally { seen: 24, missed: 0, too_small: 0 }
+}
+
+type Changes = List<(u8, u8)> where it.size <= 6
+
+test "the pulses listed are the pump's own, whenever the balance's log begins" (
+  changes: Changes,
+  idle_intervals: u8,
+  tens: u8,
+) {
+  pulsings: List<Pulsing> = [:fixed_size(50_000), :fixed_interval(300)]
+  var time = Int(idle_intervals % 8) * 300, rates: List<(Seconds, Dose)> = []
+  rates.push((time, 700_000))
+  for (wait, rate) in changes {
+    time += 1 + 3 * Int(wait)
+    rates.push((time, Int(rate % 32) * 125_000))
+  }
+
+  bench = Bench { ..flawless(), rates: rates + [(2 * hour, one_unit)], pulsing: each(pulsings) }
+  from = 10 * Int(tens)
+  found = analyzed(bench, excerpt(bench, from, 3 * hour, pump_log(bench)))
+  expect found.pulses.map(it => (from + it.due, it.size))
+    == bench.drips().filter(it => from < it.due <= 3 * hour).map(it => (it.due, it.size))
 }
