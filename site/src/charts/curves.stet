@@ -60,9 +60,10 @@ pub fn total(points: [Point], origin: Int, value: fn(Point) -> Int) -> Line {
 
 // The commanded rate, as steps from the start to `end`.
 pub fn rates(schedule: Schedule, end: Seconds) -> Line {
-  var steps = List<Vertex>(), rate = 0
-  steps.push(Vertex { time: 0, value: 0 })
+  var steps = List<Vertex>(), rate = schedule.rate_at(0)
+  steps.push(Vertex { time: 0, value: rate })
   for change in schedule.changes {
+    if change.time <= 0 { continue }
     steps.push(Vertex { time: change.time, value: rate })
     rate = change.rate
     steps.push(Vertex { time: change.time, value: rate })

@@ -21,4 +21,5 @@ test "a rate is drawn level until the next" {
   line = rates(Schedule.of([(10, 4), (30, 2)]), 50)
   expect line.path(Axis { start: 0.0, end: 50.0 }, Axis { start: 4.0, end: 0.0 })
     == "M0,100 20,100 20,0 60,0 60,50 100,50"
+  expect rates(Schedule.of([(-20, 9), (-10, 4)]), 50).values() == [4, 4]
 }

@@ -1,6 +1,6 @@
 // Lines up a log of weights with the commanded rates, to make a recording.
 import ../rules/analysis { Recording }
-import ../rules/schedule { Schedule, last_set }
+import ../rules/schedule { Schedule, earliest, last_set }
 import ../rules/units { Dose, Seconds, day }
 import ../rules/weighings { Reading, Weighings }
 import ./log { Log, Problem, Row }
@@ -15,11 +15,11 @@ pub fn assemble(weights: Log, rates: Rates) -> Recording {
     are_read(result.weighings.readings, weights.rows, notes(weights, rates), origin(weights))
   }
 
-  // The schedule has the rate that was given for each second of the recording.
+  // The schedule has the rate that was given for each second of the recording, and before it.
   claim if succeeds {
-    every second in 0..result.weighings.duration() + 1 {
+    every second in earliest..result.weighings.duration() + 1 {
       result.schedule.rate_in(second) == match rates {
-        :constant(rate) => rate
+        :constant(rate) => if second < 0 { 0 } else { rate }
         :logged(log) => logged_rate(log.rows, origin(weights), second)
       }
     }
@@ -66,7 +66,7 @@ pub fn assemble(weights: Log, rates: Rates) -> Recording {
 
 // The rates that are set up to the second `end`.
 fn changes_in(log: Log, start: Int, end: Seconds) -> List<(Seconds, Dose)> {
-  claim every second in 0..end + 1 {
+  claim every second in earliest..end + 1 {
     last_set(result, second) == logged_rate(log.rows, start, second)
   }
 

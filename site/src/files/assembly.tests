@@ -11,7 +11,7 @@ fn marked_times(recording: Recording) -> List<Seconds> {
 test "two files are lined up by their clock, and time starts at the first weight" {
   recording = assembled("time_s,weight_mg\n600,0\n4200,1\n", "time_min,rate_u_h\n0,1\n40,3\n99,9\n")
   expect recording.weighings.readings.map(reading => reading.time) == [0, 3600]
-  expect recording.schedule.commanded_by(3600) == 2 * one_unit
+  expect recording.schedule.commanded_by(3600) - recording.schedule.commanded_by(0) == 2 * one_unit
   expect recording.schedule.changes.size == 2
 }
 

@@ -85,7 +85,9 @@ test "the funnel from two files agrees with trying every window on what happened
   found = opened(run.weights, run.rates, Settings { evaporation: 3600 })
   expect found.trace.interruptions().map(it => it.to)
     == run.truth.filter(it => it.is_cut_off).map(it => it.time)
-  expect found.pulses.size == run.truth[200].rate_seconds / (3600 * 50_000)
+
+  // The pump gave 11 pulses, and a ninth of the next, in the 1,000 s before the first weight.
+  expect found.pulses.size == (run.truth[200].rate_seconds + 2_000_000_000) / (3600 * 50_000) - 11
 
   lengths: List<Minutes> = [2, 5, 13]
   for scale in Scale.all {

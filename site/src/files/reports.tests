@@ -34,3 +34,8 @@ test "each side of the funnel is written with its own window" {
     "2,shortfall,-1.000000,0,120,2.000000,1.000000",
   ]
 }
+
+test "rates from before the first weight are still there when it's read back" {
+  found = analyzed("time_s,weight_mg,rate_u_h\n0,,2\n50,,1\n100,0\n150,0\n", Settings {})
+  expect analyzed(of_recording(found), Settings {}).pulses.map(pulse => pulse.due) == [30]
+}

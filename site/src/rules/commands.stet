@@ -37,12 +37,14 @@ pub spec fn are_commanded(
 ) -> Bool {
   match pulsing {
     // There's a pulse for each whole one that was commanded, due in the second that completes it.
-    :fixed_size(size) => commands.size == schedule.dose_by(end) / size
+    :fixed_size(size) => commands.size == room_for(schedule, pulsing, end)
       and every i, command in commands {
-        command.size == size and is_reached_at(schedule, (i + 1) * size, command.due)
+        number = schedule.dose_by(0) / size + i + 1
+        command.size == size and is_reached_at(schedule, number * size, command.due)
       }
     // Each whole interval in which anything was commanded ends with one pulse of just that much.
-    :fixed_interval(interval) => are_ticks(commands, schedule, interval, end / interval)
+    :fixed_interval(interval) =>
+      are_ticks(commands, schedule, interval, room_for(schedule, pulsing, end))
   }
 }
 
@@ -50,14 +52,27 @@ spec fn is_reached_at(schedule: Schedule, dose: Dose, time: Seconds) -> Bool {
   schedule.dose_by(time - 1) < dose <= schedule.dose_by(time)
 }
 
-spec fn are_ticks(commands: [Command], schedule: Schedule, interval: Seconds, ticks: Int) -> Bool {
+spec fn are_ticks(
+  commands: [Command],
+  schedule: Schedule,
+  interval: PulseInterval,
+  ticks: Int,
+) -> Bool {
   if ticks <= 0 { return commands.is_empty() }
-  size = schedule.dose_by(ticks * interval) - schedule.dose_by((ticks - 1) * interval)
+  due = tick_by(schedule, interval, 0) + ticks * interval
+  size = schedule.dose_by(due) - schedule.dose_by(due - interval)
   if size == 0 { return are_ticks(commands, schedule, interval, ticks - 1) }
   last = commands.last() else return false
-  last.due == ticks * interval
+  last.due == due
     and last.size == size
     and are_ticks(commands[..commands.size - 1], schedule, interval, ticks - 1)
+}
+
+// The last time at or before `time` that's a whole number of intervals from the pump's start.
+fn tick_by(schedule: Schedule, interval: PulseInterval, time: Seconds) -> Seconds {
+  claim time - interval < result <= time and (result - schedule.start()) % interval == 0
+
+  time - (time - schedule.start()).floor_mod(interval)
 }
 
 // How many pulses `list` could give at most, which is quick to find.
@@ -65,16 +80,16 @@ pub fn most(schedule: Schedule, pulsing: Pulsing, end: Size) -> Int {
   claim result == room_for(schedule, pulsing, end)
 
   match pulsing {
-    :fixed_size(size) => schedule.commanded_by(end) / size
-    :fixed_interval(interval) => end / interval
+    :fixed_size(size) => schedule.commanded_by(end) / size - schedule.commanded_by(0) / size
+    :fixed_interval(interval) => (end - tick_by(schedule, interval, 0)) / interval
   }
 }
 
-// How many whole pulses were commanded, or how many whole intervals there were.
+// How many pulses were completed during the recording, or how many intervals were.
 pub spec fn room_for(schedule: Schedule, pulsing: Pulsing, end: Seconds) -> Int {
   match pulsing {
-    :fixed_size(size) => schedule.dose_by(end) / size
-    :fixed_interval(interval) => end / interval
+    :fixed_size(size) => schedule.dose_by(end) / size - schedule.dose_by(0) / size
+    :fixed_interval(interval) => (end - tick_by(schedule, interval, 0)) / interval
   }
 }
 
@@ -83,9 +98,11 @@ fn of_size(schedule: Schedule, size: PulseSize, end: Size) -> List<Command> {
   claim every command in result { 0 < command.due <= end }
   claim are_in_order(result)
 
+  proof never_falls(schedule, 0, end)
+  given = schedule.commanded_by(0) / size
   var commands = List<Command>()
-  for i in 0..schedule.commanded_by(end) / size {
-    due = time_of(schedule, (i + 1) * size, end)
+  for i in 0..schedule.commanded_by(end) / size - given {
+    due = time_of(schedule, (given + i + 1) * size, 0, end)
     prove every earlier in commands { earlier.due <= due } by {
       if due < earlier.due { never_falls(schedule, due, earlier.due - 1) }
     }
@@ -97,15 +114,16 @@ fn of_size(schedule: Schedule, size: PulseSize, end: Size) -> List<Command> {
 }
 
 // Searches by halves for the second in which the commanded dose reaches `dose`.
-fn time_of(schedule: Schedule, dose: Dose, end: Size) -> Seconds {
-  require 0 < dose <= schedule.commanded_by(end)
-  claim is_reached_at(schedule, dose, result) and 0 < result <= end
+fn time_of(schedule: Schedule, dose: Dose, from: Seconds, to: Seconds) -> Seconds {
+  require from < to and schedule.commanded_by(from) < dose <= schedule.commanded_by(to)
+  claim is_reached_at(schedule, dose, result) and from < result <= to
 
-  var low = 0, high: Int = end
+  var low = from + 1, high = to
   while low < high {
-    invariant 0 <= low <= high <= end and schedule.dose_by(low - 1) < dose <= schedule.dose_by(high)
+    invariant from < low <= high <= to
+      and schedule.dose_by(low - 1) < dose <= schedule.dose_by(high)
 
-    middle = (low + high) / 2
+    middle = low + (high - low) / 2
     if schedule.commanded_by(middle) >= dose { high = middle } else { low = middle + 1 }
   }
 
@@ -118,15 +136,23 @@ fn at_interval(schedule: Schedule, interval: PulseInterval, end: Size) -> List<C
   claim are_in_order(result)
 
   // The pulses add up to all that was commanded in the whole intervals.
-  claim result.sum(command => command.size) == schedule.dose_by(end / interval * interval)
+  spec from = tick_by(schedule, interval, 0)
+  claim result.sum(command => command.size)
+    == schedule.dose_by(from + (end - from) / interval * interval) - schedule.dose_by(from)
 
+  origin = tick_by(schedule, interval, 0)
   var commands = List<Command>()
-  for tick in 0..end / interval {
-    invariant every command in commands { command.size > 0 and 0 < command.due <= tick * interval }
+  for tick in 0..(end - origin) / interval {
+    invariant commands.sum(command => command.size)
+      == schedule.dose_by(origin + tick * interval) - schedule.dose_by(origin)
+    invariant every command in commands {
+      command.size > 0 and 0 < command.due <= origin + tick * interval
+    }
 
-    due = (tick + 1) * interval
-    proof never_falls(schedule, tick * interval, due)
-    size = schedule.commanded_by(due) - schedule.commanded_by(tick * interval)
+    began = origin + tick * interval
+    due = began + interval
+    proof never_falls(schedule, began, due)
+    size = schedule.commanded_by(due) - schedule.commanded_by(began)
     if size != 0 { commands.push(Command { due, size }) }
   }
 

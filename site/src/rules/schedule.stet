@@ -1,5 +1,8 @@
 // What the pump was told to do.
-import ./units { Dose, Seconds, hour }
+import ./units { Dose, Seconds, day, hour }
+
+// The pump may start before the balance is first read, but it's followed back only this far.
+pub const earliest: Seconds = -60 * day
 
 // From `time` on, the pump is to run at `rate`. `earlier` adds up each earlier rate times the
 // seconds that it lasted, and isn't divided by the hour, so that no rounding builds up.
@@ -7,7 +10,8 @@ pub data Change { time: Seconds, rate: Dose, earlier: Int }
 
 // The commanded rates. The pump counts as stopped until the first of them.
 pub type Schedule { pub readonly changes: List<Change> = [] }
-  claim every change in @changes { change.time >= 0 and change.rate >= 0 }
+  claim every change in @changes { change.time >= earliest and change.rate >= 0 }
+  claim @changes.is_empty() or @changes[0].rate > 0
   claim every later in 0..@changes.size {
     every earlier in 0..later { @changes[earlier].time < @changes[later].time }
   }
@@ -26,7 +30,9 @@ pub spec fn Schedule.rate_in(self, second: Seconds) -> Dose {
 
 // The rate in each second before `time`, added up.
 pub spec fn Schedule.rates_before(self, time: Seconds) -> Int {
-  if time <= 0 { 0 } else { @rates_before(time - 1) + @rate_in(time - 1) }
+  decreases time - earliest
+
+  if time <= earliest { 0 } else { @rates_before(time - 1) + @rate_in(time - 1) }
 }
 
 // The dose that those rates come to, rounded down.
@@ -38,14 +44,16 @@ pub fn Schedule.new() -> Schedule {
   Schedule {}
 }
 
-// Makes a schedule from pairs of a time and a rate, which are in order of time. A rate that was set
-// before the recording began takes effect at its start.
+// Makes a schedule from pairs of a time and a rate, which are in order of time. Those from before
+// the recording are kept, since they say when the pump's next pulse is due.
 pub fn Schedule.of(rates: [(Seconds, Dose)]) -> Schedule {
   // Each rate holds until the next, and the pump is stopped before the first.
-  claim every second: Size { result.rate_in(second) == last_set(rates, second) }
+  claim every second: Int {
+    second < earliest or result.rate_in(second) == last_set(rates, second)
+  }
 
   var schedule = Schedule()
-  for (time, rate) in rates { schedule.set(max(time, 0), rate) }
+  for (time, rate) in rates { schedule.set(max(time, earliest), rate) }
 
   schedule
 }
@@ -56,8 +64,8 @@ pub spec fn last_set(rates: [(Seconds, Dose)], second: Seconds) -> Dose {
 }
 
 fn Schedule.set(edit self, time: Seconds, rate: Dose) {
-  require rate >= 0 and time >= (@changes.last()?.time else 0)
-  claim every second: Size {
+  require rate >= 0 and time >= (@changes.last()?.time else earliest)
+  claim every second: Int {
     @rate_in(second) == if second >= time { rate } else { (old self).rate_in(second) }
   }
 
@@ -82,7 +90,15 @@ pub fn Schedule.rate_at(self, time: Seconds) -> Dose {
   @change_at(time).rate
 }
 
-// The whole dose that was commanded from the start until this time.
+// When the pump was first told to run, or 0 if it never was.
+pub fn Schedule.start(self) -> Seconds {
+  claim every second: Int { second >= result or @rate_in(second) == 0 }
+  claim @rate_in(result) > 0 or (result == 0 and @changes.is_empty())
+
+  @changes.first()?.time else 0
+}
+
+// The whole dose that was commanded from the pump's start until this time.
 pub fn Schedule.commanded_by(self, time: Seconds) -> Dose {
   claim result == @dose_by(time)
 
@@ -90,13 +106,21 @@ pub fn Schedule.commanded_by(self, time: Seconds) -> Dose {
   @rate_seconds_by(time) / hour
 }
 
-// The slowest rate that the pump was told to run at before `end`, or none if it never ran.
+// The slowest rate that the pump was told to run at from 0 until `end`, or none if it never ran.
 pub fn Schedule.slowest_rate(self, end: Seconds) -> Dose? {
   claim (result is none) == not @runs_before(end)
   claim if result is some(slowest) { @is_slowest(slowest, end) }
 
-  prove every change in @changes { @rate_in(change.time) == change.rate }
-  @changes.filter(change => change.rate > 0 and change.time < end).map(change => change.rate).min()
+  if end <= 0 { return none }
+  opening = @change_at(0)
+  prove every change in @changes {
+    change.time < opening.time or @rate_in(max(change.time, 0)) == change.rate
+  }
+
+  @changes
+    .filter(change => change.rate > 0 and opening.time <= change.time < end)
+    .map(change => change.rate)
+    .min()
 }
 
 pub spec fn Schedule.runs_before(self, end: Seconds) -> Bool {
@@ -118,7 +142,9 @@ proof fn adds_up(schedule: Schedule, time: Seconds) {
       0
     }
 
-  if time > 0 { adds_up(schedule, time - 1) }
+  decreases time - earliest
+
+  if time > earliest { adds_up(schedule, time - 1) }
 }
 
 // While the pump is told to run at `rate` or faster, it's commanded at least that rate's dose.

@@ -11,10 +11,15 @@ test "the commanded dose adds up each rate for as long as it lasted" {
   expect schedule.slowest_rate(hour) is none
 }
 
-test "only the last rate from before the recording counts, and only from its start" {
-  schedule = Schedule.of([(-2 * hour, 5), (-hour, one_unit), (hour, one_unit)])
-  expect schedule.changes.size == 1
-  expect schedule.commanded_by(hour) == one_unit
+test "rates from before the recording are added up, but aren't its slowest" {
+  schedule = Schedule.of([(-3 * hour, 0), (-2 * hour, 5), (-hour, one_unit), (hour, one_unit)])
+  expect schedule.changes.size == 2 and schedule.start() == -2 * hour
+  expect (schedule.commanded_by(0), schedule.commanded_by(hour)) == (1_000_005, 2_000_005)
+  expect schedule.slowest_rate(hour) == some(one_unit)
+}
+
+test "a rate from over 60 days before the recording is counted from then" {
+  expect Schedule.of([(-2_000_000_000_000, 100 * one_unit)]).commanded_by(0) == 144_000 * one_unit
 }
 
 test "it agrees with adding up the rate second by second" (steps: List<(u8, u16)>) {
