@@ -139,3 +139,15 @@ test "the pulses listed are the pump's own, whenever the balance's log begins" (
   expect found.pulses.map(it => (from + it.due, it.size))
     == bench.drips().filter(it => from < it.due <= 3 * hour).map(it => (it.due, it.size))
 }
+
+test "a recording that begins or ends while the pump runs has no burst there" {
+  bench = flawless()
+  from = hour + each(180, 240)
+  expect analyzed(bench, excerpt(bench, from, from + 3590, :constant(one_unit))).episodes.is_empty()
+}
+
+test "the drop before a recording's first pulse doesn't stand in for it" {
+  bench = Bench { ..flawless(), mishaps: [:stall(hour + 360, hour + 361, 0.0)] }
+  found = analyzed(bench, excerpt(bench, hour + 180, 2 * hour, pump_log(bench)))
+  expect (found.pulses[0].due, found.pulses[0].verdict) == (180, :missed)
+}
