@@ -151,3 +151,19 @@ test "the drop before a recording's first pulse doesn't stand in for it" {
   found = analyzed(bench, excerpt(bench, hour + 180, 2 * hour, pump_log(bench)))
   expect (found.pulses[0].due, found.pulses[0].verdict) == (180, :missed)
 }
+
+test "each pulse in any excerpt is credited with its own drop and no other" (
+  start: u8,
+  length: u8,
+  lag: u8,
+) {
+  pulsings: List<Pulsing> = [:fixed_size(50_000), :fixed_interval(300)]
+  bench = Bench { ..flawless(), pulsing: each(pulsings), lag: lag % 70 }
+  from = hour + 10 * Int(start)
+  rates = [pump_log(bench), :constant(one_unit)]
+  found = analyzed(bench, excerpt(bench, from, from + 1200 + 10 * Int(length), rates[each(0, 1)]))
+  expect found.episodes.is_empty()
+
+  // An end of the record may hide the drop of an outer pulse, but not of any other.
+  expect found.pulses[1..found.pulses.size - 1].all(pulse => pulse.verdict == :seen)
+}
