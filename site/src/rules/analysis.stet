@@ -1,6 +1,6 @@
 // Puts the steps together, from a recording and its settings to all that's known about it.
 import ./breaks { Limits }
-import ./commands { Pulsing }
+import ./commands { Neighbors, Pulsing }
 import ./episodes { Episode }
 import ./evaporation { Estimate }
 import ./funnel { Minutes, Side }
@@ -93,7 +93,9 @@ pub fn analyze(recording: Recording, settings: Settings) -> Analysis {
 
   trace = Trace(weighings, schedule, correction, limits)
   last_digit = settings.strength.dose_of(readability.of(weighings, limits))
-  search = pulses.find(trace, commands.list(schedule, settings.pulsing, end), last_digit)
+  outside = commands.neighbors(schedule, settings.pulsing, end)
+  search =
+    pulses.find(trace, commands.list(schedule, settings.pulsing, end), last_digit, outside: outside)
   Analysis {
     episodes: episodes.find(trace, search.pulses),
     trace,
@@ -126,13 +128,17 @@ spec fn has_true_points(found: Analysis, recording: Recording, settings: Setting
 spec fn has_true_pulses(found: Analysis, recording: Recording, settings: Settings) -> Bool {
   end = Size.of(recording.weighings.duration()) else return false
   commanded = commands.list(recording.schedule, settings.pulsing, end)
+  outside = commands.neighbors(recording.schedule, settings.pulsing, end)
   commands.are_commanded(commanded, recording.schedule, settings.pulsing, end)
     and settings.strength.is_dose_of(
       found.last_digit,
       readability.of(recording.weighings, found.limits),
     )
-    and pulses.are_judged(found.pulses, commanded, found.trace.points, found.last_digit, found.lag)
-    and pulses.cover(found.pulses, found.trace.points)
+    and pulses.are_judged(
+      found.pulses, commanded, outside, found.trace.points, found.last_digit, found.lag,
+    )
+    and pulses.are_joined(found.pulses, found.trace.points)
+    and pulses.reach_the_ends(found.pulses, found.trace.points, outside)
     and pulses.is_within_reach(found.lag, found.pulses)
 }
 
@@ -212,10 +218,18 @@ pub proof fn only_a_stop_is_floored(
   }
 }
 
-// What the pulses are credited with is just what the whole record delivered.
+// What the pulses are credited with is just what landed from the first slot to the last. That's all
+// that the record delivered, unless the pump has pulses outside it.
 pub proof fn no_drop_is_lost_or_doubled(recording: Recording, settings: Settings) {
+  claim if analyze(recording, settings) returns found and not found.pulses.is_empty() {
+    (first, last) = (found.pulses[0].slot.first, found.pulses[found.pulses.size - 1].slot.last)
+    found.pulses.sum(pulse => pulse.slot.gain) == slots.gained(found.trace.points, first, last)
+  }
+
   claim if analyze(recording, settings) returns found
       and not found.pulses.is_empty()
+      and Size.of(recording.weighings.duration()) is some(end)
+      and commands.neighbors(recording.schedule, settings.pulsing, end) == Neighbors {}
       and found.totals() returns totals {
     found.pulses.sum(pulse => pulse.slot.gain) == totals.delivered
   }

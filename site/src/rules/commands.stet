@@ -9,6 +9,10 @@ pub type PulseInterval = Int where it > 0
 
 pub data Command { due: Seconds, size: Dose }
 
+// When the pulses just outside the recording are due, if the pump has any there. They aren't
+// listed, but their drops may land within it.
+pub data Neighbors { before: Seconds? = none, after: Seconds? = none }
+
 // The pulses that are commanded from the start of the recording until `end`.
 pub fn list(schedule: Schedule, pulsing: Pulsing, end: Size) -> List<Command> {
   claim are_commanded(result, schedule, pulsing, end)
@@ -26,6 +30,12 @@ pub fn list(schedule: Schedule, pulsing: Pulsing, end: Size) -> List<Command> {
 pub spec fn are_in_order(commands: [Command]) -> Bool {
   every later in 0..commands.size {
     every earlier in 0..later { commands[earlier].due <= commands[later].due }
+  }
+}
+
+pub spec fn are_between(commands: [Command], outside: Neighbors) -> Bool {
+  every command in commands {
+    (outside.before else 0) <= 0 < command.due <= (outside.after else command.due)
   }
 }
 
@@ -157,4 +167,48 @@ fn at_interval(schedule: Schedule, interval: PulseInterval, end: Size) -> List<C
   }
 
   commands
+}
+
+// A pump's start counts as a pulse, since one that's running as its log begins may just have given
+// one. The last rate is taken to hold after `end`.
+pub fn neighbors(schedule: Schedule, pulsing: Pulsing, end: Size) -> Neighbors {
+  claim (result.before else 0) <= 0 and (result.after else end) >= end
+
+  // A running pump has a neighbor at that end. One that starts later, or has finished, has none.
+  claim if schedule.rate_in(0) > 0 { result.before is not none }
+  claim if schedule.start() > 0 { result.before is none }
+  claim if schedule.rate_in(end) > 0 { result.after is not none }
+  claim if schedule.rate_in(end) == 0 and result.after is not none {
+    pulsing is :fixed_interval(interval)
+      and schedule.dose_by(tick_by(schedule, interval, end)) < schedule.dose_by(end)
+  }
+
+  Neighbors { before: last_before(schedule, pulsing), after: next_after(schedule, pulsing, end) }
+}
+
+fn last_before(schedule: Schedule, pulsing: Pulsing) -> Seconds? {
+  start = schedule.start()
+  if start > 0 { return none }
+  match pulsing {
+    :fixed_size(size) => {
+      given = schedule.commanded_by(0) / size * size
+      if given <= schedule.commanded_by(start) { start } else { time_of(schedule, given, start, 0) }
+    }
+    :fixed_interval(interval) => {
+      tick = tick_by(schedule, interval, 0)
+      had_dose = schedule.commanded_by(tick - interval) < schedule.commanded_by(tick)
+      if had_dose or schedule.rate_at(0) > 0 { tick } else { none }
+    }
+  }
+}
+
+fn next_after(schedule: Schedule, pulsing: Pulsing, end: Size) -> Seconds? {
+  match pulsing {
+    :fixed_size(size) => schedule.forecast(end, (schedule.commanded_by(end) / size + 1) * size)
+    :fixed_interval(interval) => {
+      tick = tick_by(schedule, interval, end)
+      has_dose = schedule.commanded_by(tick) < schedule.commanded_by(end)
+      if has_dose or schedule.rate_at(end) > 0 { tick + interval } else { none }
+    }
+  }
 }

@@ -18,3 +18,16 @@ test "a pump with a fixed interval gives what has built up, and nothing while it
 test "a pump that never runs has no pulses" (pulsing: Pulsing, end: u8) {
   expect list(Schedule(), pulsing, end).is_empty()
 }
+
+fn neighbors_of(changes: [(Seconds, Dose)], pulsing: Pulsing) -> (Seconds?, Seconds?) {
+  found = neighbors(Schedule.of(changes), pulsing, 1000)
+  (found.before, found.after)
+}
+
+test neighbors_of {
+  [(0, one_unit)], :fixed_size(50_000)                        => (some(0), some(1080))
+  [(-400, one_unit), (990, 0)], :fixed_size(50_000)           => (some(-40), none)
+  [(10, one_unit), (910, 2 * one_unit)], :fixed_size(500_000) => (none, some(1360))
+  [(-400, one_unit), (990, 0)], :fixed_interval(300)          => (some(-100), some(1100))
+  [(-1000, one_unit), (-500, 0)], :fixed_interval(300)        => (none, none)
+}

@@ -1,5 +1,5 @@
 // Looks for each commanded pulse on the balance.
-import ./commands { Command, are_in_order }
+import ./commands { Command, Neighbors, are_between, are_in_order }
 import ./median
 import ./slots { Slot }
 import ./trace { Point, Trace, is_unbroken }
@@ -32,9 +32,14 @@ pub type Pulse {
 pub data Search { pulses: List<Pulse>, lag: Seconds }
 
 // `last_digit` is what the last digit of the balance is worth.
-pub fn find(trace: Trace, commands: [Command], last_digit: Dose) -> Search {
+pub fn find(
+  trace: Trace,
+  commands: [Command],
+  last_digit: Dose,
+  outside: Neighbors = Neighbors {},
+) -> Search {
   require trace.points.size > 0
-  proved require are_in_order(commands)
+  proved require are_in_order(commands) and are_between(commands, outside)
 
   // Every commanded pulse is listed once, in order.
   claim result.pulses.size == commands.size
@@ -42,7 +47,7 @@ pub fn find(trace: Trace, commands: [Command], last_digit: Dose) -> Search {
     pulse.due == commands[i].due and pulse.size == commands[i].size
   }
 
-  claim are_judged(result.pulses, commands, trace.points, last_digit, result.lag)
+  claim are_judged(result.pulses, commands, outside, trace.points, last_digit, result.lag)
 
   claim is_within_reach(result.lag, result.pulses)
 
@@ -52,25 +57,28 @@ pub fn find(trace: Trace, commands: [Command], last_digit: Dose) -> Search {
     if pulse.verdict == :missed { 6 * pulse.slot.rise < 5 * pulse.size }
   }
 
-  // No drop is credited to two pulses, or to none.
-  claim cover(result.pulses, trace.points)
+  // No drop is credited to two pulses, or to none, unless it's that of a pulse outside the record.
+  claim are_joined(result.pulses, trace.points)
+    and reach_the_ends(result.pulses, trace.points, outside)
 
   // The pump's own timing isn't known, so a first pass finds it, and the second centers the slots.
-  lag = usual_lag(judge_all(trace, commands, last_digit, 0))
-  Search { pulses: judge_all(trace, commands, last_digit, lag), lag }
+  lag = usual_lag(judge_all(trace, commands, outside, last_digit, 0))
+  Search { pulses: judge_all(trace, commands, outside, last_digit, lag), lag }
 }
 
 // Whether each command has a pulse, with a true slot in its proper place and a fair verdict.
 pub spec fn are_judged(
   pulses: [Pulse],
   commands: [Command],
+  outside: Neighbors,
   points: [Point],
   last_digit: Dose,
   lag: Seconds,
 ) -> Bool {
   end = points.last()?.time else 0
   pulses.size == commands.size and every i, pulse in pulses {
-    (from, to) = (slots.edge(commands, i, lag, end), slots.edge(commands, i + 1, lag, end))
+    from = slots.edge(commands, outside, i, lag, end)
+    to = slots.edge(commands, outside, i + 1, lag, end)
     pulse.due == commands[i].due
       and pulse.size == commands[i].size
       and slots.is_true(pulse.slot, points, from, to)
@@ -84,28 +92,38 @@ pub spec fn is_within_reach(lag: Seconds, pulses: [Pulse]) -> Bool {
   lag == 0 or any i in 1..pulses.size { 2 * max(lag, -lag) <= pulses[i].due - pulses[i - 1].due }
 }
 
-// Whether the slots run from the first point to the last, each beginning where another ended.
-pub spec fn cover(pulses: [Pulse], points: [Point]) -> Bool {
-  pulses.is_empty()
-    or (pulses[0].slot.first == 0
-      and pulses[pulses.size - 1].slot.last == points.size - 1
-      and (every pulse in pulses { 0 <= pulse.slot.first <= pulse.slot.last < points.size })
-      and every i in 1..pulses.size { pulses[i].slot.first == pulses[i - 1].slot.last })
+// Whether each slot begins where another ended.
+pub spec fn are_joined(pulses: [Pulse], points: [Point]) -> Bool {
+  (every pulse in pulses { 0 <= pulse.slot.first <= pulse.slot.last < points.size })
+    and every i in 1..pulses.size { pulses[i].slot.first == pulses[i - 1].slot.last }
 }
 
-// So the pulses' gains add up to all that landed in the record.
+// Whether the slots reach each end of the record that has no pulse beyond it.
+pub spec fn reach_the_ends(pulses: [Pulse], points: [Point], outside: Neighbors) -> Bool {
+  pulses.is_empty()
+    or ((outside.before is not none or pulses[0].slot.first == 0)
+      and (outside.after is not none or pulses[pulses.size - 1].slot.last == points.size - 1))
+}
+
+// So the pulses' gains add up to all that landed from the first slot to the last.
 pub proof fn gains_add_up(pulses: [Pulse], points: [Point], count: Int) {
-  require cover(pulses, points) and 0 < count <= pulses.size
+  require are_joined(pulses, points) and 0 < count <= pulses.size
   require every pulse in pulses {
     pulse.slot.gain == slots.gained(points, pulse.slot.first, pulse.slot.last)
   }
 
   claim pulses[..count].sum(pulse => pulse.slot.gain)
-    == slots.gained(points, 0, pulses[count - 1].slot.last)
+    == slots.gained(points, pulses[0].slot.first, pulses[count - 1].slot.last)
+  claim pulses[0].slot.first <= pulses[count - 1].slot.last
 
   if count > 1 {
     gains_add_up(pulses, points, count - 1)
-    slots.gains_join(points, 0, pulses[count - 1].slot.first, pulses[count - 1].slot.last)
+    slots.gains_join(
+      points,
+      pulses[0].slot.first,
+      pulses[count - 1].slot.first,
+      pulses[count - 1].slot.last,
+    )
   }
 }
 
@@ -134,13 +152,19 @@ pub spec fn is_fair(pulse: Pulse, points: [Point], last_digit: Dose) -> Bool {
     }
 }
 
-fn judge_all(trace: Trace, commands: [Command], last_digit: Dose, lag: Seconds) -> List<Pulse> {
+fn judge_all(
+  trace: Trace,
+  commands: [Command],
+  outside: Neighbors,
+  last_digit: Dose,
+  lag: Seconds,
+) -> List<Pulse> {
   require trace.points.size > 0
-  proved require are_in_order(commands)
-  claim are_judged(result, commands, trace.points, last_digit, lag)
-  claim cover(result, trace.points)
+  proved require are_in_order(commands) and are_between(commands, outside)
+  claim are_judged(result, commands, outside, trace.points, last_digit, lag)
+  claim are_joined(result, trace.points) and reach_the_ends(result, trace.points, outside)
 
-  edges = slots.edges(commands, lag, trace.duration())
+  edges = slots.edges(commands, outside, lag, trace.duration())
   List.filled_by(commands.size, i => {
     judge(commands[i], slots.observe(trace, edges[i], edges[i + 1]), last_digit)
   })

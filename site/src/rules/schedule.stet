@@ -106,6 +106,13 @@ pub fn Schedule.commanded_by(self, time: Seconds) -> Dose {
   @rate_seconds_by(time) / hour
 }
 
+// When the commanded dose would reach `dose`, if the rate at `time` held from then on.
+pub fn Schedule.forecast(self, time: Seconds, dose: Dose) -> Seconds? {
+  rate = @rate_at(time)
+  if rate == 0 { return none }
+  time + max(dose * hour - @rate_seconds_by(time), 0).ceil_div(rate)
+}
+
 // The slowest rate that the pump was told to run at from 0 until `end`, or none if it never ran.
 pub fn Schedule.slowest_rate(self, end: Seconds) -> Dose? {
   claim (result is none) == not @runs_before(end)

@@ -1,6 +1,6 @@
-// Each commanded pulse has a slot, which runs halfway to its neighbors. The slots cover the whole
-// record and don't overlap, so no drop is counted twice, and a slow or late one is still counted.
-import ./commands { Command, are_in_order }
+// Each commanded pulse has a slot, which runs halfway to its neighbors. The slots leave no
+// gaps and don't overlap, so no drop is counted twice, and a slow or late one is still counted.
+import ./commands { Command, Neighbors, are_between, are_in_order }
 import ./trace { Point, Trace, is_index_at, is_unbroken }
 import ./units { Dose, Seconds }
 
@@ -25,21 +25,29 @@ type Way = up | down
 
 // The times that separate the slots, of which there's one more than there are pulses. `lag` is how
 // long after its command a drop usually lands.
-pub fn edges(commands: [Command], lag: Seconds, end: Seconds) -> List<Seconds> {
-  proved require are_in_order(commands) and end >= 0
+pub fn edges(commands: [Command], outside: Neighbors, lag: Seconds, end: Seconds) -> List<Seconds> {
+  proved require are_in_order(commands) and are_between(commands, outside) and end >= 0
   claim result.size == commands.size + 1
-  claim every i, time in result { time == edge(commands, i, lag, end) }
+  claim every i, time in result { time == edge(commands, outside, i, lag, end) }
 
-  // Whatever the lag is, the edges are in order and take in the whole record.
+  // Whatever the lag is, the edges are in order, and take in all of the record but what belongs to
+  // a pulse outside it.
   claim every i in 0..commands.size { result[i] <= result[i + 1] }
-  claim commands.is_empty() or (result[0] <= 0 and result[commands.size] >= end)
+  claim commands.is_empty() or outside.before is not none or result[0] <= 0
+  claim commands.is_empty() or outside.after is not none or result[commands.size] >= end
 
   count = commands.size
   if count == 0 { return [0] }
-  if count == 1 { return [0, max(commands[0].due * 3 / 2 + lag, end)] }
   (first, last) = (commands[0].due, commands[count - 1].due)
-  opening = min(first - (commands[1].due - first) / 2 + lag, 0)
-  closing = max(last + (last - commands[count - 2].due) / 2 + lag, end)
+  var opening = 0, closing = max(last * 3 / 2, end), shift = 0
+  if count > 1 {
+    shift = lag
+    opening = min(first - (commands[1].due - first) / 2 + lag, 0)
+    closing = max(last + (last - commands[count - 2].due) / 2 + lag, end)
+  }
+
+  if outside.before is some(due) { opening = max(opening, (due + first) / 2 + shift) }
+  if outside.after is some(due) { closing = min(closing, (last + due) / 2 + shift) }
   List.filled_by(count + 1, i => {
     if i == 0 { return opening }
     if i == count { return closing }
@@ -48,20 +56,30 @@ pub fn edges(commands: [Command], lag: Seconds, end: Seconds) -> List<Seconds> {
 }
 
 // Where slot `i` begins, and the one before it ends. The two outer slots reach as far out as they
-// do in, or to the end of the record if that's further.
-pub spec fn edge(commands: [Command], i: Int, lag: Seconds, end: Seconds) -> Seconds {
+// do in, or to the end of the record if that's further, but never over halfway to a pulse outside
+// it. A lone pulse shows no lag.
+pub spec fn edge(
+  commands: [Command],
+  outside: Neighbors,
+  i: Int,
+  lag: Seconds,
+  end: Seconds,
+) -> Seconds {
   count = commands.size
   if 0 < i < count { return (commands[i - 1].due + commands[i].due) / 2 + lag }
   if count == 0 { return 0 }
-  if count == 1 {
-    return if i == 0 { 0 } else { max(commands[0].due * 3 / 2 + lag, end) }
-  }
-
+  shift = if count == 1 { 0 } else { lag }
   if i == 0 {
-    return min(commands[0].due - (commands[1].due - commands[0].due) / 2 + lag, 0)
+    first = commands[0].due
+    widest = if count == 1 { 0 } else { min(first - (commands[1].due - first) / 2 + lag, 0) }
+    before = outside.before else return widest
+    return max(widest, (before + first) / 2 + shift)
   }
 
-  max(commands[count - 1].due + (commands[count - 1].due - commands[count - 2].due) / 2 + lag, end)
+  last = commands[count - 1].due
+  reach = if count == 1 { last * 3 / 2 } else { last + (last - commands[count - 2].due) / 2 + lag }
+  after = outside.after else return max(reach, end)
+  min(max(reach, end), (last + after) / 2 + shift)
 }
 
 pub fn observe(trace: Trace, from: Seconds, to: Seconds) -> Slot {
