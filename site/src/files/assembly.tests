@@ -38,3 +38,18 @@ test "a reset in the file of rates counts even if that file has weights of its o
   expect marked_times(assembled(weights, "time_s,rate_u_h,weight_mg,event\n0,1,7\n15,,,tare\n"))
     == [20]
 }
+
+test "local times aren't lined up with times that have a zone" {
+  // The balance and the pump are both an hour ahead of UTC, but only the pump says so.
+  weights = "timestamp,weight_mg\n2027-01-09 10:00:00,0\n2027-01-09 14:00:00,0\n"
+  expect assembled(weights, "timestamp,rate_u_h\n2027-01-09T11:00:00+01:00,1\n") fails Problem {
+    ..,
+  }
+}
+
+test "nor are two elapsed times whose dates show that they began apart" {
+  weights = "timestamp,time_s,weight_mg\n2027-01-09 10:00:00,0,0\n2027-01-09 14:00:00,14400,0\n"
+  expect assembled(weights, "timestamp,time_s,rate_u_h\n2027-01-09 11:00:00,0,1\n") fails Problem {
+    ..,
+  }
+}
