@@ -53,3 +53,41 @@ test "nor are two elapsed times whose dates show that they began apart" {
     ..,
   }
 }
+
+// The ways in which a logger that's an hour ahead of UTC may write the time.
+type Style = elapsed | local | zoned | utc | own_start_and_local | own_start_and_utc
+
+// `minute` and `began` are counted from 10:00 local time, and a plain elapsed time is too.
+fn stamp(style: Style, minute: Int, began: Int) -> Text {
+  local = "2027-01-09 {10 + minute / 60}:{(minute % 60).zero_pad(2)}:00"
+  utc = "2027-01-09T{(9 + minute / 60).zero_pad(2)}:{(minute % 60).zero_pad(2)}:00Z"
+  match style {
+    :elapsed => "{minute},"
+    :local => ",{local}"
+    :zoned => ",{local}+01:00"
+    :utc => ",{utc}"
+    :own_start_and_local => "{minute - began},{local}"
+    :own_start_and_utc => "{minute - began},{utc}"
+  }
+}
+
+table headings(style: Style) -> Str {
+  :elapsed                                   => "time_min,unused"
+  :local or :zoned or :utc                   => "unused,timestamp"
+  :own_start_and_local or :own_start_and_utc => "time_min,timestamp"
+}
+
+test "files are lined up rightly or refused, however each writes the time" (late: u8) {
+  (balance, pump) = (each(Style.all), each(Style.all))
+
+  // Nothing in a plain elapsed time can show that the other file counts from another start.
+  began = if balance == :elapsed { 0 } else { 2 * Int(late) }
+  weights = "{headings(balance)},weight_mg\n{stamp(balance, 0, 0)},0\n{stamp(balance, 700, 0)},0\n"
+  rates = "{headings(pump)},rate_u_h\n{stamp(pump, 2 * Int(late), began)},1\n"
+  recording = assembled(weights, rates) catch _ {
+    expect balance != pump or began > 0 and balance is :own_start_and_local | :own_start_and_utc
+    return
+  }
+
+  expect recording.schedule.start() == 120 * Int(late)
+}
