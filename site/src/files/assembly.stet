@@ -25,10 +25,13 @@ pub fn assemble(weights: Log, rates: Rates) -> Recording {
     }
   }
 
+  // Files whose clocks are seen to differ are never lined up.
+  claim if rates is :logged(log) and log.mismatch(weights) is not none { fails }
+
   // Files are refused only if there are no weights, their clocks differ or they last over 60 days.
   claim if fails {
     weights.rows.all(row => row.weight is none)
-      or (rates is :logged(log) and log.clock != weights.clock)
+      or (rates is :logged(log) and log.mismatch(weights) is not none)
       or any row in weights.rows {
         row.weight is not none and second_of(row.ms, origin(weights)) > 60 * 24 * 3600
       }
@@ -38,12 +41,7 @@ pub fn assemble(weights: Log, rates: Rates) -> Recording {
     else fail Problem { message: "{weights.name} has no weights." }
   var noted_resets = List<Int>()
   if rates is :logged(log) {
-    if log.clock != weights.clock {
-      fail Problem {
-        message: "One file has dates and the other has elapsed times, so they can't be lined up.",
-      }
-    }
-
+    if log.mismatch(weights) is some(found) { fail Problem { message: found.message } }
     if log.rows != weights.rows {
       noted_resets = log.rows.filter(row => row.is_reset).map(row => row.ms)
     }

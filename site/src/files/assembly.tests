@@ -91,3 +91,9 @@ test "files are lined up rightly or refused, however each writes the time" (late
 
   expect recording.schedule.start() == 120 * Int(late)
 }
+
+test "elapsed times are lined up if their dates agree to within a minute" {
+  weights = "timestamp,time_s,weight_mg\n2027-01-09 10:00:00,0,0\n2027-01-09 14:00:00,14400,0\n"
+  rates = "timestamp,time_s,rate_u_h\n2027-01-09 11:00:59,3600,1\n"
+  expect assembled(weights, rates).schedule.start() == 3600
+}

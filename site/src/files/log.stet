@@ -12,12 +12,24 @@ const latest_ms = 1_000_000_000_000_000
 
 pub data Problem { message: Text }
 
+// Two loggers' dates may differ by this much, and still be of the same moment.
+const date_slack_ms = 60_000
+
 pub type Clock = elapsed | dated
+
+// A date with no zone is read as UTC, so it can only be compared with another that has none.
+pub data Date { ms: Int, has_zone: Bool }
 
 // `ms` is the time on the file's own clock.
 pub data Row { ms: Int, weight: Micrograms?, rate: Dose?, is_reset: Bool }
 
-pub type Log { pub readonly name: Text, pub readonly clock: Clock, pub readonly rows: List<Row> }
+// `zero` is the date at which the file's clock reads 0, if its first row has a date to show that.
+pub type Log {
+  pub readonly name: Text,
+  pub readonly clock: Clock,
+  pub readonly zero: Date?,
+  pub readonly rows: List<Row>,
+}
   // The rows are in order of time.
   claim every later in 0..@rows.size {
     every earlier in 0..later { @rows[earlier].ms <= @rows[later].ms }
@@ -25,6 +37,26 @@ pub type Log { pub readonly name: Text, pub readonly clock: Clock, pub readonly 
 
 pub fn Log.weight_count(self) -> Int { @rows.count(row => row.weight is not none) }
 pub fn Log.rate_count(self) -> Int { @rows.count(row => row.rate is not none) }
+
+pub table Mismatch | message: Str {
+  kinds            | "One file has dates and the other has elapsed times, so they can't be lined up."
+  zones            | "One file's dates have a time zone and the other's don't, so they can't be lined up."
+  starts           | "The files' dates show that their elapsed times don't start together. In both, remove the column that shouldn't be used."
+}
+
+// Why the two files' times can't be compared, if they show a reason.
+pub fn Log.mismatch(self, other: Log) -> Mismatch? {
+  claim (result is none)
+    == (@clock == other.clock
+      and (if @zero is some(a) and other.zero is some(b) {
+        a.has_zone == b.has_zone and -60_000 <= a.ms - b.ms <= 60_000
+      }))
+
+  if @clock != other.clock { return :kinds }
+  (own, others) = (try @zero, try other.zero)
+  if own.has_zone != others.has_zone { return :zones }
+  if (own.ms - others.ms).abs() > date_slack_ms { :starts } else { none }
+}
 
 pub fn read(name: Str, text: Str) -> Log {
   read_rows(name, text) catch csv.ParseError(e) {
@@ -37,11 +69,12 @@ fn read_rows(name: Str, text: Str) -> Log {
   repaired = csv.repair(text, separator)
   var reader = csv.reader(repaired, separator)
   if not reader.next() { fail Problem { message: "It's empty." } }
-  layout = Layout.of(reader.row, has_decimal_comma: separator == ';')
+  var layout = Layout.of(reader.row, has_decimal_comma: separator == ';')
 
   var rows = List<Row>()
   while reader.next() {
     if reader.row.all(cell => cell.is_blank()) { continue }
+    if rows.is_empty() { layout.first_date = layout.date_in(reader.row) }
     row = layout.row(reader.row) catch e {
       fail Problem { message: "Line {reader.line}: {e.message}" }
     }
@@ -53,7 +86,8 @@ fn read_rows(name: Str, text: Str) -> Log {
     rows.push(row)
   }
 
-  log = Log { name, clock: layout.clock, rows }
+  zero = layout.first_date.map(date => Date { ..date, ms: date.ms - rows[0].ms })
+  log = Log { name, clock: layout.clock, zero, rows }
   if log.weight_count() + log.rate_count() == 0 {
     fail Problem { message: "It has no weights or rates under its headings." }
   }
@@ -61,18 +95,23 @@ fn read_rows(name: Str, text: Str) -> Log {
   log
 }
 
-data Layout { meanings: List<Meaning>, clock: Clock, has_decimal_comma: Bool }
+data Layout {
+  meanings: List<Meaning>,
+  clock: Clock,
+  has_decimal_comma: Bool,
+  date_column: Int?,
+  first_date: Date? = none,
+}
 
 fn Layout.of(headings: [Text], has_decimal_comma: Bool = false) -> Layout {
   var meanings = headings.map(heading => columns.meaning(heading))
 
   // A logger often writes the date beside the elapsed time, and only one of them is needed.
   clock: Clock = if meanings.any(it => it is :elapsed(_)) { :elapsed } else { :dated }
-  time_column = meanings.find_where(it => it is :elapsed(_))
-    else meanings.find(:date)
-    else fail Problem {
-      message: "It has no time column. Name one time_s, time_min, time_h or timestamp.",
-    }
+  date_column = meanings.find(:date)
+  time_column = meanings.find_where(it => it is :elapsed(_)) else date_column else fail Problem {
+    message: "It has no time column. Name one time_s, time_min, time_h or timestamp.",
+  }
 
   for i in 0..meanings.size {
     if i != time_column and meanings[i] is :elapsed(_) | :date { meanings[i] = :ignored }
@@ -89,7 +128,11 @@ fn Layout.of(headings: [Text], has_decimal_comma: Bool = false) -> Layout {
     fail Problem { message: "It has more than one column of weights or of rates." }
   }
 
-  Layout { meanings, clock, has_decimal_comma }
+  Layout { meanings, clock, has_decimal_comma, date_column }
+}
+
+fn Layout.date_in(self, cells: [Text]) -> Date? {
+  date_of((try cells.get(try @date_column)).trim())
 }
 
 fn Layout.row(self, cells: [Text]) -> Row {
@@ -111,7 +154,7 @@ fn Layout.row(self, cells: [Text]) -> Row {
     is_reset = is_reset or is_mark(meaning, cell)
     match meaning {
       :elapsed(factor) => ms = @number(cell, factor, latest_ms, "a time")
-      :date => ms = date_ms(cell)
+      :date => ms = @date_ms(cell)
       :weight(factor) => weight = @number(cell, factor, heaviest, "a weight of at most 1 kg")
       :rate => rate = @rate(cell)
       :note | :reset_flag | :ignored => {}
@@ -142,16 +185,22 @@ fn Layout.rate(self, cell: Str) -> Dose {
   rate
 }
 
-// Only differences between times matter, so a date with no zone is read as UTC.
-fn date_ms(cell: Str) -> Int {
+fn Layout.date_ms(self, cell: Str) -> Int {
+  date = date_of(cell) else fail unreadable(
+    cell,
+    "a date like 2027-01-09 14:30:00. For seconds, name the column time_s",
+  )
+  if @first_date is some(first) and first.has_zone != date.has_zone {
+    fail Problem { message: "some dates have a time zone and others don't." }
+  }
+
+  date.ms
+}
+
+fn date_of(cell: Str) -> Date? {
   stamp = cell.replace(" ", "T")
-  moment = time.parse(stamp)
-    else time.parse("{stamp}Z")
-    else fail unreadable(
-      cell,
-      "a date like 2027-01-09 14:30:00. For seconds, name the column time_s",
-    )
-  moment.ms()
+  if time.parse(stamp) is some(moment) { return Date { ms: moment.ms(), has_zone: true } }
+  Date { ms: (try time.parse("{stamp}Z")).ms(), has_zone: false }
 }
 
 fn unreadable(cell: Str, wanted: Str) -> Problem {

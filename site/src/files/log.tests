@@ -15,7 +15,7 @@ test "columns are found by name, in any unit, and a cell may be blank" {
 test "a file may have dates, semicolons and decimal commas" {
   log = read(
     "a.csv",
-    "timestamp;weight_mg;reset\r\n2027-01-09 23:59:55;0,5;0\r\n2027-01-10T01:00:05+01:00;1,25;1\r\n",
+    "timestamp;weight_mg;reset\r\n2027-01-09 23:59:55Z;0,5;0\r\n2027-01-10T01:00:05+01:00;1,25;1\r\n",
   )
   expect log.clock == :dated and log.rows[1].ms - log.rows[0].ms == 10_000
   expect log.rows.map(row => (row.weight, row.is_reset)) == [(some(500), false), (some(1250), true)]
@@ -33,6 +33,8 @@ test "a mistake is explained, with its line" {
   expect problem_with("time_s,weight_g,weight_mg\n1,1,1\n").starts_with("It has more than one")
   expect problem_with("time,weight_mg\n1,1\n").ends_with("For seconds, name the column time_s.")
   expect problem_with("time_s,weight_mg\n5,1\n4,1\n") == "Line 3: the time goes backward."
+  expect problem_with("time,weight_mg\n2027-01-09 10:00:00,1\n2027-01-09 11:00:00Z,1\n")
+    == "Line 3: some dates have a time zone and others don't."
   expect problem_with("time_s,weight_mg\n,1\n") == "Line 2: the time is missing."
   expect problem_with("time_s,weight_mg\n5,1,25\n") == "Line 2: there are more cells than headings."
   expect problem_with("time_s,weight_g\n5,OL\n") == "Line 2: “OL” isn't a weight of at most 1 kg."
