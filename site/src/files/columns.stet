@@ -20,10 +20,15 @@ table meaning_of(name: Str) -> Meaning {
 }
 
 pub fn meaning(heading: Str) -> Meaning {
-  plain = heading.replace("µ", "u").replace("μ", "u").lower_ascii()
+  plain = heading.replace("µ", "u").replace("μ", "u").replace("\u{A0}", " ").lower_ascii()
   spaced = plain.bytes.map(byte => if byte is 'a'..='z' { byte } else { u8(' ') })
-  meaning_of(spaced.utf8_lossy().words().list().join("_"))
+  found = meaning_of(spaced.utf8_lossy().words().list().join("_"))
+
+  // A digit or an unknown letter may be part of the unit, as in U/24h.
+  has_unit = found is :elapsed(_) | :weight(_) | :rate
+  if has_unit and plain.bytes.any(byte => byte.is_digit() or byte > 127) { :ignored } else { found }
 }
 
 expect meaning(" Weight (µg)") == :weight(1.0) and meaning("Rate [U/h]") == :rate
 expect meaning("weight") == :ignored
+expect meaning("Weight\u{A0}(mg)") == :weight(1000.0)
