@@ -67,3 +67,8 @@ test is_mark {
 test "a later cell doesn't undo a mark" {
   expect read("a.csv", "time_s,weight_mg,event,tare,note\n0,1,reset,0,fine\n").rows[0].is_reset
 }
+
+test "a column of resets that's written as 0.0 and 1.0 marks only the ones" {
+  rows = read("a.csv", "time_s,weight_mg,reset\n0,0,0.0\n10,0,1.0\n20,0,0.0\n").rows
+  expect rows.map(row => row.is_reset) == [false, true, false]
+}
