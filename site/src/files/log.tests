@@ -72,3 +72,9 @@ test "a column of resets that's written as 0.0 and 1.0 marks only the ones" {
   rows = read("a.csv", "time_s,weight_mg,reset\n0,0,0.0\n10,0,1.0\n20,0,0.0\n").rows
   expect rows.map(row => row.is_reset) == [false, true, false]
 }
+
+test "a number marks a reset unless it's zero, however it's written" (number: u8) {
+  written = "{each("", "+", "-")}{number}{each("", ".0", ",000", "e0", ".00E+00")}"
+  rows = read("a.csv", "time_s;weight_mg;tare\n0;0;{written}\n").rows
+  expect rows[0].is_reset == (number != 0)
+}
