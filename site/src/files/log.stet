@@ -167,7 +167,8 @@ fn Layout.row(self, cells: [Text]) -> Row {
 fn is_mark(meaning: Meaning, cell: Str) -> Bool {
   match meaning {
     :note => ["reset", "tare", "zero"].any(word => cell.lower_ascii().contains(word))
-    :reset_flag => not ["", "0", "false", "no"].has(cell.lower_ascii())
+    :reset_flag => not ["", "false", "no"].has(cell.lower_ascii())
+      and cell.replace(",", ".").to_float() != some(0.0)
     else => false
   }
 }
