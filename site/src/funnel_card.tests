@@ -1,5 +1,5 @@
-import test_tabs { BrowserTab, css }
-import ./jam { jam_tab }
+import test_tabs { BrowserTab, css, open_tab }
+import ./jam { drop, jam_tab }
 
 with test_tabs
 
@@ -70,4 +70,28 @@ test "each side's line goes through its own points" {
     expect tab.attribute(css("[aria-pressed=true] + .dot"), "style")
       == some("left: {x}%; top: {y else ""}%;")
   }
+}
+
+// Twelve hours of a flawless pump at 0.1 U/h, which gives a pulse every 30 minutes.
+fn slow_tab(minutes: Int = 720) -> BrowserTab {
+  lines = List.filled_by(minutes + 1, i => "{i},{i / 30 * 499},0.1")
+  tab = open_tab("/")
+  drop(tab, "slow.csv", "time_min,weight_ug,rate_u_h\n{lines.join("\n")}")
+  jam.analyze(tab)
+  tab
+}
+
+test "the tolerance vouches only for the lengths that are plotted" {
+  tab = slow_tab()
+  expect tab.texts(css(".target output")) == ["% at each plotted length from 2 h up"]
+
+  // From 2 h up, those all hold a whole number of pulses. This one may hold five, for 4.17 due.
+  tab.click("Greatest excess in 2 h")
+  tab.type("Window length in minutes", "125")
+  tab.click("Show")
+  expect tab.texts(css("[aria-pressed=true] + .dot")) == ["+20.0% in 2 h 5 min"]
+}
+
+test "a recording with no complete window gets no verdict on the tolerance" {
+  expect slow_tab(minutes: 1).texts(css(".target output")) == ["%: no window to judge"]
 }
