@@ -138,7 +138,8 @@ view Target() {
     <input aria-label="Tolerance in percent" inputmode="decimal" value={edit @tolerance}/>
     <output>
       match funnel.settles_at(study.rungs, @allowed_share) {
-        some(minutes) => "% from {words.length(minutes * minute)} up"
+        some(minutes) => "% at each plotted length from {words.length(minutes * minute)} up"
+        none if study.rungs.all(rung => rung.extremes is none) => "%: no window to judge"
         none => "%: never settles"
       }
     </output>

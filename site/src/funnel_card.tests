@@ -34,7 +34,7 @@ test "the funnel says where it comes within the tolerance" {
 
   // The stall is over a fifth of an hour's dose, and any longer window takes in the burst as well.
   tab.type("Tolerance in percent", "19")
-  expect tab.texts(css(".target output")) == ["% from 1 h 15 min up"]
+  expect tab.texts(css(".target output")) == ["% at each plotted length from 1 h 15 min up"]
   tab.type("Tolerance in percent", "0.5")
   expect tab.texts(css(".target output")) == ["%: never settles"]
 }

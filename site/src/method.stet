@@ -18,6 +18,10 @@ pub view MethodSheet(on.close) {
       "are uneven, it's measured to its last reading, which has to be in its last tenth."
     </p>
     <p>
+      "A length between two that are plotted can be worse than either, most of all if pulses are far "
+      "apart. Type any length to try it."
+    </p>
+    <p>
       "A percentage is of the window's own commanded dose. If a stop made that less than the pump's "
       "slowest rate would give, it's of that instead. Noise on the balance can take a short window "
       "below −100%."

@@ -67,5 +67,6 @@
 
   & > * { display: flex; flex-direction: row; align-items: center; gap: 0.35rem; margin: 0 }
   & input { width: 3.4rem; min-height: 0; height: 1.75rem; padding: 0 0.4rem; font-size: inherit }
+  & .key { white-space: nowrap }
   & .key::before { border-top: 2px dashed var(--success-mark) }
 }
