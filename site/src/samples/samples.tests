@@ -55,6 +55,11 @@ test "a pulse isn't called missed for a high reading at one end of its slot and 
   expect found.pulses.first_where(pulse => pulse.due == 7020)?.verdict == some(:too_small)
 }
 
+test "a pulse isn't called seen for noise on the two sides of a reset" {
+  bench = stalling(120, 43.0, 1, at(1, 51))
+  check_verdicts(bench, analyzed(bench))
+}
+
 fn stalling(seed: Int, noise: F64, lag: Seconds, from: Seconds) -> Bench {
   Bench {
     seed,
