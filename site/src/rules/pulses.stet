@@ -57,6 +57,11 @@ pub fn find(
     if pulse.verdict == :missed { 6 * pulse.slot.rise < 5 * pulse.size }
   }
 
+  // Nor is it called seen unless the balance rose by half of it with no break on the way.
+  claim every pulse in result.pulses {
+    if pulse.verdict == :seen { 2 * pulse.slot.rise >= pulse.size }
+  }
+
   // No drop is credited to two pulses, or to none, unless it's that of a pulse outside the record.
   claim are_joined(result.pulses, trace.points)
     and reach_the_ends(result.pulses, trace.points, outside)
