@@ -146,14 +146,15 @@ pub spec fn is_fair(pulse: Pulse, points: [Point], last_digit: Dose) -> Bool {
     and pulse.resolution == 3 * max(noise, last_digit)
     and match pulse.verdict {
       // A pump isn't given credit for noise.
-      :seen => is_clear and 2 * slot.gain >= pulse.size
+      :seen => is_clear and 2 * min(slot.gain, slot.rise) >= pulse.size
       // It isn't blamed for a reset, for noise, or for a pulse of which half arrived.
       :missed => is_clear
         and slot.is_whole
         and is_unbroken(points, slot.first, slot.last)
         and 2 * (points[slot.last].delivered - points[slot.first].delivered) < pulse.size
       // And it isn't let off when the balance had a clear view, or denied what was plainly seen.
-      :too_small => not is_clear or (not slot.is_whole and 2 * slot.gain < pulse.size)
+      :too_small =>
+        not is_clear or (not slot.is_whole and 2 * min(slot.gain, slot.rise) < pulse.size)
     }
 }
 
@@ -176,12 +177,14 @@ fn judge_all(
 }
 
 fn judge(command: Command, slot: Slot, last_digit: Dose) -> Pulse {
-  require slot.fall >= 0
+  require slot.fall >= 0 and (not slot.is_whole or slot.gain <= slot.rise)
 
   resolution = clearance * max(noise_in(slot, command.size), last_digit)
+
+  // Across a break, a gain may be noise from both sides added up, so one side has to show the rise.
   verdict: Verdict = if command.size < resolution or is_crowded(slot) {
     :too_small
-  } else if 2 * slot.gain >= command.size {
+  } else if 2 * min(slot.gain, slot.rise) >= command.size {
     :seen
   } else if slot.is_whole {
     :missed

@@ -90,6 +90,7 @@ pub fn observe(trace: Trace, from: Seconds, to: Seconds) -> Slot {
   claim if result.is_whole {
     is_unbroken(trace.points, result.first, result.last)
       and result.gain == trace.points[result.last].delivered - trace.points[result.first].delivered
+      and result.gain <= result.rise
   }
 
   points = trace.points
