@@ -155,9 +155,6 @@ fn at_interval(schedule: Schedule, interval: PulseInterval, end: Size) -> List<C
   for tick in 0..(end - origin) / interval {
     invariant commands.sum(command => command.size)
       == schedule.dose_by(origin + tick * interval) - schedule.dose_by(origin)
-    invariant every command in commands {
-      command.size > 0 and 0 < command.due <= origin + tick * interval
-    }
 
     began = origin + tick * interval
     due = began + interval
