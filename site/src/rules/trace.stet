@@ -98,6 +98,9 @@ pub fn Trace.new(
 
   var points = List<Point>(), run_start = 0
   for i, reading in weighings.readings {
+    invariant has_true_runs(points)
+    invariant run_start == (points.last()?.run_start else 0)
+
     break_before = break_at(weighings.readings, i, limits)
     if break_before is not none { run_start = i }
     points.push(Point {
