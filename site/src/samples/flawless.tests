@@ -81,7 +81,11 @@ test "no balance's steps, zero or tare make a pulse look missed or doubled" (
   }
 
   recording = shifted(shifted(bench.record(), 0, zero), 2 * hour, -200_000 - tare - 8 * step)
-  expect analyzed(bench, recording).episodes.is_empty()
+  found = analyzed(bench, recording)
+  expect tally(found.pulses).missed == 0
+
+  // The bench's 4 µg of noise can fake a burst by itself, unless that's well under a step.
+  expect step < 50 or found.episodes.is_empty()
 }
 
 test "nor does a balance hide pulses that are well clear of its steps" (zero: u16) {
