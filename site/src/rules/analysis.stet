@@ -196,6 +196,31 @@ pub proof fn no_window_spans_a_reset(
   }
 }
 
+// Nor does one take in a rise over the threshold that's within a reading, or a minute, of such a
+// fall that nobody marked.
+pub proof fn no_window_spans_a_knock(
+  recording: Recording,
+  settings: Settings,
+  minutes: Minutes,
+  scale: Scale,
+  side: Side,
+  rise: Int,
+  fall: Int,
+) {
+  spec readings = recording.weighings.readings
+  require 0 < rise < readings.size and 0 < fall < readings.size
+  require readings[rise].weight - readings[rise - 1].weight > settings.largest_fall
+  require readings[fall - 1].weight - readings[fall].weight > settings.largest_fall
+  require not readings[fall].is_marked and not settings.resets_by_hand.has(readings[fall].time)
+  require -1 <= rise - fall <= 1 or -60 <= readings[rise].time - readings[fall].time <= 60
+  claim if analyze(recording, settings) returns found
+      and funnel.rung(found.trace, minutes, found.measure(scale)) returns rung
+      and rung.window(side) is some(window) {
+    start = readings[window.first].time
+    not start < readings[rise].time <= start + 60 * minutes
+  }
+}
+
 // The floor under a percentage never flatters a pump that was told to run all through the window.
 pub proof fn only_a_stop_is_floored(
   recording: Recording,

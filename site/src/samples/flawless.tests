@@ -171,3 +171,23 @@ test "each pulse in any excerpt is credited with its own drop and no other" (
   // An end of the record may hide the drop of an outer pulse, but not of any other.
   expect found.pulses[1..found.pulses.size - 1].all(pulse => pulse.verdict == :seen)
 }
+
+// Each is well over the reset threshold, even if a drop lands just then.
+type Knock = Int where 1600 <= it <= 2_000_000
+
+test "no knock that's over in a minute, or in one reading, adds water or a burst" (
+  knock: Knock,
+  time: u16,
+  length: u8,
+) {
+  bench = Bench { ..flawless(), interval: each(2, 10, 30, 120) }
+  from = (1 + time % (3 * hour / bench.interval)) * bench.interval
+  until = from + (1 + length % max(60 / bench.interval, 1)) * bench.interval
+  offset = each(knock, -knock)
+  found = analyzed(bench, shifted(shifted(bench.record(), from, offset), until, -offset))
+  expect found.trace.interruptions().map(it => it.to) == [from, until]
+  expect found.episodes.is_empty()
+
+  // The pump gave 2 U, and the rest is the balance's noise.
+  expect found.totals().delivered <= 2 * one_unit + 5000
+}
