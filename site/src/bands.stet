@@ -36,7 +36,11 @@ pub view Breaks(across: Axis) {
       <Band class="break" across={across} from={found.from} to={found.to}>
         if @shown.size <= most_labels {
           <span>
-            if found.kind == :gap { "gap" } else { "reset" }
+            match found.kind {
+              :gap => "gap"
+              :knock => "knock"
+              else => "reset"
+            }
           </span>
         }
       </Band>

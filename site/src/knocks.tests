@@ -28,6 +28,7 @@ test "one reading that's 5 mg out breaks the record on both sides, and isn't a b
 
 test "a rise that's undone a minute later is a knock" {
   tab = knocked(5000, 3710)
+  expect tab.texts(css(".close-up .band.break")) == ["knock", "reset"]
   expect rows(tab, "Stalls and bursts").is_empty()
   expect rows(tab, "Resets and gaps")
     == ["1:00:40|1:00:50|+5.000 mg|{knock}|", "1:01:40|1:01:50|−5.000 mg|{fall}|"]

@@ -48,6 +48,11 @@ pub view MethodSheet(on.close) {
       "than the threshold, jumps up to zero or leaps by a gram, and where readings are missing. A "
       "smaller reset that nobody noted looks like noise or a burst, so note every one."
     </p>
+    <p>
+      "A rise of over the threshold is a "<b>"knock"</b>" if it's within a minute, or one reading, of "
+      "such a fall that nobody marked. It breaks the record too. That can hide a real burst, and a "
+      "knock that takes longer to come back still looks like one."
+    </p>
     <h3>"Evaporation"</h3>
     <p>
       "One steady rate is fitted to the stretches of ten minutes or more in which the pump was "

@@ -208,16 +208,23 @@ pub proof fn no_window_spans_a_knock(
   fall: Int,
 ) {
   spec readings = recording.weighings.readings
+
   require 0 < rise < readings.size and 0 < fall < readings.size
   require readings[rise].weight - readings[rise - 1].weight > settings.largest_fall
   require readings[fall - 1].weight - readings[fall].weight > settings.largest_fall
   require not readings[fall].is_marked and not settings.resets_by_hand.has(readings[fall].time)
   require -1 <= rise - fall <= 1 or -60 <= readings[rise].time - readings[fall].time <= 60
+
   claim if analyze(recording, settings) returns found
       and funnel.rung(found.trace, minutes, found.measure(scale)) returns rung
       and rung.window(side) is some(window) {
     start = readings[window.first].time
     not start < readings[rise].time <= start + 60 * minutes
+  }
+
+  if analyze(recording, settings) returns found {
+    prove breaks.is_broken(readings, rise, found.limits)
+    prove found.trace.points[rise].break_before is not none
   }
 }
 

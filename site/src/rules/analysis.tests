@@ -21,7 +21,7 @@ test "a typed evaporation takes the place of the measured one" {
 
 test "the totals leave out what happened across a break" {
   recording = recorded([0, 9982, -9982, 0, 9982, 19_964], [(0, 360 * one_unit)])
-  expect analyze(recording, Settings {}).totals()
+  expect analyze(recording, Settings { resets_by_hand: [20] }).totals()
     == Totals { delivered: 3 * one_unit, commanded: 3 * one_unit }
 }
 

@@ -1,9 +1,8 @@
 // Measures evaporation from the stretches in which the pump was stopped.
-import ./breaks { Limits, is_broken }
+import ./breaks { Limits, break_at, is_broken }
 import ./median
 import ./readability
 import ./schedule { Schedule }
-import ./trace { break_at }
 import ./units { Micrograms, Seconds, hour, milligram, minute }
 import ./weighings { Reading, Weighings }
 
@@ -57,7 +56,7 @@ fn quiet_stretches(weighings: Weighings, schedule: Schedule, limits: Limits) -> 
   readings = weighings.readings
   is_idle = List.filled_by(readings.size, i => {
     i > 0
-      and break_at(readings, i, limits) is none
+      and break_at(weighings, i, limits) is none
       and is_stopped(schedule, readings[i - 1], readings[i])
   })
 
@@ -84,7 +83,7 @@ fn quiet_stretches(weighings: Weighings, schedule: Schedule, limits: Limits) -> 
 // Whether there's no break just before this reading, and nothing was commanded from five minutes
 // before the one that it follows.
 spec fn is_at_rest(readings: [Reading], i: Int, schedule: Schedule, limits: Limits) -> Bool {
-  not is_broken(readings[i - 1], readings[i], limits)
+  not is_broken(readings, i, limits)
     and schedule.dose_by(readings[i - 1].time - 300) == schedule.dose_by(readings[i].time)
 }
 

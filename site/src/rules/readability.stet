@@ -1,7 +1,7 @@
 // The smallest step that the balance shows, which is what its last digit is worth.
-import ./breaks { Limits, is_broken }
+import ./breaks { Limits, break_at, is_broken }
 import ./units { Micrograms }
-import ./weighings { Reading, Weighings }
+import ./weighings { Weighings }
 
 // A balance counts in ones, twos or fives of some digit.
 const steps: List<Micrograms> = [
@@ -12,31 +12,32 @@ const steps: List<Micrograms> = [
 // change at each reset. If the weight never moves, there's only its own digits to go by.
 pub fn of(weighings: Weighings, limits: Limits) -> Micrograms {
   // It's the largest step that fits the log, so the balance is never taken to be finer than it is.
-  claim steps.has(result) and fits(result, weighings.readings, limits)
-  claim every step in steps { step <= result or not fits(step, weighings.readings, limits) }
+  claim steps.has(result) and fits(result, weighings, limits)
+  claim every step in steps { step <= result or not fits(step, weighings, limits) }
 
   readings = weighings.readings
-  moves = List.filled_by(readings.size, i => move_before(readings, i, limits))
+  moves = List.filled_by(readings.size, i => move_before(weighings, i, limits))
   amounts = if moves.any(move => move != 0) { moves } else { readings.map(it => it.weight) }
   steps.first_where(step => amounts.all(amount => amount % step == 0)) else 1
 }
 
-spec fn fits(step: Micrograms, readings: [Reading], limits: Limits) -> Bool {
-  if every i in 0..readings.size { move_before(readings, i, limits) == 0 } {
+spec fn fits(step: Micrograms, weighings: Weighings, limits: Limits) -> Bool {
+  readings = weighings.readings
+  if every i in 0..readings.size { move_before(weighings, i, limits) == 0 } {
     every reading in readings { reading.weight % step == 0 }
   } else {
-    every i in 0..readings.size { move_before(readings, i, limits) % step == 0 }
+    every i in 0..readings.size { move_before(weighings, i, limits) % step == 0 }
   }
 }
 
-fn move_before(readings: [Reading], i: Int, limits: Limits) -> Micrograms {
+fn move_before(weighings: Weighings, i: Int, limits: Limits) -> Micrograms {
   claim result
-    == if i == 0 or is_broken(readings[i - 1], readings[i], limits) {
+    == if i == 0 or is_broken(weighings.readings, i, limits) {
       0
     } else {
-      readings[i].weight - readings[i - 1].weight
+      weighings.readings[i].weight - weighings.readings[i - 1].weight
     }
 
-  if i == 0 or breaks.between(readings[i - 1], readings[i], limits) is not none { return 0 }
-  readings[i].weight - readings[i - 1].weight
+  if i == 0 or break_at(weighings, i, limits) is not none { return 0 }
+  weighings.readings[i].weight - weighings.readings[i - 1].weight
 }

@@ -1,6 +1,6 @@
 // The record with evaporation taken out, as a delivered dose beside the commanded one.
 import fields
-import ./breaks { Break, Limits, is_broken }
+import ./breaks { Break, Limits, break_at, is_broken }
 import ./schedule { Schedule }
 import ./units { Dose, Micrograms, Seconds, Strength, hour }
 import ./weighings { Reading, Weighings }
@@ -76,8 +76,7 @@ pub spec fn follows(
       and point.weight == reading.weight
       and correction.strength.is_dose_of(point.delivered, reading.weight + evaporated)
       and point.commanded == schedule.dose_by(reading.time)
-      and (point.break_before is not none)
-        == (i > 0 and is_broken(readings[i - 1], reading, limits))
+      and (point.break_before is not none) == is_broken(readings, i, limits)
   }
 }
 
@@ -90,9 +89,7 @@ pub fn Trace.new(
   claim follows(result.points, weighings.readings, schedule, correction, limits)
 
   // Each break keeps its reason.
-  claim every i, point in result.points {
-    point.break_before == break_at(weighings.readings, i, limits)
-  }
+  claim every i, point in result.points { point.break_before == break_at(weighings, i, limits) }
 
   claim keeps_resets(result.points, weighings.readings, limits.largest_fall, limits.by_hand)
 
@@ -101,7 +98,7 @@ pub fn Trace.new(
     invariant has_true_runs(points)
     invariant run_start == (points.last()?.run_start else 0)
 
-    break_before = break_at(weighings.readings, i, limits)
+    break_before = break_at(weighings, i, limits)
     if break_before is not none { run_start = i }
     points.push(Point {
       time: reading.time,
@@ -114,10 +111,6 @@ pub fn Trace.new(
   }
 
   Trace { points }
-}
-
-pub fn break_at(readings: [Reading], i: Int, limits: Limits) -> Break? {
-  if i == 0 { none } else { breaks.between(readings[i - 1], readings[i], limits) }
 }
 
 // The index of the last point at or before this time, or of the first point if there's none.

@@ -8,13 +8,13 @@ test "evaporation is put back before a weight becomes a dose" {
   expect points.map(point => point.commanded) == [0, 100_000, 200_000, 300_000]
 }
 
-test "a fall, and a jump to zero from below, each begin a run" {
+test "a fall, a knock and a jump to zero from below each begin a run" {
   trace = traced(weighed([5000, 4000, 2999, 90_000, -3000, 20, 30]), [])
   expect trace.points.map(point => point.break_before)
-    == [none, none, some(:fall), none, some(:fall), some(:zeroed), none]
-  expect trace.points.map(point => point.run_start) == [0, 0, 2, 2, 4, 5, 5]
+    == [none, none, some(:fall), some(:knock), some(:fall), some(:zeroed), none]
+  expect trace.points.map(point => point.run_start) == [0, 0, 2, 3, 4, 5, 5]
   expect trace.interruptions().map(it => (it.from, it.to, it.jump))
-    == [(10, 20, -1001), (30, 40, -93_000), (40, 50, 3020)]
+    == [(10, 20, -1001), (20, 30, 87_001), (30, 40, -93_000), (40, 50, 3020)]
 }
 
 test "a mark or a gap breaks the record even though the weight carries on" {
@@ -23,7 +23,7 @@ test "a mark or a gap breaks the record even though the weight carries on" {
   weighings.add(Reading { time: 80, weight: 0 })
   weighings.add(Reading { time: 141, weight: 0 })
   limits = Limits { ..usual_limits, by_hand: [10] }
-  expect List.filled_by(5, i => break_at(weighings.readings, i, limits))
+  expect List.filled_by(5, i => break_at(weighings, i, limits))
     == [none, some(:by_hand), some(:marked), none, some(:gap)]
 }
 
@@ -37,6 +37,31 @@ test "the balance's interval is read from the log" {
 }
 
 test "a beaker that's lifted and put back isn't a delivery" {
-  trace = traced(weighed([5000, -20_000_000, 4000, 1_004_000]), [])
+  // The rise of just a gram comes too long after the fall to be a knock.
+  trace = traced(weighed([5000, -20_000_000, 4000, 1_004_000], interval: 40), [])
   expect trace.points.map(point => point.break_before) == [none, some(:fall), some(:leap), none]
+}
+
+// The times of the knocks in a log that rises by `rise` at 100 s, and falls by `fall` at `time`.
+fn knocks(rise: Int, fall: Int, time: Seconds, by_hand: [Seconds] = []) -> List<Seconds> {
+  weights = List.filled_by(200, i => {
+    9000 + (if i >= 100 { rise } else { 0 }) - if i >= time { fall } else { 0 }
+  })
+
+  limits = Limits { ..usual_limits, by_hand }
+  weighings = weighed(weights, interval: 1)
+  List.filled_by(200, i => i).filter(i => break_at(weighings, i, limits) == some(:knock))
+}
+
+test knocks {
+  1001, 1001, 40  => [100]
+  1001, 1001, 39  => []
+  1001, 1001, 160 => [100]
+  1001, 1001, 161 => []
+  1000, 1001, 101 => []
+  1001, 1000, 101 => []
+}
+
+test "a rise isn't a knock if the fall beside it was marked by hand" {
+  expect knocks(5000, 5000, 101, by_hand: [101]).is_empty()
 }

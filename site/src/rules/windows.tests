@@ -31,7 +31,13 @@ test "a window may be the whole record, but no longer" {
 }
 
 test "a reset isn't a shortfall, and leaves no room for a window across it" {
-  trace = trace_of([5, 6, 7, 0, 1, 2])
+  // It's marked, or the large rises on each side of it would be knocks.
+  var weighings = Weighings()
+  for i, count in [5, 6, 7, 0, 1, 2] {
+    weighings.add(Reading { time: 10 * i, weight: count * 9982, is_marked: i == 3 })
+  }
+
+  trace = traced(weighings, [(0, brisk)])
   expect extremes(trace, 20, in_units)?.shortfall.error == some(0)
   expect extremes(trace, 30, in_units) is none
 }
