@@ -1,0 +1,28 @@
+// Stalls and bursts in a log that has too few readings to resolve every pulse.
+import test_tabs { BrowserTab, css }
+import ./logs { counts, csv_of, rows, tab_with }
+
+with test_tabs
+
+// There's a reading every 30 s and a pulse every 72 s. In a stall, pulses 51 to 75 don't come, and
+// pulse 76 brings all 26.
+fn sparse_tab(has_stall: Bool) -> BrowserTab {
+  tab_with(
+    csv_of("weight_ug,rate_u_h", time => {
+      due = time / 72
+      "{499 * if has_stall and 51 <= due <= 75 { 50 } else { due }},2.5"
+    }, interval: 30)
+  )
+}
+
+test "a burst is found in a slot with too few readings to resolve its pulse" {
+  tab = sparse_tab(true)
+  expect counts(tab) == ["30", "10", "60"]
+  expect rows(tab, "Stalls and bursts").map(row => row.split('|').list()[4..7].join("|"))
+    == ["1|1.250 U|1.250 U"]
+}
+
+test "too few readings don't make a burst by themselves" {
+  tab = sparse_tab(false)
+  expect counts(tab) == ["40", "0", "60"] and rows(tab, "Stalls and bursts").is_empty()
+}
