@@ -39,7 +39,8 @@ pub view MethodSheet(on.close) {
     </p>
     <h3>"Stalls and bursts"</h3>
     <p>
-      "A burst is a pulse that's at least half as large again as it should be. It counts as catching "
+      "A burst is a pulse that's at least half as large again as it should be. With too few readings, "
+      "it takes two pulses more than was due between them. A burst counts as catching "
       "up if it comes within an hour of a stall or its last burst, while some of that is still owed."
     </p>
     <h3>"Resets"</h3>

@@ -12,7 +12,7 @@ const longest_lull = 2
 // Pulses that were missed, from the one due at `from` to the one due at `to`.
 pub data Stall { from: Seconds, to: Seconds, missed: Int, owed: Dose }
 
-// `surplus` is what landed on top of the pulse that was due.
+// `surplus` is what landed on top of what was due.
 pub data Burst { time: Seconds, surplus: Dose }
 
 // A stall, and then the bursts that came while half a pulse or more of it was still owed. It may
@@ -164,7 +164,7 @@ spec fn add_up(episodes: [Episode], pulses: [Pulse]) -> Bool {
 }
 
 // A stall owes what its missed pulses were to give, less what landed in their slots. Each burst
-// gave what landed in its slot, less the pulse that was due there.
+// gave what landed in its slot, less what was due there.
 spec fn is_true(episode: Episode, pulses: [Pulse]) -> Bool {
   opaque
 
@@ -174,7 +174,7 @@ spec fn is_true(episode: Episode, pulses: [Pulse]) -> Bool {
   episode.missed() == missed.size
     and episode.owed() == missed.sum(it => it.size - it.slot.gain)
     and episode.bursts.map(it => it.time) == bursts.map(it => it.slot.steepest)
-    and episode.bursts.map(it => it.surplus) == bursts.map(it => it.slot.gain - it.size)
+    and episode.bursts.map(it => it.surplus) == bursts.map(it => it.surplus())
     and match episode.stall {
       some(stall) => not missed.is_empty()
         and stall.owed > 0

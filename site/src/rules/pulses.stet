@@ -230,21 +230,27 @@ pub fn Pulse.landed(self) -> Dose? {
   if @verdict == :too_small { none } else { @slot.gain }
 }
 
-// What landed beyond the pulse itself, if that's clear of the noise and at least half a pulse.
+// What landed beyond what was due, if that's clear of the noise and at least half a pulse. With
+// too few readings a slot may have caught a neighbor's drop, so there it takes two pulses.
 pub fn Pulse.burst(self) -> Dose? {
-  claim if result is some(found) {
-    @is_burst() and found == @slot.gain - @size
-  } else {
-    not @is_burst()
-  }
+  claim if result is some(found) { @is_burst() and found == @surplus() } else { not @is_burst() }
 
-  surplus = @slot.gain - @size
-  if 2 * surplus >= max(@size, @resolution) and not is_crowded(@slot) { surplus } else { none }
+  surplus = @slot.gain - if is_crowded(@slot) { max(@size, @slot.commanded) } else { @size }
+  is_large = if is_crowded(@slot) { surplus >= 2 * @size } else { 2 * surplus >= @size }
+  if is_large and 2 * surplus >= @resolution { surplus } else { none }
+}
+
+pub spec fn Pulse.surplus(self) -> Dose {
+  if @slot.last - @slot.first < 3 and @slot.commanded > @size {
+    @slot.gain - @slot.commanded
+  } else {
+    @slot.gain - @size
+  }
 }
 
 pub spec fn Pulse.is_burst(self) -> Bool {
-  surplus = @slot.gain - @size
-  2 * surplus >= @size and 2 * surplus >= @resolution and @slot.last - @slot.first >= 3
+  2 * @surplus() >= @resolution
+    and if @slot.last - @slot.first < 3 { @surplus() >= 2 * @size } else { 2 * @surplus() >= @size }
 }
 
 // What a missed pulse left undelivered.

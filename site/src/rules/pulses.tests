@@ -101,3 +101,19 @@ test "what landed is read at the slot's ends, and not at a spike between them" {
   weights[40] += 100
   expect searched(weighed(weights), 3).pulses[1].landed() == some(99_979 - 49_989)
 }
+
+// The burst in a slot of one reading, where a pulse of 1 U is due and `commanded` units were asked
+// for.
+fn crowded_burst(commanded: Int, micrograms: Int, last_digit: Dose) -> Dose? {
+  trace = traced(weighed([0, micrograms]), [(0, commanded * 360_000_000)])
+  find(trace, [Command { due: 10, size: 1_000_000 }], last_digit).pulses[0].burst()
+}
+
+test crowded_burst {
+  0, 3 * 9982, 100       => some(2_000_000)
+  0, 3 * 9982 - 1, 100   => none
+  4, 6 * 9982, 100       => some(2_000_000)
+  4, 6 * 9982 - 1, 100   => none
+  0, 3 * 9982, 1_333_333 => some(2_000_000)
+  0, 3 * 9982, 1_333_334 => none
+}

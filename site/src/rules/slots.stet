@@ -12,6 +12,8 @@ pub data Slot {
   first: Int,
   last: Int,
   gain: Dose,
+  // The dose that was commanded between those two readings.
+  commanded: Dose,
   // The time of the reading that followed the steepest rise.
   steepest: Seconds,
   // The largest fall in or near the slot, and the largest rise within it.
@@ -102,6 +104,7 @@ pub fn observe(trace: Trace, from: Seconds, to: Seconds) -> Slot {
     first,
     last,
     gain: gain(points, first, last),
+    commanded: points[last].commanded - points[first].commanded,
     steepest: steepest(points, first, last),
     fall: largest_move(:down, points, before, after),
     rise: largest_move(:up, points, first, last),
@@ -119,6 +122,7 @@ pub spec fn is_true(slot: Slot, points: [Point], from: Seconds, to: Seconds) -> 
     and is_index_at(last, points, to)
     and slot.is_whole == is_in_view(points, from, to)
     and slot.gain == gained(points, first, last)
+    and slot.commanded == points[last].commanded - points[first].commanded
     and is_steepest(slot.steepest, points, first, last)
     and is_largest(slot.fall, :down, points, max(first - 10, 0), min(last + 10, points.size - 1))
     and is_largest(slot.rise, :up, points, first, last)
