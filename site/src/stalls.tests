@@ -26,3 +26,14 @@ test "too few readings don't make a burst by themselves" {
   tab = sparse_tab(false)
   expect counts(tab) == ["40", "0", "60"] and rows(tab, "Stalls and bursts").is_empty()
 }
+
+test "a stall owes the pulses that were too small to resolve too" {
+  tab = sparse_tab(true)
+  expect rows(tab, "Stalls and bursts")
+    == ["1:01:12|25 (15 unresolved)|1.250 U|30 min 18 s|1|1.250 U|1.250 U|0.000 U|"]
+  expect tab.texts(css(".findings li")) == [
+    "1:01 25 pulses missed (15 unresolved), owing 1.250 U. After 30 min 18 s, 1 burst gave back 1.250 U (100%).",
+  ]
+  expect tab.texts(css(".close-up .band.stall")) == ["25 missed (15 unresolved)"]
+  expect tab.texts(css(".summary dd"))[4..6] == ["10", "in 1 stall"]
+}
