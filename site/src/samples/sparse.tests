@@ -41,3 +41,28 @@ test "a flawless pump has no stall or burst" (interval: Interval) {
   spacing = each(spacings)
   expect analyzed([(0, rate_for(spacing))], interval, time => time / spacing).episodes.is_empty()
 }
+
+// The pump gives a pulse every six minutes for an hour, so that some are always resolved, and then
+// speeds up. It holds back at least the last four slow pulses, and the first `after` of the fast
+// ones, and gives them all with the next.
+test "a stall is one row, which owes what was held back and gets it all back" (
+  interval: Interval,
+  before: u8,
+  after: u8,
+) {
+  spacing = each(spacings)
+  (first, last) = (7 - Int(before % 4), 10 + Int(after % 12))
+  found = analyzed([(0, rate_for(360)), (hour, rate_for(spacing))], interval, time => {
+    due = if time <= hour { time / 360 } else { 10 + (time - hour) / spacing }
+    if first <= due <= last { first - 1 } else { due }
+  })
+
+  // Between two readings, there's no telling which pulses came on time.
+  blur = interval / spacing + 1
+  expect found.episodes.size == 1
+  (owed, caught_up) = (found.episodes[0].owed(), found.episodes[0].caught_up())
+  expect (owed - (last - first + 1) * pulse).abs() <= blur * pulse
+
+  // A shortfall that was counted twice would seem never to have come.
+  expect (owed - caught_up).abs() <= pulse + 100
+}
