@@ -7,6 +7,7 @@ import ./funnel { Minutes, Side }
 import ./pulses { Pulse }
 import ./readability
 import ./schedule { Schedule }
+import ./signs { Sign }
 import ./slots
 import ./trace { Correction, Point, Trace, keeps_resets }
 import ./units { Dose, Micrograms, Seconds, Strength, milligram, minute }
@@ -36,6 +37,7 @@ pub type Analysis {
   pub readonly estimate: Estimate?,
   pub readonly pulses: List<Pulse>,
   pub readonly episodes: List<Episode>,
+  signs: List<Sign>,
   limits: Limits,
   last_digit: Dose,
   lag: Seconds,
@@ -62,7 +64,8 @@ pub fn analyze(recording: Recording, settings: Settings) -> Analysis {
   claim if succeeds { has_true_points(result, recording, settings) }
   claim if succeeds { has_true_pulses(result, recording, settings) }
   claim if succeeds {
-    episodes.account_for(result.episodes, result.pulses, result.trace.points)
+    signs.are_shown(result.signs, result.pulses)
+      and episodes.account_for(result.episodes, result.signs, result.trace.points)
   }
 
   // The trace is broken at each reset that's marked, and each fall that's over the threshold.
@@ -96,8 +99,10 @@ pub fn analyze(recording: Recording, settings: Settings) -> Analysis {
   outside = commands.neighbors(schedule, settings.pulsing, end)
   search =
     pulses.find(trace, commands.list(schedule, settings.pulsing, end), last_digit, outside: outside)
+  shown = signs.of(search.pulses)
   Analysis {
-    episodes: episodes.find(trace, search.pulses),
+    episodes: episodes.find(trace, shown),
+    signs: shown,
     trace,
     schedule,
     correction,

@@ -1,5 +1,5 @@
 // Groups missed pulses with the catch-up bursts that follow them.
-import ./pulses { Pulse }
+import ./signs { Sign }
 import ./trace { Point, Trace }
 import ./units { Dose, Seconds, hour }
 
@@ -17,7 +17,7 @@ pub data Burst { time: Seconds, surplus: Dose }
 
 // A stall, and then the bursts that came while half a pulse or more of it was still owed. It may
 // have no bursts, or be just a cluster of bursts with no stall. `first` and `last` are the indexes
-// of its first and last pulse.
+// of its first and last sign.
 pub data Episode {
   first: Int,
   last: Int,
@@ -40,104 +40,102 @@ pub fn Episode.caught_up(self) -> Dose {
 // clock, that burst can come before the missed pulse was due, which counts as no time.
 pub fn Episode.delay(self) -> Seconds? { max((try @bursts.first()).time - (try @stall).from, 0) }
 
-pub fn find(trace: Trace, pulses: [Pulse]) -> List<Episode> {
-  claim account_for(result, pulses, trace.points)
+pub fn find(trace: Trace, signs: [Sign]) -> List<Episode> {
+  claim account_for(result, signs, trace.points)
 
   var episodes = List<Episode>()
-  for i, pulse in pulses {
-    invariant every episode in episodes { is_true(episode, pulses) }
+  for i, sign in signs {
+    invariant every episode in episodes { is_true(episode, signs) }
     invariant every episode in episodes { is_linked_fairly(episode, trace.points) }
     invariant every n in 1..episodes.size {
-      are_apart(episodes[n - 1], episodes[n], pulses, trace.points)
+      are_apart(episodes[n - 1], episodes[n], signs, trace.points)
     }
 
-    invariant add_up(episodes, pulses[..i])
-    invariant if episodes.last() is some(last) { is_quiet_after(last, pulses, i) }
+    invariant add_up(episodes, signs[..i])
+    invariant if episodes.last() is some(last) { is_quiet_after(last, signs, i) }
 
-    if pulse.verdict != :missed and pulse.burst() is none { continue }
-    if not episodes.is_empty() and goes_on(episodes[episodes.size - 1], pulses, i, trace) {
-      extend(edit episodes[episodes.size - 1], pulses, i)
+    if not sign.is_owed() and not sign.is_burst() { continue }
+    if not episodes.is_empty() and goes_on(episodes[episodes.size - 1], signs, i, trace) {
+      extend(edit episodes[episodes.size - 1], signs, i)
     } else {
-      episodes.push(begun(pulses, i))
+      episodes.push(begun(signs, i))
     }
   }
 
   episodes
 }
 
-// Whether pulse `i`, which was missed or is a burst, belongs to the episode before it.
-fn goes_on(episode: Episode, pulses: [Pulse], i: Int, trace: Trace) -> Bool {
-  require 0 <= i < pulses.size
-  claim if result and pulses[i].verdict == :missed { episode.bursts.is_empty() }
-  claim if episode.stall is not none and pulses[i].verdict != :missed {
-    result == is_repaid_by(episode, pulses[i], trace.points)
+// Whether sign `i`, which was missed or is a burst, belongs to the episode before it.
+fn goes_on(episode: Episode, signs: [Sign], i: Int, trace: Trace) -> Bool {
+  require 0 <= i < signs.size
+  claim if result and signs[i].is_owed() { episode.bursts.is_empty() }
+  claim if episode.stall is not none and not signs[i].is_owed() {
+    result == is_repaid_by(episode, signs[i], trace.points)
   }
 
-  pulse = pulses[i]
-  recent = pulses[..i].last_items(longest_lull + 1)
-  if pulse.verdict == :missed {
-    return recent.any(it => it.verdict == :missed) and episode.bursts.is_empty()
+  sign = signs[i]
+  recent = signs[..i].last_items(longest_lull + 1)
+  if sign.is_owed() {
+    return recent.any(it => it.is_owed()) and episode.bursts.is_empty()
   }
 
-  is_soon_after(episode, pulse.slot.steepest, trace) and match episode.stall {
-    some(_) => episode.owed() - episode.caught_up() >= max(pulse.size / 2, 1)
-    none => recent.any(it => it.burst() is not none)
+  is_soon_after(episode, sign.time, trace) and match episode.stall {
+    some(_) => episode.owed() - episode.caught_up() >= max(sign.size / 2, 1)
+    none => recent.any(it => it.is_burst())
   }
 }
 
-// The episode that pulse `i` begins.
-fn begun(pulses: [Pulse], i: Int) -> Episode {
-  proved require 0 <= i < pulses.size and is_trouble(pulses[i])
-  claim is_true(result, pulses) and result.first == i and result.last == i
-  claim if pulses[i].verdict == :missed {
+// The episode that sign `i` begins.
+fn begun(signs: [Sign], i: Int) -> Episode {
+  proved require 0 <= i < signs.size and is_trouble(signs[i])
+  claim is_true(result, signs) and result.first == i and result.last == i
+  claim if signs[i].is_owed() {
     result.missed() == 1 and result.bursts.is_empty()
   } else {
     result.stall is none and result.bursts.size == 1
   }
 
-  pulse = pulses[i]
-  if pulse.burst() is some(surplus) {
-    time = pulse.slot.steepest
-    bursts = [Burst { time, surplus }]
+  sign = signs[i]
+  if sign.is_burst() {
+    time = sign.time
+    bursts = [Burst { time, surplus: sign.dose }]
     return Episode { first: i, last: i, start: time, end: time, stall: none, bursts }
   }
 
-  stall = Stall { from: pulse.due, to: pulse.due, missed: 1, owed: pulse.owed() }
-  Episode { first: i, last: i, start: pulse.due, end: pulse.due, stall, bursts: [] }
+  stall = Stall { from: sign.time, to: sign.time, missed: 1, owed: sign.dose }
+  Episode { first: i, last: i, start: sign.time, end: sign.time, stall, bursts: [] }
 }
 
-// Adds pulse `i` to the episode, in place, since a wrong setting can make every pulse a burst.
-fn extend(edit episode: Episode, pulses: [Pulse], i: Int) {
-  proved require is_true(episode, pulses) and is_quiet_after(episode, pulses, i)
-  proved require i < pulses.size and is_trouble(pulses[i])
-  proved require pulses[i].is_burst() or episode.bursts.is_empty()
+// Adds sign `i` to the episode, in place, since a wrong setting can make every pulse a burst.
+fn extend(edit episode: Episode, signs: [Sign], i: Int) {
+  proved require is_true(episode, signs) and is_quiet_after(episode, signs, i)
+  proved require i < signs.size and is_trouble(signs[i])
+  proved require signs[i].is_burst() or episode.bursts.is_empty()
   spec before = old episode
-  claim is_true(episode, pulses) and episode.first == before.first and episode.last == i
+  claim is_true(episode, signs) and episode.first == before.first and episode.last == i
   claim (episode.stall is none) == (before.stall is none)
-  claim if pulses[i].verdict == :missed {
+  claim if signs[i].is_owed() {
     episode.missed() == before.missed() + 1 and episode.bursts.is_empty()
   } else {
     episode.stall == before.stall and episode.bursts.size == before.bursts.size + 1
   }
 
   claim every points: List<Point> {
-    may_join = before.stall is none
-      or pulses[i].verdict == :missed
-      or is_repaid_by(before, pulses[i], points)
+    may_join = before.stall is none or signs[i].is_owed() or is_repaid_by(before, signs[i], points)
     if may_join and is_linked_fairly(before, points) { is_linked_fairly(episode, points) }
   }
 
-  pulse = pulses[i]
-  proof one_more(pulses, episode.first, episode.last, i)
+  sign = signs[i]
+  proof one_more(signs, episode.first, episode.last, i)
   episode.last = i
-  if pulse.burst() is some(surplus) {
-    episode.bursts.push(Burst { time: pulse.slot.steepest, surplus })
-    episode.end = max(episode.end, pulse.slot.steepest)
+  if sign.is_burst() {
+    episode.bursts.push(Burst { time: sign.time, surplus: sign.dose })
+    episode.end = max(episode.end, sign.time)
   } else if edit episode.stall is some(stall) {
-    stall.to = pulse.due
+    stall.to = sign.time
     stall.missed += 1
-    stall.owed += pulse.owed()
-    episode.end = pulse.due
+    stall.owed += sign.dose
+    episode.end = sign.time
   }
 }
 
@@ -149,37 +147,36 @@ fn is_soon_after(episode: Episode, time: Seconds, trace: Trace) -> Bool {
 }
 
 // Whether each missed pulse and each burst is in just one episode, whose figures are its own
-// pulses'.
-pub spec fn account_for(episodes: [Episode], pulses: [Pulse], points: [Point]) -> Bool {
+// signs'.
+pub spec fn account_for(episodes: [Episode], signs: [Sign], points: [Point]) -> Bool {
   (every episode in episodes {
-    is_true(episode, pulses) and is_linked_fairly(episode, points)
+    is_true(episode, signs) and is_linked_fairly(episode, points)
   })
-    and every i in 1..episodes.size { are_apart(episodes[i - 1], episodes[i], pulses, points) }
-    and add_up(episodes, pulses)
+    and every i in 1..episodes.size { are_apart(episodes[i - 1], episodes[i], signs, points) }
+    and add_up(episodes, signs)
 }
 
-spec fn add_up(episodes: [Episode], pulses: [Pulse]) -> Bool {
-  episodes.sum(it => it.missed()) == pulses.count(it => it.verdict == :missed)
-    and episodes.sum(it => it.bursts.size) == pulses.count(it => it.is_burst())
+spec fn add_up(episodes: [Episode], signs: [Sign]) -> Bool {
+  episodes.sum(it => it.missed()) == signs.count(it => it.is_owed())
+    and episodes.sum(it => it.bursts.size) == signs.count(it => it.is_burst())
 }
 
-// A stall owes what its missed pulses were to give, less what landed in their slots. Each burst
-// gave what landed in its slot, less what was due there.
-spec fn is_true(episode: Episode, pulses: [Pulse]) -> Bool {
+// A stall owes what its pulses do, and has the bursts that came from its first sign to its last.
+spec fn is_true(episode: Episode, signs: [Sign]) -> Bool {
   opaque
 
-  if not (0 <= episode.first <= episode.last < pulses.size) { return false }
-  own = pulses[episode.first..episode.last + 1]
-  (missed, bursts) = (own.filter(it => it.verdict == :missed), own.filter(it => it.is_burst()))
+  if not (0 <= episode.first <= episode.last < signs.size) { return false }
+  own = signs[episode.first..episode.last + 1]
+  (missed, bursts) = (own.filter(it => it.is_owed()), own.filter(it => it.is_burst()))
   episode.missed() == missed.size
-    and episode.owed() == missed.sum(it => it.size - it.slot.gain)
-    and episode.bursts.map(it => it.time) == bursts.map(it => it.slot.steepest)
-    and episode.bursts.map(it => it.surplus) == bursts.map(it => it.surplus())
+    and episode.owed() == missed.sum(it => it.dose)
+    and episode.bursts.map(it => it.time) == bursts.map(it => it.time)
+    and episode.bursts.map(it => it.surplus) == bursts.map(it => it.dose)
     and match episode.stall {
       some(stall) => not missed.is_empty()
         and stall.owed > 0
-        and stall.from == missed[0].due
-        and stall.to == missed[missed.size - 1].due
+        and stall.from == missed[0].time
+        and stall.to == missed[missed.size - 1].time
         and episode.start == stall.from
         and episode.end == latest(stall.to, episode.bursts)
       none => missed.is_empty()
@@ -205,16 +202,16 @@ spec fn is_linked_fairly(episode: Episode, points: [Point]) -> Bool {
   }
 }
 
-// Two episodes share no pulse, and a stall isn't denied a burst that came soon enough to repay it.
-spec fn are_apart(earlier: Episode, later: Episode, pulses: [Pulse], points: [Point]) -> Bool {
-  0 <= earlier.last < later.first < pulses.size
-    and (later.stall is not none or not is_repaid_by(earlier, pulses[later.first], points))
+// Two episodes share no sign, and a stall isn't denied a burst that came soon enough to repay it.
+spec fn are_apart(earlier: Episode, later: Episode, signs: [Sign], points: [Point]) -> Bool {
+  0 <= earlier.last < later.first < signs.size
+    and (later.stall is not none or not is_repaid_by(earlier, signs[later.first], points))
 }
 
-spec fn is_repaid_by(episode: Episode, burst: Pulse, points: [Point]) -> Bool {
+spec fn is_repaid_by(episode: Episode, burst: Sign, points: [Point]) -> Bool {
   stall = episode.stall else return false
   stall.owed - episode.bursts.sum(it => it.surplus) >= max(burst.size / 2, 1)
-    and is_soon(episode.end, burst.slot.steepest, points)
+    and is_soon(episode.end, burst.time, points)
 }
 
 spec fn is_soon(from: Seconds, to: Seconds, points: [Point]) -> Bool {
@@ -225,25 +222,25 @@ spec fn is_soon(from: Seconds, to: Seconds, points: [Point]) -> Bool {
   }
 }
 
-spec fn is_trouble(pulse: Pulse) -> Bool { pulse.verdict == :missed or pulse.is_burst() }
+spec fn is_trouble(sign: Sign) -> Bool { sign.is_owed() or sign.is_burst() }
 
-// Whether nothing went wrong after this episode and before pulse `next`.
-spec fn is_quiet_after(episode: Episode, pulses: [Pulse], next: Int) -> Bool {
-  0 <= episode.last < next <= pulses.size
-    and every i in episode.last + 1..next { not is_trouble(pulses[i]) }
+// Whether nothing went wrong after this episode and before sign `next`.
+spec fn is_quiet_after(episode: Episode, signs: [Sign], next: Int) -> Bool {
+  0 <= episode.last < next <= signs.size
+    and every i in episode.last + 1..next { not is_trouble(signs[i]) }
 }
 
-// Going on through a quiet stretch to pulse `next` takes in no trouble but that pulse's.
-proof fn one_more(pulses: [Pulse], first: Int, last: Int, next: Int) {
-  require 0 <= first <= last < next < pulses.size
-  require every i in last + 1..next { not is_trouble(pulses[i]) }
-  claim pulses[first..next + 1].filter(it => it.verdict == :missed)
-    == (pulses[first..last + 1] + [pulses[next]]).filter(it => it.verdict == :missed)
-  claim pulses[first..next + 1].filter(it => it.is_burst())
-    == (pulses[first..last + 1] + [pulses[next]]).filter(it => it.is_burst())
+// Going on through a quiet stretch to sign `next` takes in no trouble but that sign's.
+proof fn one_more(signs: [Sign], first: Int, last: Int, next: Int) {
+  require 0 <= first <= last < next < signs.size
+  require every i in last + 1..next { not is_trouble(signs[i]) }
+  claim signs[first..next + 1].filter(it => it.is_owed())
+    == (signs[first..last + 1] + [signs[next]]).filter(it => it.is_owed())
+  claim signs[first..next + 1].filter(it => it.is_burst())
+    == (signs[first..last + 1] + [signs[next]]).filter(it => it.is_burst())
 
-  filter_none(pulses[last + 1..next], it => it.verdict == :missed)
-  filter_none(pulses[last + 1..next], it => it.is_burst())
+  filter_none(signs[last + 1..next], it => it.is_owed())
+  filter_none(signs[last + 1..next], it => it.is_burst())
 }
 
 // The episodes that overlap the time after `from`, up to and including `to`.

@@ -1,11 +1,12 @@
 import ./commands { Command }
 import ./helpers { dripped, pulse_weight, searched, traced, weighed }
+import ./pulses
 
 // Each count is how many pulses' worth landed when one was due.
 fn episodes_of(counts: [Int], reset_at: Int = 9999) -> List<Episode> {
   var weights = dripped(counts.map(count => count * pulse_weight))
   for i in reset_at..weights.size { weights[i] -= 50_000 }
-  find(traced(weighed(weights), []), searched(weighed(weights), counts.size).pulses)
+  find(traced(weighed(weights), []), signs.of(searched(weighed(weights), counts.size).pulses))
 }
 
 // The pulses that each episode missed, and how many each of its bursts gave back.
@@ -51,8 +52,8 @@ test "a burst that lands before the missed pulse was due doesn't run the stall b
   weights =
     List.filled_by(130, i => counts[..dues.count(due => due - 80 <= i * 10)].sum() * pulse_weight)
   trace = traced(weighed(weights), [])
-  episodes =
-    find(trace, pulses.find(trace, dues.map(due => Command { due, size: 50_000 }), 100).pulses)
+  found = pulses.find(trace, dues.map(due => Command { due, size: 50_000 }), 100).pulses
+  episodes = find(trace, signs.of(found))
   expect outline(episodes) == [(1, [1])]
   expect (episodes[0].start, episodes[0].end, episodes[0].delay()) == (1140, 1140, some(0))
 }
