@@ -1,5 +1,6 @@
 // Stretches of time that are marked on a chart.
 import ./charts/axis { Axis }
+import ./findings
 import ./rules/episodes { Episode }
 import ./rules/units { Seconds }
 import ./study
@@ -22,7 +23,7 @@ pub view Stalls(across: Axis, episodes: [Episode]) {
     for i, episode in episodes key i {
       stall = episode.stall else continue
       <Band class="stall shortfall" across={across} from={stall.from} to={stall.to}>
-        <span>"{stall.missed.with_commas()} missed"</span>
+        <span>"{stall.missed.with_commas()} missed{findings.of_unresolved(stall.unresolved)}"</span>
       </Band>
     }
   }

@@ -15,7 +15,13 @@ pub fn of_episode(episode: Episode) -> Text {
 }
 
 fn of_stall(stall: Stall) -> Text {
-  "{stall.missed.with_noun("pulse", "pulses")} missed, owing {words.dose(stall.owed)}."
+  count = stall.missed.with_noun("pulse", "pulses")
+  "{count} missed{of_unresolved(stall.unresolved)}, owing {words.dose(stall.owed)}."
+}
+
+// What follows the count of a stall's pulses, if some of them were too small to resolve.
+pub fn of_unresolved(count: Int) -> Text {
+  if count == 0 { "" } else { " ({count.with_commas()} unresolved)" }
 }
 
 // A warning about how to read a window's error, if it needs one. `surplus` is that error as a dose,

@@ -39,6 +39,10 @@ pub view MethodSheet(on.close) {
     </p>
     <h3>"Stalls and bursts"</h3>
     <p>
+      "A stall is a run of missed pulses. It also owes those beside them that were too small to "
+      "resolve, as far as each was wholly in view and under half of it landed."
+    </p>
+    <p>
       "A burst is a pulse that's at least half as large again as it should be. With too few readings, "
       "it takes two pulses more than was due between them. A burst counts as catching "
       "up if it comes within an hour of a stall or its last burst, while some of that is still owed."

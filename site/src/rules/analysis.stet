@@ -64,7 +64,7 @@ pub fn analyze(recording: Recording, settings: Settings) -> Analysis {
   claim if succeeds { has_true_points(result, recording, settings) }
   claim if succeeds { has_true_pulses(result, recording, settings) }
   claim if succeeds {
-    signs.are_shown(result.signs, result.pulses)
+    signs.are_shown(result.signs, result.pulses, result.trace.points)
       and episodes.account_for(result.episodes, result.signs, result.trace.points)
   }
 
@@ -99,7 +99,7 @@ pub fn analyze(recording: Recording, settings: Settings) -> Analysis {
   outside = commands.neighbors(schedule, settings.pulsing, end)
   search =
     pulses.find(trace, commands.list(schedule, settings.pulsing, end), last_digit, outside: outside)
-  shown = signs.of(search.pulses)
+  shown = signs.of(search.pulses, trace.points)
   Analysis {
     episodes: episodes.find(trace, shown),
     signs: shown,

@@ -9,8 +9,9 @@ const longest_wait = hour
 // A sticking pump may get a pulse out now and then, so this many in a row don't end a stall.
 const longest_lull = 2
 
-// Pulses that were missed, from the one due at `from` to the one due at `to`.
-pub data Stall { from: Seconds, to: Seconds, missed: Int, owed: Dose }
+// Pulses that didn't come, from the one due at `from` to the one due at `to`. `missed` counts them
+// all, and `unresolved` those of them that were too small to resolve.
+pub data Stall { from: Seconds, to: Seconds, missed: Int, unresolved: Int, owed: Dose }
 
 // `surplus` is what landed on top of what was due.
 pub data Burst { time: Seconds, surplus: Dose }
@@ -28,6 +29,7 @@ pub data Episode {
 }
 
 pub fn Episode.missed(self) -> Int { @stall?.missed else 0 }
+pub fn Episode.unresolved(self) -> Int { @stall?.unresolved else 0 }
 pub fn Episode.owed(self) -> Dose { @stall?.owed else 0 }
 
 pub fn Episode.caught_up(self) -> Dose {
@@ -65,7 +67,7 @@ pub fn find(trace: Trace, signs: [Sign]) -> List<Episode> {
   episodes
 }
 
-// Whether sign `i`, which was missed or is a burst, belongs to the episode before it.
+// Whether sign `i`, which owes or is a burst, belongs to the episode before it.
 fn goes_on(episode: Episode, signs: [Sign], i: Int, trace: Trace) -> Bool {
   require 0 <= i < signs.size
   claim if result and signs[i].is_owed() { episode.bursts.is_empty() }
@@ -102,7 +104,8 @@ fn begun(signs: [Sign], i: Int) -> Episode {
     return Episode { first: i, last: i, start: time, end: time, stall: none, bursts }
   }
 
-  stall = Stall { from: sign.time, to: sign.time, missed: 1, owed: sign.dose }
+  unresolved = if sign.kind == :unresolved { 1 } else { 0 }
+  stall = Stall { from: sign.time, to: sign.time, missed: 1, unresolved, owed: sign.dose }
   Episode { first: i, last: i, start: sign.time, end: sign.time, stall, bursts: [] }
 }
 
@@ -134,6 +137,7 @@ fn extend(edit episode: Episode, signs: [Sign], i: Int) {
   } else if edit episode.stall is some(stall) {
     stall.to = sign.time
     stall.missed += 1
+    if sign.kind == :unresolved { stall.unresolved += 1 }
     stall.owed += sign.dose
     episode.end = sign.time
   }
@@ -146,7 +150,7 @@ fn is_soon_after(episode: Episode, time: Seconds, trace: Trace) -> Bool {
   is_same_run and time - episode.end <= longest_wait
 }
 
-// Whether each missed pulse and each burst is in just one episode, whose figures are its own
+// Whether each pulse that owes and each burst is in just one episode, whose figures are its own
 // signs'.
 pub spec fn account_for(episodes: [Episode], signs: [Sign], points: [Point]) -> Bool {
   (every episode in episodes {
@@ -169,6 +173,7 @@ spec fn is_true(episode: Episode, signs: [Sign]) -> Bool {
   own = signs[episode.first..episode.last + 1]
   (missed, bursts) = (own.filter(it => it.is_owed()), own.filter(it => it.is_burst()))
   episode.missed() == missed.size
+    and episode.unresolved() == missed.count(it => it.kind == :unresolved)
     and episode.owed() == missed.sum(it => it.dose)
     and episode.bursts.map(it => it.time) == bursts.map(it => it.time)
     and episode.bursts.map(it => it.surplus) == bursts.map(it => it.dose)

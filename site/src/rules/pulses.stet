@@ -26,7 +26,8 @@ pub type Pulse {
   pub readonly verdict: Verdict,
 }
   // So a missed pulse always owes something, and is never a burst.
-  claim if @verdict == :missed { @size >= 0 and 2 * @slot.gain < @size }
+  claim @size >= 0
+  claim if @verdict == :missed { 2 * @slot.gain < @size }
 
 // `lag` is how long after its command a drop usually lands.
 pub data Search { pulses: List<Pulse>, lag: Seconds }
@@ -177,6 +178,7 @@ fn judge_all(
 }
 
 fn judge(command: Command, slot: Slot, last_digit: Dose) -> Pulse {
+  require command.size >= 0
   require slot.fall >= 0 and (not slot.is_whole or slot.gain <= slot.rise)
 
   resolution = clearance * max(noise_in(slot, command.size), last_digit)

@@ -1,8 +1,10 @@
 // What each pulse shows of a stall or a burst.
 import ./pulses { Pulse }
+import ./trace { Point }
 import ./units { Dose, Seconds }
 
-pub type Kind = quiet | missed | burst
+// A pulse is `unresolved` if it's too small to resolve, but is taken into a stall.
+pub type Kind = quiet | missed | unresolved | burst
 
 // `dose` is what a pulse left undelivered, or what a burst gave beyond what was due. `size` is that
 // of a pulse at the time.
@@ -12,35 +14,101 @@ pub type Sign {
   pub readonly size: Dose,
   pub readonly dose: Dose,
 }
-  claim if @kind == :missed { @dose > 0 }
+  claim if @kind is :missed | :unresolved { @dose > 0 }
 
-pub fn Sign.is_owed(self) -> Bool { @kind == :missed }
+pub fn Sign.is_owed(self) -> Bool { @kind is :missed | :unresolved }
 pub fn Sign.is_burst(self) -> Bool { @kind == :burst }
 
-pub fn of(pulses: [Pulse]) -> List<Sign> {
-  claim are_shown(result, pulses)
+pub fn of(pulses: [Pulse], points: [Point]) -> List<Sign> {
+  claim are_shown(result, pulses, points)
 
-  pulses.map(pulse => sign_of(pulse))
+  is_dry = pulses.map(pulse => seems_dry(pulse, points))
+  is_missed = pulses.map(pulse => pulse.verdict == :missed)
+  is_taken = runs_beside(is_missed, is_dry)
+  List.filled_by(pulses.size, i => sign_of(pulses[i], is_taken[i]))
 }
 
-fn sign_of(pulse: Pulse) -> Sign {
+fn sign_of(pulse: Pulse, is_taken: Bool) -> Sign {
+  require not is_taken or 2 * pulse.slot.gain < pulse.size
+
   size = pulse.size
   if pulse.burst() is some(surplus) {
     Sign { kind: :burst, time: pulse.slot.steepest, size, dose: surplus }
   } else if pulse.verdict == :missed {
     Sign { kind: :missed, time: pulse.due, size, dose: pulse.owed() }
+  } else if is_taken {
+    Sign { kind: :unresolved, time: pulse.due, size, dose: size - pulse.slot.gain }
   } else {
     Sign { kind: :quiet, time: pulse.due, size, dose: 0 }
   }
 }
 
+// Whether a pulse that's too small to resolve was wholly in view, and under half of it landed. A
+// slot with no reading of its own gains nothing whatever lands, so the next reading speaks for it.
+// If that shows water, the pulse is among what was due there, and mustn't be owed as well.
+fn seems_dry(pulse: Pulse, points: [Point]) -> Bool {
+  slot = pulse.slot
+  pulse.verdict == :too_small
+    and slot.is_whole
+    and 2 * slot.gain < pulse.size
+    and (slot.first < slot.last
+      or (points.get(slot.last) is some(before)
+        and points.get(slot.last + 1) is some(after)
+        and 2 * (after.delivered - before.delivered) < pulse.size))
+}
+
+// For each pulse, whether it's in a run of dry ones that touches a missed one.
+fn runs_beside(is_missed: [Bool], is_dry: [Bool]) -> List<Bool> {
+  require is_missed.size == is_dry.size
+  claim result.size == is_dry.size
+  claim every i, is_taken in result {
+    is_taken == (follows_a_miss(is_missed, is_dry, i) or precedes_a_miss(is_missed, is_dry, i))
+  }
+
+  count = is_dry.size
+  var follows = List.filled(count, false), precedes = List.filled(count, false)
+  for i in 1..count {
+    invariant every other, flag in follows {
+      flag == (other < i and follows_a_miss(is_missed, is_dry, other))
+    }
+
+    follows[i] = is_dry[i] and (is_missed[i - 1] or follows[i - 1])
+  }
+
+  for i in reverse 1..count {
+    invariant every other, flag in precedes {
+      flag == (other >= i - 1 and precedes_a_miss(is_missed, is_dry, other))
+    }
+
+    precedes[i - 1] = is_dry[i - 1] and (is_missed[i] or precedes[i])
+  }
+
+  List.filled_by(count, i => follows[i] or precedes[i])
+}
+
+spec fn follows_a_miss(is_missed: [Bool], is_dry: [Bool], i: Int) -> Bool {
+  any miss in 0..i {
+    is_missed[miss] and every other in miss + 1..i + 1 { is_dry[other] }
+  }
+}
+
+spec fn precedes_a_miss(is_missed: [Bool], is_dry: [Bool], i: Int) -> Bool {
+  any miss in i + 1..is_missed.size {
+    is_missed[miss] and every other in i..miss { is_dry[other] }
+  }
+}
+
 // Whether each pulse has one sign. A pulse owes what it was to give, less what landed in its slot,
 // and a burst gave what landed in its slot, less what was due there.
-pub spec fn are_shown(signs: [Sign], pulses: [Pulse]) -> Bool {
+pub spec fn are_shown(signs: [Sign], pulses: [Pulse], points: [Point]) -> Bool {
+  is_dry = pulses.map(pulse => seems_dry(pulse, points))
+  is_missed = pulses.map(pulse => pulse.verdict == :missed)
   signs.size == pulses.size and every i, sign in signs {
     pulse = pulses[i]
+    is_taken = follows_a_miss(is_missed, is_dry, i) or precedes_a_miss(is_missed, is_dry, i)
     sign.size == pulse.size
       and (sign.kind == :missed) == (pulse.verdict == :missed)
+      and (sign.kind == :unresolved) == is_taken
       and (sign.kind == :burst) == pulse.is_burst()
       and (if sign.is_owed() {
         sign.time == pulse.due and sign.dose == pulse.size - pulse.slot.gain

@@ -57,12 +57,17 @@ test "a stall is one row, which owes what was held back and gets it all back" (
     if first <= due <= last { first - 1 } else { due }
   })
 
-  // Between two readings, there's no telling which pulses came on time.
-  blur = interval / spacing + 1
   expect found.episodes.size == 1
   (owed, caught_up) = (found.episodes[0].owed(), found.episodes[0].caught_up())
-  expect (owed - (last - first + 1) * pulse).abs() <= blur * pulse
 
-  // A shortfall that was counted twice would seem never to have come.
-  expect (owed - caught_up).abs() <= pulse + 100
+  // The stall can seem to end early by the time between two readings, and by the lag, since that
+  // includes the wait for a reading. It can seem to end a pulse late, if that one's slot was last
+  // read before it landed.
+  (held, blur) = ((last - first + 1) * pulse, (interval / spacing + 1) * pulse)
+  expect held - 2 * blur <= owed <= held + pulse
+  expect (caught_up - held).abs() <= blur + 100
+
+  // A shortfall that was counted twice would seem never to have come. But a slot opens half a pulse
+  // before it's due, and up to a pulse may have been commanded, and not yet given, at the burst.
+  expect owed - caught_up <= 3 * pulse / 2 + 100
 }

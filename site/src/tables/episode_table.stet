@@ -1,6 +1,7 @@
 // Every stall and burst.
 import fields
 import extra/data_table { column }
+import ../findings
 import ../rules/episodes { Episode }
 import ../rules/units { Dose, Seconds }
 import ../study
@@ -11,6 +12,7 @@ data Row {
   start: Seconds,
   end: Seconds,
   missed: Int,
+  unresolved: Int,
   owed: Dose,
   delay: Seconds?,
   bursts: Int,
@@ -28,6 +30,7 @@ fn Row.of(episode: Episode) -> Row {
     start: episode.start,
     end: episode.end,
     missed: episode.missed(),
+    unresolved: episode.unresolved(),
     owed: episode.owed(),
     delay: episode.delay(),
     bursts: episode.bursts.size,
@@ -63,6 +66,7 @@ pub view EpisodeTable() {
     view cell(row, field) {
       match field {
         "start" => <Jump from={row.start} to={row.end}/>
+        "missed" => "{row.missed.with_commas()}{findings.of_unresolved(row.unresolved)}"
         "owed" => "{words.dose(row.owed)}"
         "delay" => "{row.delay.map(time => words.length(time)) else "–"}"
         "largest" => "{row.largest.map(dose => words.dose(dose)) else "–"}"
