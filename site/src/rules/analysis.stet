@@ -9,6 +9,7 @@ import ./readability
 import ./schedule { Schedule }
 import ./signs { Sign }
 import ./slots
+import ./stops { Stops }
 import ./trace { Correction, Point, Trace, keeps_resets }
 import ./units { Dose, Micrograms, Seconds, Strength, milligram, minute }
 import ./weighings { Weighings }
@@ -97,8 +98,8 @@ pub fn analyze(recording: Recording, settings: Settings) -> Analysis {
   trace = Trace(weighings, schedule, correction, limits)
   last_digit = settings.strength.dose_of(readability.of(weighings, limits))
   outside = commands.neighbors(schedule, settings.pulsing, end)
-  search =
-    pulses.find(trace, commands.list(schedule, settings.pulsing, end), last_digit, outside: outside)
+  commanded = commands.list(schedule, settings.pulsing, end)
+  search = pulses.find(trace, commanded, last_digit, outside: outside, stops: Stops.of(schedule))
   shown = signs.of(search.pulses, trace.points)
   Analysis {
     episodes: episodes.find(trace, shown),
@@ -140,10 +141,15 @@ spec fn has_true_pulses(found: Analysis, recording: Recording, settings: Setting
       readability.of(recording.weighings, found.limits),
     )
     and pulses.are_judged(
-      found.pulses, commanded, outside, found.trace.points, found.last_digit, found.lag,
+      found.pulses,
+      commanded,
+      outside,
+      Stops.of(recording.schedule),
+      found.trace.points,
+      found.last_digit,
+      found.lag,
     )
-    and pulses.are_joined(found.pulses, found.trace.points)
-    and pulses.reach_the_ends(found.pulses, found.trace.points, outside)
+    and pulses.are_apart(found.pulses, found.trace.points)
     and pulses.is_within_reach(found.lag, found.pulses)
 }
 
@@ -255,23 +261,49 @@ pub proof fn only_a_stop_is_floored(
   }
 }
 
-// What the pulses are credited with is just what landed from the first slot to the last. That's all
-// that the record delivered, unless the pump has pulses outside it.
+// No pulse is seen for water that may have landed in a stop of ten minutes, over a minute before
+// the pump was told to run.
+pub proof fn no_priming_drop_is_a_pulse(
+  recording: Recording,
+  settings: Settings,
+  restart: Seconds,
+) {
+  require recording.schedule.restarts_at(restart)
+  claim if analyze(recording, settings) returns found {
+    every pulse in found.pulses {
+      if pulse.verdict == :seen and pulse.due >= restart {
+        found.trace.points[pulse.slot.first].time >= restart - 60
+      }
+    }
+  }
+}
+
+// What the pulses are credited with, and what landed in the long stops between them, is just what
+// landed from the first slot to the last. With the two ends, that's all that the record delivered.
 pub proof fn no_drop_is_lost_or_doubled(recording: Recording, settings: Settings) {
   claim if analyze(recording, settings) returns found and not found.pulses.is_empty() {
-    (first, last) = (found.pulses[0].slot.first, found.pulses[found.pulses.size - 1].slot.last)
-    found.pulses.sum(pulse => pulse.slot.gain) == slots.gained(found.trace.points, first, last)
+    (points, count) = (found.trace.points, found.pulses.size)
+    (first, last) = (found.pulses[0].slot.first, found.pulses[count - 1].slot.last)
+    found.pulses.sum(pulse => pulse.slot.gain) + pulses.landed_between(found.pulses, points, count)
+      == slots.gained(points, first, last)
   }
 
   claim if analyze(recording, settings) returns found
       and not found.pulses.is_empty()
-      and Size.of(recording.weighings.duration()) is some(end)
-      and commands.neighbors(recording.schedule, settings.pulsing, end) == Neighbors {}
       and found.totals() returns totals {
-    found.pulses.sum(pulse => pulse.slot.gain) == totals.delivered
+    (points, count) = (found.trace.points, found.pulses.size)
+    (first, last) = (found.pulses[0].slot.first, found.pulses[count - 1].slot.last)
+    slots.gained(points, 0, first)
+        + slots.gained(points, first, last)
+        + slots.gained(points, last, points.size - 1)
+      == totals.delivered
   }
 
   if analyze(recording, settings) returns found and not found.pulses.is_empty() {
-    pulses.gains_add_up(found.pulses, found.trace.points, found.pulses.size)
+    (points, count) = (found.trace.points, found.pulses.size)
+    (first, last) = (found.pulses[0].slot.first, found.pulses[count - 1].slot.last)
+    pulses.gains_add_up(found.pulses, points, count)
+    slots.gains_join(points, 0, first, last)
+    slots.gains_join(points, 0, last, points.size - 1)
   }
 }

@@ -2,8 +2,9 @@
 import ./commands { Command, Neighbors, are_between, are_in_order }
 import ./median
 import ./slots { Slot }
+import ./stops { Stops }
 import ./trace { Point, Trace, is_unbroken }
-import ./units { Dose, Seconds }
+import ./units { Dose, Seconds, minute }
 
 pub table Verdict | label: Str {
   seen            | "Seen"
@@ -17,12 +18,19 @@ const clearance = 3
 // It also needs this many readings in its slot, to be told from its neighbors.
 const fewest_readings = 3
 
-// `resolution` is the smallest pulse that the balance could resolve at the time.
+// The last pulse before a long stop has this long to land, since the line goes on dripping. If it's
+// seen by the shorter time, its slot ends there, and any more water is the stop's.
+const longest_drip = 5 * minute
+const usual_drip = minute
+
+// `resolution` is the smallest pulse that the balance could resolve at the time. `is_mixed` says
+// that no reading parts its slot from a long stop before it.
 pub type Pulse {
   pub readonly due: Seconds,
   pub readonly size: Dose,
   pub readonly slot: Slot,
   pub readonly resolution: Dose,
+  pub readonly is_mixed: Bool,
   pub readonly verdict: Verdict,
 }
   // So a missed pulse always owes something, and is never a burst.
@@ -38,6 +46,7 @@ pub fn find(
   commands: [Command],
   last_digit: Dose,
   outside: Neighbors = Neighbors {},
+  stops: Stops = Stops(),
 ) -> Search {
   require trace.points.size > 0
   proved require are_in_order(commands) and are_between(commands, outside)
@@ -48,7 +57,7 @@ pub fn find(
     pulse.due == commands[i].due and pulse.size == commands[i].size
   }
 
-  claim are_judged(result.pulses, commands, outside, trace.points, last_digit, result.lag)
+  claim are_judged(result.pulses, commands, outside, stops, trace.points, last_digit, result.lag)
 
   claim is_within_reach(result.lag, result.pulses)
 
@@ -63,13 +72,21 @@ pub fn find(
     if pulse.verdict == :seen { 2 * pulse.slot.rise >= pulse.size }
   }
 
-  // No drop is credited to two pulses, or to none, unless it's that of a pulse outside the record.
-  claim are_joined(result.pulses, trace.points)
-    and reach_the_ends(result.pulses, trace.points, outside)
+  // Nor for water that may have landed in a long stop, over a minute before the pump ran again.
+  claim every pulse in result.pulses {
+    every stop in stops.list {
+      if pulse.verdict == :seen and stop.to <= pulse.due {
+        trace.points[pulse.slot.first].time >= stop.to - 60
+      }
+    }
+  }
+
+  // No drop is credited to two pulses.
+  claim are_apart(result.pulses, trace.points)
 
   // The pump's own timing isn't known, so a first pass finds it, and the second centers the slots.
-  lag = usual_lag(judge_all(trace, commands, outside, last_digit, 0))
-  Search { pulses: judge_all(trace, commands, outside, last_digit, lag), lag }
+  lag = usual_lag(judge_all(trace, commands, outside, stops, last_digit, 0))
+  Search { pulses: judge_all(trace, commands, outside, stops, last_digit, lag), lag }
 }
 
 // Whether each command has a pulse, with a true slot in its proper place and a fair verdict.
@@ -77,6 +94,7 @@ pub spec fn are_judged(
   pulses: [Pulse],
   commands: [Command],
   outside: Neighbors,
+  stops: Stops,
   points: [Point],
   last_digit: Dose,
   lag: Seconds,
@@ -87,9 +105,33 @@ pub spec fn are_judged(
     to = slots.edge(commands, outside, i + 1, lag, end)
     pulse.due == commands[i].due
       and pulse.size == commands[i].size
-      and slots.is_true(pulse.slot, points, from, to)
+      and slots.is_true(pulse.slot, points)
+      and is_placed(pulse, from, to, stops, points, lag)
       and is_fair(pulse, points, last_digit)
   }
+}
+
+// Whether a pulse's slot is all the time between its two edges, but for what a long stop takes.
+spec fn is_placed(
+  pulse: Pulse,
+  from: Seconds,
+  to: Seconds,
+  stops: Stops,
+  points: [Point],
+  lag: Seconds,
+) -> Bool {
+  slot = pulse.slot
+  cutoff = stops.cutoff(pulse.due)
+  drip = if pulse.verdict == :seen { 60 } else { 300 }
+  from <= slot.from <= slot.to <= to
+    and (slot.from == from
+      or (cutoff is some(time)
+        and slot.from < pulse.due
+        and every point in points { point.time < time or slot.from <= point.time }))
+    and (slot.to == to or any stop in stops.list {
+      stop.to > pulse.due and slot.to >= max(stop.from, pulse.due + lag) + drip
+    })
+    and pulse.is_mixed == (cutoff is some(time) and points[slot.first].time < time)
 }
 
 // Whether a lag is at most half the time between two pulses, and so can't move every slot off its
@@ -98,38 +140,35 @@ pub spec fn is_within_reach(lag: Seconds, pulses: [Pulse]) -> Bool {
   lag == 0 or any i in 1..pulses.size { 2 * max(lag, -lag) <= pulses[i].due - pulses[i - 1].due }
 }
 
-// Whether each slot begins where another ended.
-pub spec fn are_joined(pulses: [Pulse], points: [Point]) -> Bool {
+// Whether each slot begins no sooner than the one before it ended.
+pub spec fn are_apart(pulses: [Pulse], points: [Point]) -> Bool {
   (every pulse in pulses { 0 <= pulse.slot.first <= pulse.slot.last < points.size })
-    and every i in 1..pulses.size { pulses[i].slot.first == pulses[i - 1].slot.last }
+    and every i in 1..pulses.size { pulses[i - 1].slot.last <= pulses[i].slot.first }
 }
 
-// Whether the slots reach each end of the record that has no pulse beyond it.
-pub spec fn reach_the_ends(pulses: [Pulse], points: [Point], outside: Neighbors) -> Bool {
-  pulses.is_empty()
-    or ((outside.before is not none or pulses[0].slot.first == 0)
-      and (outside.after is not none or pulses[pulses.size - 1].slot.last == points.size - 1))
+// What landed between the slots of the first `count` pulses, which takes a long stop.
+pub spec fn landed_between(pulses: [Pulse], points: [Point], count: Int) -> Dose {
+  if not (1 < count <= pulses.size) { return 0 }
+  landed_between(pulses, points, count - 1)
+    + slots.gained(points, pulses[count - 2].slot.last, pulses[count - 1].slot.first)
 }
 
-// So the pulses' gains add up to all that landed from the first slot to the last.
+// With that, the pulses' gains add up to all that landed from the first slot to the last.
 pub proof fn gains_add_up(pulses: [Pulse], points: [Point], count: Int) {
-  require are_joined(pulses, points) and 0 < count <= pulses.size
+  require are_apart(pulses, points) and 0 < count <= pulses.size
   require every pulse in pulses {
     pulse.slot.gain == slots.gained(points, pulse.slot.first, pulse.slot.last)
   }
 
-  claim pulses[..count].sum(pulse => pulse.slot.gain)
+  claim pulses[..count].sum(pulse => pulse.slot.gain) + landed_between(pulses, points, count)
     == slots.gained(points, pulses[0].slot.first, pulses[count - 1].slot.last)
   claim pulses[0].slot.first <= pulses[count - 1].slot.last
 
   if count > 1 {
     gains_add_up(pulses, points, count - 1)
-    slots.gains_join(
-      points,
-      pulses[0].slot.first,
-      pulses[count - 1].slot.first,
-      pulses[count - 1].slot.last,
-    )
+    (first, slot) = (pulses[0].slot.first, pulses[count - 1].slot)
+    slots.gains_join(points, first, pulses[count - 2].slot.last, slot.first)
+    slots.gains_join(points, first, slot.first, slot.last)
   }
 }
 
@@ -146,16 +185,20 @@ pub spec fn is_fair(pulse: Pulse, points: [Point], last_digit: Dose) -> Bool {
   0 <= slot.first <= slot.last < points.size
     and pulse.resolution == 3 * max(noise, last_digit)
     and match pulse.verdict {
-      // A pump isn't given credit for noise.
-      :seen => is_clear and 2 * min(slot.gain, slot.rise) >= pulse.size
+      // A pump isn't given credit for noise, or for water from a stop.
+      :seen => is_clear and not pulse.is_mixed and 2 * min(slot.gain, slot.rise) >= pulse.size
       // It isn't blamed for a reset, for noise, or for a pulse of which half arrived.
       :missed => is_clear
         and slot.is_whole
         and is_unbroken(points, slot.first, slot.last)
         and 2 * (points[slot.last].delivered - points[slot.first].delivered) < pulse.size
       // And it isn't let off when the balance had a clear view, or denied what was plainly seen.
-      :too_small =>
-        not is_clear or (not slot.is_whole and 2 * min(slot.gain, slot.rise) < pulse.size)
+      :too_small => not is_clear
+        or if 2 * min(slot.gain, slot.rise) >= pulse.size {
+          pulse.is_mixed
+        } else {
+          not slot.is_whole
+        }
     }
 }
 
@@ -163,38 +206,62 @@ fn judge_all(
   trace: Trace,
   commands: [Command],
   outside: Neighbors,
+  stops: Stops,
   last_digit: Dose,
   lag: Seconds,
 ) -> List<Pulse> {
   require trace.points.size > 0
   proved require are_in_order(commands) and are_between(commands, outside)
-  claim are_judged(result, commands, outside, trace.points, last_digit, lag)
-  claim are_joined(result, trace.points) and reach_the_ends(result, trace.points, outside)
+  claim are_judged(result, commands, outside, stops, trace.points, last_digit, lag)
+  claim are_apart(result, trace.points)
 
   edges = slots.edges(commands, outside, lag, trace.duration())
   List.filled_by(commands.size, i => {
-    judge(commands[i], slots.observe(trace, edges[i], edges[i + 1]), last_digit)
+    (command, edge) = (commands[i], edges[i + 1])
+    from = (opening(trace, stops, commands, i, lag) else edges[i]).clamp(edges[i], edge)
+    early = (closing(trace, stops, command.due, lag, usual_drip) else edge).clamp(from, edge)
+    pulse = judge(command, slots.observe(trace, from, early), last_digit, trace, stops)
+    if early == edge or pulse.verdict == :seen { return pulse }
+    late = (closing(trace, stops, command.due, lag, longest_drip) else edge).clamp(from, edge)
+    judge(command, slots.observe(trace, from, late), last_digit, trace, stops)
   })
 }
 
-fn judge(command: Command, slot: Slot, last_digit: Dose) -> Pulse {
+// The earliest that the slot of pulse `i` may open, if it follows a long stop in the record. The
+// first reading from the cutoff on may still show water from before it, so the slot opens at that
+// reading, unless the pump's own water could be in it too.
+fn opening(trace: Trace, stops: Stops, commands: [Command], i: Int, lag: Seconds) -> Seconds? {
+  cutoff = try stops.cutoff(commands[i].due)
+  if cutoff <= 0 { return none }
+  reading = trace.read_by(cutoff)
+  is_first = i == 0 or commands[i - 1].due < cutoff
+  if is_first and reading < commands[i].due + min(lag, 0) { reading } else { cutoff }
+}
+
+// The latest that a pulse's slot may close, if there's a long stop to come.
+fn closing(trace: Trace, stops: Stops, due: Seconds, lag: Seconds, drip: Seconds) -> Seconds? {
+  trace.read_by(max((try stops.next(due)).from, due + lag) + drip)
+}
+
+fn judge(command: Command, slot: Slot, last_digit: Dose, trace: Trace, stops: Stops) -> Pulse {
   require command.size >= 0
   require slot.fall >= 0 and (not slot.is_whole or slot.gain <= slot.rise)
 
   resolution = clearance * max(noise_in(slot, command.size), last_digit)
+  is_mixed = stops.cutoff(command.due) is some(time) and trace.points[slot.first].time < time
 
   // Across a break, a gain may be noise from both sides added up, so one side has to show the rise.
   verdict: Verdict = if command.size < resolution or is_crowded(slot) {
     :too_small
   } else if 2 * min(slot.gain, slot.rise) >= command.size {
-    :seen
+    if is_mixed { :too_small } else { :seen }
   } else if slot.is_whole {
     :missed
   } else {
     :too_small
   }
 
-  Pulse { due: command.due, size: command.size, slot, resolution, verdict }
+  Pulse { due: command.due, size: command.size, slot, resolution, is_mixed, verdict }
 }
 
 // Water only ever adds weight, so a fall is noise. So is any of a rise that the gain doesn't show,

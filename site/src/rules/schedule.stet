@@ -15,6 +15,7 @@ pub type Schedule { pub readonly changes: List<Change> = [] }
   claim every later in 0..@changes.size {
     every earlier in 0..later { @changes[earlier].time < @changes[later].time }
   }
+  claim every i in 1..@changes.size { @changes[i - 1].rate != @changes[i].rate }
   claim every i, change in @changes {
     change.earlier == if i == 0 { 0 } else { carried_to(@changes[i - 1], change.time) }
   }
@@ -132,6 +133,11 @@ pub fn Schedule.slowest_rate(self, end: Seconds) -> Dose? {
 
 pub spec fn Schedule.runs_before(self, end: Seconds) -> Bool {
   any second in 0..end { @rate_in(second) > 0 }
+}
+
+// Whether the pump is told to run at this time, after ten minutes or more at a stop.
+pub spec fn Schedule.restarts_at(self, time: Seconds) -> Bool {
+  @rate_in(time) > 0 and every second in time - 600..time { @rate_in(second) == 0 }
 }
 
 pub spec fn Schedule.is_slowest(self, rate: Dose, end: Seconds) -> Bool {

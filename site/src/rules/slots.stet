@@ -1,5 +1,6 @@
 // Each commanded pulse has a slot, which runs halfway to its neighbors. The slots leave no
-// gaps and don't overlap, so no drop is counted twice, and a slow or late one is still counted.
+// gaps but in a long stop, and don't overlap, so no drop is counted twice, and a slow or late one
+// is still counted.
 import ./commands { Command, Neighbors, are_between, are_in_order }
 import ./trace { Point, Trace, is_index_at, is_unbroken }
 import ./units { Dose, Seconds }
@@ -7,8 +8,11 @@ import ./units { Dose, Seconds }
 // The noise is judged from the slot and this many more readings on each side.
 const noise_margin = 10
 
-// What the balance showed from the point `first` to the point `last`.
+// What the balance showed from the point `first` to the point `last`, which are the last readings
+// by the times `from` and `to`.
 pub data Slot {
+  from: Seconds,
+  to: Seconds,
   first: Int,
   last: Int,
   gain: Dose,
@@ -86,7 +90,7 @@ pub spec fn edge(
 
 pub fn observe(trace: Trace, from: Seconds, to: Seconds) -> Slot {
   require trace.points.size > 0 and from <= to
-  claim is_true(result, trace.points, from, to)
+  claim result.from == from and result.to == to and is_true(result, trace.points)
 
   // A whole slot has no break in it, and its gain is the difference between its two ends.
   claim if result.is_whole {
@@ -101,6 +105,8 @@ pub fn observe(trace: Trace, from: Seconds, to: Seconds) -> Slot {
   reach = if points[last].time < to { last + 1 } else { last }
   (before, after) = (max(first - noise_margin, 0), min(last + noise_margin, points.size - 1))
   Slot {
+    from,
+    to,
     first,
     last,
     gain: gain(points, first, last),
@@ -114,9 +120,9 @@ pub fn observe(trace: Trace, from: Seconds, to: Seconds) -> Slot {
   }
 }
 
-// Whether all that the slot says is what the balance showed between these two times.
-pub spec fn is_true(slot: Slot, points: [Point], from: Seconds, to: Seconds) -> Bool {
-  (first, last) = (slot.first, slot.last)
+// Whether all that the slot says is what the balance showed between its two times.
+pub spec fn is_true(slot: Slot, points: [Point]) -> Bool {
+  (from, to, first, last) = (slot.from, slot.to, slot.first, slot.last)
   0 <= first <= last < points.size
     and is_index_at(first, points, from)
     and is_index_at(last, points, to)

@@ -125,6 +125,13 @@ pub spec fn is_index_at(index: Int, points: [Point], time: Seconds) -> Bool {
     and (index + 1 >= points.size or time < points[index + 1].time)
 }
 
+// The time of the first reading at or after this time, or the time itself if there's none.
+pub fn Trace.read_by(self, time: Seconds) -> Seconds {
+  claim result >= time and every point in @points { point.time < time or result <= point.time }
+
+  @points.get(@points.partition_point(point => point.time < time))?.time else time
+}
+
 pub fn Trace.duration(self) -> Seconds { @points.last()?.time else 0 }
 
 // A break, with the times of the readings on either side, and how the weight changed between them.

@@ -55,7 +55,9 @@ test "no drop in a long stop makes the next pulse seen, however seldom the balan
   interval: u8,
 ) {
   from = each(0, 900 + Int(start % 900))
-  to = from + 600 + length % 3000
+
+  // The bench counts its intervals from 0, and the page from the pump's start.
+  to = if from == 0 { 600 + 300 * Int(length % 10) } else { from + 600 + length % 3000 }
   bench = Bench { ..stopping(from, to, interval: 2 + interval), pulsing: each(pulsings) }
   due = first_due_after(bench, to)
   found = analyzed(bench, [to - 61 - early % (to - from - 61)], skipped: due)
