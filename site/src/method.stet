@@ -37,6 +37,10 @@ pub view MethodSheet(on.close) {
       "with under three readings to itself, or one that may have landed during a break, or one that "
       "noise at the two ends of its time may have hidden."
     </p>
+    <p>
+      "Water that lands in a stop of ten minutes or more, over a minute before the pump runs again, "
+      "is no part of a later pulse. It counts in the funnel, and is listed as a burst of its own."
+    </p>
     <h3>"Stalls and bursts"</h3>
     <p>
       "A stall is a run of missed pulses. It also owes those beside them that were too small to "

@@ -1,5 +1,5 @@
 // Water that lands while the pump is stopped isn't one of its pulses.
-import test_tabs { BrowserTab, css }
+import test_tabs { BrowserTab, css, role, wait }
 import ./logs { counts, csv_of, rows, tab_with }
 
 with test_tabs
@@ -26,4 +26,8 @@ test "a priming drop is a burst at its own time, though the first pulse comes" {
   tab = primed_tab(true)
   expect counts(tab) == ["20", "0", "0"] and rows(tab, "Stalls and bursts") == [priming_drop]
   expect rows(tab, "Pulses")[0] == "1:03:00|1|Seen|0.050 U|0.050 U|"
+  tab.click(role(:tab, "Stalls and bursts"))
+  tab.click("0:10:00")
+  wait(1s)
+  expect tab.texts(css(".pulses .size")) == ["+0.05"]
 }

@@ -1,5 +1,6 @@
 // Draws each pulse as a stem, which goes up by what landed, or down by what was missed.
 import ../rules/pulses { Pulse }
+import ../rules/strays { Stray }
 import ../rules/units { Dose, Seconds }
 import ./axis { Axis }
 
@@ -26,6 +27,15 @@ pub fn Stem.of(pulse: Pulse) -> Stem {
     :seen => Stem { kind: :seen, time, height: pulse.slot.gain }
     :missed => Stem { kind: :missed, time, height: -pulse.owed() }
     :too_small => Stem { kind: :too_small, time, height: pulse.size }
+  }
+}
+
+pub fn Stem.of_stray(stray: Stray) -> Stem {
+  Stem {
+    kind: :burst,
+    time: stray.slot.steepest,
+    height: stray.slot.gain,
+    surplus: stray.slot.gain,
   }
 }
 

@@ -10,6 +10,7 @@ import ./schedule { Schedule }
 import ./signs { Sign }
 import ./slots
 import ./stops { Stops }
+import ./strays { Stray }
 import ./trace { Correction, Point, Trace, keeps_resets }
 import ./units { Dose, Micrograms, Seconds, Strength, milligram, minute }
 import ./weighings { Weighings }
@@ -37,6 +38,7 @@ pub type Analysis {
   pub readonly correction: Correction,
   pub readonly estimate: Estimate?,
   pub readonly pulses: List<Pulse>,
+  pub readonly strays: List<Stray>,
   pub readonly episodes: List<Episode>,
   signs: List<Sign>,
   limits: Limits,
@@ -65,7 +67,8 @@ pub fn analyze(recording: Recording, settings: Settings) -> Analysis {
   claim if succeeds { has_true_points(result, recording, settings) }
   claim if succeeds { has_true_pulses(result, recording, settings) }
   claim if succeeds {
-    signs.are_shown(result.signs, result.pulses, result.trace.points)
+    strays.are_true(result.strays, result.pulses, result.trace.points, result.last_digit)
+      and signs.account_for(result.signs, result.pulses, result.strays, result.trace.points)
       and episodes.account_for(result.episodes, result.signs, result.trace.points)
   }
 
@@ -100,7 +103,8 @@ pub fn analyze(recording: Recording, settings: Settings) -> Analysis {
   outside = commands.neighbors(schedule, settings.pulsing, end)
   commanded = commands.list(schedule, settings.pulsing, end)
   search = pulses.find(trace, commanded, last_digit, outside: outside, stops: Stops.of(schedule))
-  shown = signs.of(search.pulses, trace.points)
+  in_stops = strays.find(trace, search, last_digit)
+  shown = signs.of(search.pulses, in_stops, trace.points)
   Analysis {
     episodes: episodes.find(trace, shown),
     signs: shown,
@@ -109,6 +113,7 @@ pub fn analyze(recording: Recording, settings: Settings) -> Analysis {
     correction,
     estimate,
     pulses: search.pulses,
+    strays: in_stops,
     limits,
     last_digit,
     lag: search.lag,

@@ -83,7 +83,9 @@ fn goes_on(episode: Episode, signs: [Sign], i: Int, trace: Trace) -> Bool {
 
   is_soon_after(episode, sign.time, trace) and match episode.stall {
     some(_) => episode.owed() - episode.caught_up() >= max(sign.size / 2, 1)
-    none => recent.any(it => it.is_burst())
+    // Water in a stop is listed at its own time, and not with other bursts.
+    none =>
+      sign.kind == :burst and signs[episode.last].kind == :burst and recent.any(it => it.is_burst())
   }
 }
 

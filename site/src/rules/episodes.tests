@@ -7,7 +7,7 @@ fn episodes_of(counts: [Int], reset_at: Int = 9999) -> List<Episode> {
   var weights = dripped(counts.map(count => count * pulse_weight))
   for i in reset_at..weights.size { weights[i] -= 50_000 }
   trace = traced(weighed(weights), [])
-  find(trace, signs.of(searched(weighed(weights), counts.size).pulses, trace.points))
+  find(trace, signs.of(searched(weighed(weights), counts.size).pulses, [], trace.points))
 }
 
 // The pulses that each episode missed, and how many each of its bursts gave back.
@@ -55,7 +55,7 @@ test "a burst that lands before the missed pulse was due doesn't run the stall b
     List.filled_by(130, i => counts[..dues.count(due => due - 80 <= i * 10)].sum() * pulse_weight)
   trace = traced(weighed(weights), [])
   found = pulses.find(trace, dues.map(due => Command { due, size: 50_000 }), 100).pulses
-  episodes = find(trace, signs.of(found, trace.points))
+  episodes = find(trace, signs.of(found, [], trace.points))
   expect outline(episodes) == [(1, [1])]
   expect (episodes[0].start, episodes[0].end, episodes[0].delay()) == (1140, 1140, some(0))
 }
@@ -75,7 +75,7 @@ fn stalls_in(letters: Str) -> List<(Int, Int)> {
   })
 
   trace = traced(weighed(weights), [])
-  found = find(trace, signs.of(pulses.find(trace, commands, 10_000).pulses, trace.points))
+  found = find(trace, signs.of(pulses.find(trace, commands, 10_000).pulses, [], trace.points))
   found.filter(it => it.stall is not none).map(it => (it.missed(), it.unresolved()))
 }
 

@@ -13,7 +13,7 @@ pub table Verdict | label: Str {
 }
 
 // A pulse has to be this many times the noise, or the balance's last digit, to be resolved.
-const clearance = 3
+pub const clearance = 3
 
 // It also needs this many readings in its slot, to be told from its neighbors.
 const fewest_readings = 3
@@ -37,8 +37,9 @@ pub type Pulse {
   claim @size >= 0
   claim if @verdict == :missed { 2 * @slot.gain < @size }
 
-// `lag` is how long after its command a drop usually lands.
-pub data Search { pulses: List<Pulse>, lag: Seconds }
+// `lag` is how long after its command a drop usually lands. What lands before `from` or after `to`
+// belongs to a pulse outside the record.
+pub data Search { pulses: List<Pulse>, lag: Seconds, from: Seconds, to: Seconds }
 
 // `last_digit` is what the last digit of the balance is worth.
 pub fn find(
@@ -86,7 +87,16 @@ pub fn find(
 
   // The pump's own timing isn't known, so a first pass finds it, and the second centers the slots.
   lag = usual_lag(judge_all(trace, commands, outside, stops, last_digit, 0))
-  Search { pulses: judge_all(trace, commands, outside, stops, last_digit, lag), lag }
+  edges = slots.edges(commands, outside, lag, trace.duration())
+  var from = edges[0], to = edges[commands.size]
+
+  // A pulse outside the record has no more right to a long stop's water than one that's listed.
+  if outside.before is some(due) {
+    from = min(from, closing(trace, stops, due, lag, longest_drip) else from)
+  }
+
+  if outside.after is some(due) { to = max(to, stops.cutoff(due) else to) }
+  Search { pulses: judge_all(trace, commands, outside, stops, last_digit, lag), lag, from, to }
 }
 
 // Whether each command has a pulse, with a true slot in its proper place and a fair verdict.
@@ -140,10 +150,12 @@ pub spec fn is_within_reach(lag: Seconds, pulses: [Pulse]) -> Bool {
   lag == 0 or any i in 1..pulses.size { 2 * max(lag, -lag) <= pulses[i].due - pulses[i - 1].due }
 }
 
-// Whether each slot begins no sooner than the one before it ended.
+// Whether each slot begins no sooner than those before it ended.
 pub spec fn are_apart(pulses: [Pulse], points: [Point]) -> Bool {
   (every pulse in pulses { 0 <= pulse.slot.first <= pulse.slot.last < points.size })
-    and every i in 1..pulses.size { pulses[i - 1].slot.last <= pulses[i].slot.first }
+    and every later in 0..pulses.size {
+      every earlier in 0..later { pulses[earlier].slot.last <= pulses[later].slot.first }
+    }
 }
 
 // What landed between the slots of the first `count` pulses, which takes a long stop.

@@ -1,10 +1,11 @@
-// What each pulse shows of a stall or a burst.
+// What each pulse, and the water in each long stop, shows of a stall or a burst.
 import ./pulses { Pulse }
+import ./strays { Stray }
 import ./trace { Point }
 import ./units { Dose, Seconds }
 
 // A pulse is `unresolved` if it's too small to resolve, but is taken into a stall.
-pub type Kind = quiet | missed | unresolved | burst
+pub type Kind = quiet | missed | unresolved | burst | stray
 
 // `dose` is what a pulse left undelivered, or what a burst gave beyond what was due. `size` is that
 // of a pulse at the time.
@@ -17,9 +18,43 @@ pub type Sign {
   claim if @kind is :missed | :unresolved { @dose > 0 }
 
 pub fn Sign.is_owed(self) -> Bool { @kind is :missed | :unresolved }
-pub fn Sign.is_burst(self) -> Bool { @kind == :burst }
+pub fn Sign.is_burst(self) -> Bool { @kind is :burst | :stray }
 
-pub fn of(pulses: [Pulse], points: [Point]) -> List<Sign> {
+// The signs are in the order of their slots.
+pub fn of(pulses: [Pulse], strays: [Stray], points: [Point]) -> List<Sign> {
+  claim account_for(result, pulses, strays, points)
+
+  var signs = List<Sign>(), taken = 0
+  own = of_pulses(pulses, points)
+  for i, sign in own {
+    invariant 0 <= taken <= strays.size and signs.filter(it => it.kind != :stray) == own[..i]
+    invariant signs.filter(it => it.kind == :stray) == strays[..taken].map(of_stray)
+
+    while strays.get(taken) is some(stray) and stray.slot.first < pulses[i].slot.first {
+      invariant 0 <= taken <= strays.size and signs.filter(it => it.kind != :stray) == own[..i]
+      invariant signs.filter(it => it.kind == :stray) == strays[..taken].map(of_stray)
+
+      signs.push(of_stray(stray))
+      taken += 1
+    }
+
+    signs.push(sign)
+  }
+
+  signs + strays[taken..].map(of_stray)
+}
+
+// Whether each pulse and each stray has one sign.
+pub spec fn account_for(signs: [Sign], pulses: [Pulse], strays: [Stray], points: [Point]) -> Bool {
+  are_shown(signs.filter(it => it.kind != :stray), pulses, points)
+    and signs.filter(it => it.kind == :stray) == strays.map(of_stray)
+}
+
+fn of_stray(stray: Stray) -> Sign {
+  Sign { kind: :stray, time: stray.slot.steepest, size: stray.size, dose: stray.slot.gain }
+}
+
+fn of_pulses(pulses: [Pulse], points: [Point]) -> List<Sign> {
   claim are_shown(result, pulses, points)
 
   is_dry = pulses.map(pulse => seems_dry(pulse, points))
@@ -100,13 +135,14 @@ spec fn precedes_a_miss(is_missed: [Bool], is_dry: [Bool], i: Int) -> Bool {
 
 // Whether each pulse has one sign. A pulse owes what it was to give, less what landed in its slot,
 // and a burst gave what landed in its slot, less what was due there.
-pub spec fn are_shown(signs: [Sign], pulses: [Pulse], points: [Point]) -> Bool {
+spec fn are_shown(signs: [Sign], pulses: [Pulse], points: [Point]) -> Bool {
   is_dry = pulses.map(pulse => seems_dry(pulse, points))
   is_missed = pulses.map(pulse => pulse.verdict == :missed)
   signs.size == pulses.size and every i, sign in signs {
     pulse = pulses[i]
     is_taken = follows_a_miss(is_missed, is_dry, i) or precedes_a_miss(is_missed, is_dry, i)
     sign.size == pulse.size
+      and sign.kind != :stray
       and (sign.kind == :missed) == (pulse.verdict == :missed)
       and (sign.kind == :unresolved) == is_taken
       and (sign.kind == :burst) == pulse.is_burst()

@@ -38,7 +38,10 @@ pub fn edges(commands: [Command], outside: Neighbors, lag: Seconds, end: Seconds
 
   // Whatever the lag is, the edges are in order, and take in all of the record but what belongs to
   // a pulse outside it.
-  claim every i in 0..commands.size { result[i] <= result[i + 1] }
+  claim every later in 0..result.size {
+    every earlier in 0..later { result[earlier] <= result[later] }
+  }
+
   claim commands.is_empty() or outside.before is not none or result[0] <= 0
   claim commands.is_empty() or outside.after is not none or result[commands.size] >= end
 
@@ -195,7 +198,7 @@ spec fn moved(way: Way, from: Point, to: Point) -> Dose {
 }
 
 // What the balance gained just before this point. Nothing is known to have landed during a break.
-fn rise(points: [Point], i: Int) -> Dose {
+pub fn rise(points: [Point], i: Int) -> Dose {
   if points[i].break_before is none { points[i].delivered - points[i - 1].delivered } else { 0 }
 }
 

@@ -35,10 +35,13 @@ pub fn Stops.of(schedule: Schedule) -> Stops {
   var list = List<Stop>()
   for i, change in schedule.changes {
     invariant every earlier in schedule.changes[..i] {
-      if schedule.restarts_at(earlier.time) { any stop in list { stop.to == earlier.time } }
+      if schedule.restarts_at(earlier.time) {
+        any stop in list { stop.to == earlier.time }
+      }
     }
 
-    prove i < 2 or schedule.rate_in(schedule.changes[i - 1].time - 1) == schedule.changes[i - 2].rate
+    prove i < 2
+      or schedule.rate_in(schedule.changes[i - 1].time - 1) == schedule.changes[i - 2].rate
     prove i < 1 or schedule.rate_in(change.time - 1) == schedule.changes[i - 1].rate
     if i > 0 and schedule.changes[i - 1].rate > 0 { continue }
     from = if i == 0 { earliest - shortest } else { schedule.changes[i - 1].time }

@@ -95,3 +95,61 @@ test "a flawless pump's own drops aren't taken for water in the stop" (
   // With fewer readings, a pulse beside the stop can get its neighbor's drop, as README.md says.
   if bench.interval <= 30 { expect found.episodes.is_empty() }
 }
+
+test "drops at different times in a stop are listed apart, and apart from a pulse's burst" {
+  found = analyzed(stopping(1800, 5400), [1800, 2400, 3000, 3010, 5340, 5580])
+  expect found.episodes.map(it => (it.start, (it.caught_up() + 500) / 1000))
+    == [(1800, 50), (2400, 50), (3000, 100), (5340, 50), (5580, 50)]
+}
+
+test "the pump's minute and the stop's ten are exact" {
+  // The first pulse after the stop is skipped.
+  expect verdict_at(analyzed(stopping(1800, 2400), [2339], skipped: 2580), 2580) == some(:missed)
+  expect verdict_at(analyzed(stopping(1800, 2400, interval: 1), [2341], skipped: 2580), 2580)
+    == some(:seen)
+  expect verdict_at(analyzed(stopping(1800, 2399), [2300], skipped: 2579), 2579) == some(:seen)
+}
+
+test "the last pulse before a stop has five minutes to land, and later water repays it" {
+  late = analyzed(stopping(1800, 5400), [2100], skipped: 1800)
+  expect verdict_at(late, 1800) == some(:seen) and late.episodes.is_empty()
+  later = analyzed(stopping(1800, 5400), [2400], skipped: 1800)
+  expect later.episodes.map(it => (it.missed(), it.delay())) == [(1, some(600))]
+}
+
+test "water in a stop is listed though the record ends before the next pulse" {
+  expect burst_times(analyzed(Bench { ..stopping(1800, 5400), duration: 5500 }, [2400, 5000]))
+    == [2400, 5000]
+}
+
+test "and though the pulse before the stop came before the record" {
+  var weighings = Weighings()
+  for time in 0..5000 by 10 {
+    drops = max(time - 3600, 0) / 180 + if time >= 100 { 1 } else { 0 }
+    weighings.add(Reading { time, weight: 499 * drops })
+  }
+
+  schedule = Schedule.of([(-2400, one_unit), (-600, 0), (3600, one_unit)])
+  expect burst_times(analyze(Recording { weighings, schedule }, Settings {})) == [100]
+}
+
+// Whether there's a burst in a rest of an hour, in which the weight rises evenly by `rise` from
+// 0:10 to 0:20, and later dips by `dip` for one reading.
+fn shows_burst(rise: Int, dip: Int) -> Bool {
+  var weighings = Weighings()
+  for time in 0..5000 by 10 {
+    water = max(time - 3600, 0) / 180 * 499 + rise * (time - 600).clamp(0, 600) / 600
+    weighings.add(Reading { time, weight: water - if time == 2000 { dip } else { 0 } })
+  }
+
+  recording = Recording { weighings, schedule: Schedule.of([(3600, one_unit)]) }
+  found = analyze(recording, Settings { evaporation: 0 }) catch e { panic("{e.message}") }
+  not found.episodes.is_empty()
+}
+
+test shows_burst {
+  250, 0   => true
+  249, 0   => false
+  300, 199 => true
+  300, 201 => false
+}
