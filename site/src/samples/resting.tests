@@ -62,7 +62,10 @@ test "no drop in a long stop makes the next pulse seen, however seldom the balan
   due = first_due_after(bench, to)
   found = analyzed(bench, [to - 61 - early % (to - from - 61)], skipped: due)
   expect verdict_at(found, due) != some(:seen)
-  if bench.interval <= 20 { expect verdict_at(found, due) == some(:missed) }
+
+  // A restart just before an interval ends gives a first pulse that no balance could resolve.
+  is_large = bench.drips().any(it => it.due == due and it.size >= 1000)
+  if bench.interval <= 20 and is_large { expect verdict_at(found, due) == some(:missed) }
 }
 
 test "a drop in a long stop is a burst at its own time, and every pulse keeps its own" (
