@@ -1,5 +1,6 @@
 import test_tabs { css, open_tab, role }
 import ./jam { drop, jam_csv, jam_tab }
+import ./logs { counts, csv_of, rows, steady, tab_with }
 
 with test_tabs
 
@@ -89,4 +90,28 @@ test "a week of readings, one a second, is analyzed" {
   drop(tab, "week.csv", text)
   jam.analyze(tab)
   expect tab.texts(css(".summary .figure"))[..4] == ["0.0%", "3,360", "0", "0"]
+}
+
+test "a tare in a column of comments breaks the record" {
+  tab = tab_with(csv_of("weight_ug,rate_u_h,comment", time => {
+    "{steady(time) - if time >= 200 { 499 } else { 0 }},1,{if time == 200 { "tare" } else { "" }}"
+  }))
+
+  expect counts(tab) == ["40", "0", "0"]
+  expect rows(tab, "Resets and gaps") == ["0:03:10|0:03:20|−0.499 mg|The log marks a reset here.|"]
+  expect rows(tab, "Windows").last_where(row => row.contains("%"))?.cut('|').0 == some("1 h 45 min")
+}
+
+test "the files and columns that won't be used are named before Analyze" {
+  tab = open_tab("/")
+  drop(tab, "a.csv", csv_of("weight_ug,rate_u_h", time => "{steady(time)},1"))
+  expect tab.texts(css(".unused li")).is_empty()
+  drop(tab, "b.csv", csv_of("weight_ug,rate_u_h,temp_c", time => "{steady(time)},1,21"))
+  expect tab.texts(css(".unused li")) == [
+    "The weights and rates in a.csv aren't used, since b.csv replaced them.",
+    "The column “temp_c” in b.csv isn't used.",
+  ]
+  tab.click("Cancel")
+  tab.click("Open a recording")
+  expect tab.texts(css(".unused li")).is_empty()
 }
