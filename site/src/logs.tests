@@ -24,6 +24,8 @@ pub fn counts(tab: BrowserTab) -> List<Text> { tab.texts(css(".summary .figure")
 // The rows of one of the lists, with a bar between cells.
 pub fn rows(tab: BrowserTab, list: Str) -> List<Text> {
   tab.click(role(:tab, list))
-  if tab.count(css("tbody .row-link")) == 0 { return [] }
-  tab.texts(css("tbody td")).chunks(tab.count(css("thead th"))).list().map(cells => cells.join("|"))
+  (cells, width) = (tab.texts(css("tbody td")), tab.count(css("thead th")))
+
+  // An empty list has one cell, which says so.
+  if cells.size < width { [] } else { cells.chunks(width).list().map(row => row.join("|")) }
 }

@@ -4,7 +4,8 @@ import uploads
 import widgets/dialog
 import ./draft { Draft, Rate }
 import ./files/assembly { Rates }
-import ./files/log { Log, Problem }
+import ./files/log { Problem }
+import ./files/picks { Picks }
 import ./rules/analysis { Refusal }
 import ./settings { SettingsFields }
 import ./study
@@ -12,15 +13,14 @@ import ./study
 const largest_file = 100_000_000
 
 pub var is_open = false
-var weights: Frozen<Log>? = none
-var rates: Frozen<Log>? = none
+var picked = Picks()
 var problems = List<Text>()
 
 pub fn show() { @is_open = true }
 
 fn close() {
   add_files.stop()
-  (@is_open, @weights, @rates, @problems) = (false, none, none, [])
+  (@is_open, @picked, @problems) = (false, Picks(), [])
 }
 
 pub action add_files(files: List<File>) {
@@ -35,25 +35,13 @@ pub action add_files(files: List<File>) {
 fn add_file(file: File) {
   if Files.size(file) > largest_file { fail Problem { message: "It's over 100 MB." } }
   bytes = await Files.read_bytes(file) else fail Problem { message: "It couldn't be read." }
-  found = Frozen.of(log.read(Files.name(file), bytes.utf8_lossy()))
-  if found.weight_count() > 0 {
-    forget_weights()
-    @weights = found
-  }
-
-  if found.rate_count() > 0 { @rates = found }
-}
-
-// Rates that came with the weights go with them, or they'd be applied to another recording.
-fn forget_weights() {
-  if @rates is some(source) and source.weight_count() > 0 { @rates = none }
-  @weights = none
+  @picked.add(Frozen.of(log.read(Files.name(file), bytes.utf8_lossy())))
 }
 
 fn analyze(typed: Draft, constant: Rate?) {
-  source = @weights else return
+  source = @picked.weights else return
   settings = typed.settings() else return
-  commanded: Rates = if @rates is some(logged) {
+  commanded: Rates = if @picked.rates is some(logged) {
     :logged(logged)
   } else {
     :constant((constant else return).units)
@@ -80,7 +68,7 @@ pub view OpenDialog() {
   <dialog.Dialog aria-label="Open a recording" on.close={close()}>
     <form on.submit={analyze(@typed, @constant)}>
       <h2>"Open a recording"</h2>
-      if @weights is none { <Format/> }
+      if @picked.weights is none { <Format/> }
       <div class="chooser">
         <uploads.FileButton accept=".csv,.tsv,.txt" on.files={add_files(value)}>
           "Choose CSV files"
@@ -94,22 +82,22 @@ pub view OpenDialog() {
         </span>
       </div>
       for i, problem in @problems key i { <p class="alert danger" role="alert">{problem}</p> }
-      if @weights is some(source) {
+      if @picked.weights is some(source) {
         <Source
           kind="weights"
           name={source.name}
           count={source.weight_count().with_noun("weight", "weights")}
-          on.remove={forget_weights()}
+          on.remove={@picked.forget_weights()}
         />
       }
-      if @rates is some(source) {
+      if @picked.rates is some(source) {
         <Source
           kind="rates"
           name={source.name}
           count={source.rate_count().with_noun("rate", "rates")}
-          on.remove={@rates = none}
+          on.remove={@picked.forget_rates()}
         />
-      } else if @weights is not none {
+      } else if @picked.weights is not none {
         <label>
           "Commanded rate (U/h)"
           <input
@@ -121,13 +109,28 @@ pub view OpenDialog() {
           <small>"Give one rate for the whole recording, or add a file of rates."</small>
         </label>
       }
-      if @weights is not none { <SettingsFields typed={edit @typed}/> }
+      <Unused/>
+      if @picked.weights is not none { <SettingsFields typed={edit @typed}/> }
       <footer>
         <button type="button" on.click={close()}>"Cancel"</button>
-        <button class="primary" disabled={@weights is none or add_files.running}>"Analyze"</button>
+        <button class="primary" disabled={@picked.weights is none or add_files.running}>
+          "Analyze"
+        </button>
       </footer>
     </form>
   </dialog.Dialog>
+}
+
+view Unused() {
+  live sentences = @picked.unused()
+
+  if not @sentences.is_empty() {
+    <div class="unused alert warning" role="status">
+      <ul>
+        for i, sentence in @sentences key i { <li>{sentence}</li> }
+      </ul>
+    </div>
+  }
 }
 
 view Source(kind: Str, name: Str, count: Str, on.remove) {

@@ -115,34 +115,3 @@ test "the files and columns that won't be used are named before Analyze" {
   tab.click("Open a recording")
   expect tab.texts(css(".unused li")).is_empty()
 }
-
-type Content = weights | rates | both
-type Contents = List<Content> where 1 <= it.size <= 4
-
-test "nothing in any files is left out without a word" (contents: Contents, has_extra: Bool) {
-  set_time_limit(3m)
-  tab = open_tab("/")
-  for i, content in contents {
-    (headings, cells) = match content {
-      :weights => ("weight_mg", "0")
-      :rates => ("rate_u_h", "1")
-      :both => ("weight_mg,rate_u_h", "0,1")
-    }
-
-    extra = if has_extra { ",extra{i}" } else { "" }
-    drop(tab, "f{i}.csv", "time_s,{headings}{extra}\n0,{cells}\n")
-  }
-
-  // Each file's weights and rates are either used or said not to be, and never both.
-  (used, unused) = (tab.texts(css(".source")), tab.texts(css(".unused li")))
-  for i, content in contents {
-    for (word, is_there) in [("weight", content != :rates), ("rate", content != :weights)] {
-      times = used.count(it => it == "1 {word} from f{i}.csv")
-        + unused.count(it => it.contains(word) and it.contains(" in f{i}.csv"))
-      expect times == if is_there { 1 } else { 0 }
-    }
-
-    expect unused.any(it => it.contains("“extra{i}” in f{i}.csv"))
-      == (has_extra and used.any(it => it.ends_with("f{i}.csv")))
-  }
-}

@@ -28,5 +28,6 @@ dialog { width: min(36rem, 100% - 1.5rem); max-width: none }
 .source { display: flex; align-items: center; gap: 0.5rem; overflow-wrap: anywhere }
 .source > svg { flex: none; color: var(--water) }
 .source + .source { margin-top: -0.75rem }
+.unused ul { margin: 0; padding-inline-start: 1.1rem; overflow-wrap: anywhere }
 .format { display: grid; gap: 0.6rem; font-size: 0.875rem }
 .format > * { margin: 0 }

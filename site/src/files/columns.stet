@@ -14,7 +14,8 @@ table meaning_of(name: Str) -> Meaning {
   "weight_mg" or "mass_mg"                 => :weight(1000.0)
   "weight_ug" or "mass_ug"                 => :weight(1.0)
   "rate_u_h" or "rate_u_hr" or "rate_u_per_h" or "basal_u_h" => :rate
-  "event" or "note"                        => :note
+  "event" or "events" or "note" or "notes" => :note
+  "comment" or "comments" or "remark" or "remarks" => :note
   "reset" or "tare"                        => :reset_flag
   else                                     => :ignored
 }

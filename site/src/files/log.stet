@@ -23,12 +23,17 @@ pub data Date { ms: Int, has_zone: Bool }
 // `ms` is the time on the file's own clock.
 pub data Row { ms: Int, weight: Micrograms?, rate: Dose?, is_reset: Bool }
 
+// A column whose cells aren't read into the rows. `number` counts from 1, and `is_date` says that
+// it's the one that `zero` comes from.
+pub data Column { number: Int, heading: Text, is_date: Bool }
+
 // `zero` is the date at which the file's clock reads 0, if its first row has a date to show that.
 pub type Log {
   pub readonly name: Text,
   pub readonly clock: Clock,
   pub readonly zero: Date?,
   pub readonly rows: List<Row>,
+  pub readonly unused: List<Column>,
 }
   // The rows are in order of time.
   claim every later in 0..@rows.size {
@@ -70,6 +75,7 @@ fn read_rows(name: Str, text: Str) -> Log {
   var reader = csv.reader(repaired, separator)
   if not reader.next() { fail Problem { message: "It's empty." } }
   var layout = Layout.of(reader.row, has_decimal_comma: separator == ';')
+  unused = layout.unused(reader.row)
 
   var rows = List<Row>()
   while reader.next() {
@@ -87,7 +93,7 @@ fn read_rows(name: Str, text: Str) -> Log {
   }
 
   zero = layout.first_date.map(date => Date { ..date, ms: date.ms - rows[0].ms })
-  log = Log { name, clock: layout.clock, zero, rows }
+  log = Log { name, clock: layout.clock, zero, rows, unused }
   if log.weight_count() + log.rate_count() == 0 {
     fail Problem { message: "It has no weights or rates under its headings." }
   }
@@ -129,6 +135,20 @@ fn Layout.of(headings: [Text], has_decimal_comma: Bool = false) -> Layout {
   }
 
   Layout { meanings, clock, has_decimal_comma, date_column }
+}
+
+fn Layout.unused(self, headings: [Text]) -> List<Column> {
+  var found = List<Column>()
+  for i, meaning in @meanings {
+    if meaning != :ignored { continue }
+    found.push(Column {
+      number: i + 1,
+      heading: headings[i].trim(),
+      is_date: @date_column == some(i),
+    })
+  }
+
+  found
 }
 
 fn Layout.date_in(self, cells: [Text]) -> Date? {

@@ -78,3 +78,9 @@ test "a number marks a reset unless it's zero, however it's written" (number: u8
   rows = read("a.csv", "time_s;weight_mg;tare\n0;0;{written}\n").rows
   expect rows[0].is_reset == (number != 0)
 }
+
+test "a tare is read from any column of events, notes, comments or remarks" {
+  heading = "{each("event", "Note", "comment", "REMARK")}{each("", "s")}"
+  log = read("a.csv", "time_s,weight_mg,{heading}\n0,0,fine\n10,0,tare\n")
+  expect log.rows.map(row => row.is_reset) == [false, true] and log.unused.is_empty()
+}
