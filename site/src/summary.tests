@@ -1,0 +1,33 @@
+import test_tabs { BrowserTab, css }
+import ./logs { csv_of, tab_with }
+
+with test_tabs
+
+// A flawless pump rests until `start` and then gives 1 U/h, while 0.3 mg/h evaporates. The weights
+// are rounded to `step` micrograms.
+fn drying_tab(step: Int, start: Int = 900) -> BrowserTab {
+  tab_with(csv_of("weight_ug,rate_u_h", time => {
+    twelfths = max(time - start, 0) / 180 * 499 * 12 - time
+    "{(twelfths + 6 * step).floor_div(12 * step) * step},{if time < start { 0 } else { 1 }}"
+  }))
+}
+
+fn evaporation(tab: BrowserTab) -> Text { tab.texts(css(".summary .figure"))[4] }
+fn warnings(tab: BrowserTab) -> List<Text> { tab.texts(css(".summary .alert")) }
+
+test "a rough evaporation says so, until a rate is typed" {
+  tab = drying_tab(100)
+  expect evaporation(tab) == "0.533 ± 0.400 mg/h" and tab.is_visible("+2.8%")
+  expect warnings(tab) == [
+    "The evaporation may be out by 4% of the slowest rate. Let the pump rest for longer, or type a rate in Settings.",
+  ]
+  tab.click("Settings")
+  tab.type("Evaporation (mg/h)", "0.3")
+  tab.click("Apply")
+  expect evaporation(tab) == "0.300 mg/h" and warnings(tab).is_empty()
+}
+
+test "a fine balance's evaporation has a margin, and no warning" {
+  tab = drying_tab(1)
+  expect evaporation(tab) == "0.300 ± 0.004 mg/h" and warnings(tab).is_empty()
+}
