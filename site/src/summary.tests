@@ -31,3 +31,16 @@ test "a fine balance's evaporation has a margin, and no warning" {
   tab = drying_tab(1)
   expect evaporation(tab) == "0.300 ± 0.004 mg/h" and warnings(tab).is_empty()
 }
+
+fn number_in(text: Str) -> F64 { text.to_float() else panic("“{text}” is a number") }
+
+test "a flawless pump isn't over 1% out for its evaporation without a warning" {
+  set_time_limit(2m)
+  tab = drying_tab(each(10, 50, 200), start: each(720, 3600))
+  parts = evaporation(tab).words().list()
+  error = (number_in(parts[0]) - 0.3).abs()
+
+  // At 1 U/h, 1% is about 0.1 mg/h.
+  expect error <= 0.1 or not warnings(tab).is_empty()
+  expect parts[1] == "±" and error <= number_in(parts[2])
+}
