@@ -18,7 +18,7 @@ test "another sample brings its own figures" {
   // It runs for 46 hours at 1 U/h, which is 920 pulses.
   expect tab.texts(css(".summary hgroup p"))
     == ["A pump dripping onto a balance: 17,281 readings over 2 days"]
-  expect tab.texts(css(".summary .figure"))[1..] == ["920", "0", "0", "0.120 mg/h"]
+  expect tab.texts(css(".summary .figure"))[1..] == ["920", "0", "0", "0.120 ± 0.001 mg/h"]
   expect tab.has_text(css(".summary"), "of 46.000 U")
 }
 

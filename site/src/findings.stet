@@ -53,6 +53,12 @@ pub fn of_stop(commanded: Dose, floor: Dose) -> Text? {
   "This takes in a stop, so its percentage is of the {words.dose(floor)} that the slowest rate gives."
 }
 
+// Warns of a measured evaporation whose margin is this share of the slowest rate.
+pub fn of_roughness(share: Int) -> Text {
+  percent = words.percent(share).replace(".0%", "%")
+  "The evaporation may be out by {percent} of the slowest rate. Let the pump rest for longer, or type a rate in Settings."
+}
+
 // Why a pulse couldn't be resolved, or what was unusual about it. This is empty for most.
 pub fn of_pulse(pulse: Pulse) -> Text {
   if pulse.burst() is some(surplus) { return "Burst of {words.dose(surplus)} extra" }

@@ -66,7 +66,8 @@ pub view MethodSheet(on.close) {
     <p>
       "One steady rate is fitted to the stretches of ten minutes or more in which the pump was "
       "stopped and the weight didn't jump. A slow leak at those times would make it too low. "
-      "You can give your own in Settings."
+      "Its margin is the balance's step over the longest of those stretches, and you're warned if "
+      "that's over 1% of the slowest rate. You can give your own in Settings."
     </p>
   </dialog.Sheet>
 }

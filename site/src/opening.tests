@@ -21,7 +21,7 @@ test "a dropped file is analyzed" {
     "in 1 stall",
     "0",
     "for noise or breaks",
-    "0.360 mg/h",
+    "0.360 ± 0.002 mg/h",
     "from 30 min at rest",
   ]
 }

@@ -20,7 +20,7 @@ test "a typed evaporation is used until it's cleared" {
   tab.click("Settings")
   tab.type("Evaporation (mg/h)", "")
   tab.click("Apply")
-  expect tab.texts(css(".summary .figure")).last() == some("0.120 mg/h")
+  expect tab.texts(css(".summary .figure")).last() == some("0.120 ± 0.001 mg/h")
 }
 
 test "the kind of pulse decides how many are commanded" {

@@ -1,11 +1,26 @@
 // The recording's name and its headline figures.
+import ./findings
 import ./rules/analysis { Analysis }
+import ./rules/evaporation { Estimate }
 import ./rules/pulses
+import ./rules/units { milligram }
 import ./study
 import ./words
 
 pub view Summary() {
   live readings = study.found.trace.points.size.with_noun("reading", "readings")
+
+  // A typed rate takes the place of the measured one, and has no margin.
+  live measured = if study.current.settings.evaporation is none {
+    study.found.estimate
+  } else {
+    none
+  }
+
+  live roughness = @measured?.roughness(
+    study.found.correction.strength,
+    study.found.measure(:percent).slowest_rate,
+  )
 
   <section class="summary" aria-label="Summary">
     <hgroup>
@@ -23,7 +38,7 @@ pub view Summary() {
       <Verdicts/>
       <Figure
         label="Evaporation subtracted"
-        figure="{words.weight(study.found.correction.evaporation)}/h"
+        figure={evaporation_figure(study.found, @measured)}
         class.unmeasured={
           study.found.estimate is none and study.current.settings.evaporation is none
         }
@@ -31,6 +46,9 @@ pub view Summary() {
         {evaporation_source(study.found, study.current.settings.evaporation is not none)}
       </Figure>
     </dl>
+    if @roughness is some(share) {
+      <p class="alert warning">{findings.of_roughness(share)}</p>
+    }
   </section>
 }
 
@@ -64,6 +82,12 @@ view Verdicts() {
   <Figure label="Too small to resolve" figure={@tally.too_small.with_commas()}>
     "for noise or breaks"
   </Figure>
+}
+
+fn evaporation_figure(found: Analysis, measured: Estimate?) -> Text {
+  rate = found.correction.evaporation
+  estimate = measured else return "{words.weight(rate)}/h"
+  "{words.decimal(rate, milligram, 3)} ± {words.weight(estimate.margin())}/h"
 }
 
 fn evaporation_source(found: Analysis, is_typed: Bool) -> Text {

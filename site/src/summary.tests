@@ -4,11 +4,11 @@ import ./logs { csv_of, tab_with }
 with test_tabs
 
 // A flawless pump rests until `start` and then gives 1 U/h, while 0.3 mg/h evaporates. The weights
-// are rounded to `step` micrograms.
+// are rounded to `step` micrograms, with a tie going down.
 fn drying_tab(step: Int, start: Int = 900) -> BrowserTab {
   tab_with(csv_of("weight_ug,rate_u_h", time => {
     twelfths = max(time - start, 0) / 180 * 499 * 12 - time
-    "{(twelfths + 6 * step).floor_div(12 * step) * step},{if time < start { 0 } else { 1 }}"
+    "{(twelfths + 6 * step - 1).floor_div(12 * step) * step},{if time < start { 0 } else { 1 }}"
   }))
 }
 

@@ -45,6 +45,7 @@ main > footer { font-size: 0.8125rem; text-align: center }
   padding-inline: 0.25rem;
 
   & h2 { font-size: 1.5rem; overflow-wrap: anywhere }
+  & .alert { flex: 1 0 100%; margin: 0 }
   & h2 .badge { margin-left: 0.6rem; vertical-align: middle; letter-spacing: 0 }
 }
 

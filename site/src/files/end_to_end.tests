@@ -165,6 +165,7 @@ test "nothing within the limits overflows" (lines: Lines, strength: Strength, is
     }
 
     _ = found.totals().error()
+    _ = found.estimate?.roughness(strength, found.measure(:percent).slowest_rate)
     for scale in Scale.all {
       _ = reports.of_funnel(found, funnel.usual_rungs(found.trace, found.measure(scale)), scale)
     }

@@ -3,8 +3,9 @@ import ./breaks { Limits, break_at, is_broken }
 import ./median
 import ./readability
 import ./schedule { Schedule }
-import ./units { Micrograms, Seconds, hour, milligram, minute }
+import ./units { Dose, Micrograms, Seconds, Strength, hour, milligram, minute }
 import ./weighings { Reading, Weighings }
+import ./windows { whole }
 
 // The line goes on dripping for a while after the pump stops.
 const settling_time = 5 * minute
@@ -16,16 +17,32 @@ const shortest_stretch = 10 * minute
 pub const fastest: Micrograms = 100 * milligram
 
 // `rate` is the weight that's lost each hour, and `seconds` is how much of the record showed it.
-pub data Estimate { rate: Micrograms, seconds: Seconds }
+// `longest` is the length of the longest quiet stretch, and `step` is the balance's.
+pub data Estimate { rate: Micrograms, seconds: Seconds, longest: Seconds, step: Micrograms }
+
+// How far out the rate may be, which is one step over the longest stretch. It's never shown as
+// exact, since the rate itself is rounded.
+pub fn Estimate.margin(self) -> Micrograms { max((@step * hour + @longest / 2) / @longest, 1) }
+
+// The share of the slowest rate that the margin is worth, if that's over 1%.
+pub fn Estimate.roughness(self, strength: Strength, slowest_rate: Dose) -> Int? {
+  (doubt, slowest) = (strength.dose_of(@step * hour), slowest_rate * @longest)
+  if 100 * doubt > slowest { doubt * whole / slowest } else { none }
+}
 
 // Fits one slope to all the quiet stretches by least squares, or returns none if there are none.
 pub fn estimate(weighings: Weighings, schedule: Schedule, limits: Limits) -> Estimate? {
   // A stopped pump that leaks mustn't have its leak subtracted as "negative evaporation".
   claim if result is some(found) { found.rate >= 0 }
 
-  stretches = quiet_stretches(weighings, schedule, limits)
+  claim if result is some(found) {
+    found.step == readability.of(weighings, limits) and 600 <= found.longest <= found.seconds
+  }
+
+  step = readability.of(weighings, limits)
+  stretches = quiet_stretches(weighings, schedule, limits, step)
   if stretches.is_empty() { return none }
-  var covariance = 0.0, variance = 0.0, seconds = 0
+  var covariance = 0.0, variance = 0.0, seconds = 0, longest = 0
   for (first, last) in stretches {
     readings = weighings.readings[first..last + 1]
     middle = F64(readings.sum(reading => reading.time)) / F64(readings.size)
@@ -35,16 +52,23 @@ pub fn estimate(weighings: Weighings, schedule: Schedule, limits: Limits) -> Est
       variance += offset * offset
     }
 
-    seconds += weighings.readings[last].time - weighings.readings[first].time
+    length = weighings.readings[last].time - weighings.readings[first].time
+    seconds += length
+    longest = max(longest, length)
   }
 
   rate = (-covariance / variance * F64(hour)).round().to_int_clamped()
   if rate > fastest { return none }
-  Estimate { rate: max(rate, 0), seconds }
+  Estimate { rate: max(rate, 0), seconds, longest, step }
 }
 
 // The first and last index of each stretch with no pumping, no break and no jump.
-fn quiet_stretches(weighings: Weighings, schedule: Schedule, limits: Limits) -> List<(Int, Int)> {
+fn quiet_stretches(
+  weighings: Weighings,
+  schedule: Schedule,
+  limits: Limits,
+  step: Micrograms,
+) -> List<(Int, Int)> {
   // Neither a reset nor the pump's own water is ever taken for evaporation.
   claim every stretch in result {
     (first, last) = stretch
@@ -60,10 +84,14 @@ fn quiet_stretches(weighings: Weighings, schedule: Schedule, limits: Limits) -> 
       and is_stopped(schedule, readings[i - 1], readings[i])
   })
 
-  jump = smallest_jump(weighings, is_idle, limits)
+  jump = smallest_jump(weighings, is_idle, step)
 
   var stretches = List<(Int, Int)>(), first = 0
   for i in 1..=readings.size {
+    invariant 0 <= first < i and every other in first + 1..i {
+      other < readings.size and is_at_rest(readings, other, schedule, limits)
+    }
+
     if i < readings.size
         and is_idle[i]
         and (readings[i].weight - readings[i - 1].weight).abs() < jump {
@@ -93,7 +121,7 @@ fn is_stopped(schedule: Schedule, from: Reading, to: Reading) -> Bool {
 
 // A move of this much is a stray drop or a small tare, and not noise or evaporation, judging by how
 // the idle balance usually moves.
-fn smallest_jump(weighings: Weighings, is_idle: [Bool], limits: Limits) -> Micrograms {
+fn smallest_jump(weighings: Weighings, is_idle: [Bool], step: Micrograms) -> Micrograms {
   var moves = List<Micrograms>()
   for i, reading in weighings.readings {
     if is_idle[i] {
@@ -101,5 +129,5 @@ fn smallest_jump(weighings: Weighings, is_idle: [Bool], limits: Limits) -> Micro
     }
   }
 
-  max(8 * median.of(moves), 3 * readability.of(weighings, limits))
+  max(8 * median.of(moves), 3 * step)
 }

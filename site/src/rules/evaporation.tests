@@ -9,13 +9,14 @@ test "only the time before the pump starts, and after it has settled, is used" {
   // The balance loses 3 µg a reading, and gains 20 while the pump runs or the line drips.
   weights = List.filled_by(541, i => -3 * i + 20 * (i - 180).clamp(0, 200))
   expect estimated(weights, [(1800, one_unit), (3600, 0)])
-    == some(Estimate { rate: 1080, seconds: 3300 })
+    == some(Estimate { rate: 1080, seconds: 3300, longest: 1800, step: 1 })
 }
 
 test "a stray drop or a reset doesn't tilt the slope" {
   jump = each(500, -500, -5000)
   weights = List.filled_by(181, i => -3 * i + if i > 90 { jump } else { 0 })
-  expect estimated(weights, []) == some(Estimate { rate: 1080, seconds: 1790 })
+  expect estimated(weights, [])
+    == some(Estimate { rate: 1080, seconds: 1790, longest: 900, step: 1 })
 }
 
 test "there's no estimate without ten quiet minutes" {
@@ -31,4 +32,27 @@ test "a slow leak isn't taken for evaporation" {
 
 test "nor is a spill" {
   expect estimated(List.filled_by(100, i => -900 * i), []) is none
+}
+
+fn margin_of(step: Int, longest: Seconds) -> Int {
+  Estimate { rate: 0, seconds: 2 * longest, longest, step }.margin()
+}
+
+test margin_of {
+  100, 900  => 400
+  100, 3300 => 109
+  100, 3250 => 111
+  1, 86_400 => 1
+}
+
+// A step of 0.1 mg in an hour is 0.010018 U/h of U-100.
+fn roughness_of(strength: Strength, slowest_rate: Dose) -> Int? {
+  Estimate { rate: 0, seconds: 7200, longest: 3600, step: 100 }.roughness(strength, slowest_rate)
+}
+
+test roughness_of {
+  :u100, 1_001_804 => none
+  :u100, 1_001_803 => some(10_000)
+  :u100, 100_000   => some(100_180)
+  :u500, 2_000_000 => some(25_045)
 }
