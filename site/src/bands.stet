@@ -23,7 +23,10 @@ pub view Stalls(across: Axis, episodes: [Episode]) {
     for i, episode in episodes key i {
       stall = episode.stall else continue
       <Band class="stall shortfall" across={across} from={stall.from} to={stall.to}>
-        <span>"{stall.missed.with_commas()} missed{findings.of_unresolved(stall.unresolved)}"</span>
+        <span>
+          "{stall.missed.with_commas()} missed"
+          <small>{findings.of_unresolved(stall.unresolved)}</small>
+        </span>
       </Band>
     }
   }
@@ -34,7 +37,7 @@ pub view Breaks(across: Axis) {
 
   if @shown.size <= most_bands {
     for found in @shown {
-      <Band class="break" across={across} from={found.from} to={found.to}>
+      <Band class="break" class.knock={found.kind == :knock} across={across} from={found.from} to={found.to}>
         if @shown.size <= most_labels {
           <span>
             match found.kind {

@@ -86,6 +86,13 @@
 
     @container (max-width: 2.25rem) { display: none }
   }
+
+  & small {
+    color: inherit;
+    font: inherit;
+
+    @container (max-width: 8rem) { display: none }
+  }
 }
 
 .band.break {
@@ -93,6 +100,9 @@
   background: repeating-linear-gradient(135deg, var(--muted-foreground) 0 1.5px, transparent 1.5px 5px);
 
   & span { position: absolute; left: calc(100% + 0.25rem); color: var(--muted-foreground) }
+
+  /* A knock always has a fall close by, which has a label too. */
+  &.knock span { top: 1.2em; left: calc(100% + 0.5rem) }
 }
 
 .stretch-card > footer { display: flex; align-items: start; gap: 1rem }
