@@ -37,7 +37,13 @@ pub view Breaks(across: Axis) {
 
   if @shown.size <= most_bands {
     for found in @shown {
-      <Band class="break" class.knock={found.kind == :knock} across={across} from={found.from} to={found.to}>
+      <Band
+        class="break"
+        class.knock={found.kind == :knock}
+        across={across}
+        from={found.from}
+        to={found.to}
+      >
         if @shown.size <= most_labels {
           <span>
             match found.kind {

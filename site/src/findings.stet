@@ -68,6 +68,9 @@ pub fn of_pulse(pulse: Pulse) -> Text {
   }
 
   if pulse.slot.is_whole and is_crowded(pulse.slot) { return "Too few readings between pulses" }
-  if pulse.is_mixed { return "Too few readings to tell it from water in the stop before" }
+  if pulse.is_mixed {
+    return "Too few readings to tell it from water in the stop before"
+  }
+
   "Hidden by a break or an end of the record"
 }

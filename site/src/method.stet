@@ -58,7 +58,9 @@ pub view MethodSheet(on.close) {
       "smaller reset that nobody noted looks like noise or a burst, so note every one."
     </p>
     <p>
-      "A rise of over the threshold is a "<b>"knock"</b>" if it's within a minute, or one reading, of "
+      "A rise of over the threshold is a "
+      <b>"knock"</b>
+      " if it's within a minute, or one reading, of "
       "such a fall that nobody marked. It breaks the record too. That can hide a real burst, and a "
       "knock that takes longer to come back still looks like one."
     </p>

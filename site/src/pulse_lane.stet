@@ -11,7 +11,8 @@ import ./words
 // With more pulses than this in view, their heads would merge.
 const most_heads = 160
 
-live all_stems = (study.found.pulses.map(Stem.of) + study.found.strays.map(Stem.of_stray)).sorted_by(it => it.time)
+live all_stems =
+  (study.found.pulses.map(Stem.of) + study.found.strays.map(Stem.of_stray)).sorted_by(it => it.time)
 
 pub view PulseLane(across: Axis, times: [Tick]) {
   live shown = @all_stems.filter(stem => across.has(stem.time))

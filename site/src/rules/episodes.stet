@@ -246,6 +246,7 @@ proof fn one_more(signs: [Sign], first: Int, last: Int, next: Int) {
   claim signs[first..next + 1].filter(it => it.is_burst())
     == (signs[first..last + 1] + [signs[next]]).filter(it => it.is_burst())
 
+  // The quiet stretch adds nothing to either list.
   filter_none(signs[last + 1..next], it => it.is_owed())
   filter_none(signs[last + 1..next], it => it.is_burst())
 }

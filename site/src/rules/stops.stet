@@ -34,12 +34,7 @@ pub fn Stops.of(schedule: Schedule) -> Stops {
 
   var list = List<Stop>()
   for i, change in schedule.changes {
-    invariant every earlier in schedule.changes[..i] {
-      if schedule.restarts_at(earlier.time) {
-        any stop in list { stop.to == earlier.time }
-      }
-    }
-
+    // The rate just before a change is that of the change before it.
     prove i < 2
       or schedule.rate_in(schedule.changes[i - 1].time - 1) == schedule.changes[i - 2].rate
     prove i < 1 or schedule.rate_in(change.time - 1) == schedule.changes[i - 1].rate

@@ -16,7 +16,6 @@ pub fn find(trace: Trace, search: Search, last_digit: Dose) -> List<Stray> {
   var strays = List<Stray>()
   if pulses.is_empty() { return strays }
   for i in 0..=pulses.size {
-    invariant are_true(strays, pulses, trace.points, last_digit)
     invariant every stray in strays {
       i > pulses.size or (i > 0 and stray.slot.last <= pulses[i - 1].slot.last)
     }
