@@ -277,7 +277,7 @@ pub proof fn no_priming_drop_is_a_pulse(
   claim if analyze(recording, settings) returns found {
     every pulse in found.pulses {
       if pulse.verdict == :seen and pulse.due >= restart {
-        found.trace.points[pulse.slot.first].time >= restart - 60
+        slots.is_all_after(pulse.slot, restart - 60, found.trace.points)
       }
     }
   }

@@ -77,7 +77,7 @@ pub fn find(
   claim every pulse in result.pulses {
     every stop in stops.list {
       if pulse.verdict == :seen and stop.to <= pulse.due {
-        trace.points[pulse.slot.first].time >= stop.to - 60
+        slots.is_all_after(pulse.slot, stop.to - 60, trace.points)
       }
     }
   }
@@ -141,7 +141,7 @@ spec fn is_placed(
     and (slot.to == to or any stop in stops.list {
       stop.to > pulse.due and slot.to >= max(stop.from, pulse.due + lag) + drip
     })
-    and pulse.is_mixed == (cutoff is some(time) and points[slot.first].time < time)
+    and pulse.is_mixed == (cutoff is some(time) and not slots.is_all_after(slot, time, points))
 }
 
 // Whether a lag is at most half the time between two pulses, and so can't move every slot off its
@@ -260,7 +260,7 @@ fn judge(command: Command, slot: Slot, last_digit: Dose, trace: Trace, stops: St
   require slot.fall >= 0 and (not slot.is_whole or slot.gain <= slot.rise)
 
   resolution = clearance * max(noise_in(slot, command.size), last_digit)
-  is_mixed = stops.cutoff(command.due) is some(time) and trace.points[slot.first].time < time
+  is_mixed = stops.cutoff(command.due) is some(time) and slot.reaches_before(time, trace.points)
 
   // Across a break, a gain may be noise from both sides added up, so one side has to show the rise.
   verdict: Verdict = if command.size < resolution or is_crowded(slot) {

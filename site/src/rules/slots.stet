@@ -137,6 +137,24 @@ pub spec fn is_true(slot: Slot, points: [Point]) -> Bool {
     and is_largest(slot.rise, :up, points, first, last)
 }
 
+// Whether the slot's gain could include water that landed before this time.
+pub fn Slot.reaches_before(self, time: Seconds, points: [Point]) -> Bool {
+  claim result == not is_all_after(self, time, points)
+
+  for i in @first..@last {
+    if points[i].time < time and points[i + 1].break_before is none { return true }
+  }
+
+  false
+}
+
+// Whether each rise that the slot counts is from a reading at or after this time.
+pub spec fn is_all_after(slot: Slot, time: Seconds, points: [Point]) -> Bool {
+  every i in max(slot.first, 0)..min(slot.last, points.size - 1) {
+    points[i].time >= time or points[i + 1].break_before is not none
+  }
+}
+
 // Whether the record covers all of this time, and no break could have come within it.
 pub spec fn is_in_view(points: [Point], from: Seconds, to: Seconds) -> Bool {
   points.size > 0

@@ -156,3 +156,14 @@ test shows_burst {
   300, 199 => true
   300, 201 => false
 }
+
+test "a pulse is still seen just after a gap in the readings that began in the stop" {
+  var weighings = Weighings()
+  for time in 0..5000 by 10 {
+    if 3000 < time < 4100 { continue }
+    weighings.add(Reading { time, weight: max(time - 3600, 0) / 180 * 499 })
+  }
+
+  found = analyze(Recording { weighings, schedule: Schedule.of([(3600, one_unit)]) }, Settings {})
+  expect verdict_at(found, 4140) == some(:seen)
+}
