@@ -1,4 +1,4 @@
-// Reads a CSV file that has weights, commanded rates or both.
+// Reads a CSV file that has any of weights, commanded rates and boluses.
 import csv
 import time
 import ../rules/units { Dose, Micrograms, one_unit }
@@ -9,6 +9,8 @@ const heaviest: Micrograms = 1_000_000_000
 const fastest: Dose = 100 * one_unit
 const slowest: Dose = one_unit / 1000
 const latest_ms = 1_000_000_000_000_000
+
+const most_boluses = 20_000
 
 pub data Problem { message: Text }
 
@@ -21,7 +23,7 @@ pub type Clock = elapsed | dated
 pub data Date { ms: Int, has_zone: Bool }
 
 // `ms` is the time on the file's own clock.
-pub data Row { ms: Int, weight: Micrograms?, rate: Dose?, is_reset: Bool }
+pub data Row { ms: Int, weight: Micrograms?, rate: Dose?, bolus: Dose? = none, is_reset: Bool }
 
 // A column whose cells aren't read into the rows. `number` counts from 1, and `is_date` says that
 // it's the one that `zero` comes from.
@@ -42,6 +44,7 @@ pub type Log {
 
 pub fn Log.weight_count(self) -> Int { @rows.count(row => row.weight is not none) }
 pub fn Log.rate_count(self) -> Int { @rows.count(row => row.rate is not none) }
+pub fn Log.bolus_count(self) -> Int { @rows.count(row => row.bolus is not none) }
 
 pub table Mismatch | message: Str {
   kinds            | "One file has dates and the other has elapsed times, so they can't be lined up."
@@ -77,7 +80,7 @@ fn read_rows(name: Str, text: Str) -> Log {
   var layout = Layout.of(reader.row, has_decimal_comma: separator == ';')
   unused = layout.unused(reader.row)
 
-  var rows = List<Row>()
+  var rows = List<Row>(), boluses = 0
   while reader.next() {
     if reader.row.all(cell => cell.is_blank()) { continue }
     if rows.is_empty() { layout.first_date = layout.date_in(reader.row) }
@@ -89,13 +92,24 @@ fn read_rows(name: Str, text: Str) -> Log {
       fail Problem { message: "Line {reader.line}: the time goes backward." }
     }
 
+    if row.bolus is not none { boluses += 1 }
+    if boluses > most_boluses {
+      fail Problem { message: "Line {reader.line}: there are over 20,000 boluses." }
+    }
+
     rows.push(row)
   }
 
   zero = layout.first_date.map(date => Date { ..date, ms: date.ms - rows[0].ms })
   log = Log { name, clock: layout.clock, zero, rows, unused }
-  if log.weight_count() + log.rate_count() == 0 {
-    fail Problem { message: "It has no weights or rates under its headings." }
+  if log.weight_count() + log.rate_count() + boluses == 0 {
+    wanted = if layout.meanings.has(:bolus) {
+      "weights, rates or boluses"
+    } else {
+      "weights or rates"
+    }
+
+    fail Problem { message: "It has no {wanted} under its headings." }
   }
 
   log
@@ -124,14 +138,19 @@ fn Layout.of(headings: [Text], has_decimal_comma: Bool = false) -> Layout {
   }
 
   (weights, rates) = (meanings.count(it => it is :weight(_)), meanings.count(it => it == :rate))
-  if weights + rates == 0 {
+  boluses = meanings.count(it => it == :bolus)
+  if weights + rates + boluses == 0 {
     fail Problem {
-      message: "It has no weight or rate column. Name them weight_g or weight_mg, and rate_u_h.",
+      message: "It has no weight or rate column. Name them weight_g or weight_mg, and rate_u_h. Boluses go in bolus_u.",
     }
   }
 
   if weights > 1 or rates > 1 {
     fail Problem { message: "It has more than one column of weights or of rates." }
+  }
+
+  if boluses > 1 {
+    fail Problem { message: "It has more than one column of boluses." }
   }
 
   Layout { meanings, clock, has_decimal_comma, date_column }
@@ -167,7 +186,8 @@ fn Layout.row(self, cells: [Text]) -> Row {
     fail Problem { message: "there are more cells than headings." }
   }
 
-  var ms: Int? = none, weight: Micrograms? = none, rate: Dose? = none, is_reset = false
+  var ms: Int? = none, weight: Micrograms? = none, rate: Dose? = none, bolus: Dose? = none
+  var is_reset = false
   for i, meaning in @meanings {
     cell = cells.get(i)?.trim() else ""
     if cell.is_empty() { continue }
@@ -177,11 +197,18 @@ fn Layout.row(self, cells: [Text]) -> Row {
       :date => ms = @date_ms(cell)
       :weight(factor) => weight = @number(cell, factor, heaviest, "a weight of at most 1 kg")
       :rate => rate = @rate(cell)
+      :bolus => bolus = @bolus(cell)
       :note | :reset_flag | :ignored => {}
     }
   }
 
-  Row { ms: ms else fail Problem { message: "the time is missing." }, weight, rate, is_reset }
+  Row {
+    ms: ms else fail Problem { message: "the time is missing." },
+    weight,
+    rate,
+    bolus,
+    is_reset,
+  }
 }
 
 fn is_mark(meaning: Meaning, cell: Str) -> Bool {
@@ -193,9 +220,13 @@ fn is_mark(meaning: Meaning, cell: Str) -> Bool {
   }
 }
 
-fn Layout.number(self, cell: Str, factor: F64, limit: Int, wanted: Str) -> Int {
-  number = (if @has_decimal_comma { cell.replace(",", ".") } else { "{cell}" }).to_float()
+fn Layout.float(self, cell: Str, wanted: Str) -> F64 {
+  (if @has_decimal_comma { cell.replace(",", ".") } else { "{cell}" }).to_float()
     else fail unreadable(cell, wanted)
+}
+
+fn Layout.number(self, cell: Str, factor: F64, limit: Int, wanted: Str) -> Int {
+  number = @float(cell, wanted)
   (number * factor).round().to_int(low: -limit, high: limit) else fail unreadable(cell, wanted)
 }
 
@@ -204,6 +235,15 @@ fn Layout.rate(self, cell: Str) -> Dose {
   rate = @number(cell, F64(one_unit), fastest, wanted)
   if rate != 0 and rate < slowest { fail unreadable(cell, wanted) }
   rate
+}
+
+// The limits are tested before rounding, so that a tiny bolus isn't taken for none.
+fn Layout.bolus(self, cell: Str) -> Dose? {
+  wanted = "0, or a bolus from 0.001 to 50 U"
+  amount = @float(cell, wanted)
+  if amount == 0.0 { return none }
+  if not (0.001 <= amount <= 50.0) { fail unreadable(cell, wanted) }
+  (amount * F64(one_unit)).round().to_int() else panic("it's within the limits")
 }
 
 fn Layout.date_ms(self, cell: Str) -> Int {

@@ -84,3 +84,27 @@ test "a tare is read from any column of events, notes, comments or remarks" {
   log = read("a.csv", "time_s,weight_mg,{heading}\n0,0,fine\n10,0,tare\n")
   expect log.rows.map(row => row.is_reset) == [false, true] and log.unused.is_empty()
 }
+
+test "boluses are read beside anything or alone, and a blank or a zero is none" {
+  (heading, cell) = each((";weight_mg", ";1"), (";rate_u_h", ";1"), ("", ""))
+  lines = ["0,001", "", "0", "-0,00", "50"].map(bolus => "0;{bolus}{cell}\n")
+  log = read("a.csv", "time_s;Bolus (U){heading}\n{lines.join("")}")
+  expect log.rows.map(row => row.bolus) == [some(1000), none, none, none, some(50_000_000)]
+  expect log.bolus_count() == 2 and log.unused.is_empty()
+}
+
+test "any other bolus is refused, however near it is to one that's allowed" {
+  cell = each("-1", "50.001", "two", "0.0009", "0.0000001", "50.0000001", "NaN", "inf", "1e300")
+  expect problem_with("time_s,bolus_u\n0,1\n5,{cell}\n")
+    == "Line 3: “{cell}” isn't 0, or a bolus from 0.001 to 50 U."
+}
+
+test "a file may have one column of boluses, and 20,000 of them" {
+  full = "time_s,bolus_u\n0,0\n{"1,1\n".repeat(20_000)}"
+  expect problem_with(full) == "none"
+  expect problem_with("{full}2,1\n") == "Line 20003: there are over 20,000 boluses."
+  expect problem_with("time_s,bolus_u,bolus_u\n0,1,1\n")
+    == "It has more than one column of boluses."
+  expect problem_with("time_s,bolus_u\n0,0\n")
+    == "It has no weights, rates or boluses under its headings."
+}
