@@ -1,5 +1,6 @@
 // The settings as they're typed, in the units that people use.
 import ./rules/analysis { Settings }
+import ./rules/boluses { Settling }
 import ./rules/commands { Pulsing }
 import ./rules/units { Strength }
 
@@ -10,8 +11,10 @@ pub type Rate = Decimal(6) where 0.001 <= it <= 100, "Give a rate from 0.001 to 
 pub type Evaporation = Decimal(3) where 0 <= it <= 100, "Give a rate from 0 to 100 mg/h."
 pub type Fall = Decimal(2) where 0.01 <= it <= 10_000, "Give a weight from 0.01 to 10,000 mg."
 pub type Interval = Int where 1 <= it <= 7200, "Give a time from 1 to 7,200 seconds."
+pub type BolusSpeed = Decimal(3) where 0.1 <= it <= 60, "Give a speed from 0.1 to 60 U/min."
 
 const dose_per_size_unit = 100
+const dose_per_speed_unit = 1000
 const micrograms_per_fall_unit = 10
 
 pub table PulseKind | label: Str {
@@ -26,6 +29,8 @@ pub data Draft {
   strength: Strength = :u100,
   evaporation: Evaporation? = none,
   largest_fall: Fall? = 1,
+  bolus_speed: BolusSpeed? = 1.5,
+  settling: Settling? = boluses.usual_settling,
 }
 
 // Returns none while a field that's needed is blank.
@@ -40,6 +45,8 @@ pub fn Draft.settings(self) -> Settings? {
     strength: @strength,
     evaporation: @evaporation?.units,
     largest_fall: (try @largest_fall).units * micrograms_per_fall_unit,
+    bolus_speed: (try @bolus_speed).units * dose_per_speed_unit,
+    settling: try @settling,
   }
 }
 
@@ -48,6 +55,8 @@ pub fn Draft.of(settings: Settings) -> Draft {
     strength: settings.strength,
     evaporation: settings.evaporation.map(rate => Evaporation.units(rate)),
     largest_fall: Fall.units(settings.largest_fall / micrograms_per_fall_unit),
+    bolus_speed: BolusSpeed.units(settings.bolus_speed / dose_per_speed_unit),
+    settling: settings.settling,
   }
 
   match settings.pulsing {

@@ -77,5 +77,25 @@ pub view SettingsFields(edit typed: Draft) {
       />
       <small>"A larger fall between two readings is a balance reset."</small>
     </label>
+    <label>
+      "Bolus speed (U/min)"
+      <input
+        aria-label="Bolus speed (U/min)"
+        required
+        inputmode="decimal"
+        value={edit @typed.bolus_speed}
+      />
+      <small>"How fast the pump gives a bolus."</small>
+    </label>
+    <label>
+      "Settling time (s)"
+      <input
+        aria-label="Settling time (s)"
+        required
+        inputmode="numeric"
+        value={edit @typed.settling}
+      />
+      <small>"Water that lands this long after a bolus still counts for it."</small>
+    </label>
   </div>
 }

@@ -44,3 +44,25 @@ test "settings that are refused, blank or canceled change nothing" {
   tab.click("Settings")
   expect tab.value("Pulse size (U)").to_float() == some(0.05)
 }
+
+test "the bolus speed and the settling time are kept only within their limits" {
+  set_time_limit(2m)
+  (field, usual, refused, allowed) = each(
+    ("Bolus speed (U/min)", 1.5, ["0.09", "60.1"], ["0.1", "60"]),
+    ("Settling time (s)", 120.0, ["9", "1801"], ["10", "1800"]),
+  )
+  tab = steady_tab()
+  expect tab.value(field).to_float() == some(usual)
+  for typed in refused {
+    tab.type(field, typed)
+    tab.click("Apply")
+    expect tab.is_visible(css("dialog"))
+  }
+
+  for typed in allowed {
+    tab.type(field, typed)
+    tab.click("Apply")
+    tab.click("Settings")
+    expect tab.value(field).replace(",", "").to_float() == typed.to_float()
+  }
+}

@@ -1,4 +1,5 @@
 // Puts the steps together, from a recording and its settings to all that's known about it.
+import ./boluses { Bolus, Queue, Settling, Speed }
 import ./breaks { Limits }
 import ./commands { Neighbors, Pulsing }
 import ./episodes { Episode }
@@ -19,7 +20,8 @@ import ./windows { Measure, Scale }
 // A week of pulses every five seconds is fewer than this, so more means that a setting is wrong.
 pub const most_pulses = 200_000
 
-pub data Recording { weighings: Weighings, schedule: Schedule }
+// `schedule` has the basal rates, and `boluses` are those that were logged by the last reading.
+pub data Recording { weighings: Weighings, schedule: Schedule, boluses: List<Bolus> = [] }
 
 pub data Settings {
   pulsing: Pulsing = :fixed_size(50_000),
@@ -27,6 +29,8 @@ pub data Settings {
   // If this is none, evaporation is measured from the recording.
   evaporation: Micrograms? = none,
   largest_fall: Size = milligram,
+  bolus_speed: Speed = boluses.usual_speed,
+  settling: Settling = boluses.usual_settling,
   resets_by_hand: List<Seconds> = [],
 }
 
@@ -35,6 +39,7 @@ pub data Settings {
 pub type Analysis {
   pub readonly trace: Trace,
   pub readonly schedule: Schedule,
+  pub readonly queue: Queue,
   pub readonly correction: Correction,
   pub readonly estimate: Estimate?,
   pub readonly pulses: List<Pulse>,
@@ -83,6 +88,7 @@ pub fn analyze(recording: Recording, settings: Settings) -> Analysis {
   (weighings, schedule) = (recording.weighings, recording.schedule)
   if weighings.readings.size < 2 { fail Refusal.too_short }
   end = Size(weighings.duration())
+  queue = Queue.of(recording.boluses, settings.bolus_speed, settings.settling)
   slowest_rate = schedule.slowest_rate(end) else fail Refusal.never_ran
   if commands.most(schedule, settings.pulsing, end) > most_pulses { fail Refusal.too_many_pulses }
 
@@ -98,7 +104,7 @@ pub fn analyze(recording: Recording, settings: Settings) -> Analysis {
     strength: settings.strength,
   }
 
-  trace = Trace(weighings, schedule, correction, limits)
+  trace = Trace(weighings, schedule, correction, limits, queue: queue)
   last_digit = settings.strength.dose_of(readability.of(weighings, limits))
   outside = commands.neighbors(schedule, settings.pulsing, end)
   commanded = commands.list(schedule, settings.pulsing, end)
@@ -110,6 +116,7 @@ pub fn analyze(recording: Recording, settings: Settings) -> Analysis {
     signs: shown,
     trace,
     schedule,
+    queue,
     correction,
     estimate,
     pulses: search.pulses,
@@ -124,8 +131,13 @@ pub fn analyze(recording: Recording, settings: Settings) -> Analysis {
 // Whether the points have this recording's doses and breaks, under these settings.
 spec fn has_true_points(found: Analysis, recording: Recording, settings: Settings) -> Bool {
   (weighings, schedule) = (recording.weighings, recording.schedule)
-  trace.follows(found.trace.points, weighings.readings, schedule, found.correction, found.limits)
+  trace.follows(
+    found.trace.points, weighings.readings, schedule, found.queue, found.correction, found.limits,
+  )
     and found.schedule == schedule
+    and found.queue.turns.map(turn => turn.bolus) == recording.boluses
+    and found.queue.speed == settings.bolus_speed
+    and found.queue.settling == settings.settling
     and schedule.is_slowest(found.slowest_rate, weighings.duration())
     and found.limits.largest_fall == settings.largest_fall
     and found.limits.by_hand == settings.resets_by_hand

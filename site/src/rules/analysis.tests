@@ -33,3 +33,12 @@ test "a reset that's marked by hand takes a false burst away" {
 
 expect Totals { delivered: 3, commanded: 4 }.error() == some(-250_000)
 expect Totals { delivered: each(0, 3), commanded: 0 }.error() is none
+
+test "a bolus adds to the commanded dose, but not to the slowest rate or the pulses" {
+  plain = recorded(List.filled(100, 0))
+  found =
+    analyze(Recording { ..plain, boluses: [Bolus { time: 100, dose: one_unit }] }, Settings {})
+  expect found.totals().commanded == 275_000 + one_unit
+  expect found.measure(:percent).slowest_rate == one_unit
+  expect found.pulses.map(pulse => pulse.due) == [180, 360, 540, 720, 900]
+}

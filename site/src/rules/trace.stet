@@ -1,5 +1,6 @@
 // The record with evaporation taken out, as a delivered dose beside the commanded one.
 import fields
+import ./boluses { Queue }
 import ./breaks { Break, Limits, break_at, is_broken }
 import ./schedule { Schedule }
 import ./units { Dose, Micrograms, Seconds, Strength, hour }
@@ -66,6 +67,7 @@ pub spec fn follows(
   points: [Point],
   readings: [Reading],
   schedule: Schedule,
+  queue: Queue,
   correction: Correction,
   limits: Limits,
 ) -> Bool {
@@ -75,7 +77,7 @@ pub spec fn follows(
     point.time == reading.time
       and point.weight == reading.weight
       and correction.strength.is_dose_of(point.delivered, reading.weight + evaporated)
-      and point.commanded == schedule.dose_by(reading.time)
+      and point.commanded == schedule.dose_by(reading.time) + queue.dose_by(reading.time)
       and (point.break_before is not none) == is_broken(readings, i, limits)
   }
 }
@@ -85,8 +87,9 @@ pub fn Trace.new(
   schedule: Schedule,
   correction: Correction,
   limits: Limits,
+  queue: Queue = Queue(),
 ) -> Trace {
-  claim follows(result.points, weighings.readings, schedule, correction, limits)
+  claim follows(result.points, weighings.readings, schedule, queue, correction, limits)
 
   // Each break keeps its reason.
   claim every i, point in result.points { point.break_before == break_at(weighings, i, limits) }
@@ -104,7 +107,7 @@ pub fn Trace.new(
       time: reading.time,
       weight: reading.weight,
       delivered: correction.delivered(reading),
-      commanded: schedule.commanded_by(reading.time),
+      commanded: schedule.commanded_by(reading.time) + queue.commanded_by(reading.time),
       break_before,
       run_start,
     })

@@ -1,0 +1,84 @@
+// The boluses that the pump was told to give, on top of its basal rate.
+import ./units { Dose, Seconds, minute }
+
+// `time` is when it was logged.
+pub data Bolus { time: Seconds, dose: Dose } where dose > 0
+
+// The dose that's given in each minute of a bolus.
+pub type Speed = Int where it > 0
+pub const usual_speed: Speed = 1_500_000
+
+// How long a bolus's water may go on landing after its end.
+pub type Settling = Int where 10 <= it <= 1800, "Give a time from 10 to 1,800 seconds."
+pub const usual_settling: Settling = 120
+
+// A bolus seldom lasts whole seconds, so its `start` is counted in ticks, and no rounding builds up
+// along a queue. A second has as many ticks as the speed, so each millionth of a unit takes 60.
+// `from` and `to` are the whole seconds around it, and `earlier` adds up the boluses before it.
+pub data Turn { bolus: Bolus, start: Int, from: Seconds, to: Seconds, earlier: Dose }
+
+fn Turn.end(self) -> Int { @start + minute * @bolus.dose }
+
+pub type Queue {
+  pub readonly speed: Speed = usual_speed,
+  pub readonly settling: Settling = usual_settling,
+  pub readonly turns: List<Turn> = [],
+}
+  claim are_queued(@turns, @speed)
+
+pub fn Queue.new() -> Queue { Queue {} }
+
+pub fn Queue.of(boluses: [Bolus], speed: Speed, settling: Settling) -> Queue {
+  claim result.speed == speed and result.settling == settling
+  claim result.turns.map(turn => turn.bolus) == boluses
+
+  var turns = List<Turn>(), earlier = 0
+  for bolus in boluses {
+    logged = bolus.time * speed
+    start = max(logged, turns.last()?.end() else logged)
+    (from, to) = (start.floor_div(speed), (start + minute * bolus.dose).ceil_div(speed))
+    turns.push(Turn { bolus, start, from, to, earlier })
+    earlier += bolus.dose
+  }
+
+  Queue { speed, settling, turns }
+}
+
+// Whether each bolus starts when it's logged or when the one before it ends, whichever is later.
+spec fn are_queued(turns: [Turn], speed: Speed) -> Bool {
+  (every i, turn in turns {
+    logged = turn.bolus.time * speed
+    turn.start == (if i == 0 { logged } else { max(logged, end_of(turns[i - 1])) })
+      and turn.from * speed <= turn.start < (turn.from + 1) * speed
+      and (turn.to - 1) * speed < end_of(turn) <= turn.to * speed
+      and turn.from < turn.to
+      and turn.earlier == turns[..i].sum(it => it.bolus.dose)
+  })
+    and every later in 0..turns.size {
+      every earlier in 0..later {
+        end_of(turns[earlier]) <= turns[later].start
+          and turns[earlier].from <= turns[later].from
+          and turns[earlier].to <= turns[later].to
+      }
+    }
+}
+
+spec fn end_of(turn: Turn) -> Int { turn.start + 60 * turn.bolus.dose }
+
+// Each bolus is commanded evenly from its start, until all of it has been.
+pub spec fn Queue.dose_by(self, time: Seconds) -> Dose { given_by(@turns, time * @speed) }
+
+spec fn given_by(turns: [Turn], tick: Int) -> Dose {
+  turns.sum(turn => min(max(tick - turn.start, 0) / 60, turn.bolus.dose))
+}
+
+// The dose that the boluses have commanded by this time.
+pub fn Queue.commanded_by(self, time: Seconds) -> Dose {
+  claim result == @dose_by(time)
+
+  tick = time * @speed
+  count = @turns.partition_point(turn => turn.start <= tick)
+  if count == 0 { return 0 }
+  turn = @turns[count - 1]
+  turn.earlier + min((tick - turn.start) / minute, turn.bolus.dose)
+}
