@@ -47,7 +47,11 @@ fn analyze(typed: Draft, constant: Rate?) {
     :constant((constant else return).units)
   }
 
-  study.open(source.name, assembly.assemble(source, commanded), settings) catch e {
+  study.open(
+    source.name,
+    assembly.assemble(source, commanded, boluses: @picked.boluses),
+    settings,
+  ) catch e {
     @problems = [
       match e {
         Problem(problem) => problem.message
@@ -88,6 +92,14 @@ pub view OpenDialog() {
           name={source.name}
           count={source.weight_count().with_noun("weight", "weights")}
           on.remove={@picked.forget_weights()}
+        />
+      }
+      if @picked.boluses is some(source) {
+        <Source
+          kind="boluses"
+          name={source.name}
+          count={source.bolus_count().with_noun("bolus", "boluses")}
+          on.remove={@picked.forget_boluses()}
         />
       }
       if @picked.rates is some(source) {
@@ -169,7 +181,8 @@ view Format() {
         <code>"weight_g"</code>"."
       </li>
       <li>"A rate holds until the next, and the pump is stopped before the first."</li>
-      <li>"Rates can be in a second file that uses the same clock."</li>
+      <li>"Boluses go in a column named " <code>"bolus_u"</code> "."</li>
+      <li>"Rates and boluses can be in other files that use the same clock."</li>
     </ul>
   </div>
 }

@@ -115,3 +115,26 @@ test "the files and columns that won't be used are named before Analyze" {
   tab.click("Open a recording")
   expect tab.texts(css(".unused li")).is_empty()
 }
+
+test "a bad bolus is refused by its file and line" {
+  set_time_limit(2m)
+  tab = open_tab("/")
+  for cell in ["-1", "50.001", "two"] {
+    drop(tab, "bad.csv", "time_s,bolus_u\n0,1\n10,{cell}\n")
+    expect tab.texts(role(:alert))
+      == ["bad.csv: Line 3: “{cell}” isn't 0, or a bolus from 0.001 to 50 U."]
+  }
+}
+
+test "boluses may be in a file of their own, which can be removed" {
+  tab = open_tab("/")
+  drop(tab, "b.csv", "time_s,bolus_u\n0,9\n")
+  drop(tab, "w.csv", weights_only)
+  tab.click("Remove the boluses")
+  expect tab.texts(css(".source")) == ["4 weights from w.csv"]
+  drop(tab, "c.csv", "time_s,bolus_u\n0,0.5\n60,0\n70,1\n")
+  expect tab.texts(css(".source")) == ["4 weights from w.csv", "2 boluses from c.csv"]
+  tab.type("Commanded rate (U/h)", "50")
+  jam.analyze(tab)
+  expect tab.is_visible("3.000 U of 4.000 U")
+}

@@ -1,5 +1,6 @@
-// Lines up a log of weights with the commanded rates, to make a recording.
+// Lines up a log of weights with the commanded rates and boluses, to make a recording.
 import ../rules/analysis { Recording }
+import ../rules/boluses { Bolus }
 import ../rules/schedule { Schedule, earliest, last_set }
 import ../rules/units { Dose, Seconds, day }
 import ../rules/weighings { Reading, Weighings }
@@ -9,10 +10,15 @@ const longest: Seconds = 60 * day
 
 pub type Rates = logged(Frozen<Log>) | constant(Dose)
 
-pub fn assemble(weights: Log, rates: Rates) -> Recording {
+pub fn assemble(weights: Log, rates: Rates, boluses: Frozen<Log>? = none) -> Recording {
   // Each weight that's first in its second becomes a reading, which has the marks since the last.
   claim if succeeds {
-    are_read(result.weighings.readings, weights.rows, notes(weights, rates), origin(weights))
+    are_read(
+      result.weighings.readings,
+      weights.rows,
+      notes(weights, rates, boluses),
+      origin(weights),
+    )
   }
 
   // The schedule has the rate that was given for each second of the recording, and before it.
@@ -25,13 +31,22 @@ pub fn assemble(weights: Log, rates: Rates) -> Recording {
     }
   }
 
+  // It has each bolus that was logged by the last reading, as far back as the rates are followed.
+  claim if succeeds {
+    result.boluses == match boluses {
+      none => []
+      some(log) =>
+        log.rows.filter_map(row => bolus_in(row, origin(weights), result.weighings.duration()))
+    }
+  }
+
   // Files whose clocks are seen to differ are never lined up.
-  claim if rates is :logged(log) and log.mismatch(weights) is not none { fails }
+  claim if clocks_differ(weights, rates, boluses) { fails }
 
   // Files are refused only if there are no weights, their clocks differ or they last over 60 days.
   claim if fails {
     weights.rows.all(row => row.weight is none)
-      or (rates is :logged(log) and log.mismatch(weights) is not none)
+      or clocks_differ(weights, rates, boluses)
       or any row in weights.rows {
         row.weight is not none and second_of(row.ms, origin(weights)) > 60 * 24 * 3600
       }
@@ -41,13 +56,17 @@ pub fn assemble(weights: Log, rates: Rates) -> Recording {
     else fail Problem { message: "{weights.name} has no weights." }
   var noted_resets = List<Int>()
   if rates is :logged(log) {
-    if log.mismatch(weights) is some(found) { fail Problem { message: found.message } }
-    if log.rows != weights.rows {
-      noted_resets = log.rows.filter(row => row.is_reset).map(row => row.ms)
-    }
+    check_clocks(log, weights)
+    noted_resets += resets_in(log, weights)
   }
 
-  weighings = weighings_of(weights, start, noted_resets)
+  if boluses is some(log) {
+    check_clocks(log, weights)
+    if rates is :logged(other) { check_clocks(log, other) }
+    noted_resets += resets_in(log, weights)
+  }
+
+  weighings = weighings_of(weights, start, noted_resets.sorted())
   if weighings.duration() > longest {
     fail Problem {
       message: "The weights cover more than 60 days. Check the unit of the time column.",
@@ -59,7 +78,39 @@ pub fn assemble(weights: Log, rates: Rates) -> Recording {
     :logged(log) => changes_in(log, start, weighings.duration())
   }
 
-  Recording { weighings, schedule: Schedule.of(changes) }
+  end = weighings.duration()
+  Recording {
+    weighings,
+    schedule: Schedule.of(changes),
+    boluses: boluses?.rows.filter_map(row => bolus_in(row, start, end)) else [],
+  }
+}
+
+fn check_clocks(log: Log, other: Log) {
+  if log.mismatch(other) is some(found) { fail Problem { message: found.message } }
+}
+
+spec fn clocks_differ(weights: Log, rates: Rates, boluses: Frozen<Log>?) -> Bool {
+  (rates is :logged(log) and log.mismatch(weights) is not none)
+    or (boluses is some(log) and log.mismatch(weights) is not none)
+    or (boluses is some(log) and rates is :logged(other) and log.mismatch(other) is not none)
+}
+
+// The times of the resets that a file marks, unless it's the file of weights.
+fn resets_in(log: Log, weights: Log) -> List<Int> {
+  if log.rows == weights.rows { return [] }
+  log.rows.filter(row => row.is_reset).map(row => row.ms)
+}
+
+// The row's bolus, if it has one that's logged by the second `end`.
+fn bolus_in(row: Row, start: Int, end: Seconds) -> Bolus? {
+  spec second = second_of(row.ms, start)
+  claim (result is not none) == (row.bolus is not none and -60 * 24 * 3600 <= second <= end)
+  claim if result is some(found) { found.time == second and row.bolus == some(found.dose) }
+
+  dose = try row.bolus
+  time = seconds(row.ms - start)
+  if earliest <= time <= end { Bolus { time, dose } } else { none }
 }
 
 // The rates that are set up to the second `end`.
@@ -121,12 +172,14 @@ fn has_between(times: [Int], from: Int, to: Int) -> Bool {
   times.get(times.partition_point(time => time < from)) is some(time) and time <= to
 }
 
-// However the rows were thinned and rounded, a reset that's marked in either file breaks the record
+// However the rows were thinned and rounded, a reset that's marked in any file breaks the record
 // in the second that it was marked in.
-pub proof fn no_mark_is_lost(weights: Log, rates: Rates, mark: Row) {
+pub proof fn no_mark_is_lost(weights: Log, rates: Rates, boluses: Frozen<Log>?, mark: Row) {
   require mark.is_reset
-  require weights.rows.has(mark) or (rates is :logged(log) and log.rows.has(mark))
-  claim if assemble(weights, rates) returns recording {
+  require weights.rows.has(mark)
+    or (rates is :logged(log) and log.rows.has(mark))
+    or (boluses is some(log) and log.rows.has(mark))
+  claim if assemble(weights, rates, boluses: boluses) returns recording {
     is_broken_in(recording.weighings.readings, second_of(mark.ms, origin(weights)))
   }
 }
@@ -158,9 +211,15 @@ spec fn logged_rate(rows: [Row], start: Int, second: Seconds) -> Dose {
   logged_rate(rows[..rows.size - 1], start, second)
 }
 
-// The times of the resets that are marked in a second file.
-spec fn notes(weights: Log, rates: Rates) -> [Int] {
-  :logged(log) = rates else return []
+// The times of the resets that are marked in the other files.
+spec fn notes(weights: Log, rates: Rates, boluses: Frozen<Log>?) -> [Int] {
+  (
+    (if rates is :logged(log) { notes_in(log, weights) } else { [] })
+      + (if boluses is some(log) { notes_in(log, weights) } else { [] })
+  ).sorted()
+}
+
+spec fn notes_in(log: Log, weights: Log) -> [Int] {
   if log.rows == weights.rows {
     []
   } else {

@@ -97,3 +97,47 @@ test "elapsed times are lined up if their dates agree to within a minute" {
   rates = "timestamp,time_s,rate_u_h\n2027-01-09 11:00:59,3600,1\n"
   expect assembled(weights, rates).schedule.start() == 3600
 }
+
+fn with_boluses(weights: Str, rates: Str, boluses: Str) -> Recording {
+  logged = Frozen.of(log.read("rates.csv", rates))
+  given = Frozen.of(log.read("boluses.csv", boluses))
+  assemble(log.read("weights.csv", weights), :logged(logged), boluses: given)
+}
+
+const one_rate = "time_s,rate_u_h\n0,1\n"
+
+test "boluses are lined up by their clock, up to the last weight and from 60 days before the first" {
+  boluses = "time_min,bolus_u\n-86391,9\n-86390,1\n10,2\n10.005,3\n70,4\n70.01,9\n"
+  expect with_boluses("time_s,weight_mg\n600,0\n4200,1\n", one_rate, boluses).boluses
+      .map(it => (it.time, it.dose / one_unit))
+    == [(-60 * day, 1), (0, 2), (0, 3), (3600, 4)]
+}
+
+test "a bolus isn't lost with a weight that shares a second" {
+  text = "time_s,weight_mg,rate_u_h,bolus_u\n0,1,1\n10,1\n10.2,1,,2\n20,1\n"
+  expect with_boluses(text, text, text).boluses == [Bolus { time: 10, dose: 2 * one_unit }]
+}
+
+test "resets may be noted in the files of rates and of boluses at once" {
+  expect marked_times(
+    with_boluses(
+      "time_s,weight_mg\n0,1\n10,1\n20,1\n30,1\n40,1\n",
+      "time_s,rate_u_h,event\n0,1\n35,,tare\n",
+      "time_s,bolus_u,event\n0,1\n5,,tare\n",
+    )
+  ) == [10, 40]
+}
+
+test "boluses are refused if their clock differs from that of the weights or of the rates" {
+  weights = "time_s,weight_mg\n0,1\n10,1\n"
+  expect with_boluses(
+    weights,
+    one_rate,
+    "timestamp,bolus_u\n2027-01-09 10:00:00,1\n",
+  ) fails Problem { .. }
+  expect with_boluses(
+    weights,
+    "timestamp,time_s,rate_u_h\n2027-01-09 10:00:00,0,1\n",
+    "timestamp,time_s,bolus_u\n2027-01-09 10:01:01,0,1\n",
+  ) fails Problem { .. }
+}

@@ -41,30 +41,48 @@ test "a date beside an elapsed time is used only to compare two files" {
   ]
 }
 
-type Content = weights | rates | both
+test "boluses go with the weights that they came with, and otherwise stay until they're replaced" {
+  all = "time_s,weight_mg,rate_u_h,bolus_u\n0,0,1,1\n"
+  pump = "time_s,rate_u_h,bolus_u,battery\n0,1,1,9\n"
+  expect unused_in([("a.csv", all), ("b.csv", both)])
+    == ["The weights, rates and boluses in a.csv aren't used, since b.csv replaced them."]
+  expect unused_in([("a.csv", all), ("p.csv", pump)]) == [
+    "The rates and boluses in a.csv aren't used, since p.csv replaced them.",
+    "The column “battery” in p.csv isn't used.",
+  ]
+  expect unused_in([("p.csv", pump), ("b.csv", both)]) == [
+    "The rates in p.csv aren't used, since b.csv replaced them.",
+    "The column “battery” in p.csv isn't used.",
+  ]
+}
+
+// Each number's three bits say whether a file has weights, rates and boluses.
+type Content = Int where 1 <= it <= 7
 type Contents = List<Content> where it.size <= 8
+
+fn holds(content: Content, part: Part) -> Bool { (content >> Int(part)) & 1 == 1 }
 
 test "nothing in any files is left out without a word" (contents: Contents, has_extra: Bool) {
   var picks = Picks()
   for i, content in contents {
-    (headings, cells) = match content {
-      :weights => ("weight_mg", "0")
-      :rates => ("rate_u_h", "1")
-      :both => ("weight_mg,rate_u_h", "0,1")
-    }
-
+    parts = Part.all.filter(part => holds(content, part))
+    headings = parts.map(part => ["weight_mg", "rate_u_h", "bolus_u"][Int(part)]).join(",")
+    cells = parts.map(_ => "1").join(",")
     extra = if has_extra { ",extra{i}" } else { "" }
     picks.add(Frozen.of(log.read("f{i}.csv", "time_s,{headings}{extra}\n0,{cells}\n")))
   }
 
-  // Each file's weights and rates are either used or said not to be, and never both.
+  // Each file's weights, rates and boluses are either used or said not to be, and never both.
   unused = picks.unused()
   for i, content in contents {
     name = "f{i}.csv"
-    (has_weights, has_rates) = (picks.weights?.name == some(name), picks.rates?.name == some(name))
+    is_used = [picks.weights, picks.rates, picks.boluses].map(it => it?.name == some(name))
     about = unused.filter(it => it.contains(" in {name}"))
-    expect about.any(it => it.contains("weights")) == (content != :rates and not has_weights)
-    expect about.any(it => it.contains("rates")) == (content != :weights and not has_rates)
-    expect about.any(it => it.contains("“extra{i}”")) == (has_extra and (has_weights or has_rates))
+    for part in Part.all {
+      expect about.any(it => it.contains(part.name))
+        == (holds(content, part) and not is_used[Int(part)])
+    }
+
+    expect about.any(it => it.contains("“extra{i}”")) == (has_extra and is_used.has(true))
   }
 }

@@ -69,6 +69,16 @@ pub fn of_recording(found: Analysis) -> Text {
     )
   }
 
+  var header: List<Text> = ["time_s", "weight_mg", "rate_u_h", "event"]
+  if not found.queue.turns.is_empty() {
+    header.push("bolus_u")
+    for edit row in rows { row.1.push("") }
+  }
+
+  for turn in found.queue.turns {
+    rows.push((turn.bolus.time, ["{turn.bolus.time}", "", "", "", in_units(turn.bolus.dose)]))
+  }
+
   rows.sort_by(((time, _)) => time)
-  written(["time_s", "weight_mg", "rate_u_h", "event"], rows.map(((_, cells)) => cells))
+  written(header, rows.map(((_, cells)) => cells))
 }

@@ -1,4 +1,4 @@
-import ../rules/analysis { Settings, analyze }
+import ../rules/analysis { Recording, Settings, analyze }
 import ../rules/funnel
 import ../samples/samples { Sample }
 import ./assembly
@@ -8,14 +8,15 @@ test "a sample that's written out and read back is the same recording" {
   bench = samples.bench_for(each(Sample.all))
   recording = bench.record()
   text = of_recording(analyze(recording, Settings { pulsing: bench.pulsing }))
-  found = log.read("sample.csv", text)
-  expect assembly.assemble(found, :logged(Frozen.of(found))) == recording
+  expect opened(text) == recording
 }
 
-fn analyzed(text: Str, settings: Settings) -> Analysis {
-  found = log.read("a.csv", text)
-  analyze(assembly.assemble(found, :logged(Frozen.of(found))), settings)
+fn opened(text: Str) -> Recording {
+  found = Frozen.of(log.read("a.csv", text))
+  assembly.assemble(found, :logged(found), boluses: found)
 }
+
+fn analyzed(text: Str, settings: Settings) -> Analysis { analyze(opened(text), settings) }
 
 // The pump is to give 1 U a minute, and gives 1, 0, 1 and 4.
 const uneven = "time_min,weight_ug,rate_u_h\n0,0,60\n1,9982\n2,9982\n3,19964\n4,59892\n"
@@ -38,4 +39,14 @@ test "each side of the funnel is written with its own window" {
 test "rates from before the first weight are still there when it's read back" {
   found = analyzed("time_s,weight_mg,rate_u_h\n0,,2\n50,,1\n100,0\n150,0\n", Settings {})
   expect analyzed(of_recording(found), Settings {}).pulses.map(pulse => pulse.due) == [30]
+}
+
+test "boluses are read back as they were logged, and not as they were queued" {
+  recording = opened("time_s,weight_mg,rate_u_h,bolus_u\n-5,,,0.001234\n0,0,1,50\n0,,,2\n10,0,,1\n")
+  expect recording.boluses.size == 4
+  expect opened(of_recording(analyze(recording, Settings {}))) == recording
+}
+
+test "a recording with no boluses has no column for them" {
+  expect of_recording(analyzed(uneven, Settings {})).lines()[0] == "time_s,weight_mg,rate_u_h,event"
 }
