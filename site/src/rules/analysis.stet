@@ -98,7 +98,7 @@ pub fn analyze(recording: Recording, settings: Settings) -> Analysis {
     by_hand: settings.resets_by_hand,
   }
 
-  estimate = evaporation.estimate(weighings, schedule, limits)
+  estimate = evaporation.estimate(weighings, schedule, limits, queue: queue)
   correction = Correction {
     evaporation: settings.evaporation else estimate?.rate else 0,
     strength: settings.strength,
@@ -143,7 +143,8 @@ spec fn has_true_points(found: Analysis, recording: Recording, settings: Setting
     and found.limits.by_hand == settings.resets_by_hand
     and found.limits.longest_gap == max(3 * weighings.usual_interval(), 60)
     and found.correction.strength == settings.strength
-    and found.estimate == evaporation.estimate(weighings, schedule, found.limits)
+    and found.estimate
+      == evaporation.estimate(weighings, schedule, found.limits, queue: found.queue)
     and found.correction.evaporation == (settings.evaporation else found.estimate?.rate else 0)
 }
 

@@ -82,3 +82,11 @@ pub fn Queue.commanded_by(self, time: Seconds) -> Dose {
   turn = @turns[count - 1]
   turn.earlier + min((tick - turn.start) / minute, turn.bolus.dose)
 }
+
+// Whether some time between these two is in a bolus, or less than `wait` after one.
+pub fn Queue.is_busy(self, from: Seconds, to: Seconds, wait: Seconds) -> Bool {
+  claim result == any turn in @turns { turn.from < to and from < turn.to + wait }
+
+  next = @turns.partition_point(turn => turn.to + wait <= from)
+  @turns.get(next) is some(turn) and turn.from < to
+}

@@ -1,4 +1,5 @@
 // Measures evaporation from the stretches in which the pump was stopped.
+import ./boluses { Queue }
 import ./breaks { Limits, break_at, is_broken }
 import ./median
 import ./readability
@@ -31,7 +32,12 @@ pub fn Estimate.roughness(self, strength: Strength, slowest_rate: Dose) -> Int? 
 }
 
 // Fits one slope to all the quiet stretches by least squares, or returns none if there are none.
-pub fn estimate(weighings: Weighings, schedule: Schedule, limits: Limits) -> Estimate? {
+pub fn estimate(
+  weighings: Weighings,
+  schedule: Schedule,
+  limits: Limits,
+  queue: Queue = Queue(),
+) -> Estimate? {
   // A stopped pump that leaks mustn't have its leak subtracted as "negative evaporation".
   claim if result is some(found) { found.rate >= 0 }
 
@@ -40,7 +46,7 @@ pub fn estimate(weighings: Weighings, schedule: Schedule, limits: Limits) -> Est
   }
 
   step = readability.of(weighings, limits)
-  stretches = quiet_stretches(weighings, schedule, limits, step)
+  stretches = quiet_stretches(weighings, schedule, queue, limits, step)
   if stretches.is_empty() { return none }
   var covariance = 0.0, variance = 0.0, seconds = 0, longest = 0
   for (first, last) in stretches {
@@ -66,6 +72,7 @@ pub fn estimate(weighings: Weighings, schedule: Schedule, limits: Limits) -> Est
 fn quiet_stretches(
   weighings: Weighings,
   schedule: Schedule,
+  queue: Queue,
   limits: Limits,
   step: Micrograms,
 ) -> List<(Int, Int)> {
@@ -74,7 +81,9 @@ fn quiet_stretches(
     (first, last) = stretch
     0 <= first < last < weighings.readings.size
       and weighings.readings[last].time - weighings.readings[first].time >= 600
-      and every i in first + 1..last + 1 { is_at_rest(weighings.readings, i, schedule, limits) }
+      and every i in first + 1..last + 1 {
+        is_at_rest(weighings.readings, i, schedule, queue, limits)
+      }
   }
 
   readings = weighings.readings
@@ -82,6 +91,11 @@ fn quiet_stretches(
     i > 0
       and break_at(weighings, i, limits) is none
       and is_stopped(schedule, readings[i - 1], readings[i])
+      and not queue.is_busy(
+        readings[i - 1].time,
+        readings[i].time,
+        max(queue.settling, settling_time),
+      )
   })
 
   jump = smallest_jump(weighings, is_idle, step)
@@ -89,7 +103,7 @@ fn quiet_stretches(
   var stretches = List<(Int, Int)>(), first = 0
   for i in 1..=readings.size {
     invariant 0 <= first < i and every other in first + 1..i {
-      other < readings.size and is_at_rest(readings, other, schedule, limits)
+      other < readings.size and is_at_rest(readings, other, schedule, queue, limits)
     }
 
     if i < readings.size
@@ -109,10 +123,19 @@ fn quiet_stretches(
 }
 
 // Whether there's no break just before this reading, and nothing was commanded from five minutes
-// before the one that it follows.
-spec fn is_at_rest(readings: [Reading], i: Int, schedule: Schedule, limits: Limits) -> Bool {
+// before the one that it follows, and no bolus was still settling.
+spec fn is_at_rest(
+  readings: [Reading],
+  i: Int,
+  schedule: Schedule,
+  queue: Queue,
+  limits: Limits,
+) -> Bool {
   not is_broken(readings, i, limits)
     and schedule.dose_by(readings[i - 1].time - 300) == schedule.dose_by(readings[i].time)
+    and every turn in queue.turns {
+      readings[i].time <= turn.from or readings[i - 1].time >= turn.to + max(queue.settling, 300)
+    }
 }
 
 fn is_stopped(schedule: Schedule, from: Reading, to: Reading) -> Bool {

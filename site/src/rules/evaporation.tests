@@ -1,3 +1,4 @@
+import ./boluses { Bolus }
 import ./helpers { usual_limits, weighed }
 import ./units { one_unit }
 
@@ -55,4 +56,17 @@ test roughness_of {
   :u100, 1_001_803 => some(10_000)
   :u100, 100_000   => some(100_180)
   :u500, 2_000_000 => some(25_045)
+}
+
+test "nor is a bolus's span used, or the five minutes after it" {
+  // The bolus is from 1,205 to 1,245 s. Its water creeps out too slowly to be a jump.
+  (settling, resumes) = each((120, 1550), (600, 1850))
+  weights = List.filled_by(361, i => -3 * i + 10 * (i - 120).clamp(0, resumes / 10 - 120))
+  queue = Queue.of([Bolus { time: 1205, dose: one_unit }], 1_500_000, settling)
+  expect estimate(weighed(weights), Schedule(), usual_limits, queue: queue) == some(Estimate {
+    rate: 1080,
+    seconds: 1200 + 3600 - resumes,
+    longest: 3600 - resumes,
+    step: 1,
+  })
 }

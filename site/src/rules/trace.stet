@@ -8,12 +8,14 @@ import ./weighings { Reading, Weighings }
 
 // A run is a stretch with no break in it, and `run_start` is the index of its first point. The
 // doses are running totals, so only a difference between two points of one run means anything.
+// `is_in_span` says that the time since the point before is part of a bolus's span.
 pub data Point {
   time: Seconds,
   weight: Micrograms,
   delivered: Dose,
   commanded: Dose,
   break_before: Break?,
+  is_in_span: Bool,
   run_start: Int,
 }
 
@@ -79,6 +81,8 @@ pub spec fn follows(
       and correction.strength.is_dose_of(point.delivered, reading.weight + evaporated)
       and point.commanded == schedule.dose_by(reading.time) + queue.dose_by(reading.time)
       and (point.break_before is not none) == is_broken(readings, i, limits)
+      and point.is_in_span
+        == (i > 0 and queue.is_busy(readings[i - 1].time, reading.time, queue.settling))
   }
 }
 
@@ -109,6 +113,8 @@ pub fn Trace.new(
       delivered: correction.delivered(reading),
       commanded: schedule.commanded_by(reading.time) + queue.commanded_by(reading.time),
       break_before,
+      is_in_span: i > 0
+        and queue.is_busy(weighings.readings[i - 1].time, reading.time, queue.settling),
       run_start,
     })
   }
@@ -131,8 +137,19 @@ pub spec fn is_index_at(index: Int, points: [Point], time: Seconds) -> Bool {
 // The time of the first reading at or after this time, or the time itself if there's none.
 pub fn Trace.read_by(self, time: Seconds) -> Seconds {
   claim result >= time and every point in @points { point.time < time or result <= point.time }
+  claim (any point in @points { point.time == result })
+    or (result == time and every point in @points { point.time < time })
 
   @points.get(@points.partition_point(point => point.time < time))?.time else time
+}
+
+// The time of the last reading at or before this time, or the time itself if there's none.
+pub fn Trace.read_before(self, time: Seconds) -> Seconds {
+  claim result <= time and every point in @points { point.time > time or point.time <= result }
+  claim (any point in @points { point.time == result })
+    or (result == time and every point in @points { point.time > time })
+
+  @points[..@points.partition_point(point => point.time <= time)].last()?.time else time
 }
 
 pub fn Trace.duration(self) -> Seconds { @points.last()?.time else 0 }
