@@ -63,6 +63,7 @@ pub fn of_roughness(share: Int) -> Text {
 pub fn of_pulse(pulse: Pulse) -> Text {
   if pulse.burst() is some(surplus) { return "Burst of {words.dose(surplus)} extra" }
   if pulse.verdict != :too_small { return "" }
+  if pulse.is_hidden() { return "During a bolus" }
   if pulse.size < pulse.resolution {
     return "The balance could only resolve {words.fine_dose(pulse.resolution)}"
   }

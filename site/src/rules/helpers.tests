@@ -1,4 +1,6 @@
 // Small recordings for the tests of the rules.
+import ./analysis { Analysis, Recording, Settings, analyze }
+import ./boluses { Bolus }
 import ./breaks { Limits }
 import ./commands { Command }
 import ./pulses { Search }
@@ -35,3 +37,34 @@ pub fn searched(weighings: Weighings, count: Int, last_digit: Dose = 100) -> Sea
   commands = List.filled_by(count, i => Command { due: (i + 1) * 180, size: 50_000 })
   pulses.find(traced(weighings, [(0, 1_000_000)]), commands, last_digit)
 }
+
+// The times of `count` drops, which come every `spacing` seconds after `start`.
+pub fn drops(start: Seconds, spacing: Seconds, count: Int) -> List<Seconds> {
+  List.filled_by(count, i => start + spacing * (i + 1))
+}
+
+// Two hours in which a drop of 0.05 U lands at each of these times.
+pub fn dropped(
+  landings: [Seconds],
+  boluses: [(Seconds, Dose)],
+  rates: [(Seconds, Dose)] = [(0, 1_000_000)],
+  interval: Seconds = 10,
+) -> Recording {
+  times = landings.sorted()
+  weights = List.filled_by(7200 / interval + 1, i => {
+    pulse_weight * times.partition_point(time => time <= i * interval)
+  })
+
+  Recording {
+    weighings: weighed(weights, interval: interval),
+    schedule: Schedule.of(rates),
+    boluses: boluses.map(((time, dose)) => Bolus { time, dose }),
+  }
+}
+
+pub fn analyzed(recording: Recording, settings: Settings = Settings {}) -> Analysis {
+  analyze(recording, settings) catch e { panic("{e.message}") }
+}
+
+// A dose to the nearest 0.001 U, as the page shows it.
+pub fn thousandths(dose: Dose) -> Int { (dose + 500).floor_div(1000) }

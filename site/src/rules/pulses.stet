@@ -36,6 +36,11 @@ pub type Pulse {
   // So a missed pulse always owes something, and is never a burst.
   claim @size >= 0
   claim if @verdict == :missed { 2 * @slot.gain < @size }
+  // A pulse that a bolus may have hidden is neither seen nor missed.
+  claim if @is_hidden() { @verdict == :too_small }
+
+// Whether it's taken to have landed in a bolus's span.
+pub fn Pulse.is_hidden(self) -> Bool { @slot.meets_span and 2 * @slot.gain < @size }
 
 // `lag` is how long after its command a drop usually lands. What lands before `from` or after `to`
 // belongs to a pulse outside the record.
@@ -192,16 +197,16 @@ pub spec fn is_fair(pulse: Pulse, points: [Point], last_digit: Dose) -> Bool {
     max(slot.fall, slot.rise - slot.gain)
   }
 
-  is_clear =
-    pulse.size >= 3 * noise and pulse.size >= 3 * last_digit and slot.last - slot.first >= 3
+  is_clear = pulse.size >= 3 * noise and pulse.size >= 3 * last_digit and slot.readings >= 3
   0 <= slot.first <= slot.last < points.size
     and pulse.resolution == 3 * max(noise, last_digit)
     and match pulse.verdict {
       // A pump isn't given credit for noise, or for water from a stop.
       :seen => is_clear and not pulse.is_mixed and 2 * min(slot.gain, slot.rise) >= pulse.size
-      // It isn't blamed for a reset, for noise, or for a pulse of which half arrived.
+      // It isn't blamed for a reset, for noise, for a bolus, or for a pulse of which half arrived.
       :missed => is_clear
         and slot.is_whole
+        and not slot.meets_span
         and is_unbroken(points, slot.first, slot.last)
         and 2 * (points[slot.last].delivered - points[slot.first].delivered) < pulse.size
       // And it isn't let off when the balance had a clear view, or denied what was plainly seen.
@@ -209,7 +214,7 @@ pub spec fn is_fair(pulse: Pulse, points: [Point], last_digit: Dose) -> Bool {
         or if 2 * min(slot.gain, slot.rise) >= pulse.size {
           pulse.is_mixed
         } else {
-          not slot.is_whole
+          not slot.is_whole or (slot.meets_span and 2 * slot.gain < pulse.size)
         }
     }
 }
@@ -267,7 +272,7 @@ fn judge(command: Command, slot: Slot, last_digit: Dose, trace: Trace, stops: St
     :too_small
   } else if 2 * min(slot.gain, slot.rise) >= command.size {
     if is_mixed { :too_small } else { :seen }
-  } else if slot.is_whole {
+  } else if slot.is_whole and not slot.meets_span {
     :missed
   } else {
     :too_small
@@ -282,7 +287,7 @@ fn noise_in(slot: Slot, size: Dose) -> Dose {
   if 2 * slot.gain >= size { slot.fall } else { max(slot.fall, slot.rise - slot.gain) }
 }
 
-pub fn is_crowded(slot: Slot) -> Bool { slot.last - slot.first < fewest_readings }
+pub fn is_crowded(slot: Slot) -> Bool { slot.readings < fewest_readings }
 
 // A slot beside a stop or an end of the record may be hours long, and a drop at its far end says
 // nothing about the pump's timing. So a lag counts only up to halfway to the nearer neighbor.
@@ -322,7 +327,7 @@ pub fn Pulse.burst(self) -> Dose? {
 }
 
 pub spec fn Pulse.surplus(self) -> Dose {
-  if @slot.last - @slot.first < 3 and @slot.commanded > @size {
+  if @slot.readings < 3 and @slot.commanded > @size {
     @slot.gain - @slot.commanded
   } else {
     @slot.gain - @size
@@ -331,7 +336,7 @@ pub spec fn Pulse.surplus(self) -> Dose {
 
 pub spec fn Pulse.is_burst(self) -> Bool {
   2 * @surplus() >= @resolution
-    and if @slot.last - @slot.first < 3 { @surplus() >= 2 * @size } else { 2 * @surplus() >= @size }
+    and if @slot.readings < 3 { @surplus() >= 2 * @size } else { 2 * @surplus() >= @size }
 }
 
 // What a missed pulse left undelivered.

@@ -20,10 +20,12 @@ pub type Sign {
 pub fn Sign.is_owed(self) -> Bool { @kind is :missed | :unresolved }
 pub fn Sign.is_burst(self) -> Bool { @kind is :burst | :stray }
 
-// The signs are in the order of their slots.
-pub fn of(pulses: [Pulse], strays: [Stray], points: [Point]) -> List<Sign> {
-  claim account_for(result, pulses, strays, points)
+// The signs are in the order of their slots. A pulse that's hidden by a bolus shows nothing either
+// way, so it has none, and can neither add to a stall nor end one.
+pub fn of(all: [Pulse], strays: [Stray], points: [Point]) -> List<Sign> {
+  claim account_for(result, all, strays, points)
 
+  pulses = all.filter(pulse => not pulse.is_hidden())
   var signs = List<Sign>(), taken = 0
   own = of_pulses(pulses, points)
   for i, sign in own {
@@ -44,9 +46,9 @@ pub fn of(pulses: [Pulse], strays: [Stray], points: [Point]) -> List<Sign> {
   signs + strays[taken..].map(of_stray)
 }
 
-// Whether each pulse and each stray has one sign.
+// Whether each pulse that isn't hidden, and each stray, has one sign.
 pub spec fn account_for(signs: [Sign], pulses: [Pulse], strays: [Stray], points: [Point]) -> Bool {
-  are_shown(signs.filter(it => it.kind != :stray), pulses, points)
+  are_shown(signs.filter(it => it.kind != :stray), pulses.filter(it => not it.is_hidden()), points)
     and signs.filter(it => it.kind == :stray) == strays.map(of_stray)
 }
 

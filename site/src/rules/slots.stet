@@ -9,12 +9,14 @@ import ./units { Dose, Seconds }
 const noise_margin = 10
 
 // What the balance showed from the point `first` to the point `last`, which are the last readings
-// by the times `from` and `to`.
+// by the times `from` and `to`. Its gain, its rises, its readings and its commanded dose all leave
+// out any part that's in a bolus's span.
 pub data Slot {
   from: Seconds,
   to: Seconds,
   first: Int,
   last: Int,
+  readings: Int,
   gain: Dose,
   // The dose that was commanded between those two readings.
   commanded: Dose,
@@ -25,9 +27,10 @@ pub data Slot {
   rise: Dose,
   // False if a break, or an end of the record, hides part of the slot.
   is_whole: Bool,
+  meets_span: Bool,
 }
 
-type Way = up | down
+pub type Way = up | up_outside_spans | down
 
 // The times that separate the slots, of which there's one more than there are pulses. `lag` is how
 // long after its command a drop usually lands.
@@ -95,11 +98,13 @@ pub fn observe(trace: Trace, from: Seconds, to: Seconds) -> Slot {
   require trace.points.size > 0 and from <= to
   claim result.from == from and result.to == to and is_true(result, trace.points)
 
-  // A whole slot has no break in it, and its gain is the difference between its two ends.
+  // A whole slot has no break in it, and with no span its gain is the difference between its ends.
   claim if result.is_whole {
-    is_unbroken(trace.points, result.first, result.last)
-      and result.gain == trace.points[result.last].delivered - trace.points[result.first].delivered
-      and result.gain <= result.rise
+    is_unbroken(trace.points, result.first, result.last) and result.gain <= result.rise
+  }
+
+  claim if result.is_whole and not result.meets_span {
+    result.gain == trace.points[result.last].delivered - trace.points[result.first].delivered
   }
 
   points = trace.points
@@ -107,19 +112,22 @@ pub fn observe(trace: Trace, from: Seconds, to: Seconds) -> Slot {
   last = trace.index_at(to)
   reach = if points[last].time < to { last + 1 } else { last }
   (before, after) = (max(first - noise_margin, 0), min(last + noise_margin, points.size - 1))
+  opening = if from < to { first } else { trace.index_at(to - 1) }
   Slot {
     from,
     to,
     first,
     last,
+    readings: points[first + 1..last + 1].count(point => not point.is_in_span),
     gain: gain(points, first, last),
-    commanded: points[last].commanded - points[first].commanded,
+    commanded: basal_dose(points, first, last),
     steepest: steepest(points, first, last),
     fall: largest_move(:down, points, before, after),
-    rise: largest_move(:up, points, first, last),
+    rise: largest_move(:up_outside_spans, points, first, last),
     is_whole: points[first].time <= from
       and reach < points.size
       and points[reach].run_start <= first,
+    meets_span: points[opening + 1..min(reach + 1, points.size)].any(point => point.is_in_span),
   }
 }
 
@@ -130,11 +138,21 @@ pub spec fn is_true(slot: Slot, points: [Point]) -> Bool {
     and is_index_at(first, points, from)
     and is_index_at(last, points, to)
     and slot.is_whole == is_in_view(points, from, to)
+    and slot.meets_span == meets_a_span(points, slot.opens_after(), to)
+    and slot.readings == points[first + 1..last + 1].count(point => not point.is_in_span)
     and slot.gain == gained(points, first, last)
-    and slot.commanded == points[last].commanded - points[first].commanded
+    and slot.commanded == commanded_outside_spans(points, first, last)
     and is_steepest(slot.steepest, points, first, last)
     and is_largest(slot.fall, :down, points, max(first - 10, 0), min(last + 10, points.size - 1))
-    and is_largest(slot.rise, :up, points, first, last)
+    and is_largest(slot.rise, :up_outside_spans, points, first, last)
+}
+
+// Pulses that are due in the same second can leave a slot no time at all, so it's given that second
+// to say whether it overlaps a span.
+pub fn Slot.opens_after(self) -> Seconds { min(@from, @to - 1) }
+
+spec fn meets_a_span(points: [Point], from: Seconds, to: Seconds) -> Bool {
+  any i in 1..points.size { points[i].is_in_span and from < points[i].time and points[i - 1].time < to }
 }
 
 // Whether the slot's gain could include water that landed before this time.
@@ -142,7 +160,7 @@ pub fn Slot.reaches_before(self, time: Seconds, points: [Point]) -> Bool {
   claim result == not is_all_after(self, time, points)
 
   for i in @first..@last {
-    if points[i].time < time and points[i + 1].break_before is none { return true }
+    if points[i].time < time and counts(points[i + 1]) { return true }
   }
 
   false
@@ -151,7 +169,7 @@ pub fn Slot.reaches_before(self, time: Seconds, points: [Point]) -> Bool {
 // Whether each rise that the slot counts is from a reading at or after this time.
 pub spec fn is_all_after(slot: Slot, time: Seconds, points: [Point]) -> Bool {
   every i in max(slot.first, 0)..min(slot.last, points.size - 1) {
-    points[i].time >= time or points[i + 1].break_before is not none
+    points[i].time >= time or points[i + 1].break_before is not none or points[i + 1].is_in_span
   }
 }
 
@@ -165,7 +183,8 @@ pub spec fn is_in_view(points: [Point], from: Seconds, to: Seconds) -> Bool {
     }
 }
 
-// What landed from the point `first` to the point `last`. The jump across a break isn't counted.
+// What landed from the point `first` to the point `last`. The jump across a break isn't counted,
+// and nor is the water in a span.
 pub spec fn gained(points: [Point], first: Int, last: Int) -> Dose {
   decreases last - first
 
@@ -182,8 +201,16 @@ pub proof fn gains_join(points: [Point], first: Int, middle: Int, last: Int) {
 }
 
 spec fn landed_before(points: [Point], i: Int) -> Dose {
-  if not (0 < i < points.size) or points[i].break_before is not none { return 0 }
+  if not (0 < i < points.size) or points[i].break_before is not none or points[i].is_in_span { return 0 }
   points[i].delivered - points[i - 1].delivered
+}
+
+spec fn commanded_outside_spans(points: [Point], first: Int, last: Int) -> Dose {
+  decreases last - first
+
+  if not (0 <= first < last < points.size) { return 0 }
+  commanded_outside_spans(points, first, last - 1)
+    + if points[last].is_in_span { 0 } else { points[last].commanded - points[last - 1].commanded }
 }
 
 spec fn is_steepest(time: Seconds, points: [Point], first: Int, last: Int) -> Bool {
@@ -197,38 +224,58 @@ spec fn is_steepest(time: Seconds, points: [Point], first: Int, last: Int) -> Bo
 
 // Whether the dose moved this way by just this much from one of these points to a later one, and
 // never by more. A move across a break doesn't count.
-spec fn is_largest(move: Dose, way: Way, points: [Point], first: Int, last: Int) -> Bool {
+pub spec fn is_largest(move: Dose, way: Way, points: [Point], first: Int, last: Int) -> Bool {
   0 <= first <= last < points.size
     and (any to in first..last + 1 {
       any from in first..to + 1 {
-        is_unbroken(points, from, to) and moved(way, points[from], points[to]) == move
+        is_unbroken(points, from, to) and moved(way, points, from, to) == move
       }
     })
     and every to in first..last + 1 {
       every from in first..to + 1 {
-        if is_unbroken(points, from, to) { moved(way, points[from], points[to]) <= move }
+        if is_unbroken(points, from, to) { moved(way, points, from, to) <= move }
       }
     }
 }
 
-spec fn moved(way: Way, from: Point, to: Point) -> Dose {
-  if way == :up { to.delivered - from.delivered } else { from.delivered - to.delivered }
+spec fn moved(way: Way, points: [Point], from: Int, to: Int) -> Dose {
+  if not (0 <= from <= to < points.size) { return 0 }
+  match way {
+    :up => points[to].delivered - points[from].delivered
+    :up_outside_spans => gained(points, from, to)
+    :down => points[from].delivered - points[to].delivered
+  }
 }
 
-// What the balance gained just before this point. Nothing is known to have landed during a break.
+// Nothing is known to have landed during a break, and what lands in a span is the bolus's.
+fn counts(point: Point) -> Bool { point.break_before is none and not point.is_in_span }
+
+// What the balance gained just before this point, if that counts.
 pub fn rise(points: [Point], i: Int) -> Dose {
-  if points[i].break_before is none { points[i].delivered - points[i - 1].delivered } else { 0 }
+  if counts(points[i]) { points[i].delivered - points[i - 1].delivered } else { 0 }
 }
 
 fn gain(points: [Point], first: Int, last: Int) -> Dose {
   require 0 <= first <= last < points.size
   claim result == gained(points, first, last)
-  claim if is_unbroken(points, first, last) {
+  claim if every i in first + 1..last + 1 { counts(points[i]) } {
     result == points[last].delivered - points[first].delivered
   }
 
   var total = 0
   for i in first..last { total += rise(points, i + 1) }
+
+  total
+}
+
+fn basal_dose(points: [Point], first: Int, last: Int) -> Dose {
+  require 0 <= first <= last < points.size
+  claim result == commanded_outside_spans(points, first, last)
+
+  var total = 0
+  for i in first..last {
+    if not points[i + 1].is_in_span { total += points[i + 1].commanded - points[i].commanded }
+  }
 
   total
 }
@@ -251,28 +298,33 @@ fn steepest(points: [Point], first: Int, last: Int) -> Seconds {
   points[best].time
 }
 
-fn largest_move(way: Way, points: [Point], first: Int, last: Int) -> Dose {
+pub fn largest_move(way: Way, points: [Point], first: Int, last: Int) -> Dose {
   require 0 <= first <= last < points.size
   claim is_largest(result, way, points, first, last)
 
-  var from = first, largest = 0
+  var move = 0, largest = 0
   for i in first + 1..last + 1 {
     // `largest` is the answer for the points that have been passed.
     invariant is_largest(largest, way, points, first, i - 1)
 
-    // Of the points since the last break, `from` is the one that a move this way is largest from.
-    invariant first <= from < i and is_unbroken(points, from, i - 1)
-    invariant every other in first..i {
-      if is_unbroken(points, other, i - 1) { moved(way, points[from], points[other]) >= 0 }
+    // Of the points since the last break, `move` is the largest move from any to the latest.
+    invariant any from in first..i {
+      is_unbroken(points, from, i - 1) and moved(way, points, from, i - 1) == move
     }
 
-    change = points[i].delivered - points[from].delivered
-    move = if way == :up { change } else { -change }
-    if points[i].break_before is not none or move < 0 {
-      from = i
-    } else {
-      largest = max(largest, move)
+    invariant every from in first..i {
+      if is_unbroken(points, from, i - 1) { moved(way, points, from, i - 1) <= move }
     }
+
+    change = points[i].delivered - points[i - 1].delivered
+    move += match way {
+      :up => change
+      :up_outside_spans => rise(points, i)
+      :down => -change
+    }
+
+    if points[i].break_before is not none or move < 0 { move = 0 }
+    largest = max(largest, move)
   }
 
   largest
