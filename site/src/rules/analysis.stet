@@ -2,6 +2,7 @@
 import ./boluses { Bolus, Queue, Settling, Speed }
 import ./breaks { Limits }
 import ./commands { Neighbors, Pulsing }
+import ./deliveries { Delivery }
 import ./episodes { Episode }
 import ./evaporation { Estimate }
 import ./funnel { Minutes, Side }
@@ -10,6 +11,7 @@ import ./readability
 import ./schedule { Schedule }
 import ./signs { Sign }
 import ./slots
+import ./spans
 import ./stops { Stops }
 import ./strays { Stray }
 import ./trace { Correction, Point, Trace, keeps_resets }
@@ -45,6 +47,7 @@ pub type Analysis {
   pub readonly pulses: List<Pulse>,
   pub readonly strays: List<Stray>,
   pub readonly episodes: List<Episode>,
+  pub readonly deliveries: List<Delivery>,
   signs: List<Sign>,
   limits: Limits,
   last_digit: Dose,
@@ -71,6 +74,7 @@ pub fn analyze(recording: Recording, settings: Settings) -> Analysis {
 
   claim if succeeds { has_true_points(result, recording, settings) }
   claim if succeeds { has_true_pulses(result, recording, settings) }
+  claim if succeeds { has_true_boluses(result) }
   claim if succeeds {
     strays.are_true(result.strays, result.pulses, result.trace.points, result.last_digit)
       and signs.account_for(result.signs, result.pulses, result.strays, result.trace.points)
@@ -113,6 +117,7 @@ pub fn analyze(recording: Recording, settings: Settings) -> Analysis {
   shown = signs.of(search.pulses, in_stops, trace.points)
   Analysis {
     episodes: episodes.find(trace, shown),
+    deliveries: deliveries.find(trace, spans.find(trace, queue), search.pulses, search.lag, last_digit),
     signs: shown,
     trace,
     schedule,
@@ -169,6 +174,13 @@ spec fn has_true_pulses(found: Analysis, recording: Recording, settings: Setting
     )
     and pulses.are_apart(found.pulses, found.trace.points)
     and pulses.is_within_reach(found.lag, found.pulses)
+}
+
+// Whether each bolus is in one row, which is fairly measured over its span.
+spec fn has_true_boluses(found: Analysis) -> Bool {
+  all = spans.find(found.trace, found.queue)
+  spans.are_true(all, found.trace, found.queue)
+    and deliveries.are_true(found.deliveries, all, found.pulses, found.lag, found.trace, found.last_digit)
 }
 
 pub fn Analysis.measure(self, scale: Scale) -> Measure {

@@ -68,3 +68,16 @@ pub fn analyzed(recording: Recording, settings: Settings = Settings {}) -> Analy
 
 // A dose to the nearest 0.001 U, as the page shows it.
 pub fn thousandths(dose: Dose) -> Int { (dose + 500).floor_div(1000) }
+
+// Adds `change` to each weight from `from` until `to`.
+pub fn nudged(recording: Recording, change: Int, from: Seconds, to: Seconds = 9999) -> Recording {
+  var weighings = Weighings()
+  for it in recording.weighings.readings {
+    weighings.add(Reading {
+      ..it,
+      weight: it.weight + if from <= it.time < to { change } else { 0 },
+    })
+  }
+
+  Recording { ..recording, weighings }
+}

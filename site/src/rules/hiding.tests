@@ -1,9 +1,8 @@
 // What becomes of the basal pulses, the stalls and the bursts around a bolus.
 import ./analysis { Analysis, Recording, Settings }
-import ./helpers { analyzed, dropped, drops, thousandths }
+import ./helpers { analyzed, dropped, drops, nudged, thousandths }
 import ./pulses { Tally, tally }
 import ./units { Seconds, one_unit }
-import ./weighings { Reading, Weighings }
 
 // The pulses at 1 U/h, but for those that are due from `from` to `to`.
 fn basal_without(from: Seconds, to: Seconds) -> List<Seconds> {
@@ -58,19 +57,6 @@ test "a bolus in a long stop isn't a burst, though a drop after its span is" {
   found = analyzed(dropped(landings, [(3650, 2 * one_unit)], rates: rates))
   expect outline(found) == [(0, 50)] and found.episodes[0].start == 3860
   expect tally(found.pulses).seen == 20
-}
-
-// Adds `change` to each weight from `from` until `to`.
-fn nudged(recording: Recording, change: Int, from: Seconds, to: Seconds = 9999) -> Recording {
-  var weighings = Weighings()
-  for it in recording.weighings.readings {
-    weighings.add(Reading {
-      ..it,
-      weight: it.weight + if from <= it.time < to { change } else { 0 },
-    })
-  }
-
-  Recording { ..recording, weighings }
 }
 
 test "a pulse that comes in two parts, one on each side of a short span, is seen" {

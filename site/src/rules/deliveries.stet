@@ -1,0 +1,158 @@
+// What each bolus delivered.
+import ./breaks { Break }
+import ./pulses { Pulse, Verdict, clearance }
+import ./slots { Slot }
+import ./spans { BolusSpan }
+import ./trace { Point, Trace }
+import ./units { Dose, Seconds }
+import ./windows { whole }
+
+// A bolus's figure, or the reason that it has none. `faint` has the smallest dose that the balance
+// could resolve at the time.
+pub type Outcome = measured(Dose) | broken(Break) | cut_short | faint(Dose)
+
+// One row of the boluses. `hidden` is the dose of the basal pulses that come off it.
+pub data Delivery { span: BolusSpan, hidden: Dose, outcome: Outcome }
+
+pub fn Delivery.dose(self) -> Dose? {
+  if @outcome is :measured(dose) { dose } else { none }
+}
+
+pub fn Delivery.verdict(self) -> Verdict {
+  claim (result == :too_small) == (@outcome is not :measured(_))
+  claim if @outcome is :measured(dose) { (result == :seen) == (2 * dose >= @span.dose) }
+
+  dose = @dose() else return :too_small
+  if 2 * dose >= @span.dose { :seen } else { :missed }
+}
+
+pub fn Delivery.surplus(self) -> Dose? { (try @dose()) - @span.dose }
+
+// The error as a share of the commanded dose.
+pub fn Delivery.error(self) -> Int? { (try @surplus()) * whole / @span.dose }
+
+// `lag` is how long after its command a pulse usually lands.
+pub fn find(
+  trace: Trace,
+  spans: [BolusSpan],
+  pulses: [Pulse],
+  lag: Seconds,
+  last_digit: Dose,
+) -> List<Delivery> {
+  require trace.points.size > 0
+  claim are_true(result, spans, pulses, lag, trace, last_digit)
+
+  var hidden = List.filled(spans.size, 0)
+  for pulse in pulses {
+    if pulse.is_hidden() { hidden[nearest(spans, pulse, lag)] += pulse.size }
+  }
+
+  List.filled_by(spans.size, i => {
+    Delivery {
+      span: spans[i],
+      hidden: hidden[i],
+      outcome: outcome_of(spans[i], hidden[i], trace, last_digit),
+    }
+  })
+}
+
+// Whether each span has one row with a fair outcome, and each hidden pulse comes off just one.
+pub spec fn are_true(
+  rows: [Delivery],
+  spans: [BolusSpan],
+  pulses: [Pulse],
+  lag: Seconds,
+  trace: Trace,
+  last_digit: Dose,
+) -> Bool {
+  rows.size == spans.size and every i, row in rows {
+    row.span == spans[i]
+      and row.hidden == pulses.sum(it => if it.is_hidden() and nearest(spans, it, lag) == i {
+        it.size
+      } else {
+        0
+      })
+      and is_fair(row.outcome, row.span, row.hidden, trace, last_digit)
+  }
+}
+
+// Of the spans that a hidden pulse's slot overlaps, the one that's nearest to when it would land.
+fn nearest(spans: [BolusSpan], pulse: Pulse, lag: Seconds) -> Int {
+  first = spans.partition_point(span => span.to <= pulse.slot.opens_after())
+  end = spans.partition_point(span => span.from < pulse.slot.to)
+  found = spans[first..end].find_min_by(span => distance(span, pulse.due + lag))
+  first + (found else panic("a hidden pulse's slot overlaps a span"))
+}
+
+fn distance(span: BolusSpan, time: Seconds) -> Seconds {
+  max(max(span.from - time, time - span.to), 0)
+}
+
+fn outcome_of(span: BolusSpan, hidden: Dose, trace: Trace, last_digit: Dose) -> Outcome {
+  require trace.points.size > 0
+  claim is_fair(result, span, hidden, trace, last_digit)
+
+  (points, slot) = (trace.points, slots.observe(trace, span.from, span.to))
+  for i in slot.first..slot.last {
+    if points[i + 1].break_before is some(kind) { return :broken(kind) }
+  }
+
+  if not slot.is_whole { return :cut_short }
+  gain = points[slot.last].delivered - points[slot.first].delivered
+  dose = max(gain - hidden, 0)
+
+  // As with a pulse, two unlucky readings at the ends may have hidden a bolus that seems missing.
+  var noise = slot.fall
+  if 2 * dose < span.dose {
+    noise = max(noise, slots.largest_move(:up, points, slot.first, slot.last) - gain)
+  }
+
+  resolution = clearance * max(noise, last_digit)
+  if span.dose < resolution { :faint(resolution) } else { :measured(dose) }
+}
+
+// A bolus has a figure just if its span is wholly in view, and it's clear of the noise and the
+// balance's step. The figure is what the span gained, less what's hidden there.
+spec fn is_fair(
+  outcome: Outcome,
+  span: BolusSpan,
+  hidden: Dose,
+  trace: Trace,
+  last_digit: Dose,
+) -> Bool {
+  points = trace.points
+  if not slots.is_in_view(points, span.from, span.to) {
+    return match outcome {
+      :broken(kind) => any point in points {
+        span.from < point.time <= span.to and point.break_before == some(kind)
+      }
+      :cut_short => span.from < points[0].time or span.to > points[points.size - 1].time
+      else => false
+    }
+  }
+
+  (first, last) = (trace.index_at(span.from), trace.index_at(span.to))
+  gain = points[last].delivered - points[first].delivered
+  dose = max(gain - hidden, 0)
+  fall = slots.largest_move(:down, points, max(first - 10, 0), min(last + 10, points.size - 1))
+  rise = slots.largest_move(:up, points, first, last)
+  least = 3 * max(last_digit, if 2 * dose >= span.dose { fall } else { max(fall, rise - gain) })
+  match outcome {
+    :measured(found) => span.dose >= least and found == dose
+    :faint(resolution) => span.dose < least and resolution == least
+    else => false
+  }
+}
+
+// The errors of the rows that have one, as shares.
+pub data Spread { mean: Int, lowest: Int, highest: Int }
+
+pub fn spread(rows: [Delivery]) -> Spread? {
+  errors = rows.filter_map(row => row.error())
+  (lowest, highest) = (try errors.min(), try errors.max())
+  Spread { mean: errors.sum() / errors.size, lowest, highest }
+}
+
+pub fn count(rows: [Delivery], verdict: Verdict) -> Int {
+  rows.count(row => row.verdict() == verdict)
+}
