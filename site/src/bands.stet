@@ -45,13 +45,7 @@ pub view Breaks(across: Axis) {
         to={found.to}
       >
         if @shown.size <= most_labels {
-          <span>
-            match found.kind {
-              :gap => "gap"
-              :knock => "knock"
-              else => "reset"
-            }
-          </span>
+          <span>{found.kind.noun()}</span>
         }
       </Band>
     }

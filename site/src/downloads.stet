@@ -15,6 +15,11 @@ pub view DownloadMenu() {
     <menus.MenuItem on.click={save("pulses", reports.of_pulses(study.found))}>
       "Every pulse, as CSV"
     </menus.MenuItem>
+    if study.has_boluses {
+      <menus.MenuItem on.click={save("boluses", reports.of_boluses(study.found))}>
+        "The boluses, as CSV"
+      </menus.MenuItem>
+    }
     <menus.MenuItem on.click={save("recording", reports.of_recording(study.found))}>
       "The recording, as CSV"
     </menus.MenuItem>

@@ -1,15 +1,8 @@
-import test_tabs { BrowserTab, wait }
+import test_tabs
 import ./jam { jam_tab }
+import ./logs { download }
 
 with test_tabs
-
-fn download(tab: BrowserTab, item: Str) -> (Text, List<Text>) {
-  tab.click("Download")
-  tab.click(item)
-  wait(2s)
-  file = tab.downloads().last() else panic("nothing was downloaded")
-  (file.name, file.text().lines().map(line => "{line}"))
-}
 
 test "the funnel's file has each extreme with its window" {
   (name, lines) = download(jam_tab(), "The funnel, as CSV")

@@ -1,4 +1,5 @@
 // Says in words what was found.
+import ./rules/deliveries { Delivery }
 import ./rules/episodes { Episode, Stall }
 import ./rules/funnel { Side }
 import ./rules/pulses { Pulse, is_crowded }
@@ -64,14 +65,23 @@ pub fn of_pulse(pulse: Pulse) -> Text {
   if pulse.burst() is some(surplus) { return "Burst of {words.dose(surplus)} extra" }
   if pulse.verdict != :too_small { return "" }
   if pulse.is_hidden() { return "During a bolus" }
-  if pulse.size < pulse.resolution {
-    return "The balance could only resolve {words.fine_dose(pulse.resolution)}"
-  }
-
+  if pulse.size < pulse.resolution { return of_resolution(pulse.resolution) }
   if pulse.slot.is_whole and is_crowded(pulse.slot) { return "Too few readings between pulses" }
   if pulse.is_mixed {
     return "Too few readings to tell it from water in the stop before"
   }
 
   "Hidden by a break or an end of the record"
+}
+
+fn of_resolution(smallest: Dose) -> Text { "The balance could only resolve {words.fine_dose(smallest)}" }
+
+// Why a bolus couldn't be resolved. This is empty for one that was.
+pub fn of_bolus(delivery: Delivery) -> Text {
+  match delivery.outcome {
+    :measured(_) => ""
+    :broken(kind) => "A {kind.noun()} cuts its span"
+    :cut_short => "An end of the record cuts its span"
+    :faint(smallest) => of_resolution(smallest)
+  }
 }

@@ -1,5 +1,5 @@
 // Made-up logs for page tests, and ways to read back what the page says of them.
-import test_tabs { BrowserTab, css, open_tab, role }
+import test_tabs { BrowserTab, css, open_tab, role, wait }
 import ./jam { drop }
 
 // Two hours of readings. `cells` gives what follows the time in each row.
@@ -28,4 +28,37 @@ pub fn rows(tab: BrowserTab, list: Str) -> List<Text> {
 
   // An empty list has one cell, which says so.
   if cells.size < width { [] } else { cells.chunks(width).list().map(row => row.join("|")) }
+}
+
+// The name and the lines of the file that this item of the menu gives.
+pub fn download(tab: BrowserTab, item: Str) -> (Text, List<Text>) {
+  tab.click("Download")
+  tab.click(item)
+  wait(2s)
+  file = tab.downloads().last() else panic("nothing was downloaded")
+  (file.name, file.text().lines().map(line => "{line}"))
+}
+
+// The steady log, with a drop at each of `landings` too. Each of `boluses` is a time and its cell.
+pub fn bolus_csv(landings: [Int], boluses: [(Int, Str)] = [(3650, "2")], skipped: [Int] = []) -> Text {
+  csv_of("weight_ug,rate_u_h,bolus_u", time => {
+    extra = landings.count(it => it <= time) - skipped.count(it => it <= time)
+    "{steady(time) + 499 * extra},1,{boluses.first_where(((at, _)) => at == time)?.1 else ""}"
+  })
+}
+
+// The times of the first drops of a bolus that's logged at 3,650 s.
+pub fn bolus_drops(count: Int) -> List<Int> { List.filled_by(count, i => 3652 + 2 * i) }
+
+// The greatest shortfall and excess at this length.
+pub fn extremes(tab: BrowserTab, length: Str) -> List<Text> {
+  ["shortfall", "excess"].map(side => {
+    tab.attribute(css("[aria-label='Greatest {side} in {length}']"), "aria-description") else "none"
+  })
+}
+
+// The longest window that's plotted.
+pub fn longest(tab: BrowserTab) -> Text {
+  row = rows(tab, "Windows").last_where(it => not it.contains("No complete window")) else return "none"
+  row.cut('|').0
 }

@@ -38,6 +38,7 @@ live usual_rungs = funnel.usual_rungs(@found.trace, @measure)
 // A length that was typed has a rung for as long as it's chosen.
 pub live rungs = funnel.with_length(@usual_rungs, @choice.minutes, @found.trace, @measure)
 
+pub live has_boluses = not @found.deliveries.is_empty()
 pub live breaks = @found.trace.interruptions()
 pub live duration = @found.trace.duration()
 

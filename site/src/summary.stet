@@ -36,6 +36,7 @@ pub view Summary() {
     <dl class="figures">
       <Overall/>
       <Verdicts/>
+      <MissedBoluses/>
       <Figure
         label="Evaporation subtracted"
         figure={evaporation_figure(study.found, @measured)}
@@ -80,8 +81,19 @@ view Verdicts() {
     "in {@stalls.with_noun("stall", "stalls")}"
   </Figure>
   <Figure label="Too small to resolve" figure={@tally.too_small.with_commas()}>
-    "for noise or breaks"
+    if study.has_boluses { "for noise, breaks or boluses" } else { "for noise or breaks" }
   </Figure>
+}
+
+view MissedBoluses() {
+  live missed = study.found.deliveries.filter(row => row.verdict() == :missed)
+
+  if @missed.first() is some(first) {
+    <Figure label="Boluses missed" figure={@missed.size.with_commas()} class="shortfall">
+      if @missed.size > 1 { "first " }
+      "{words.dose(first.span.dose)} at {words.exact_clock(first.span.time)}"
+    </Figure>
+  }
 }
 
 fn evaporation_figure(found: Analysis, measured: Estimate?) -> Text {

@@ -41,7 +41,10 @@ pub fn error(amount: Int, scale: Scale) -> Text {
 // The time since the first reading, in hours and minutes.
 pub fn clock(time: Seconds) -> Text { "{time / hour}:{(time % hour / minute).zero_pad(2)}" }
 
-pub fn exact_clock(time: Seconds) -> Text { "{clock(time)}:{(time % minute).zero_pad(2)}" }
+// A bolus may be logged before the first reading, and then its time has a minus sign.
+pub fn exact_clock(time: Seconds) -> Text {
+  "{if time < 0 { "−" } else { "" }}{clock(time.abs())}:{(time.abs() % minute).zero_pad(2)}"
+}
 
 // A length of time, in its two largest units. A day on its own is "24 h".
 pub fn length(seconds: Seconds) -> Text {
@@ -64,7 +67,7 @@ expect [error(-whole, :percent), error(499, :percent), error(500, :percent)]
   == ["−100.0%", "0.0%", "+0.1%"]
 
 expect [brief(25_000, 1_000_000), brief(-2000, 1000)] == ["0.025", "−2"]
-expect exact_clock(26 * hour + 65) == "26:01:05"
+expect exact_clock(26 * hour + 65) == "26:01:05" and exact_clock(-65) == "−0:01:05"
 
 expect [length(59), length(90), length(5400), length(day), length(3 * day)]
   == ["59 s", "1 min 30 s", "1 h 30 min", "24 h", "3 days"]

@@ -7,6 +7,7 @@ import ../rules/units { Dose, milligram, one_unit }
 import ../rules/windows { Scale, whole }
 
 fn in_units(dose: Dose) -> Text { (F64(dose) / F64(one_unit)).to_fixed(6) }
+fn in_percent(share: Int) -> Text { (F64(share) * 100.0 / F64(whole)).to_fixed(4) }
 
 fn written(header: [Text], rows: [List<Text>]) -> Text {
   var writer = csv.Writer.for_programs(',')
@@ -22,12 +23,7 @@ pub fn of_funnel(found: Analysis, rungs: [Rung], scale: Scale) -> Text {
     for side in Side.all {
       window = rung.window(side) else continue
       (from, to) = (found.trace.points[window.first], found.trace.points[window.last])
-      error = if scale == :units {
-        in_units(window.error)
-      } else {
-        (F64(window.error) * 100.0 / F64(whole)).to_fixed(4)
-      }
-
+      error = if scale == :units { in_units(window.error) } else { in_percent(window.error) }
       rows.push([
         "{rung.minutes}", "{side.name}", error, "{from.time}", "{to.time}",
         in_units(to.commanded - from.commanded), in_units(to.delivered - from.delivered),
@@ -50,6 +46,22 @@ pub fn of_pulses(found: Analysis) -> Text {
     findings.of_pulse(pulse),
   ])
   written(["due_s", "verdict", "commanded_u", "landed_u", "remark"], rows)
+}
+
+pub fn of_boluses(found: Analysis) -> Text {
+  rows: List<List<Text>> = found.deliveries.map(row => [
+    "{row.span.time}",
+    "{row.span.count}",
+    "{row.verdict().name}",
+    in_units(row.span.dose),
+    row.dose().map(dose => in_units(dose)) else "",
+    row.surplus().map(dose => in_units(dose)) else "",
+    row.error().map(share => in_percent(share)) else "",
+    "{row.span.from}",
+    "{row.span.to}",
+    findings.of_bolus(row),
+  ])
+  written(["logged_s", "boluses", "verdict", "commanded_u", "delivered_u", "error_u", "error_percent", "from_s", "to_s", "remark"], rows)
 }
 
 // The page can open this again. It has the resets that were marked, in the log or by hand.

@@ -14,6 +14,12 @@ pub table Break | reason: Str {
   knock         | "A knock: the weight rose just before or after a fall that nobody marked."
 }
 
+pub table Break.noun(self) -> Str {
+  :gap => "gap"
+  :knock => "knock"
+  else => "reset"
+}
+
 // This is a third of a full reservoir. A rise like it is the beaker being put back or topped up.
 const largest_rise: Micrograms = 1_000_000
 

@@ -5,7 +5,7 @@ import ../study
 import ../viewport
 import ../words
 
-pub view Jump(from: Seconds, to: Seconds, pointed: Seconds? = none) {
+pub view Jump(from: Seconds, to: Seconds, pointed: Seconds? = none, label: Seconds? = none) {
   <button
     class="link row-link"
     on.click={
@@ -14,6 +14,6 @@ pub view Jump(from: Seconds, to: Seconds, pointed: Seconds? = none) {
       Window.scroll_into_view("stretch")
     }
   >
-    {words.exact_clock(from)}
+    {words.exact_clock(label else from)}
   </button>
 }

@@ -1,0 +1,144 @@
+// A bolus of 2 U is logged at 1:00:50 in the steady log, and is 40 drops when it's flawless.
+import test_tabs { BrowserTab, css, open_tab, role, wait }
+import ./jam { drop }
+import ./logs {
+  bolus_csv, bolus_drops, counts, csv_of, download, extremes, longest, rows, steady, tab_with,
+}
+
+with test_tabs
+
+const flawless_row = "1:00:50|1|Seen|2.000 U|2.000 U|0.000 U|0.0%|"
+
+// The three counts, and the mean, lowest and highest error.
+fn totals(tab: BrowserTab) -> List<Text> {
+  tab.click(role(:tab, "Boluses"))
+  tab.texts(css(".lists .figure"))
+}
+
+fn check_flawless_basal(tab: BrowserTab) {
+  expect counts(tab) == ["39", "0", "1"] and rows(tab, "Stalls and bursts").is_empty()
+  expect rows(tab, "Pulses")[20] == "1:03:00|21|Too small to resolve|0.050 U|–|During a bolus"
+}
+
+fn check_flawless(tab: BrowserTab, row: Str = flawless_row) {
+  expect rows(tab, "Boluses") == [row] and totals(tab) == ["1", "0", "0", "0.0%", "0.0%", "0.0%"]
+  check_flawless_basal(tab)
+  expect tab.texts(css(".summary dd"))[..2] == ["0.0%", "3.999 U of 4.000 U"]
+  expect extremes(tab, "30 min") + extremes(tab, "1 h") == ["0.0%", "0.0%", "0.0%", "0.0%"]
+  expect not tab.is_visible("Boluses missed")
+}
+
+test "a flawless bolus is seen, and is no burst or excess" {
+  check_flawless(tab_with(bolus_csv(bolus_drops(40))))
+}
+
+test "the same comes of a bolus in a file of its own" {
+  tab = open_tab("/")
+  drop(tab, "log.csv", bolus_csv(bolus_drops(40), boluses: []))
+  drop(tab, "boluses.csv", "time_s,bolus_u\n3650,2\n")
+  jam.analyze(tab)
+  check_flawless(tab)
+}
+
+test "and of downloading the recording and opening it again" {
+  set_time_limit(2m)
+  tab = tab_with(bolus_csv(bolus_drops(40)))
+  drop(tab, "again.csv", download(tab, "The recording, as CSV").1.join("\n"))
+  jam.analyze(tab)
+  expect tab.texts(css(".summary h2")) == ["again.csv"]
+  check_flawless(tab)
+}
+
+test "a short bolus is measured, and counts in the funnel" {
+  tab = tab_with(bolus_csv(bolus_drops(30)))
+  expect rows(tab, "Boluses") == ["1:00:50|1|Seen|2.000 U|1.500 U|−0.500 U|−25.0%|"]
+  expect [extremes(tab, "30 min")[0], extremes(tab, "1 h")[0]] == ["−50.0%", "−16.7%"]
+}
+
+test "a bolus that never came is missed, and is in the summary" {
+  tab = tab_with(bolus_csv([]))
+  expect rows(tab, "Boluses") == ["1:00:50|1|Missed|2.000 U|0.000 U|−2.000 U|−100.0%|"]
+  expect totals(tab) == ["0", "1", "0", "−100.0%", "−100.0%", "−100.0%"]
+  check_flawless_basal(tab)
+  expect tab.texts(css(".summary .shortfall > *")) == ["Boluses missed", "1", "2.000 U at 1:00:50"]
+}
+
+test "water after the span is a burst, unless the settling time takes it in" {
+  tab = tab_with(bolus_csv(bolus_drops(30) + List.filled(10, 4000)))
+  expect rows(tab, "Boluses")[0].contains("|2.000 U|1.500 U|")
+  expect rows(tab, "Stalls and bursts")
+    == ["1:06:40|0|0.000 U|–|1|0.500 U|0.500 U|+0.500 U|Mark as a reset"]
+  tab.click("Settings")
+  tab.type("Settling time (s)", "300")
+  tab.click("Apply")
+  expect rows(tab, "Boluses") == [flawless_row] and rows(tab, "Stalls and bursts").is_empty()
+  expect counts(tab) == ["38", "0", "2"]
+}
+
+test "a stall before a bolus is repaid by a burst after it" {
+  tab = tab_with(bolus_csv(bolus_drops(40) + [4140, 4140], skipped: [3240, 3420]))
+  expect rows(tab, "Boluses") == [flawless_row] and counts(tab) == ["37", "2", "1"]
+
+  // The burst is at 1:09:00.
+  expect rows(tab, "Stalls and bursts") == ["0:54:00|2|0.100 U|15 min|1|0.100 U|0.100 U|0.000 U|"]
+}
+
+test "but not by water in its span" {
+  tab = tab_with(bolus_csv(bolus_drops(42), skipped: [3240, 3420]))
+  expect rows(tab, "Boluses") == ["1:00:50|1|Seen|2.000 U|2.100 U|+0.100 U|+5.0%|"]
+  expect rows(tab, "Stalls and bursts") == ["0:54:00|2|0.100 U|–|0|–|0.000 U|−0.100 U|"]
+}
+
+test "a tare in the span leaves the bolus with no figure" {
+  tab = tab_with(csv_of("weight_ug,rate_u_h,bolus_u,event", time => {
+    count = bolus_drops(40).count(it => it <= time) - if time >= 3700 { 45 } else { 0 }
+    "{steady(time) + 499 * count},1,{if time == 3650 { 2 } else { 0 }},{if time == 3700 { "tare" } else { "" }}"
+  }))
+
+  expect rows(tab, "Boluses")
+    == ["1:00:50|1|Too small to resolve|2.000 U|–|–|–|A reset cuts its span"]
+  expect totals(tab) == ["0", "0", "1", "–", "–", "–"]
+  expect rows(tab, "Stalls and bursts").is_empty() and longest(tab) == "1 h"
+}
+
+test "a bolus that waits for another is measured with it" {
+  set_time_limit(2m)
+  tab = tab_with(bolus_csv(bolus_drops(40), boluses: [(3650, "1"), (3660, "1")]))
+  check_flawless(tab, row: "1:00:50|2|Seen|2.000 U|2.000 U|0.000 U|0.0%|")
+  expect rows(tab, "Windows") == rows(tab_with(bolus_csv(bolus_drops(40))), "Windows")
+}
+
+test "a column of blanks and zeros is no boluses, and has no list" {
+  tab = tab_with(bolus_csv(bolus_drops(40)))
+  tab.click(role(:tab, "Boluses"))
+  drop(tab, "none.csv", bolus_csv([], boluses: [(0, "0"), (3650, "0.0")]))
+  jam.analyze(tab)
+  expect tab.texts(css(".summary .figure"))[..4] == ["0.0%", "40", "0", "0"]
+  expect tab.texts(role(:tab)) == ["Stalls and bursts", "Pulses", "Windows", "Resets and gaps"]
+  expect tab.is_visible("No missed pulses or bursts were found.")
+}
+
+test "a row leads to its span, and one that's logged before the record has its own time" {
+  tab = open_tab("/")
+  drop(tab, "log.csv", bolus_csv(bolus_drops(40), boluses: []))
+  drop(tab, "boluses.csv", "time_s,bolus_u\n-30,1\n3651,2\n")
+  jam.analyze(tab)
+  expect rows(tab, "Boluses")[0]
+    == "−0:00:30|1|Too small to resolve|1.000 U|–|–|–|An end of the record cuts its span"
+  tab.click("1:00:51")
+  wait(1s)
+  expect tab.texts(css(".pulses .rule-across")) == ["0:55", "1:00", "1:05", "1:10"]
+}
+
+test "the list's file has each row with its span" {
+  tab = tab_with(bolus_csv(bolus_drops(30), boluses: [(3650, "2"), (7200, "1")]))
+  expect download(tab, "The boluses, as CSV")
+    == (
+      "log boluses.csv",
+      [
+        "logged_s,boluses,verdict,commanded_u,delivered_u,error_u,error_percent,from_s,to_s,remark",
+        "3650,1,seen,2.000000,1.499690,-0.500310,-25.0155,3650,3850,",
+        "7200,1,too_small,1.000000,,,,7200,7360,An end of the record cuts its span",
+      ],
+    )
+}
