@@ -37,7 +37,9 @@ pub view FunnelCard() {
     </header>
     <Funnel/>
     <footer>
-      <AnyLength/> if study.scale == :percent { <Target/> }
+      <AnyLength/>
+      if study.has_boluses { <BasalOnly/> }
+      if study.scale == :percent { <Target/> }
     </footer>
   </section>
 }
@@ -130,6 +132,18 @@ view AnyLength() {
     />
     <button class="small">"Show"</button>
   </form>
+}
+
+view BasalOnly() {
+  <label data-tip="Leave out every window that overlaps a bolus's span">
+    <input
+      type="checkbox"
+      role="switch"
+      checked={study.is_basal_only}
+      on.change={study.set_basal_only(checked)}
+    />
+    "Basal only"
+  </label>
 }
 
 view Target() {

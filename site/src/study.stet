@@ -25,6 +25,7 @@ const first_choice = Choice { minutes: 60, side: :shortfall }
 
 pub var current = of_sample(:sticky)
 pub var scale = Scale.percent
+pub var is_basal_only = false
 pub var choice = first_choice
 
 // This counts a point that's chosen again too, since that should bring its window back into view.
@@ -32,7 +33,7 @@ pub var choices_made = 0
 pub var recordings_opened = 0
 
 pub live found = @current.analysis
-live measure = @found.measure(@scale)
+live measure = @found.measure(@scale, is_basal_only: @is_basal_only)
 live usual_rungs = funnel.usual_rungs(@found.trace, @measure)
 
 // A length that was typed has a rung for as long as it's chosen.
@@ -95,6 +96,11 @@ pub fn set_scale(wanted: Scale) {
   choose(@choice)
 }
 
+pub fn set_basal_only(is_on: Bool) {
+  @is_basal_only = is_on
+  choose(nearest_usable(@choice))
+}
+
 pub fn open_sample(sample: Sample) { begin(of_sample(sample)) }
 
 // If the recording is refused, the one that's open stays.
@@ -118,6 +124,7 @@ pub fn mark_reset(time: Seconds, is_reset: Bool) {
 
 fn begin(take study: Study) {
   @current = study
+  @is_basal_only = false
   @recordings_opened += 1
   choose(nearest_usable(first_choice))
 }

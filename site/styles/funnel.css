@@ -66,7 +66,7 @@
   font-size: 0.8125rem;
 
   & > * { display: flex; flex-direction: row; align-items: center; gap: 0.35rem; margin: 0 }
-  & input { width: 3.4rem; min-height: 0; height: 1.75rem; padding: 0 0.4rem; font-size: inherit }
+  & input:not([role=switch]) { width: 3.4rem; min-height: 0; height: 1.75rem; padding: 0 0.4rem; font-size: inherit }
   & .key { white-space: nowrap }
   & .key::before { border-top: 2px dashed var(--success-mark) }
 }

@@ -183,10 +183,11 @@ spec fn has_true_boluses(found: Analysis) -> Bool {
     and deliveries.are_true(found.deliveries, all, found.pulses, found.lag, found.trace, found.last_digit)
 }
 
-pub fn Analysis.measure(self, scale: Scale) -> Measure {
+pub fn Analysis.measure(self, scale: Scale, is_basal_only: Bool = false) -> Measure {
   claim result.scale == scale and result.slowest_rate == @slowest_rate
+  claim result.is_basal_only == is_basal_only
 
-  Measure { scale, slowest_rate: @slowest_rate }
+  Measure { scale, slowest_rate: @slowest_rate, is_basal_only }
 }
 
 pub data Totals { delivered: Dose, commanded: Dose }
@@ -220,10 +221,11 @@ pub proof fn no_window_spans_a_reset(
   settings: Settings,
   minutes: Minutes,
   scale: Scale,
+  is_basal_only: Bool,
   side: Side,
 ) {
   claim if analyze(recording, settings) returns found
-      and funnel.rung(found.trace, minutes, found.measure(scale)) returns rung
+      and funnel.rung(found.trace, minutes, found.measure(scale, is_basal_only: is_basal_only)) returns rung
       and rung.window(side) is some(window) {
     readings = recording.weighings.readings
     start = readings[window.first].time
@@ -244,6 +246,7 @@ pub proof fn no_window_spans_a_knock(
   settings: Settings,
   minutes: Minutes,
   scale: Scale,
+  is_basal_only: Bool,
   side: Side,
   rise: Int,
   fall: Int,
@@ -257,7 +260,7 @@ pub proof fn no_window_spans_a_knock(
   require -1 <= rise - fall <= 1 or -60 <= readings[rise].time - readings[fall].time <= 60
 
   claim if analyze(recording, settings) returns found
-      and funnel.rung(found.trace, minutes, found.measure(scale)) returns rung
+      and funnel.rung(found.trace, minutes, found.measure(scale, is_basal_only: is_basal_only)) returns rung
       and rung.window(side) is some(window) {
     start = readings[window.first].time
     not start < readings[rise].time <= start + 60 * minutes

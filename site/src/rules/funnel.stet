@@ -16,7 +16,7 @@ pub table Side | label: Str {
   shortfall    | "Greatest shortfall"
 }
 
-// `extremes` is none if the record has no complete window this long.
+// `extremes` is none if the record has no complete window this long, or all of them are left out.
 pub data Rung { key minutes: Minutes, extremes: Extremes? }
 
 pub fn Rung.length(self) -> Seconds { @minutes * minute }
@@ -71,7 +71,7 @@ spec fn are_rising(rungs: [Rung]) -> Bool {
   }
 }
 
-// Whether both extremes are complete windows of the rung's length, and no other is worse.
+// Whether both extremes are allowed windows of the rung's length, and no other is worse.
 pub spec fn is_true(found: Rung, trace: Trace, measure: Measure) -> Bool {
   length = found.minutes * 60
   windows.bounds(found.extremes, trace.points, trace.points.size, length, measure)

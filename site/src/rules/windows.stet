@@ -8,7 +8,8 @@ pub table Scale | label: Str {
 }
 
 // How a window's error is measured. `slowest_rate` is the slowest that the pump was told to run.
-pub data Measure { scale: Scale, slowest_rate: Dose }
+// `is_basal_only` leaves out the windows that overlap a bolus's span.
+pub data Measure { scale: Scale, slowest_rate: Dose, is_basal_only: Bool = false }
 
 // A share is counted in millionths, so this is 100%.
 pub const whole = 1_000_000
@@ -80,12 +81,24 @@ pub spec fn is_complete(points: [Point], first: Int, last: Int, length: Seconds)
         and points[last + 1].time - points[first].time > length))
 }
 
+// Whether a window is complete, and isn't left out. It may touch a span at either end.
+pub spec fn is_allowed(
+  points: [Point],
+  first: Int,
+  last: Int,
+  length: Seconds,
+  measure: Measure,
+) -> Bool {
+  is_complete(points, first, last, length)
+    and (not measure.is_basal_only or every i in first + 1..last + 1 { not points[i].is_in_span })
+}
+
 pub spec fn is_true(window: Window, points: [Point], length: Seconds, measure: Measure) -> Bool {
-  is_complete(points, window.first, window.last, length)
+  is_allowed(points, window.first, window.last, length, measure)
     and window.error == measure.true_error(points[window.first], points[window.last])
 }
 
-// Whether no complete window that begins before the point `end` is outside these extremes.
+// Whether no allowed window that begins before the point `end` is outside these extremes.
 pub spec fn bounds(
   found: Extremes?,
   points: [Point],
@@ -95,7 +108,7 @@ pub spec fn bounds(
 ) -> Bool {
   every first in 0..end {
     every last in 0..points.size {
-      if is_complete(points, first, last, length) {
+      if is_allowed(points, first, last, length, measure) {
         error = measure.true_error(points[first], points[last])
         found is some(extremes) and extremes.shortfall.error <= error <= extremes.excess.error
       }
@@ -103,17 +116,17 @@ pub spec fn bounds(
   }
 }
 
-// Returns none only if there's no complete window. Of windows that tie, the earliest is chosen.
+// Returns none only if there's no allowed window. Of windows that tie, the earliest is chosen.
 pub fn extremes(trace: Trace, length: Seconds, measure: Measure) -> Extremes? {
   require length > 0
 
-  // Each extreme links to a complete window, and is that window's own error.
+  // Each extreme links to an allowed window, and is that window's own error.
   claim if result is some(found) {
     is_true(found.excess, trace.points, length, measure)
       and is_true(found.shortfall, trace.points, length, measure)
   }
 
-  // No complete window is worse.
+  // No allowed window is worse.
   claim bounds(result, trace.points, trace.points.size, length, measure)
 
   // However "complete" is defined, no break lies within the time that a window covers.
@@ -127,15 +140,21 @@ pub fn extremes(trace: Trace, length: Seconds, measure: Measure) -> Extremes? {
   }
 
   points = trace.points
-  var found: Extremes? = none, last = 0
+  var found: Extremes? = none, last = 0, span_end = 0
   for first in 0..points.size {
     // No window that has been passed is worse than those that are kept.
     invariant bounds(found, points, first, length, measure)
     invariant last == 0
       or (first > 0 and last < points.size and points[last].time <= points[first - 1].time + length)
+    invariant is_last_in_span(span_end, points, last)
 
     end = points[first].time + length
-    while last + 1 < points.size and points[last + 1].time <= end { last += 1 }
+    while last + 1 < points.size and points[last + 1].time <= end {
+      invariant is_last_in_span(span_end, points, last)
+
+      last += 1
+      if points[last].is_in_span { span_end = last }
+    }
 
     // The only complete window that can begin here is the one that ends at `last`.
     prove every other in 0..points.size {
@@ -143,11 +162,19 @@ pub fn extremes(trace: Trace, length: Seconds, measure: Measure) -> Extremes? {
     }
 
     if not can_measure(points, first, last, length) { continue }
+    if measure.is_basal_only and span_end > first { continue }
     window = Window { first, last, error: measure.error(points[first], points[last]) }
     found = widened(found, window)
   }
 
   found
+}
+
+// Whether `index` is the last point up to `last` that's in a span, or is 0 if there's none.
+spec fn is_last_in_span(index: Int, points: [Point], last: Int) -> Bool {
+  0 <= index <= last
+    and (index == 0 or (index < points.size and points[index].is_in_span))
+    and every i in index + 1..min(last + 1, points.size) { not points[i].is_in_span }
 }
 
 // `last` is the last point within `length` of `first`.

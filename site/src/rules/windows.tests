@@ -1,4 +1,4 @@
-import ./helpers { traced, weighed }
+import ./helpers { analyzed, dropped, traced, weighed }
 import ./units { one_unit }
 import ./weighings { Reading, Weighings }
 
@@ -82,4 +82,14 @@ test "it agrees with trying every window on uneven readings" (steps: List<Step>,
   found = extremes(traced(weighings, [(0, one_unit)]), length, in_units)
   expect found?.excess.error == errors.max()
   expect found?.shortfall.error == errors.min()
+}
+
+// The bolus's span is from 3,650 to 3,850 s, which leaves 3,650 s before it and 3,350 s after.
+test "with Basal only a window may touch a span, but not overlap it" {
+  found = analyzed(dropped([7200], [(3650, 2 * one_unit)]))
+  measure = found.measure(:units, is_basal_only: true)
+  expect extremes(found.trace, 3650, measure)?.shortfall.last == some(365)
+  expect extremes(found.trace, 3660, measure) is none
+  expect extremes(found.trace, 3350, measure)?.excess.first == some(385)
+  expect extremes(found.trace, 3360, measure)?.excess.first == some(0)
 }

@@ -1,0 +1,47 @@
+// The switch that leaves the boluses' spans out of the funnel.
+import test_tabs { BrowserTab, css, role }
+import ./jam { drop }
+import ./logs { bolus_csv, bolus_drops, download, extremes, longest, tab_with }
+
+with test_tabs
+
+// The bolus gives 1.5 U of 2.
+fn short_tab() -> BrowserTab { tab_with(bolus_csv(bolus_drops(30))) }
+
+test "the funnel and its list follow the switch, and the overall error doesn't" {
+  tab = short_tab()
+  expect not tab.is_checked("Basal only") and longest(tab) == "2 h"
+  tab.click("Basal only")
+  expect [extremes(tab, "30 min")[0], extremes(tab, "1 h")[0]] == ["0.0%", "0.0%"]
+  expect longest(tab) == "1 h" and tab.is_visible("−12.5%")
+  tab.click("Basal only")
+  expect [extremes(tab, "30 min")[0], extremes(tab, "1 h")[0]] == ["−50.0%", "−16.7%"]
+}
+
+test "so do typed lengths and the funnel's file" {
+  tab = short_tab()
+  tab.click("Basal only")
+  for (minutes, heading) in [
+    ("33", "Greatest shortfall in 33 min"),
+    ("61", "No complete window of 1 h 1 min"),
+  ] {
+    tab.type("Window length in minutes", minutes)
+    tab.click("Show")
+    expect tab.texts(css(".stretch-card h2")) == [heading]
+    if minutes == "33" { expect extremes(tab, "33 min") == ["0.0%", "0.0%"] }
+  }
+
+  expect download(tab, "The funnel, as CSV").1.last()
+    == some("60,shortfall,-0.0201,0,3600,1.000000,0.999799")
+}
+
+test "it's off in each recording that's opened, and absent without boluses" {
+  tab = short_tab()
+  tab.click("Basal only")
+  drop(tab, "next.csv", bolus_csv(bolus_drops(40)))
+  jam.analyze(tab)
+  expect not tab.is_checked("Basal only")
+  drop(tab, "none.csv", bolus_csv([], boluses: [(3650, "0")]))
+  jam.analyze(tab)
+  expect tab.count(role(:switch)) == 0
+}
