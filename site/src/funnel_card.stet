@@ -23,17 +23,7 @@ pub view FunnelCard() {
         <h2>"Worst error at each window length"</h2>
         <p>"Click anywhere on it to see the stretch responsible."</p>
       </hgroup>
-      <div class="segmented" role="group" aria-label="Scale">
-        for scale in Scale.all {
-          <button
-            class="small"
-            aria-pressed={scale == study.scale}
-            on.click={study.set_scale(scale)}
-          >
-            {scale.label}
-          </button>
-        }
-      </div>
+      if study.has_basal { <Scales/> }
     </header>
     <Funnel/>
     <footer>
@@ -42,6 +32,16 @@ pub view FunnelCard() {
       if study.scale == :percent { <Target/> }
     </footer>
   </section>
+}
+
+view Scales() {
+  <div class="segmented" role="group" aria-label="Scale">
+    for scale in Scale.all {
+      <button class="small" aria-pressed={scale == study.scale} on.click={study.set_scale(scale)}>
+        {scale.label}
+      </button>
+    }
+  </div>
 }
 
 view Funnel() {

@@ -43,8 +43,12 @@ fn analyze(typed: Draft, constant: Rate?) {
   settings = typed.settings() else return
   commanded: Rates = if @picked.rates is some(logged) {
     :logged(logged)
+  } else if constant is some(rate) {
+    :constant(rate.units)
+  } else if @picked.boluses is not none {
+    :constant(0)
   } else {
-    :constant((constant else return).units)
+    return
   }
 
   study.open(
@@ -114,11 +118,14 @@ pub view OpenDialog() {
           "Commanded rate (U/h)"
           <input
             aria-label="Commanded rate (U/h)"
-            required
+            required={@picked.boluses is none}
             inputmode="decimal"
             value={edit @constant}
           />
-          <small>"Give one rate for the whole recording, or add a file of rates."</small>
+          <small>
+            "Give one rate for the whole recording, or add a file of rates."
+            if @picked.boluses is not none { " Leave it blank if there were only boluses." }
+          </small>
         </label>
       }
       <Unused/>

@@ -69,7 +69,9 @@ view WindowFigures(window: Chosen) {
       figure={words.error(window.error, study.scale)}
       class={if window.error < 0 { "shortfall" } else { "excess" }}
     >
-      if study.scale == :units {
+      if not study.has_basal {
+        "with no basal"
+      } else if study.scale == :units {
         {words.error(study.found.measure(:percent).error(window.from, window.to), :percent)}
       } else {
         {words.error(@delivered - @commanded, :units)}

@@ -24,7 +24,7 @@ pub data Chosen { from: Point, to: Point, first: Int, error: Int }
 const first_choice = Choice { minutes: 60, side: :shortfall }
 
 pub var current = of_sample(:sticky)
-pub var scale = Scale.percent
+var wanted_scale = Scale.percent
 pub var is_basal_only = false
 pub var choice = first_choice
 
@@ -33,6 +33,11 @@ pub var choices_made = 0
 pub var recordings_opened = 0
 
 pub live found = @current.analysis
+
+// With no basal, most windows have no dose for a percentage to be of.
+pub live has_basal = @found.slowest_rate is not none
+pub live scale = if @has_basal { @wanted_scale } else { Scale.units }
+
 live measure = @found.measure(@scale, is_basal_only: @is_basal_only)
 live usual_rungs = funnel.usual_rungs(@found.trace, @measure)
 
@@ -92,7 +97,7 @@ pub fn step(is_longer: Bool) {
 }
 
 pub fn set_scale(wanted: Scale) {
-  @scale = wanted
+  @wanted_scale = wanted
   choose(@choice)
 }
 

@@ -17,10 +17,11 @@ pub view Summary() {
     none
   }
 
-  live roughness = @measured?.roughness(
-    study.found.correction.strength,
-    study.found.measure(:percent).slowest_rate,
-  )
+  live roughness = if study.found.slowest_rate is some(rate) {
+    @measured?.roughness(study.found.correction.strength, rate)
+  } else {
+    none
+  }
 
   <section class="summary" aria-label="Summary">
     <hgroup>

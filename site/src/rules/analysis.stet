@@ -37,7 +37,8 @@ pub data Settings {
 }
 
 // Only `analyze` can make one, so its claims hold for whatever the page shows. `last_digit` is the
-// dose that the last digit of the balance is worth.
+// dose that the last digit of the balance is worth, and `slowest_rate` is none if the basal never
+// ran.
 pub type Analysis {
   pub readonly trace: Trace,
   pub readonly schedule: Schedule,
@@ -48,11 +49,11 @@ pub type Analysis {
   pub readonly strays: List<Stray>,
   pub readonly episodes: List<Episode>,
   pub readonly deliveries: List<Delivery>,
+  pub readonly slowest_rate: Dose?,
   signs: List<Sign>,
   limits: Limits,
   last_digit: Dose,
   lag: Seconds,
-  slowest_rate: Dose,
 }
 
 pub table Refusal | message: Str {
@@ -66,10 +67,14 @@ pub fn analyze(recording: Recording, settings: Settings) -> Analysis {
   spec duration = recording.weighings.duration()
   spec is_short = recording.weighings.readings.size < 2
   spec ran = recording.schedule.runs_before(duration)
-  spec has_too_many = commands.room_for(recording.schedule, settings.pulsing, duration) > 200_000
-  claim succeeds == (not is_short and ran and not has_too_many)
+  spec has_bolus = not is_short
+    and Queue.of(recording.boluses, settings.bolus_speed, settings.settling)
+      .lasts_past(recording.weighings.readings[0].time)
+  spec has_too_many =
+    ran and commands.room_for(recording.schedule, settings.pulsing, duration) > 200_000
+  claim succeeds == (not is_short and (ran or has_bolus) and not has_too_many)
   claim if fails :too_short { is_short }
-  claim if fails :never_ran { not ran }
+  claim if fails :never_ran { not ran and not has_bolus }
   claim if fails :too_many_pulses { has_too_many }
 
   claim if succeeds { has_true_points(result, recording, settings) }
@@ -93,8 +98,14 @@ pub fn analyze(recording: Recording, settings: Settings) -> Analysis {
   if weighings.readings.size < 2 { fail Refusal.too_short }
   end = Size(weighings.duration())
   queue = Queue.of(recording.boluses, settings.bolus_speed, settings.settling)
-  slowest_rate = schedule.slowest_rate(end) else fail Refusal.never_ran
-  if commands.most(schedule, settings.pulsing, end) > most_pulses { fail Refusal.too_many_pulses }
+  slowest_rate = schedule.slowest_rate(end)
+  if slowest_rate is none and not queue.lasts_past(weighings.readings[0].time) {
+    fail Refusal.never_ran
+  }
+
+  if slowest_rate is not none and commands.most(schedule, settings.pulsing, end) > most_pulses {
+    fail Refusal.too_many_pulses
+  }
 
   limits = Limits {
     largest_fall: settings.largest_fall,
@@ -117,7 +128,13 @@ pub fn analyze(recording: Recording, settings: Settings) -> Analysis {
   shown = signs.of(search.pulses, in_stops, trace.points)
   Analysis {
     episodes: episodes.find(trace, shown),
-    deliveries: deliveries.find(trace, spans.find(trace, queue), search.pulses, search.lag, last_digit),
+    deliveries: deliveries.find(
+      trace,
+      spans.find(trace, queue),
+      search.pulses,
+      search.lag,
+      last_digit,
+    ),
     signs: shown,
     trace,
     schedule,
@@ -143,7 +160,10 @@ spec fn has_true_points(found: Analysis, recording: Recording, settings: Setting
     and found.queue.turns.map(turn => turn.bolus) == recording.boluses
     and found.queue.speed == settings.bolus_speed
     and found.queue.settling == settings.settling
-    and schedule.is_slowest(found.slowest_rate, weighings.duration())
+    and match found.slowest_rate {
+      some(rate) => schedule.is_slowest(rate, weighings.duration())
+      none => not schedule.runs_before(weighings.duration())
+    }
     and found.limits.largest_fall == settings.largest_fall
     and found.limits.by_hand == settings.resets_by_hand
     and found.limits.longest_gap == max(3 * weighings.usual_interval(), 60)
@@ -180,14 +200,17 @@ spec fn has_true_pulses(found: Analysis, recording: Recording, settings: Setting
 spec fn has_true_boluses(found: Analysis) -> Bool {
   all = spans.find(found.trace, found.queue)
   spans.are_true(all, found.trace, found.queue)
-    and deliveries.are_true(found.deliveries, all, found.pulses, found.lag, found.trace, found.last_digit)
+    and deliveries.are_true(
+      found.deliveries, all, found.pulses, found.lag, found.trace, found.last_digit,
+    )
 }
 
+// With no basal there's no floor under a percentage, so the page shows only units.
 pub fn Analysis.measure(self, scale: Scale, is_basal_only: Bool = false) -> Measure {
-  claim result.scale == scale and result.slowest_rate == @slowest_rate
+  claim result.scale == scale and result.slowest_rate == (@slowest_rate else 0)
   claim result.is_basal_only == is_basal_only
 
-  Measure { scale, slowest_rate: @slowest_rate, is_basal_only }
+  Measure { scale, slowest_rate: @slowest_rate else 0, is_basal_only }
 }
 
 pub data Totals { delivered: Dose, commanded: Dose }
@@ -225,7 +248,11 @@ pub proof fn no_window_spans_a_reset(
   side: Side,
 ) {
   claim if analyze(recording, settings) returns found
-      and funnel.rung(found.trace, minutes, found.measure(scale, is_basal_only: is_basal_only)) returns rung
+      and funnel.rung(
+        found.trace,
+        minutes,
+        found.measure(scale, is_basal_only: is_basal_only),
+      ) returns rung
       and rung.window(side) is some(window) {
     readings = recording.weighings.readings
     start = readings[window.first].time
@@ -260,7 +287,11 @@ pub proof fn no_window_spans_a_knock(
   require -1 <= rise - fall <= 1 or -60 <= readings[rise].time - readings[fall].time <= 60
 
   claim if analyze(recording, settings) returns found
-      and funnel.rung(found.trace, minutes, found.measure(scale, is_basal_only: is_basal_only)) returns rung
+      and funnel.rung(
+        found.trace,
+        minutes,
+        found.measure(scale, is_basal_only: is_basal_only),
+      ) returns rung
       and rung.window(side) is some(window) {
     start = readings[window.first].time
     not start < readings[rise].time <= start + 60 * minutes
@@ -290,7 +321,7 @@ pub proof fn only_a_stop_is_floored(
   if analyze(recording, settings) returns found
       and found.trace.points.has(from)
       and found.trace.points.has(to) {
-    schedule.keeps_up(recording.schedule, found.slowest_rate, from.time, to.time)
+    schedule.keeps_up(recording.schedule, found.slowest_rate else 0, from.time, to.time)
   }
 }
 

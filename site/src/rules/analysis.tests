@@ -42,3 +42,17 @@ test "a bolus adds to the commanded dose, but not to the slowest rate or the pul
   expect found.measure(:percent).slowest_rate == one_unit
   expect found.pulses.map(pulse => pulse.due) == [180, 360, 540, 720, 900]
 }
+
+test "a recording needs no rate if it has a bolus, whatever the pulses are set to" {
+  resting = Recording { weighings: weighed([0, 0], interval: 300_000), schedule: Schedule() }
+  settings = Settings { pulsing: :fixed_interval(1) }
+  found =
+    analyze(Recording { ..resting, boluses: [Bolus { time: -159, dose: one_unit }] }, settings)
+  expect found.pulses.is_empty() and found.deliveries.size == 1 and found.slowest_rate is none
+
+  // This one had settled by the first reading.
+  expect analyze(
+    Recording { ..resting, boluses: [Bolus { time: -160, dose: one_unit }] },
+    settings,
+  ) fails Refusal.never_ran
+}

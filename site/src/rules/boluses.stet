@@ -90,3 +90,10 @@ pub fn Queue.is_busy(self, from: Seconds, to: Seconds, wait: Seconds) -> Bool {
   next = @turns.partition_point(turn => turn.to + wait <= from)
   @turns.get(next) is some(turn) and turn.from < to
 }
+
+// Whether any bolus has yet to settle at this time.
+pub fn Queue.lasts_past(self, time: Seconds) -> Bool {
+  claim result == any turn in @turns { turn.to + @settling > time }
+
+  @turns.last() is some(turn) and turn.to + @settling > time
+}
