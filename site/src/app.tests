@@ -39,7 +39,7 @@ test "clicking and typing at random breaks nothing" {
 test "the method is explained" {
   tab = open_tab("/")
   tab.click("How it works")
-  expect tab.is_visible(css("h3", text: "Resets"))
+  expect tab.is_visible(css("h3", text: "Resets")) and tab.is_visible(css("h3", text: "Boluses"))
   tab.click("Close")
   expect not tab.is_visible(css("h3", text: "Resets"))
 }

@@ -9,7 +9,8 @@ pub view MethodSheet(on.close) {
     </header>
     <p>
       "A pump drips water onto a balance. The page adds back what evaporated, turns the weight into "
-      "the dose of insulin with the same volume, and compares that with the commanded rates."
+      "the dose of insulin with the same volume, and compares that with the commanded rates "
+      "and boluses."
     </p>
     <h3>"The funnel"</h3>
     <p>
@@ -51,6 +52,27 @@ pub view MethodSheet(on.close) {
       "it takes two pulses more than was due between them. A burst counts as catching "
       "up if it comes within an hour of a stall or its last burst, while some of that is still owed."
     </p>
+    <h3>"Boluses"</h3>
+    <p>
+      "A bolus is commanded evenly at the bolus speed, on top of the basal rate, and waits if another "
+      "is running. Its "<b>"span"</b>" runs from the last reading by its start to the first that's "
+      "the settling time after its end. Boluses whose spans overlap are measured as one."
+    </p>
+    <p>
+      "It delivered what its span gained, less the basal pulses hidden there. It's seen if at least "
+      "half came, and missed if less did. It's too small to resolve if a break or an end of the record "
+      "cuts its span, or if it's under three times the noise or the balance's last digit."
+    </p>
+    <p>
+      "Water in a span is no part of a pulse or a burst. A pulse whose time overlaps a span is hidden "
+      "unless half of it landed outside, and comes off the nearest bolus. So a pulse that's missed "
+      "beside a bolus is charged to the bolus, and a catch-up that lands in its span is credited to it. "
+      "Water that comes after the span is a burst."
+    </p>
+    <p>
+      "A bolus dilutes the basal error around it, so "<b>"Basal only"</b>" leaves every window that "
+      "overlaps a span out of the funnel. If the basal never ran, the funnel is in units only."
+    </p>
     <h3>"Resets"</h3>
     <p>
       "The record is broken where the log says reset, tare or zero, where the weight falls by more "
@@ -68,6 +90,7 @@ pub view MethodSheet(on.close) {
     <p>
       "One steady rate is fitted to the stretches of ten minutes or more in which the pump was "
       "stopped and the weight didn't jump. A slow leak at those times would make it too low. "
+      "A bolus's span, and the five minutes after the bolus, are left out. "
       "Its margin is the balance's step over the longest of those stretches, and you're warned if "
       "that's over 1% of the slowest rate. You can give your own in Settings."
     </p>

@@ -61,7 +61,13 @@ pub fn of_boluses(found: Analysis) -> Text {
     "{row.span.to}",
     findings.of_bolus(row),
   ])
-  written(["logged_s", "boluses", "verdict", "commanded_u", "delivered_u", "error_u", "error_percent", "from_s", "to_s", "remark"], rows)
+  written(
+    [
+      "logged_s", "boluses", "verdict", "commanded_u", "delivered_u", "error_u", "error_percent",
+      "from_s", "to_s", "remark",
+    ],
+    rows,
+  )
 }
 
 // The page can open this again. It has the resets that were marked, in the log or by hand.

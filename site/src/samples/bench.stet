@@ -3,6 +3,7 @@
 import math { tau }
 import random { Rng }
 import ../rules/analysis { Recording }
+import ../rules/boluses { Bolus }
 import ../rules/commands { Pulsing }
 import ../rules/schedule { Schedule }
 import ../rules/units { Dose, Micrograms, Seconds, hour }
@@ -13,6 +14,9 @@ const micrograms_per_dose = 0.009982
 // The lead screw turns once in this many pulses, and isn't quite true.
 const pulses_per_turn = 40.0
 
+// A bolus comes at 1.5 U/min.
+const bolus_dose_per_second = 25_000.0
+
 // Each pulse after a jam lets out this share of what's still held back.
 const release_share = 0.6
 
@@ -22,6 +26,9 @@ pub type Mishap =
   | tare(time: Seconds, is_marked: Bool)
   | draft(from: Seconds, to: Seconds, noise: F64)
   | outage(from: Seconds, to: Seconds)
+
+// A bolus, of which this share comes out.
+pub data Meal { time: Seconds, dose: Dose, share: F64 = 1.0 }
 
 // Noise is in micrograms. `gain`, `scatter` and `wobble` are shares of a pulse.
 pub data Bench {
@@ -38,6 +45,7 @@ pub data Bench {
   scatter: F64 = 0.04,
   wobble: F64 = 0.05,
   mishaps: List<Mishap> = [],
+  meals: List<Meal> = [],
 }
 
 // What really left the pump for one commanded pulse.
@@ -90,6 +98,18 @@ fn Bench.stall_at(self, time: Seconds) -> F64? {
   none
 }
 
+// The dose that the boluses have put out by this time, one after another.
+fn Bench.bolused(self, time: Seconds) -> F64 {
+  var total = 0.0, free_at = 0.0
+  for meal in @meals {
+    start = max(F64(meal.time), free_at)
+    free_at = start + F64(meal.dose) / bolus_dose_per_second
+    total += (F64(time).clamp(start, free_at) - start) * bolus_dose_per_second * meal.share
+  }
+
+  total
+}
+
 pub fn Bench.record(self) -> Recording {
   drips = @drips()
   var rng = random.stream(@seed, 1), weighings = Weighings()
@@ -102,7 +122,7 @@ pub fn Bench.record(self) -> Recording {
     }
 
     // The balance's filter takes a reading or two to follow a drop.
-    shown += 0.85 * (water - shown)
+    shown += 0.85 * (water + @bolused(time - @lag) * micrograms_per_dose - shown)
     load = shown - F64(@evaporation * time) / F64(hour)
     var is_marked = false
     for mishap in @mishaps {
@@ -113,7 +133,8 @@ pub fn Bench.record(self) -> Recording {
     if not @is_out(time) { weighings.add(Reading { time, weight, is_marked }) }
   }
 
-  Recording { weighings, schedule: Schedule.of(@rates) }
+  boluses = @meals.map(meal => Bolus { time: meal.time, dose: meal.dose })
+  Recording { weighings, schedule: Schedule.of(@rates), boluses }
 }
 
 fn Bench.displayed(self, weight: F64) -> Micrograms {

@@ -6,7 +6,7 @@ import ../rules/commands { Pulsing }
 import ../rules/pulses { Tally, tally }
 import ../rules/units { Dose, Micrograms, Seconds, hour, one_unit }
 import ../rules/weighings { Reading, Weighings }
-import ./bench { Bench }
+import ./bench { Bench, Meal }
 
 // It rests for an hour, and then gives 1 U/h for two.
 fn flawless() -> Bench {
@@ -190,4 +190,46 @@ test "no knock that's over in a minute, or in one reading, adds water or a burst
 
   // The pump gave 2 U, and the rest is the balance's noise.
   expect found.totals().delivered <= 2 * one_unit + 5000
+}
+
+// Each is the wait since the last bolus, its size and how much of it comes.
+type Meals = List<(u16, u8, u8)> where 1 <= it.size <= 6
+
+test "boluses are measured wherever they fall, and a flawless basal isn't blamed for them" (
+  drawn: Meals,
+  lag: u8,
+  settling: u16,
+) {
+  var meals = List<Meal>(), time = hour - 600
+  for (wait, size, share) in drawn {
+    time += wait % 1500
+    meals.push(Meal { time, dose: 50_000 + 20_000 * Int(size), share: F64(share % 13) / 10.0 })
+  }
+
+  pulsings: List<Pulsing> = [:fixed_size(50_000), :fixed_interval(300)]
+  bench = Bench {
+    ..flawless(),
+    meals,
+    lag: lag % 40,
+    noise: 0.0,
+    pulsing: each(pulsings),
+    interval: each(2, 10),
+  }
+
+  found = analyze(bench.record(), Settings {
+    pulsing: bench.pulsing,
+    settling: 90 + settling % 600,
+    evaporation: 0,
+  })
+
+  expect tally(found.pulses).missed == 0 and found.episodes.is_empty()
+  expect found.deliveries.sum(row => row.span.count) == meals.size
+  for row in found.deliveries {
+    given =
+      meals[row.span.first..row.span.first + row.span.count].sum(it => F64(it.dose) * it.share)
+    dose = row.dose() else panic("nothing hides it")
+
+    // The balance takes a reading or two to follow a drop, so 15% of one can cross each end.
+    expect F64(dose).is_near(given, 0.3 * F64(found.pulses[0].size))
+  }
 }

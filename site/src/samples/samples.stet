@@ -1,17 +1,19 @@
 // The simulated recordings that the page offers. None comes from a real pump.
 import ../rules/units { Dose, Seconds, day, hour, minute }
-import ./bench { Bench }
+import ./bench { Bench, Meal }
 
 pub table Sample | title: Str          | summary: Str {
   sticky         | "Sticky plunger"    | "Three days in which the drive jams, lets go, and once swallows a bubble."
   steady         | "Steady pump"       | "Two days at 1 U/h with nothing wrong, for comparison."
   faint          | "Faint night rates" | "A pulse every five minutes, and some too faint for the balance."
+  meals          | "Meal boluses"      | "Two days with ten boluses, of which one is short and one never comes."
 }
 
 pub table bench_for(sample: Sample) -> Bench {
   :sticky => sticky_bench()
   :steady => steady_bench()
   :faint  => faint_bench()
+  :meals  => meals_bench()
 }
 
 fn at(hours: Int, minutes: Int = 0) -> Seconds { hours * hour + minutes * minute }
@@ -71,6 +73,30 @@ fn faint_bench() -> Bench {
     scatter: 0.07,
     mishaps: [
       :stall(at(5, 2), at(5, 24), 0.9), :stall(at(17, 0), at(18, 30), 0.8), :tare(at(30), true),
+    ],
+  }
+}
+
+// The evening's two boluses overlap, and the balance is tared during the next day's lunch.
+fn meals_bench() -> Bench {
+  Bench {
+    seed: 4,
+    duration: 2 * day,
+    rates: daily([(0, 800_000), (6, 1_000_000), (20, 700_000)], at(47)),
+    scatter: 0.02,
+    wobble: 0.02,
+    mishaps: [:stall(at(30, 40), at(30, 52), 1.0), :tare(at(36, 32), true)],
+    meals: [
+      Meal { time: at(7, 30), dose: 4_000_000, share: 0.99 },
+      Meal { time: at(12, 30), dose: 6_000_000, share: 1.01 },
+      Meal { time: at(15, 45), dose: 500_000, share: 0.96 },
+      Meal { time: at(19), dose: 5_000_000 },
+      Meal { time: at(19, 2), dose: 2_000_000, share: 0.98 },
+      Meal { time: at(26, 15), dose: 1_500_000, share: 0.0 },
+      Meal { time: at(31, 30), dose: 4_000_000, share: 0.72 },
+      Meal { time: at(36, 30), dose: 6_000_000 },
+      Meal { time: at(39, 45), dose: 100_000, share: 1.06 },
+      Meal { time: at(43), dose: 7_500_000, share: 0.995 },
     ],
   }
 }

@@ -38,6 +38,19 @@ test "every pulse of the steady pump is seen" {
   expect found.episodes.is_empty()
 }
 
+test "the sample's boluses are measured to within 0.005 U, and its only bursts repay its stall" {
+  found = analyzed(bench_for(:meals))
+  given: List<Dose?> = [
+    3_960_000, 6_060_000, 480_000, 6_960_000, 0, 2_880_000, none, 106_000, 7_462_500,
+  ]
+  expect found.deliveries.map(row => row.dose() is none) == given.map(dose => dose is none)
+  for i, row in found.deliveries {
+    if row.dose() is some(dose) and given[i] is some(truth) { expect (dose - truth).abs() <= 5000 }
+  }
+
+  expect found.episodes.map(episode => episode.missed()) == [3]
+}
+
 test "no verdict is wrong, whatever the noise and the lag" (
   seed: u16,
   noise: u8,
