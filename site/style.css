@@ -14,6 +14,7 @@
   --excess: light-dark(#c2500a, #ffa057);
   --shortfall: light-dark(#2760d8, #7fadff);
   --water: light-dark(#0b7480, #4fd0d8);
+  --bolus: light-dark(#8a3fb8, #cf9df5);
   --rule: color-mix(in oklab, var(--foreground) 8%, transparent);
 }
 

@@ -1,7 +1,10 @@
 // Stretches of time that are marked on a chart.
 import ./charts/axis { Axis }
+import ./charts/plot { Lines }
+import ./charts/strips
 import ./findings
 import ./rules/episodes { Episode }
+import ./rules/pulses { Verdict }
 import ./rules/units { Seconds }
 import ./study
 
@@ -29,6 +32,24 @@ pub view Stalls(across: Axis, episodes: [Episode]) {
         </span>
       </Band>
     }
+  }
+}
+
+// The missed ones are painted last.
+pub view Boluses(across: Axis) {
+  if study.has_boluses {
+    <Lines>
+      for verdict in [Verdict.seen, :too_small, :missed] {
+        <path class="bolus {verdict.name}" d={strips.path(study.found.deliveries, verdict, across)}/>
+      }
+    </Lines>
+  }
+}
+
+pub view BolusKeys() {
+  if study.has_boluses {
+    <span class="key bolus seen">"bolus"</span>
+    <span class="key bolus missed">"missed bolus"</span>
   }
 }
 

@@ -142,3 +142,18 @@ test "the list's file has each row with its span" {
       ],
     )
 }
+
+test "the whole record and the close-up draw each span by its verdict" {
+  tab = tab_with(bolus_csv(bolus_drops(30), boluses: [(1800, "1"), (3650, "2"), (7110, "1")]))
+  expect ["missed", "seen", "too_small"].map(
+    it => tab.attribute(css(".overview path.bolus.{it}"), "d") else ""
+  ) == ["M25,0H27.222V100H25Z", "M50.694,0H53.472V100H50.694Z", "M98.75,0H100V100H98.75Z"]
+
+  // The close-up shows the span and eight minutes on each side, which is 1,160 s.
+  tab.click(role(:tab, "Boluses"))
+  tab.click("1:00:50")
+  wait(1s)
+  expect ["missed", "seen"].map(it => tab.attribute(css(".close-up path.bolus.{it}"), "d") else "")
+    == ["", "M41.379,0H58.621V100H41.379Z"]
+  expect tab.texts(css(".bolus-label")) == ["1.500 of 2.000 U"]
+}

@@ -1,8 +1,10 @@
 // The dose and the error over the part of the record that's in view.
-import ./bands { Band, Breaks }
+import ./bands { Band, BolusKeys, Boluses, Breaks }
 import ./charts/axis { Axis, Tick }
 import ./charts/curves
 import ./charts/plot { Lines, Plot }
+import ./charts/strips
+import ./findings
 import ./pulse_lane { PulseLane }
 import ./rules/units { Dose, one_unit }
 import ./study
@@ -37,6 +39,7 @@ pub view CloseUp() {
           to={window.to.time}
         />
       }
+      <Boluses across={@across}/>
       <Breaks across={@across}/>
     </div>
     <Doses/>
@@ -69,6 +72,11 @@ view Doses() {
       <span class="key delivered">"delivered"</span>
       <span class="key commanded">"commanded"</span>
     </p>
+    for row in strips.labeled(study.found.deliveries, @across) key row.span.from {
+      <span class="bolus-label {row.verdict().name}" style.left="{strips.label_at(row, @across)}%">
+        {findings.of_bolus_briefly(row)}
+      </span>
+    }
   </Plot>
 }
 
@@ -86,6 +94,6 @@ view Errors() {
       <path class="area shortfall" clip-path="url(#below-zero)" d={@area}/>
       <path class="error" d={@error.path(@across, @up)}/>
     </Lines>
-    <p class="legend"><b>"Error, U"</b></p>
+    <p class="legend"><b>"Error, U"</b><BolusKeys/></p>
   </Plot>
 }

@@ -85,3 +85,10 @@ pub fn of_bolus(delivery: Delivery) -> Text {
     :faint(smallest) => of_resolution(smallest)
   }
 }
+
+// A bolus's label on a chart.
+pub fn of_bolus_briefly(delivery: Delivery) -> Text {
+  commanded = words.dose(delivery.span.dose)
+  dose = delivery.dose() else return "{commanded}, unresolved"
+  "{words.decimal(dose, one_unit, 3)} of {commanded}"
+}

@@ -1,5 +1,5 @@
 // The whole record as the balance logged it, with a frame that shows where the close-up is.
-import ./bands { Band, Breaks, Stalls }
+import ./bands { Band, BolusKeys, Boluses, Breaks, Stalls }
 import ./charts/axis
 import ./charts/curves
 import ./charts/plot { Lines, Plot }
@@ -26,6 +26,7 @@ pub view Overview() {
     </header>
     <div class="overview">
       <div class="bands">
+        <Boluses across={@across}/>
         <Breaks across={@across}/>
         <Band
           class="frame"
@@ -65,7 +66,7 @@ view Weights() {
     labels_across={false}
   >
     <Lines><path class="weight" d={@line.path(@across, @up)}/></Lines>
-    <p class="legend"><b>"On the balance, mg"</b></p>
+    <p class="legend"><b>"On the balance, mg"</b><BolusKeys/></p>
   </Plot>
 }
 

@@ -105,6 +105,36 @@
   &.knock span { top: 1.2em; left: calc(100% + 0.5rem) }
 }
 
+/* A span's outline keeps it in sight when it's under a pixel wide. */
+:is(.bolus, .bolus-label).seen { --tone: var(--bolus) }
+:is(.bolus, .bolus-label).too_small { --tone: var(--muted-foreground) }
+path.bolus { fill: var(--tone); fill-opacity: 0.12; stroke: var(--tone); stroke-opacity: 0.45 }
+path.bolus.too_small { stroke-dasharray: 2 2 }
+path.bolus.missed { stroke-opacity: 1; stroke-dasharray: 6 2 }
+
+.legend .key.bolus::before {
+  box-sizing: border-box;
+  width: 0.5rem;
+  height: 0.75rem;
+  border: 1px solid var(--tone);
+  border-radius: 0;
+  background: color-mix(in oklab, var(--tone) 15%, transparent);
+}
+
+.legend .key.bolus.missed::before { border-style: dashed }
+
+.bolus-label {
+  position: absolute;
+  top: 0.15rem;
+  padding-inline: 0.25rem;
+  border-radius: 0.25rem;
+  background: color-mix(in oklab, var(--card) 85%, transparent);
+  color: var(--tone);
+  font-weight: 600;
+  white-space: nowrap;
+  translate: -50% 0;
+}
+
 .stretch-card > footer { display: flex; align-items: start; gap: 1rem }
 .zoom-buttons { display: flex; gap: 0.25rem }
 
