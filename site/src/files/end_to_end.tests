@@ -4,6 +4,7 @@ import random
 import ../findings
 import ../rules/analysis { Analysis, Refusal, Settings, analyze }
 import ../rules/commands { Pulsing }
+import ../rules/deliveries
 import ../rules/funnel { Minutes }
 import ../rules/units { Strength }
 import ../rules/windows { Scale }
@@ -171,5 +172,44 @@ test "nothing within the limits overflows" (lines: Lines, strength: Strength, is
     }
 
     for episode in found.episodes { _ = findings.of_episode(episode) }
+  }
+}
+
+table Shot | units: Str {
+  no_bolus | ""
+  smallest | "0.001"
+  largest  | "50"
+}
+
+type BolusLines = List<(Wait, Load, Flow, Shot)> where it.size <= 12
+
+test "nor does anything with boluses" (
+  lines: BolusLines,
+  strength: Strength,
+  is_fast: Bool,
+  is_slow_to_settle: Bool,
+) {
+  var text = "time_s,weight_g,rate_u_h,bolus_u\n-1e12,,,50\n-5184000,,,50\n0,0,,0.001\n1,0\n"
+  var time = 1
+  for (wait, load, flow, shot) in lines {
+    for step in [wait.seconds, 60, 60, 60] {
+      time = min(time + step, 60 * 86_400)
+      text.add("{time},{load.grams},{flow.rate},{shot.units}\n")
+    }
+  }
+
+  source = Frozen.of(log.read("log.csv", text))
+  found = analyze(assembly.assemble(source, :logged(source), boluses: source), Settings {
+    pulsing: :fixed_interval(7200),
+    strength,
+    evaporation: 100_000,
+    largest_fall: 10_000_000,
+    bolus_speed: if is_fast { 60_000_000 } else { 100_000 },
+    settling: if is_slow_to_settle { 1800 } else { 10 },
+  })
+
+  _ = (found.totals().error(), deliveries.spread(found.deliveries), reports.of_boluses(found))
+  for scale in Scale.all {
+    _ = reports.of_funnel(found, funnel.usual_rungs(found.trace, found.measure(scale)), scale)
   }
 }

@@ -49,11 +49,11 @@ pub type Analysis {
   pub readonly strays: List<Stray>,
   pub readonly episodes: List<Episode>,
   pub readonly deliveries: List<Delivery>,
+  pub readonly lag: Seconds,
   pub readonly slowest_rate: Dose?,
   signs: List<Sign>,
   limits: Limits,
   last_digit: Dose,
-  lag: Seconds,
 }
 
 pub table Refusal | message: Str {
