@@ -40,7 +40,10 @@ pub view Boluses(across: Axis) {
   if study.has_boluses {
     <Lines>
       for verdict in [Verdict.seen, :too_small, :missed] {
-        <path class="bolus {verdict.name}" d={strips.path(study.found.deliveries, verdict, across)}/>
+        <path
+          class="bolus {verdict.name}"
+          d={strips.path(study.found.deliveries, verdict, across)}
+        />
       }
     </Lines>
   }

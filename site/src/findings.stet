@@ -64,7 +64,7 @@ pub fn of_roughness(share: Int) -> Text {
 pub fn of_pulse(pulse: Pulse) -> Text {
   if pulse.burst() is some(surplus) { return "Burst of {words.dose(surplus)} extra" }
   if pulse.verdict != :too_small { return "" }
-  if pulse.is_hidden() { return "During a bolus" }
+  if pulse.is_hidden { return "During a bolus" }
   if pulse.size < pulse.resolution { return of_resolution(pulse.resolution) }
   if pulse.slot.is_whole and is_crowded(pulse.slot) { return "Too few readings between pulses" }
   if pulse.is_mixed {
@@ -74,7 +74,9 @@ pub fn of_pulse(pulse: Pulse) -> Text {
   "Hidden by a break or an end of the record"
 }
 
-fn of_resolution(smallest: Dose) -> Text { "The balance could only resolve {words.fine_dose(smallest)}" }
+fn of_resolution(smallest: Dose) -> Text {
+  "The balance could only resolve {words.fine_dose(smallest)}"
+}
 
 // Why a bolus couldn't be resolved. This is empty for one that was.
 pub fn of_bolus(delivery: Delivery) -> Text {

@@ -40,7 +40,11 @@ pub fn download(tab: BrowserTab, item: Str) -> (Text, List<Text>) {
 }
 
 // The steady log, with a drop at each of `landings` too. Each of `boluses` is a time and its cell.
-pub fn bolus_csv(landings: [Int], boluses: [(Int, Str)] = [(3650, "2")], skipped: [Int] = []) -> Text {
+pub fn bolus_csv(
+  landings: [Int],
+  boluses: [(Int, Str)] = [(3650, "2")],
+  skipped: [Int] = [],
+) -> Text {
   csv_of("weight_ug,rate_u_h,bolus_u", time => {
     extra = landings.count(it => it <= time) - skipped.count(it => it <= time)
     "{steady(time) + 499 * extra},1,{boluses.first_where(((at, _)) => at == time)?.1 else ""}"
@@ -59,6 +63,7 @@ pub fn extremes(tab: BrowserTab, length: Str) -> List<Text> {
 
 // The longest window that's plotted.
 pub fn longest(tab: BrowserTab) -> Text {
-  row = rows(tab, "Windows").last_where(it => not it.contains("No complete window")) else return "none"
+  row = rows(tab, "Windows").last_where(it => not it.contains("No complete window"))
+    else return "none"
   row.cut('|').0
 }

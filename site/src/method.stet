@@ -70,7 +70,9 @@ pub view MethodSheet(on.close) {
       "Water that comes after the span is a burst."
     </p>
     <p>
-      "A bolus dilutes the basal error around it, so "<b>"Basal only"</b>" leaves every window that "
+      "A bolus dilutes the basal error around it, so "
+      <b>"Basal only"</b>
+      " leaves every window that "
       "overlaps a span out of the funnel. If the basal never ran, the funnel is in units only."
     </p>
     <h3>"Resets"</h3>

@@ -25,7 +25,9 @@ pub view StretchCard() {
           <h2>"No complete window of {words.length(study.choice.minutes * minute)}"</h2>
           <p>
             "It needs an unbroken stretch that long, with a reading near its end."
-            if study.is_basal_only and study.has_boluses { " Basal only leaves out any that overlaps a bolus's span." }
+            if study.is_basal_only and study.has_boluses {
+              " Basal only leaves out any that overlaps a bolus's span."
+            }
           </p>
         </hgroup>
       }

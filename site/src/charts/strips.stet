@@ -44,5 +44,8 @@ pub fn labeled(rows: [Delivery], across: Axis) -> List<Delivery> {
 
 // The middle of a label, which is over its span unless that would take it off the chart.
 pub fn label_at(row: Delivery, across: Axis) -> F64 {
-  ((left(row, across) + right(row, across)) / 2.0).clamp(label_width / 2.0, 100.0 - label_width / 2.0)
+  ((left(row, across) + right(row, across)) / 2.0).clamp(
+    label_width / 2.0,
+    100.0 - label_width / 2.0,
+  )
 }

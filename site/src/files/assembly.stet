@@ -66,7 +66,7 @@ pub fn assemble(weights: Log, rates: Rates, boluses: Frozen<Log>? = none) -> Rec
     noted_resets += resets_in(log, weights)
   }
 
-  weighings = weighings_of(weights, start, noted_resets.sorted())
+  weighings = weighings_of(weights, start, noted_resets)
   if weighings.duration() > longest {
     fail Problem {
       message: "The weights cover more than 60 days. Check the unit of the time column.",
@@ -134,12 +134,9 @@ fn seconds(ms: Int) -> Seconds { (ms + 500).floor_div(1000) }
 // Only the first reading in each second is kept. A reset that's marked on a row that isn't kept
 // goes to the next one that is.
 fn weighings_of(log: Log, start: Int, noted_resets: [Int]) -> Weighings {
-  proved require every later in 0..noted_resets.size {
-    every earlier in 0..later { noted_resets[earlier] <= noted_resets[later] }
-  }
-
   claim are_read(result.readings, log.rows, noted_resets, start)
 
+  in_order = noted_resets.sorted()
   var weighings = Weighings(), is_marked = false, last_kept = start
   for at, row in log.rows {
     spec sources = kept(log.rows, at, start)
@@ -150,7 +147,7 @@ fn weighings_of(log: Log, start: Int, noted_resets: [Int]) -> Weighings {
         and is_marked == (last < at - 1 and is_marked_between(log.rows, last, at - 1, noted_resets))
     }
 
-    is_marked = is_marked or row.is_reset or has_between(noted_resets, last_kept, row.ms)
+    is_marked = is_marked or row.is_reset or has_between(in_order, last_kept, row.ms)
     weight = row.weight else continue
     if weighings.add(Reading { time: seconds(row.ms - start), weight, is_marked }) {
       (is_marked, last_kept) = (false, row.ms)
@@ -182,6 +179,8 @@ pub proof fn no_mark_is_lost(weights: Log, rates: Rates, boluses: Frozen<Log>?, 
   claim if assemble(weights, rates, boluses: boluses) returns recording {
     is_broken_in(recording.weighings.readings, second_of(mark.ms, origin(weights)))
   }
+
+  prove weights.rows.has(mark) or notes(weights, rates, boluses).has(mark.ms)
 }
 
 // If a reading was taken in that very second, the break may be on either side of it.
@@ -213,10 +212,8 @@ spec fn logged_rate(rows: [Row], start: Int, second: Seconds) -> Dose {
 
 // The times of the resets that are marked in the other files.
 spec fn notes(weights: Log, rates: Rates, boluses: Frozen<Log>?) -> [Int] {
-  (
-    (if rates is :logged(log) { notes_in(log, weights) } else { [] })
-      + (if boluses is some(log) { notes_in(log, weights) } else { [] })
-  ).sorted()
+  (if rates is :logged(log) { notes_in(log, weights) } else { [] })
+    + (if boluses is some(log) { notes_in(log, weights) } else { [] })
 }
 
 spec fn notes_in(log: Log, weights: Log) -> [Int] {

@@ -120,7 +120,7 @@ test "each row and each pulse has the water that the rules give it" (seed: u32) 
 
   homes = found.pulses.map(pulse => hiding(pulse, all, found))
   for i, pulse in found.pulses {
-    expect pulse.is_hidden() == (homes[i] is not none)
+    expect pulse.is_hidden == (homes[i] is not none)
     expect pulse.slot.gain == gained(points, pulse.slot.from, pulse.slot.to, all)
   }
 

@@ -224,7 +224,9 @@ pub fn Totals.error(self) -> Int? {
 
 // The doses over the whole record, leaving out both of them across each break.
 pub fn Analysis.totals(self) -> Totals {
-  claim result.delivered == slots.gained(@trace.points, 0, @trace.points.size - 1)
+  claim result.delivered
+    == slots.gained(@trace.points, 0, @trace.points.size - 1)
+      + slots.gained_in_spans(@trace.points, @trace.points.size - 1)
 
   points = @trace.points
   var totals = Totals { delivered: 0, commanded: 0 }
@@ -322,6 +324,7 @@ pub proof fn only_a_stop_is_floored(
       and found.trace.points.has(from)
       and found.trace.points.has(to) {
     schedule.keeps_up(recording.schedule, found.slowest_rate else 0, from.time, to.time)
+    boluses.never_falls(found.queue, from.time, to.time)
   }
 }
 
@@ -343,7 +346,8 @@ pub proof fn no_priming_drop_is_a_pulse(
 }
 
 // What the pulses are credited with, and what landed in the long stops between them, is just what
-// landed from the first slot to the last. With the two ends, that's all that the record delivered.
+// landed from the first slot to the last. With the two ends and the boluses' spans, that's all that
+// the record delivered.
 pub proof fn no_drop_is_lost_or_doubled(recording: Recording, settings: Settings) {
   claim if analyze(recording, settings) returns found and not found.pulses.is_empty() {
     (points, count) = (found.trace.points, found.pulses.size)
@@ -360,6 +364,7 @@ pub proof fn no_drop_is_lost_or_doubled(recording: Recording, settings: Settings
     slots.gained(points, 0, first)
         + slots.gained(points, first, last)
         + slots.gained(points, last, points.size - 1)
+        + slots.gained_in_spans(points, points.size - 1)
       == totals.delivered
   }
 
@@ -369,5 +374,121 @@ pub proof fn no_drop_is_lost_or_doubled(recording: Recording, settings: Settings
     pulses.gains_add_up(found.pulses, points, count)
     slots.gains_join(points, 0, first, last)
     slots.gains_join(points, 0, last, points.size - 1)
+  }
+}
+
+// Each bolus that's logged from the first reading on, or is still running then, is in just one row.
+pub proof fn every_bolus_has_one_row(recording: Recording, settings: Settings, n: Int) {
+  require 0 <= n < recording.boluses.size
+  claim if analyze(recording, settings) returns found {
+    (rows, start) = (found.deliveries, found.trace.points[0].time)
+    if recording.boluses[n].time >= start or found.queue.turns[n].to >= start {
+      any i, row in rows {
+        row.span.has(n)
+          and every other in 0..rows.size { other == i or not rows[other].span.has(n) }
+      }
+    }
+  }
+
+  if analyze(recording, settings) returns found {
+    (turns, all) = (found.queue.turns, spans.find(found.trace, found.queue))
+    prove turns.size == recording.boluses.size and turns[n].bolus == recording.boluses[n]
+    prove all.size == found.deliveries.size
+      and every k, row in found.deliveries { row.span == all[k] }
+    if max(turns[n].bolus.time, turns[n].to) >= found.trace.points[0].time {
+      spans.have_it_once(all, found.trace, found.queue, n)
+    }
+  }
+}
+
+// What the balance gained between two readings counts for one bolus at most. It's kept from the
+// pulses and the bursts if it does, and only then.
+pub proof fn no_water_is_credited_twice(recording: Recording, settings: Settings, i: Int) {
+  require 0 < i < recording.weighings.readings.size
+  claim if analyze(recording, settings) returns found {
+    (rows, points) = (found.deliveries, found.trace.points)
+    points[i].is_in_span == (any row in rows { row.span.covers(points, i) })
+      and (if points[i].is_in_span { slots.gained(points, i - 1, i) == 0 })
+      and every later in 0..rows.size {
+        every earlier in 0..later {
+          not (rows[earlier].span.covers(points, i) and rows[later].span.covers(points, i))
+        }
+      }
+  }
+
+  if analyze(recording, settings) returns found {
+    (points, all) = (found.trace.points, spans.find(found.trace, found.queue))
+    prove all.size == found.deliveries.size
+      and every k, row in found.deliveries { row.span == all[k] }
+    prove points[i].is_in_span == any turn in found.queue.turns {
+      turn.from < points[i].time and points[i - 1].time < turn.settled
+    }
+
+    spans.match_the_marks(all, found.trace, found.queue, i)
+    spans.share_nothing(all, found.trace, found.queue, i)
+  }
+}
+
+// No bolus has a figure if the record is broken anywhere in its span.
+pub proof fn no_figure_spans_a_break(recording: Recording, settings: Settings, i: Int) {
+  spec readings = recording.weighings.readings
+
+  require 0 < i < readings.size
+
+  claim if analyze(recording, settings) returns found
+      and breaks.is_broken(readings, i, found.limits) {
+    every row in found.deliveries {
+      if row.span.from < readings[i].time <= row.span.to { row.outcome is not :measured(_) }
+    }
+  }
+}
+
+// With Basal only, no reported window takes in any time in which a bolus was running or settling.
+pub proof fn basal_only_has_no_bolus(
+  recording: Recording,
+  settings: Settings,
+  minutes: Minutes,
+  scale: Scale,
+  side: Side,
+) {
+  claim if analyze(recording, settings) returns found
+      and funnel.rung(found.trace, minutes, found.measure(scale, is_basal_only: true)) returns rung
+      and rung.window(side) is some(window) {
+    points = found.trace.points
+    every turn in found.queue.turns {
+      points[window.last].time <= turn.from or turn.settled <= points[window.first].time
+    }
+  }
+
+  if analyze(recording, settings) returns found
+      and funnel.rung(found.trace, minutes, found.measure(scale, is_basal_only: true)) returns rung
+      and rung.window(side) is some(window) {
+    spans.stay_clear(found.trace, found.queue, window.first, window.last)
+  }
+}
+
+// Without boluses there's no row, and nothing is added to the commanded dose or kept from a pulse.
+pub proof fn no_bolus_changes_nothing(recording: Recording, settings: Settings) {
+  require recording.boluses.is_empty()
+  claim if analyze(recording, settings) returns found {
+    found.deliveries.is_empty()
+      and (every pulse in found.pulses { not pulse.slot.meets_span })
+      and every point in found.trace.points {
+        not point.is_in_span and point.commanded == recording.schedule.dose_by(point.time)
+      }
+  }
+
+  if analyze(recording, settings) returns found {
+    prove found.queue.turns.size == recording.boluses.size
+    prove spans.find(found.trace, found.queue).is_empty()
+    prove has_true_points(found, recording, settings)
+    prove every i in 0..recording.weighings.readings.size {
+      point = found.trace.points[i]
+      not point.is_in_span and point.commanded == recording.schedule.dose_by(point.time)
+    }
+
+    prove every point in found.trace.points { not point.is_in_span }
+    prove has_true_pulses(found, recording, settings)
+    prove every pulse in found.pulses { slots.is_true(pulse.slot, found.trace.points) }
   }
 }

@@ -14,8 +14,16 @@ pub const usual_settling: Settling = 120
 
 // A bolus seldom lasts whole seconds, so its `start` is counted in ticks, and no rounding builds up
 // along a queue. A second has as many ticks as the speed, so each millionth of a unit takes 60.
-// `from` and `to` are the whole seconds around it, and `earlier` adds up the boluses before it.
-pub data Turn { bolus: Bolus, start: Int, from: Seconds, to: Seconds, earlier: Dose }
+// `from` and `to` are the whole seconds around it, `settled` is the settling time after that, and
+// `earlier` adds up the boluses before it.
+pub data Turn {
+  bolus: Bolus,
+  start: Int,
+  from: Seconds,
+  to: Seconds,
+  settled: Seconds,
+  earlier: Dose,
+}
 
 fn Turn.end(self) -> Int { @start + minute * @bolus.dose }
 
@@ -25,6 +33,7 @@ pub type Queue {
   pub readonly turns: List<Turn> = [],
 }
   claim are_queued(@turns, @speed)
+  claim every turn in @turns { turn.settled == turn.to + @settling }
 
 pub fn Queue.new() -> Queue { Queue {} }
 
@@ -33,11 +42,14 @@ pub fn Queue.of(boluses: [Bolus], speed: Speed, settling: Settling) -> Queue {
   claim result.turns.map(turn => turn.bolus) == boluses
 
   var turns = List<Turn>(), earlier = 0
-  for bolus in boluses {
+  for i, bolus in boluses {
+    invariant are_queued(turns, speed) and turns.map(turn => turn.bolus) == boluses[..i]
+    invariant earlier == turns.sum(turn => turn.bolus.dose)
+
     logged = bolus.time * speed
     start = max(logged, turns.last()?.end() else logged)
     (from, to) = (start.floor_div(speed), (start + minute * bolus.dose).ceil_div(speed))
-    turns.push(Turn { bolus, start, from, to, earlier })
+    turns.push(Turn { bolus, start, from, to, settled: to + settling, earlier })
     earlier += bolus.dose
   }
 
@@ -72,6 +84,12 @@ spec fn given_by(turns: [Turn], tick: Int) -> Dose {
   turns.sum(turn => min(max(tick - turn.start, 0) / 60, turn.bolus.dose))
 }
 
+// The commanded dose never goes down, so a bolus can only add to a window's.
+pub proof fn never_falls(queue: Queue, from: Seconds, to: Seconds) {
+  require from <= to
+  claim queue.dose_by(from) <= queue.dose_by(to)
+}
+
 // The dose that the boluses have commanded by this time.
 pub fn Queue.commanded_by(self, time: Seconds) -> Dose {
   claim result == @dose_by(time)
@@ -80,6 +98,8 @@ pub fn Queue.commanded_by(self, time: Seconds) -> Dose {
   count = @turns.partition_point(turn => turn.start <= tick)
   if count == 0 { return 0 }
   turn = @turns[count - 1]
+  prove given_by(@turns[..count - 1], tick) == turn.earlier
+  prove given_by(@turns[count..], tick) == 0
   turn.earlier + min((tick - turn.start) / minute, turn.bolus.dose)
 }
 
@@ -93,7 +113,7 @@ pub fn Queue.is_busy(self, from: Seconds, to: Seconds, wait: Seconds) -> Bool {
 
 // Whether any bolus has yet to settle at this time.
 pub fn Queue.lasts_past(self, time: Seconds) -> Bool {
-  claim result == any turn in @turns { turn.to + @settling > time }
+  claim result == any turn in @turns { turn.settled > time }
 
-  @turns.last() is some(turn) and turn.to + @settling > time
+  @turns.last() is some(turn) and turn.settled > time
 }

@@ -15,9 +15,9 @@ pub table Break | reason: Str {
 }
 
 pub table Break.noun(self) -> Str {
-  :gap => "gap"
+  :gap   => "gap"
   :knock => "knock"
-  else => "reset"
+  else   => "reset"
 }
 
 // This is a third of a full reservoir. A rise like it is the beaker being put back or topped up.

@@ -2,7 +2,7 @@
 import ./breaks { Break }
 import ./pulses { Pulse, Verdict, clearance }
 import ./slots { Slot }
-import ./spans { BolusSpan }
+import ./spans { BolusSpan, are_in_order }
 import ./trace { Point, Trace }
 import ./units { Dose, Seconds }
 import ./windows { whole }
@@ -40,11 +40,16 @@ pub fn find(
   last_digit: Dose,
 ) -> List<Delivery> {
   require trace.points.size > 0
+  proved require are_in_order(spans)
   claim are_true(result, spans, pulses, lag, trace, last_digit)
 
   var hidden = List.filled(spans.size, 0)
-  for pulse in pulses {
-    if pulse.is_hidden() { hidden[nearest(spans, pulse, lag)] += pulse.size }
+  for at, pulse in pulses {
+    invariant hidden.size == spans.size
+      and every i, dose in hidden { dose == hidden_in(i, spans, pulses[..at], lag) }
+    invariant hidden.sum() == pulses[..at].sum(hidden_size)
+
+    if pulse.is_hidden { hidden[nearest(spans, pulse, lag)] += pulse.size }
   }
 
   List.filled_by(spans.size, i => {
@@ -65,19 +70,44 @@ pub spec fn are_true(
   trace: Trace,
   last_digit: Dose,
 ) -> Bool {
-  rows.size == spans.size and every i, row in rows {
-    row.span == spans[i]
-      and row.hidden == pulses.sum(it => if it.is_hidden() and nearest(spans, it, lag) == i {
-        it.size
-      } else {
-        0
-      })
-      and is_fair(row.outcome, row.span, row.hidden, trace, last_digit)
+  rows.size == spans.size
+    and rows.sum(row => row.hidden) == pulses.sum(hidden_size)
+    and every i, row in rows {
+      row.span == spans[i]
+        and row.hidden == hidden_in(i, spans, pulses, lag)
+        and is_fair(row.outcome, row.span, row.hidden, trace, last_digit)
+    }
+}
+
+pub spec fn hidden_size(pulse: Pulse) -> Dose {
+  if pulse.is_hidden { pulse.size } else { 0 }
+}
+
+spec fn hidden_in(i: Int, spans: [BolusSpan], pulses: [Pulse], lag: Seconds) -> Dose {
+  pulses.sum(it => if it.is_hidden and is_nearest(i, spans, it, lag) { it.size } else { 0 })
+}
+
+// Whether the slot overlaps span `i`, and no other that's nearer, or as near and earlier.
+spec fn is_nearest(i: Int, spans: [BolusSpan], pulse: Pulse, lag: Seconds) -> Bool {
+  0 <= i < spans.size and overlaps(spans[i], pulse.slot) and every other, span in spans {
+    (own, its) = (away(spans[i], pulse.due + lag), away(span, pulse.due + lag))
+    if overlaps(span, pulse.slot) { own < its or (own == its and i <= other) }
   }
+}
+
+spec fn overlaps(span: BolusSpan, slot: Slot) -> Bool {
+  span.from < slot.to and min(slot.from, slot.to - 1) < span.to
+}
+
+spec fn away(span: BolusSpan, time: Seconds) -> Seconds {
+  if time < span.from { span.from - time } else if time > span.to { time - span.to } else { 0 }
 }
 
 // Of the spans that a hidden pulse's slot overlaps, the one that's nearest to when it would land.
 fn nearest(spans: [BolusSpan], pulse: Pulse, lag: Seconds) -> Int {
+  proved require are_in_order(spans)
+  claim is_nearest(result, spans, pulse, lag)
+
   first = spans.partition_point(span => span.to <= pulse.slot.opens_after())
   end = spans.partition_point(span => span.from < pulse.slot.to)
   found = spans[first..end].find_min_by(span => distance(span, pulse.due + lag))
@@ -89,12 +119,13 @@ fn distance(span: BolusSpan, time: Seconds) -> Seconds {
 }
 
 fn outcome_of(span: BolusSpan, hidden: Dose, trace: Trace, last_digit: Dose) -> Outcome {
-  require trace.points.size > 0
+  require trace.points.size > 0 and span.from < span.to
   claim is_fair(result, span, hidden, trace, last_digit)
 
   (points, slot) = (trace.points, slots.observe(trace, span.from, span.to))
-  for i in slot.first..slot.last {
-    if points[i + 1].break_before is some(kind) { return :broken(kind) }
+  for i in slot.first + 1..points.size {
+    if points[i - 1].time >= span.to { break }
+    if points[i].break_before is some(kind) { return :broken(kind) }
   }
 
   if not slot.is_whole { return :cut_short }
@@ -121,10 +152,13 @@ spec fn is_fair(
   last_digit: Dose,
 ) -> Bool {
   points = trace.points
+  if points.is_empty() or span.from >= span.to { return false }
   if not slots.is_in_view(points, span.from, span.to) {
     return match outcome {
-      :broken(kind) => any point in points {
-        span.from < point.time <= span.to and point.break_before == some(kind)
+      :broken(kind) => any i in 1..points.size {
+        span.from < points[i].time
+          and points[i - 1].time < span.to
+          and points[i].break_before == some(kind)
       }
       :cut_short => span.from < points[0].time or span.to > points[points.size - 1].time
       else => false

@@ -15,7 +15,7 @@ fn around_bolus(others: [Seconds]) -> Recording {
 }
 
 fn hidden(found: Analysis) -> List<Seconds> {
-  found.pulses.filter(pulse => pulse.is_hidden()).map(pulse => pulse.due)
+  found.pulses.filter(pulse => pulse.is_hidden).map(pulse => pulse.due)
 }
 
 fn outline(found: Analysis) -> List<(Int, Int)> {
@@ -69,12 +69,12 @@ test "a pulse that comes in two parts, one on each side of a short span, is seen
 
 test "a fall in a span is still noise for the pulse beside it" {
   found = analyzed(nudged(around_bolus(drops(0, 180, 40)), -200, 3760, to: 3770))
-  expect found.pulses[19].verdict == :too_small and not found.pulses[19].is_hidden()
+  expect found.pulses[19].verdict == :too_small and not found.pulses[19].is_hidden
 }
 
 test "every pulse in a span is hidden, though several are due in one second" {
   recording = dropped([], [(3650, one_unit)], rates: [(0, 9 * one_unit)], interval: 1)
   found = analyzed(recording, settings: Settings { pulsing: :fixed_size(1000) })
-  expect found.pulses.filter(it => 3651 < it.due < 3810).all(it => it.is_hidden())
+  expect found.pulses.filter(it => 3651 < it.due < 3810).all(it => it.is_hidden)
   expect hidden(found).size == 400
 }

@@ -24,23 +24,23 @@ const longest_drip = 5 * minute
 const usual_drip = minute
 
 // `resolution` is the smallest pulse that the balance could resolve at the time. `is_mixed` says
-// that no reading parts its slot from a long stop before it.
+// that no reading parts its slot from a long stop before it, and `is_hidden` that it's taken to
+// have landed in a bolus's span.
 pub type Pulse {
   pub readonly due: Seconds,
   pub readonly size: Dose,
   pub readonly slot: Slot,
   pub readonly resolution: Dose,
   pub readonly is_mixed: Bool,
+  pub readonly is_hidden: Bool,
   pub readonly verdict: Verdict,
 }
   // So a missed pulse always owes something, and is never a burst.
   claim @size >= 0
   claim if @verdict == :missed { 2 * @slot.gain < @size }
   // A pulse that a bolus may have hidden is neither seen nor missed.
-  claim if @is_hidden() { @verdict == :too_small }
-
-// Whether it's taken to have landed in a bolus's span.
-pub fn Pulse.is_hidden(self) -> Bool { @slot.meets_span and 2 * @slot.gain < @size }
+  claim @is_hidden == (@slot.meets_span and 2 * @slot.gain < @size)
+  claim if @is_hidden { @verdict == :too_small }
 
 // `lag` is how long after its command a drop usually lands. What lands before `from` or after `to`
 // belongs to a pulse outside the record.
@@ -214,7 +214,7 @@ pub spec fn is_fair(pulse: Pulse, points: [Point], last_digit: Dose) -> Bool {
         or if 2 * min(slot.gain, slot.rise) >= pulse.size {
           pulse.is_mixed
         } else {
-          not slot.is_whole or (slot.meets_span and 2 * slot.gain < pulse.size)
+          not slot.is_whole or pulse.is_hidden
         }
     }
 }
@@ -266,19 +266,20 @@ fn judge(command: Command, slot: Slot, last_digit: Dose, trace: Trace, stops: St
 
   resolution = clearance * max(noise_in(slot, command.size), last_digit)
   is_mixed = stops.cutoff(command.due) is some(time) and slot.reaches_before(time, trace.points)
+  is_hidden = slot.meets_span and 2 * slot.gain < command.size
 
   // Across a break, a gain may be noise from both sides added up, so one side has to show the rise.
   verdict: Verdict = if command.size < resolution or is_crowded(slot) {
     :too_small
   } else if 2 * min(slot.gain, slot.rise) >= command.size {
     if is_mixed { :too_small } else { :seen }
-  } else if slot.is_whole and not slot.meets_span {
+  } else if slot.is_whole and not is_hidden {
     :missed
   } else {
     :too_small
   }
 
-  Pulse { due: command.due, size: command.size, slot, resolution, is_mixed, verdict }
+  Pulse { due: command.due, size: command.size, slot, resolution, is_mixed, is_hidden, verdict }
 }
 
 // Water only ever adds weight, so a fall is noise. So is any of a rise that the gain doesn't show,

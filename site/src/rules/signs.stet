@@ -25,7 +25,7 @@ pub fn Sign.is_burst(self) -> Bool { @kind is :burst | :stray }
 pub fn of(all: [Pulse], strays: [Stray], points: [Point]) -> List<Sign> {
   claim account_for(result, all, strays, points)
 
-  pulses = all.filter(pulse => not pulse.is_hidden())
+  pulses = all.filter(pulse => not pulse.is_hidden)
   var signs = List<Sign>(), taken = 0
   own = of_pulses(pulses, points)
   for i, sign in own {
@@ -48,7 +48,7 @@ pub fn of(all: [Pulse], strays: [Stray], points: [Point]) -> List<Sign> {
 
 // Whether each pulse that isn't hidden, and each stray, has one sign.
 pub spec fn account_for(signs: [Sign], pulses: [Pulse], strays: [Stray], points: [Point]) -> Bool {
-  are_shown(signs.filter(it => it.kind != :stray), pulses.filter(it => not it.is_hidden()), points)
+  are_shown(signs.filter(it => it.kind != :stray), pulses.filter(it => not it.is_hidden), points)
     and signs.filter(it => it.kind == :stray) == strays.map(of_stray)
 }
 

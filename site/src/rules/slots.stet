@@ -152,7 +152,9 @@ pub spec fn is_true(slot: Slot, points: [Point]) -> Bool {
 pub fn Slot.opens_after(self) -> Seconds { min(@from, @to - 1) }
 
 spec fn meets_a_span(points: [Point], from: Seconds, to: Seconds) -> Bool {
-  any i in 1..points.size { points[i].is_in_span and from < points[i].time and points[i - 1].time < to }
+  any i in 1..points.size {
+    points[i].is_in_span and from < points[i].time and points[i - 1].time < to
+  }
 }
 
 // Whether the slot's gain could include water that landed before this time.
@@ -200,8 +202,19 @@ pub proof fn gains_join(points: [Point], first: Int, middle: Int, last: Int) {
   claim gained(points, first, middle) + gained(points, middle, last) == gained(points, first, last)
 }
 
+// What landed in the boluses' spans up to the point `last`, which is what `gained` leaves out.
+pub spec fn gained_in_spans(points: [Point], last: Int) -> Dose {
+  if not (0 < last < points.size) { return 0 }
+  is_counted = points[last].is_in_span and points[last].break_before is none
+  gained_in_spans(points, last - 1)
+    + if is_counted { points[last].delivered - points[last - 1].delivered } else { 0 }
+}
+
 spec fn landed_before(points: [Point], i: Int) -> Dose {
-  if not (0 < i < points.size) or points[i].break_before is not none or points[i].is_in_span { return 0 }
+  if not (0 < i < points.size) or points[i].break_before is not none or points[i].is_in_span {
+    return 0
+  }
+
   points[i].delivered - points[i - 1].delivered
 }
 

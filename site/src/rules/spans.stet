@@ -1,6 +1,6 @@
 // The stretches of the record over which boluses are measured.
 import ./boluses { Queue, Turn }
-import ./trace { Trace }
+import ./trace { Point, Trace }
 import ./units { Dose, Seconds }
 
 // The `count` boluses from the turn `first` on, which are measured as one and add up to `dose`.
@@ -10,12 +10,16 @@ pub data BolusSpan { time: Seconds, first: Int, count: Int, dose: Dose, from: Se
 
 pub fn find(trace: Trace, queue: Queue) -> List<BolusSpan> {
   require trace.points.size > 0
-  claim are_true(result, trace, queue)
+  claim are_true(result, trace, queue) and result.size <= queue.turns.size
 
   var spans = List<BolusSpan>()
   for i, turn in queue.turns {
-    if turn.to + queue.settling <= trace.points[0].time { continue }
-    (from, to) = (trace.read_before(turn.from), trace.read_by(turn.to + queue.settling))
+    invariant every span in spans { is_true(span, trace, queue) }
+    invariant are_in_order(spans) and take_in(spans, i, trace, queue)
+    invariant if spans.last() is some(last) { last.first + last.count == i }
+
+    if turn.settled <= trace.points[0].time { continue }
+    (from, to) = (trace.read_before(turn.from), trace.read_by(turn.settled))
     var span = BolusSpan {
       time: turn.bolus.time,
       first: i,
@@ -40,34 +44,105 @@ pub fn find(trace: Trace, queue: Queue) -> List<BolusSpan> {
 // spans overlap.
 pub spec fn are_true(spans: [BolusSpan], trace: Trace, queue: Queue) -> Bool {
   (every span in spans { is_true(span, trace, queue) })
-    and (every later in 0..spans.size {
-      every earlier in 0..later {
-        spans[earlier].to <= spans[later].from
-          and spans[earlier].first + spans[earlier].count <= spans[later].first
-      }
-    })
-    and every i, turn in queue.turns {
-      is_in_record(turn, trace, queue)
-        == any span in spans { span.first <= i < span.first + span.count }
-    }
+    and are_in_order(spans)
+    and take_in(spans, queue.turns.size, trace, queue)
 }
 
-pub spec fn is_in_record(turn: Turn, trace: Trace, queue: Queue) -> Bool {
-  trace.points.size > 0 and turn.to + queue.settling > trace.points[0].time
+pub spec fn are_in_order(spans: [BolusSpan]) -> Bool {
+  (every span in spans { span.from < span.to }) and every later in 0..spans.size {
+    every earlier in 0..later {
+      spans[earlier].to <= spans[later].from
+        and spans[earlier].first + spans[earlier].count <= spans[later].first
+    }
+  }
+}
+
+// Whether the spans have those of the first `count` boluses that are in the record, and no others.
+spec fn take_in(spans: [BolusSpan], count: Int, trace: Trace, queue: Queue) -> Bool {
+  every i, turn in queue.turns {
+    (i < count and is_in_record(turn, trace)) == any span in spans { span.has(i) }
+  }
+}
+
+pub spec fn BolusSpan.has(self, turn: Int) -> Bool { @first <= turn < @first + @count }
+
+// Whether it takes in the time from the point before point `i` to that one.
+pub spec fn BolusSpan.covers(self, points: [Point], i: Int) -> Bool {
+  0 < i < points.size and @from < points[i].time and points[i - 1].time < @to
+}
+
+// The spans are just the stretches that the trace marks as being in one.
+pub proof fn match_the_marks(spans: [BolusSpan], trace: Trace, queue: Queue, i: Int) {
+  require are_true(spans, trace, queue) and 0 < i < trace.points.size
+  claim (any span in spans { span.covers(trace.points, i) }) == any turn in queue.turns {
+    turn.from < trace.points[i].time and trace.points[i - 1].time < turn.settled
+  }
+}
+
+// Two spans meet only at a reading, so the time between two readings is never in both.
+pub proof fn share_nothing(spans: [BolusSpan], trace: Trace, queue: Queue, i: Int) {
+  require are_true(spans, trace, queue)
+  claim every later in 0..spans.size {
+    every earlier in 0..later {
+      not (spans[earlier].covers(trace.points, i) and spans[later].covers(trace.points, i))
+    }
+  }
+}
+
+// A bolus that's logged from the first reading on, or is still running then, is in just one span.
+pub proof fn have_it_once(spans: [BolusSpan], trace: Trace, queue: Queue, n: Int) {
+  require are_true(spans, trace, queue) and 0 <= n < queue.turns.size and trace.points.size > 0
+  require max(queue.turns[n].bolus.time, queue.turns[n].to) >= trace.points[0].time
+  claim any i, span in spans {
+    span.has(n) and every other in 0..spans.size { other == i or not spans[other].has(n) }
+  }
+
+  prove queue.turns[n].bolus.time <= queue.turns[n].to
+  prove is_in_record(queue.turns[n], trace)
+}
+
+// If no bolus is under way between any two of these readings, then none is at any time between
+// them.
+pub proof fn stay_clear(trace: Trace, queue: Queue, first: Int, last: Int) {
+  spec points = trace.points
+
+  require 0 <= first < last < points.size
+  require every i in first + 1..last + 1 {
+    every turn in queue.turns {
+      points[i].time <= turn.from or turn.settled <= points[i - 1].time
+    }
+  }
+
+  claim every turn in queue.turns {
+    points[last].time <= turn.from or turn.settled <= points[first].time
+  }
+
+  if first + 1 < last { stay_clear(trace, queue, first, last - 1) }
+}
+
+spec fn is_in_record(turn: Turn, trace: Trace) -> Bool {
+  trace.points.size > 0 and turn.settled > trace.points[0].time
 }
 
 // A span runs from the last reading by its first bolus's start, to the first that's the settling
-// time after its last one's end. Each of its boluses is there because it overlaps the one before.
+// time after its last one's end. Each of its boluses is there because it overlaps the one before,
+// so it has no stretch between two readings that's free of them.
 spec fn is_true(span: BolusSpan, trace: Trace, queue: Queue) -> Bool {
   (turns, end) = (queue.turns, span.first + span.count)
   0 <= span.first < end <= turns.size
     and span.time == turns[span.first].bolus.time
     and span.dose == turns[span.first..end].sum(turn => turn.bolus.dose)
     and span.dose > 0
-    and span.from < span.to
     and span.from == trace.read_before(turns[span.first].from)
-    and span.to == trace.read_by(turns[end - 1].to + queue.settling)
+    and span.to == trace.read_by(turns[end - 1].settled)
+    and (every i in 1..trace.points.size {
+      if span.covers(trace.points, i) {
+        any turn in turns {
+          turn.from < trace.points[i].time and trace.points[i - 1].time < turn.settled
+        }
+      }
+    })
     and every i in span.first + 1..end {
-      trace.read_before(turns[i].from) < trace.read_by(turns[i - 1].to + queue.settling)
+      trace.read_before(turns[i].from) < trace.read_by(turns[i - 1].settled)
     }
 }

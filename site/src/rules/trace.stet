@@ -82,7 +82,9 @@ pub spec fn follows(
       and point.commanded == schedule.dose_by(reading.time) + queue.dose_by(reading.time)
       and (point.break_before is not none) == is_broken(readings, i, limits)
       and point.is_in_span
-        == (i > 0 and queue.is_busy(readings[i - 1].time, reading.time, queue.settling))
+        == (i > 0 and any turn in queue.turns {
+          turn.from < reading.time and readings[i - 1].time < turn.settled
+        })
   }
 }
 

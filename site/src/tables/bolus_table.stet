@@ -80,7 +80,11 @@ view Totals() {
   <dl class="figures">
     for verdict in Verdict.all {
       count = deliveries.count(study.found.deliveries, verdict)
-      <Figure label={verdict.label} figure={count.with_commas()} class.shortfall={verdict == :missed and count > 0}/>
+      <Figure
+        label={verdict.label}
+        figure={count.with_commas()}
+        class.shortfall={verdict == :missed and count > 0}
+      />
     }
     <Figure label="Mean error" figure={in_percent(@spread?.mean)}/>
     <Figure label="Lowest" figure={in_percent(@spread?.lowest)}/>
