@@ -392,7 +392,6 @@ pub proof fn every_bolus_has_one_row(recording: Recording, settings: Settings, n
 
   if analyze(recording, settings) returns found {
     (turns, all) = (found.queue.turns, spans.find(found.trace, found.queue))
-    prove turns.size == recording.boluses.size and turns[n].bolus == recording.boluses[n]
     prove all.size == found.deliveries.size
       and every k, row in found.deliveries { row.span == all[k] }
     if max(turns[n].bolus.time, turns[n].to) >= found.trace.points[0].time {
@@ -440,6 +439,12 @@ pub proof fn no_figure_spans_a_break(recording: Recording, settings: Settings, i
     every row in found.deliveries {
       if row.span.from < readings[i].time <= row.span.to { row.outcome is not :measured(_) }
     }
+  }
+
+  if analyze(recording, settings) returns found and breaks.is_broken(readings, i, found.limits) {
+    prove found.trace.points[i].break_before is not none
+    prove found.trace.points[i].time == readings[i].time
+    prove found.trace.points[i - 1].time < readings[i].time
   }
 }
 

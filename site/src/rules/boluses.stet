@@ -99,7 +99,6 @@ pub fn Queue.commanded_by(self, time: Seconds) -> Dose {
   if count == 0 { return 0 }
   turn = @turns[count - 1]
   prove given_by(@turns[..count - 1], tick) == turn.earlier
-  prove given_by(@turns[count..], tick) == 0
   turn.earlier + min((tick - turn.start) / minute, turn.bolus.dose)
 }
 

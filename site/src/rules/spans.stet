@@ -96,9 +96,6 @@ pub proof fn have_it_once(spans: [BolusSpan], trace: Trace, queue: Queue, n: Int
   claim any i, span in spans {
     span.has(n) and every other in 0..spans.size { other == i or not spans[other].has(n) }
   }
-
-  prove queue.turns[n].bolus.time <= queue.turns[n].to
-  prove is_in_record(queue.turns[n], trace)
 }
 
 // If no bolus is under way between any two of these readings, then none is at any time between

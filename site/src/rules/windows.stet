@@ -146,7 +146,6 @@ pub fn extremes(trace: Trace, length: Seconds, measure: Measure) -> Extremes? {
     invariant bounds(found, points, first, length, measure)
     invariant last == 0
       or (first > 0 and last < points.size and points[last].time <= points[first - 1].time + length)
-    invariant is_last_in_span(span_end, points, last)
 
     end = points[first].time + length
     while last + 1 < points.size and points[last + 1].time <= end {
