@@ -237,7 +237,7 @@ spec fn is_steepest(time: Seconds, points: [Point], first: Int, last: Int) -> Bo
 
 // Whether the dose moved this way by just this much from one of these points to a later one, and
 // never by more. A move across a break doesn't count.
-pub spec fn is_largest(move: Dose, way: Way, points: [Point], first: Int, last: Int) -> Bool {
+spec fn is_largest(move: Dose, way: Way, points: [Point], first: Int, last: Int) -> Bool {
   0 <= first <= last < points.size
     and (any to in first..last + 1 {
       any from in first..to + 1 {

@@ -1,5 +1,6 @@
 // What's held back and let go is measured, however few readings there are to a pulse.
 import ../rules/analysis { Analysis, Recording, Settings, analyze }
+import ../rules/helpers
 import ../rules/schedule { Schedule }
 import ../rules/units { Seconds, hour }
 import ../rules/weighings { Reading, Weighings }
@@ -70,4 +71,28 @@ test "a stall is one row, which owes what was held back and gets it all back" (
   // A shortfall that was counted twice would seem never to have come. But a slot opens half a pulse
   // before it's due, and up to a pulse may have been commanded, and not yet given, at the burst.
   expect owed - caught_up <= 3 * pulse / 2 + 100
+}
+
+test "a bolus is measured to within a pulse at each end, and adds no stall or burst" (
+  interval: Interval,
+  late: u8,
+  lag: u8,
+) {
+  (spacing, time) = (each(spacings), hour + Int(late))
+  basal = helpers.drops(lag % (spacing / 3), spacing, 2 * hour / spacing)
+  rates = [(0, rate_for(spacing))]
+  plain = helpers.analyzed(helpers.dropped(basal, [], rates: rates, interval: interval))
+  found = helpers.analyzed(
+    helpers.dropped(
+      basal + helpers.drops(time, 2, 40),
+      [(time, 40 * pulse)],
+      rates: rates,
+      interval: interval,
+    )
+  )
+  dose = found.deliveries[0].dose() else panic("nothing hides it")
+
+  // A drop is 0.02% under a pulse.
+  expect (dose - 40 * pulse).abs() <= 2 * pulse + 2000
+  expect found.episodes.map(it => it.start) == plain.episodes.map(it => it.start)
 }
