@@ -138,3 +138,10 @@ test "boluses may be in a file of their own, which can be removed" {
   jam.analyze(tab)
   expect tab.is_visible("3.000 U of 4.000 U")
 }
+
+test "Analyze stays in sight under the settings on a small screen" {
+  tab = open_tab("/")
+  tab.resize(1280, 640)
+  drop(tab, "w.csv", weights_only)
+  expect tab.bounding_box(css("dialog .primary")).y < 600.0
+}

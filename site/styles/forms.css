@@ -1,4 +1,12 @@
-dialog { width: min(36rem, 100% - 1.5rem); max-width: none }
+dialog { width: min(36rem, 100% - 1.5rem); max-width: none; scroll-padding-bottom: 6rem }
+
+/* The settings can make a form taller than the window, and its buttons stay in sight. */
+dialog form > footer {
+  position: sticky;
+  bottom: 0;
+  background: var(--popover);
+  box-shadow: 0 2rem 0 0 var(--popover), 0 1rem 0 0 var(--popover);
+}
 
 .fields {
   display: grid;
