@@ -72,8 +72,12 @@ view Doses() {
       <span class="key delivered">"delivered"</span>
       <span class="key commanded">"commanded"</span>
     </p>
+
+    // Each label is pulled back by its own share of the way across, which keeps it over its span
+    // and on the chart.
     for row in strips.labeled(study.found.deliveries, @across) key row.span.from {
-      <span class="bolus-label {row.verdict().name}" style.left="{strips.label_at(row, @across)}%">
+      x = strips.middle(row, @across)
+      <span class="bolus-label {row.verdict().name}" style.left="{x}%" style.translate="{-x}% 0">
         {findings.of_bolus_briefly(row)}
       </span>
     }

@@ -132,7 +132,6 @@ path.bolus.missed { stroke-opacity: 1; stroke-dasharray: 6 2 }
   color: var(--tone);
   font-weight: 600;
   white-space: nowrap;
-  translate: -50% 0;
 }
 
 .stretch-card > footer { display: flex; align-items: start; gap: 1rem }

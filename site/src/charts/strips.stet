@@ -7,7 +7,7 @@ import ./axis { Axis }
 const spacing = 0.1
 
 // The room that a label needs, as a percentage of the chart on a narrow screen.
-const label_width = 34.0
+const label_width = 45.0
 
 // With more rows than this in view, none has a label.
 const most_labels = 8
@@ -34,7 +34,7 @@ pub fn labeled(rows: [Delivery], across: Axis) -> List<Delivery> {
   var chosen = List<Delivery>()
   if shown.size > most_labels { return chosen }
   for row in shown.sorted_by(it => it.verdict() != :missed) {
-    if chosen.all(other => (label_at(other, across) - label_at(row, across)).abs() >= label_width) {
+    if chosen.all(other => (middle(other, across) - middle(row, across)).abs() >= label_width) {
       chosen.push(row)
     }
   }
@@ -42,10 +42,5 @@ pub fn labeled(rows: [Delivery], across: Axis) -> List<Delivery> {
   chosen
 }
 
-// The middle of a label, which is over its span unless that would take it off the chart.
-pub fn label_at(row: Delivery, across: Axis) -> F64 {
-  ((left(row, across) + right(row, across)) / 2.0).clamp(
-    label_width / 2.0,
-    100.0 - label_width / 2.0,
-  )
-}
+// The middle of what's in view of a span.
+pub fn middle(row: Delivery, across: Axis) -> F64 { (left(row, across) + right(row, across)) / 2.0 }
