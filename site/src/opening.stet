@@ -55,6 +55,7 @@ fn analyze(typed: Draft, constant: Rate?) {
     source.name,
     assembly.assemble(source, commanded, boluses: @picked.boluses),
     settings,
+    source.garbled_count(),
   ) catch e {
     @problems = [
       match e {
@@ -128,6 +129,7 @@ pub view OpenDialog() {
           </small>
         </label>
       }
+      <Skipped/>
       <Unused/>
       if @picked.weights is not none { <SettingsFields typed={edit @typed}/> }
       <footer>
@@ -138,6 +140,21 @@ pub view OpenDialog() {
       </footer>
     </form>
   </dialog.Dialog>
+}
+
+view Skipped() {
+  if @picked.weights is some(source) and source.first_garbled is some(first) {
+    count = source.garbled_count()
+    <p class="skipped alert warning" role="status">
+      if count == 1 {
+        "1 row of {source.name} is skipped, since its weight is garbled. It's"
+      } else {
+        "{count.with_commas()} rows of {source.name} are skipped, since their weights are garbled. "
+        "The first is"
+      }
+      " at line {first.line}: {first.quote}."
+    </p>
+  }
 }
 
 view Unused() {

@@ -71,7 +71,9 @@ test "one recording's rates aren't applied to the next one's weights" {
 test "a bad file is explained, and Cancel leaves the open recording alone" {
   tab = jam_tab()
   drop(tab, "bad.csv", "time_s,weight_mg\n0,0\n10,oops\n")
-  expect tab.texts(role(:alert)) == ["bad.csv: Line 3: “oops” isn't a weight of at most 1 kg."]
+  expect tab.texts(role(:alert)) == [
+    "bad.csv: Line 3: “oops” isn't a weight of at most 1 kg. Over a tenth of the weights are garbled: 1 of 2.",
+  ]
   drop(tab, "idle.csv", "time_s,weight_mg,rate_u_h\n0,0,0\n10,0,0\n")
   jam.analyze(tab)
   expect tab.texts(role(:alert))

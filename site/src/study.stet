@@ -6,12 +6,14 @@ import ./rules/units { Seconds }
 import ./rules/windows { Scale }
 import ./samples/samples { Sample }
 
-// `sample` is none for a recording that came from the person's own files.
+// `sample` is none for a recording that came from the person's own files. `skipped_rows` counts
+// the garbled weights in its file of weights.
 pub data Study {
   title: Text,
   sample: Sample?,
   recording: Frozen<Recording>,
   settings: Settings,
+  skipped_rows: Int,
   analysis: Frozen<Analysis>,
 }
 
@@ -66,15 +68,15 @@ fn Study.new(
   sample: Sample?,
   recording: Frozen<Recording>,
   settings: Settings,
+  skipped_rows: Int,
 ) -> Study {
-  Study { title, sample, recording, settings, analysis: Frozen.of(analyze(recording, settings)) }
+  Study { title, sample, recording, settings, skipped_rows, analysis: Frozen.of(analyze(recording, settings)) }
 }
 
 fn of_sample(sample: Sample) -> Study {
   bench = samples.bench_for(sample)
-  Study(sample.title, sample, Frozen.of(bench.record()), Settings {
-    pulsing: bench.pulsing,
-  }) catch _ {
+  settings = Settings { pulsing: bench.pulsing }
+  Study(sample.title, sample, Frozen.of(bench.record()), settings, skipped_rows: 0) catch _ {
     panic("every sample can be analyzed")
   }
 }
@@ -109,13 +111,13 @@ pub fn set_basal_only(is_on: Bool) {
 pub fn open_sample(sample: Sample) { begin(of_sample(sample)) }
 
 // If the recording is refused, the one that's open stays.
-pub fn open(title: Str, take recording: Recording, settings: Settings) {
-  begin(Study(title, none, Frozen.of(recording), settings))
+pub fn open(title: Str, take recording: Recording, settings: Settings, skipped_rows: Int) {
+  begin(Study(title, none, Frozen.of(recording), settings, skipped_rows))
 }
 
 // If these settings are refused, nothing changes.
 pub fn adjust(settings: Settings) {
-  @current = Study(@current.title, @current.sample, @current.recording, settings)
+  @current = Study(@current.title, @current.sample, @current.recording, settings, @current.skipped_rows)
   choose(nearest_usable(@choice))
 }
 

@@ -9,6 +9,7 @@ import ./words
 
 pub view Summary() {
   live readings = study.found.trace.points.size.with_noun("reading", "readings")
+  live skipped = study.current.skipped_rows
 
   // A typed rate takes the place of the measured one, and has no margin.
   live measured = if study.current.settings.evaporation is none {
@@ -31,7 +32,9 @@ pub view Summary() {
         }
       </h2>
       <p>
-        "A pump dripping onto a balance: {@readings} over {words.length(study.found.trace.duration())}"
+        "A pump dripping onto a balance: {@readings}"
+        if @skipped > 0 { " ({@skipped.with_noun("row", "rows")} skipped)" }
+        " over {words.length(study.found.trace.duration())}"
       </p>
     </hgroup>
     <dl class="figures">

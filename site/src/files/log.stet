@@ -22,8 +22,20 @@ pub type Clock = elapsed | dated
 // A date with no zone is read as UTC, so it can only be compared with another that has none.
 pub data Date { ms: Int, has_zone: Bool }
 
-// `ms` is the time on the file's own clock.
-pub data Row { ms: Int, weight: Micrograms?, rate: Dose?, bolus: Dose? = none, is_reset: Bool }
+// `ms` is the time on the file's own clock. A row whose weight is garbled has no weight, but keeps
+// the rest, since the pump did as it was told whatever the balance printed.
+pub data Row {
+  ms: Int,
+  weight: Micrograms?,
+  is_garbled: Bool = false,
+  rate: Dose?,
+  bolus: Dose? = none,
+  is_reset: Bool,
+}
+
+// A cell of weights that isn't blank, and isn't a number within 1 kg of zero. `quote` is the start
+// of its text, in quotation marks.
+pub data Garbled { line: Int, quote: Text }
 
 // A column whose cells aren't read into the rows. `number` counts from 1, and `is_date` says that
 // it's the one that `zero` comes from.
@@ -36,6 +48,7 @@ pub type Log {
   pub readonly zero: Date?,
   pub readonly rows: List<Row>,
   pub readonly unused: List<Column>,
+  pub readonly first_garbled: Garbled?,
 }
   // The rows are in order of time.
   claim every later in 0..@rows.size {
@@ -43,6 +56,7 @@ pub type Log {
   }
 
 pub fn Log.weight_count(self) -> Int { @rows.count(row => row.weight is not none) }
+pub fn Log.garbled_count(self) -> Int { @rows.count(row => row.is_garbled) }
 pub fn Log.rate_count(self) -> Int { @rows.count(row => row.rate is not none) }
 pub fn Log.bolus_count(self) -> Int { @rows.count(row => row.bolus is not none) }
 
@@ -80,7 +94,7 @@ fn read_rows(name: Str, text: Str) -> Log {
   var layout = Layout.of(reader.row, has_decimal_comma: separator == ';')
   unused = layout.unused(reader.row)
 
-  var rows = List<Row>(), boluses = 0
+  var rows = List<Row>(), boluses = 0, first_garbled: Garbled? = none
   while reader.next() {
     if reader.row.all(cell => cell.is_blank()) { continue }
     if rows.is_empty() { layout.first_date = layout.date_in(reader.row) }
@@ -97,11 +111,24 @@ fn read_rows(name: Str, text: Str) -> Log {
       fail Problem { message: "Line {reader.line}: there are over 20,000 boluses." }
     }
 
+    if row.is_garbled {
+      cell = layout.weight_cell(reader.row)
+      garbled = Garbled { line: reader.line, quote: quoted(cell.trim()) }
+
+      // Two stray quotes make one cell of the rows between them, which would be lost uncounted.
+      if cell.has(separator) and (cell.has('\n') or cell.has('\r')) {
+        fail Problem { message: "{garbled.complaint()} Its quotes take in other rows." }
+      }
+
+      if first_garbled is none { first_garbled = garbled }
+    }
+
     rows.push(row)
   }
 
+  if first_garbled is some(first) { check_garbled(rows, first) }
   zero = layout.first_date.map(date => Date { ..date, ms: date.ms - rows[0].ms })
-  log = Log { name, clock: layout.clock, zero, rows, unused }
+  log = Log { name, clock: layout.clock, zero, rows, unused, first_garbled }
   if log.weight_count() + log.rate_count() + boluses == 0 {
     wanted = if layout.meanings.has(:bolus) {
       "weights, rates or boluses"
@@ -114,6 +141,20 @@ fn read_rows(name: Str, text: Str) -> Log {
 
   log
 }
+
+// If over a tenth of the weights are garbled, the column is probably wrong.
+fn check_garbled(rows: [Row], first: Garbled) {
+  garbled = rows.count(row => row.is_garbled)
+  cells = garbled + rows.count(row => row.weight is not none)
+  if 10 * garbled > cells {
+    share = "{garbled.with_commas()} of {cells.with_commas()}"
+    fail Problem {
+      message: "{first.complaint()} Over a tenth of the weights are garbled: {share}.",
+    }
+  }
+}
+
+fn Garbled.complaint(self) -> Text { "Line {@line}: {@quote} isn't a weight of at most 1 kg." }
 
 data Layout {
   meanings: List<Meaning>,
@@ -174,6 +215,10 @@ fn Layout.date_in(self, cells: [Text]) -> Date? {
   date_of((try cells.get(try @date_column)).trim())
 }
 
+fn Layout.weight_cell(self, cells: [Text]) -> Str {
+  cells[@meanings.find_where(it => it is :weight(_)) else panic("there's a column of weights")]
+}
+
 fn Layout.row(self, cells: [Text]) -> Row {
   // A mark in any column counts, whatever the other cells say.
   claim if succeeds {
@@ -187,7 +232,7 @@ fn Layout.row(self, cells: [Text]) -> Row {
   }
 
   var ms: Int? = none, weight: Micrograms? = none, rate: Dose? = none, bolus: Dose? = none
-  var is_reset = false
+  var is_reset = false, is_garbled = false
   for i, meaning in @meanings {
     cell = cells.get(i)?.trim() else ""
     if cell.is_empty() { continue }
@@ -195,7 +240,10 @@ fn Layout.row(self, cells: [Text]) -> Row {
     match meaning {
       :elapsed(factor) => ms = @number(cell, factor, latest_ms, "a time")
       :date => ms = @date_ms(cell)
-      :weight(factor) => weight = @number(cell, factor, heaviest, "a weight of at most 1 kg")
+      :weight(factor) => {
+        weight = @scaled(cell, factor, heaviest)
+        is_garbled = weight is none
+      }
       :rate => rate = @rate(cell)
       :bolus => bolus = @bolus(cell)
       :note | :reset_flag | :ignored => {}
@@ -205,6 +253,7 @@ fn Layout.row(self, cells: [Text]) -> Row {
   Row {
     ms: ms else fail Problem { message: "the time is missing." },
     weight,
+    is_garbled,
     rate,
     bolus,
     is_reset,
@@ -220,14 +269,17 @@ fn is_mark(meaning: Meaning, cell: Str) -> Bool {
   }
 }
 
-fn Layout.float(self, cell: Str, wanted: Str) -> F64 {
+fn Layout.float(self, cell: Str) -> F64? {
   (if @has_decimal_comma { cell.replace(",", ".") } else { "{cell}" }).to_float()
-    else fail unreadable(cell, wanted)
+}
+
+fn Layout.scaled(self, cell: Str, factor: F64, limit: Int) -> Int? {
+  number = try @float(cell)
+  (number * factor).round().to_int(low: -limit, high: limit)
 }
 
 fn Layout.number(self, cell: Str, factor: F64, limit: Int, wanted: Str) -> Int {
-  number = @float(cell, wanted)
-  (number * factor).round().to_int(low: -limit, high: limit) else fail unreadable(cell, wanted)
+  @scaled(cell, factor, limit) else fail unreadable(cell, wanted)
 }
 
 fn Layout.rate(self, cell: Str) -> Dose {
@@ -240,7 +292,7 @@ fn Layout.rate(self, cell: Str) -> Dose {
 // The limits are tested before rounding, so that a tiny bolus isn't taken for none.
 fn Layout.bolus(self, cell: Str) -> Dose? {
   wanted = "0, or a bolus from 0.001 to 50 U"
-  amount = @float(cell, wanted)
+  amount = @float(cell) else fail unreadable(cell, wanted)
   if amount == 0.0 { return none }
   if not (0.001 <= amount <= 50.0) { fail unreadable(cell, wanted) }
   (amount * F64(one_unit)).round().to_int() else panic("it's within the limits")
@@ -265,5 +317,7 @@ fn date_of(cell: Str) -> Date? {
 }
 
 fn unreadable(cell: Str, wanted: Str) -> Problem {
-  Problem { message: "“{cell.first_bytes(40)}” isn't {wanted}." }
+  Problem { message: "{quoted(cell)} isn't {wanted}." }
 }
+
+fn quoted(cell: Str) -> Text { "“{cell.first_bytes(40)}”" }

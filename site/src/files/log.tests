@@ -37,7 +37,8 @@ test "a mistake is explained, with its line" {
     == "Line 3: some dates have a time zone and others don't."
   expect problem_with("time_s,weight_mg\n,1\n") == "Line 2: the time is missing."
   expect problem_with("time_s,weight_mg\n5,1,25\n") == "Line 2: there are more cells than headings."
-  expect problem_with("time_s,weight_g\n5,OL\n") == "Line 2: “OL” isn't a weight of at most 1 kg."
+  expect problem_with("time_s,weight_g\n5,OL\n")
+    == "Line 2: “OL” isn't a weight of at most 1 kg. Over a tenth of the weights are garbled: 1 of 1."
   expect problem_with("time_s,weight_g\n5,1e300\n").starts_with("Line 2: “1e300” isn't a weight")
   expect problem_with("time_s,rate_u_h\n5,-1\n").starts_with("Line 2: “-1” isn't 0, or a rate")
   expect problem_with("time_s,rate_u_h\n5,0.0009\n").starts_with("Line 2: “0.0009” isn't 0, or")
@@ -107,4 +108,67 @@ test "a file may have one column of boluses, and 20,000 of them" {
     == "It has more than one column of boluses."
   expect problem_with("time_s,bolus_u\n0,0\n")
     == "It has no weights, rates or boluses under its headings."
+}
+
+// Enough good rows, from 100 s on, for three others to be garbled.
+const good_rows = "100,1\n".repeat(27)
+
+test "a garbled weight is skipped, however it's garbled" {
+  cell = each("OL", "-----", "-", "NaN", "inf", "9.9E37", "1e999", "1 g", "1000.000001", "-1001")
+  log = read("a.csv", "time_s,weight_g\r\n0,1\r\n\r\n5, {cell} \r\n6,ERR\r\n7, \r\n{good_rows}")
+  expect log.weight_count() == 28 and log.garbled_count() == 2
+  expect log.first_garbled == some(Garbled { line: 4, quote: "“{cell}”" })
+}
+
+test "a weight that rounds to 1 kg isn't garbled" {
+  log = read("a.csv", "time_s;weight_g\n0;1000\n1;-1000,0000004\n")
+  expect log.rows.map(row => row.weight) == [some(1_000_000_000), some(-1_000_000_000)]
+  expect log.garbled_count() == 0 and log.first_garbled is none
+}
+
+const every_heading = "time_s,weight_mg,rate_u_h,bolus_u,event"
+
+test "a skipped row keeps its rate, its bolus and its mark" {
+  expect read("a.csv", "{every_heading}\n5,OL,1,2,tare\n{good_rows}").rows[0] == Row {
+    ms: 5000,
+    weight: none,
+    is_garbled: true,
+    rate: 1_000_000,
+    bolus: 2_000_000,
+    is_reset: true,
+  }
+}
+
+test "any other fault in a skipped row refuses the file" {
+  (row, problem) = each(
+    ("soon,OL", "“soon” isn't a time."),
+    (",OL", "the time is missing."),
+    ("4,OL", "the time goes backward."),
+    ("6,OL,-1", "“-1” isn't 0, or a rate from 0.001 to 100 U/h."),
+    ("6,OL,,two", "“two” isn't 0, or a bolus from 0.001 to 50 U."),
+    ("6,OL,,,,1", "there are more cells than headings."),
+  )
+  expect problem_with("{every_heading}\n5,1\n{row}\n{good_rows}") == "Line 3: {problem}"
+}
+
+test "a tenth of the weights may be garbled, and blank cells aren't counted" {
+  start = "time_s,weight_mg\n{"0,\n".repeat(50)}1,OL\n2,--\n3,--\n"
+  expect problem_with("{start}{good_rows}") == "none"
+  expect problem_with("{start}{"100,1\n".repeat(26)}")
+    == "Line 52: “OL” isn't a weight of at most 1 kg. Over a tenth of the weights are garbled: 3 of 29."
+}
+
+test "rows aren't lost between two stray quotes" {
+  text = each(
+    "time_s,weight_mg\n1,\"OL\n2,1\n3,OL\"\n{good_rows}",
+    "time_s,weight_mg\n1,\"\n2,\"\n{good_rows}",
+    "weight_mg,time_s\n\",1\n\",2\n{"1,100\n".repeat(27)}",
+  )
+  problem = problem_with(text.replace("\n", each("\n", "\r\n", "\r")))
+  expect problem.starts_with("Line 2: ") and problem.ends_with("Its quotes take in other rows.")
+}
+
+test "a garbled weight may be quoted, with a line break or a separator of its own" {
+  cell = each("OL\r\n", "ST,OL")
+  expect read("a.csv", "time_s,weight_mg\n1,\"{cell}\"\n{good_rows}").garbled_count() == 1
 }
