@@ -141,3 +141,52 @@ test "boluses are refused if their clock differs from that of the weights or of 
     "timestamp,time_s,bolus_u\n2027-01-09 10:01:01,0,1\n",
   ) fails Problem { .. }
 }
+
+table Printed | cell: Str | is_garbled: Bool {
+  number      | "0.499"   | false
+  blank       | " "       | false
+  overload    | "OL"      | true
+  too_heavy   | "9.9E37"  | true
+}
+
+// `wait` is in tenths of a second, so that some rows share a second.
+data Line { wait: u8, printed: Printed, has_rate: Bool, has_bolus: Bool, has_mark: Bool }
+
+// The lines are followed by this many good weights.
+fn text_of(lines: [Line], good: Int) -> Text {
+  var text = "time_ms,weight_mg,rate_u_h,bolus_u,reset\n", ms = 0
+  for i, line in lines {
+    ms += 100 * Int(line.wait)
+    rate = if line.has_rate { "{i % 7}" } else { "" }
+    text.add(
+      "{ms},{line.printed.cell},{rate},{if line.has_bolus { 1 } else { 0 }},{line.has_mark}\n"
+    )
+  }
+
+  for i in 1..=good { text.add("{ms + 1000 * i},{i}\n") }
+  text
+}
+
+test "a log with garbled weights gives the same recording as with blanks, or has too many" (
+  lines: List<Line>,
+  spare: u8,
+) {
+  garbled = lines.count(it => it.printed.is_garbled)
+  numbers = lines.count(it => it.printed == :number)
+
+  // This puts many of the logs at the limit, or a weight to either side of it.
+  good = max(9 * garbled - numbers + Int(spare % 4) - 1, 1)
+  first_line = lines.find_where(it => it.printed.is_garbled).map(i => i + 2)
+  source = Frozen.of(log.read("log.csv", text_of(lines, good))) catch e {
+    expect F64(garbled) / F64(garbled + numbers + good) > 0.1
+    expect first_line is some(line) and e.message.starts_with("Line {line}: ")
+    return
+  }
+
+  expect F64(garbled) / F64(garbled + numbers + good) <= 0.1
+  expect source.garbled_count() == garbled and source.first_garbled?.line == first_line
+  blanked = lines.map(it => if it.printed.is_garbled { Line { ..it, printed: :blank } } else { it })
+  clean = Frozen.of(log.read("log.csv", text_of(blanked, good)))
+  expect assemble(source, :logged(source), boluses: source)
+    == assemble(clean, :logged(clean), boluses: clean)
+}
