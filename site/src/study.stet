@@ -70,7 +70,14 @@ fn Study.new(
   settings: Settings,
   skipped_rows: Int,
 ) -> Study {
-  Study { title, sample, recording, settings, skipped_rows, analysis: Frozen.of(analyze(recording, settings)) }
+  Study {
+    title,
+    sample,
+    recording,
+    settings,
+    skipped_rows,
+    analysis: Frozen.of(analyze(recording, settings)),
+  }
 }
 
 fn of_sample(sample: Sample) -> Study {
@@ -117,7 +124,8 @@ pub fn open(title: Str, take recording: Recording, settings: Settings, skipped_r
 
 // If these settings are refused, nothing changes.
 pub fn adjust(settings: Settings) {
-  @current = Study(@current.title, @current.sample, @current.recording, settings, @current.skipped_rows)
+  @current =
+    Study(@current.title, @current.sample, @current.recording, settings, @current.skipped_rows)
   choose(nearest_usable(@choice))
 }
 

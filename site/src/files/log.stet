@@ -54,6 +54,11 @@ pub type Log {
   claim every later in 0..@rows.size {
     every earlier in 0..later { @rows[earlier].ms <= @rows[later].ms }
   }
+  // A garbled weight is never used, and is never without a line for the page to name.
+  claim every row in @rows { not row.is_garbled or row.weight is none }
+  claim (@first_garbled is not none) == @rows.any(row => row.is_garbled)
+  // At most a tenth of the weights are garbled, which leaves nine good ones for each.
+  claim 9 * @rows.count(row => row.is_garbled) <= @rows.count(row => row.weight is not none)
 
 pub fn Log.weight_count(self) -> Int { @rows.count(row => row.weight is not none) }
 pub fn Log.garbled_count(self) -> Int { @rows.count(row => row.is_garbled) }
@@ -144,6 +149,8 @@ fn read_rows(name: Str, text: Str) -> Log {
 
 // If over a tenth of the weights are garbled, the column is probably wrong.
 fn check_garbled(rows: [Row], first: Garbled) {
+  claim fails == (9 * rows.count(it => it.is_garbled) > rows.count(it => it.weight is not none))
+
   garbled = rows.count(row => row.is_garbled)
   cells = garbled + rows.count(row => row.weight is not none)
   if 10 * garbled > cells {
@@ -222,8 +229,31 @@ fn Layout.weight_cell(self, cells: [Text]) -> Str {
 fn Layout.row(self, cells: [Text]) -> Row {
   // A mark in any column counts, whatever the other cells say.
   claim if succeeds {
-    result.is_reset
-      == any i, meaning in @meanings { is_mark(meaning, cells.get(i)?.trim() else "") }
+    result.is_reset == any i, meaning in @meanings { is_mark(meaning, cell_at(cells, i)) }
+  }
+
+  // No weight is made up: each is the number in its own cell, and is within 1 kg of zero.
+  claim if succeeds and result.weight is some(weight) {
+    not result.is_garbled
+      and -1_000_000_000 <= weight <= 1_000_000_000
+      and any i, meaning in @meanings {
+        meaning is :weight(factor) and @scaled(cell_at(cells, i), factor, heaviest) == some(weight)
+      }
+  }
+
+  // A cell of weights that isn't blank gives a weight or is counted as garbled, and no other is.
+  claim if succeeds {
+    (result.weight is not none or result.is_garbled)
+      == any i, meaning in @meanings { meaning is :weight(_) and not cell_at(cells, i).is_empty() }
+  }
+
+  // It's counted as garbled only if it isn't such a number.
+  claim if succeeds and result.is_garbled {
+    any i, meaning in @meanings {
+      meaning is :weight(factor)
+        and not cell_at(cells, i).is_empty()
+        and @scaled(cell_at(cells, i), factor, heaviest) is none
+    }
   }
 
   // This is what a decimal comma looks like in a file that's split at commas.
@@ -259,6 +289,8 @@ fn Layout.row(self, cells: [Text]) -> Row {
     is_reset,
   }
 }
+
+spec fn cell_at(cells: [Text], i: Int) -> Str { cells.get(i)?.trim() else "" }
 
 fn is_mark(meaning: Meaning, cell: Str) -> Bool {
   match meaning {
