@@ -152,7 +152,7 @@ view Skipped() {
         "{count.with_commas()} rows of {source.name} are skipped, since their weights are garbled. "
         "The first is"
       }
-      " at line {first.line}: {first.quote}."
+      " at line {first.line}: " <span>"{first.quote}."</span>
     </p>
   }
 }

@@ -36,7 +36,8 @@ dialog form > footer {
 .source { display: flex; align-items: center; gap: 0.5rem; overflow-wrap: anywhere }
 .source > svg { flex: none; color: var(--water) }
 .source + .source { margin-top: -0.75rem }
-.skipped { overflow-wrap: anywhere }
+.skipped { display: block; margin: 0; overflow-wrap: anywhere }
+.skipped span { display: inline-block }
 .unused ul { margin: 0; padding-inline-start: 1.1rem; overflow-wrap: anywhere }
 .format { display: grid; gap: 0.6rem; font-size: 0.875rem }
 .format > * { margin: 0 }
