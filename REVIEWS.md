@@ -78,3 +78,85 @@ I saw each of these. README.md names the first nine, or the rule that they follo
   of −4.8%, and −238.5% in 2 min.
 - **Clocks are compared only by the first row's date.** Two files whose elapsed times start 30 min apart are
   lined up if that date is blank or is written 09/01/2027. The page does say that the column isn't used.
+
+## 2027-01-09, a second review, of commit 156eef7
+
+The code is as it was above, so those bugs still stand. I drove the built page in Chromium, and looked where
+that review didn't. On 120 random benches the funnel in percent matched a separate model that tries every
+window, with Basal only, typed lengths, fixed intervals and all three strengths. A flawless pump got no stall
+or burst at any of 17 phases against the log. Nothing panicked in 1,500 random clicks, keys and zooms, on
+recordings from 1 s to 60 days long. A week with a new rate or a break at every second opened in under 15 s,
+and so did 60 days with a new rate and a bolus every five minutes. I also tried bad tolerances, an unclosed
+quote, a list's last page after a change of settings, and downloading a reset that was marked by hand.
+
+The log is as above unless a case says otherwise. A bolus comes as a drop every 2 s, from 2 s after its time.
+
+### Bugs, worst first
+
+**1. A knock that's found still counts against the pump, if the balance takes a few seconds to settle.**
+- Input: 24 h at 0.1 U/h and a reading a second, with a drop at each multiple of 1,800 s. The five readings
+  from 40,000 s are too heavy by 5, 2.5, 1.5, 0.7 and 0.2 mg. After that the weight is true again.
+- Right: an overall error of 0.0%, and within 5% from 2 h up, as the page gives if only the first of those is
+  too heavy. The knock added no water, and README.md excepts only a slow knock whose rise is missed.
+- Seen: the knock is listed, but the overall error is −10.4% and the funnel "never settles". The page opens on
+  −250.5% in 1 h, in a window that begins a second into the knock, and blames "noise or evaporation". If those
+  readings are too light instead, it's +10.4%, with a burst of 0.250 U and +250.4% in 1 h.
+
+**2. A full bolus is called missed if the two clocks differ by under a minute, which the page accepts.**
+- Input: the pump's file has `time_s` and `timestamp`, starts at 10:00:00, and has 1 U/h and a 1 U bolus at
+  3,650 s. The balance's file has both columns too, and starts at 10:00:45. So the bolus lands from 3,607 to
+  3,645 s by the balance's `time_s`, and on time by its `timestamp`.
+- Right: seen, at 0.0%, or else a warning or a refusal, since the dates show the 45 s. At 61 s the files are
+  refused. README.md's limits name water that comes after a span, but not before it.
+- Seen: the dialog says that the dates are used "to compare the clocks", and raises no doubt. Then the bolus is
+  "Missed", −100.0%, beside a burst of 1.000 U. With 10 s between the clocks, it's −25.0%. In a single file,
+  a 0.2 U bolus that's logged 10 s late is "Missed" too.
+
+**3. The overall error charges the pump for each pulse that a reset or a gap hid.**
+- Input: 24 h at 0.1 U/h, with a drop at each multiple of 1,800 s. The balance is tared each hour from 3,600 to
+  82,800 s, just after that moment's drop, so those rows read 0.000 and have the event "tare".
+- Right: about 0%, or a warning. Every pulse that could be weighed came in full, and the page itself calls the
+  other 23 too small to resolve. With each tare 10 s later, it gives +0.2%.
+- Seen: "−47.8%, 1.250 U of 2.394 U", beside "Missed 0". At 1 U/h it's −4.5%. One break is enough: in 4 h at
+  0.1 U/h, blank weights from 7,170 to 7,230 s give −12.0%.
+
+**4. A pulse that a gap or a reset hid comes off a bolus, even one that's ten minutes later.**
+- Input: 4 h at 0.1 U/h, with a drop at each multiple of 1,800 s, and a full 0.1 U bolus at 4,200 s. The weights
+  from 3,570 to 3,630 s are blank.
+- Right: the bolus is seen at 0.0%, or is too small to resolve. Its span is unbroken and gained just 0.1 U, and
+  the page lists the pulse's 0.499 mg across the gap. README.md says that a pulse which a gap may have hidden
+  has that reason beside it, and charges a bolus only with one that's missed or lands in its span.
+- Seen: "Boluses missed 1", with 0.050 U delivered, −50.0%. A 0.05 U bolus gets −100.0%, and the pulse's
+  reason is "During a bolus". At 1 U/h, a marked tare at 3,600 s gets a 0.1 U bolus at 3,650 s "Missed" too.
+
+**5. A 1 mg balance that's logged in single precision gets a flawless pump 20 stalls.**
+- Input: `weight_g` from 25 g, rounded to 1 mg and written as a 32-bit float, so 25.001 is 25.000999450683594.
+- Right: 40 pulses too small to resolve, and none missed, as the page gives for the same weights written to
+  three places. The balance's step is twice a drop, and no weight differs by over 1 µg between the two files.
+- Seen: "Missed 20, in 20 stalls", each with a burst. The page doesn't show the step that it took the balance to have.
+
+The earlier bug 4 also hides a missed pulse. With each drop 80 s early and the one at 3,520 s missing, the 6 min
+shortfall of −50.0% has "0 missed" and "Even a perfect pump shows that".
+
+### For the owner to decide
+
+I saw each of these. README.md names the first seven, or the rule that they follow from.
+
+- **The evaporation's margin can be 15 times too small.** With a 15 min rest, a 1 µg balance and 30 µg of noise,
+  0.2 mg/h read as anything from 0.147 to 0.262 in six runs, always "± 0.004" and with no warning. A flawless
+  pump at 0.1 U/h got from −5.2% to +6.1%. A leak of 0.3 mg/h in a 2 h rest makes 0.4 read as "0.100 ± 0.001".
+- **Leaning on the bench to press tare is a burst.** With 5 mg extra in the reading before a marked tare, there's
+  a burst of 0.501 U, and the overall error is +25.2%.
+- **A knock can hide a real catch-up.** Miss five pulses from 3,600 s and give them back at 4,500 s. If one reading
+  40 s later dips by 1.1 mg, the stall has no burst, and the overall error is −14.6%.
+- **A slow bolus is missed.** A full 5 U at 0.25 U/min is "Missed", −73.0%, until the bolus speed is changed.
+- **A gentle catch-up isn't one.** Four missed pulses that are repaid by ten at 140% are listed as still owed.
+- **A fixed interval is taken to be dosed at its end.** A flawless pump that doses at the start of each 300 s
+  gets a burst on going from 0.5 to 2 U/h, and a missed pulse on going back.
+- **A logger that slows down loses the rest of the record.** After an hour at a reading a second, each reading
+  of 23 h at one every 2 min is a gap. The overall error is then of the first hour alone.
+- **Summer time isn't recognized in dates with no zone.** In spring a 2 h test becomes 3 h, with a gap and 20 pulses
+  that were never commanded. In autumn the file is refused, since "the time goes backward".
+- **The downloads don't carry the settings.** A funnel with Basal only has the same name and headings as one without.
+  Choosing a sample drops your recording, its settings and its hand marks without asking, and a U-200 recording
+  that's opened again after that is offered as U-100.
