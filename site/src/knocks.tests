@@ -1,6 +1,6 @@
 // A knock on the bench moves the balance and lets it come back, which isn't delivery.
 import test_tabs { BrowserTab, css }
-import ./logs { counts, csv_of, rows, steady, tab_with }
+import ./logs { counts, csv_of, extremes, overall, rows, steady, tab_with }
 
 with test_tabs
 
@@ -50,4 +50,20 @@ test "a rise beside a marked reset is a burst" {
   expect rows(tab, "Stalls and bursts")
     == ["1:00:50|0|0.000 U|–|1|0.501 U|0.501 U|+0.501 U|Mark as a reset"]
   expect rows(tab, "Resets and gaps") == ["1:00:50|1:01:00|−14.980 mg|The log marks a reset here.|"]
+}
+
+test "a knock that takes five seconds to settle is neither a shortfall nor a burst" {
+  set_time_limit(2m)
+  offsets = [5000, 2500, 1500, 700, 200]
+  sign = each(1, -1)
+  tab = tab_with(
+    csv_of("weight_ug,rate_u_h", time => {
+      "{time / 1800 * 499 + sign * (offsets.get(time - 40_000) else 0)},0.1"
+    }, interval: 1, hours: 24)
+  )
+
+  expect overall(tab).abs() <= 0.5 and extremes(tab, "1 h") == ["0.0%", "0.0%"]
+  expect tab.screen().contains("from 2 h up")
+  expect counts(tab) == ["48", "0", "0"] and rows(tab, "Stalls and bursts").is_empty()
+  expect rows(tab, "Resets and gaps").count(row => row.contains(knock)) == 1
 }

@@ -2,9 +2,9 @@
 import test_tabs { BrowserTab, css, open_tab, role, wait }
 import ./jam { drop }
 
-// Two hours of readings. `cells` gives what follows the time in each row.
-pub fn csv_of(headings: Str, cells: fn(Int) -> Text, interval: Int = 10) -> Text {
-  lines = List.filled_by(7200 / interval + 1, i => "{i * interval},{cells(i * interval)}\n")
+// `cells` gives what follows the time in each row.
+pub fn csv_of(headings: Str, cells: fn(Int) -> Text, interval: Int = 10, hours: Int = 2) -> Text {
+  lines = List.filled_by(hours * 3600 / interval + 1, i => "{i * interval},{cells(i * interval)}\n")
   "time_s,{headings}\n{lines.join("")}"
 }
 
@@ -20,6 +20,12 @@ pub fn tab_with(text: Str) -> BrowserTab {
 
 // The pulses that were seen, missed and too small to resolve.
 pub fn counts(tab: BrowserTab) -> List<Text> { tab.texts(css(".summary .figure"))[1..4] }
+
+// The overall error, in percent.
+pub fn overall(tab: BrowserTab) -> F64 {
+  figure = tab.texts(css(".summary .figure"))[0].replace("−", "-").replace("%", "")
+  figure.to_float() else panic("“{figure}” is a number")
+}
 
 // The rows of one of the lists, with a bar between cells.
 pub fn rows(tab: BrowserTab, list: Str) -> List<Text> {
