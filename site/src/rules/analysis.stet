@@ -305,6 +305,31 @@ pub proof fn no_window_spans_a_knock(
   }
 }
 
+// Say that a knock put out the readings from `first` to `last`, which are under 10 s apart, and that
+// it showed as a rise and an unmarked fall of over the threshold. Then the record is broken on both
+// sides of each of those readings, so none is in a window or counts as water.
+pub proof fn no_knocked_reading_counts(
+  recording: Recording,
+  settings: Settings,
+  first: Int,
+  last: Int,
+  rise: Int,
+  fall: Int,
+  i: Int,
+) {
+  spec readings = recording.weighings.readings
+
+  require 0 < first <= last < readings.size - 1 and readings[last].time - readings[first].time < 10
+  require first <= rise <= last + 1 and first <= fall <= last + 1 and first <= i <= last + 1
+  require readings[rise].weight - readings[rise - 1].weight > settings.largest_fall
+  require readings[fall - 1].weight - readings[fall].weight > settings.largest_fall
+  require not readings[fall].is_marked and not settings.resets_by_hand.has(readings[fall].time)
+
+  claim if analyze(recording, settings) returns found {
+    found.trace.points[i].break_before is not none
+  }
+}
+
 // The floor under a percentage never flatters a pump that was told to run all through the window.
 pub proof fn only_a_stop_is_floored(
   recording: Recording,

@@ -192,6 +192,44 @@ test "no knock that's over in a minute, or in one reading, adds water or a burst
   expect found.totals().delivered <= 2 * one_unit + 5000
 }
 
+// How far out the balance is in each second of a knock, in thousandths of its peak.
+type Wobble = Int where -1000 <= it <= 1000
+type Wobbles = List<Wobble> where it.size <= 9
+
+test "no knock that dies away in 10 s leaves anything in what's weighed, whatever its shape" (
+  peak: u16,
+  wobbles: Wobbles,
+  peak_at: u8,
+  time: u16,
+) {
+  bench = Bench { ..flawless(), duration: 900, rates: [(0, one_unit)], interval: each(1, 2, 3, 7) }
+  var shape: List<Int> = wobbles.map(it => Int(it))
+  shape.insert(peak_at % (shape.size + 1), 1000)
+
+  // The knock begins between two readings or at one, and one of them catches its peak.
+  from = (10 + time % 100) * bench.interval - peak_at % shape.size
+  (size, sign) = (1600 + Int(peak), each(1, -1))
+  calm = shifted(bench.record(), 0, 25_000_000).weighings.readings
+  var weighings = Weighings()
+  for it in calm {
+    offset = sign * size * (shape.get(it.time - from) else 0) / 1000
+    weighings.add(Reading { ..it, weight: it.weight + offset })
+  }
+
+  points = analyzed(bench, Recording { ..bench.record(), weighings }).trace.points
+  var weighed = 0, landed = 0
+  for i in 1..points.size {
+    if points[i].break_before is not none { continue }
+    weighed += points[i].weight - points[i - 1].weight
+    landed += calm[i].weight - calm[i - 1].weight
+  }
+
+  expect weighed == landed
+
+  // Nor does it cost the record much more than 10 s on each side.
+  expect points.all(it => it.break_before is none or from - 10 < it.time < from + 27)
+}
+
 // Each is the wait since the last bolus, its size and how much of it comes.
 type Meals = List<(u16, u8, u8)> where 1 <= it.size <= 6
 
