@@ -58,6 +58,7 @@ pub view BolusKeys() {
 
 pub view Breaks(across: Axis) {
   live shown = study.breaks.filter(it => F64(it.to) >= across.start and F64(it.from) <= across.end)
+  live named = @shown.count(it => it.kind != :shaken)
 
   if @shown.size <= most_bands {
     for found in @shown {
@@ -68,7 +69,7 @@ pub view Breaks(across: Axis) {
         from={found.from}
         to={found.to}
       >
-        if @shown.size <= most_labels {
+        if found.kind != :shaken and @named <= most_labels {
           <span>{found.kind.noun()}</span>
         }
       </Band>

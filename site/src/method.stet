@@ -86,7 +86,9 @@ pub view MethodSheet(on.close) {
       <b>"knock"</b>
       " if it's within a minute, or one reading, of "
       "such a fall that nobody marked. It breaks the record too. That can hide a real burst, and a "
-      "knock that takes longer to come back still looks like one."
+      "knock that takes longer to come back still looks like one. What's left of a knock is given 10 s "
+      "to die away: if the weight rises by over the threshold within 10 s of such a fall, no reading "
+      "that near the fall is used."
     </p>
     <h3>"Evaporation"</h3>
     <p>

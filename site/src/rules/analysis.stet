@@ -300,14 +300,17 @@ pub proof fn no_window_spans_a_knock(
   }
 
   if analyze(recording, settings) returns found {
+    prove found.limits.largest_fall == settings.largest_fall
+      and found.limits.by_hand == settings.resets_by_hand
+    prove breaks.is_jump(readings, rise, found.limits)
     prove breaks.is_broken(readings, rise, found.limits)
     prove found.trace.points[rise].break_before is not none
   }
 }
 
-// Say that a knock put out the readings from `first` to `last`, which are under 10 s apart, and that
-// it showed as a rise and an unmarked fall of over the threshold. Then the record is broken on both
-// sides of each of those readings, so none is in a window or counts as water.
+// Say that a knock put out the readings from `first` to `last`, which are under 10 s apart, and
+// that it showed as a rise and an unmarked fall of over the threshold. Then the record is broken on
+// both sides of each of those readings, so none is in a window or counts as water.
 pub proof fn no_knocked_reading_counts(
   recording: Recording,
   settings: Settings,
@@ -327,6 +330,13 @@ pub proof fn no_knocked_reading_counts(
 
   claim if analyze(recording, settings) returns found {
     found.trace.points[i].break_before is not none
+  }
+
+  if analyze(recording, settings) returns found {
+    prove has_true_points(found, recording, settings)
+    breaks.covers_a_knock(recording.weighings, found.limits, first, last, rise, fall, i)
+    prove (found.trace.points[i].break_before is not none)
+      == breaks.is_broken(readings, i, found.limits)
   }
 }
 

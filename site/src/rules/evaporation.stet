@@ -1,6 +1,6 @@
 // Measures evaporation from the stretches in which the pump was stopped.
 import ./boluses { Queue }
-import ./breaks { Limits, break_at, is_broken }
+import ./breaks { Limits, is_broken }
 import ./median
 import ./readability
 import ./schedule { Schedule }
@@ -87,9 +87,10 @@ fn quiet_stretches(
   }
 
   readings = weighings.readings
+  broken = breaks.find(weighings, limits)
   is_idle = List.filled_by(readings.size, i => {
     i > 0
-      and break_at(weighings, i, limits) is none
+      and broken[i] is none
       and is_stopped(schedule, readings[i - 1], readings[i])
       and not queue.is_busy(
         readings[i - 1].time,

@@ -1,5 +1,5 @@
 // The smallest step that the balance shows, which is what its last digit is worth.
-import ./breaks { Limits, break_at, is_broken }
+import ./breaks { Limits, is_broken }
 import ./units { Micrograms }
 import ./weighings { Weighings }
 
@@ -16,7 +16,11 @@ pub fn of(weighings: Weighings, limits: Limits) -> Micrograms {
   claim every step in steps { step <= result or not fits(step, weighings, limits) }
 
   readings = weighings.readings
-  moves = List.filled_by(readings.size, i => move_before(weighings, i, limits))
+  broken = breaks.find(weighings, limits)
+  moves = List.filled_by(readings.size, i => {
+    if i == 0 or broken[i] is not none { 0 } else { readings[i].weight - readings[i - 1].weight }
+  })
+
   amounts = if moves.any(move => move != 0) { moves } else { readings.map(it => it.weight) }
   steps.first_where(step => amounts.all(amount => amount % step == 0)) else 1
 }
@@ -30,14 +34,8 @@ spec fn fits(step: Micrograms, weighings: Weighings, limits: Limits) -> Bool {
   }
 }
 
-fn move_before(weighings: Weighings, i: Int, limits: Limits) -> Micrograms {
-  claim result
-    == if i == 0 or is_broken(weighings.readings, i, limits) {
-      0
-    } else {
-      weighings.readings[i].weight - weighings.readings[i - 1].weight
-    }
-
-  if i == 0 or break_at(weighings, i, limits) is not none { return 0 }
-  weighings.readings[i].weight - weighings.readings[i - 1].weight
+spec fn move_before(weighings: Weighings, i: Int, limits: Limits) -> Micrograms {
+  readings = weighings.readings
+  if not (0 < i < readings.size) or is_broken(readings, i, limits) { return 0 }
+  readings[i].weight - readings[i - 1].weight
 }

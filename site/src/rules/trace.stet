@@ -1,7 +1,7 @@
 // The record with evaporation taken out, as a delivered dose beside the commanded one.
 import fields
 import ./boluses { Queue }
-import ./breaks { Break, Limits, break_at, is_broken }
+import ./breaks { Break, Limits, is_broken }
 import ./schedule { Schedule }
 import ./units { Dose, Micrograms, Seconds, Strength, hour }
 import ./weighings { Reading, Weighings }
@@ -98,16 +98,17 @@ pub fn Trace.new(
   claim follows(result.points, weighings.readings, schedule, queue, correction, limits)
 
   // Each break keeps its reason.
-  claim every i, point in result.points { point.break_before == break_at(weighings, i, limits) }
+  claim every i, point in result.points { point.break_before == breaks.find(weighings, limits)[i] }
 
   claim keeps_resets(result.points, weighings.readings, limits.largest_fall, limits.by_hand)
 
+  broken = breaks.find(weighings, limits)
   var points = List<Point>(), run_start = 0
   for i, reading in weighings.readings {
     invariant has_true_runs(points)
     invariant run_start == (points.last()?.run_start else 0)
 
-    break_before = break_at(weighings, i, limits)
+    break_before = broken[i]
     if break_before is not none { run_start = i }
     points.push(Point {
       time: reading.time,
@@ -157,28 +158,45 @@ pub fn Trace.read_before(self, time: Seconds) -> Seconds {
 pub fn Trace.duration(self) -> Seconds { @points.last()?.time else 0 }
 
 // A break, with the times of the readings on either side, and how the weight changed between them.
+// The readings that a knock may have shaken are listed together.
 pub data Interruption { kind: Break, from: Seconds, key to: Seconds, jump: Micrograms }
 pub Interruption is fields.Fields
 
 pub fn Trace.interruptions(self) -> List<Interruption> {
-  // Each break is listed.
-  claim every i in 1..@points.size {
-    if @points[i].break_before is some(kind) {
-      any found in result { found.kind == kind and found.to == @points[i].time }
-    }
-  }
+  claim lists(result, @points, @points.size)
 
   var found = List<Interruption>()
   for i in 1..@points.size {
+    invariant lists(found, @points, i)
+    invariant every it in found { it.from < it.to }
+
     (before, after) = (@points[i - 1], @points[i])
     kind = after.break_before else continue
-    found.push(Interruption {
-      kind,
-      from: before.time,
-      to: after.time,
-      jump: after.weight - before.weight,
-    })
+    jump = after.weight - before.weight
+    var next = Interruption { kind, from: before.time, to: after.time, jump }
+    if kind == :shaken
+        and found.last() is some(last)
+        and last.kind == kind
+        and last.to == next.from {
+      next = Interruption { ..next, from: last.from, jump: last.jump + jump }
+      _ = found.pop()
+    }
+
+    found.push(next)
   }
 
   found
+}
+
+// Whether each break before the point `end` is listed, with its own time unless it's a shake.
+spec fn lists(all: [Interruption], points: [Point], end: Int) -> Bool {
+  every i in 1..min(end, points.size) {
+    if points[i].break_before is some(kind) {
+      any found in all {
+        found.kind == kind
+          and found.from < points[i].time <= found.to
+          and (kind == :shaken or found.to == points[i].time)
+      }
+    }
+  }
 }

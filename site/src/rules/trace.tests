@@ -23,8 +23,7 @@ test "a mark or a gap breaks the record even though the weight carries on" {
   weighings.add(Reading { time: 80, weight: 0 })
   weighings.add(Reading { time: 141, weight: 0 })
   limits = Limits { ..usual_limits, by_hand: [10] }
-  expect List.filled_by(5, i => break_at(weighings, i, limits))
-    == [none, some(:by_hand), some(:marked), none, some(:gap)]
+  expect breaks.find(weighings, limits) == [none, some(:by_hand), some(:marked), none, some(:gap)]
 }
 
 test "a time is found among the points" {
@@ -49,8 +48,8 @@ fn knocks(rise: Int, fall: Int, time: Seconds, by_hand: [Seconds] = []) -> List<
   })
 
   limits = Limits { ..usual_limits, by_hand }
-  weighings = weighed(weights, interval: 1)
-  List.filled_by(200, i => i).filter(i => break_at(weighings, i, limits) == some(:knock))
+  found = breaks.find(weighed(weights, interval: 1), limits)
+  List.filled_by(200, i => i).filter(i => found[i] == some(:knock))
 }
 
 test knocks {
@@ -64,4 +63,26 @@ test knocks {
 
 test "a rise isn't a knock if the fall beside it was marked by hand" {
   expect knocks(5000, 5000, 101, by_hand: [101]).is_empty()
+}
+
+// The breaks in a log with a reading each second, which is out by these amounts from 100 s, and
+// stays out by the last.
+fn breaks_for(offsets: [Int]) -> List<(Break, Seconds, Seconds)> {
+  weights = List.filled_by(200, i => {
+    9000 + if i < 100 { 0 } else { offsets[min(i - 100, offsets.size - 1)] }
+  })
+
+  traced(weighed(weights, interval: 1), []).interruptions().map(it => (it.kind, it.from, it.to))
+}
+
+test "a knock breaks the record for 10 s on each side of its fall" {
+  expect breaks_for([5000, 2500, 1500, 0])[..3]
+    == [(:shaken, 90, 99), (:knock, 99, 100), (:fall, 100, 101)]
+  expect breaks_for([5000, 2500, 1500, 500, 0])[3..] == [(:shaken, 101, 111)]
+}
+
+test "so does a fall that comes back by degrees, but not one that stays" {
+  expect breaks_for([-2000, -1200, -600, 0])
+    == [(:shaken, 89, 99), (:fall, 99, 100), (:shaken, 100, 110)]
+  expect breaks_for([-2000, -1200, -1000]) == [(:fall, 99, 100)]
 }

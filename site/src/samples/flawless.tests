@@ -185,7 +185,9 @@ test "no knock that's over in a minute, or in one reading, adds water or a burst
   until = from + (1 + length % max(60 / bench.interval, 1)) * bench.interval
   offset = each(knock, -knock)
   found = analyzed(bench, shifted(shifted(bench.record(), from, offset), until, -offset))
-  expect found.trace.interruptions().map(it => it.to) == [from, until]
+  listed = found.trace.interruptions()
+  expect listed.filter(it => it.kind != :shaken).map(it => it.to) == [from, until]
+  expect listed.any(it => it.kind == :shaken) == (bench.interval < 10 and until - from <= 10)
   expect found.episodes.is_empty()
 
   // The pump gave 2 U, and the rest is the balance's noise.
@@ -226,8 +228,10 @@ test "no knock that dies away in 10 s leaves anything in what's weighed, whateve
 
   expect weighed == landed
 
-  // Nor does it cost the record much more than 10 s on each side.
-  expect points.all(it => it.break_before is none or from - 10 < it.time < from + 27)
+  // Nor does it cost the record more than 10 s and a reading on each side.
+  expect points.all(
+    it => it.break_before is none or -10 - bench.interval < it.time - from < 20 + 2 * bench.interval
+  )
 }
 
 // Each is the wait since the last bolus, its size and how much of it comes.
