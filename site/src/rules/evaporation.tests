@@ -1,3 +1,4 @@
+import random
 import ./boluses { Bolus }
 import ./helpers { usual_limits, weighed }
 import ./units { one_unit }
@@ -69,4 +70,54 @@ test "nor is a bolus's span used, or the five minutes after it" {
     longest: 3600 - resumes,
     step: 1,
   })
+}
+
+// A drop lands at `time`, and takes `length` to show.
+data Drop { time: Seconds, length: Seconds, weight: Micrograms }
+
+// A rest on a balance that's read at this interval, to this step, with this much noise.
+data Rest {
+  seed: Int,
+  length: Seconds,
+  rate: Micrograms,
+  interval: Seconds,
+  step: Micrograms,
+  noise: Micrograms,
+}
+
+fn Rest.estimated(self, drops: [Drop]) -> Estimate? {
+  var rng = random.new(@seed), weights = List<Micrograms>()
+  for time in 0..@length + 1 by @interval {
+    water = drops.sum(it => it.weight * (time - it.time).clamp(0, it.length) / it.length)
+    weight = F64(water - @rate * time / hour) + F64(@noise) * rng.normal()
+    weights.push((weight / F64(@step)).round().to_int_clamped() * @step)
+  }
+
+  estimate(weighed(weights, interval: @interval), Schedule(), usual_limits)
+}
+
+type Drops = List<(u16, u8, u16)> where 1 <= it.size <= 3
+
+test "no drop that shows within a minute moves the evaporation, however the balance shows it" (
+  seed: u16,
+  drawn: Drops,
+  rate: u16,
+  noise: u8,
+) {
+  rest = Rest {
+    seed,
+    length: 2 * hour,
+    rate: 400 + rate % 2000,
+    interval: each(1, 10),
+    step: each(1, 10, 100),
+    noise: noise % 71,
+  }
+
+  drops = drawn.map(((time, length, weight)) => {
+    Drop { time: time % 7200, length: 1 + length % 60, weight: 499 + weight % 2000 }
+  })
+
+  // Three drops can leave four half hours, in which this much noise or rounding is worth 0.1 mg/h.
+  found = rest.estimated(drops) else panic("most of the rest is quiet")
+  expect (found.rate - rest.rate).abs() <= 10 + rest.noise + rest.step
 }
