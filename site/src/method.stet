@@ -93,7 +93,9 @@ pub view MethodSheet(on.close) {
     <h3>"Evaporation"</h3>
     <p>
       "One steady rate is fitted to the stretches of ten minutes or more in which the pump was "
-      "stopped and the weight didn't jump. A slow leak at those times would make it too low. "
+      "stopped and the weight didn't jump, either between two readings or in its mean from one minute "
+      "to the next. A slow leak at those times would make it too low, and so would a drop that takes "
+      "several minutes to show. "
       "A bolus's span, and the five minutes after the bolus, are left out. "
       "Its margin is the balance's step over the longest of those stretches, and you're warned if "
       "that's over 1% of the slowest rate. You can give your own in Settings."

@@ -55,8 +55,10 @@ test "a priming drop that takes five seconds to show is a burst, and not less ev
   tab = drying_tab(1, 100, time => F64(100 * (time - 3599).clamp(0, 5)))
   check_evaporation(tab)
   expect counts(tab) == ["120", "0", "0"]
+
+  // The drop is measured between two readings that are each rounded to 0.01 U.
   expect rows(tab, "Stalls and bursts")
-    == ["1:00:00|0|0.000 U|–|1|0.050 U|0.050 U|+0.050 U|Mark as a reset"]
+    == ["1:00:00|0|0.000 U|–|1|0.052 U|0.052 U|+0.052 U|Mark as a reset"]
 }
 
 test "nor does one among 70 µg of noise spoil the evaporation" {

@@ -4,6 +4,7 @@ import ./breaks { Limits, is_broken }
 import ./median
 import ./readability
 import ./schedule { Schedule }
+import ./shifts
 import ./units { Dose, Micrograms, Seconds, Strength, hour, milligram, minute }
 import ./weighings { Reading, Weighings }
 import ./windows { whole }
@@ -68,7 +69,7 @@ pub fn estimate(
   Estimate { rate: max(rate, 0), seconds, longest, step }
 }
 
-// The first and last index of each stretch with no pumping, no break and no jump.
+// The first and last index of each stretch with no pumping, no break, no jump and no shift.
 fn quiet_stretches(
   weighings: Weighings,
   schedule: Schedule,
@@ -100,27 +101,39 @@ fn quiet_stretches(
   })
 
   jump = smallest_jump(weighings, is_idle, step)
+  is_quiet = List.filled_by(readings.size, i => {
+    is_idle[i] and (readings[i].weight - readings[i - 1].weight).abs() < jump
+  })
 
-  var stretches = List<(Int, Int)>(), first = 0
+  var is_shift = List.filled(readings.size, false)
+  for (first, last) in long_runs(readings, is_quiet) {
+    for i in shifts.find(readings[first..last + 1], jump, step) { is_shift[first + i] = true }
+  }
+
+  long_runs(readings, List.filled_by(readings.size, i => is_quiet[i] and not is_shift[i]))
+}
+
+// The first and last index of each run that's long enough, in which all but the first are quiet.
+fn long_runs(readings: [Reading], is_quiet: [Bool]) -> List<(Int, Int)> {
+  require is_quiet.size == readings.size
+  claim every run in result {
+    (first, last) = run
+    0 <= first < last < readings.size
+      and readings[last].time - readings[first].time >= 600
+      and every i in first + 1..last + 1 { is_quiet[i] }
+  }
+
+  var runs = List<(Int, Int)>(), first = 0
   for i in 1..=readings.size {
-    invariant 0 <= first < i and every other in first + 1..i {
-      other < readings.size and is_at_rest(readings, other, schedule, queue, limits)
-    }
+    invariant 0 <= first < i
+      and every other in first + 1..i { other < readings.size and is_quiet[other] }
 
-    if i < readings.size
-        and is_idle[i]
-        and (readings[i].weight - readings[i - 1].weight).abs() < jump {
-      continue
-    }
-
-    if readings[i - 1].time - readings[first].time >= shortest_stretch {
-      stretches.push((first, i - 1))
-    }
-
+    if i < readings.size and is_quiet[i] { continue }
+    if readings[i - 1].time - readings[first].time >= shortest_stretch { runs.push((first, i - 1)) }
     first = i
   }
 
-  stretches
+  runs
 }
 
 // Whether there's no break just before this reading, and nothing was commanded from five minutes

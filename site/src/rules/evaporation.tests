@@ -121,3 +121,23 @@ test "no drop that shows within a minute moves the evaporation, however the bala
   found = rest.estimated(drops) else panic("most of the rest is quiet")
   expect (found.rate - rest.rate).abs() <= 10 + rest.noise + rest.step
 }
+
+test "a rest with no drop is measured whole, however noisy it is" {
+  rest = Rest {
+    seed: 1,
+    length: hour,
+    rate: each(0, 400, 9000),
+    interval: each(2, 10, 60),
+    step: each(1, 10),
+    noise: each(0, 70),
+  }
+
+  expect rest.estimated([])?.seconds == some(hour)
+}
+
+test "and so is one in which the balance wanders, or the evaporation doubles" {
+  wandering = List.filled_by(3601, i => (80.0 * (F64(i) / 40.0).sin()).to_int_clamped() - i / 9)
+  doubling = List.filled_by(3601, i => -(i + max(i - 3000, 0)) / 9)
+  weighings = weighed(each(wandering, doubling), interval: 1)
+  expect estimate(weighings, Schedule(), usual_limits)?.seconds == some(hour)
+}

@@ -1,0 +1,66 @@
+// Finds a drop in a rest that no one reading gives away, since it shows slowly or among noise.
+import ./median
+import ./units { Micrograms, hour, minute }
+import ./weighings { Reading }
+
+// The weight is averaged over a minute on each side, or over this many readings if that's longer.
+const fewest_readings = 6
+
+// A smaller shift may be the balance wandering, or the evaporation changing.
+const smallest_shift: Micrograms = 50
+
+// How the mean weight and the mean time change from just before a reading to just after it.
+// `blur` is the noise in that, as a share of the noise in a move from one reading to the next.
+data Change { weight: F64, time: F64, blur: F64 }
+
+// The index of each reading at which the mean weight shifts, up or down, from its usual slope.
+// `jump` is the least that's clear of the noise from one reading to the next, and `step` is the
+// balance's.
+pub fn find(readings: [Reading], jump: Micrograms, step: Micrograms) -> List<Int> {
+  require readings.size > 1
+
+  duration = readings[readings.size - 1].time - readings[0].time
+  width = max(minute * (readings.size - 1) / duration, fewest_readings)
+  changes = changes_in(readings, width)
+  per_hour = median.of(changes.map(it => (it.weight / it.time * F64(hour)).to_int_clamped()))
+  shifts = changes.map(it => (it.weight - F64(per_hour) * it.time / F64(hour)).abs())
+
+  // Noise that wanders doesn't average away, so it's also judged by how the means usually shift.
+  usual =
+    median.of(List.filled_by(shifts.size, i => (shifts[i] / changes[i].blur).to_int_clamped()))
+  noise = F64(max(jump, 8 * usual))
+  least = F64(max(2 * step, smallest_shift))
+  var found = List<Int>()
+  for i, shift in shifts {
+    if shift >= least and shift >= noise * changes[i].blur { found.push(i + 1) }
+  }
+
+  found
+}
+
+// There's one for each reading but the first, with up to `width` readings on each side.
+fn changes_in(readings: [Reading], width: Int) -> List<Change> {
+  weights = running_totals(readings, it => it.weight - readings[0].weight)
+  times = running_totals(readings, it => it.time - readings[0].time)
+  List.filled_by(readings.size - 1, n => {
+    i = n + 1
+    (from, to) = (max(i - width, 0), min(i + width, readings.size))
+    Change {
+      weight: mean(weights, i, to) - mean(weights, from, i),
+      time: mean(times, i, to) - mean(times, from, i),
+      blur: (0.5 / F64(i - from) + 0.5 / F64(to - i)).sqrt(),
+    }
+  })
+}
+
+// Item `i` adds up the first `i` readings.
+fn running_totals(readings: [Reading], amount: fn(Reading) -> Int) -> List<Int> {
+  var totals: List<Int> = [0]
+  for i, reading in readings { totals.push(totals[i] + amount(reading)) }
+
+  totals
+}
+
+fn mean(totals: [Int], from: Int, to: Int) -> F64 {
+  F64(totals[to] - totals[from]) / F64(to - from)
+}
