@@ -157,3 +157,29 @@ test "the whole record and the close-up draw each span by its verdict" {
     == ["", "M41.379,0H58.621V100H41.379Z"]
   expect tab.texts(css(".bolus-label")) == ["1.500 of 2.000 U"]
 }
+
+// A bolus of 1 U, whose 20 drops land 2 s apart from `first`. The balance may be tared at 1:00:30.
+fn timed_tab(first: Int?, is_tared: Bool = false) -> BrowserTab {
+  landings = if first is some(time) { List.filled_by(20, i => time + 2 * i) } else { [] }
+  tab_with(csv_of("weight_ug,rate_u_h,bolus_u,event", time => {
+    zeroed = if is_tared and time >= 3630 { 3630 } else { 0 }
+    weight = steady(time) - steady(zeroed) + 499 * landings.count(it => zeroed < it <= time)
+    "{weight},1,{if time == 3650 { 1 } else { 0 }},{if time == zeroed and time > 0 { "tare" } else { "" }}"
+  }))
+}
+
+test "a full bolus that comes up to a minute early is seen in full, with no burst beside it" {
+  set_time_limit(2m)
+  tab = timed_tab(each(3592, 3607, 3642))
+  expect rows(tab, "Boluses")[0].starts_with("1:00:50|1|Seen|1.000 U|1.000 U|0.000 U|0.0%|")
+  expect counts(tab)[1] == "0" and rows(tab, "Stalls and bursts").is_empty()
+}
+
+test "one that's on time is seen, and one that never comes is missed, even just after a tare" {
+  set_time_limit(2m)
+  is_tared = each(false, true)
+  expect rows(timed_tab(3652, is_tared: is_tared), "Boluses")
+    == ["1:00:50|1|Seen|1.000 U|1.000 U|0.000 U|0.0%|"]
+  expect rows(timed_tab(none, is_tared: is_tared), "Boluses")
+    == ["1:00:50|1|Missed|1.000 U|0.000 U|−1.000 U|−100.0%|"]
+}
