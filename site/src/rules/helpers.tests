@@ -69,6 +69,17 @@ pub fn analyzed(recording: Recording, settings: Settings = Settings {}) -> Analy
 // A dose to the nearest 0.001 U, as the page shows it.
 pub fn thousandths(dose: Dose) -> Int { (dose + 500).floor_div(1000) }
 
+// The balance is tared at the reading at this time, so whatever landed since the last is lost.
+pub fn tared(recording: Recording, time: Seconds) -> Recording {
+  var weighings = Weighings(), zero = 0
+  for it in recording.weighings.readings {
+    if it.time == time { zero = it.weight }
+    weighings.add(Reading { ..it, weight: it.weight - zero, is_marked: it.is_marked or it.time == time })
+  }
+
+  Recording { ..recording, weighings }
+}
+
 // Adds `change` to each weight from `from` until `to`.
 pub fn nudged(recording: Recording, change: Int, from: Seconds, to: Seconds = 9999) -> Recording {
   var weighings = Weighings()
