@@ -78,12 +78,16 @@ fn of_resolution(smallest: Dose) -> Text {
   "The balance could only resolve {words.fine_dose(smallest)}"
 }
 
-// Why a bolus couldn't be resolved. This is empty for one that was.
+// Why a bolus couldn't be resolved. For one that was, this is empty unless it came early.
 pub fn of_bolus(delivery: Delivery) -> Text {
+  is_early = delivery.span.timing == :early
   match delivery.outcome {
-    :measured(_) => ""
+    :measured(_) => if is_early { "Measured from a minute early" } else { "" }
+    :broken(kind) if is_early => "It may have come early, and a {kind.noun()} cuts its span"
     :broken(kind) => "A {kind.noun()} cuts its span"
+    :cut_short if is_early => "It may have come early, and an end of the record cuts its span"
     :cut_short => "An end of the record cuts its span"
+    :unclear(_) => "The water just before it may be its own, or a burst"
     :faint(smallest) => of_resolution(smallest)
   }
 }

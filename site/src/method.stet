@@ -70,6 +70,11 @@ pub view MethodSheet(on.close) {
       "Water that comes after the span is a burst."
     </p>
     <p>
+      "Two clocks can differ, so if a bolus comes short and the minute before it has water that's no "
+      "pulse's, its span begins a minute early. If that water may be a burst, or a break may have "
+      "hidden it, the bolus is too small to resolve."
+    </p>
+    <p>
       "A bolus dilutes the basal error around it, so "
       <b>"Basal only"</b>
       " leaves every window that "

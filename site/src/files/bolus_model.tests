@@ -1,7 +1,9 @@
 // Compares the boluses, and the windows that Basal only leaves, with a slow reading of their rules.
-// It takes the pulses' slots, the lag and the breaks as they were found, and works out the rest.
+// It takes the pulses' slots, the lag, the breaks and the boluses' timings as they were found, and
+// works out the rest.
 import random
 import ../rules/analysis { Analysis, Settings, analyze }
+import ../rules/boluses { Timing }
 import ../rules/commands { Pulsing }
 import ../rules/funnel
 import ../rules/pulses { Pulse }
@@ -41,14 +43,16 @@ fn random_run(seed: Int) -> Run {
   Run { text, boluses, settings }
 }
 
-data Group { time: Int, count: Int, dose: Int, from: Int, to: Int }
+data Group { time: Int, timing: Timing, count: Int, dose: Int, from: Int, to: Int }
 
 // The pump is followed through each second, in sixtieths of the smallest dose.
-fn groups(run: Run, points: [Point]) -> List<Group> {
+fn groups(run: Run, analysis: Analysis) -> List<Group> {
+  points = analysis.trace.points
   var found = List<Group>(), second = -999, used = 0
-  for (logged, dose) in run.boluses {
+  for n, (logged, dose) in run.boluses {
+    timing = analysis.queue.turns[n].timing
     if logged > second { (second, used) = (logged, 0) }
-    start = second
+    start = if timing == :early { second - 60 } else { second }
     used += 60 * dose
     while used >= run.settings.bolus_speed {
       (second, used) = (second + 1, used - run.settings.bolus_speed)
@@ -58,7 +62,7 @@ fn groups(run: Run, points: [Point]) -> List<Group> {
     if settled <= 0 { continue }
     from = points.last_where(it => it.time <= start)?.time else start
     to = points.first_where(it => it.time >= settled)?.time else settled
-    found.push(Group { time: logged, count: 1, dose, from, to })
+    found.push(Group { time: logged, timing, count: 1, dose, from, to })
   }
 
   var joined = List<Group>()
@@ -107,10 +111,11 @@ test "each row and each pulse has the water that the rules give it" (seed: u32) 
   run = random_run(seed)
   found = analyzed(run)
   points = found.trace.points
-  all = groups(run, points)
+  all = groups(run, found)
   expect found.deliveries.map(row => {
     Group {
       time: row.span.time,
+      timing: row.span.timing,
       count: row.span.count,
       dose: row.span.dose,
       from: row.span.from,
@@ -137,7 +142,8 @@ test "each row and each pulse has the water that the rules give it" (seed: u32) 
       if homes[n] == some(group) { dose -= pulse.size }
     }
 
-    expect found.deliveries[i].dose() == if is_cut { none } else { some(max(dose, 0)) }
+    expect found.deliveries[i].dose()
+      == if is_cut or group.timing == :unclear { none } else { some(max(dose, 0)) }
   }
 }
 
@@ -145,7 +151,7 @@ test "Basal only agrees with trying every window that overlaps no span" (seed: u
   run = random_run(seed)
   found = analyzed(run)
   (points, minutes) = (found.trace.points, 2 + Int(seed % 9))
-  all = groups(run, points)
+  all = groups(run, found)
   var errors = List<Int>()
   for from in points {
     end = from.time + 60 * minutes

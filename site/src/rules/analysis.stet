@@ -1,8 +1,9 @@
 // Puts the steps together, from a recording and its settings to all that's known about it.
-import ./boluses { Bolus, Queue, Settling, Speed }
+import ./boluses { Bolus, Queue, Settling, Speed, Timing }
 import ./breaks { Limits }
 import ./commands { Neighbors, Pulsing }
 import ./deliveries { Delivery }
+import ./early
 import ./episodes { Episode }
 import ./evaporation { Estimate }
 import ./funnel { Minutes, Side }
@@ -22,6 +23,9 @@ import ./windows { Measure, Scale }
 // A week of pulses every five seconds is fewer than this, so more means that a setting is wrong.
 pub const most_pulses = 200_000
 
+// Each goes over the whole record again, and a third seldom finds anything.
+const most_second_looks = 3
+
 // `schedule` has the basal rates, and `boluses` are those that were logged by the last reading.
 pub data Recording { weighings: Weighings, schedule: Schedule, boluses: List<Bolus> = [] }
 
@@ -36,7 +40,7 @@ pub data Settings {
   resets_by_hand: List<Seconds> = [],
 }
 
-// Only `analyze` can make one, so its claims hold for whatever the page shows. `last_digit` is the
+// Only this file can make one, so its claims hold for whatever the page shows. `last_digit` is the
 // dose that the last digit of the balance is worth, and `slowest_rate` is none if the basal never
 // ran.
 pub type Analysis {
@@ -51,9 +55,10 @@ pub type Analysis {
   pub readonly deliveries: List<Delivery>,
   pub readonly lag: Seconds,
   pub readonly slowest_rate: Dose?,
+  stops: Stops,
   signs: List<Sign>,
   limits: Limits,
-  last_digit: Dose,
+  pub readonly last_digit: Dose,
 }
 
 pub table Refusal | message: Str {
@@ -77,22 +82,7 @@ pub fn analyze(recording: Recording, settings: Settings) -> Analysis {
   claim if fails :never_ran { not ran and not has_bolus }
   claim if fails :too_many_pulses { has_too_many }
 
-  claim if succeeds { has_true_points(result, recording, settings) }
-  claim if succeeds { has_true_pulses(result, recording, settings) }
-  claim if succeeds { has_true_boluses(result) }
-  claim if succeeds {
-    strays.are_true(result.strays, result.pulses, result.trace.points, result.last_digit)
-      and signs.account_for(result.signs, result.pulses, result.strays, result.trace.points)
-      and episodes.account_for(result.episodes, result.signs, result.trace.points)
-  }
-
-  // The trace is broken at each reset that's marked, and each fall that's over the threshold.
-  claim if succeeds {
-    keeps_resets(
-      result.trace.points, recording.weighings.readings, settings.largest_fall,
-      settings.resets_by_hand,
-    )
-  }
+  claim if succeeds { is_true(result, recording, settings) }
 
   (weighings, schedule) = (recording.weighings, recording.schedule)
   if weighings.readings.size < 2 { fail Refusal.too_short }
@@ -107,6 +97,27 @@ pub fn analyze(recording: Recording, settings: Settings) -> Analysis {
     fail Refusal.too_many_pulses
   }
 
+  // It takes the pulses and the boluses' figures to show which boluses came early. Measuring one
+  // from earlier can uncover another, whose lack a pulse had made up for.
+  var found = survey(recording, settings, [])
+  for _ in 0..most_second_looks {
+    invariant is_true(found, recording, settings)
+
+    timings = early.timings(found)
+    if timings == found.queue.turns.map(turn => turn.timing) { break }
+    found = survey(recording, settings, timings)
+  }
+
+  found
+}
+
+fn survey(recording: Recording, settings: Settings, timings: [Timing]) -> Analysis {
+  require recording.weighings.readings.size > 1
+  claim is_true(result, recording, settings)
+
+  (weighings, schedule) = (recording.weighings, recording.schedule)
+  end = Size(weighings.duration())
+  queue = Queue.of(recording.boluses, settings.bolus_speed, settings.settling, timings: timings)
   limits = Limits {
     largest_fall: settings.largest_fall,
     longest_gap: max(3 * weighings.usual_interval(), minute),
@@ -123,7 +134,8 @@ pub fn analyze(recording: Recording, settings: Settings) -> Analysis {
   last_digit = settings.strength.dose_of(readability.of(weighings, limits))
   outside = commands.neighbors(schedule, settings.pulsing, end)
   commanded = commands.list(schedule, settings.pulsing, end)
-  search = pulses.find(trace, commanded, last_digit, outside: outside, stops: Stops.of(schedule))
+  stops = Stops.of(schedule)
+  search = pulses.find(trace, commanded, last_digit, outside: outside, stops: stops)
   in_stops = strays.find(trace, search, last_digit)
   shown = signs.of(search.pulses, in_stops, trace.points)
   Analysis {
@@ -136,6 +148,7 @@ pub fn analyze(recording: Recording, settings: Settings) -> Analysis {
       last_digit,
     ),
     signs: shown,
+    stops,
     trace,
     schedule,
     queue,
@@ -146,8 +159,21 @@ pub fn analyze(recording: Recording, settings: Settings) -> Analysis {
     limits,
     last_digit,
     lag: search.lag,
-    slowest_rate,
+    slowest_rate: schedule.slowest_rate(end),
   }
+}
+
+spec fn is_true(found: Analysis, recording: Recording, settings: Settings) -> Bool {
+  points = found.trace.points
+  has_true_points(found, recording, settings)
+    and has_true_pulses(found, recording, settings)
+    and has_true_boluses(found)
+    and strays.are_true(found.strays, found.pulses, points, found.last_digit)
+    and signs.account_for(found.signs, found.pulses, found.strays, points)
+    and episodes.account_for(found.episodes, found.signs, points)
+    and keeps_resets(
+      points, recording.weighings.readings, settings.largest_fall, settings.resets_by_hand,
+    )
 }
 
 // Whether the points have this recording's doses and breaks, under these settings.
@@ -184,14 +210,11 @@ spec fn has_true_pulses(found: Analysis, recording: Recording, settings: Setting
       readability.of(recording.weighings, found.limits),
     )
     and pulses.are_judged(
-      found.pulses,
-      commanded,
-      outside,
-      Stops.of(recording.schedule),
-      found.trace.points,
-      found.last_digit,
+      found.pulses, commanded, outside, found.stops, found.trace.points, found.last_digit,
       found.lag,
     )
+    and found.stops.are_of(recording.schedule)
+    and pulses.are_unprimed(found.pulses, found.stops, found.trace.points)
     and pulses.are_apart(found.pulses, found.trace.points)
     and pulses.is_within_reach(found.lag, found.pulses)
 }
@@ -378,6 +401,11 @@ pub proof fn no_priming_drop_is_a_pulse(
       }
     }
   }
+
+  if analyze(recording, settings) returns found {
+    prove pulses.are_unprimed(found.pulses, found.stops, found.trace.points)
+    prove any stop in found.stops.list { stop.to == restart }
+  }
 }
 
 // What the pulses are credited with, and what landed in the long stops between them, is just what
@@ -455,7 +483,7 @@ pub proof fn no_water_is_credited_twice(recording: Recording, settings: Settings
     prove all.size == found.deliveries.size
       and every k, row in found.deliveries { row.span == all[k] }
     prove points[i].is_in_span == any turn in found.queue.turns {
-      turn.from < points[i].time and points[i - 1].time < turn.settled
+      turn.opens < points[i].time and points[i - 1].time < turn.settled
     }
 
     spans.match_the_marks(all, found.trace, found.queue, i)
@@ -496,7 +524,7 @@ pub proof fn basal_only_has_no_bolus(
       and rung.window(side) is some(window) {
     points = found.trace.points
     every turn in found.queue.turns {
-      points[window.last].time <= turn.from or turn.settled <= points[window.first].time
+      points[window.last].time <= turn.opens or turn.settled <= points[window.first].time
     }
   }
 

@@ -12,15 +12,24 @@ pub const usual_speed: Speed = 1_500_000
 pub type Settling = Int where 10 <= it <= 1800, "Give a time from 10 to 1,800 seconds."
 pub const usual_settling: Settling = 120
 
+// A bolus's water may come this long before its start, since two clocks can differ.
+pub const lead = minute
+
+// An `early` bolus is measured from a minute before its start. An `unclear` one came short, and the
+// water in that minute may or may not be its own.
+pub type Timing = on_time | early | unclear
+
 // A bolus seldom lasts whole seconds, so its `start` is counted in ticks, and no rounding builds up
 // along a queue. A second has as many ticks as the speed, so each millionth of a unit takes 60.
-// `from` and `to` are the whole seconds around it, `settled` is the settling time after that, and
-// `earlier` adds up the boluses before it.
+// `from` and `to` are the whole seconds around it, and its water may land from `opens` until
+// `settled`. `earlier` adds up the boluses before it.
 pub data Turn {
   bolus: Bolus,
   start: Int,
   from: Seconds,
   to: Seconds,
+  timing: Timing,
+  opens: Seconds,
   settled: Seconds,
   earlier: Dose,
 }
@@ -34,22 +43,33 @@ pub type Queue {
 }
   claim are_queued(@turns, @speed)
   claim every turn in @turns { turn.settled == turn.to + @settling }
+  claim open_in_order(@turns)
 
 pub fn Queue.new() -> Queue { Queue {} }
 
-pub fn Queue.of(boluses: [Bolus], speed: Speed, settling: Settling) -> Queue {
+// A bolus that `timings` doesn't have is on time.
+pub fn Queue.of(
+  boluses: [Bolus],
+  speed: Speed,
+  settling: Settling,
+  timings: [Timing] = [],
+) -> Queue {
   claim result.speed == speed and result.settling == settling
   claim result.turns.map(turn => turn.bolus) == boluses
 
   var turns = List<Turn>(), earlier = 0
   for i, bolus in boluses {
     invariant are_queued(turns, speed) and turns.map(turn => turn.bolus) == boluses[..i]
+    invariant open_in_order(turns)
     invariant earlier == turns.sum(turn => turn.bolus.dose)
 
     logged = bolus.time * speed
     start = max(logged, turns.last()?.end() else logged)
     (from, to) = (start.floor_div(speed), (start + minute * bolus.dose).ceil_div(speed))
-    turns.push(Turn { bolus, start, from, to, settled: to + settling, earlier })
+    timing = timings.get(i) else :on_time
+    earliest = if timing == :early { from - lead } else { from }
+    opens = max(earliest, turns.last()?.opens else earliest)
+    turns.push(Turn { bolus, start, from, to, timing, opens, settled: to + settling, earlier })
     earlier += bolus.dose
   }
 
@@ -72,6 +92,19 @@ spec fn are_queued(turns: [Turn], speed: Speed) -> Bool {
           and turns[earlier].from <= turns[later].from
           and turns[earlier].to <= turns[later].to
       }
+    }
+}
+
+// Whether each bolus opens at its start, or a minute before if it's early, but never before an
+// earlier one.
+spec fn open_in_order(turns: [Turn]) -> Bool {
+  (every i, turn in turns {
+    earliest = if turn.timing == :early { turn.from - 60 } else { turn.from }
+    turn.opens <= turn.from
+      and turn.opens == if i == 0 { earliest } else { max(earliest, turns[i - 1].opens) }
+  })
+    and every later in 0..turns.size {
+      every earlier in 0..later { turns[earlier].opens <= turns[later].opens }
     }
 }
 
@@ -102,12 +135,12 @@ pub fn Queue.commanded_by(self, time: Seconds) -> Dose {
   turn.earlier + min((tick - turn.start) / minute, turn.bolus.dose)
 }
 
-// Whether some time between these two is in a bolus, or less than `wait` after one.
+// Whether some time between these two is after a bolus opens, and less than `wait` after its end.
 pub fn Queue.is_busy(self, from: Seconds, to: Seconds, wait: Seconds) -> Bool {
-  claim result == any turn in @turns { turn.from < to and from < turn.to + wait }
+  claim result == any turn in @turns { turn.opens < to and from < turn.to + wait }
 
   next = @turns.partition_point(turn => turn.to + wait <= from)
-  @turns.get(next) is some(turn) and turn.from < to
+  @turns.get(next) is some(turn) and turn.opens < to
 }
 
 // Whether any bolus has yet to settle at this time.

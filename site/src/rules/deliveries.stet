@@ -8,8 +8,8 @@ import ./units { Dose, Seconds }
 import ./windows { whole }
 
 // A bolus's figure, or the reason that it has none. `faint` has the smallest dose that the balance
-// could resolve at the time.
-pub type Outcome = measured(Dose) | broken(Break) | cut_short | faint(Dose)
+// could resolve at the time, and `unclear` has what the span gave, if more may have come early.
+pub type Outcome = measured(Dose) | broken(Break) | cut_short | faint(Dose) | unclear(Dose)
 
 // One row of the boluses. `hidden` is the dose of the basal pulses that come off it.
 pub data Delivery { span: BolusSpan, hidden: Dose, outcome: Outcome }
@@ -139,11 +139,13 @@ fn outcome_of(span: BolusSpan, hidden: Dose, trace: Trace, last_digit: Dose) -> 
   }
 
   resolution = clearance * max(noise, last_digit)
-  if span.dose < resolution { :faint(resolution) } else { :measured(dose) }
+  if span.dose < resolution { return :faint(resolution) }
+  if span.timing == :unclear { :unclear(dose) } else { :measured(dose) }
 }
 
-// A bolus has a figure just if its span is wholly in view, and it's clear of the noise and the
-// balance's step. The figure is what the span gained, less what's hidden there.
+// A bolus has a figure just if its span is wholly in view, it's clear of the noise and the
+// balance's step, and its timing isn't in doubt. The figure is what the span gained, less what's
+// hidden there.
 spec fn is_fair(
   outcome: Outcome,
   span: BolusSpan,
@@ -172,7 +174,8 @@ spec fn is_fair(
   rise = slots.largest_move(:up, points, first, last)
   least = 3 * max(last_digit, if 2 * dose >= span.dose { fall } else { max(fall, rise - gain) })
   match outcome {
-    :measured(found) => span.dose >= least and found == dose
+    :measured(found) => span.dose >= least and span.timing != :unclear and found == dose
+    :unclear(found) => span.timing == :unclear and found == dose
     :faint(resolution) => span.dose < least and resolution == least
     else => false
   }

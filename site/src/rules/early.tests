@@ -1,5 +1,6 @@
 // A bolus whose water comes before its logged time.
-import ./helpers { analyzed, dropped, drops, tared }
+import ../findings
+import ./helpers { analyzed, dropped, drops, tared, thousandths }
 import ./pulses { tally }
 import ./units { Dose, Seconds, hour }
 
@@ -34,7 +35,14 @@ test "no full bolus that's up to a minute early is short, or gives a burst or a 
   if is_tared and tare_time is some(at) { recording = tared(recording, at) }
 
   found = analyzed(recording)
-  expect tally(found.pulses).missed == 0 and found.episodes.is_empty()
+  expect tally(found.pulses).missed == 0
+
+  // A pulse that lands just where two spans touch may come off either, as README.md says too.
+  spans = found.deliveries.map(row => row.span)
+  joints = spans.map(it => it.to).filter(end => spans.any(it => it.from == end))
+  if joints.any(end => basal.any(it => (it - end).abs() < interval)) { return }
+
+  expect found.episodes.is_empty()
   for row in found.deliveries {
     if row.dose() is some(dose) {
       // A drop is 0.02% under a pulse, and a tare may hide 1% unnoticed.
@@ -43,4 +51,87 @@ test "no full bolus that's up to a minute early is short, or gives a burst or a 
       expect is_tared
     }
   }
+}
+
+fn basal_without(missed: [Seconds]) -> List<Seconds> {
+  drops(0, 180, 40).filter(it => not missed.has(it))
+}
+
+// The remark and the figure, in thousandths, for a bolus of this many pulses at 3,650 s.
+fn judged(landings: [Seconds], count: Int, tare: Seconds? = none) -> (Text, Int?) {
+  recording = dropped(landings, [(3650, count * pulse)])
+  row = analyzed(if tare is some(time) { tared(recording, time) } else { recording }).deliveries[0]
+  (findings.of_bolus(row), row.dose().map(thousandths))
+}
+
+const widened = "Measured from a minute early"
+const cut = "It may have come early, and a reset cuts its span"
+const unclear = "The water just before it may be its own, or a burst"
+
+test "a bolus that's early and short is still short, and so is one that's over a minute early" {
+  expect judged(basal_without([]) + drops(3605, 2, 14), 20) == (widened, some(700))
+
+  // Five drops come too soon, and one of those stands in for the pulse at 3,600 s.
+  expect judged(basal_without([]) + drops(3580, 2, 20), 20) == (widened, some(800))
+  expect judged(basal_without([]) + drops(3430, 2, 20), 20) == ("", some(0))
+}
+
+test "a basal pulse just before a bolus that never came isn't taken for it" {
+  expect judged(basal_without([]), 1) == ("", some(0))
+}
+
+test "a catch-up just before a bolus that never came doesn't make it seen, and repays its stall" {
+  landings = basal_without([2880, 3060, 3240, 3420]) + List.filled(4, 3620)
+  expect judged(landings, 4) == (unclear, none)
+  expect analyzed(dropped(landings, [(3650, 4 * pulse)])).episodes
+      .map(it => thousandths(it.caught_up()))
+    == [200]
+}
+
+test "nor does a burst that's far more than it lacks" {
+  expect judged(basal_without([]) + List.filled(5, 3620), 2) == (unclear, none)
+}
+
+test "but a small stall doesn't cast doubt on a large bolus" {
+  expect judged(basal_without([3420]) + drops(3605, 2, 20), 20) == (widened, some(1000))
+}
+
+test "a tare leaves a short bolus with no figure only if it could have hidden the rest" {
+  expect judged(basal_without([]) + drops(3605, 2, 20), 20, tare: 3630) == (cut, none)
+  expect judged(basal_without([]) + drops(3640, 2, 20), 20, tare: 3650) == (cut, none)
+  expect judged(basal_without([]) + drops(3620, 2, 2), 2, tare: 3630) == (cut, none)
+  expect judged(basal_without([]) + drops(3650, 2, 15), 20, tare: 3630) == ("", some(750))
+  expect judged(basal_without([]), 20, tare: 3650) == ("", some(0))
+}
+
+test "and so does the start of the record" {
+  row = analyzed(dropped(basal_without([]) + drops(-10, 2, 20), [(0, 20 * pulse)])).deliveries[0]
+  expect findings.of_bolus(row) == "It may have come early, and an end of the record cuts its span"
+}
+
+test "a bolus that's early into another's span is measured with it" {
+  landings = basal_without([]) + drops(3650, 2, 2) + drops(3755, 2, 20)
+  rows = analyzed(dropped(landings, [(3650, 2 * pulse), (3800, 20 * pulse)])).deliveries
+  expect rows.map(it => (it.span.count, it.dose().map(thousandths))) == [(2, some(1100))]
+}
+
+test "though a pulse at first makes up for what it lacks" {
+  landings = drops(125, 1800, 3) + [3598, 3600, 3724]
+  found = analyzed(
+    dropped(landings, [(3600, 2 * pulse), (3724, pulse)], rates: [(0, 100_000)], interval: 2)
+  )
+  expect found.deliveries.map(it => it.dose().map(thousandths)) == [some(150)]
+}
+
+test "nor is its drop taken for a pulse that should have landed in another's span" {
+  landings = drops(1, 1800, 3) + [3603, 3858]
+  found =
+    analyzed(dropped(landings, [(3601, pulse), (3858, pulse)], rates: [(0, 100_000)], interval: 2))
+  expect found.deliveries.map(it => it.dose().map(thousandths)) == [some(50), some(50)]
+}
+
+test "a bolus that never came isn't merged with the last for a basal pulse in that one's span" {
+  landings = basal_without([]) + drops(3650, 2, 20)
+  rows = analyzed(dropped(landings, [(3650, 20 * pulse), (3820, pulse)])).deliveries
+  expect rows.map(it => it.dose().map(thousandths)) == [some(1000), some(0)]
 }

@@ -74,7 +74,11 @@ pub fn tared(recording: Recording, time: Seconds) -> Recording {
   var weighings = Weighings(), zero = 0
   for it in recording.weighings.readings {
     if it.time == time { zero = it.weight }
-    weighings.add(Reading { ..it, weight: it.weight - zero, is_marked: it.is_marked or it.time == time })
+    weighings.add(Reading {
+      ..it,
+      weight: it.weight - zero,
+      is_marked: it.is_marked or it.time == time,
+    })
   }
 
   Recording { ..recording, weighings }

@@ -16,7 +16,7 @@ pub table Verdict | label: Str {
 pub const clearance = 3
 
 // It also needs this many readings in its slot, to be told from its neighbors.
-const fewest_readings = 3
+pub const fewest_readings = 3
 
 // The last pulse before a long stop has this long to land, since the line goes on dripping. If it's
 // seen by the shorter time, its slot ends there, and any more water is the stop's.
@@ -79,13 +79,7 @@ pub fn find(
   }
 
   // Nor for water that may have landed in a long stop, over a minute before the pump ran again.
-  claim every pulse in result.pulses {
-    every stop in stops.list {
-      if pulse.verdict == :seen and stop.to <= pulse.due {
-        slots.is_all_after(pulse.slot, stop.to - 60, trace.points)
-      }
-    }
-  }
+  claim are_unprimed(result.pulses, stops, trace.points)
 
   // No drop is credited to two pulses.
   claim are_apart(result.pulses, trace.points)
@@ -147,6 +141,16 @@ spec fn is_placed(
       stop.to > pulse.due and slot.to >= max(stop.from, pulse.due + lag) + drip
     })
     and pulse.is_mixed == (cutoff is some(time) and not slots.is_all_after(slot, time, points))
+}
+
+pub spec fn are_unprimed(pulses: [Pulse], stops: Stops, points: [Point]) -> Bool {
+  every pulse in pulses {
+    every stop in stops.list {
+      if pulse.verdict == :seen and stop.to <= pulse.due {
+        slots.is_all_after(pulse.slot, stop.to - 60, points)
+      }
+    }
+  }
 }
 
 // Whether a lag is at most half the time between two pulses, and so can't move every slot off its

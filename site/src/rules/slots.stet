@@ -268,7 +268,7 @@ pub fn rise(points: [Point], i: Int) -> Dose {
   if counts(points[i]) { points[i].delivered - points[i - 1].delivered } else { 0 }
 }
 
-fn gain(points: [Point], first: Int, last: Int) -> Dose {
+pub fn gain(points: [Point], first: Int, last: Int) -> Dose {
   require 0 <= first <= last < points.size
   claim result == gained(points, first, last)
   claim if every i in first + 1..last + 1 { counts(points[i]) } {

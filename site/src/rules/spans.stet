@@ -1,12 +1,20 @@
 // The stretches of the record over which boluses are measured.
-import ./boluses { Queue, Turn }
+import ./boluses { Queue, Timing, Turn }
 import ./trace { Point, Trace }
 import ./units { Dose, Seconds }
 
 // The `count` boluses from the turn `first` on, which are measured as one and add up to `dose`.
-// `time` is when the first was logged. `from` and `to` are the times of two readings, unless the
-// span reaches outside the record.
-pub data BolusSpan { time: Seconds, first: Int, count: Int, dose: Dose, from: Seconds, to: Seconds }
+// `time` is when the first was logged, and `timing` is that one's. `from` and `to` are the times of
+// two readings, unless the span reaches outside the record.
+pub data BolusSpan {
+  time: Seconds,
+  timing: Timing,
+  first: Int,
+  count: Int,
+  dose: Dose,
+  from: Seconds,
+  to: Seconds,
+}
 
 pub fn find(trace: Trace, queue: Queue) -> List<BolusSpan> {
   require trace.points.size > 0
@@ -19,9 +27,10 @@ pub fn find(trace: Trace, queue: Queue) -> List<BolusSpan> {
     invariant if spans.last() is some(last) { last.first + last.count == i }
 
     if turn.settled <= trace.points[0].time { continue }
-    (from, to) = (trace.read_before(turn.from), trace.read_by(turn.settled))
+    (from, to) = (trace.read_before(turn.opens), trace.read_by(turn.settled))
     var span = BolusSpan {
       time: turn.bolus.time,
+      timing: turn.timing,
       first: i,
       count: 1,
       dose: turn.bolus.dose,
@@ -75,7 +84,7 @@ pub spec fn BolusSpan.covers(self, points: [Point], i: Int) -> Bool {
 pub proof fn match_the_marks(spans: [BolusSpan], trace: Trace, queue: Queue, i: Int) {
   require are_true(spans, trace, queue) and 0 < i < trace.points.size
   claim (any span in spans { span.covers(trace.points, i) }) == any turn in queue.turns {
-    turn.from < trace.points[i].time and trace.points[i - 1].time < turn.settled
+    turn.opens < trace.points[i].time and trace.points[i - 1].time < turn.settled
   }
 }
 
@@ -106,12 +115,12 @@ pub proof fn stay_clear(trace: Trace, queue: Queue, first: Int, last: Int) {
   require 0 <= first < last < points.size
   require every i in first + 1..last + 1 {
     every turn in queue.turns {
-      points[i].time <= turn.from or turn.settled <= points[i - 1].time
+      points[i].time <= turn.opens or turn.settled <= points[i - 1].time
     }
   }
 
   claim every turn in queue.turns {
-    points[last].time <= turn.from or turn.settled <= points[first].time
+    points[last].time <= turn.opens or turn.settled <= points[first].time
   }
 
   if first + 1 < last { stay_clear(trace, queue, first, last - 1) }
@@ -121,25 +130,26 @@ spec fn is_in_record(turn: Turn, trace: Trace) -> Bool {
   trace.points.size > 0 and turn.settled > trace.points[0].time
 }
 
-// A span runs from the last reading by its first bolus's start, to the first that's the settling
-// time after its last one's end. Each of its boluses is there because it overlaps the one before,
-// so it has no stretch between two readings that's free of them.
+// A span runs from the last reading by the time that its first bolus opens, to the first that's the
+// settling time after its last one's end. Each of its boluses is there because it overlaps the one
+// before, so it has no stretch between two readings that's free of them.
 spec fn is_true(span: BolusSpan, trace: Trace, queue: Queue) -> Bool {
   (turns, end) = (queue.turns, span.first + span.count)
   0 <= span.first < end <= turns.size
     and span.time == turns[span.first].bolus.time
+    and span.timing == turns[span.first].timing
     and span.dose == turns[span.first..end].sum(turn => turn.bolus.dose)
     and span.dose > 0
-    and span.from == trace.read_before(turns[span.first].from)
+    and span.from == trace.read_before(turns[span.first].opens)
     and span.to == trace.read_by(turns[end - 1].settled)
     and (every i in 1..trace.points.size {
       if span.covers(trace.points, i) {
         any turn in turns {
-          turn.from < trace.points[i].time and trace.points[i - 1].time < turn.settled
+          turn.opens < trace.points[i].time and trace.points[i - 1].time < turn.settled
         }
       }
     })
     and every i in span.first + 1..end {
-      trace.read_before(turns[i].from) < trace.read_by(turns[i - 1].settled)
+      trace.read_before(turns[i].opens) < trace.read_by(turns[i - 1].settled)
     }
 }

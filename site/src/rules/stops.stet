@@ -21,16 +21,7 @@ pub fn Stops.new() -> Stops { Stops {} }
 
 // The pump counts as stopped before its first rate, so the wait for that is always one of them.
 pub fn Stops.of(schedule: Schedule) -> Stops {
-  claim every time: Int {
-    if schedule.restarts_at(time) {
-      any stop in result.list { stop.to == time }
-    }
-  }
-
-  claim every stop in result.list {
-    schedule.rate_in(stop.to) > 0
-      and every second in stop.from..stop.to { schedule.rate_in(second) == 0 }
-  }
+  claim result.are_of(schedule)
 
   var list = List<Stop>()
   for i, change in schedule.changes {
@@ -49,6 +40,19 @@ pub fn Stops.of(schedule: Schedule) -> Stops {
   }
 
   Stops { list }
+}
+
+// Whether each restart ends one of these stops, and each is a time at rest that ends in a restart.
+pub spec fn Stops.are_of(self, schedule: Schedule) -> Bool {
+  (every time: Int {
+    if schedule.restarts_at(time) {
+      any stop in @list { stop.to == time }
+    }
+  })
+    and every stop in @list {
+      schedule.rate_in(stop.to) > 0
+        and every second in stop.from..stop.to { schedule.rate_in(second) == 0 }
+    }
 }
 
 // Water that lands before this time is no part of the pulse that's due at `due`. A pump with a

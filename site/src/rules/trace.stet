@@ -83,7 +83,7 @@ pub spec fn follows(
       and (point.break_before is not none) == is_broken(readings, i, limits)
       and point.is_in_span
         == (i > 0 and any turn in queue.turns {
-          turn.from < reading.time and readings[i - 1].time < turn.settled
+          turn.opens < reading.time and readings[i - 1].time < turn.settled
         })
   }
 }
