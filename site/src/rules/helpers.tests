@@ -43,15 +43,16 @@ pub fn drops(start: Seconds, spacing: Seconds, count: Int) -> List<Seconds> {
   List.filled_by(count, i => start + spacing * (i + 1))
 }
 
-// Two hours in which a drop of 0.05 U lands at each of these times.
+// A recording in which a drop of 0.05 U lands at each of these times.
 pub fn dropped(
   landings: [Seconds],
   boluses: [(Seconds, Dose)],
   rates: [(Seconds, Dose)] = [(0, 1_000_000)],
   interval: Seconds = 10,
+  length: Seconds = 7200,
 ) -> Recording {
   times = landings.sorted()
-  weights = List.filled_by(7200 / interval + 1, i => {
+  weights = List.filled_by(length / interval + 1, i => {
     pulse_weight * times.partition_point(time => time <= i * interval)
   })
 

@@ -1,0 +1,62 @@
+// A pump whose clock runs steadily fast or slow is judged as if it didn't.
+import ../rules/analysis { Settings }
+import ../rules/helpers { analyzed, dropped, drops }
+import ../rules/pulses { tally }
+import ../rules/units { Dose, Seconds, day, hour }
+import ./bench { Bench }
+
+// In millionths.
+type Slowness = Int where -1000 <= it <= 1000
+
+// Each is the wait since the last change, and the new rate.
+type Changes = List<(u16, u8)> where it.size <= 8
+
+const speeds: List<Dose> = [0, 100_000, 800_000, 2_000_000, 5_000_000]
+
+test "with up to 0.1% of drift, just the pulses that were held back are missed, and nothing else is a burst" (
+  slowness: Slowness,
+  changes: Changes,
+  lag: u8,
+  stall: u16?,
+  meal: u16?,
+) {
+  set_time_limit(2m)
+  var rates: List<(Seconds, Dose)> = [(0, speeds[1 + lag % 4])], time = 0
+  for (wait, speed) in changes {
+    time += 600 + wait / 2
+    rates.push((time, speeds[speed % 5]))
+  }
+
+  // The pump goes on after the last reading. Three pulses may be held back until the next.
+  dues = Bench { seed: 0, duration: 2 * day + hour, rates }.drips().map(it => it.due)
+  start = 1 + Int(stall else 0) % max(dues.size / 2, 1)
+  is_stalled =
+    stall is not none and start + 4 < dues.size and dues[start + 4] - dues[start - 1] <= 1200
+  var landings = List.filled_by(
+    dues.size,
+    i => dues[if is_stalled and start <= i < start + 3 { start + 3 } else { i }],
+  )
+  boluses: List<(Seconds, Dose)> = if not is_stalled and meal is some(at) {
+    [(2 * Int(at) + hour, 1_000_000)]
+  } else {
+    []
+  }
+
+  for (at, _) in boluses { landings += drops(at, 2, 20) }
+
+  on_balance = landings.map(it => ((it + lag % 10) * (1_000_000 + slowness)).ceil_div(1_000_000))
+  found = analyzed(dropped(on_balance, boluses, rates: rates, length: 2 * day), settings: Settings {
+    evaporation: 0,
+  })
+
+  expect found.episodes.map(it => (it.missed(), (it.caught_up() + 500) / 1000))
+    == if is_stalled { [(3, 150)] } else { [] }
+  expect found.deliveries.all(
+    row => row.verdict() == :seen and (row.surplus() else 0).abs() <= 1000
+  )
+
+  // Only a bolus or the end of the record can hide a pulse.
+  counts = tally(found.pulses)
+  expect counts.too_small
+    <= found.pulses.count(it => it.is_hidden) + 1 + dues.count(it => 2 * day - 200 < it <= 2 * day)
+}
