@@ -1,6 +1,6 @@
 // The pump's clock runs a little fast or slow against the balance's, over three days.
 import test_tabs { BrowserTab, css }
-import ./logs { counts, csv_of, rows, tab_with }
+import ./logs { counts, csv_of, download, rows, tab_with }
 
 with test_tabs
 
@@ -26,6 +26,12 @@ test "nor has one that's 0.1% slow" {
   set_time_limit(2m)
   tab = drifting_tab("0.8", 2_252_250)
   expect counts(tab) == ["1,150", "0", "2"] and rows(tab, "Stalls and bursts").is_empty()
+  expect tab.texts(css(".summary .alert")) == [
+    "The pump's clock seems 0.100% slow, which is 4 min 19 s by the end. The pulses and boluses were looked for with that in mind.",
+  ]
+
+  // The list keeps the times that were commanded.
+  expect download(tab, "Every pulse, as CSV").1[1100].starts_with("247500,seen,")
 }
 
 test "but its stall is still found, and so is the burst that repays it" {

@@ -1,9 +1,10 @@
 // Says in words what was found.
+import ./rules/clocks { Drift, billion }
 import ./rules/deliveries { Delivery }
 import ./rules/episodes { Episode, Stall }
 import ./rules/funnel { Side }
 import ./rules/pulses { Pulse, is_crowded }
-import ./rules/units { Dose, one_unit }
+import ./rules/units { Dose, Seconds, one_unit }
 import ./words
 
 pub fn of_episode(episode: Episode) -> Text {
@@ -58,6 +59,14 @@ pub fn of_stop(commanded: Dose, floor: Dose) -> Text? {
 pub fn of_roughness(share: Int) -> Text {
   percent = words.percent(share).replace(".0%", "%")
   "The evaporation may be out by {percent} of the slowest rate. Let the pump rest for longer, or type a rate in Settings."
+}
+
+// Says that the pump's clock was taken to drift, over a record that's this long.
+pub fn of_drift(drift: Drift, duration: Seconds) -> Text {
+  percent = words.decimal(drift.slowness.abs(), billion / 100, 3)
+  (way, slip) =
+    (if drift.slowness > 0 { "slow" } else { "fast" }, (drift.at(duration) - duration).abs())
+  "The pump's clock seems {percent}% {way}, which is {words.length(slip)} by the end. The pulses and boluses were looked for with that in mind."
 }
 
 // Why a pulse couldn't be resolved, or what was unusual about it. This is empty for most.

@@ -33,6 +33,10 @@ pub view MethodSheet(on.close) {
       "It's "<b>"seen"</b>" if at least half of it landed then, and "<b>"missed"</b>" if less did."
     </p>
     <p>
+      "If the drops show that the pump's clock drifts steadily, by up to 0.1%, those times drift with "
+      "it, and the summary says so. The funnel and the overall error still count what that costs."
+    </p>
+    <p>
       "Water only adds weight, so any fall is noise. A pulse is "<b>"too small to resolve"</b>" if "
       "it's under three times the largest fall nearby, or three of the balance's last digit. So is one "
       "with under three readings to itself, or one that may have landed during a break, or one that "

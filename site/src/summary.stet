@@ -54,6 +54,9 @@ pub view Summary() {
     if @roughness is some(share) {
       <p class="alert warning">{findings.of_roughness(share)}</p>
     }
+    if study.found.drift.slowness != 0 {
+      <p class="alert">{findings.of_drift(study.found.drift, study.duration)}</p>
+    }
   </section>
 }
 

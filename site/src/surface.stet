@@ -68,7 +68,9 @@ view Probe(pulse: Pulse) {
     <div class="probe {@stem.kind.name}" class.leftward={@x > 50.0} style.left="{@x}%">
       <p>
         <b>{pulse.verdict.label}</b>
-        <span>"{words.fine_dose(pulse.size)} due at {words.exact_clock(pulse.due)}"</span>
+        <span>
+          "{words.fine_dose(pulse.size)} due at {words.exact_clock(pulse.commanded_at())}"
+        </span>
         if pulse.landed() is some(dose) { <span>"{words.dose(dose)} landed"</span> }
         if not @remark.is_empty() { <span class="muted">{@remark}</span> }
       </p>

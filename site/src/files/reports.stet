@@ -39,7 +39,7 @@ pub fn of_funnel(found: Analysis, rungs: [Rung], scale: Scale) -> Text {
 
 pub fn of_pulses(found: Analysis) -> Text {
   rows: List<List<Text>> = found.pulses.map(pulse => [
-    "{pulse.due}",
+    "{pulse.commanded_at()}",
     "{pulse.verdict.name}",
     in_units(pulse.size),
     pulse.landed().map(dose => in_units(dose)) else "",

@@ -1,8 +1,10 @@
 // Puts the steps together, from a recording and its settings to all that's known about it.
 import ./boluses { Bolus, Queue, Settling, Speed, Timing }
 import ./breaks { Limits }
-import ./commands { Neighbors, Pulsing }
+import ./clocks { Drift }
+import ./commands { Command, Neighbors, Pulsing }
 import ./deliveries { Delivery }
+import ./drifts
 import ./early
 import ./episodes { Episode }
 import ./evaporation { Estimate }
@@ -53,8 +55,11 @@ pub type Analysis {
   pub readonly strays: List<Stray>,
   pub readonly episodes: List<Episode>,
   pub readonly deliveries: List<Delivery>,
+  pub readonly drift: Drift,
   pub readonly lag: Seconds,
   pub readonly slowest_rate: Dose?,
+  expected: List<Command>,
+  outside: Neighbors,
   stops: Stops,
   signs: List<Sign>,
   limits: Limits,
@@ -97,27 +102,69 @@ pub fn analyze(recording: Recording, settings: Settings) -> Analysis {
     fail Refusal.too_many_pulses
   }
 
+  var found = survey_with_drift(recording, settings)
+
   // It takes the pulses and the boluses' figures to show which boluses came early. Measuring one
   // from earlier can uncover another, whose lack a pulse had made up for.
-  var found = survey(recording, settings, [])
   for _ in 0..most_second_looks {
     invariant is_true(found, recording, settings)
 
     timings = early.timings(found)
     if timings == found.queue.turns.map(turn => turn.timing) { break }
-    found = survey(recording, settings, timings)
+    found = survey(recording, settings, found.drift, timings)
   }
 
   found
 }
 
-fn survey(recording: Recording, settings: Settings, timings: [Timing]) -> Analysis {
+// A drift is looked for only if there's a stall or a burst. It mustn't add to them, and unless it's
+// sure, it has to take some away.
+fn survey_with_drift(recording: Recording, settings: Settings) -> Analysis {
+  require recording.weighings.readings.size > 1
+  claim is_true(result, recording, settings)
+
+  plain = survey(recording, settings, Drift {}, [])
+  if plain.episodes.is_empty() { return plain }
+  guesses = drifts.guesses(plain.pulses, recording.weighings.usual_interval())
+  guess = (if guesses.size > 1 {
+    guesses.min_by(it => plain.faults_with(it.drift, settings.pulsing))
+  } else {
+    guesses.first()
+  }) else return plain
+
+  if guess.drift.slowness == 0 { return plain }
+  drifted = survey(recording, settings, guess.drift, [])
+  saved = plain.episodes.size - drifted.episodes.size
+  if saved > 0 or (saved == 0 and guess.is_sure) { drifted } else { plain }
+}
+
+// How many pulses would be missed or bursts with this drift.
+fn Analysis.faults_with(self, drift: Drift, pulsing: Pulsing) -> Int {
+  end = Size(@trace.duration())
+  (expected, outside) =
+    drift.moved(commands.list(@schedule, pulsing, end), commands.neighbors(@schedule, pulsing, end))
+  pulses.find(
+    @trace,
+    expected,
+    @last_digit,
+    outside: outside,
+    stops: Stops.of(@schedule, drift: drift),
+  ).pulses.count(it => it.verdict == :missed or it.burst() is not none)
+}
+
+fn survey(recording: Recording, settings: Settings, drift: Drift, timings: [Timing]) -> Analysis {
   require recording.weighings.readings.size > 1
   claim is_true(result, recording, settings)
 
   (weighings, schedule) = (recording.weighings, recording.schedule)
   end = Size(weighings.duration())
-  queue = Queue.of(recording.boluses, settings.bolus_speed, settings.settling, timings: timings)
+  queue = Queue.of(
+    recording.boluses,
+    settings.bolus_speed,
+    settings.settling,
+    timings: timings,
+    drift: drift,
+  )
   limits = Limits {
     largest_fall: settings.largest_fall,
     longest_gap: max(3 * weighings.usual_interval(), minute),
@@ -132,10 +179,12 @@ fn survey(recording: Recording, settings: Settings, timings: [Timing]) -> Analys
 
   trace = Trace(weighings, schedule, correction, limits, queue: queue)
   last_digit = settings.strength.dose_of(readability.of(weighings, limits))
-  outside = commands.neighbors(schedule, settings.pulsing, end)
-  commanded = commands.list(schedule, settings.pulsing, end)
-  stops = Stops.of(schedule)
-  search = pulses.find(trace, commanded, last_digit, outside: outside, stops: stops)
+  (expected, outside) = drift.moved(
+    commands.list(schedule, settings.pulsing, end),
+    commands.neighbors(schedule, settings.pulsing, end),
+  )
+  stops = Stops.of(schedule, drift: drift)
+  search = pulses.find(trace, expected, last_digit, outside: outside, stops: stops)
   in_stops = strays.find(trace, search, last_digit)
   shown = signs.of(search.pulses, in_stops, trace.points)
   Analysis {
@@ -148,7 +197,10 @@ fn survey(recording: Recording, settings: Settings, timings: [Timing]) -> Analys
       last_digit,
     ),
     signs: shown,
+    expected,
+    outside,
     stops,
+    drift,
     trace,
     schedule,
     queue,
@@ -186,6 +238,7 @@ spec fn has_true_points(found: Analysis, recording: Recording, settings: Setting
     and found.queue.turns.map(turn => turn.bolus) == recording.boluses
     and found.queue.speed == settings.bolus_speed
     and found.queue.settling == settings.settling
+    and found.queue.drift == found.drift
     and match found.slowest_rate {
       some(rate) => schedule.is_slowest(rate, weighings.duration())
       none => not schedule.runs_before(weighings.duration())
@@ -209,11 +262,12 @@ spec fn has_true_pulses(found: Analysis, recording: Recording, settings: Setting
       found.last_digit,
       readability.of(recording.weighings, found.limits),
     )
+    and found.drift.moves(commanded, outside, found.expected, found.outside)
     and pulses.are_judged(
-      found.pulses, commanded, outside, found.stops, found.trace.points, found.last_digit,
-      found.lag,
+      found.pulses, found.expected, found.outside, found.stops, found.trace.points,
+      found.last_digit, found.lag,
     )
-    and found.stops.are_of(recording.schedule)
+    and found.stops.are_of(recording.schedule, found.drift)
     and pulses.are_unprimed(found.pulses, found.stops, found.trace.points)
     and pulses.are_apart(found.pulses, found.trace.points)
     and pulses.is_within_reach(found.lag, found.pulses)
@@ -387,7 +441,7 @@ pub proof fn only_a_stop_is_floored(
 }
 
 // No pulse is seen for water that may have landed in a stop of ten minutes, over a minute before
-// the pump was told to run.
+// the pump was told to run, by its own clock.
 pub proof fn no_priming_drop_is_a_pulse(
   recording: Recording,
   settings: Settings,
@@ -395,16 +449,17 @@ pub proof fn no_priming_drop_is_a_pulse(
 ) {
   require recording.schedule.restarts_at(restart)
   claim if analyze(recording, settings) returns found {
+    time = found.drift.on_balance(restart)
     every pulse in found.pulses {
-      if pulse.verdict == :seen and pulse.due >= restart {
-        slots.is_all_after(pulse.slot, restart - 60, found.trace.points)
+      if pulse.verdict == :seen and pulse.due >= time {
+        slots.is_all_after(pulse.slot, time - 60, found.trace.points)
       }
     }
   }
 
   if analyze(recording, settings) returns found {
     prove pulses.are_unprimed(found.pulses, found.stops, found.trace.points)
-    prove any stop in found.stops.list { stop.to == restart }
+    prove any stop in found.stops.list { stop.to == found.drift.on_balance(restart) }
   }
 }
 

@@ -1,4 +1,5 @@
 // The boluses that the pump was told to give, on top of its basal rate.
+import ./clocks { Drift, keeps_order }
 import ./units { Dose, Seconds, minute }
 
 // `time` is when it was logged.
@@ -21,8 +22,9 @@ pub type Timing = on_time | early | unclear
 
 // A bolus seldom lasts whole seconds, so its `start` is counted in ticks, and no rounding builds up
 // along a queue. A second has as many ticks as the speed, so each millionth of a unit takes 60.
-// `from` and `to` are the whole seconds around it, and its water may land from `opens` until
-// `settled`. `earlier` adds up the boluses before it.
+// `from` and `to` are the whole seconds around it. By the balance's clock it may run from `opens`
+// to `closes`, and `settled` is the settling time after that. `earlier` adds up the boluses before
+// it.
 pub data Turn {
   bolus: Bolus,
   start: Int,
@@ -30,6 +32,7 @@ pub data Turn {
   to: Seconds,
   timing: Timing,
   opens: Seconds,
+  closes: Seconds,
   settled: Seconds,
   earlier: Dose,
 }
@@ -39,11 +42,12 @@ fn Turn.end(self) -> Int { @start + minute * @bolus.dose }
 pub type Queue {
   pub readonly speed: Speed = usual_speed,
   pub readonly settling: Settling = usual_settling,
+  pub readonly drift: Drift = Drift {},
   pub readonly turns: List<Turn> = [],
 }
   claim are_queued(@turns, @speed)
-  claim every turn in @turns { turn.settled == turn.to + @settling }
-  claim open_in_order(@turns)
+  claim every turn in @turns { turn.settled == turn.closes + @settling }
+  claim are_placed(@turns, @drift)
 
 pub fn Queue.new() -> Queue { Queue {} }
 
@@ -53,27 +57,40 @@ pub fn Queue.of(
   speed: Speed,
   settling: Settling,
   timings: [Timing] = [],
+  drift: Drift = Drift {},
 ) -> Queue {
-  claim result.speed == speed and result.settling == settling
+  claim result.speed == speed and result.settling == settling and result.drift == drift
   claim result.turns.map(turn => turn.bolus) == boluses
 
   var turns = List<Turn>(), earlier = 0
   for i, bolus in boluses {
     invariant are_queued(turns, speed) and turns.map(turn => turn.bolus) == boluses[..i]
-    invariant open_in_order(turns)
+    invariant are_placed(turns, drift)
     invariant earlier == turns.sum(turn => turn.bolus.dose)
 
     logged = bolus.time * speed
     start = max(logged, turns.last()?.end() else logged)
     (from, to) = (start.floor_div(speed), (start + minute * bolus.dose).ceil_div(speed))
     timing = timings.get(i) else :on_time
-    earliest = if timing == :early { from - lead } else { from }
+    earliest = min(from, drift.at(from)) - if timing == :early { lead } else { 0 }
     opens = max(earliest, turns.last()?.opens else earliest)
-    turns.push(Turn { bolus, start, from, to, timing, opens, settled: to + settling, earlier })
+    closes = max(to, drift.at(to))
+    turns.push(Turn {
+      bolus,
+      start,
+      from,
+      to,
+      timing,
+      opens,
+      closes,
+      settled: closes + settling,
+      earlier,
+    })
+
     earlier += bolus.dose
   }
 
-  Queue { speed, settling, turns }
+  Queue { speed, settling, drift, turns }
 }
 
 // Whether each bolus starts when it's logged or when the one before it ends, whichever is later.
@@ -95,16 +112,20 @@ spec fn are_queued(turns: [Turn], speed: Speed) -> Bool {
     }
 }
 
-// Whether each bolus opens at its start, or a minute before if it's early, but never before an
-// earlier one.
-spec fn open_in_order(turns: [Turn]) -> Bool {
+// Whether each bolus opens at its start and closes at its end, by whichever clock gives it longer.
+// It opens a minute sooner if it's early, but never before an earlier one.
+spec fn are_placed(turns: [Turn], drift: Drift) -> Bool {
   (every i, turn in turns {
-    earliest = if turn.timing == :early { turn.from - 60 } else { turn.from }
+    earliest = min(turn.from, drift.on_balance(turn.from))
+      - if turn.timing == :early { 60 } else { 0 }
     turn.opens <= turn.from
-      and turn.opens == if i == 0 { earliest } else { max(earliest, turns[i - 1].opens) }
+      and turn.opens == (if i == 0 { earliest } else { max(earliest, turns[i - 1].opens) })
+      and turn.closes == max(turn.to, drift.on_balance(turn.to))
   })
     and every later in 0..turns.size {
-      every earlier in 0..later { turns[earlier].opens <= turns[later].opens }
+      every earlier in 0..later {
+        turns[earlier].opens <= turns[later].opens and turns[earlier].closes <= turns[later].closes
+      }
     }
 }
 
@@ -135,11 +156,11 @@ pub fn Queue.commanded_by(self, time: Seconds) -> Dose {
   turn.earlier + min((tick - turn.start) / minute, turn.bolus.dose)
 }
 
-// Whether some time between these two is after a bolus opens, and less than `wait` after its end.
+// Whether some time between these two is after a bolus opens, and less than `wait` after it closes.
 pub fn Queue.is_busy(self, from: Seconds, to: Seconds, wait: Seconds) -> Bool {
-  claim result == any turn in @turns { turn.opens < to and from < turn.to + wait }
+  claim result == any turn in @turns { turn.opens < to and from < turn.closes + wait }
 
-  next = @turns.partition_point(turn => turn.to + wait <= from)
+  next = @turns.partition_point(turn => turn.closes + wait <= from)
   @turns.get(next) is some(turn) and turn.opens < to
 }
 

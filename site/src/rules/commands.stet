@@ -7,7 +7,8 @@ pub type Pulsing = fixed_size(PulseSize) | fixed_interval(PulseInterval)
 pub type PulseSize = Int where it > 0
 pub type PulseInterval = Int where it > 0
 
-pub data Command { due: Seconds, size: Dose }
+// `slip` is how far a drift of the pump's clock has moved `due` from the time that was commanded.
+pub data Command { due: Seconds, size: Dose, slip: Seconds = 0 }
 
 // When the pulses just outside the recording are due, if the pump has any there. They aren't
 // listed, but their drops may land within it.

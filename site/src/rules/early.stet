@@ -5,7 +5,7 @@ import ./deliveries { Delivery }
 import ./pulses { Pulse, clearance, fewest_readings }
 import ./slots { Slot }
 import ./spans { BolusSpan }
-import ./units { Dose, minute }
+import ./units { Dose, Seconds, minute }
 
 // There's one for each bolus. Only the first in a row is judged, and one that's early stays so.
 pub fn timings(found: Analysis) -> List<Timing> {
@@ -27,8 +27,7 @@ pub fn timings(found: Analysis) -> List<Timing> {
   // A row that an early one will join may have had its own lack made up by that one's water.
   for i in reverse 1..found.deliveries.size {
     (earlier, later) = (found.deliveries[i - 1].span, found.deliveries[i].span)
-    is_joined =
-      all[later.first] == :early and found.queue.turns[later.first].from - lead < earlier.to
+    is_joined = all[later.first] == :early and earliest(later, found) < earlier.to
     if is_joined { all[earlier.first] = :early }
   }
 
@@ -47,8 +46,12 @@ fn shortage(row: Delivery) -> Dose { lack(row) - row.span.dose / 100 }
 
 // The part of the minute before a row's first bolus that isn't in its span.
 fn minute_before(row: Delivery, found: Analysis) -> Slot {
-  from = found.queue.turns[row.span.first].from - lead
-  slots.observe(found.trace, min(from, row.span.from), row.span.from)
+  slots.observe(found.trace, min(earliest(row.span, found), row.span.from), row.span.from)
+}
+
+// When the row's first bolus would open if it were early.
+fn earliest(span: BolusSpan, found: Analysis) -> Seconds {
+  found.queue.turns[span.first].opens - if span.timing == :early { 0 } else { lead }
 }
 
 // `spare` is the water in that minute that nothing else explains.

@@ -148,7 +148,8 @@ spec fn is_at_rest(
   not is_broken(readings, i, limits)
     and schedule.dose_by(readings[i - 1].time - 300) == schedule.dose_by(readings[i].time)
     and every turn in queue.turns {
-      readings[i].time <= turn.opens or readings[i - 1].time >= turn.to + max(queue.settling, 300)
+      readings[i].time <= turn.opens
+        or readings[i - 1].time >= turn.closes + max(queue.settling, 300)
     }
 }
 

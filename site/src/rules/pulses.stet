@@ -23,11 +23,13 @@ pub const fewest_readings = 3
 const longest_drip = 5 * minute
 const usual_drip = minute
 
+// `due` is by the balance's clock, which is `slip` ahead of the pump's.
 // `resolution` is the smallest pulse that the balance could resolve at the time. `is_mixed` says
 // that no reading parts its slot from a long stop before it, and `is_hidden` that it's taken to
 // have landed in a bolus's span.
 pub type Pulse {
   pub readonly due: Seconds,
+  pub readonly slip: Seconds,
   pub readonly size: Dose,
   pub readonly slot: Slot,
   pub readonly resolution: Dose,
@@ -113,6 +115,7 @@ pub spec fn are_judged(
     from = slots.edge(commands, outside, i, lag, end)
     to = slots.edge(commands, outside, i + 1, lag, end)
     pulse.due == commands[i].due
+      and pulse.slip == commands[i].slip
       and pulse.size == commands[i].size
       and slots.is_true(pulse.slot, points)
       and is_placed(pulse, from, to, stops, points, lag)
@@ -283,7 +286,16 @@ fn judge(command: Command, slot: Slot, last_digit: Dose, trace: Trace, stops: St
     :too_small
   }
 
-  Pulse { due: command.due, size: command.size, slot, resolution, is_mixed, is_hidden, verdict }
+  Pulse {
+    due: command.due,
+    slip: command.slip,
+    size: command.size,
+    slot,
+    resolution,
+    is_mixed,
+    is_hidden,
+    verdict,
+  }
 }
 
 // Water only ever adds weight, so a fall is noise. So is any of a rise that the gain doesn't show,
@@ -315,6 +327,9 @@ fn to_nearer_neighbor(pulses: [Pulse], i: Int) -> Seconds? {
   since = pulses[i].due - pulses[i - 1].due
   if i == pulses.size - 1 { since } else { min(since, pulses[i + 1].due - pulses[i].due) }
 }
+
+// When it was due by the pump's own clock.
+pub fn Pulse.commanded_at(self) -> Seconds { @due - @slip }
 
 // What landed in the pulse's slot, unless that couldn't be measured.
 pub fn Pulse.landed(self) -> Dose? {

@@ -1,4 +1,5 @@
 // The long stops, in which water that lands isn't the next pulse's.
+import ./clocks { Drift, keeps_order }
 import ./schedule { Schedule, earliest }
 import ./units { Seconds, minute }
 
@@ -7,12 +8,12 @@ const shortest = 10 * minute
 // Water that lands this shortly before the pump runs may be its own, since two clocks can differ.
 const lead = minute
 
-// The pump was stopped at `from`, and told to run at `to`.
+// The pump was stopped at `from`, and told to run at `to`, by the balance's clock.
 pub data Stop { from: Seconds, to: Seconds }
 
 // The stops of ten minutes or more that end with the pump running.
 pub type Stops { pub readonly list: List<Stop> = [] }
-  claim every stop in @list { stop.to - stop.from >= 600 }
+  claim every stop in @list { stop.to - stop.from > 60 }
   claim every later in 0..@list.size {
     every earlier in 0..later { @list[earlier].to <= @list[later].from }
   }
@@ -20,18 +21,25 @@ pub type Stops { pub readonly list: List<Stop> = [] }
 pub fn Stops.new() -> Stops { Stops {} }
 
 // The pump counts as stopped before its first rate, so the wait for that is always one of them.
-pub fn Stops.of(schedule: Schedule) -> Stops {
-  claim result.are_of(schedule)
+pub fn Stops.of(schedule: Schedule, drift: Drift = Drift {}) -> Stops {
+  claim result.are_of(schedule, drift)
 
   var list = List<Stop>()
   for i, change in schedule.changes {
+    invariant every stop in list { is_true(stop, schedule, drift) }
+
     // The rate just before a change is that of the change before it.
     prove i < 2
       or schedule.rate_in(schedule.changes[i - 1].time - 1) == schedule.changes[i - 2].rate
     prove i < 1 or schedule.rate_in(change.time - 1) == schedule.changes[i - 1].rate
     if i > 0 and schedule.changes[i - 1].rate > 0 { continue }
     from = if i == 0 { earliest - shortest } else { schedule.changes[i - 1].time }
-    if change.time - from >= shortest { list.push(Stop { from, to: change.time }) }
+    if change.time - from >= shortest {
+      stop = Stop { from: drift.at(from), to: drift.at(change.time) }
+      prove is_rest(from, change.time, schedule)
+      prove is_true(stop, schedule, drift)
+      list.push(stop)
+    }
   }
 
   prove every time: Int {
@@ -42,17 +50,29 @@ pub fn Stops.of(schedule: Schedule) -> Stops {
   Stops { list }
 }
 
-// Whether each restart ends one of these stops, and each is a time at rest that ends in a restart.
-pub spec fn Stops.are_of(self, schedule: Schedule) -> Bool {
+// Whether each restart ends one of these stops, and each is ten minutes at rest that end in one.
+pub spec fn Stops.are_of(self, schedule: Schedule, drift: Drift) -> Bool {
   (every time: Int {
     if schedule.restarts_at(time) {
-      any stop in @list { stop.to == time }
+      any stop in @list { stop.to == drift.on_balance(time) }
     }
-  })
-    and every stop in @list {
-      schedule.rate_in(stop.to) > 0
-        and every second in stop.from..stop.to { schedule.rate_in(second) == 0 }
+  }) and every stop in @list { is_true(stop, schedule, drift) }
+}
+
+spec fn is_true(stop: Stop, schedule: Schedule, drift: Drift) -> Bool {
+  any change in schedule.changes {
+    any from in earliest - 600..change.time {
+      is_rest(from, change.time, schedule)
+        and stop.from == drift.on_balance(from)
+        and stop.to == drift.on_balance(change.time)
     }
+  }
+}
+
+spec fn is_rest(from: Seconds, to: Seconds, schedule: Schedule) -> Bool {
+  to - from >= 600
+    and schedule.rate_in(to) > 0
+    and every second in from..to { schedule.rate_in(second) == 0 }
 }
 
 // Water that lands before this time is no part of the pulse that's due at `due`. A pump with a

@@ -1,5 +1,5 @@
 // A pump whose clock runs steadily fast or slow is judged as if it didn't.
-import ../rules/analysis { Settings }
+import ../rules/analysis { Analysis, Settings }
 import ../rules/helpers { analyzed, dropped, drops }
 import ../rules/pulses { tally }
 import ../rules/units { Dose, Seconds, day, hour }
@@ -36,12 +36,14 @@ test "with up to 0.1% of drift, just the pulses that were held back are missed, 
     dues.size,
     i => dues[if is_stalled and start <= i < start + 3 { start + 3 } else { i }],
   )
-  boluses: List<(Seconds, Dose)> = if not is_stalled and meal is some(at) {
-    [(2 * Int(at) + hour, 1_000_000)]
-  } else {
-    []
-  }
 
+  // Only the basal's drops show the drift, so it has to run until the bolus.
+  meal_time = 2 * Int(meal else 0) + hour
+  has_meal = meal is not none
+    and not is_stalled
+    and dues.count(it => it < meal_time) >= 10
+    and dues.any(it => meal_time < it < 2 * day)
+  boluses: List<(Seconds, Dose)> = if has_meal { [(meal_time, 1_000_000)] } else { [] }
   for (at, _) in boluses { landings += drops(at, 2, 20) }
 
   on_balance = landings.map(it => ((it + lag % 10) * (1_000_000 + slowness)).ceil_div(1_000_000))
@@ -58,5 +60,43 @@ test "with up to 0.1% of drift, just the pulses that were held back are missed, 
   // Only a bolus or the end of the record can hide a pulse.
   counts = tally(found.pulses)
   expect counts.too_small
-    <= found.pulses.count(it => it.is_hidden) + 1 + dues.count(it => 2 * day - 200 < it <= 2 * day)
+    <= found.pulses.count(it => it.slot.meets_span)
+      + 1
+      + dues.count(it => 2 * day - 200 < it <= 2 * day)
+}
+
+// Two days in which the pump's drops land this many millionths late, and it's otherwise flawless.
+fn drifted(rates: List<(Seconds, Dose)>, slowness: Int, skipped: [Int] = []) -> Analysis {
+  dues = Bench { seed: 0, duration: 2 * day + hour, rates }.drips()
+    .map(it => it.due)
+    .filter(it => not skipped.has(it))
+  landings = dues.map(it => (it * (1_000_000 + slowness)).ceil_div(1_000_000))
+  analyzed(dropped(landings, [], rates: rates, length: 2 * day), settings: Settings {
+    evaporation: 0,
+  })
+}
+
+test "two short runs that are far apart aren't lined up a whole pulse out" {
+  slowness = each(-900, -250, 420, 1000)
+  found = drifted([(0, 5_000_000), (hour, 0), (45 * hour, 5_000_000), (47 * hour, 0)], slowness)
+  expect tally(found.pulses).seen == 300 and found.episodes.is_empty()
+}
+
+test "a pump with a stall and no drift is given none" {
+  found = drifted([(0, each(800_000, 5_000_000))], 0, skipped: [90_000])
+  expect found.drift.slowness == 0 and found.episodes.map(it => it.start) == [90_000]
+}
+
+test "a pump that's slower than a clock could be still misses pulses" {
+  // It gives 14 fewer than it should.
+  found = drifted([(0, 5_000_000)], 3000)
+  expect found.drift.slowness == 0 and tally(found.pulses).missed >= 14
+}
+
+test "no pulse is missed for a drift of only a few seconds" {
+  found = drifted(
+    [(0, each(4_000_000, 5_000_000, 6_000_000))],
+    each(-120, -80, -40, 20, 40, 60, 80, 100, 120),
+  )
+  expect found.episodes.is_empty()
 }

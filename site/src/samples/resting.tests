@@ -167,3 +167,8 @@ test "a pulse is still seen just after a gap in the readings that began in the s
   found = analyze(Recording { weighings, schedule: Schedule.of([(3600, one_unit)]) }, Settings {})
   expect verdict_at(found, 4140) == some(:seen)
 }
+
+test "a stop that moves the drops against the readings isn't taken for a drift" {
+  found = analyzed(stopping(1714, 4712, interval: 6), [4651], skipped: 4798)
+  expect verdict_at(found, 4798) == some(:missed) and found.drift.slowness == 0
+}

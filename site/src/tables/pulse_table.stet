@@ -11,6 +11,7 @@ import ./jump { Jump }
 data Row {
   number: Int,
   due: Seconds,
+  slip: Seconds,
   time: Seconds,
   verdict: Verdict,
   size: Dose,
@@ -23,7 +24,8 @@ Row is fields.Fields
 fn Row.of(number: Int, pulse: Pulse) -> Row {
   Row {
     number,
-    due: pulse.due,
+    due: pulse.commanded_at(),
+    slip: pulse.slip,
     time: pulse.time(),
     verdict: pulse.verdict,
     size: pulse.size,
@@ -61,7 +63,12 @@ pub view PulseTable() {
   >
     view cell(row, field) {
       match field {
-        "due" => <Jump from={row.due} to={row.due} pointed={row.time}/>
+        "due" => <Jump
+          from={row.due + row.slip}
+          to={row.due + row.slip}
+          pointed={row.time}
+          label={row.due}
+        />
         "verdict" => <span class="verdict {row.verdict.name}">{row.verdict.label}</span>
         "size" => "{words.fine_dose(row.size)}"
         "landed" => "{row.landed.map(dose => words.dose(dose)) else "–"}"
