@@ -6,7 +6,7 @@ import ../rules/commands { Pulsing }
 import ../rules/pulses { Tally, tally }
 import ../rules/units { Dose, Micrograms, Seconds, hour, one_unit }
 import ../rules/weighings { Reading, Weighings }
-import ./bench { Bench, Meal }
+import ./bench { Bench, Meal, Mishap }
 
 // It rests for an hour, and then gives 1 U/h for two.
 fn flawless() -> Bench {
@@ -274,4 +274,48 @@ test "boluses are measured wherever they fall, and a flawless basal isn't blamed
     // The balance takes a reading or two to follow a drop, so 15% of one can cross each end.
     expect F64(dose).is_near(given, 0.3 * F64(found.pulses[0].size))
   }
+}
+
+// Each is the pulse that it's near, how long after that one it comes, and its length if it's a gap.
+type Cuts = List<(u8, u8, u16?)> where it.size <= 6
+
+test "no tares or gaps change the overall error of a pump that's flawless or evenly weak" (
+  cuts: Cuts,
+  lag: u8,
+  meal: u8?,
+) {
+  (spacing, gain) = (each(36, 180, 1800), each(0.6, 1.0))
+  var mishaps = List<Mishap>()
+  for (pulse, late, length) in cuts {
+    time = (hour + spacing * (1 + pulse % 24) + late - 60) / 10 * 10
+    mishaps.push(
+      if length is some(it) {
+        :outage(time, time + 70 + it % (2 * spacing))
+      } else {
+        :tare(time, true)
+      }
+    )
+  }
+
+  // The record begins and ends at rest, so that neither end cuts a pulse off.
+  meals: List<Meal> = if meal is some(it) and gain == 1.0 {
+    [Meal { time: hour + spacing + 10 * Int(it), dose: one_unit }]
+  } else {
+    []
+  }
+
+  end = hour + 48 * max(spacing, 180)
+  bench = Bench {
+    ..flawless(),
+    duration: end + hour,
+    rates: [(hour, 50_000 * hour / spacing), (end, 0)],
+    lag: lag % 12,
+    noise: 0.0,
+    gain,
+    mishaps,
+    meals,
+  }
+
+  totals = analyzed(bench, bench.record()).totals()
+  expect (F64(totals.delivered) / F64(totals.commanded)).is_near(gain, 0.005)
 }
