@@ -17,7 +17,7 @@ fn knocked(offset: Int, back: Int) -> BrowserTab {
 test "one reading that's 5 mg out breaks the record on both sides, and isn't a burst" {
   is_high = each(true, false)
   tab = knocked(if is_high { 5000 } else { -5000 }, 3660)
-  expect tab.texts(css(".summary dd"))[..2] == ["+0.3%", "2.000 U of 1.994 U"]
+  expect tab.texts(css(".summary dd"))[..2] == ["0.0%", "2.000 U of 2.000 U"]
   expect counts(tab) == ["40", "0", "0"] and rows(tab, "Stalls and bursts").is_empty()
   (up, down) = ("+5.000 mg|{knock}|", "−5.000 mg|{fall}|")
   expect rows(tab, "Resets and gaps") == [

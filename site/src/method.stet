@@ -27,6 +27,12 @@ pub view MethodSheet(on.close) {
       "slowest rate would give, it's of that instead. Noise on the balance can take a short window "
       "below −100%."
     </p>
+    <h3>"The overall error"</h3>
+    <p>
+      "It covers the whole record, but for each pulse or bolus of which a reset, a gap or a knock may "
+      "have hidden some. That one's water and its dose are both left out, so it counts neither against "
+      "the pump nor for it."
+    </p>
     <h3>"Pulses"</h3>
     <p>
       "Each commanded pulse gets the time halfway to its neighbors, shifted by the pump's usual lag. "

@@ -13,8 +13,8 @@ test "a dropped file is analyzed" {
 
   // 39 pulses landed. 7,300 seconds were commanded, less the 10 across the reset.
   expect tab.texts(css(".summary dd")) == [
-    "−3.7%",
-    "1.950 U of 2.025 U",
+    "−3.8%",
+    "1.950 U of 2.028 U",
     "36",
     "of 40 commanded",
     "4",

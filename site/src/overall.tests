@@ -24,7 +24,7 @@ test "a pulse that a tare hid counts neither against the pump nor for it" {
 
 test "one that lands just before a tare counts as usual" {
   set_time_limit(2m)
-  expect tared_tab(10).texts(css(".summary dd"))[..2] == ["0.0%", "2.400 U of 2.400 U"]
+  expect tared_tab(10).texts(css(".summary dd"))[..2] == ["0.0%", "2.399 U of 2.400 U"]
 }
 
 test "a weak pump is still as short as its drops are" {

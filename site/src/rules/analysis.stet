@@ -19,6 +19,7 @@ import ./stops { Stops }
 import ./strays { Stray }
 import ./trace { Correction, Point, Trace, keeps_resets }
 import ./units { Dose, Micrograms, Seconds, Strength, milligram, minute }
+import ./unweighed
 import ./weighings { Weighings }
 import ./windows { Measure, Scale }
 
@@ -290,7 +291,12 @@ pub fn Analysis.measure(self, scale: Scale, is_basal_only: Bool = false) -> Meas
   Measure { scale, slowest_rate: @slowest_rate else 0, is_basal_only }
 }
 
-pub data Totals { delivered: Dose, commanded: Dose }
+pub data Totals { delivered: Dose = 0, commanded: Dose = 0 }
+
+pub fn Totals.add(edit self, other: Totals) {
+  @delivered += other.delivered
+  @commanded += other.commanded
+}
 
 // The error as a share, or none if nothing was commanded or the share is too large to mean
 // anything.
@@ -299,21 +305,29 @@ pub fn Totals.error(self) -> Int? {
   share.round().to_int(low: -1 << 50, high: 1 << 50)
 }
 
-// The doses over the whole record, leaving out both of them across each break.
+// The doses over the whole record, but for the pulses and boluses that a break may have hidden.
 pub fn Analysis.totals(self) -> Totals {
-  claim result.delivered
+  (points, out) = (@trace.points, unweighed.find(self))
+  commanded = points[points.size - 1].commanded - points[0].commanded - out.commanded
+
+  // If every pulse was hidden, what's left is only the start of one that isn't due yet.
+  is_empty = out.commanded > 0 and @pulses.last() is some(last) and commanded < last.size
+  if is_empty { Totals {} } else { Totals { delivered: @weighed() - out.delivered, commanded } }
+}
+
+// All that the balance gained, leaving out the jump across each break.
+fn Analysis.weighed(self) -> Dose {
+  claim result
     == slots.gained(@trace.points, 0, @trace.points.size - 1)
       + slots.gained_in_spans(@trace.points, @trace.points.size - 1)
 
   points = @trace.points
-  var totals = Totals { delivered: 0, commanded: 0 }
+  var total = 0
   for i in 1..points.size {
-    if points[i].break_before is not none { continue }
-    totals.delivered += points[i].delivered - points[i - 1].delivered
-    totals.commanded += points[i].commanded - points[i - 1].commanded
+    if points[i].break_before is none { total += points[i].delivered - points[i - 1].delivered }
   }
 
-  totals
+  total
 }
 
 // From a recording to the funnel: no reported window takes in a reset that was marked, in the log
@@ -476,14 +490,14 @@ pub proof fn no_drop_is_lost_or_doubled(recording: Recording, settings: Settings
 
   claim if analyze(recording, settings) returns found
       and not found.pulses.is_empty()
-      and found.totals() returns totals {
+      and found.weighed() returns weighed {
     (points, count) = (found.trace.points, found.pulses.size)
     (first, last) = (found.pulses[0].slot.first, found.pulses[count - 1].slot.last)
     slots.gained(points, 0, first)
         + slots.gained(points, first, last)
         + slots.gained(points, last, points.size - 1)
         + slots.gained_in_spans(points, points.size - 1)
-      == totals.delivered
+      == weighed
   }
 
   if analyze(recording, settings) returns found and not found.pulses.is_empty() {
