@@ -11,7 +11,7 @@ test "a dropped file is analyzed" {
   expect tab.texts(css(".summary hgroup > *"))
     == ["jam.csv", "A pump dripping onto a balance: 911 readings over 2 h 31 min"]
 
-  // 39 pulses landed. 7,300 seconds were commanded, less the 10 across the reset.
+  // 39 pulses landed. 7,300 seconds were commanded, and the reset hid no pulse.
   expect tab.texts(css(".summary dd")) == [
     "−3.8%",
     "1.950 U of 2.028 U",

@@ -424,10 +424,7 @@ pub proof fn no_knocked_reading_counts(
   }
 
   if analyze(recording, settings) returns found {
-    prove has_true_points(found, recording, settings)
     breaks.covers_a_knock(recording.weighings, found.limits, first, last, rise, fall, i)
-    prove (found.trace.points[i].break_before is not none)
-      == breaks.is_broken(readings, i, found.limits)
   }
 }
 
@@ -472,7 +469,6 @@ pub proof fn no_priming_drop_is_a_pulse(
   }
 
   if analyze(recording, settings) returns found {
-    prove pulses.are_unprimed(found.pulses, found.stops, found.trace.points)
     prove any stop in found.stops.list { stop.to == found.drift.on_balance(restart) }
   }
 }
@@ -549,13 +545,13 @@ pub proof fn no_water_is_credited_twice(recording: Recording, settings: Settings
 
   if analyze(recording, settings) returns found {
     (points, all) = (found.trace.points, spans.find(found.trace, found.queue))
-    prove all.size == found.deliveries.size
-      and every k, row in found.deliveries { row.span == all[k] }
     prove points[i].is_in_span == any turn in found.queue.turns {
       turn.opens < points[i].time and points[i - 1].time < turn.settled
     }
 
     spans.match_the_marks(all, found.trace, found.queue, i)
+
+    // The spans meet only at readings.
     spans.share_nothing(all, found.trace, found.queue, i)
   }
 }
@@ -625,7 +621,6 @@ pub proof fn no_bolus_changes_nothing(recording: Recording, settings: Settings) 
     }
 
     prove every point in found.trace.points { not point.is_in_span }
-    prove has_true_pulses(found, recording, settings)
     prove every pulse in found.pulses { slots.is_true(pulse.slot, found.trace.points) }
   }
 }

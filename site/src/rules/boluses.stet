@@ -1,5 +1,5 @@
 // The boluses that the pump was told to give, on top of its basal rate.
-import ./clocks { Drift, keeps_order }
+import ./clocks { Drift }
 import ./units { Dose, Seconds, minute }
 
 // `time` is when it was logged.

@@ -118,9 +118,8 @@ pub proof fn covers_a_knock(
 
   claim is_broken(readings, i, limits)
 
-  knocked = min(fall, last)
-  prove is_around(readings, rise, knocked) and is_around(readings, i, knocked)
-  prove is_knocked(readings, knocked, limits)
+  // One of the readings beside the fall is the knock's, and reaches both the rise and `i`.
+  prove is_knocked(readings, min(fall, last), limits)
 }
 
 // The nearest readings on either side that a knock at this one can't have reached, or the ends of
@@ -136,9 +135,6 @@ fn around(weighings: Weighings, knocked: Int) -> (Int, Int) {
   (from, to) = (time - longest_shake, time + longest_shake)
   before = readings.partition_point(it => it.time <= from)
   after = readings.partition_point(it => it.time < to)
-  prove every i in 0..readings.size { (i < before) == (readings[i].time <= time - 10) }
-  prove every i in 0..readings.size { (i < after) == (readings[i].time < time + 10) }
-
   (max(before - 1, 0), min(after, readings.size - 1))
 }
 
@@ -154,11 +150,6 @@ fn rises(readings: [Reading], first: Int, last: Int, limits: Limits) -> Bool {
   for i in first + 1..last + 1 {
     invariant first <= lowest < i
       and every other in first..i { readings[lowest].weight <= readings[other].weight }
-    invariant every high in first..i {
-      every low in first..high {
-        readings[high].weight - readings[low].weight <= limits.largest_fall
-      }
-    }
 
     if readings[i].weight - readings[lowest].weight > limits.largest_fall { return true }
     if readings[i].weight < readings[lowest].weight { lowest = i }

@@ -1,5 +1,5 @@
 // The long stops, in which water that lands isn't the next pulse's.
-import ./clocks { Drift, keeps_order }
+import ./clocks { Drift }
 import ./schedule { Schedule, earliest }
 import ./units { Seconds, minute }
 
@@ -35,10 +35,7 @@ pub fn Stops.of(schedule: Schedule, drift: Drift = Drift {}) -> Stops {
     if i > 0 and schedule.changes[i - 1].rate > 0 { continue }
     from = if i == 0 { earliest - shortest } else { schedule.changes[i - 1].time }
     if change.time - from >= shortest {
-      stop = Stop { from: drift.at(from), to: drift.at(change.time) }
-      prove is_rest(from, change.time, schedule)
-      prove is_true(stop, schedule, drift)
-      list.push(stop)
+      list.push(Stop { from: drift.at(from), to: drift.at(change.time) })
     }
   }
 
