@@ -107,7 +107,7 @@ fn quiet_stretches(
 
   var is_shift = List.filled(readings.size, false)
   for (first, last) in long_runs(readings, is_quiet) {
-    for i in shifts.find(readings[first..last + 1], jump, step) { is_shift[first + i] = true }
+    for i in shifts.find(readings[first..last + 1], step) { is_shift[first + i] = true }
   }
 
   long_runs(readings, List.filled_by(readings.size, i => is_quiet[i] and not is_shift[i]))

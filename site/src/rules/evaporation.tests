@@ -141,3 +141,9 @@ test "and so is one in which the balance wanders, or the evaporation doubles" {
   weighings = weighed(each(wandering, doubling), interval: 1)
   expect estimate(weighings, Schedule(), usual_limits)?.seconds == some(hour)
 }
+
+test "a slow drop is found on a coarse balance whose last digit flickers" {
+  rest = Rest { seed: 25_660, length: 2 * hour, rate: 400, interval: 10, step: 100, noise: 44 }
+  found = rest.estimated([Drop { time: 3599, length: 49, weight: 499 }]) else panic("it's quiet")
+  expect 360 <= found.rate <= 440
+}

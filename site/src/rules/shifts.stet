@@ -9,14 +9,13 @@ const fewest_readings = 6
 // A smaller shift may be the balance wandering, or the evaporation changing.
 const smallest_shift: Micrograms = 50
 
-// How the mean weight and the mean time change from just before a reading to just after it.
-// `blur` is the noise in that, as a share of the noise in a move from one reading to the next.
-data Change { weight: F64, time: F64, blur: F64 }
+// How the mean weight and the mean time change from just before the reading `at` to just after
+// it. `blur` is the noise in that, as a share of the noise in a move from one reading to the next.
+data Change { at: Int, weight: F64, time: F64, blur: F64 }
 
-// The index of each reading at which the mean weight shifts, up or down, from its usual slope.
-// `jump` is the least that's clear of the noise from one reading to the next, and `step` is the
-// balance's.
-pub fn find(readings: [Reading], jump: Micrograms, step: Micrograms) -> List<Int> {
+// The indexes of readings at which the mean weight shifts, up or down, from its usual slope.
+// `step` is the balance's.
+pub fn find(readings: [Reading], step: Micrograms) -> List<Int> {
   require readings.size > 1
 
   duration = readings[readings.size - 1].time - readings[0].time
@@ -25,27 +24,33 @@ pub fn find(readings: [Reading], jump: Micrograms, step: Micrograms) -> List<Int
   per_hour = median.of(changes.map(it => (it.weight / it.time * F64(hour)).to_int_clamped()))
   shifts = changes.map(it => (it.weight - F64(per_hour) * it.time / F64(hour)).abs())
 
-  // Noise that wanders doesn't average away, so it's also judged by how the means usually shift.
+  // The noise is judged by the mean move, since the median on a coarse balance is a whole step or
+  // none. Noise that wanders doesn't average away, so it's also judged by how the means usually shift.
+  var moved = 0
+  for i in 1..readings.size { moved += (readings[i].weight - readings[i - 1].weight).abs() }
+
   usual =
     median.of(List.filled_by(shifts.size, i => (shifts[i] / changes[i].blur).to_int_clamped()))
-  noise = F64(max(jump, 8 * usual))
+  noise = F64(max(7 * moved / (readings.size - 1), 8 * usual))
   least = F64(max(2 * step, smallest_shift))
   var found = List<Int>()
   for i, shift in shifts {
-    if shift >= least and shift >= noise * changes[i].blur { found.push(i + 1) }
+    if shift >= least and shift >= noise * changes[i].blur { found.push(changes[i].at) }
   }
 
   found
 }
 
-// There's one for each reading but the first, with up to `width` readings on each side.
+// Each has up to `width` readings on either side. They overlap so much that six to a width will do.
 fn changes_in(readings: [Reading], width: Int) -> List<Change> {
   weights = running_totals(readings, it => it.weight - readings[0].weight)
   times = running_totals(readings, it => it.time - readings[0].time)
-  List.filled_by(readings.size - 1, n => {
-    i = n + 1
+  stride = width / fewest_readings
+  List.filled_by((readings.size - 1).ceil_div(stride), n => {
+    i = 1 + n * stride
     (from, to) = (max(i - width, 0), min(i + width, readings.size))
     Change {
+      at: i,
       weight: mean(weights, i, to) - mean(weights, from, i),
       time: mean(times, i, to) - mean(times, from, i),
       blur: (0.5 / F64(i - from) + 0.5 / F64(to - i)).sqrt(),
