@@ -1,5 +1,8 @@
 # Reviews
 
+Each review is of the commit that it names. Bugs 1 and 2 of the first have since been fixed, and so have bugs 1 to 3
+of the second.
+
 ## 2027-01-09, of commit 71c1e4d
 
 I drove the built page in Chromium. On 240 random benches, with stalls, boluses, resets, gaps and garbled
