@@ -18,8 +18,7 @@ const least_share = 0.8
 // `spacing` is the length of the slot that it landed in.
 data Landing { time: Seconds, spacing: Seconds }
 
-// Drops that drift by the time between two pulses are in step again. `beat` is that time, at about
-// the fastest rate.
+// Drops that drift by the time between two pulses are in step again. `beat` is that time.
 data Rhythm { drops: List<Landing>, dues: List<F64>, beat: F64 }
 
 // It `is_sure` if it's more than the wait for a reading could fake.
@@ -31,15 +30,27 @@ pub data Guess { drift: Drift = Drift {}, is_sure: Bool = false }
 pub fn guesses(pulses: [Pulse], interval: Seconds) -> List<Guess> {
   drops = sample(pulses, interval)
   if drops.size < fewest_drops { return [] }
+
+  // Even a brief fast run needs the drift to a fraction of its own beat, but slower drops may be
+  // too scattered to keep in step with that.
+  spacings = drops.map(it => it.spacing).sorted()
+  (brief, usual) = (spacings[1], spacings[drops.size / 10])
+  found = guesses_at(brief, drops, pulses, interval)
+  if found.is_empty() and usual > brief { guesses_at(usual, drops, pulses, interval) } else { found }
+}
+
+fn guesses_at(beat: Seconds, drops: [Landing], pulses: [Pulse], interval: Seconds) -> List<Guess> {
   (first, last) = (drops[0].time, drops[drops.size - 1].time)
-  beat = drops.map(it => it.spacing).sorted()[drops.size / 10]
   rhythm = Rhythm { drops, dues: pulses.map(pulse => F64(pulse.due)), beat: F64(beat) }
 
   // Slownesses that are this far apart differ by a quarter of a beat at the last drop.
   step = (beat * billion / (4 * last)).clamp(1, most_slowness)
   count = most_slowness / step
   scores = List.filled_by(2 * count + 1, i => rhythm.agreement((i - count) * step))
-  least = max(least_agreement, least_share * (scores.max() else 0.0))
+
+  // A few drops at random times would be somewhat in step at one slowness or another.
+  by_chance = 3.0 / F64(drops.size).sqrt()
+  least = max(max(least_agreement, by_chance), least_share * (scores.max() else 0.0))
   var peaks = List<(F64, Int)>()
   for i, score in scores {
     if score >= least

@@ -1,4 +1,5 @@
 // A pump whose clock runs steadily fast or slow is judged as if it didn't.
+import random
 import ../rules/analysis { Analysis, Settings }
 import ../rules/helpers { analyzed, dropped, drops }
 import ../rules/pulses { tally }
@@ -27,8 +28,14 @@ test "with up to 0.1% of drift, just the pulses that were held back are missed, 
     rates.push((time, speeds[speed % 5]))
   }
 
-  // The pump goes on after the last reading. Three pulses may be held back until the next.
+  // The pump goes on after the last reading.
   dues = Bench { seed: 0, duration: 2 * day + hour, rates }.drips().map(it => it.due)
+
+  // A brief run can't show a drift, which is then just a lag that may be over half a pulse.
+  in_record = dues.filter(it => it <= 2 * day)
+  if in_record.size < 10 or in_record[in_record.size - 1] - in_record[0] < 2 * hour { return }
+
+  // Three pulses may be held back until the next.
   start = 1 + Int(stall else 0) % max(dues.size / 2, 1)
   is_stalled =
     stall is not none and start + 4 < dues.size and dues[start + 4] - dues[start - 1] <= 1200
@@ -99,4 +106,22 @@ test "no pulse is missed for a drift of only a few seconds" {
     each(-120, -80, -40, 20, 40, 60, 80, 100, 120),
   )
   expect found.episodes.is_empty()
+}
+
+test "a jammed pump that lets a few drops go at random isn't said to drift" {
+  var rng = random.new(each(0..20))
+  landings = List.filled_by(12, _ => rng.below(2 * day))
+  found = analyzed(dropped(landings, [], rates: [(0, 5_000_000)], length: 2 * day))
+  expect found.drift.slowness == 0 and tally(found.pulses).missed >= 4787
+}
+
+test "a brief fast run keeps its pulses, though a slow one shows the drift and a stray drop blurs it" {
+  rates = [(0, 5_000_000), (601, 100_000)]
+  dues = Bench { seed: 0, duration: 2 * day, rates }.drips().map(it => it.due) + [34_290]
+  landings = dues.map(it => ((it + 1) * 999_831).ceil_div(1_000_000))
+  found = analyzed(dropped(landings, [], rates: rates, length: 2 * day), settings: Settings {
+    evaporation: 0,
+  })
+
+  expect found.episodes.map(it => (it.missed(), it.bursts.size)) == [(0, 1)]
 }
