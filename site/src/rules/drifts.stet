@@ -36,7 +36,11 @@ pub fn guesses(pulses: [Pulse], interval: Seconds) -> List<Guess> {
   spacings = drops.map(it => it.spacing).sorted()
   (brief, usual) = (spacings[1], spacings[drops.size / 10])
   found = guesses_at(brief, drops, pulses, interval)
-  if found.is_empty() and usual > brief { guesses_at(usual, drops, pulses, interval) } else { found }
+  if found.is_empty() and usual > brief {
+    guesses_at(usual, drops, pulses, interval)
+  } else {
+    found
+  }
 }
 
 fn guesses_at(beat: Seconds, drops: [Landing], pulses: [Pulse], interval: Seconds) -> List<Guess> {

@@ -25,7 +25,8 @@ pub fn find(readings: [Reading], step: Micrograms) -> List<Int> {
   shifts = changes.map(it => (it.weight - F64(per_hour) * it.time / F64(hour)).abs())
 
   // The noise is judged by the mean move, since the median on a coarse balance is a whole step or
-  // none. Noise that wanders doesn't average away, so it's also judged by how the means usually shift.
+  // none. Noise that wanders doesn't average away, so it's also judged by how the means usually
+  // shift.
   var moved = 0
   for i in 1..readings.size { moved += (readings[i].weight - readings[i - 1].weight).abs() }
 
