@@ -73,3 +73,35 @@ pub fn longest(tab: BrowserTab) -> Text {
     else return "none"
   row.cut('|').0
 }
+
+// A log with a reading every 10 s. Each of `landings` is a drop's time and its micrograms, and the
+// weight since the last tare is rounded to `step`. Each of `boluses` is a time and its cell.
+pub fn tared_csv(
+  landings: [(Int, Int)],
+  tares: [Int],
+  rate: Str = "",
+  boluses: [(Int, Str)] = [],
+  length: Int = 7200,
+  step: Int = 1,
+) -> Text {
+  var text = "time_s,weight_ug,rate_u_h,bolus_u,event\n", weight = 0, landed = 0
+  in_order = landings.sorted()
+  for time in 0..=length by 10 {
+    while in_order.get(landed) is some((at, drop)) and at <= time {
+      weight += drop
+      landed += 1
+    }
+
+    if tares.has(time) { weight = 0 }
+    bolus = boluses.first_where(((at, _)) => at == time)?.1 else ""
+    event = if tares.has(time) { "tare" } else { "" }
+    text.add("{time},{(weight + step / 2) / step * step},{rate},{bolus},{event}\n")
+  }
+
+  text
+}
+
+// `count` drops of this weight, which come every `spacing` seconds after `start`.
+pub fn dripping(start: Int, spacing: Int, count: Int, drop: Int = 499) -> List<(Int, Int)> {
+  List.filled_by(count, i => (start + spacing * (i + 1), drop))
+}

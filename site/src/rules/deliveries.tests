@@ -38,7 +38,7 @@ test "a pulse whose slot overlaps two spans comes off the one that it lands in" 
 
 test "a bolus has no figure if an end of the record cuts its span" {
   (early, late, is_cut) = each((0, 7040, false), (-1, 7041, true))
-  found = outcomes(dropped(basal() + drops(early, 2, 20), [(early, one_unit), (late, one_unit)]))
+  found = outcomes(dropped(basal(), [(early, one_unit), (late, one_unit)]))
   expect found.map(it => it == :cut_short) == [is_cut, is_cut]
 }
 
