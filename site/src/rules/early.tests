@@ -1,7 +1,9 @@
 // A bolus whose water comes before its logged time.
 import ../findings
-import ./helpers { analyzed, dropped, drops, tared, thousandths }
+import ./boluses { Queue, usual_settling, usual_speed }
+import ./helpers { analyzed, dropped, drops, harmlessly_broken, nudged, tared, thousandths }
 import ./pulses { tally }
+import ./spans
 import ./units { Dose, Seconds, hour }
 
 const pulse = 50_000
@@ -51,6 +53,69 @@ test "no full bolus that's up to a minute early is short, or gives a burst or a 
       expect is_tared
     }
   }
+}
+
+// Each is the wait since the last bolus ended, its size in drops, and the tenths of it that come.
+type Meals = List<(u8, u8, u8)> where 1 <= it.size <= 4
+
+// Each is the bolus that it's before, by how many readings, and its length if it's a gap.
+type Breaks = List<(u8, u8, u8?)> where 1 <= it.size <= 4
+
+test "no break that hid nothing costs a bolus that's on time its figure, unless it's in its span" (
+  meals: Meals,
+  breaks: Breaks,
+  lag: u8,
+  tail: u8,
+) {
+  var boluses = List<(Seconds, Dose)>(), given = List<Int>(), landings = List<Seconds>()
+  var time = each(0, hour)
+  for (wait, size, tenths) in meals {
+    count = 1 + size % 20
+    time += wait
+    boluses.push((time, count * pulse))
+    given.push(Int(count) * (tenths % 13) / 10)
+    landings += drops(time, 2, given[given.size - 1])
+    time += 2 * count
+  }
+
+  // Each basal drop is either exact, or heavy by some water that shows a reading later.
+  (spacing, extra) = (each(0, 36, 180), each(0, Int(tail % 200)))
+  basal = if spacing == 0 { [] } else { drops(lag % (spacing / 3), spacing, 2 * hour / spacing) }
+  rates = [(0, if spacing == 0 { 0 } else { pulse * hour / spacing })]
+
+  // A weight that never moved wouldn't show how fine the balance is, so there's a drop at the end.
+  var plain = dropped(basal + landings + [2 * hour], boluses, rates: rates)
+  for it in basal.filter(it => time - 1400 < it < time + 200) {
+    plain = nudged(plain, extra, it + 10)
+  }
+
+  recording = harmlessly_broken(plain, breaks.map(((n, back, gap)) => {
+    (
+      boluses[n % boluses.size].0 / 10 * 10 - 10 * (Int(back) % 24 - 10),
+      gap.map(it => 70 + Int(it)),
+    )
+  }))
+
+  found = analyzed(recording)
+  for own in spans.find(found.trace, Queue.of(plain.boluses, usual_speed, usual_settling)) {
+    if found.trace.interruptions().any(it => own.from < it.to <= own.to) { continue }
+    row = found.deliveries.last_where(it => it.span.first <= own.first) else panic("it has a row")
+
+    // With no break near, heavy drops can leave it unclear whose water came before a bolus.
+    expect row.dose() is not none
+      or (extra > 0 and row.outcome is :unclear(_) and is_clear_of_breaks(row, found))
+
+    // A pulse that lands just where two spans touch may come off either, as README.md says.
+    touches = found.deliveries.any(it => it.span.to == row.span.from or it.span.from == row.span.to)
+    if extra == 0 and not touches {
+      count = given[row.span.first..row.span.first + row.span.count].sum()
+      expect ((row.dose() else 0) - count * pulse).abs() <= pulse / 50
+    }
+  }
+}
+
+fn is_clear_of_breaks(row: Delivery, found: Analysis) -> Bool {
+  slots.observe(found.trace, row.span.time - lead, row.span.to).is_whole
 }
 
 fn basal_without(missed: [Seconds]) -> List<Seconds> {

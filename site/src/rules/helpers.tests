@@ -97,3 +97,30 @@ pub fn nudged(recording: Recording, change: Int, from: Seconds, to: Seconds = 99
 
   Recording { ..recording, weighings }
 }
+
+// The readings after `from` and before `to` are lost.
+pub fn gapped(recording: Recording, from: Seconds, to: Seconds) -> Recording {
+  var weighings = Weighings()
+  for it in recording.weighings.readings {
+    if not (from < it.time < to) { weighings.add(it) }
+  }
+
+  Recording { ..recording, weighings }
+}
+
+// Each of these is a reading's time, and the length of a gap before it, or none for a tare at it.
+// Any that would hide some water is passed over.
+pub fn harmlessly_broken(recording: Recording, breaks: [(Seconds, Seconds?)]) -> Recording {
+  readings = recording.weighings.readings
+  var broken = recording
+  for (to, gap) in breaks {
+    from = to - (gap else 1)
+    before = broken.weighings.readings.last_where(it => it.time <= from) else continue
+    after = broken.weighings.readings.first_where(it => it.time >= to) else continue
+    unseen = readings.filter(it => before.time <= it.time <= after.time)
+    if unseen.any(it => it.weight != unseen[0].weight) { continue }
+    broken = if gap is none { tared(broken, to) } else { gapped(broken, from, to) }
+  }
+
+  broken
+}
