@@ -81,8 +81,9 @@ pub view MethodSheet(on.close) {
     </p>
     <p>
       "Two clocks can differ, so if a bolus comes short and the minute before it has water that's no "
-      "pulse's, its span begins a minute early. If that water may be a burst, or a break may have "
-      "hidden it, the bolus is too small to resolve."
+      "pulse's, its span begins a minute early. If that water may be a burst, or the longer span has "
+      "a break in it, the bolus is too small to resolve. With no such water it's measured over its own "
+      "span, even just after a reset, so one whose early water was all lost there reads short."
     </p>
     <p>
       "A bolus dilutes the basal error around it, so "

@@ -60,7 +60,7 @@ pub type Analysis {
   pub readonly lag: Seconds,
   pub readonly slowest_rate: Dose?,
   expected: List<Command>,
-  outside: Neighbors,
+  pub readonly outside: Neighbors,
   stops: Stops,
   signs: List<Sign>,
   limits: Limits,
@@ -110,7 +110,7 @@ pub fn analyze(recording: Recording, settings: Settings) -> Analysis {
   for _ in 0..most_second_looks {
     invariant is_true(found, recording, settings)
 
-    timings = early.timings(found)
+    timings = early.timings(found, settings.pulsing)
     if timings == found.queue.turns.map(turn => turn.timing) { break }
     found = survey(recording, settings, found.drift, timings)
   }

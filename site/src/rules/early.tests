@@ -1,5 +1,6 @@
 // A bolus whose water comes before its logged time.
 import ../findings
+import ./analysis { Recording }
 import ./boluses { Queue, usual_settling, usual_speed }
 import ./helpers { analyzed, dropped, drops, harmlessly_broken, nudged, tared, thousandths }
 import ./pulses { tally }
@@ -16,12 +17,12 @@ test "no full bolus that's up to a minute early is short, or gives a burst or a 
   lag: u8,
   tare: u8?,
 ) {
-  var boluses = List<(Seconds, Dose)>(), landings = List<Seconds>(), time = hour
+  var boluses = List<(Seconds, Dose)>(), landings = List<List<Seconds>>(), time = hour
   for (wait, size, early) in presses {
     count = 1 + Int(size) * size / 700
     time += wait
     boluses.push((time, count * pulse))
-    landings += drops(time - early % 61, 2, count)
+    landings.push(drops(time - early % 61, 2, count))
     time += 2 * count
   }
 
@@ -29,7 +30,8 @@ test "no full bolus that's up to a minute early is short, or gives a burst or a 
   (spacing, interval) = (each(0, 36, 180, 1800), each(2, 10))
   basal = if spacing == 0 { [] } else { drops(lag % (spacing / 3), spacing, 2 * hour / spacing) }
   rates = [(0, if spacing == 0 { 0 } else { pulse * hour / spacing })]
-  var recording = dropped(basal + landings, boluses, rates: rates, interval: interval)
+  var recording =
+    dropped(basal + landings.flat_map(it => it), boluses, rates: rates, interval: interval)
 
   // A pulse that a tare hid beside a bolus is still charged to it, as README.md says.
   tare_time = tare.map(it => hour - 60 + interval * Int(it))
@@ -47,8 +49,16 @@ test "no full bolus that's up to a minute early is short, or gives a burst or a 
   expect found.episodes.is_empty()
   for row in found.deliveries {
     if row.dose() is some(dose) {
+      // If the tare hid all that came before a row's span, but for a drop that a pulse may have
+      // brought, the row lacks just what was hidden.
+      early = landings[row.span.first..row.span.first + row.span.count]
+        .flat_map(it => it)
+        .filter(it => it <= row.span.from)
+      unseen = early.count(it => tare_time is some(at) and is_tared and at - interval < it <= at)
+      lost = if early.size - unseen <= min(basal.size, 1) { unseen * pulse } else { 0 }
+
       // A drop is 0.02% under a pulse, and a tare may hide 1% unnoticed.
-      expect (dose - row.span.dose).abs() <= row.span.dose / if is_tared { 100 } else { 500 }
+      expect (dose + lost - row.span.dose).abs() <= row.span.dose / if is_tared { 100 } else { 500 }
     } else {
       expect is_tared
     }
@@ -161,17 +171,48 @@ test "but a small stall doesn't cast doubt on a large bolus" {
   expect judged(basal_without([3420]) + drops(3605, 2, 20), 20) == (widened, some(1000))
 }
 
-test "a tare leaves a short bolus with no figure only if it could have hidden the rest" {
+test "a tare leaves a short bolus with no figure only if the balance showed spare water" {
   expect judged(basal_without([]) + drops(3605, 2, 20), 20, tare: 3630) == (cut, none)
-  expect judged(basal_without([]) + drops(3640, 2, 20), 20, tare: 3650) == (cut, none)
-  expect judged(basal_without([]) + drops(3620, 2, 2), 2, tare: 3630) == (cut, none)
+  expect judged(basal_without([]) + drops(3638, 2, 20), 20, tare: 3650) == (cut, none)
+  expect judged(basal_without([]) + drops(3640, 2, 20), 20, tare: 3650) == ("", some(750))
+  expect judged(basal_without([]) + drops(3620, 2, 2), 2, tare: 3630) == ("", some(0))
   expect judged(basal_without([]) + drops(3650, 2, 15), 20, tare: 3630) == ("", some(750))
   expect judged(basal_without([]), 20, tare: 3650) == ("", some(0))
 }
 
 test "and so does the start of the record" {
-  row = analyzed(dropped(basal_without([]) + drops(-10, 2, 20), [(0, 20 * pulse)])).deliveries[0]
-  expect findings.of_bolus(row) == "It may have come early, and an end of the record cuts its span"
+  (time, remark, dose) = each(
+    (0, "", some(750)),
+    (10, "It may have come early, and an end of the record cuts its span", none),
+  )
+  recording = dropped(basal_without([]) + drops(time - 10, 2, 20), [(time, 20 * pulse)])
+  row = analyzed(recording).deliveries[0]
+  expect findings.of_bolus(row) == remark and row.dose().map(thousandths) == dose
+}
+
+test "a basal drop isn't spare water for being heavy, or for being due before the record" {
+  heavy = nudged(dropped(basal_without([]) + drops(3650, 2, 18), [(3650, 20 * pulse)]), 200, 3600)
+  expect figures(tared(heavy, 3620)) == [some(900)]
+
+  landings = drops(-170, 180, 40) + drops(30, 2, 18)
+  expect figures(dropped(landings, [(30, 20 * pulse)], rates: [(-185, 20 * pulse)])) == [some(900)]
+}
+
+test "nor for landing in the last bolus's span, if a tare is before that span or in it" {
+  landings = basal_without([]) + drops(3650, 2, 20) + drops(3820, 2, 9)
+  recording = dropped(landings, [(3650, 20 * pulse), (3820, 10 * pulse)])
+  expect figures(tared(recording, 3630)) == [some(1000), some(450)]
+  expect figures(tared(recording, 3720)) == [none, some(450)]
+}
+
+test "a bolus that's just after a tare keeps its figure when an early one joins it" {
+  landings = basal_without([]) + drops(3650, 2, 2) + drops(3755, 2, 20)
+  recording = dropped(landings, [(3650, 2 * pulse), (3800, 20 * pulse)])
+  expect figures(tared(recording, 3630)) == [some(1100)]
+}
+
+fn figures(recording: Recording) -> List<Int?> {
+  analyzed(recording).deliveries.map(row => row.dose().map(thousandths))
 }
 
 test "a bolus that's early into another's span is measured with it" {
