@@ -1,6 +1,6 @@
 // The overall error of a pump at 0.1 U/h, some of whose pulses are hidden by tares or a gap.
 import test_tabs { BrowserTab, css }
-import ./logs { counts, csv_of, overall, tab_with }
+import ./logs { counts, csv_of, dripping, overall, tab_with, tared_csv }
 
 with test_tabs
 
@@ -42,4 +42,27 @@ test "a gap takes out the pulse that it hid, and nothing if it hid none" {
   )
 
   expect tab.texts(css(".summary dd"))[..2] == ["0.0%", doses]
+}
+
+// The times that are `late` seconds after each hour but the last.
+fn hourly(late: Int) -> List<Int> { List.filled_by(23, i => 3600 * (i + 1) + late) }
+
+test "a tare 30 s after a drop changes nothing on a balance that's too coarse for a pulse" {
+  set_time_limit(2m)
+  (rate, spacing, drop, figures) = each(
+    ("0.1", 1800, 499, "+0.2%, 2.404 U of 2.400 U"),
+    ("1", 180, 499, "+0.2%, 24.043 U of 24.000 U"),
+    ("1", 180, 300, "−39.9%, 14.426 U of 24.000 U"),
+  )
+  landings = dripping(0, spacing, 86_400 / spacing, drop: drop)
+  tab = tab_with(tared_csv(landings, hourly(30), rate: rate, length: 86_400, step: 1000))
+  expect tab.texts(css(".summary dd"))[..2].join(", ") == figures
+}
+
+test "a light drop just before a tare counts, as a heavy one does" {
+  set_time_limit(2m)
+  landings = List.filled_by(48, i => (1800 * (i + 1), [499, 400, 499, 598][i % 4]))
+  tab = tab_with(tared_csv(landings, hourly(10), rate: "0.1", length: 86_400))
+  expect counts(tab) == ["48", "0", "0"]
+  expect tab.texts(css(".summary dd"))[..2] == ["0.0%", "2.399 U of 2.400 U"]
 }
