@@ -1,6 +1,8 @@
 import ./analysis { Recording }
-import ./helpers { analyzed, dropped, drops, nudged, tared, thousandths }
-import ./units { Dose, one_unit }
+import ./boluses { Bolus }
+import ./helpers { analyzed, dropped, drops, gapped, nudged, tared, thousandths }
+import ./units { Dose, hour, one_unit }
+import ./weighings { Reading, Weighings }
 
 // The two doses of the overall error, in thousandths.
 fn doses(recording: Recording) -> (Int, Int) {
@@ -50,4 +52,52 @@ test "but not if it lacks far more than the tare could hide" {
 test "a pulse that a tare hid is left out, though it's taken to be in a later span" {
   recording = slowly(drops(0, 1800, 4) + drops(4200, 2, 20), boluses: [(4200, one_unit)])
   expect doses(tared(recording, 3600)) == (1150, 1150)
+}
+
+// Each is a drop's weight in fours of micrograms, the reading of a break near it if there's one,
+// and whether that's a gap.
+type Drips = List<(u8, u8?, Bool)> where 1 <= it.size <= 12
+
+test "just the pulses whose drops were in a break are left out, whatever any of them weighed" (
+  drips: Drips,
+  late: u8,
+  has_bolus: Bool,
+) {
+  (spacing, step, lag) = (each(180, 1800), each(1, 100, 1000), Int(late % 50))
+  landings = drops(lag, spacing, drips.size + 1)
+  length = spacing * landings.size + spacing / 2
+
+  // The first drop is always weighed, so that the log shows when they land.
+  var recording = dropped([], [], rates: [(0, 50_000 * hour / spacing)], length: length)
+  recording = nudged(recording, 601, landings[0], to: 24 * hour)
+  for i, (weight, _, _) in drips {
+    recording = nudged(recording, 4 * Int(weight), landings[i + 1], to: 24 * hour)
+  }
+
+  // A bolus that a tare cuts is left out too, though no pulse lands in its span.
+  if has_bolus and spacing == 1800 {
+    recording =
+      tared(Recording { ..recording, boluses: [Bolus { time: 4000, dose: 50_000 }] }, 4010)
+  }
+
+  for i, (_, reading, is_gap) in drips {
+    time = landings[i + 1] / 10 * 10 + 10 * (Int(reading else continue) % 8 - 3)
+    recording = if is_gap { gapped(recording, time - 70, time) } else { tared(recording, time) }
+  }
+
+  found = analyzed(rounded(recording, step))
+  breaks = found.trace.interruptions()
+  unseen = landings.count(time => breaks.any(it => it.from < time <= it.to))
+  last = found.trace.points[found.trace.points.size - 1]
+  expect found.totals().commanded == recording.schedule.commanded_by(last.time) - 50_000 * unseen
+  expect found.totals().delivered == slots.gain(found.trace.points, 0, found.trace.points.size - 1)
+}
+
+fn rounded(recording: Recording, step: Int) -> Recording {
+  var weighings = Weighings()
+  for it in recording.weighings.readings {
+    weighings.add(Reading { ..it, weight: (it.weight + step / 2) / step * step })
+  }
+
+  Recording { ..recording, weighings }
 }
