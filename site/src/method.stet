@@ -31,7 +31,8 @@ pub view MethodSheet(on.close) {
     <p>
       "It covers the whole record, but for each pulse or bolus of which a reset, a gap or a knock may "
       "have hidden some. That one's water and its dose are both left out, so it counts neither against "
-      "the pump nor for it."
+      "the pump nor for it. A pulse is left out if the break came while its drop was landing, whatever "
+      "it weighed. One that wasn't seen is taken to land when the others do."
     </p>
     <h3>"Pulses"</h3>
     <p>

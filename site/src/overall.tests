@@ -64,5 +64,5 @@ test "a light drop just before a tare counts, as a heavy one does" {
   landings = List.filled_by(48, i => (1800 * (i + 1), [499, 400, 499, 598][i % 4]))
   tab = tab_with(tared_csv(landings, hourly(10), rate: "0.1", length: 86_400))
   expect counts(tab) == ["48", "0", "0"]
-  expect tab.texts(css(".summary dd"))[..2] == ["0.0%", "2.399 U of 2.400 U"]
+  expect tab.texts(css(".summary dd"))[..2] == ["0.0%", "2.400 U of 2.400 U"]
 }

@@ -2,25 +2,26 @@
 // Its water goes with its dose, so that it counts neither against the pump nor for it.
 import ./analysis { Analysis, Totals }
 import ./deliveries { Delivery }
-import ./pulses { Pulse }
-import ./slots { Slot }
+import ./median
+import ./pulses { Pulse, clearance, is_crowded }
+import ./slots
 import ./spans { BolusSpan }
 import ./trace { Trace }
-import ./units { Seconds, minute }
+import ./units { Dose, Seconds, minute }
 
 // A drop may take this long to show, on either side of its steepest rise.
 const longest_drop: Seconds = 10
 
 // `delivered` is what the balance did show of them.
 pub fn find(found: Analysis) -> Totals {
+  if found.trace.points[found.trace.points.size - 1].run_start == 0 { return Totals {} }
   var out = Totals {}, excused = List<BolusSpan>()
   for row in found.deliveries {
     if row.outcome is not :broken(_) { continue }
     (all, unseen) = contents(row, found)
 
     // A bolus that lacks far more than the breaks had time to hide still counts, apart from them.
-    if all.commanded - all.delivered
-        <= 2 * unseen.seconds * found.queue.speed / minute + row.hidden {
+    if all.commanded - all.delivered <= 2 * unseen.seconds * found.queue.speed / minute {
       out.add(all)
       excused.push(row.span)
     } else {
@@ -28,12 +29,9 @@ pub fn find(found: Analysis) -> Totals {
     }
   }
 
-  reach = reach_of(found)
+  habit = habit_of(found)
   for pulse in found.pulses {
-    if pulse.is_hidden and overlaps(excused, pulse.slot) {
-      // Its dose has gone with its bolus's.
-      out.delivered += pulse.slot.gain
-    } else if is_cut(pulse, reach, found) {
+    if is_lost(pulse, habit, excused, found.trace) {
       out.add(Totals { delivered: pulse.slot.gain, commanded: pulse.size })
     }
   }
@@ -44,10 +42,10 @@ pub fn find(found: Analysis) -> Totals {
 // The time that breaks take out of a span, and what its boluses were to give then.
 data Unseen { seconds: Seconds = 0, commanded: Int = 0 }
 
-// A span's water, beside the dose of its boluses and hidden pulses.
+// A span's water, beside the dose of its boluses.
 fn contents(row: Delivery, found: Analysis) -> (Totals, Unseen) {
   (trace, queue) = (found.trace, found.queue)
-  var all = Totals { commanded: row.hidden }, unseen = Unseen {}
+  var all = Totals {}, unseen = Unseen {}
   for i in trace.index_at(row.span.from)..trace.index_at(row.span.to) {
     (from, to) = (trace.points[i], trace.points[i + 1])
     dose = queue.commanded_by(to.time) - queue.commanded_by(from.time)
@@ -63,37 +61,88 @@ fn contents(row: Delivery, found: Analysis) -> (Totals, Unseen) {
   (all, unseen)
 }
 
-fn overlaps(spans: [BolusSpan], slot: Slot) -> Bool {
-  spans.get(spans.partition_point(it => it.to <= slot.opens_after())) is some(span)
-    and span.from < slot.to
+// How this record's drops land. They usually do between the readings `from` and `to` seconds after
+// they're due, and `stray` is as far from that as any was seen to. `is_slow` says that they take
+// more than one reading to show.
+data Habit { from: Seconds = 0, to: Seconds = 0, stray: Seconds = 0, is_slow: Bool = false }
+
+fn habit_of(found: Analysis) -> Habit {
+  (trace, all) = (found.trace, found.pulses)
+  seen = all.filter(it => it.verdict == :seen and it.burst() is none)
+  if seen.is_empty() {
+    // Weak drops still show when they land, and so do a coarse balance's steps, but not among
+    // noise.
+    steps = all.filter(it => 10 * steepest_rise(it, trace) >= it.size)
+    is_noisy = all.any(it => clearance * found.last_digit <= it.size < it.resolution)
+    return if steps.is_empty() or is_noisy {
+      Habit { stray: minute }
+    } else {
+      usual_of(steps, trace)
+    }
+  }
+
+  (usual, in_view) = (usual_of(seen, trace), seen.filter(it => it.slot.is_whole))
+  Habit {
+    ..usual,
+    stray: seen.map(it => (it.slot.steepest - it.due - usual.to).abs()).max() else 0,
+    is_slow: 2 * in_view.count(it => shows_slowly(it, trace)) > in_view.size,
+  }
 }
 
-// How far from its usual time a drop may land, which is a minute, or as far as any was seen to.
-fn reach_of(found: Analysis) -> Seconds {
-  seen = found.pulses.filter(it => it.verdict == :seen and it.burst() is none)
-  max(seen.map(it => (it.slot.steepest - it.due - found.lag).abs()).max() else 0, minute)
+fn usual_of(shown: [Pulse], trace: Trace) -> Habit {
+  Habit {
+    from: median.of(shown.map(it => began(it, trace) - it.due)),
+    to: median.of(shown.map(it => it.slot.steepest - it.due)),
+  }
 }
 
-// Whether a break comes just when the pulse's drop did, or when it should have, and the balance
-// didn't show all of it.
-fn is_cut(pulse: Pulse, reach: Seconds, found: Analysis) -> Bool {
-  (slot, trace, usual) = (pulse.slot, found.trace, pulse.due + found.lag)
-  if not is_broken(trace, slot.opens_after(), slot.to) or pulse.burst() is not none { return false }
+fn steepest_rise(pulse: Pulse, trace: Trace) -> Dose {
+  if pulse.slot.readings == 0 { return 0 }
+  slots.rise(trace.points, trace.index_at(pulse.slot.steepest))
+}
+
+// The time of the reading before the pulse's steepest rise.
+fn began(pulse: Pulse, trace: Trace) -> Seconds { trace.read_before(pulse.slot.steepest - 1) }
+
+// Whether over 5% of its drop showed just before or after that rise.
+fn shows_slowly(pulse: Pulse, trace: Trace) -> Bool {
+  first = max(trace.index_at(began(pulse, trace) - longest_drop), pulse.slot.first)
+  last = min(trace.index_at(trace.read_by(pulse.slot.steepest + longest_drop)), pulse.slot.last)
+  20 * steepest_rise(pulse, trace) < 19 * slots.gain(trace.points, first, last)
+}
+
+// Whether the pulse's drop was landing during a break, or in the span of a bolus that's left out.
+// That goes by its time and not its weight, or the light ones alone would be left out.
+fn is_lost(pulse: Pulse, habit: Habit, excused: [BolusSpan], trace: Trace) -> Bool {
+  slot = pulse.slot
+  if pulse.burst() is not none { return false }
+  margin = if habit.is_slow { longest_drop } else { 0 }
+
+  // The balance showed this one land, so a break can only have cut a slow drop in two. A slot that
+  // has its neighbors' drops too is kept, for their sake.
+  if pulse.size >= pulse.resolution and 2 * slot.gain >= pulse.size {
+    return habit.is_slow
+      and 2 * slot.gain < 3 * pulse.size
+      and is_broken(trace, began(pulse, trace) - margin, slot.steepest + margin)
+  }
+
+  // Any other landed when they usually do. With too few readings, that's only a rough guide.
+  reach = max(habit.stray + margin, if is_crowded(slot) { minute } else { 0 })
+  usual = pulse.due + habit.to
+  (from, to) =
+    (max(pulse.due + habit.from - reach, slot.opens_after()), min(usual + reach, slot.to))
+  if overlaps(excused, from, to) { return true }
 
   // A pulse that's taken to have landed in a span is weighed there, unless it's due in the break.
   if pulse.is_hidden and trace.points[trace.index_at(trace.read_by(usual))].is_in_span {
     return is_broken(trace, usual - 1, usual)
   }
 
-  // A gain that's lost in the noise says nothing of whether the drop was shown.
-  is_faint = pulse.size < pulse.resolution
-  if is_faint or 2 * slot.gain < pulse.size {
-    return is_broken(trace, max(usual - reach, slot.opens_after()), min(usual + reach, slot.to))
-  }
+  is_broken(trace, from, to)
+}
 
-  began = trace.read_before(slot.steepest - 1)
-  20 * slot.gain < 19 * pulse.size
-    and is_broken(trace, began - longest_drop, slot.steepest + longest_drop)
+fn overlaps(spans: [BolusSpan], from: Seconds, to: Seconds) -> Bool {
+  spans.get(spans.partition_point(it => it.to <= from)) is some(span) and span.from < to
 }
 
 // Whether any of the time between these two is in a break.

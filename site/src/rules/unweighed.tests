@@ -15,8 +15,8 @@ fn slowly(landings: [Seconds], boluses: [(Seconds, Dose)] = []) -> Recording {
   dropped(landings, boluses, rates: [(0, 100_000)])
 }
 
-test "a pulse that never came still counts, unless a tare is within a minute of its time" {
-  (time, commanded) = each((3540, 200), (3550, 150), (3660, 150), (3670, 200))
+test "a pulse that never came still counts, unless a tare comes just when drops land" {
+  (time, commanded) = each((3550, 200), (3590, 200), (3600, 150), (3610, 200), (3660, 200))
   expect doses(tared(slowly([1800, 5400, 7200]), time)) == (150, commanded)
 }
 
@@ -24,9 +24,35 @@ test "or as far from it as another drop was seen to land" {
   expect doses(tared(slowly([1500, 3900, 5400, 7200]), 3900)) == (150, 150)
 }
 
-test "a drop that a tare cut in two is left out whole" {
+test "or within a minute of its time, if no drop shows when that is" {
+  (time, commanded) = each((3540, 200), (3550, 150), (3660, 150), (3670, 200))
+  expect doses(tared(slowly([]), time)) == (0, commanded)
+}
+
+// Each of the four drops shows in two readings, and the second has this much in the first.
+fn in_two_parts(first: Int) -> Recording {
+  var recording = slowly([])
+  for time in drops(-10, 1800, 4) {
+    recording =
+      nudged(nudged(recording, if time == 3590 { first } else { 300 }, time), 199, time + 10)
+  }
+
+  recording
+}
+
+test "if drops take two readings to show, one that a tare cuts is left out whole, light or heavy" {
+  expect doses(tared(in_two_parts(each(260, 300, 600)), 3600)) == (150, 150)
+}
+
+test "but if the others show at once, one that a tare cut in two is taken to be light" {
   expect doses(tared(nudged(nudged(slowly([1800, 5400, 7200]), 300, 3600), 199, 3610), 3610))
-    == (150, 150)
+    == (180, 200)
+}
+
+test "among noise that hides every drop's time, a pulse within a minute of a tare is left out" {
+  var recording = slowly(drops(20, 1800, 3))
+  for time in drops(-600, 1800, 4) { recording = nudged(recording, 600, time, to: time + 10) }
+  expect doses(tared(recording, 3620)) == (100, 150)
 }
 
 test "a burst beside a tare still counts" {
@@ -43,7 +69,12 @@ test "a bolus that a tare cuts is left out, with the pulse in its span" {
   expect doses(tared(recording, each(3570, 3600, 3610))) == (150, 150)
 }
 
-test "but not if it lacks far more than the tare could hide" {
+test "a bolus that a tare cuts doesn't take with it a pulse that was missed well before" {
+  recording = slowly([1800, 5400, 7200] + drops(4200, 2, 20), boluses: [(4200, one_unit)])
+  expect doses(tared(recording, 4220)) == (150, 200)
+}
+
+test "a bolus that a tare cuts still counts if it lacks far more than the tare could hide" {
   recording = slowly(drops(0, 1800, 4), boluses: [(3560, 2 * one_unit)])
   expect doses(tared(recording, 3570)) == (200, 1950)
     and doses(tared(recording, 3600)) == (150, 1900)
