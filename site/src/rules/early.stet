@@ -12,7 +12,7 @@ import ./units { Dose, Seconds }
 // There's one for each bolus. Only the first in a row is judged, and one that's early stays so.
 pub fn timings(found: Analysis, pulsing: Pulsing) -> List<Timing> {
   var all = found.queue.turns.map(turn => turn.timing), surplus = 0, is_known = true
-  var is_costly = List<Bool>()
+  var is_costly = List<Bool>(), has_spare = List<Bool>()
   for i, row in found.deliveries {
     before = minute_before(row, found)
     loose = loose_water(row.span, before, found)
@@ -21,11 +21,7 @@ pub fn timings(found: Analysis, pulsing: Pulsing) -> List<Timing> {
     // So there it takes clearly more water than was due, and not just drops that are heavy or slow.
     is_cut = given(row) is none or not before.is_whole
     is_costly.push(is_cut or (not is_known and before.meets_span))
-    (due, least) = if is_costly[i] {
-      (due_in_spans(before, found), least_spare(before, found, pulsing))
-    } else {
-      (0, 0)
-    }
+    due = if is_costly[i] { due_in_spans(before, found) } else { 0 }
 
     // Water in the last row's span can be this one's only as far as that row has more than its own,
     // if that's known. It joins the two rows, so it has to be half of what this one lacks, unless
@@ -33,20 +29,25 @@ pub fn timings(found: Analysis, pulsing: Pulsing) -> List<Timing> {
     most = if is_known or shortage(row) <= 0 { surplus } else { max(surplus, lack(row)) }
     both = loose + (water_in_spans(before, found) - due).clamp(0, most)
     spare = if is_cut or lack(row) <= 2 * both { both } else { loose }
+    has_spare.push(spare >= least_spare(before, found, pulsing) and is_clear(spare, before, found))
+
+    // A break is no reason in itself to doubt a bolus, or only the short ones would be doubted.
     if row.span.timing != :early {
-      all[row.span.first] = timing_of(row, before, spare, least, found)
+      is_doubted = if is_costly[i] { has_spare[i] } else { is_clear(spare, before, found) }
+      all[row.span.first] = if is_doubted { timing_of(row, before, spare, found) } else { :on_time }
     }
 
     surplus = max(both - lack(row), 0)
     is_known = not is_cut and (is_known or not before.meets_span)
   }
 
-  // A row that an early one will join may have had its own lack made up by that one's water. If it
-  // would be costly to assume so, the next look judges the joined row by the water before it.
+  // A row that an early one will join may have had its own lack made up by that one's water. Where
+  // it's costly to assume so, that takes spare water of its own.
   for i in reverse 1..found.deliveries.size {
     (earlier, later) = (found.deliveries[i - 1].span, found.deliveries[i].span)
     is_joined = all[later.first] == :early and earliest(later, found) < earlier.to
-    if is_joined and not is_costly[i - 1] and not is_costly[i] { all[earlier.first] = :early }
+    is_safe = has_spare[i - 1] or not (is_costly[i - 1] or is_costly[i])
+    if is_joined and is_safe { all[earlier.first] = :early }
   }
 
   all
@@ -74,8 +75,7 @@ fn earliest(span: BolusSpan, found: Analysis) -> Seconds {
 
 // `spare` is the water in that minute that nothing else explains. A break there is no reason in
 // itself to doubt a bolus, since only the short ones would be doubted.
-fn timing_of(row: Delivery, before: Slot, spare: Dose, least: Dose, found: Analysis) -> Timing {
-  if spare < least or not is_clear(spare, before, found) { return :on_time }
+fn timing_of(row: Delivery, before: Slot, spare: Dose, found: Analysis) -> Timing {
   if spare < 2 * lack(row) and 2 * owed_in(before, found) < spare { return :early }
   if given(row) is not none and shortage(row) > 0 { :unclear } else { :on_time }
 }

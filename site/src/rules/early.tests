@@ -211,6 +211,12 @@ test "a bolus that's just after a tare keeps its figure when an early one joins 
   expect figures(tared(recording, 3630)) == [some(1100)]
 }
 
+test "a run of early boluses after a tare leaves no burst, though pulses make up for each" {
+  landings = drops(51, 180, 39) + [3750, 3910, 4070, 4270]
+  recording = dropped(landings, [(3756, pulse), (3916, pulse), (4076, pulse), (4270, pulse)])
+  expect analyzed(tared(recording, 3700)).episodes.is_empty()
+}
+
 fn figures(recording: Recording) -> List<Int?> {
   analyzed(recording).deliveries.map(row => row.dose().map(thousandths))
 }
