@@ -1,7 +1,7 @@
 // The switch that leaves the boluses' spans out of the funnel.
 import test_tabs { BrowserTab, css, role }
-import ./jam { drop }
-import ./logs { bolus_csv, bolus_drops, download, extremes, longest, tab_with }
+import ./logs { bolus_csv, bolus_drops }
+import ./page { download, drop_file, extremes, longest, press_analyze, tab_with }
 
 with test_tabs
 
@@ -38,10 +38,10 @@ test "so do typed lengths and the funnel's file" {
 test "it's off in each recording that's opened, and absent without boluses" {
   tab = short_tab()
   tab.click("Basal only")
-  drop(tab, "next.csv", bolus_csv(bolus_drops(40)))
-  jam.analyze(tab)
+  drop_file(tab, "next.csv", bolus_csv(bolus_drops(40)))
+  press_analyze(tab)
   expect not tab.is_checked("Basal only")
-  drop(tab, "none.csv", bolus_csv([], boluses: [(3650, "0")]))
-  jam.analyze(tab)
+  drop_file(tab, "none.csv", bolus_csv([], boluses: [(3650, "0")]))
+  press_analyze(tab)
   expect tab.count(role(:switch)) == 0
 }

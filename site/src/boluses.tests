@@ -1,9 +1,7 @@
 // A bolus of 2 U is logged at 1:00:50 in the steady log, and is 40 drops when it's flawless.
 import test_tabs { BrowserTab, css, open_tab, role, wait }
-import ./jam { drop }
-import ./logs {
-  bolus_csv, bolus_drops, counts, csv_of, download, extremes, longest, rows, steady, tab_with,
-}
+import ./logs { bolus_csv, bolus_drops, csv_of, steady }
+import ./page { counts, download, drop_file, extremes, longest, press_analyze, rows, tab_with }
 
 with test_tabs
 
@@ -34,17 +32,17 @@ test "a flawless bolus is seen, and is no burst or excess" {
 
 test "the same comes of a bolus in a file of its own" {
   tab = open_tab("/")
-  drop(tab, "log.csv", bolus_csv(bolus_drops(40), boluses: []))
-  drop(tab, "boluses.csv", "time_s,bolus_u\n3650,2\n")
-  jam.analyze(tab)
+  drop_file(tab, "log.csv", bolus_csv(bolus_drops(40), boluses: []))
+  drop_file(tab, "boluses.csv", "time_s,bolus_u\n3650,2\n")
+  press_analyze(tab)
   check_flawless(tab)
 }
 
 test "and of downloading the recording and opening it again" {
   set_time_limit(2m)
   tab = tab_with(bolus_csv(bolus_drops(40)))
-  drop(tab, "again.csv", download(tab, "The recording, as CSV").1.join("\n"))
-  jam.analyze(tab)
+  drop_file(tab, "again.csv", download(tab, "The recording, as CSV").1.join("\n"))
+  press_analyze(tab)
   expect tab.texts(css(".summary h2")) == ["again.csv"]
   check_flawless(tab)
 }
@@ -111,8 +109,8 @@ test "a bolus that waits for another is measured with it" {
 test "a column of blanks and zeros is no boluses, and has no list" {
   tab = tab_with(bolus_csv(bolus_drops(40)))
   tab.click(role(:tab, "Boluses"))
-  drop(tab, "none.csv", bolus_csv([], boluses: [(0, "0"), (3650, "0.0")]))
-  jam.analyze(tab)
+  drop_file(tab, "none.csv", bolus_csv([], boluses: [(0, "0"), (3650, "0.0")]))
+  press_analyze(tab)
   expect tab.texts(css(".summary .figure"))[..4] == ["0.0%", "40", "0", "0"]
   expect tab.texts(role(:tab)) == ["Stalls and bursts", "Pulses", "Windows", "Resets and gaps"]
   expect tab.is_visible("No missed pulses or bursts were found.")
@@ -120,9 +118,9 @@ test "a column of blanks and zeros is no boluses, and has no list" {
 
 test "a row leads to its span, and one that's logged before the record has its own time" {
   tab = open_tab("/")
-  drop(tab, "log.csv", bolus_csv(bolus_drops(40), boluses: []))
-  drop(tab, "boluses.csv", "time_s,bolus_u\n-30,1\n3651,2\n")
-  jam.analyze(tab)
+  drop_file(tab, "log.csv", bolus_csv(bolus_drops(40), boluses: []))
+  drop_file(tab, "boluses.csv", "time_s,bolus_u\n-30,1\n3651,2\n")
+  press_analyze(tab)
   expect rows(tab, "Boluses")[0]
     == "−0:00:30|1|Too small to resolve|1.000 U|–|–|–|An end of the record cuts its span"
   tab.click("1:00:51")

@@ -1,6 +1,6 @@
 import test_tabs
 import ./jam { jam_tab }
-import ./logs { download }
+import ./page { download }
 
 with test_tabs
 

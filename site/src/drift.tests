@@ -1,6 +1,7 @@
 // The pump's clock runs a little fast or slow against the balance's, over three days.
 import test_tabs { BrowserTab, css }
-import ./logs { counts, csv_of, download, rows, tab_with }
+import ./logs { csv_of }
+import ./page { counts, download, rows, tab_with }
 
 with test_tabs
 

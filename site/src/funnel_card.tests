@@ -1,5 +1,6 @@
 import test_tabs { BrowserTab, css, open_tab }
-import ./jam { drop, jam_tab }
+import ./jam { jam_tab }
+import ./page { drop_file, press_analyze }
 
 with test_tabs
 
@@ -76,8 +77,8 @@ test "each side's line goes through its own points" {
 fn slow_tab(minutes: Int = 720) -> BrowserTab {
   lines = List.filled_by(minutes + 1, i => "{i},{i / 30 * 499},0.1")
   tab = open_tab("/")
-  drop(tab, "slow.csv", "time_min,weight_ug,rate_u_h\n{lines.join("\n")}")
-  jam.analyze(tab)
+  drop_file(tab, "slow.csv", "time_min,weight_ug,rate_u_h\n{lines.join("\n")}")
+  press_analyze(tab)
   tab
 }
 

@@ -1,7 +1,7 @@
 // Logs in which the balance printed something else in place of a weight.
 import test_tabs { BrowserTab, css, open_tab, role }
-import ./jam { drop }
-import ./logs { counts, csv_of, download, extremes, longest, rows, steady }
+import ./logs { csv_of, steady }
+import ./page { counts, download, drop_file, extremes, longest, press_analyze, rows }
 
 with test_tabs
 
@@ -26,14 +26,14 @@ fn overloaded_at(times: [Int]) -> Text {
 // The dialog is left open, with this log and a rate of 1 U/h.
 fn choosing(text: Str) -> BrowserTab {
   tab = open_tab("/")
-  drop(tab, "log.csv", text)
-  drop(tab, "rates.csv", "time_s,rate_u_h\n0,1\n")
+  drop_file(tab, "log.csv", text)
+  drop_file(tab, "rates.csv", "time_s,rate_u_h\n0,1\n")
   tab
 }
 
 fn opened(text: Str) -> BrowserTab {
   tab = choosing(text)
-  jam.analyze(tab)
+  press_analyze(tab)
   tab
 }
 
@@ -50,7 +50,7 @@ test "one garbled weight is skipped, and the page says so before Analyze and aft
   tab = choosing(overloaded_at([1000]))
   expect notices(tab)
     == ["1 row of log.csv is skipped, since its weight is garbled. It's at line 102: “OL”."]
-  jam.analyze(tab)
+  press_analyze(tab)
   expect extent(tab) == "720 readings (1 row skipped) over 2 h"
   expect figures(tab)[..3] == ["0.0%", "2.000 U of 2.000 U", "40"]
   expect rows(tab, "Resets and gaps").is_empty() and longest(tab) == "2 h"
@@ -72,11 +72,11 @@ test "the notice goes when the weights are replaced or removed" {
   tab = choosing(overloaded_at([1000]))
   tab.click("Remove the weights")
   expect notices(tab).is_empty()
-  drop(tab, "log.csv", overloaded_at([1000]))
+  drop_file(tab, "log.csv", overloaded_at([1000]))
   expect notices(tab).size == 1
-  drop(tab, "clean.csv", overloaded_at([]))
+  drop_file(tab, "clean.csv", overloaded_at([]))
   expect not tab.has_text(css("dialog"), "skipped")
-  jam.analyze(tab)
+  press_analyze(tab)
   expect extent(tab) == "721 readings over 2 h"
 }
 
@@ -85,7 +85,7 @@ test "a garbled weight makes no burst, and isn't in the downloaded recording" {
   expect notices(tab) == [
     "3 rows of log.csv are skipped, since their weights are garbled. The first is at line 362: “-----”.",
   ]
-  jam.analyze(tab)
+  press_analyze(tab)
   expect extent(tab) == "718 readings (3 rows skipped) over 2 h"
   expect counts(tab) == ["40", "0", "0"] and rows(tab, "Stalls and bursts").is_empty()
   expect extremes(tab, "1 h")[0] == "−4.8%"
@@ -93,9 +93,9 @@ test "a garbled weight makes no burst, and isn't in the downloaded recording" {
   expect funnel.any(line => line.starts_with("60,shortfall,-4.7") and line.contains(",0,3590,"))
 
   summary = figures(tab)
-  drop(tab, "again.csv", download(tab, "The recording, as CSV").1.join("\n"))
+  drop_file(tab, "again.csv", download(tab, "The recording, as CSV").1.join("\n"))
   expect notices(tab).is_empty()
-  jam.analyze(tab)
+  press_analyze(tab)
   expect extent(tab) == "718 readings over 2 h"
   expect figures(tab) == summary and download(tab, "The funnel, as CSV").1 == funnel
 }
@@ -123,7 +123,7 @@ test "a tenth of the weights may be garbled, and no more" {
   tab = opened(overloaded_at(times).cut_text("7200,").0)
   expect extent(tab) == "648 readings (72 rows skipped) over 1 h 59 min" and counts(tab)[0] == "39"
 
-  drop(tab, "more.csv", overloaded_at(times + [7160]))
+  drop_file(tab, "more.csv", overloaded_at(times + [7160]))
   expect tab.texts(role(:alert)) == [
     "more.csv: Line 7: “OL” isn't a weight of at most 1 kg. Over a tenth of the weights are garbled: 73 of 721.",
   ]
@@ -132,7 +132,7 @@ test "a tenth of the weights may be garbled, and no more" {
 
 test "a column whose weights all have a unit after them is refused" {
   tab = open_tab("/")
-  drop(tab, "log.csv", csv_of("weight_mg", time => "{milligrams(time)} mg"))
+  drop_file(tab, "log.csv", csv_of("weight_mg", time => "{milligrams(time)} mg"))
   expect tab.texts(role(:alert)) == [
     "log.csv: Line 2: “0.000 mg” isn't a weight of at most 1 kg. Over a tenth of the weights are garbled: 721 of 721.",
   ]
@@ -141,6 +141,6 @@ test "a column whose weights all have a unit after them is refused" {
 test "a blank weight isn't counted as skipped, and a bad time still refuses the file" {
   tab = opened(log_with([(1000, "OL"), (2000, "")]))
   expect extent(tab) == "719 readings (1 row skipped) over 2 h"
-  drop(tab, "bad.csv", overloaded_at([1000]).replace("\n2000,", "\nsoon,"))
+  drop_file(tab, "bad.csv", overloaded_at([1000]).replace("\n2000,", "\nsoon,"))
   expect tab.texts(role(:alert)) == ["bad.csv: Line 202: “soon” isn't a time."]
 }

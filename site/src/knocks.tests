@@ -1,6 +1,7 @@
 // A knock on the bench moves the balance and lets it come back, which isn't delivery.
 import test_tabs { BrowserTab, css }
-import ./logs { counts, csv_of, extremes, overall, rows, steady, tab_with }
+import ./logs { csv_of, steady }
+import ./page { counts, extremes, overall, rows, tab_with }
 
 with test_tabs
 

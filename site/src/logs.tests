@@ -1,6 +1,4 @@
-// Made-up logs for page tests, and ways to read back what the page says of them.
-import test_tabs { BrowserTab, css, open_tab, role, wait }
-import ./jam { drop }
+// Made-up logs for page tests.
 
 // `cells` gives what follows the time in each row.
 pub fn csv_of(headings: Str, cells: fn(Int) -> Text, interval: Int = 10, hours: Int = 2) -> Text {
@@ -10,40 +8,6 @@ pub fn csv_of(headings: Str, cells: fn(Int) -> Text, interval: Int = 10, hours: 
 
 // The micrograms that a flawless pump has given at 1 U/h.
 pub fn steady(time: Int) -> Int { time / 180 * 499 }
-
-pub fn tab_with(text: Str) -> BrowserTab {
-  tab = open_tab("/")
-  drop(tab, "log.csv", text)
-  jam.analyze(tab)
-  tab
-}
-
-// The pulses that were seen, missed and too small to resolve.
-pub fn counts(tab: BrowserTab) -> List<Text> { tab.texts(css(".summary .figure"))[1..4] }
-
-// The overall error, in percent.
-pub fn overall(tab: BrowserTab) -> F64 {
-  figure = tab.texts(css(".summary .figure"))[0].replace("−", "-").replace("%", "")
-  figure.to_float() else panic("“{figure}” is a number")
-}
-
-// The rows of one of the lists, with a bar between cells.
-pub fn rows(tab: BrowserTab, list: Str) -> List<Text> {
-  tab.click(role(:tab, list))
-  (cells, width) = (tab.texts(css("tbody td")), tab.count(css("thead th")))
-
-  // An empty list has one cell, which says so.
-  if cells.size < width { [] } else { cells.chunks(width).list().map(row => row.join("|")) }
-}
-
-// The name and the lines of the file that this item of the menu gives.
-pub fn download(tab: BrowserTab, item: Str) -> (Text, List<Text>) {
-  tab.click("Download")
-  tab.click(item)
-  wait(2s)
-  file = tab.downloads().last() else panic("nothing was downloaded")
-  (file.name, file.text().lines().map(line => "{line}"))
-}
 
 // The steady log, with a drop at each of `landings` too. Each of `boluses` is a time and its cell.
 pub fn bolus_csv(
@@ -59,20 +23,6 @@ pub fn bolus_csv(
 
 // The times of the first drops of a bolus that's logged at 3,650 s.
 pub fn bolus_drops(count: Int) -> List<Int> { List.filled_by(count, i => 3652 + 2 * i) }
-
-// The greatest shortfall and excess at this length.
-pub fn extremes(tab: BrowserTab, length: Str) -> List<Text> {
-  ["shortfall", "excess"].map(side => {
-    tab.attribute(css("[aria-label='Greatest {side} in {length}']"), "aria-description") else "none"
-  })
-}
-
-// The longest window that's plotted.
-pub fn longest(tab: BrowserTab) -> Text {
-  row = rows(tab, "Windows").last_where(it => not it.contains("No complete window"))
-    else return "none"
-  row.cut('|').0
-}
 
 // A log with a reading every 10 s. Each of `landings` is a drop's time and its micrograms, and the
 // weight since the last tare is rounded to `step`. Each of `boluses` is a time and its cell.

@@ -1,7 +1,7 @@
 // A recording of boluses alone.
 import test_tabs { BrowserTab, css, open_tab, role }
-import ./jam { drop }
-import ./logs { counts, csv_of, download, extremes, rows, tab_with }
+import ./logs { csv_of }
+import ./page { download, drop_file, extremes, press_analyze, rows, tab_with }
 
 with test_tabs
 
@@ -45,11 +45,11 @@ test "a rough evaporation has its margin, but no warning" {
 
 test "a rate that's mistyped isn't taken for no basal" {
   tab = open_tab("/")
-  drop(tab, "log.csv", three_boluses())
+  drop_file(tab, "log.csv", three_boluses())
   tab.type("Commanded rate (U/h)", "200")
-  jam.analyze(tab)
+  press_analyze(tab)
   expect tab.is_visible(css("dialog"))
   tab.type("Commanded rate (U/h)", "1")
-  jam.analyze(tab)
+  press_analyze(tab)
   expect tab.is_visible("of 40 commanded")
 }

@@ -1,6 +1,7 @@
 import test_tabs { css, open_tab, role }
-import ./jam { drop, jam_csv, jam_tab }
-import ./logs { counts, csv_of, rows, steady, tab_with }
+import ./jam { jam_csv, jam_tab }
+import ./logs { csv_of, steady }
+import ./page { counts, drop_file, press_analyze, rows, tab_with }
 
 with test_tabs
 
@@ -30,22 +31,22 @@ test "weights without rates need a rate to be typed" {
   tab = open_tab("/")
   tab.click("Open a recording")
   expect tab.is_disabled("Analyze")
-  drop(tab, "w.csv", weights_only)
-  jam.analyze(tab)
+  drop_file(tab, "w.csv", weights_only)
+  press_analyze(tab)
   expect tab.is_visible("4 weights from w.csv")
   tab.type("Commanded rate (U/h)", "50")
-  jam.analyze(tab)
+  press_analyze(tab)
   expect tab.is_visible("3.000 U of 2.500 U")
     and tab.is_visible("not measured: give it in Settings")
 }
 
 test "the settings that are given with a file are the ones that are used" {
   tab = open_tab("/")
-  drop(tab, "jam.csv", jam_csv())
+  drop_file(tab, "jam.csv", jam_csv())
   tab.type("The water stands for", "U-200")
   tab.type("Pulse size (U)", "0.1")
   tab.type("Reset threshold (mg)", "15")
-  jam.analyze(tab)
+  press_analyze(tab)
 
   // The reset of 14 mg is now under the threshold, so it takes 2.805 U from 39 drops of 0.1 U.
   expect tab.is_visible("1.095 U of 2.028 U") and tab.is_visible("of 20 commanded")
@@ -53,29 +54,29 @@ test "the settings that are given with a file are the ones that are used" {
 
 test "rates may come first, in a file of their own" {
   tab = open_tab("/")
-  drop(tab, "r.csv", "time_s,rate_u_h\n0,60\n120,0\n")
+  drop_file(tab, "r.csv", "time_s,rate_u_h\n0,60\n120,0\n")
   expect tab.is_disabled("Analyze")
-  drop(tab, "w.csv", weights_only)
-  jam.analyze(tab)
+  drop_file(tab, "w.csv", weights_only)
+  press_analyze(tab)
   expect tab.is_visible("3.000 U of 2.000 U")
 }
 
 test "one recording's rates aren't applied to the next one's weights" {
   tab = open_tab("/")
-  drop(tab, "jam.csv", jam_csv())
+  drop_file(tab, "jam.csv", jam_csv())
   expect tab.texts(css(".source")) == ["911 weights from jam.csv", "911 rates from jam.csv"]
-  drop(tab, "w.csv", weights_only)
+  drop_file(tab, "w.csv", weights_only)
   expect tab.texts(css(".source")) == ["4 weights from w.csv"]
 }
 
 test "a bad file is explained, and Cancel leaves the open recording alone" {
   tab = jam_tab()
-  drop(tab, "bad.csv", "time_s,weight_mg\n0,0\n10,oops\n")
+  drop_file(tab, "bad.csv", "time_s,weight_mg\n0,0\n10,oops\n")
   expect tab.texts(role(:alert)) == [
     "bad.csv: Line 3: “oops” isn't a weight of at most 1 kg. Over a tenth of the weights are garbled: 1 of 2.",
   ]
-  drop(tab, "idle.csv", "time_s,weight_mg,rate_u_h\n0,0,0\n10,0,0\n")
-  jam.analyze(tab)
+  drop_file(tab, "idle.csv", "time_s,weight_mg,rate_u_h\n0,0,0\n10,0,0\n")
+  press_analyze(tab)
   expect tab.texts(role(:alert))
     == ["The pump was never told to run while the balance was being read."]
   tab.click("Cancel")
@@ -89,8 +90,8 @@ test "a week of readings, one a second, is analyzed" {
   var text = "time_s,weight_ug,rate_u_h\n0,0,1\n"
   for time in 1..=604_900 { text.add("{time},{time / 180 * 499 + time * 7919 % 11}\n") }
   tab = open_tab("/")
-  drop(tab, "week.csv", text)
-  jam.analyze(tab)
+  drop_file(tab, "week.csv", text)
+  press_analyze(tab)
   expect tab.texts(css(".summary .figure"))[..4] == ["0.0%", "3,360", "0", "0"]
 }
 
@@ -106,9 +107,9 @@ test "a tare in a column of comments breaks the record" {
 
 test "the files and columns that won't be used are named before Analyze" {
   tab = open_tab("/")
-  drop(tab, "a.csv", csv_of("weight_ug,rate_u_h", time => "{steady(time)},1"))
+  drop_file(tab, "a.csv", csv_of("weight_ug,rate_u_h", time => "{steady(time)},1"))
   expect tab.texts(css(".unused li")).is_empty()
-  drop(tab, "b.csv", csv_of("weight_ug,rate_u_h,temp_c", time => "{steady(time)},1,21"))
+  drop_file(tab, "b.csv", csv_of("weight_ug,rate_u_h,temp_c", time => "{steady(time)},1,21"))
   expect tab.texts(css(".unused li")) == [
     "The weights and rates in a.csv aren't used, since b.csv replaced them.",
     "The column “temp_c” in b.csv isn't used.",
@@ -122,7 +123,7 @@ test "a bad bolus is refused by its file and line" {
   set_time_limit(2m)
   tab = open_tab("/")
   for cell in ["-1", "50.001", "two"] {
-    drop(tab, "bad.csv", "time_s,bolus_u\n0,1\n10,{cell}\n")
+    drop_file(tab, "bad.csv", "time_s,bolus_u\n0,1\n10,{cell}\n")
     expect tab.texts(role(:alert))
       == ["bad.csv: Line 3: “{cell}” isn't 0, or a bolus from 0.001 to 50 U."]
   }
@@ -130,20 +131,20 @@ test "a bad bolus is refused by its file and line" {
 
 test "boluses may be in a file of their own, which can be removed" {
   tab = open_tab("/")
-  drop(tab, "b.csv", "time_s,bolus_u\n0,9\n")
-  drop(tab, "w.csv", weights_only)
+  drop_file(tab, "b.csv", "time_s,bolus_u\n0,9\n")
+  drop_file(tab, "w.csv", weights_only)
   tab.click("Remove the boluses")
   expect tab.texts(css(".source")) == ["4 weights from w.csv"]
-  drop(tab, "c.csv", "time_s,bolus_u\n0,0.5\n60,0\n70,1\n")
+  drop_file(tab, "c.csv", "time_s,bolus_u\n0,0.5\n60,0\n70,1\n")
   expect tab.texts(css(".source")) == ["4 weights from w.csv", "2 boluses from c.csv"]
   tab.type("Commanded rate (U/h)", "50")
-  jam.analyze(tab)
+  press_analyze(tab)
   expect tab.is_visible("3.000 U of 4.000 U")
 }
 
 test "Analyze stays in sight under the settings on a small screen" {
   tab = open_tab("/")
   tab.resize(1280, 640)
-  drop(tab, "w.csv", weights_only)
+  drop_file(tab, "w.csv", weights_only)
   expect tab.bounding_box(css("dialog .primary")).y < 600.0
 }

@@ -1,6 +1,7 @@
 // The overall error of a pump at 0.1 U/h, some of whose pulses are hidden by tares or a gap.
 import test_tabs { BrowserTab, css }
-import ./logs { counts, csv_of, dripping, overall, tab_with, tared_csv }
+import ./logs { csv_of, dripping, tared_csv }
+import ./page { counts, overall, tab_with }
 
 with test_tabs
 

@@ -1,5 +1,6 @@
 import test_tabs { css }
-import ./jam { jam_tab, values }
+import ./jam { jam_tab }
+import ./page { values }
 
 with test_tabs
 

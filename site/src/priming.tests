@@ -1,7 +1,8 @@
 // Water that lands while the pump is stopped isn't one of its pulses.
 import random
 import test_tabs { BrowserTab, css, role, wait }
-import ./logs { counts, csv_of, overall, rows, tab_with }
+import ./logs { csv_of }
+import ./page { counts, overall, rows, tab_with }
 
 with test_tabs
 

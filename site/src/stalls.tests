@@ -1,6 +1,7 @@
 // Stalls and bursts in a log that has too few readings to resolve every pulse.
 import test_tabs { BrowserTab, css }
-import ./logs { counts, csv_of, rows, tab_with }
+import ./logs { csv_of }
+import ./page { counts, rows, tab_with }
 
 with test_tabs
 

@@ -1,5 +1,6 @@
 import test_tabs { BrowserTab, css, open_tab, wait }
-import ./jam { corners, drop, jam_tab, values }
+import ./jam { jam_tab }
+import ./page { corners, drop_file, press_analyze, values }
 
 with test_tabs
 
@@ -41,8 +42,8 @@ test "no window reaches across the reset" {
 
 test "a recording that's too short for any window says so" {
   tab = open_tab("/")
-  drop(tab, "short.csv", "time_s,weight_mg,rate_u_h\n0,0,1\n10,0,1\n")
-  jam.analyze(tab)
+  drop_file(tab, "short.csv", "time_s,weight_mg,rate_u_h\n0,0,1\n10,0,1\n")
+  press_analyze(tab)
   expect tab.texts(css(".stretch-card h2")) == ["No complete window of 1 h"]
 }
 

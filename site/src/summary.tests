@@ -1,5 +1,6 @@
 import test_tabs { BrowserTab, css }
-import ./logs { csv_of, tab_with }
+import ./logs { csv_of }
+import ./page { tab_with }
 
 with test_tabs
 

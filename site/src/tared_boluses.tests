@@ -1,6 +1,7 @@
 // Boluses that come just after a tare, or at the start of the record.
 import test_tabs { BrowserTab, css }
-import ./logs { dripping, overall, rows, tab_with, tared_csv }
+import ./logs { dripping, tared_csv }
+import ./page { overall, rows, tab_with }
 
 with test_tabs
 

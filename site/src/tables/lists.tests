@@ -1,5 +1,6 @@
 import test_tabs { BrowserTab, css, open_tab, role, wait }
-import ../jam { drop, jam_tab }
+import ../jam { jam_tab }
+import ../page { drop_file, press_analyze }
 import ../rules/helpers { dripped, pulse_weight }
 
 with test_tabs
@@ -22,8 +23,8 @@ fn tab_of(counts: [Int]) -> BrowserTab {
   weights = dripped(counts.map(count => count * pulse_weight))
   lines = List.filled_by(weights.size, i => "{i * 10},{weights[i]},1")
   tab = open_tab("/")
-  drop(tab, "drops.csv", "time_s,weight_ug,rate_u_h\n{lines.join("\n")}")
-  jam.analyze(tab)
+  drop_file(tab, "drops.csv", "time_s,weight_ug,rate_u_h\n{lines.join("\n")}")
+  press_analyze(tab)
   tab
 }
 
@@ -91,8 +92,8 @@ test "a false burst can be marked as a reset, and unmarked" {
   tab = open_tab("/")
   lines =
     List.filled_by(100, i => "{i * 10},{F64(i / 18) * 0.499 + if i >= 50 { 30.0 } else { 0.0 }},1")
-  drop(tab, "knock.csv", "time_s,weight_mg,rate_u_h\n{lines.join("\n")}")
-  jam.analyze(tab)
+  drop_file(tab, "knock.csv", "time_s,weight_mg,rate_u_h\n{lines.join("\n")}")
+  press_analyze(tab)
   tab.click("Mark as a reset at 0:08:20")
   expect tab.is_visible("No missed pulses or bursts were found.")
 
