@@ -1,12 +1,12 @@
 // The switch that leaves the boluses' spans out of the funnel.
 import test_tabs { BrowserTab, css, role }
-import ./logs { bolus_csv, bolus_drops }
-import ./page { download, drop_file, extremes, longest, press_analyze, tab_with }
+import ./logs { with_bolus }
+import ./page { download, drop_file, extremes, longest, press_analyze }
 
 with test_tabs
 
 // The bolus gives 1.5 U of 2.
-fn short_tab() -> BrowserTab { tab_with(bolus_csv(bolus_drops(30))) }
+fn short_tab() -> BrowserTab { with_bolus("2", 30).open() }
 
 test "the funnel and its list follow the switch, and the overall error doesn't" {
   tab = short_tab()
@@ -38,10 +38,10 @@ test "so do typed lengths and the funnel's file" {
 test "it's off in each recording that's opened, and absent without boluses" {
   tab = short_tab()
   tab.click("Basal only")
-  drop_file(tab, "next.csv", bolus_csv(bolus_drops(40)))
+  drop_file(tab, "next.csv", with_bolus("2", 40).csv())
   press_analyze(tab)
   expect not tab.is_checked("Basal only")
-  drop_file(tab, "none.csv", bolus_csv([], boluses: [(3650, "0")]))
+  drop_file(tab, "none.csv", with_bolus("0", 0).csv())
   press_analyze(tab)
   expect tab.count(role(:switch)) == 0
 }

@@ -1,7 +1,8 @@
 // A bolus of 2 U is logged at 1:00:50 in the steady log, and is 40 drops when it's flawless.
 import test_tabs { BrowserTab, css, open_tab, role, wait }
-import ./logs { bolus_csv, bolus_drops, csv_of, steady }
-import ./page { counts, download, drop_file, extremes, longest, press_analyze, rows, tab_with }
+import ./logs { DripLog, with_bolus }
+import ./page { counts, download, drop_file, extremes, longest, press_analyze, rows }
+import ./rules/helpers { drops, steady_drops }
 
 with test_tabs
 
@@ -27,12 +28,12 @@ fn check_flawless(tab: BrowserTab, row: Str = flawless_row) {
 }
 
 test "a flawless bolus is seen, and is no burst or excess" {
-  check_flawless(tab_with(bolus_csv(bolus_drops(40))))
+  check_flawless(with_bolus("2", 40).open())
 }
 
 test "the same comes of a bolus in a file of its own" {
   tab = open_tab("/")
-  drop_file(tab, "log.csv", bolus_csv(bolus_drops(40), boluses: []))
+  drop_file(tab, "log.csv", DripLog { extra: drops(3650, 2, 40) }.csv())
   drop_file(tab, "boluses.csv", "time_s,bolus_u\n3650,2\n")
   press_analyze(tab)
   check_flawless(tab)
@@ -40,7 +41,7 @@ test "the same comes of a bolus in a file of its own" {
 
 test "and of downloading the recording and opening it again" {
   set_time_limit(2m)
-  tab = tab_with(bolus_csv(bolus_drops(40)))
+  tab = with_bolus("2", 40).open()
   drop_file(tab, "again.csv", download(tab, "The recording, as CSV").1.join("\n"))
   press_analyze(tab)
   expect tab.texts(css(".summary h2")) == ["again.csv"]
@@ -48,13 +49,13 @@ test "and of downloading the recording and opening it again" {
 }
 
 test "a short bolus is measured, and counts in the funnel" {
-  tab = tab_with(bolus_csv(bolus_drops(30)))
+  tab = with_bolus("2", 30).open()
   expect rows(tab, "Boluses") == ["1:00:50|1|Seen|2.000 U|1.500 U|−0.500 U|−25.0%|"]
   expect [extremes(tab, "30 min")[0], extremes(tab, "1 h")[0]] == ["−50.0%", "−16.7%"]
 }
 
 test "a bolus that never came is missed, and is in the summary" {
-  tab = tab_with(bolus_csv([]))
+  tab = with_bolus("2", 0).open()
   expect rows(tab, "Boluses") == ["1:00:50|1|Missed|2.000 U|0.000 U|−2.000 U|−100.0%|"]
   expect totals(tab) == ["0", "1", "0", "−100.0%", "−100.0%", "−100.0%"]
   check_flawless_basal(tab)
@@ -62,7 +63,7 @@ test "a bolus that never came is missed, and is in the summary" {
 }
 
 test "water after the span is a burst, unless the settling time takes it in" {
-  tab = tab_with(bolus_csv(bolus_drops(30) + List.filled(10, 4000)))
+  tab = DripLog { boluses: [(3650, "2")], extra: drops(3650, 2, 30) + List.filled(10, 4000) }.open()
   expect rows(tab, "Boluses")[0].contains("|2.000 U|1.500 U|")
   expect rows(tab, "Stalls and bursts")
     == ["1:06:40|0|0.000 U|–|1|0.500 U|0.500 U|+0.500 U|Mark as a reset"]
@@ -74,7 +75,11 @@ test "water after the span is a burst, unless the settling time takes it in" {
 }
 
 test "a stall before a bolus is repaid by a burst after it" {
-  tab = tab_with(bolus_csv(bolus_drops(40) + [4140, 4140], skipped: [3240, 3420]))
+  tab = DripLog {
+    ..with_bolus("2", 40),
+    basal: steady_drops(missed: [3240, 3420]) + [4140, 4140],
+  }.open()
+
   expect rows(tab, "Boluses") == [flawless_row] and counts(tab) == ["37", "2", "1"]
 
   // The burst is at 1:09:00.
@@ -82,17 +87,13 @@ test "a stall before a bolus is repaid by a burst after it" {
 }
 
 test "but not by water in its span" {
-  tab = tab_with(bolus_csv(bolus_drops(42), skipped: [3240, 3420]))
+  tab = DripLog { ..with_bolus("2", 42), basal: steady_drops(missed: [3240, 3420]) }.open()
   expect rows(tab, "Boluses") == ["1:00:50|1|Seen|2.000 U|2.100 U|+0.100 U|+5.0%|"]
   expect rows(tab, "Stalls and bursts") == ["0:54:00|2|0.100 U|–|0|–|0.000 U|−0.100 U|"]
 }
 
 test "a tare in the span leaves the bolus with no figure" {
-  tab = tab_with(csv_of("weight_ug,rate_u_h,bolus_u,event", time => {
-    count = bolus_drops(40).count(it => it <= time) - if time >= 3700 { 45 } else { 0 }
-    "{steady(time) + 499 * count},1,{if time == 3650 { 2 } else { 0 }},{if time == 3700 { "tare" } else { "" }}"
-  }))
-
+  tab = DripLog { ..with_bolus("2", 40), tares: [3700] }.open()
   expect rows(tab, "Boluses")
     == ["1:00:50|1|Too small to resolve|2.000 U|–|–|–|A reset cuts its span"]
   expect totals(tab) == ["0", "0", "1", "–", "–", "–"]
@@ -101,15 +102,15 @@ test "a tare in the span leaves the bolus with no figure" {
 
 test "a bolus that waits for another is measured with it" {
   set_time_limit(2m)
-  tab = tab_with(bolus_csv(bolus_drops(40), boluses: [(3650, "1"), (3660, "1")]))
+  tab = DripLog { boluses: [(3650, "1"), (3660, "1")], extra: drops(3650, 2, 40) }.open()
   check_flawless(tab, row: "1:00:50|2|Seen|2.000 U|2.000 U|0.000 U|0.0%|")
-  expect rows(tab, "Windows") == rows(tab_with(bolus_csv(bolus_drops(40))), "Windows")
+  expect rows(tab, "Windows") == rows(with_bolus("2", 40).open(), "Windows")
 }
 
 test "a column of blanks and zeros is no boluses, and has no list" {
-  tab = tab_with(bolus_csv(bolus_drops(40)))
+  tab = with_bolus("2", 40).open()
   tab.click(role(:tab, "Boluses"))
-  drop_file(tab, "none.csv", bolus_csv([], boluses: [(0, "0"), (3650, "0.0")]))
+  drop_file(tab, "none.csv", DripLog { boluses: [(0, "0"), (3650, "0.0")] }.csv())
   press_analyze(tab)
   expect tab.texts(css(".summary .figure"))[..4] == ["0.0%", "40", "0", "0"]
   expect tab.texts(role(:tab)) == ["Stalls and bursts", "Pulses", "Windows", "Resets and gaps"]
@@ -118,7 +119,7 @@ test "a column of blanks and zeros is no boluses, and has no list" {
 
 test "a row leads to its span, and one that's logged before the record has its own time" {
   tab = open_tab("/")
-  drop_file(tab, "log.csv", bolus_csv(bolus_drops(40), boluses: []))
+  drop_file(tab, "log.csv", DripLog { extra: drops(3650, 2, 40) }.csv())
   drop_file(tab, "boluses.csv", "time_s,bolus_u\n-30,1\n3651,2\n")
   press_analyze(tab)
   expect rows(tab, "Boluses")[0]
@@ -129,7 +130,7 @@ test "a row leads to its span, and one that's logged before the record has its o
 }
 
 test "the list's file has each row with its span" {
-  tab = tab_with(bolus_csv(bolus_drops(30), boluses: [(3650, "2"), (7200, "1")]))
+  tab = DripLog { boluses: [(3650, "2"), (7200, "1")], extra: drops(3650, 2, 30) }.open()
   expect download(tab, "The boluses, as CSV")
     == (
       "log boluses.csv",
@@ -142,7 +143,11 @@ test "the list's file has each row with its span" {
 }
 
 test "the whole record and the close-up draw each span by its verdict" {
-  tab = tab_with(bolus_csv(bolus_drops(30), boluses: [(1800, "1"), (3650, "2"), (7110, "1")]))
+  tab = DripLog {
+    boluses: [(1800, "1"), (3650, "2"), (7110, "1")],
+    extra: drops(3650, 2, 30),
+  }.open()
+
   expect ["missed", "seen", "too_small"].map(
     it => tab.attribute(css(".overview path.bolus.{it}"), "d") else ""
   ) == ["M25,0H27.222V100H25Z", "M50.694,0H53.472V100H50.694Z", "M98.75,0H100V100H98.75Z"]
@@ -156,28 +161,18 @@ test "the whole record and the close-up draw each span by its verdict" {
   expect tab.texts(css(".bolus-label")) == ["1.500 of 2.000 U"]
 }
 
-// A bolus of 1 U, whose 20 drops land 2 s apart from `first`. The balance may be tared at 1:00:30.
-fn timed_tab(first: Int?, is_tared: Bool = false) -> BrowserTab {
-  landings = if first is some(time) { List.filled_by(20, i => time + 2 * i) } else { [] }
-  tab_with(csv_of("weight_ug,rate_u_h,bolus_u,event", time => {
-    zeroed = if is_tared and time >= 3630 { 3630 } else { 0 }
-    weight = steady(time) - steady(zeroed) + 499 * landings.count(it => zeroed < it <= time)
-    "{weight},1,{if time == 3650 { 1 } else { 0 }},{if time == zeroed and time > 0 { "tare" } else { "" }}"
-  }))
-}
-
 test "a full bolus that comes up to a minute early is seen in full, with no burst beside it" {
   set_time_limit(2m)
-  tab = timed_tab(each(3592, 3607, 3642))
+  tab = DripLog { boluses: [(3650, "1")], extra: drops(each(3590, 3605, 3640), 2, 20) }.open()
   expect rows(tab, "Boluses")[0].starts_with("1:00:50|1|Seen|1.000 U|1.000 U|0.000 U|0.0%|")
   expect counts(tab)[1] == "0" and rows(tab, "Stalls and bursts").is_empty()
 }
 
 test "one that's on time is seen, and one that never comes is missed, even just after a tare" {
   set_time_limit(2m)
-  is_tared = each(false, true)
-  expect rows(timed_tab(3652, is_tared: is_tared), "Boluses")
+  tares: List<Int> = if each(false, true) { [3630] } else { [] }
+  expect rows(DripLog { ..with_bolus("1", 20), tares }.open(), "Boluses")
     == ["1:00:50|1|Seen|1.000 U|1.000 U|0.000 U|0.0%|"]
-  expect rows(timed_tab(none, is_tared: is_tared), "Boluses")
+  expect rows(DripLog { ..with_bolus("1", 0), tares }.open(), "Boluses")
     == ["1:00:50|1|Missed|1.000 U|0.000 U|−1.000 U|−100.0%|"]
 }

@@ -1,11 +1,11 @@
 // Logs in which the balance printed something else in place of a weight.
 import test_tabs { BrowserTab, css, open_tab, role }
-import ./logs { csv_of, steady }
+import ./logs { csv_of, in_milligrams, steady }
 import ./page { counts, download, drop_file, extremes, longest, press_analyze, rows }
 
 with test_tabs
 
-fn milligrams(time: Int) -> Text { (F64(steady(time)) / 1000.0).to_fixed(3) }
+fn milligrams(time: Int) -> Text { in_milligrams(steady(time)) }
 
 // The steady log. Each of `cells` is a time, and what's printed in place of its weight.
 fn log_with(cells: [(Int, Str)]) -> Text {

@@ -1,6 +1,6 @@
 // A knock on the bench moves the balance and lets it come back, which isn't delivery.
 import test_tabs { BrowserTab, css }
-import ./logs { csv_of, steady }
+import ./logs { DripLog, csv_of }
 import ./page { counts, extremes, overall, rows, tab_with }
 
 with test_tabs
@@ -10,9 +10,7 @@ const knock = "A knock: the weight rose just before or after a fall that nobody 
 
 // The steady log is out by `offset` from 1:00:50 until the time `back`.
 fn knocked(offset: Int, back: Int) -> BrowserTab {
-  tab_with(csv_of("weight_ug,rate_u_h", time => {
-    "{steady(time) + if 3650 <= time < back { offset } else { 0 }},1"
-  }))
+  DripLog { jumps: [(3650, offset), (back, -offset)] }.open()
 }
 
 test "one reading that's 5 mg out breaks the record on both sides, and isn't a burst" {
@@ -43,11 +41,7 @@ test "a rise that lasts longer is a burst" {
 }
 
 test "a rise beside a marked reset is a burst" {
-  tab = tab_with(csv_of("weight_ug,rate_u_h,event", time => {
-    offset = if time < 3650 { 0 } else if time == 3650 { 5000 } else { -steady(3660) }
-    "{steady(time) + offset},1,{if time == 3660 { "tare" } else { "" }}"
-  }))
-
+  tab = DripLog { jumps: [(3650, 5000)], tares: [3660] }.open()
   expect rows(tab, "Stalls and bursts")
     == ["1:00:50|0|0.000 U|–|1|0.501 U|0.501 U|+0.501 U|Mark as a reset"]
   expect rows(tab, "Resets and gaps") == ["1:00:50|1:01:00|−14.980 mg|The log marks a reset here.|"]

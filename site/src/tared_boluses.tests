@@ -1,7 +1,8 @@
 // Boluses that come just after a tare, or at the start of the record.
 import test_tabs { BrowserTab, css }
-import ./logs { dripping, tared_csv }
-import ./page { overall, rows, tab_with }
+import ./logs { DripLog, with_bolus }
+import ./page { overall, rows }
+import ./rules/helpers { drops }
 
 with test_tabs
 
@@ -9,14 +10,14 @@ with test_tabs
 // after a tare, and is `count` drops when it's flawless.
 fn ten_boluses(dose: Str, count: Int, wait: Int) -> BrowserTab {
   times = List.filled_by(10, i => 600 * (i + 1))
-  tab_with(
-    tared_csv(
-      times.flat_map(time => dripping(time, 2, count / 10 * if time == 600 { 11 } else { 9 })),
-      times.map(time => time - wait),
-      boluses: times.map(time => (time, dose)),
-      length: 6600,
-    )
-  )
+  DripLog {
+    length: 6600,
+    rate: "",
+    boluses: times.map(time => (time, "{dose}")),
+    basal: [],
+    extra: times.flat_map(time => drops(time, 2, count / 10 * if time == 600 { 11 } else { 9 })),
+    tares: times.map(time => time - wait),
+  }.open()
 }
 
 test "short boluses keep their figures with a tare before each, or in its own row" {
@@ -30,34 +31,36 @@ test "short boluses keep their figures with a tare before each, or in its own ro
   expect tab.texts(css(".lists .figure")) == ["10", "0", "0", "−8.0%", "−10.0%", "+10.0%"]
 }
 
-// The steady log, with one bolus.
-fn steady_tab(time: Int, dose: Str, landings: [(Int, Int)], tares: [Int]) -> BrowserTab {
-  tab_with(tared_csv(dripping(0, 180, 40) + landings, tares, rate: "1", boluses: [(time, dose)]))
-}
-
 test "a small bolus that never comes after a tare is missed, and counts in the overall error" {
-  tab = steady_tab(3650, "0.2", [], [3630])
+  tab = DripLog { ..with_bolus("0.2", 0), tares: [3630] }.open()
   expect rows(tab, "Boluses") == ["1:00:50|1|Missed|0.200 U|0.000 U|−0.200 U|−100.0%|"]
   expect tab.texts(css(".summary .shortfall > *")) == ["Boluses missed", "1", "0.200 U at 1:00:50"]
   expect overall(tab) == -9.1
 }
 
 test "a short bolus in the log's first minute has its figure" {
-  tab = tab_with(tared_csv(dripping(30, 2, 19), [], boluses: [(30, "1")], length: 600))
+  tab = DripLog {
+    length: 600,
+    rate: "",
+    boluses: [(30, "1")],
+    basal: [],
+    extra: drops(30, 2, 19),
+  }.open()
+
   expect rows(tab, "Boluses") == ["0:00:30|1|Seen|1.000 U|0.950 U|−0.050 U|−5.0%|"]
 }
 
 test "a bolus that's logged at the first reading, and never comes, is missed" {
-  expect rows(steady_tab(0, "1", [], []), "Boluses")
+  expect rows(DripLog { boluses: [(0, "1")] }.open(), "Boluses")
     == ["0:00:00|1|Missed|1.000 U|0.000 U|−1.000 U|−100.0%|"]
 }
 
 test "a bolus whose early water shows beside a tare still has no figure" {
   set_time_limit(2m)
-  early = dripping(3605, 2, 20)
-  expect rows(steady_tab(3650, "1", early, []), "Boluses")
+  early = DripLog { boluses: [(3650, "1")], extra: drops(3605, 2, 20) }
+  expect rows(early.open(), "Boluses")
     == ["1:00:50|1|Seen|1.000 U|1.000 U|0.000 U|0.0%|Measured from a minute early"]
-  expect rows(steady_tab(3650, "1", early, [3630]), "Boluses") == [
+  expect rows(DripLog { ..early, tares: [3630] }.open(), "Boluses") == [
     "1:00:50|1|Too small to resolve|1.000 U|–|–|–|It may have come early, and a reset cuts its span",
   ]
 }

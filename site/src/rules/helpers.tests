@@ -43,6 +43,11 @@ pub fn drops(start: Seconds, spacing: Seconds, count: Int) -> List<Seconds> {
   List.filled_by(count, i => start + spacing * (i + 1))
 }
 
+// The times of the 40 drops in two hours at 1 U/h, but for any that are `missed`.
+pub fn steady_drops(missed: [Seconds] = []) -> List<Seconds> {
+  drops(0, 180, 40).filter(time => not missed.has(time))
+}
+
 // A recording in which a drop of 0.05 U lands at each of these times.
 pub fn dropped(
   landings: [Seconds],
