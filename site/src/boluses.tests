@@ -62,6 +62,13 @@ test "a bolus that never came is missed, and is in the summary" {
   expect tab.texts(css(".summary .shortfall > *")) == ["Boluses missed", "1", "2.000 U at 1:00:50"]
 }
 
+test "the summary counts the boluses that were missed, and names the first" {
+  tab = DripLog { boluses: [(1850, "0.2"), (3650, "1")] }.open()
+  expect tab.texts(css(".summary .shortfall > *"))
+    == ["Boluses missed", "2", "first 0.200 U at 0:30:50"]
+  expect tab.texts(css(".summary dd"))[..2] == ["−37.5%", "2.000 U of 3.200 U"]
+}
+
 test "water after the span is a burst, unless the settling time takes it in" {
   tab = DripLog { boluses: [(3650, "2")], extra: drops(3650, 2, 30) + List.filled(10, 4000) }.open()
   expect rows(tab, "Boluses")[0].contains("|2.000 U|1.500 U|")
@@ -98,6 +105,27 @@ test "a tare in the span leaves the bolus with no figure" {
     == ["1:00:50|1|Too small to resolve|2.000 U|–|–|–|A reset cuts its span"]
   expect totals(tab) == ["0", "0", "1", "–", "–", "–"]
   expect rows(tab, "Stalls and bursts").is_empty() and longest(tab) == "1 h"
+}
+
+test "a bolus whose span a gap or a knock cuts says which, and is left out of the overall error" {
+  set_time_limit(2m)
+  (log, remark) = each(
+    (DripLog { ..with_bolus("1", 20), blanks: drops(3690, 10, 7) }, "A gap cuts its span"),
+    (
+      DripLog { ..with_bolus("1", 20), jumps: [(3750, 5000), (3760, -5000)] },
+      "A knock cuts its span",
+    ),
+  )
+  tab = log.open()
+  expect rows(tab, "Boluses") == ["1:00:50|1|Too small to resolve|1.000 U|–|–|–|{remark}"]
+  expect tab.texts(css(".summary dd"))[..2] == ["0.0%", "1.950 U of 1.950 U"]
+}
+
+test "a bolus that's too small for the balance has no figure, but counts in the overall error" {
+  tab = DripLog { ..with_bolus("0.2", 4), step: 1000 }.open()
+  expect rows(tab, "Boluses")
+    == ["1:00:50|1|Too small to resolve|0.200 U|–|–|–|The balance could only resolve 0.301 U"]
+  expect tab.texts(css(".summary dd"))[..2] == ["+0.2%", "2.204 U of 2.200 U"]
 }
 
 test "a bolus that waits for another is measured with it" {

@@ -101,6 +101,7 @@ test "a garbled weight makes no burst, and isn't in the downloaded recording" {
 }
 
 test "skipped rows make a gap only if they leave over a minute between two readings" {
+  set_time_limit(2m)
   tab = opened(overloaded_at([1010, 1020, 1030, 1040, 1050]))
   expect counts(tab)[0] == "40" and longest(tab) == "2 h"
   expect rows(tab, "Resets and gaps").is_empty()

@@ -1,6 +1,6 @@
 import test_tabs { css, open_tab, role }
 import ./jam { jam_csv, jam_tab }
-import ./logs { csv_of, steady }
+import ./logs { DripLog, csv_of, steady }
 import ./page { counts, drop_file, press_analyze, rows, tab_with }
 
 with test_tabs
@@ -50,6 +50,16 @@ test "the settings that are given with a file are the ones that are used" {
 
   // The reset of 14 mg is now under the threshold, so it takes 2.805 U from 39 drops of 0.1 U.
   expect tab.is_visible("1.095 U of 2.028 U") and tab.is_visible("of 20 commanded")
+}
+
+test "a file may have tabs in place of commas, and be opened as U-500" {
+  tab = open_tab("/")
+  drop_file(tab, "log.tsv", DripLog { rate: "5" }.csv().replace(",", "\t"))
+  tab.type("The water stands for", "U-500")
+  tab.type("Pulse size (U)", "0.25")
+  press_analyze(tab)
+  expect counts(tab) == ["40", "0", "0"]
+  expect tab.texts(css(".summary dd"))[..2] == ["0.0%", "9.998 U of 10.000 U"]
 }
 
 test "rates may come first, in a file of their own" {

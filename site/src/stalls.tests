@@ -1,9 +1,19 @@
-// Stalls and bursts in a log that has too few readings to resolve every pulse.
+// The stalls and bursts that the page lists.
 import test_tabs { BrowserTab, css }
-import ./logs { csv_of }
+import ./logs { DripLog, csv_of }
 import ./page { counts, rows, tab_with }
+import ./rules/helpers { steady_drops }
 
 with test_tabs
+
+test "a burst repays only the latest stall, even if it's more than that one owes" {
+  tab = DripLog { basal: steady_drops(missed: [3600, 4500]), extra: [4680, 4680] }.open()
+  expect counts(tab) == ["38", "2", "0"] and tab.is_visible("in 2 stalls")
+  expect rows(tab, "Stalls and bursts") == [
+    "1:00:00|1|0.050 U|–|0|–|0.000 U|−0.050 U|",
+    "1:15:00|1|0.050 U|3 min|1|0.100 U|0.100 U|+0.050 U|",
+  ]
+}
 
 // There's a reading every 30 s and a pulse every 72 s. In a stall, pulses 51 to 75 don't come, and
 // pulse 76 brings all 26.

@@ -1,6 +1,7 @@
 import test_tabs { BrowserTab, css, open_tab, wait }
 import ./jam { jam_tab }
-import ./page { corners, drop_file, press_analyze, values }
+import ./logs { DripLog }
+import ./page { corners, counts, drop_file, press_analyze, values }
 
 with test_tabs
 
@@ -87,6 +88,14 @@ test "an error that could be misread comes with a warning" {
   tab.click("Steady pump")
   choose(tab, "Greatest shortfall in 5 min")
   expect tab.texts(css(".caveat"))[0].starts_with("This is about one pulse or less.")
+}
+
+test "a pump that always runs over is told that its greatest shortfall is an excess" {
+  tab = DripLog { weights: [599] }.open()
+  expect counts(tab) == ["40", "0", "0"]
+  expect tab.texts(css(".stretch-card h2")) == ["Greatest shortfall in 1 h"]
+  expect tab.texts(css(".stretch-card dd"))[0] == "+20.0%"
+  expect tab.texts(css(".caveat")) == ["Every window this long ran over, and this one least."]
 }
 
 test "the close-up's doses are counted from the start of the window" {
