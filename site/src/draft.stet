@@ -1,7 +1,7 @@
 // The settings as they're typed, in the units that people use.
-import ./rules/analysis { Settings }
 import ./rules/boluses { Settling }
 import ./rules/commands { Pulsing }
+import ./rules/inputs { Settings }
 import ./rules/units { Strength }
 
 // A rate has six places and evaporation three, so their `units` are the ones that the rules count

@@ -1,7 +1,7 @@
 // The form that says how the pump pulses and how the balance is to be read.
 import widgets/dialog
 import ./draft { Draft, PulseKind }
-import ./rules/analysis { Settings }
+import ./rules/inputs { Settings }
 import ./rules/units { Strength }
 import ./study
 

@@ -1,6 +1,7 @@
 // The recording that's open, and what has been found in it.
-import ./rules/analysis { Analysis, Recording, Settings, analyze }
+import ./rules/analysis { Analysis, analyze }
 import ./rules/funnel { Minutes, Side }
+import ./rules/inputs { Recording, Settings }
 import ./rules/trace { Point }
 import ./rules/units { Seconds }
 import ./rules/windows { Scale }

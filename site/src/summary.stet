@@ -2,6 +2,7 @@
 import ./findings
 import ./rules/analysis { Analysis }
 import ./rules/evaporation { Estimate }
+import ./rules/overall
 import ./rules/pulses
 import ./rules/units { milligram }
 import ./study
@@ -69,7 +70,7 @@ pub view Figure(label: Str, figure: Str, children: view(), ...div) {
 }
 
 view Overall() {
-  live totals = study.found.totals()
+  live totals = overall.of(study.found)
   live error = @totals.error().map(share => words.error(share, :percent)) else "–"
 
   <Figure label="Overall error" figure={@error}>

@@ -1,6 +1,6 @@
 // Lines up a log of weights with the commanded rates and boluses, to make a recording.
-import ../rules/analysis { Recording }
 import ../rules/boluses { Bolus }
+import ../rules/inputs { Recording }
 import ../rules/schedule { Schedule, earliest, last_set }
 import ../rules/units { Dose, Seconds, day }
 import ../rules/weighings { Reading, Weighings }

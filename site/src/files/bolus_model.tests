@@ -2,10 +2,11 @@
 // It takes the pulses' slots, the lag, the breaks and the boluses' timings as they were found, and
 // works out the rest.
 import random
-import ../rules/analysis { Analysis, Settings, analyze }
+import ../rules/analysis { Analysis, analyze }
 import ../rules/boluses { Timing }
 import ../rules/commands { Pulsing }
 import ../rules/funnel
+import ../rules/inputs { Settings }
 import ../rules/pulses { Pulse }
 import ../rules/trace { Point }
 import ./assembly

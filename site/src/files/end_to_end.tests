@@ -2,10 +2,12 @@
 // too.
 import random
 import ../findings
-import ../rules/analysis { Analysis, Refusal, Settings, analyze }
+import ../rules/analysis { Analysis, Refusal, analyze }
 import ../rules/commands { Pulsing }
 import ../rules/deliveries
 import ../rules/funnel { Minutes }
+import ../rules/inputs { Settings }
+import ../rules/overall
 import ../rules/units { Strength }
 import ../rules/windows { Scale }
 import ./assembly
@@ -165,7 +167,7 @@ test "nothing within the limits overflows" (lines: Lines, strength: Strength, is
       continue
     }
 
-    _ = found.totals().error()
+    _ = overall.of(found).error()
     _ = found.estimate?.roughness(strength, found.measure(:percent).slowest_rate)
     for scale in Scale.all {
       _ = reports.of_funnel(found, funnel.usual_rungs(found.trace, found.measure(scale)), scale)
@@ -208,7 +210,7 @@ test "nor does anything with boluses" (
     settling: if is_slow_to_settle { 1800 } else { 10 },
   })
 
-  _ = (found.totals().error(), deliveries.spread(found.deliveries), reports.of_boluses(found))
+  _ = (overall.of(found).error(), deliveries.spread(found.deliveries), reports.of_boluses(found))
   for scale in Scale.all {
     _ = reports.of_funnel(found, funnel.usual_rungs(found.trace, found.measure(scale)), scale)
   }

@@ -1,5 +1,5 @@
-import ../rules/analysis { Recording, Settings, analyze }
-import ../rules/funnel
+import ../rules/analysis { analyze }
+import ../rules/inputs { Recording, Settings }
 import ../samples/samples { Sample }
 import ./assembly
 import ./log

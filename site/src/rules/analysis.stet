@@ -1,5 +1,5 @@
 // Puts the steps together, from a recording and its settings to all that's known about it.
-import ./boluses { Bolus, Queue, Settling, Speed, Timing }
+import ./boluses { Queue, Timing }
 import ./breaks { Limits }
 import ./clocks { Drift }
 import ./commands { Command, Neighbors, Pulsing }
@@ -9,6 +9,8 @@ import ./early
 import ./episodes { Episode }
 import ./evaporation { Estimate }
 import ./funnel { Minutes, Side }
+import ./inputs { Recording, Settings }
+import ./overall
 import ./pulses { Pulse }
 import ./readability
 import ./schedule { Schedule }
@@ -18,9 +20,7 @@ import ./spans
 import ./stops { Stops }
 import ./strays { Stray }
 import ./trace { Correction, Point, Trace, keeps_resets }
-import ./units { Dose, Micrograms, Seconds, Strength, milligram, minute }
-import ./unweighed
-import ./weighings { Weighings }
+import ./units { Dose, Seconds, minute }
 import ./windows { Measure, Scale }
 
 // A week of pulses every five seconds is fewer than this, so more means that a setting is wrong.
@@ -28,20 +28,6 @@ pub const most_pulses = 200_000
 
 // Each goes over the whole record again, and a third seldom finds anything.
 const most_second_looks = 3
-
-// `schedule` has the basal rates, and `boluses` are those that were logged by the last reading.
-pub data Recording { weighings: Weighings, schedule: Schedule, boluses: List<Bolus> = [] }
-
-pub data Settings {
-  pulsing: Pulsing = :fixed_size(50_000),
-  strength: Strength = :u100,
-  // If this is none, evaporation is measured from the recording.
-  evaporation: Micrograms? = none,
-  largest_fall: Size = milligram,
-  bolus_speed: Speed = boluses.usual_speed,
-  settling: Settling = boluses.usual_settling,
-  resets_by_hand: List<Seconds> = [],
-}
 
 // Only this file can make one, so its claims hold for whatever the page shows. `last_digit` is the
 // dose that the last digit of the balance is worth, and `slowest_rate` is none if the basal never
@@ -291,45 +277,6 @@ pub fn Analysis.measure(self, scale: Scale, is_basal_only: Bool = false) -> Meas
   Measure { scale, slowest_rate: @slowest_rate else 0, is_basal_only }
 }
 
-pub data Totals { delivered: Dose = 0, commanded: Dose = 0 }
-
-pub fn Totals.add(edit self, other: Totals) {
-  @delivered += other.delivered
-  @commanded += other.commanded
-}
-
-// The error as a share, or none if nothing was commanded or the share is too large to mean
-// anything.
-pub fn Totals.error(self) -> Int? {
-  share = F64(@delivered - @commanded) / F64(@commanded) * F64(windows.whole)
-  share.round().to_int(low: -1 << 50, high: 1 << 50)
-}
-
-// The doses over the whole record, but for the pulses and boluses that a break may have hidden.
-pub fn Analysis.totals(self) -> Totals {
-  (points, out) = (@trace.points, unweighed.find(self))
-  commanded = points[points.size - 1].commanded - points[0].commanded - out.commanded
-
-  // If every pulse was hidden, what's left is only the start of one that isn't due yet.
-  is_empty = out.commanded > 0 and @pulses.last() is some(last) and commanded < last.size
-  if is_empty { Totals {} } else { Totals { delivered: @weighed() - out.delivered, commanded } }
-}
-
-// All that the balance gained, leaving out the jump across each break.
-fn Analysis.weighed(self) -> Dose {
-  claim result
-    == slots.gained(@trace.points, 0, @trace.points.size - 1)
-      + slots.gained_in_spans(@trace.points, @trace.points.size - 1)
-
-  points = @trace.points
-  var total = 0
-  for i in 1..points.size {
-    if points[i].break_before is none { total += points[i].delivered - points[i - 1].delivered }
-  }
-
-  total
-}
-
 // From a recording to the funnel: no reported window takes in a reset that was marked, in the log
 // or by hand, or a fall over the threshold.
 pub proof fn no_window_spans_a_reset(
@@ -486,7 +433,7 @@ pub proof fn no_drop_is_lost_or_doubled(recording: Recording, settings: Settings
 
   claim if analyze(recording, settings) returns found
       and not found.pulses.is_empty()
-      and found.weighed() returns weighed {
+      and overall.weighed(found.trace) returns weighed {
     (points, count) = (found.trace.points, found.pulses.size)
     (first, last) = (found.pulses[0].slot.first, found.pulses[count - 1].slot.last)
     slots.gained(points, 0, first)

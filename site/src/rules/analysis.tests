@@ -1,3 +1,4 @@
+import ./boluses { Bolus }
 import ./helpers { dripped, pulse_weight, weighed }
 import ./units { one_unit }
 
@@ -19,26 +20,17 @@ test "a typed evaporation takes the place of the measured one" {
   expect analyze(recording, Settings { evaporation: 0 }).correction.evaporation == 0
 }
 
-test "the totals leave out what happened across a break" {
-  recording = recorded([0, 9982, -9982, 0, 9982, 19_964], [(0, 360 * one_unit)])
-  expect analyze(recording, Settings { resets_by_hand: [20] }).totals()
-    == Totals { delivered: 3 * one_unit, commanded: 3 * one_unit }
-}
-
 test "a reset that's marked by hand takes a false burst away" {
   recording = recorded(dripped([pulse_weight, 20 * pulse_weight, pulse_weight]))
   expect analyze(recording, Settings {}).episodes.size == 1
   expect analyze(recording, Settings { resets_by_hand: [360] }).episodes.is_empty()
 }
 
-expect Totals { delivered: 3, commanded: 4 }.error() == some(-250_000)
-expect Totals { delivered: each(0, 3), commanded: 0 }.error() is none
-
 test "a bolus adds to the commanded dose, but not to the slowest rate or the pulses" {
   plain = recorded(List.filled(100, 0))
   found =
     analyze(Recording { ..plain, boluses: [Bolus { time: 100, dose: one_unit }] }, Settings {})
-  expect found.totals().commanded == 275_000 + one_unit
+  expect overall.of(found).commanded == 275_000 + one_unit
   expect found.measure(:percent).slowest_rate == one_unit
   expect found.pulses.map(pulse => pulse.due) == [180, 360, 540, 720, 900]
 }

@@ -1,5 +1,5 @@
-import ./analysis { Recording, Settings }
 import ./helpers { analyzed, dropped, drops, nudged, thousandths }
+import ./inputs { Recording, Settings }
 import ./units { one_unit }
 
 fn basal() -> List<Seconds> { drops(0, 180, 40) }

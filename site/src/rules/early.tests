@@ -1,11 +1,10 @@
 // A bolus whose water comes before its logged time.
 import ../findings
-import ./analysis { Recording }
 import ./boluses { Queue, usual_settling, usual_speed }
 import ./helpers { analyzed, dropped, drops, harmlessly_broken, nudged, tared, thousandths }
+import ./inputs { Recording }
 import ./pulses { tally }
-import ./spans
-import ./units { Dose, Seconds, hour }
+import ./units { hour }
 
 const pulse = 50_000
 

@@ -1,8 +1,9 @@
 // Small recordings for the tests of the rules.
-import ./analysis { Analysis, Recording, Settings, analyze }
+import ./analysis { Analysis, analyze }
 import ./boluses { Bolus }
 import ./breaks { Limits }
 import ./commands { Command }
+import ./inputs { Recording, Settings }
 import ./pulses { Search }
 import ./schedule { Schedule }
 import ./trace { Correction, Trace }

@@ -1,6 +1,7 @@
 // What becomes of the basal pulses, the stalls and the bursts around a bolus.
-import ./analysis { Analysis, Recording, Settings }
+import ./analysis { Analysis }
 import ./helpers { analyzed, dropped, drops, nudged, thousandths }
+import ./inputs { Recording, Settings }
 import ./pulses { Tally, tally }
 import ./units { Seconds, one_unit }
 
@@ -63,6 +64,7 @@ test "a pulse that comes in two parts, one on each side of a short span, is seen
   recording = dropped(basal_without(3600, 3600) + [3592], [(3590, 50_000)])
   found =
     analyzed(nudged(nudged(recording, 200, 3580), 200, 3630), settings: Settings { settling: 10 })
+
   expect found.pulses[19].verdict == :seen
     and found.pulses[19].landed().map(thousandths) == some(40)
 }

@@ -2,9 +2,9 @@
 // own count of the pulses, and shares no arithmetic with the rules that it's used to check.
 import math { tau }
 import random { Rng }
-import ../rules/analysis { Recording }
 import ../rules/boluses { Bolus }
 import ../rules/commands { Pulsing }
+import ../rules/inputs { Recording }
 import ../rules/schedule { Schedule }
 import ../rules/units { Dose, Micrograms, Seconds, hour }
 import ../rules/weighings { Reading, Weighings }

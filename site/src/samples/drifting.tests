@@ -1,7 +1,8 @@
 // A pump whose clock runs steadily fast or slow is judged as if it didn't.
 import random
-import ../rules/analysis { Analysis, Settings }
+import ../rules/analysis { Analysis }
 import ../rules/helpers { analyzed, dropped, drops }
+import ../rules/inputs { Settings }
 import ../rules/pulses { tally }
 import ../rules/units { Dose, Seconds, day, hour }
 import ./bench { Bench }

@@ -1,8 +1,10 @@
 // A pump with nothing wrong is never blamed, however it was weighed.
 import ../files/assembly { Rates, assemble }
 import ../files/log
-import ../rules/analysis { Analysis, Recording, Settings, analyze }
+import ../rules/analysis { Analysis, analyze }
 import ../rules/commands { Pulsing }
+import ../rules/inputs { Recording, Settings }
+import ../rules/overall
 import ../rules/pulses { Tally, tally }
 import ../rules/units { Dose, Micrograms, Seconds, hour, one_unit }
 import ../rules/weighings { Reading, Weighings }
@@ -191,7 +193,7 @@ test "no knock that's over in a minute, or in one reading, adds water or a burst
   expect found.episodes.is_empty()
 
   // The pump gave 2 U, and the rest is the balance's noise.
-  expect found.totals().delivered <= 2 * one_unit + 5000
+  expect overall.of(found).delivered <= 2 * one_unit + 5000
 }
 
 // How far out the balance is in each second of a knock, in thousandths of its peak.
@@ -316,6 +318,6 @@ test "no tares or gaps change the overall error of a pump that's flawless or eve
     meals,
   }
 
-  totals = analyzed(bench, bench.record()).totals()
+  totals = overall.of(analyzed(bench, bench.record()))
   expect (F64(totals.delivered) / F64(totals.commanded)).is_near(gain, 0.005)
 }

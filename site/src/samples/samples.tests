@@ -1,5 +1,6 @@
 // The simulated bench knows what really happened, so these check the whole analysis against it.
-import ../rules/analysis { Analysis, Settings, analyze }
+import ../rules/analysis { Analysis, analyze }
+import ../rules/inputs { Settings }
 import ../rules/pulses { tally }
 
 fn analyzed(bench: Bench) -> Analysis {

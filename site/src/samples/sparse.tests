@@ -1,6 +1,7 @@
 // What's held back and let go is measured, however few readings there are to a pulse.
-import ../rules/analysis { Analysis, Recording, Settings, analyze }
+import ../rules/analysis { Analysis, analyze }
 import ../rules/helpers
+import ../rules/inputs { Recording, Settings }
 import ../rules/schedule { Schedule }
 import ../rules/units { Seconds, hour }
 import ../rules/weighings { Reading, Weighings }

@@ -1,12 +1,26 @@
-import ./analysis { Recording }
 import ./boluses { Bolus }
 import ./helpers { analyzed, dropped, drops, gapped, nudged, tared, thousandths }
-import ./units { Dose, hour, one_unit }
+import ./inputs { Recording, Settings }
+import ./schedule { Schedule }
+import ./units { hour, one_unit }
 import ./weighings { Reading, Weighings }
+
+expect Totals { delivered: 3, commanded: 4 }.error() == some(-250_000)
+expect Totals { delivered: each(0, 3), commanded: 0 }.error() is none
+
+test "the totals leave out what happened across a break" {
+  recording = Recording {
+    weighings: helpers.weighed([0, 9982, -9982, 0, 9982, 19_964]),
+    schedule: Schedule.of([(0, 360 * one_unit)]),
+  }
+
+  expect of(analyzed(recording, settings: Settings { resets_by_hand: [20] }))
+    == Totals { delivered: 3 * one_unit, commanded: 3 * one_unit }
+}
 
 // The two doses of the overall error, in thousandths.
 fn doses(recording: Recording) -> (Int, Int) {
-  totals = analyzed(recording).totals()
+  totals = of(analyzed(recording))
   (thousandths(totals.delivered), thousandths(totals.commanded))
 }
 
@@ -61,7 +75,7 @@ test "a burst beside a tare still counts" {
 
 test "there's no overall error if every pulse was hidden" {
   recording = dropped(drops(0, 2000, 3), [], rates: [(0, 90_000)])
-  expect analyzed(tared(tared(tared(recording, 2000), 4000), 6000)).totals().error() is none
+  expect of(analyzed(tared(tared(tared(recording, 2000), 4000), 6000))).error() is none
 }
 
 test "a bolus that a tare cuts is left out, with the pulse in its span" {
@@ -120,8 +134,8 @@ test "just the pulses whose drops were in a break are left out, whatever any of 
   breaks = found.trace.interruptions()
   unseen = landings.count(time => breaks.any(it => it.from < time <= it.to))
   last = found.trace.points[found.trace.points.size - 1]
-  expect found.totals().commanded == recording.schedule.commanded_by(last.time) - 50_000 * unseen
-  expect found.totals().delivered == slots.gain(found.trace.points, 0, found.trace.points.size - 1)
+  expect of(found).commanded == recording.schedule.commanded_by(last.time) - 50_000 * unseen
+  expect of(found).delivered == slots.gain(found.trace.points, 0, found.trace.points.size - 1)
 }
 
 fn rounded(recording: Recording, step: Int) -> Recording {

@@ -1,6 +1,6 @@
-// What the overall error leaves out: each pulse and bolus of which a break may have hidden some.
-// Its water goes with its dose, so that it counts neither against the pump nor for it.
-import ./analysis { Analysis, Totals }
+// The overall error. It leaves out each pulse and bolus of which a break may have hidden some. That
+// one's water goes with its dose, so that it counts neither against the pump nor for it.
+import ./analysis { Analysis }
 import ./deliveries { Delivery }
 import ./median
 import ./pulses { Pulse, clearance, is_crowded }
@@ -8,12 +8,56 @@ import ./slots
 import ./spans { BolusSpan }
 import ./trace { Trace }
 import ./units { Dose, Seconds, minute }
+import ./windows
 
 // A drop may take this long to show, on either side of its steepest rise.
 const longest_drop: Seconds = 10
 
-// `delivered` is what the balance did show of them.
-pub fn find(found: Analysis) -> Totals {
+pub data Totals { delivered: Dose = 0, commanded: Dose = 0 }
+
+fn Totals.add(edit self, other: Totals) {
+  @delivered += other.delivered
+  @commanded += other.commanded
+}
+
+// The error as a share, or none if nothing was commanded or the share is too large to mean
+// anything.
+pub fn Totals.error(self) -> Int? {
+  share = F64(@delivered - @commanded) / F64(@commanded) * F64(windows.whole)
+  share.round().to_int(low: -1 << 50, high: 1 << 50)
+}
+
+// The doses over the whole record, but for the pulses and boluses that a break may have hidden.
+pub fn of(found: Analysis) -> Totals {
+  (points, out) = (found.trace.points, left_out(found))
+  commanded = points[points.size - 1].commanded - points[0].commanded - out.commanded
+
+  // If every pulse was hidden, what's left is only the start of one that isn't due yet.
+  is_empty = out.commanded > 0 and found.pulses.last() is some(last) and commanded < last.size
+  if is_empty {
+    Totals {}
+  } else {
+    Totals { delivered: weighed(found.trace) - out.delivered, commanded }
+  }
+}
+
+// All that the balance gained, leaving out the jump across each break.
+pub fn weighed(trace: Trace) -> Dose {
+  claim result
+    == slots.gained(trace.points, 0, trace.points.size - 1)
+      + slots.gained_in_spans(trace.points, trace.points.size - 1)
+
+  points = trace.points
+  var total = 0
+  for i in 1..points.size {
+    if points[i].break_before is none { total += points[i].delivered - points[i - 1].delivered }
+  }
+
+  total
+}
+
+// The doses of the pulses and boluses that are left out, beside what the balance did show of them.
+fn left_out(found: Analysis) -> Totals {
   if found.trace.points[found.trace.points.size - 1].run_start == 0 { return Totals {} }
   var out = Totals {}, excused = List<BolusSpan>()
   for row in found.deliveries {
