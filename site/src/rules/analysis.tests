@@ -1,6 +1,7 @@
 import ./boluses { Bolus }
 import ./helpers { dripped, pulse_weight, weighed }
 import ./units { one_unit }
+import ./overall
 
 fn recorded(weights: [Int], rates: [(Seconds, Dose)] = [(0, one_unit)]) -> Recording {
   Recording { weighings: weighed(weights), schedule: Schedule.of(rates) }
