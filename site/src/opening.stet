@@ -6,7 +6,7 @@ import ./draft { Draft, Rate }
 import ./files/assembly { Rates }
 import ./files/log { Problem }
 import ./files/picks { Picks }
-import ./rules/analysis { Refusal }
+import ./rules/passes { Refusal }
 import ./settings { SettingsFields }
 import ./study
 

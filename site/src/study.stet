@@ -1,7 +1,8 @@
 // The recording that's open, and what has been found in it.
-import ./rules/analysis { Analysis, analyze }
+import ./rules/analysis { Analysis }
 import ./rules/funnel { Minutes, Side }
 import ./rules/inputs { Recording, Settings }
+import ./rules/passes { analyze }
 import ./rules/trace { Point }
 import ./rules/units { Seconds }
 import ./rules/windows { Scale }

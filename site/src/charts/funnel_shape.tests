@@ -1,7 +1,7 @@
 import ../files/assembly
 import ../files/log
-import ../rules/analysis { analyze }
 import ../rules/inputs { Settings }
+import ../rules/passes { analyze }
 import ../rules/units { Strength }
 
 data Step { seconds: u8, weight: i32, shift: u8, rate: u32?, is_reset: Bool }

@@ -2,11 +2,12 @@
 // It takes the pulses' slots, the lag, the breaks and the boluses' timings as they were found, and
 // works out the rest.
 import random
-import ../rules/analysis { Analysis, analyze }
+import ../rules/analysis { Analysis }
 import ../rules/boluses { Timing }
 import ../rules/commands { Pulsing }
 import ../rules/funnel
 import ../rules/inputs { Settings }
+import ../rules/passes { analyze }
 import ../rules/pulses { Pulse }
 import ../rules/trace { Point }
 import ./assembly

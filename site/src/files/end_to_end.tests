@@ -2,12 +2,13 @@
 // too.
 import random
 import ../findings
-import ../rules/analysis { Analysis, Refusal, analyze }
+import ../rules/analysis { Analysis }
 import ../rules/commands { Pulsing }
 import ../rules/deliveries
 import ../rules/funnel { Minutes }
 import ../rules/inputs { Settings }
 import ../rules/overall
+import ../rules/passes { Refusal, analyze }
 import ../rules/units { Strength }
 import ../rules/windows { Scale }
 import ./assembly

@@ -1,5 +1,5 @@
-import ../rules/analysis { analyze }
 import ../rules/inputs { Recording, Settings }
+import ../rules/passes { analyze }
 import ../samples/samples { Sample }
 import ./assembly
 import ./log

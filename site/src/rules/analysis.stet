@@ -1,11 +1,9 @@
-// Puts the steps together, from a recording and its settings to all that's known about it.
+// All that's known about a recording, and the one pass over it that finds that.
 import ./boluses { Queue, Timing }
 import ./breaks { Limits }
 import ./clocks { Drift }
-import ./commands { Command, Neighbors, Pulsing }
+import ./commands { Command, Neighbors }
 import ./deliveries { Delivery }
-import ./drifts
-import ./early
 import ./episodes { Episode }
 import ./evaporation { Estimate }
 import ./inputs { Recording, Settings }
@@ -19,12 +17,6 @@ import ./strays { Stray }
 import ./trace { Correction, Trace, keeps_resets }
 import ./units { Dose, Seconds, minute }
 import ./windows { Measure, Scale }
-
-// A week of pulses every five seconds is fewer than this, so more means that a setting is wrong.
-pub const most_pulses = 200_000
-
-// Each goes over the whole record again, and a third seldom finds anything.
-const most_second_looks = 3
 
 // Only this file can make one, so its claims hold for whatever the page shows. `last_digit` is the
 // dose that the last digit of the balance is worth, and `slowest_rate` is none if the basal never
@@ -50,93 +42,13 @@ pub type Analysis {
   pub readonly last_digit: Dose,
 }
 
-pub table Refusal | message: Str {
-  too_short       | "The recording needs at least two readings."
-  never_ran       | "The pump was never told to run while the balance was being read."
-  too_many_pulses | "That would be over 200,000 pulses. Check the rates and the size of a pulse."
-}
-
-pub fn analyze(recording: Recording, settings: Settings) -> Analysis {
-  // A recording is accepted unless there's one of these reasons, and the reason given is true.
-  spec duration = recording.weighings.duration()
-  spec is_short = recording.weighings.readings.size < 2
-  spec ran = recording.schedule.runs_before(duration)
-  spec has_bolus = not is_short
-    and Queue.of(recording.boluses, settings.bolus_speed, settings.settling)
-      .lasts_past(recording.weighings.readings[0].time)
-  spec has_too_many =
-    ran and commands.room_for(recording.schedule, settings.pulsing, duration) > 200_000
-  claim succeeds == (not is_short and (ran or has_bolus) and not has_too_many)
-  claim if fails :too_short { is_short }
-  claim if fails :never_ran { not ran and not has_bolus }
-  claim if fails :too_many_pulses { has_too_many }
-
-  claim if succeeds { is_true(result, recording, settings) }
-
-  (weighings, schedule) = (recording.weighings, recording.schedule)
-  if weighings.readings.size < 2 { fail Refusal.too_short }
-  end = Size(weighings.duration())
-  queue = Queue.of(recording.boluses, settings.bolus_speed, settings.settling)
-  slowest_rate = schedule.slowest_rate(end)
-  if slowest_rate is none and not queue.lasts_past(weighings.readings[0].time) {
-    fail Refusal.never_ran
-  }
-
-  if slowest_rate is not none and commands.most(schedule, settings.pulsing, end) > most_pulses {
-    fail Refusal.too_many_pulses
-  }
-
-  var found = survey_with_drift(recording, settings)
-
-  // It takes the pulses and the boluses' figures to show which boluses came early. Measuring one
-  // from earlier can uncover another, whose lack a pulse had made up for.
-  for _ in 0..most_second_looks {
-    invariant is_true(found, recording, settings)
-
-    timings = early.timings(found, settings.pulsing)
-    if timings == found.queue.turns.map(turn => turn.timing) { break }
-    found = survey(recording, settings, found.drift, timings)
-  }
-
-  found
-}
-
-// A drift is looked for only if there's a stall or a burst. It mustn't add to them, and unless it's
-// sure, it has to take some away.
-fn survey_with_drift(recording: Recording, settings: Settings) -> Analysis {
-  require recording.weighings.readings.size > 1
-  claim is_true(result, recording, settings)
-
-  plain = survey(recording, settings, Drift {}, [])
-  if plain.episodes.is_empty() { return plain }
-  guesses = drifts.guesses(plain.pulses, recording.weighings.usual_interval())
-  guess = (if guesses.size > 1 {
-    guesses.min_by(it => plain.faults_with(it.drift, settings.pulsing))
-  } else {
-    guesses.first()
-  }) else return plain
-
-  if guess.drift.slowness == 0 { return plain }
-  drifted = survey(recording, settings, guess.drift, [])
-  saved = plain.episodes.size - drifted.episodes.size
-  if saved > 0 or (saved == 0 and guess.is_sure) { drifted } else { plain }
-}
-
-// How many pulses would be missed or bursts with this drift.
-fn Analysis.faults_with(self, drift: Drift, pulsing: Pulsing) -> Int {
-  end = Size(@trace.duration())
-  (expected, outside) =
-    drift.moved(commands.list(@schedule, pulsing, end), commands.neighbors(@schedule, pulsing, end))
-  pulses.find(
-    @trace,
-    expected,
-    @last_digit,
-    outside: outside,
-    stops: Stops.of(@schedule, drift: drift),
-  ).pulses.count(it => it.verdict == :missed or it.burst() is not none)
-}
-
-fn survey(recording: Recording, settings: Settings, drift: Drift, timings: [Timing]) -> Analysis {
+// `timings` says which boluses came early. It takes passes.stet to find those, and the drift.
+pub fn survey(
+  recording: Recording,
+  settings: Settings,
+  drift: Drift,
+  timings: [Timing],
+) -> Analysis {
   require recording.weighings.readings.size > 1
   claim is_true(result, recording, settings)
 
@@ -199,7 +111,7 @@ fn survey(recording: Recording, settings: Settings, drift: Drift, timings: [Timi
   }
 }
 
-spec fn is_true(found: Analysis, recording: Recording, settings: Settings) -> Bool {
+pub spec fn is_true(found: Analysis, recording: Recording, settings: Settings) -> Bool {
   points = found.trace.points
   has_true_points(found, recording, settings)
     and has_true_pulses(found, recording, settings)

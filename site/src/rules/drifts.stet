@@ -1,7 +1,11 @@
-// Estimates how the pump's clock drifts, from when its drops landed.
+// Estimates how the pump's clock drifts from when its drops landed, and whether to allow for it.
 import math { tau }
+import ./analysis { Analysis, is_true, survey }
 import ./clocks { Drift, billion, most_slowness }
+import ./commands { Pulsing }
+import ./inputs { Recording, Settings }
 import ./pulses { Pulse }
+import ./stops { Stops }
 import ./units { Seconds }
 
 const fewest_drops = 10
@@ -22,12 +26,49 @@ data Landing { time: Seconds, spacing: Seconds }
 data Rhythm { drops: List<Landing>, dues: List<F64>, beat: F64 }
 
 // It `is_sure` if it's more than the wait for a reading could fake.
-pub data Guess { drift: Drift = Drift {}, is_sure: Bool = false }
+data Guess { drift: Drift = Drift {}, is_sure: Bool = false }
+
+// A drift is looked for only if there's a stall or a burst. It mustn't add to them, and unless it's
+// sure, it has to take some away.
+pub fn best_survey(recording: Recording, settings: Settings) -> Analysis {
+  require recording.weighings.readings.size > 1
+  claim is_true(result, recording, settings)
+
+  plain = survey(recording, settings, Drift {}, [])
+  if plain.episodes.is_empty() { return plain }
+  found = guesses(plain.pulses, recording.weighings.usual_interval())
+  guess = (if found.size > 1 {
+    found.min_by(it => faults_with(plain, it.drift, settings.pulsing))
+  } else {
+    found.first()
+  }) else return plain
+
+  if guess.drift.slowness == 0 { return plain }
+  drifted = survey(recording, settings, guess.drift, [])
+  saved = plain.episodes.size - drifted.episodes.size
+  if saved > 0 or (saved == 0 and guess.is_sure) { drifted } else { plain }
+}
+
+// How many pulses would be missed or bursts with this drift.
+fn faults_with(plain: Analysis, drift: Drift, pulsing: Pulsing) -> Int {
+  end = Size(plain.trace.duration())
+  (expected, outside) = drift.moved(
+    commands.list(plain.schedule, pulsing, end),
+    commands.neighbors(plain.schedule, pulsing, end),
+  )
+  pulses.find(
+    plain.trace,
+    expected,
+    plain.last_digit,
+    outside: outside,
+    stops: Stops.of(plain.schedule, drift: drift),
+  ).pulses.count(it => it.verdict == :missed or it.burst() is not none)
+}
 
 // The drifts that keep the drops in step, best first. There can be several if the pump stopped for
 // most of the record. `pulses` were judged with no drift, so their drops are real but may be other
 // pulses'. `interval` is the usual time between readings.
-pub fn guesses(pulses: [Pulse], interval: Seconds) -> List<Guess> {
+fn guesses(pulses: [Pulse], interval: Seconds) -> List<Guess> {
   drops = sample(pulses, interval)
   if drops.size < fewest_drops { return [] }
 

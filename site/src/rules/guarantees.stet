@@ -1,10 +1,11 @@
 // What holds of every analysis, from the recording to what the page reports.
-import ./analysis { analyze, has_true_points }
+import ./analysis { has_true_points }
 import ./boluses
 import ./breaks
 import ./funnel { Minutes, Side }
 import ./inputs { Recording, Settings }
 import ./overall
+import ./passes { analyze }
 import ./pulses
 import ./schedule
 import ./slots

@@ -1,9 +1,10 @@
 // Small recordings for the tests of the rules.
-import ./analysis { Analysis, analyze }
+import ./analysis { Analysis }
 import ./boluses { Bolus }
 import ./breaks { Limits }
 import ./commands { Command }
 import ./inputs { Recording, Settings }
+import ./passes { analyze }
 import ./pulses { Search }
 import ./schedule { Schedule }
 import ./trace { Correction, Trace }

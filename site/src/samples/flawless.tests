@@ -1,10 +1,11 @@
 // A pump with nothing wrong is never blamed, however it was weighed.
 import ../files/assembly { Rates, assemble }
 import ../files/log
-import ../rules/analysis { Analysis, analyze }
+import ../rules/analysis { Analysis }
 import ../rules/commands { Pulsing }
 import ../rules/inputs { Recording, Settings }
 import ../rules/overall
+import ../rules/passes { analyze }
 import ../rules/pulses { Tally, tally }
 import ../rules/units { Dose, Micrograms, Seconds, hour, one_unit }
 import ../rules/weighings { Reading, Weighings }

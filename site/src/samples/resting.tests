@@ -1,7 +1,8 @@
 // Water that lands during a long stop is its own burst, and never a later pulse.
-import ../rules/analysis { Analysis, analyze }
+import ../rules/analysis { Analysis }
 import ../rules/commands { Pulsing }
 import ../rules/inputs { Recording, Settings }
+import ../rules/passes { analyze }
 import ../rules/pulses { Verdict }
 import ../rules/schedule { Schedule }
 import ../rules/units { Seconds, hour, one_unit }

@@ -1,6 +1,7 @@
 // The simulated bench knows what really happened, so these check the whole analysis against it.
-import ../rules/analysis { Analysis, analyze }
+import ../rules/analysis { Analysis }
 import ../rules/inputs { Settings }
+import ../rules/passes { analyze }
 import ../rules/pulses { tally }
 
 fn analyzed(bench: Bench) -> Analysis {

@@ -1,7 +1,8 @@
 // What's held back and let go is measured, however few readings there are to a pulse.
-import ../rules/analysis { Analysis, analyze }
+import ../rules/analysis { Analysis }
 import ../rules/helpers
 import ../rules/inputs { Recording, Settings }
+import ../rules/passes { analyze }
 import ../rules/schedule { Schedule }
 import ../rules/units { Seconds, hour }
 import ../rules/weighings { Reading, Weighings }

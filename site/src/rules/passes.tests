@@ -1,7 +1,8 @@
 import ./boluses { Bolus }
 import ./helpers { dripped, pulse_weight, weighed }
-import ./units { one_unit }
 import ./overall
+import ./schedule { Schedule }
+import ./units { Dose, Seconds, one_unit }
 
 fn recorded(weights: [Int], rates: [(Seconds, Dose)] = [(0, one_unit)]) -> Recording {
   Recording { weighings: weighed(weights), schedule: Schedule.of(rates) }
