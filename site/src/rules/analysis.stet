@@ -1,21 +1,21 @@
 // All that's known about a recording, and the one pass over it that finds that.
+import ./balance { Balance }
 import ./boluses { Queue, Timing }
 import ./breaks { Limits }
 import ./clocks { Drift }
-import ./commands { Command, Neighbors }
+import ./commands
 import ./deliveries { Delivery }
 import ./episodes { Episode }
 import ./evaporation { Estimate }
+import ./groundwork { Groundwork, Timetable, are_set_by }
 import ./inputs { Recording, Settings }
 import ./pulses { Pulse }
-import ./readability
 import ./schedule { Schedule }
 import ./signs { Sign }
 import ./spans
-import ./stops { Stops }
 import ./strays { Stray }
 import ./trace { Correction, Trace, keeps_resets }
-import ./units { Dose, Seconds, minute }
+import ./units { Dose, Seconds }
 import ./windows { Measure, Scale }
 
 // Only this file can make one, so its claims hold for whatever the page shows. `last_digit` is the
@@ -34,26 +34,18 @@ pub type Analysis {
   pub readonly drift: Drift,
   pub readonly lag: Seconds,
   pub readonly slowest_rate: Dose?,
-  expected: List<Command>,
-  pub readonly outside: Neighbors,
-  pub readonly stops: Stops,
+  pub readonly timetable: Timetable,
   signs: List<Sign>,
   pub readonly limits: Limits,
   pub readonly last_digit: Dose,
 }
 
-// `timings` says which boluses came early. It takes passes.stet to find those, and the drift.
-pub fn survey(
-  recording: Recording,
-  settings: Settings,
-  drift: Drift,
-  timings: [Timing],
-) -> Analysis {
-  require recording.weighings.readings.size > 1
-  claim is_true(result, recording, settings)
+// `timings` says which boluses came early. It takes the other passes to find those, and the drift.
+pub fn survey(ground: Groundwork, drift: Drift, timings: [Timing]) -> Analysis {
+  claim is_true(result, ground.recording, ground.settings)
 
-  (weighings, schedule) = (recording.weighings, recording.schedule)
-  end = Size(weighings.duration())
+  (recording, settings, last_digit) = (ground.recording, ground.settings, ground.last_digit)
+  schedule = recording.schedule
   queue = Queue.of(
     recording.boluses,
     settings.bolus_speed,
@@ -61,26 +53,15 @@ pub fn survey(
     timings: timings,
     drift: drift,
   )
-  limits = Limits {
-    largest_fall: settings.largest_fall,
-    longest_gap: max(3 * weighings.usual_interval(), minute),
-    by_hand: settings.resets_by_hand,
-  }
-
-  estimate = evaporation.estimate(weighings, schedule, limits, queue: queue)
+  estimate = evaporation.estimate(ground.balance, schedule, queue: queue)
   correction = Correction {
     evaporation: settings.evaporation else estimate?.rate else 0,
     strength: settings.strength,
   }
 
-  trace = Trace(weighings, schedule, correction, limits, queue: queue)
-  last_digit = settings.strength.dose_of(readability.of(weighings, limits))
-  (expected, outside) = drift.moved(
-    commands.list(schedule, settings.pulsing, end),
-    commands.neighbors(schedule, settings.pulsing, end),
-  )
-  stops = Stops.of(schedule, drift: drift)
-  search = pulses.find(trace, expected, last_digit, outside: outside, stops: stops)
+  trace = Trace(ground.balance, schedule, correction, queue: queue)
+  timetable = ground.timetable(drift)
+  search = timetable.search(trace, last_digit)
   in_stops = strays.find(trace, search, last_digit)
   shown = signs.of(search.pulses, in_stops, trace.points)
   Analysis {
@@ -93,9 +74,7 @@ pub fn survey(
       last_digit,
     ),
     signs: shown,
-    expected,
-    outside,
-    stops,
+    timetable,
     drift,
     trace,
     schedule,
@@ -104,10 +83,10 @@ pub fn survey(
     estimate,
     pulses: search.pulses,
     strays: in_stops,
-    limits,
+    limits: ground.balance.limits,
     last_digit,
     lag: search.lag,
-    slowest_rate: schedule.slowest_rate(end),
+    slowest_rate: schedule.slowest_rate(Size(recording.weighings.duration())),
   }
 }
 
@@ -139,12 +118,10 @@ pub spec fn has_true_points(found: Analysis, recording: Recording, settings: Set
       some(rate) => schedule.is_slowest(rate, weighings.duration())
       none => not schedule.runs_before(weighings.duration())
     }
-    and found.limits.largest_fall == settings.largest_fall
-    and found.limits.by_hand == settings.resets_by_hand
-    and found.limits.longest_gap == max(3 * weighings.usual_interval(), 60)
+    and are_set_by(found.limits, recording, settings)
     and found.correction.strength == settings.strength
     and found.estimate
-      == evaporation.estimate(weighings, schedule, found.limits, queue: found.queue)
+      == evaporation.estimate(Balance.of(weighings, found.limits), schedule, queue: found.queue)
     and found.correction.evaporation == (settings.evaporation else found.estimate?.rate else 0)
 }
 
@@ -153,18 +130,19 @@ spec fn has_true_pulses(found: Analysis, recording: Recording, settings: Setting
   end = Size.of(recording.weighings.duration()) else return false
   commanded = commands.list(recording.schedule, settings.pulsing, end)
   outside = commands.neighbors(recording.schedule, settings.pulsing, end)
+  timetable = found.timetable
   commands.are_commanded(commanded, recording.schedule, settings.pulsing, end)
     and settings.strength.is_dose_of(
       found.last_digit,
-      readability.of(recording.weighings, found.limits),
+      Balance.of(recording.weighings, found.limits).step,
     )
-    and found.drift.moves(commanded, outside, found.expected, found.outside)
+    and found.drift.moves(commanded, outside, timetable.commands, timetable.outside)
     and pulses.are_judged(
-      found.pulses, found.expected, found.outside, found.stops, found.trace.points,
+      found.pulses, timetable.commands, timetable.outside, timetable.stops, found.trace.points,
       found.last_digit, found.lag,
     )
-    and found.stops.are_of(recording.schedule, found.drift)
-    and pulses.are_unprimed(found.pulses, found.stops, found.trace.points)
+    and timetable.stops.are_of(recording.schedule, found.drift)
+    and pulses.are_unprimed(found.pulses, timetable.stops, found.trace.points)
     and pulses.are_apart(found.pulses, found.trace.points)
     and pulses.is_within_reach(found.lag, found.pulses)
 }

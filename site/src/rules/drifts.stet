@@ -2,10 +2,8 @@
 import math { tau }
 import ./analysis { Analysis, is_true, survey }
 import ./clocks { Drift, billion, most_slowness }
-import ./commands { Pulsing }
-import ./inputs { Recording, Settings }
+import ./groundwork { Groundwork }
 import ./pulses { Pulse }
-import ./stops { Stops }
 import ./units { Seconds }
 
 const fewest_drops = 10
@@ -28,41 +26,28 @@ data Rhythm { drops: List<Landing>, dues: List<F64>, beat: F64 }
 // It `is_sure` if it's more than the wait for a reading could fake.
 data Guess { drift: Drift = Drift {}, is_sure: Bool = false }
 
-// A drift is looked for only if there's a stall or a burst. It mustn't add to them, and unless it's
-// sure, it has to take some away.
-pub fn best_survey(recording: Recording, settings: Settings) -> Analysis {
-  require recording.weighings.readings.size > 1
-  claim is_true(result, recording, settings)
+// A pass with the drift that fits, or with none. One is looked for only if there's a stall or a
+// burst. It mustn't add to them, and unless it's sure, it has to take some away.
+pub fn best_survey(ground: Groundwork) -> Analysis {
+  claim is_true(result, ground.recording, ground.settings)
 
-  plain = survey(recording, settings, Drift {}, [])
+  plain = survey(ground, Drift {}, [])
   if plain.episodes.is_empty() { return plain }
-  found = guesses(plain.pulses, recording.weighings.usual_interval())
-  guess = (if found.size > 1 {
-    found.min_by(it => faults_with(plain, it.drift, settings.pulsing))
-  } else {
-    found.first()
-  }) else return plain
-
+  guess = best_guess(ground, plain) else return plain
   if guess.drift.slowness == 0 { return plain }
-  drifted = survey(recording, settings, guess.drift, [])
+  drifted = survey(ground, guess.drift, [])
   saved = plain.episodes.size - drifted.episodes.size
   if saved > 0 or (saved == 0 and guess.is_sure) { drifted } else { plain }
 }
 
-// How many pulses would be missed or bursts with this drift.
-fn faults_with(plain: Analysis, drift: Drift, pulsing: Pulsing) -> Int {
-  end = Size(plain.trace.duration())
-  (expected, outside) = drift.moved(
-    commands.list(plain.schedule, pulsing, end),
-    commands.neighbors(plain.schedule, pulsing, end),
-  )
-  pulses.find(
-    plain.trace,
-    expected,
-    plain.last_digit,
-    outside: outside,
-    stops: Stops.of(plain.schedule, drift: drift),
-  ).pulses.count(it => it.verdict == :missed or it.burst() is not none)
+// Of several, it's the one that would leave the fewest missed pulses and bursts.
+fn best_guess(ground: Groundwork, plain: Analysis) -> Guess? {
+  all = guesses(plain.pulses, ground.interval)
+  if all.size < 2 { return all.first() }
+  all.min_by(guess => {
+    search = ground.timetable(guess.drift).search(plain.trace, ground.last_digit)
+    search.pulses.count(it => it.verdict == :missed or it.burst() is not none)
+  })
 }
 
 // The drifts that keep the drops in step, best first. There can be several if the pump stopped for

@@ -114,7 +114,8 @@ fn least_spare(before: Slot, found: Analysis, pulsing: Pulsing) -> Dose {
   basal = found.schedule.commanded_by(before.to) - found.schedule.commanded_by(before.to - lead)
 
   // A pulse that's due just before the record isn't listed, but its drop isn't spare.
-  has_unlisted = found.outside.before is some(due) and due + found.lag > max(before.from, 0)
+  has_unlisted =
+    found.timetable.outside.before is some(due) and due + found.lag > max(before.from, 0)
   max(size, basal) / 2 + if has_unlisted { size } else { 0 }
 }
 

@@ -1,8 +1,8 @@
 // Measures evaporation from the stretches in which the pump was stopped.
+import ./balance { Balance }
 import ./boluses { Queue }
 import ./breaks { Limits, is_broken }
 import ./median
-import ./readability
 import ./schedule { Schedule }
 import ./shifts
 import ./units { Dose, Micrograms, Seconds, Strength, hour, milligram, minute }
@@ -33,21 +33,16 @@ pub fn Estimate.roughness(self, strength: Strength, slowest_rate: Dose) -> Int? 
 }
 
 // Fits one slope to all the quiet stretches by least squares, or returns none if there are none.
-pub fn estimate(
-  weighings: Weighings,
-  schedule: Schedule,
-  limits: Limits,
-  queue: Queue = Queue(),
-) -> Estimate? {
+pub fn estimate(balance: Balance, schedule: Schedule, queue: Queue = Queue()) -> Estimate? {
   // A stopped pump that leaks mustn't have its leak subtracted as "negative evaporation".
   claim if result is some(found) { found.rate >= 0 }
 
   claim if result is some(found) {
-    found.step == readability.of(weighings, limits) and 600 <= found.longest <= found.seconds
+    found.step == balance.step and 600 <= found.longest <= found.seconds
   }
 
-  step = readability.of(weighings, limits)
-  stretches = quiet_stretches(weighings, schedule, queue, limits, step)
+  weighings = balance.weighings
+  stretches = quiet_stretches(balance, schedule, queue)
   if stretches.is_empty() { return none }
   var covariance = 0.0, variance = 0.0, seconds = 0, longest = 0
   for (first, last) in stretches {
@@ -66,32 +61,24 @@ pub fn estimate(
 
   rate = (-covariance / variance * F64(hour)).round().to_int_clamped()
   if rate > fastest { return none }
-  Estimate { rate: max(rate, 0), seconds, longest, step }
+  Estimate { rate: max(rate, 0), seconds, longest, step: balance.step }
 }
 
 // The first and last index of each stretch with no pumping, no break, no jump and no shift.
-fn quiet_stretches(
-  weighings: Weighings,
-  schedule: Schedule,
-  queue: Queue,
-  limits: Limits,
-  step: Micrograms,
-) -> List<(Int, Int)> {
+fn quiet_stretches(balance: Balance, schedule: Schedule, queue: Queue) -> List<(Int, Int)> {
   // Neither a reset nor the pump's own water is ever taken for evaporation.
   claim every stretch in result {
     (first, last) = stretch
-    0 <= first < last < weighings.readings.size
-      and weighings.readings[last].time - weighings.readings[first].time >= 600
-      and every i in first + 1..last + 1 {
-        is_at_rest(weighings.readings, i, schedule, queue, limits)
-      }
+    all = balance.weighings.readings
+    0 <= first < last < all.size
+      and all[last].time - all[first].time >= 600
+      and every i in first + 1..last + 1 { is_at_rest(all, i, schedule, queue, balance.limits) }
   }
 
-  readings = weighings.readings
-  broken = breaks.find(weighings, limits)
+  (readings, step) = (balance.weighings.readings, balance.step)
   is_idle = List.filled_by(readings.size, i => {
     i > 0
-      and broken[i] is none
+      and balance.breaks[i] is none
       and is_stopped(schedule, readings[i - 1], readings[i])
       and not queue.is_busy(
         readings[i - 1].time,
@@ -100,7 +87,7 @@ fn quiet_stretches(
       )
   })
 
-  jump = smallest_jump(weighings, is_idle, step)
+  jump = smallest_jump(balance.weighings, is_idle, step)
   is_quiet = List.filled_by(readings.size, i => {
     is_idle[i] and (readings[i].weight - readings[i - 1].weight).abs() < jump
   })

@@ -4,7 +4,7 @@ import ./helpers { usual_limits, weighed }
 import ./units { one_unit }
 
 fn estimated(weights: [Int], rates: [(Seconds, Int)]) -> Estimate? {
-  estimate(weighed(weights), Schedule.of(rates), usual_limits)
+  estimate(Balance.of(weighed(weights), usual_limits), Schedule.of(rates))
 }
 
 test "only the time before the pump starts, and after it has settled, is used" {
@@ -64,12 +64,13 @@ test "nor is a bolus's span used, or the five minutes after it" {
   (settling, resumes) = each((120, 1550), (600, 1850))
   weights = List.filled_by(361, i => -3 * i + 10 * (i - 120).clamp(0, resumes / 10 - 120))
   queue = Queue.of([Bolus { time: 1205, dose: one_unit }], 1_500_000, settling)
-  expect estimate(weighed(weights), Schedule(), usual_limits, queue: queue) == some(Estimate {
-    rate: 1080,
-    seconds: 1200 + 3600 - resumes,
-    longest: 3600 - resumes,
-    step: 1,
-  })
+  expect estimate(Balance.of(weighed(weights), usual_limits), Schedule(), queue: queue)
+    == some(Estimate {
+      rate: 1080,
+      seconds: 1200 + 3600 - resumes,
+      longest: 3600 - resumes,
+      step: 1,
+    })
 }
 
 // A drop lands at `time`, and takes `length` to show.
@@ -93,7 +94,7 @@ fn Rest.estimated(self, drops: [Drop]) -> Estimate? {
     weights.push((weight / F64(@step)).round().to_int_clamped() * @step)
   }
 
-  estimate(weighed(weights, interval: @interval), Schedule(), usual_limits)
+  estimate(Balance.of(weighed(weights, interval: @interval), usual_limits), Schedule())
 }
 
 type Drops = List<(u16, u8, u16)> where 1 <= it.size <= 3
@@ -139,7 +140,7 @@ test "and so is one in which the balance wanders, or the evaporation doubles" {
   wandering = List.filled_by(3601, i => (80.0 * (F64(i) / 40.0).sin()).to_int_clamped() - i / 9)
   doubling = List.filled_by(3601, i => -(i + max(i - 3000, 0)) / 9)
   weighings = weighed(each(wandering, doubling), interval: 1)
-  expect estimate(weighings, Schedule(), usual_limits)?.seconds == some(hour)
+  expect estimate(Balance.of(weighings, usual_limits), Schedule())?.seconds == some(hour)
 }
 
 test "a slow drop is found on a coarse balance whose last digit flickers" {

@@ -153,7 +153,7 @@ pub proof fn no_priming_drop_is_a_pulse(
   }
 
   if analyze(recording, settings) returns found {
-    prove any stop in found.stops.list { stop.to == found.drift.on_balance(restart) }
+    prove any stop in found.timetable.stops.list { stop.to == found.drift.on_balance(restart) }
   }
 }
 

@@ -1,5 +1,6 @@
 // Small recordings for the tests of the rules.
 import ./analysis { Analysis }
+import ./balance { Balance }
 import ./boluses { Bolus }
 import ./breaks { Limits }
 import ./commands { Command }
@@ -21,7 +22,8 @@ pub fn weighed(weights: [Micrograms], interval: Seconds = 10) -> Weighings {
 }
 
 pub fn traced(weighings: Weighings, rates: [(Seconds, Dose)], evaporation: Int = 0) -> Trace {
-  Trace(weighings, Schedule.of(rates), Correction { evaporation, strength: :u100 }, usual_limits)
+  correction = Correction { evaporation, strength: :u100 }
+  Trace(Balance.of(weighings, usual_limits), Schedule.of(rates), correction)
 }
 
 // One pulse of 0.05 U weighs about this much, and at 1 U/h there's one every three minutes.

@@ -4,6 +4,7 @@ import ./boluses { Queue }
 import ./commands
 import ./drifts
 import ./early
+import ./groundwork { Groundwork }
 import ./inputs { Recording, Settings }
 
 // A week of pulses every five seconds is fewer than this, so more means that a setting is wrong.
@@ -48,7 +49,8 @@ pub fn analyze(recording: Recording, settings: Settings) -> Analysis {
     fail Refusal.too_many_pulses
   }
 
-  var found = drifts.best_survey(recording, settings)
+  ground = Groundwork.of(recording, settings)
+  var found = drifts.best_survey(ground)
 
   // It takes the pulses and the boluses' figures to show which boluses came early. Measuring one
   // from earlier can uncover another, whose lack a pulse had made up for.
@@ -57,7 +59,7 @@ pub fn analyze(recording: Recording, settings: Settings) -> Analysis {
 
     timings = early.timings(found, settings.pulsing)
     if timings == found.queue.turns.map(turn => turn.timing) { break }
-    found = survey(recording, settings, found.drift, timings)
+    found = survey(ground, found.drift, timings)
   }
 
   found

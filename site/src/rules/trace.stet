@@ -1,10 +1,11 @@
 // The record with evaporation taken out, as a delivered dose beside the commanded one.
 import fields
+import ./balance { Balance }
 import ./boluses { Queue }
 import ./breaks { Break, Limits, is_broken }
 import ./schedule { Schedule }
 import ./units { Dose, Micrograms, Seconds, Strength, hour }
-import ./weighings { Reading, Weighings }
+import ./weighings { Reading }
 
 // A run is a stretch with no break in it, and `run_start` is the index of its first point. The
 // doses are running totals, so only a difference between two points of one run means anything.
@@ -89,26 +90,28 @@ pub spec fn follows(
 }
 
 pub fn Trace.new(
-  weighings: Weighings,
+  balance: Balance,
   schedule: Schedule,
   correction: Correction,
-  limits: Limits,
   queue: Queue = Queue(),
 ) -> Trace {
-  claim follows(result.points, weighings.readings, schedule, queue, correction, limits)
+  spec limits = balance.limits
+  claim follows(result.points, balance.weighings.readings, schedule, queue, correction, limits)
 
   // Each break keeps its reason.
-  claim every i, point in result.points { point.break_before == breaks.find(weighings, limits)[i] }
+  claim every i, point in result.points {
+    point.break_before == breaks.find(balance.weighings, limits)[i]
+  }
 
-  claim keeps_resets(result.points, weighings.readings, limits.largest_fall, limits.by_hand)
+  claim keeps_resets(result.points, balance.weighings.readings, limits.largest_fall, limits.by_hand)
 
-  broken = breaks.find(weighings, limits)
+  readings = balance.weighings.readings
   var points = List<Point>(), run_start = 0
-  for i, reading in weighings.readings {
+  for i, reading in readings {
     invariant has_true_runs(points)
     invariant run_start == (points.last()?.run_start else 0)
 
-    break_before = broken[i]
+    break_before = balance.breaks[i]
     if break_before is not none { run_start = i }
     points.push(Point {
       time: reading.time,
@@ -116,8 +119,7 @@ pub fn Trace.new(
       delivered: correction.delivered(reading),
       commanded: schedule.commanded_by(reading.time) + queue.commanded_by(reading.time),
       break_before,
-      is_in_span: i > 0
-        and queue.is_busy(weighings.readings[i - 1].time, reading.time, queue.settling),
+      is_in_span: i > 0 and queue.is_busy(readings[i - 1].time, reading.time, queue.settling),
       run_start,
     })
   }

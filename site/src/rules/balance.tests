@@ -1,8 +1,8 @@
 import ./helpers { usual_limits, weighed }
 
-fn step_of(weights: [Micrograms]) -> Micrograms { of(weighed(weights), usual_limits) }
+fn step_in(weights: [Micrograms]) -> Micrograms { Balance.of(weighed(weights), usual_limits).step }
 
-test step_of {
+test step_in {
   [0, 300, 1200]         => 100
   [0, 300, 299]          => 1
   [70, 470, 670]         => 200
