@@ -1,4 +1,6 @@
-// Judges which boluses came before their logged times.
+// Judges which boluses came before their logged times, by the water in the minute before each row.
+// That water is loose if it's in no span and no basal pulse accounts for it, and borrowed if it's
+// in the last row's span and that row can do without it. Together those are the spare water.
 import ./analysis { Analysis }
 import ./boluses { Timing, lead }
 import ./commands { Pulsing }
@@ -9,48 +11,106 @@ import ./spans { BolusSpan }
 import ./trace { Point }
 import ./units { Dose, Seconds }
 
-// There's one for each bolus. Only the first in a row is judged, and one that's early stays so.
+// What the minute before a row showed.
+data Evidence {
+  row: read Delivery,
+  before: Slot,
+  spare: Dose,
+  // Whether beginning a minute sooner could cost the row its figure. So it could beside a break, an
+  // end of the record, or a row whose excess isn't known.
+  is_risky: Bool,
+  // Whether the spare water is clear of the noise, and whether it's also more than heavy or slow
+  // basal drops could leave.
+  is_clear: Bool,
+  is_ample: Bool,
+  excess: Excess,
+}
+
+// What a row has beyond its own dose, which the next may borrow. A break may have hidden more.
+type Excess = exactly(Dose) | at_least(Dose)
+
+// There's one for each bolus, but only the first in a row is judged.
 pub fn timings(found: Analysis, pulsing: Pulsing) -> List<Timing> {
-  var all = found.queue.turns.map(turn => turn.timing), surplus = 0, is_known = true
-  var is_costly = List<Bool>(), has_spare = List<Bool>()
-  for i, row in found.deliveries {
-    before = minute_before(row, found)
-    loose = loose_water(row.span, before, found)
+  var all = found.queue.turns.map(turn => turn.timing)
 
-    // Beside a break, or a row with no figure, beginning a minute sooner can cost a row its figure.
-    // So there it takes clearly more water than was due, and not just drops that are heavy or slow.
-    is_cut = given(row) is none or not before.is_whole
-    is_costly.push(is_cut or (not is_known and before.meets_span))
-    due = if is_costly[i] { due_in_spans(before, found) } else { 0 }
-
-    // Water in the last row's span can be this one's only as far as that row has more than its own,
-    // if that's known. It joins the two rows, so it has to be half of what this one lacks, unless
-    // a break may have hidden the rest.
-    most = if is_known or shortage(row) <= 0 { surplus } else { max(surplus, lack(row)) }
-    both = loose + (water_in_spans(before, found) - due).clamp(0, most)
-    spare = if is_cut or lack(row) <= 2 * both { both } else { loose }
-    has_spare.push(spare >= least_spare(before, found, pulsing) and is_clear(spare, before, found))
-
-    // A break is no reason in itself to doubt a bolus, or only the short ones would be doubted.
-    if row.span.timing != :early {
-      is_doubted = if is_costly[i] { has_spare[i] } else { is_clear(spare, before, found) }
-      all[row.span.first] = if is_doubted { timing_of(row, before, spare, found) } else { :on_time }
-    }
-
-    surplus = max(both - lack(row), 0)
-    is_known = not is_cut and (is_known or not before.meets_span)
-  }
-
-  // A row that an early one will join may have had its own lack made up by that one's water. Where
-  // it's costly to assume so, that takes spare water of its own.
-  for i in reverse 1..found.deliveries.size {
-    (earlier, later) = (found.deliveries[i - 1].span, found.deliveries[i].span)
-    is_joined = all[later.first] == :early and earliest(later, found) < earlier.to
-    is_safe = has_spare[i - 1] or not (is_costly[i - 1] or is_costly[i])
-    if is_joined and is_safe { all[earlier.first] = :early }
+  // The rows are judged from the last, since an early one can draw in the one before it.
+  evidence = gather(found, pulsing)
+  for i, own in reverse evidence {
+    is_drawn_in = evidence.get(i + 1) is some(next)
+      and all[next.row.span.first] == :early
+      and draws_in(next, own, found)
+    all[own.row.span.first] = if is_drawn_in { :early } else { timing_of(own, found) }
   }
 
   all
+}
+
+// A row is early if its spare water can be what it lacks, and can't be a stall's catch-up. One
+// that an earlier pass found early stays so.
+fn timing_of(evidence: Evidence, found: Analysis) -> Timing {
+  (row, spare) = (evidence.row, evidence.spare)
+  if row.span.timing == :early { return :early }
+
+  // A break is no reason in itself to doubt a bolus, or only the short ones would be doubted.
+  has_spare = if evidence.is_risky { evidence.is_ample } else { evidence.is_clear }
+  if not has_spare { return :on_time }
+  if 2 * owed_in(evidence.before, found) < spare < 2 * lack(row) { return :early }
+  if given(row) is not none and is_short(row) { :unclear } else { :on_time }
+}
+
+// An early row that reaches into the last one's span makes that early too, since its water may have
+// made up what that one lacked. If either is risky, the earlier needs ample water of its own.
+fn draws_in(later: Evidence, earlier: Evidence, found: Analysis) -> Bool {
+  earliest(later.row.span, found) < earlier.row.span.to
+    and (earlier.is_ample or not (earlier.is_risky or later.is_risky))
+}
+
+fn gather(found: Analysis, pulsing: Pulsing) -> List<Evidence> {
+  var all = List<Evidence>()
+  for row in found.deliveries {
+    all.push(Evidence.of(row, all.last()?.excess else :exactly(0), found, pulsing))
+  }
+
+  all
+}
+
+// `last` is the excess of the row before.
+fn Evidence.of(row: Delivery, last: Excess, found: Analysis, pulsing: Pulsing) -> Evidence {
+  from row
+
+  before = minute_before(row, found)
+  is_cut = given(row) is none or not before.is_whole
+  is_risky = is_cut or (before.meets_span and last is :at_least(_))
+
+  // Where it's risky, only what's over the dose that was due in the last span can be borrowed.
+  loose = loose_water(row.span, before, found)
+  on_offer = water_in_spans(before, found) - if is_risky { due_in_spans(before, found) } else { 0 }
+  borrowed = on_offer.clamp(0, most_to_borrow(row, last))
+
+  // Borrowing joins the two rows, so it has to bring the water to half of what this one lacks,
+  // unless a break may have hidden the rest.
+  spare = if is_cut or 2 * (loose + borrowed) >= lack(row) { loose + borrowed } else { loose }
+
+  // As for a burst, it takes half of the least that could be resolved.
+  is_clear = 2 * spare >= clearance * max(before.fall, found.last_digit)
+  left_over = max(loose + borrowed - lack(row), 0)
+  Evidence {
+    row,
+    before,
+    spare,
+    is_risky,
+    is_clear,
+    is_ample: is_clear and spare >= least_ample(before, found, pulsing),
+    excess: if is_risky { :at_least(left_over) } else { :exactly(left_over) },
+  }
+}
+
+// If the last row's excess isn't known, a short row may borrow all that it lacks.
+fn most_to_borrow(row: Delivery, last: Excess) -> Dose {
+  match last {
+    :at_least(excess) if is_short(row) => max(excess, lack(row))
+    :at_least(excess) | :exactly(excess) => excess
+  }
 }
 
 // What the row's own span gave, if that could be measured.
@@ -60,8 +120,8 @@ fn given(row: Delivery) -> Dose? {
 
 fn lack(row: Delivery) -> Dose { row.span.dose - (given(row) else 0) }
 
-// What it lacks beyond 1%, which is too little to cost a bolus its figure.
-fn shortage(row: Delivery) -> Dose { lack(row) - row.span.dose / 100 }
+// A lack of up to 1% is too little to cost a bolus its figure.
+fn is_short(row: Delivery) -> Bool { lack(row) > row.span.dose / 100 }
 
 // The part of the minute before a row's first bolus that isn't in its span.
 fn minute_before(row: Delivery, found: Analysis) -> Slot {
@@ -73,18 +133,7 @@ fn earliest(span: BolusSpan, found: Analysis) -> Seconds {
   found.queue.turns[span.first].opens - if span.timing == :early { 0 } else { lead }
 }
 
-// `spare` is the water in that minute that nothing else explains. A break there is no reason in
-// itself to doubt a bolus, since only the short ones would be doubted.
-fn timing_of(row: Delivery, before: Slot, spare: Dose, found: Analysis) -> Timing {
-  if spare < 2 * lack(row) and 2 * owed_in(before, found) < spare { return :early }
-  if given(row) is not none and shortage(row) > 0 { :unclear } else { :on_time }
-}
-
-// As for a burst, this takes half of the least that could be resolved.
-fn is_clear(water: Dose, before: Slot, found: Analysis) -> Bool {
-  2 * water >= clearance * max(before.fall, found.last_digit)
-}
-
+// What landed in that minute in an earlier row's span.
 fn water_in_spans(before: Slot, found: Analysis) -> Dose {
   var total = 0
   for i in before.first..before.last {
@@ -104,8 +153,8 @@ fn due_in_spans(before: Slot, found: Analysis) -> Dose {
   hidden.sum(it => it.size) + boluses
 }
 
-// Half a pulse, or half of what the basal was to give in that minute if that's more.
-fn least_spare(before: Slot, found: Analysis, pulsing: Pulsing) -> Dose {
+// Ample water is half a pulse, or half of what the basal was to give in that minute if that's more.
+fn least_ample(before: Slot, found: Analysis, pulsing: Pulsing) -> Dose {
   size = match pulsing {
     :fixed_size(fixed) => fixed
     :fixed_interval(_) => pulses_in(before, found).map(it => it.size).max() else 0
@@ -141,7 +190,7 @@ fn own_water(pulse: Pulse, span: BolusSpan, before: Slot, found: Analysis) -> Do
   (first, last) = (max(pulse.slot.first, before.first), min(pulse.slot.last, before.last))
   part = slots.gain(found.trace.points, first, last)
 
-  // With too few readings, a slot may have its neighbors' drops too.
+  // With too few readings, even counting those in spans, a slot may have its neighbors' drops too.
   if pulse.slot.last - pulse.slot.first < fewest_readings {
     return min(part, pulse.slot.commanded + pulse.size)
   }
