@@ -157,6 +157,11 @@ pub fn Trace.read_before(self, time: Seconds) -> Seconds {
   @points[..@points.partition_point(point => point.time <= time)].last()?.time else time
 }
 
+// Whether any of the time between these two is in a break.
+pub fn Trace.has_break(self, from: Seconds, to: Seconds) -> Bool {
+  @points[@index_at(@read_by(to))].run_start > @index_at(from)
+}
+
 pub fn Trace.duration(self) -> Seconds { @points.last()?.time else 0 }
 
 // A break, with the times of the readings on either side, and how the weight changed between them.
