@@ -1,6 +1,7 @@
 // Reads a CSV file that has any of weights, commanded rates and boluses.
 import csv
 import time
+import ../rules/clocks { clock_slack }
 import ../rules/units { Dose, Micrograms, one_unit }
 import ./columns { Meaning }
 
@@ -13,9 +14,6 @@ const latest_ms = 1_000_000_000_000_000
 const most_boluses = 20_000
 
 pub data Problem { message: Text }
-
-// Two loggers' dates may differ by this much, and still be of the same moment.
-const date_slack_ms = 60_000
 
 pub type Clock = elapsed | dated
 
@@ -82,7 +80,7 @@ pub fn Log.mismatch(self, other: Log) -> Mismatch? {
   if @clock != other.clock { return :kinds }
   (own, others) = (try @zero, try other.zero)
   if own.has_zone != others.has_zone { return :zones }
-  if (own.ms - others.ms).abs() > date_slack_ms { :starts } else { none }
+  if (own.ms - others.ms).abs() > 1000 * clock_slack { :starts } else { none }
 }
 
 pub fn read(name: Str, text: Str) -> Log {

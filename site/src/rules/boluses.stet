@@ -1,5 +1,5 @@
 // The boluses that the pump was told to give, on top of its basal rate.
-import ./clocks { Drift }
+import ./clocks { Drift, clock_slack }
 import ./units { Dose, Seconds, minute }
 
 // `time` is when it was logged.
@@ -12,9 +12,6 @@ pub const usual_speed: Speed = 1_500_000
 // How long a bolus's water may go on landing after its end.
 pub type Settling = Int where 10 <= it <= 1800, "Give a time from 10 to 1,800 seconds."
 pub const usual_settling: Settling = 120
-
-// A bolus's water may come this long before its start, since two clocks can differ.
-pub const lead = minute
 
 // An `early` bolus is measured from a minute before its start. An `unclear` one came short, and the
 // water in that minute may or may not be its own.
@@ -72,7 +69,7 @@ pub fn Queue.of(
     start = max(logged, turns.last()?.end() else logged)
     (from, to) = (start.floor_div(speed), (start + minute * bolus.dose).ceil_div(speed))
     timing = timings.get(i) else :on_time
-    earliest = min(from, drift.at(from)) - if timing == :early { lead } else { 0 }
+    earliest = min(from, drift.at(from)) - if timing == :early { clock_slack } else { 0 }
     opens = max(earliest, turns.last()?.opens else earliest)
     closes = max(to, drift.at(to))
     turns.push(Turn {

@@ -1,6 +1,10 @@
-// The pump's clock may run a little slow or fast against the balance's.
+// The pump's clock may be a little out from the balance's, and run a little slow or fast.
 import ./commands { Command, Neighbors, are_between, are_in_order }
-import ./units { Seconds }
+import ./units { Seconds, minute }
+
+// Two clocks may be this far apart and still count as one. So the pump's water may land this long
+// before it was told to run, and two files' dates may differ by as much.
+pub const clock_slack: Seconds = minute
 
 pub const billion = 1_000_000_000
 

@@ -1,9 +1,9 @@
 // What each bolus delivered.
 import ./breaks { Break }
-import ./pulses { Pulse, Verdict, clearance }
+import ./pulses { Pulse, Verdict, least_resolved }
 import ./slots { Slot }
 import ./spans { BolusSpan, are_in_order }
-import ./trace { Point, Trace }
+import ./trace { Trace }
 import ./units { Dose, Seconds }
 import ./windows { whole }
 
@@ -138,7 +138,7 @@ fn outcome_of(span: BolusSpan, hidden: Dose, trace: Trace, last_digit: Dose) -> 
     noise = max(noise, slots.largest_move(:up, points, slot.first, slot.last) - gain)
   }
 
-  resolution = clearance * max(noise, last_digit)
+  resolution = least_resolved(noise, last_digit)
   if span.dose < resolution { return :faint(resolution) }
   if span.timing == :unclear { :unclear(dose) } else { :measured(dose) }
 }

@@ -57,10 +57,14 @@ fn guesses(pulses: [Pulse], interval: Seconds) -> List<Guess> {
   drops = sample(pulses, interval)
   if drops.size < fewest_drops { return [] }
 
-  // Even a brief fast run needs the drift to a fraction of its own beat, but slower drops may be
-  // too scattered to keep in step with that.
+  // Even a brief fast run needs the drift to a fraction of its own beat. One short slot isn't a
+  // run, since a stop or an end of the record can cut one, so that beat is the second shortest.
   spacings = drops.map(it => it.spacing).sorted()
-  (brief, usual) = (spacings[1], spacings[drops.size / 10])
+  brief = spacings[1]
+
+  // Slower drops may be too scattered to keep in step with that, so the next to try is the fastest
+  // that a tenth of the drops share.
+  usual = spacings[drops.size / 10]
   found = guesses_at(brief, drops, pulses, interval)
   if found.is_empty() and usual > brief {
     guesses_at(usual, drops, pulses, interval)
@@ -101,20 +105,30 @@ fn guesses_at(beat: Seconds, drops: [Landing], pulses: [Pulse], interval: Second
     // standard error.
     is_clear = F64(drops.size) * (agreement - steady) > 25.0 * (1.0 - agreement)
     is_sure = slip > 2 * interval
+
+    // A slot reaches half a beat each way, so a slip of more takes drops out of their slots for
+    // certain. One of under a quarter of that leaves them well inside, and isn't worth allowing
+    // for.
+    leaves_slot = 2 * slip > beat
     matters = is_sure or 8 * slip > beat
-    if (is_clear and matters) or 2 * slip > beat { Guess { drift, is_sure } } else { Guess {} }
+    if leaves_slot or (is_clear and matters) { Guess { drift, is_sure } } else { Guess {} }
   })
 }
 
-// A drop can't be timed if it's read hardly more often than it comes. The drops are taken unevenly,
-// since an even stride could keep in step with the wrong drift.
+// A drop can't be timed if it's read hardly more often than it comes.
 fn sample(pulses: [Pulse], interval: Seconds) -> List<Landing> {
   all = pulses
     .filter(it => it.slot.readings > 0 and 2 * it.slot.gain >= it.size)
     .map(it => Landing { time: it.slot.steepest, spacing: it.slot.to - it.slot.from })
     .filter(it => 2 * it.spacing > 3 * interval)
   if all.size <= most_drops { return all }
-  List.filled_by(most_drops, i => all[(i * all.size + i * i * i % all.size) / most_drops])
+
+  // An even stride could keep in step with the wrong drift, so each pick is moved by part of one.
+  // A cube's remainder scatters them as a random number would, and gives the same answer each time.
+  List.filled_by(most_drops, i => {
+    scatter = i * i * i % all.size
+    all[(i * all.size + scatter) / most_drops]
+  })
 }
 
 // Closes in on the best slowness within `reach` of this one.

@@ -2,10 +2,11 @@
 // That water is loose if it's in no span and no basal pulse accounts for it, and borrowed if it's
 // in the last row's span and that row can do without it. Together those are the spare water.
 import ./analysis { Analysis }
-import ./boluses { Timing, lead }
+import ./boluses { Timing }
+import ./clocks { clock_slack }
 import ./commands { Pulsing }
 import ./deliveries { Delivery }
-import ./pulses { Pulse, clearance, fewest_readings }
+import ./pulses { Pulse, fewest_readings, least_resolved }
 import ./slots { Slot }
 import ./spans { BolusSpan }
 import ./trace { Point }
@@ -92,7 +93,7 @@ fn Evidence.of(row: Delivery, last: Excess, found: Analysis, pulsing: Pulsing) -
   spare = if is_cut or 2 * (loose + borrowed) >= lack(row) { loose + borrowed } else { loose }
 
   // As for a burst, it takes half of the least that could be resolved.
-  is_clear = 2 * spare >= clearance * max(before.fall, found.last_digit)
+  is_clear = 2 * spare >= least_resolved(before.fall, found.last_digit)
   left_over = max(loose + borrowed - lack(row), 0)
   Evidence {
     row,
@@ -130,7 +131,7 @@ fn minute_before(row: Delivery, found: Analysis) -> Slot {
 
 // When the row's first bolus would open if it were early.
 fn earliest(span: BolusSpan, found: Analysis) -> Seconds {
-  found.queue.turns[span.first].opens - if span.timing == :early { 0 } else { lead }
+  found.queue.turns[span.first].opens - if span.timing == :early { 0 } else { clock_slack }
 }
 
 // What landed in that minute in an earlier row's span.
@@ -149,7 +150,8 @@ fn water_in_spans(before: Slot, found: Analysis) -> Dose {
 fn due_in_spans(before: Slot, found: Analysis) -> Dose {
   hidden = pulses_in(before, found)
     .filter(it => it.is_hidden and before.from < landing_of(it, found).time <= before.to)
-  boluses = found.queue.commanded_by(before.to) - found.queue.commanded_by(before.from - lead)
+  boluses =
+    found.queue.commanded_by(before.to) - found.queue.commanded_by(before.from - clock_slack)
   hidden.sum(it => it.size) + boluses
 }
 
@@ -160,7 +162,8 @@ fn least_ample(before: Slot, found: Analysis, pulsing: Pulsing) -> Dose {
     :fixed_interval(_) => pulses_in(before, found).map(it => it.size).max() else 0
   }
 
-  basal = found.schedule.commanded_by(before.to) - found.schedule.commanded_by(before.to - lead)
+  basal =
+    found.schedule.commanded_by(before.to) - found.schedule.commanded_by(before.to - clock_slack)
 
   // A pulse that's due just before the record isn't listed, but its drop isn't spare.
   has_unlisted =

@@ -124,7 +124,7 @@ test "no break that hid nothing costs a bolus that's on time its figure, unless 
 }
 
 fn is_clear_of_breaks(row: Delivery, found: Analysis) -> Bool {
-  slots.observe(found.trace, row.span.time - lead, row.span.to).is_whole
+  slots.observe(found.trace, row.span.time - clock_slack, row.span.to).is_whole
 }
 
 fn basal_without(missed: [Seconds]) -> List<Seconds> {

@@ -1,7 +1,7 @@
 // When a record's drops land, which says when one that wasn't seen would have.
 import ./analysis { Analysis }
 import ./median
-import ./pulses { Pulse, clearance, is_crowded }
+import ./pulses { Pulse, is_crowded, least_resolved }
 import ./slots
 import ./trace { Trace }
 import ./units { Dose, Seconds, minute }
@@ -40,7 +40,8 @@ fn of_seen(seen: [Pulse], trace: Trace) -> Habit {
 fn of_steps(found: Analysis) -> Habit? {
   (trace, all) = (found.trace, found.pulses)
   steps = all.filter(it => faintest_rise_parts * steepest_rise(it, trace) >= it.size)
-  is_noisy = all.any(it => clearance * found.last_digit <= it.size < it.resolution)
+  without_noise = least_resolved(0, found.last_digit)
+  is_noisy = all.any(it => without_noise <= it.size < it.resolution)
   if steps.is_empty() or is_noisy { none } else { usual_of(steps, trace) }
 }
 

@@ -12,10 +12,10 @@ pub table Verdict | label: Str {
   too_small       | "Too small to resolve"
 }
 
-// A pulse has to be this many times the noise, or the balance's last digit, to be resolved.
-pub const clearance = 3
+// A dose has to be this many times the noise, or the balance's last digit, to be resolved.
+const clearance = 3
 
-// It also needs this many readings in its slot, to be told from its neighbors.
+// A pulse also needs this many readings in its slot, to be told from its neighbors.
 pub const fewest_readings = 3
 
 // The last pulse before a long stop has this long to land, since the line goes on dripping. If it's
@@ -271,7 +271,7 @@ fn judge(command: Command, slot: Slot, last_digit: Dose, trace: Trace, stops: St
   require command.size >= 0
   require slot.fall >= 0 and (not slot.is_whole or slot.gain <= slot.rise)
 
-  resolution = clearance * max(noise_in(slot, command.size), last_digit)
+  resolution = least_resolved(noise_in(slot, command.size), last_digit)
   is_mixed = stops.cutoff(command.due) is some(time) and slot.reaches_before(time, trace.points)
   is_hidden = slot.meets_span and 2 * slot.gain < command.size
 
@@ -297,6 +297,9 @@ fn judge(command: Command, slot: Slot, last_digit: Dose, trace: Trace, stops: St
     verdict,
   }
 }
+
+// The smallest pulse or bolus that can be resolved among this much noise.
+pub fn least_resolved(noise: Dose, last_digit: Dose) -> Dose { clearance * max(noise, last_digit) }
 
 // Water only ever adds weight, so a fall is noise. So is any of a rise that the gain doesn't show,
 // which matters if the pulse seems to be missing: two unlucky readings at the ends can hide a drop.

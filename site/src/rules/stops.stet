@@ -1,12 +1,9 @@
 // The long stops, in which water that lands isn't the next pulse's.
-import ./clocks { Drift }
+import ./clocks { Drift, clock_slack }
 import ./schedule { Schedule, earliest }
 import ./units { Seconds, minute }
 
 const shortest = 10 * minute
-
-// Water that lands this shortly before the pump runs may be its own, since two clocks can differ.
-const lead = minute
 
 // The pump was stopped at `from`, and told to run at `to`, by the balance's clock.
 pub data Stop { from: Seconds, to: Seconds }
@@ -83,8 +80,8 @@ pub fn Stops.cutoff(self, due: Seconds) -> Seconds? {
     any stop in @list { stop.from < time and time == min(stop.to, due) - 60 }
   }
 
-  count = @list.partition_point(stop => stop.from + lead < due)
-  min((try @list[..count].last()).to, due) - lead
+  count = @list.partition_point(stop => stop.from + clock_slack < due)
+  min((try @list[..count].last()).to, due) - clock_slack
 }
 
 // The stop that's under way at this time, or else the next one.

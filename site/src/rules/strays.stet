@@ -1,5 +1,5 @@
 // Water that lands in a long stop, where no pulse has a slot.
-import ./pulses { Pulse, Search, are_apart, clearance }
+import ./pulses { Pulse, Search, are_apart, least_resolved }
 import ./slots { Slot }
 import ./trace { Point, Trace }
 import ./units { Dose }
@@ -78,5 +78,5 @@ fn between(trace: Trace, first: Int, last: Int, size: Dose, last_digit: Dose) ->
 
 // Twice the least that counts, which is half a pulse, and half of what could be resolved.
 fn least_burst(slot: Slot, size: Dose, last_digit: Dose) -> Dose {
-  max(size, clearance * max(slot.fall, last_digit))
+  max(size, least_resolved(slot.fall, last_digit))
 }
