@@ -27,7 +27,7 @@ pub view Stalls(across: Axis, episodes: [Episode]) {
       stall = episode.stall else continue
       <Band class="stall shortfall" across={across} from={stall.from} to={stall.to}>
         <span>
-          "{stall.missed.with_commas()} missed"
+          "{stall.count.with_commas()} missed"
           <small>{findings.of_unresolved(stall.unresolved)}</small>
         </span>
       </Band>

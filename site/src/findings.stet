@@ -17,7 +17,7 @@ pub fn of_episode(episode: Episode) -> Text {
 }
 
 fn of_stall(stall: Stall) -> Text {
-  count = stall.missed.with_noun("pulse", "pulses")
+  count = stall.count.with_noun("pulse", "pulses")
   "{count} missed{of_unresolved(stall.unresolved)}, owing {words.dose(stall.owed)}."
 }
 

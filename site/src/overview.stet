@@ -3,13 +3,13 @@ import ./bands { Band, BolusKeys, Boluses, Breaks, Stalls }
 import ./charts/axis
 import ./charts/curves
 import ./charts/plot { Lines, Plot }
-import ./charts/span { Span }
+import ./charts/time_range { TimeRange }
 import ./rules/units { milligram, one_unit }
 import ./study
 import ./viewport
 import ./words
 
-live across = Span.whole(study.duration).axis()
+live across = TimeRange.whole(study.duration).axis()
 live times = @across.time_ticks(6)
 
 pub view Overview() {

@@ -1,13 +1,13 @@
 // Which part of the record the close-up shows.
 import extra/gestures { Motion }
-import ./charts/span { Span }
+import ./charts/time_range { TimeRange }
 import ./rules/episodes { during }
 import ./rules/units { Seconds }
 import ./study
 
 const glide_ms = 450.0
 
-var wanted = Span.whole(study.duration)
+var wanted = TimeRange.whole(study.duration)
 
 // The time that the person is pointing at, whose nearest pulse is described.
 pub var pointed: Seconds? = none
@@ -17,10 +17,11 @@ pub live visible = @wanted.within(study.duration)
 pub live episodes_in_view =
   during(study.found.episodes, @visible.first_second(), @visible.last_second())
 
-// The span that shows the chosen window, or the whole record if it has no complete window.
+// The range that shows the chosen window, or the whole record if it has no complete window.
 pub live home = match study.chosen {
-  some(it) => Span.around(it.from.time, it.to.time, study.found.episodes).within(study.duration)
-  none => Span.whole(study.duration)
+  some(it) =>
+    TimeRange.around(it.from.time, it.to.time, study.found.episodes).within(study.duration)
+  none => TimeRange.whole(study.duration)
 }
 
 task follow_the_choice {
@@ -30,7 +31,7 @@ task follow_the_choice {
   glide_to(@home)
 }
 
-pub action glide_to(goal: Span) {
+pub action glide_to(goal: TimeRange) {
   restart if running
 
   if not Window.matches_media("(prefers-reduced-motion: reduce)") {
@@ -49,9 +50,9 @@ pub action glide_to(goal: Span) {
 pub fn point_at(time: Seconds?) { @pointed = time }
 
 // The person's own move takes over from any glide.
-fn move_to(span: Span) {
+fn move_to(range: TimeRange) {
   glide_to.stop()
-  @wanted = span.within(study.duration)
+  @wanted = range.within(study.duration)
 }
 
 // Follows a drag, a pinch or a key in a chart that's `width` pixels wide.

@@ -9,9 +9,9 @@ const longest_wait = hour
 // A sticking pump may get a pulse out now and then, so this many in a row don't end a stall.
 const longest_lull = 2
 
-// Pulses that didn't come, from the one due at `from` to the one due at `to`. `missed` counts them
-// all, and `unresolved` those of them that were too small to resolve.
-pub data Stall { from: Seconds, to: Seconds, missed: Int, unresolved: Int, owed: Dose }
+// Pulses that didn't come, from the one due at `from` to the one due at `to`. Of those `count`,
+// `unresolved` were too small to resolve, and the rest were missed.
+pub data Stall { from: Seconds, to: Seconds, count: Int, unresolved: Int, owed: Dose }
 
 // `surplus` is what landed on top of what was due.
 pub data Burst { time: Seconds, surplus: Dose }
@@ -28,7 +28,7 @@ pub data Episode {
   bursts: List<Burst>,
 }
 
-pub fn Episode.missed(self) -> Int { @stall?.missed else 0 }
+pub fn Episode.stalled(self) -> Int { @stall?.count else 0 }
 pub fn Episode.unresolved(self) -> Int { @stall?.unresolved else 0 }
 pub fn Episode.owed(self) -> Dose { @stall?.owed else 0 }
 
@@ -94,7 +94,7 @@ fn begun(signs: [Sign], i: Int) -> Episode {
   proved require 0 <= i < signs.size and is_trouble(signs[i])
   claim is_true(result, signs) and result.first == i and result.last == i
   claim if signs[i].is_owed() {
-    result.missed() == 1 and result.bursts.is_empty()
+    result.stalled() == 1 and result.bursts.is_empty()
   } else {
     result.stall is none and result.bursts.size == 1
   }
@@ -107,7 +107,7 @@ fn begun(signs: [Sign], i: Int) -> Episode {
   }
 
   unresolved = if sign.kind == :unresolved { 1 } else { 0 }
-  stall = Stall { from: sign.time, to: sign.time, missed: 1, unresolved, owed: sign.dose }
+  stall = Stall { from: sign.time, to: sign.time, count: 1, unresolved, owed: sign.dose }
   Episode { first: i, last: i, start: sign.time, end: sign.time, stall, bursts: [] }
 }
 
@@ -120,7 +120,7 @@ fn extend(edit episode: Episode, signs: [Sign], i: Int) {
   claim is_true(episode, signs) and episode.first == before.first and episode.last == i
   claim (episode.stall is none) == (before.stall is none)
   claim if signs[i].is_owed() {
-    episode.missed() == before.missed() + 1 and episode.bursts.is_empty()
+    episode.stalled() == before.stalled() + 1 and episode.bursts.is_empty()
   } else {
     episode.stall == before.stall and episode.bursts.size == before.bursts.size + 1
   }
@@ -138,7 +138,7 @@ fn extend(edit episode: Episode, signs: [Sign], i: Int) {
     episode.end = max(episode.end, sign.time)
   } else if edit episode.stall is some(stall) {
     stall.to = sign.time
-    stall.missed += 1
+    stall.count += 1
     if sign.kind == :unresolved { stall.unresolved += 1 }
     stall.owed += sign.dose
     episode.end = sign.time
@@ -163,7 +163,7 @@ pub spec fn account_for(episodes: [Episode], signs: [Sign], points: [Point]) -> 
 }
 
 spec fn add_up(episodes: [Episode], signs: [Sign]) -> Bool {
-  episodes.sum(it => it.missed()) == signs.count(it => it.is_owed())
+  episodes.sum(it => it.stalled()) == signs.count(it => it.is_owed())
     and episodes.sum(it => it.bursts.size) == signs.count(it => it.is_burst())
 }
 
@@ -173,20 +173,20 @@ spec fn is_true(episode: Episode, signs: [Sign]) -> Bool {
 
   if not (0 <= episode.first <= episode.last < signs.size) { return false }
   own = signs[episode.first..episode.last + 1]
-  (missed, bursts) = (own.filter(it => it.is_owed()), own.filter(it => it.is_burst()))
-  episode.missed() == missed.size
-    and episode.unresolved() == missed.count(it => it.kind == :unresolved)
-    and episode.owed() == missed.sum(it => it.dose)
+  (owing, bursts) = (own.filter(it => it.is_owed()), own.filter(it => it.is_burst()))
+  episode.stalled() == owing.size
+    and episode.unresolved() == owing.count(it => it.kind == :unresolved)
+    and episode.owed() == owing.sum(it => it.dose)
     and episode.bursts.map(it => it.time) == bursts.map(it => it.time)
     and episode.bursts.map(it => it.surplus) == bursts.map(it => it.dose)
     and match episode.stall {
-      some(stall) => not missed.is_empty()
+      some(stall) => not owing.is_empty()
         and stall.owed > 0
-        and stall.from == missed[0].time
-        and stall.to == missed[missed.size - 1].time
+        and stall.from == owing[0].time
+        and stall.to == owing[owing.size - 1].time
         and episode.start == stall.from
         and episode.end == latest(stall.to, episode.bursts)
-      none => missed.is_empty()
+      none => owing.is_empty()
         and not episode.bursts.is_empty()
         and episode.start == episode.bursts[0].time
         and episode.end == latest(episode.start, episode.bursts)

@@ -10,16 +10,16 @@ fn episodes_of(counts: [Int], reset_at: Int = 9999) -> List<Episode> {
   find(trace, signs.of(searched(weighed(weights), counts.size).pulses, [], trace.points))
 }
 
-// The pulses that each episode missed, and how many each of its bursts gave back.
+// The pulses in each episode's stall, and how many each of its bursts gave back.
 fn outline(episodes: [Episode]) -> List<(Int, List<Int>)> {
-  episodes.map(it => (it.missed(), it.bursts.map(burst => (burst.surplus + 25_000) / 50_000)))
+  episodes.map(it => (it.stalled(), it.bursts.map(burst => (burst.surplus + 25_000) / 50_000)))
 }
 
 test "a stall is measured with the bursts that repay it" {
   episodes = episodes_of([1, 0, 0, 0, 1, 3, 2, 1])
   expect outline(episodes) == [(3, [2, 1])]
   expect episodes[0].stall
-    == some(Stall { from: 360, to: 720, missed: 3, unresolved: 0, owed: 150_000 })
+    == some(Stall { from: 360, to: 720, count: 3, unresolved: 0, owed: 150_000 })
   expect (episodes[0].start, episodes[0].end, episodes[0].delay()) == (360, 1260, some(720))
   expect during(episodes, 1260, 2000).is_empty() and during(episodes, 0, 360).size == 1
 }
@@ -76,7 +76,7 @@ fn stalls_in(letters: Str) -> List<(Int, Int)> {
 
   trace = traced(weighed(weights), [])
   found = find(trace, signs.of(pulses.find(trace, commands, 10_000).pulses, [], trace.points))
-  found.filter(it => it.stall is not none).map(it => (it.missed(), it.unresolved()))
+  found.filter(it => it.stall is not none).map(it => (it.stalled(), it.unresolved()))
 }
 
 test stalls_in {

@@ -20,7 +20,7 @@ fn hidden(found: Analysis) -> List<Seconds> {
 }
 
 fn outline(found: Analysis) -> List<(Int, Int)> {
-  found.episodes.map(it => (it.missed(), thousandths(it.caught_up())))
+  found.episodes.map(it => (it.stalled(), thousandths(it.caught_up())))
 }
 
 test "a pulse that lands in a span is hidden, and one that lands beside it keeps just its own drop" {

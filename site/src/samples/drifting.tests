@@ -59,7 +59,7 @@ test "with up to 0.1% of drift, just the pulses that were held back are missed, 
     evaporation: 0,
   })
 
-  expect found.episodes.map(it => (it.missed(), (it.caught_up() + 500) / 1000))
+  expect found.episodes.map(it => (it.stalled(), (it.caught_up() + 500) / 1000))
     == if is_stalled { [(3, 150)] } else { [] }
   expect found.deliveries.all(
     row => row.verdict() == :seen and (row.surplus() else 0).abs() <= 1000
@@ -124,5 +124,5 @@ test "a brief fast run keeps its pulses, though a slow one shows the drift and a
     evaporation: 0,
   })
 
-  expect found.episodes.map(it => (it.missed(), it.bursts.size)) == [(0, 1)]
+  expect found.episodes.map(it => (it.stalled(), it.bursts.size)) == [(0, 1)]
 }

@@ -119,7 +119,7 @@ test "the last pulse before a stop has five minutes to land, and later water rep
   late = analyzed(stopping(1800, 5400), [2100], skipped: 1800)
   expect verdict_at(late, 1800) == some(:seen) and late.episodes.is_empty()
   later = analyzed(stopping(1800, 5400), [2400], skipped: 1800)
-  expect later.episodes.map(it => (it.missed(), it.delay())) == [(1, some(600))]
+  expect later.episodes.map(it => (it.stalled(), it.delay())) == [(1, some(600))]
 }
 
 test "water in a stop is listed though the record ends before the next pulse" {

@@ -50,7 +50,7 @@ test "the sample's boluses are measured to within 0.005 U, and its only bursts r
     if row.dose() is some(dose) and given[i] is some(truth) { expect (dose - truth).abs() <= 5000 }
   }
 
-  expect found.episodes.map(episode => episode.missed()) == [3]
+  expect found.episodes.map(episode => episode.stalled()) == [3]
 }
 
 test "no verdict is wrong, whatever the noise and the lag" (

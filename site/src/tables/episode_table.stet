@@ -11,7 +11,7 @@ import ./jump { Jump }
 data Row {
   start: Seconds,
   end: Seconds,
-  missed: Int,
+  stalled: Int,
   unresolved: Int,
   owed: Dose,
   delay: Seconds?,
@@ -29,7 +29,7 @@ fn Row.of(episode: Episode) -> Row {
   Row {
     start: episode.start,
     end: episode.end,
-    missed: episode.missed(),
+    stalled: episode.stalled(),
     unresolved: episode.unresolved(),
     owed: episode.owed(),
     delay: episode.delay(),
@@ -44,7 +44,7 @@ fn Row.of(episode: Episode) -> Row {
 pub view EpisodeTable() {
   live columns = [
     column("start", "Began"),
-    column("missed", "Pulses missed", numeric: true),
+    column("stalled", "Pulses missed", numeric: true),
     column("owed", "Owed", numeric: true),
     column("delay", "First burst after", numeric: true),
     column("bursts", "Bursts", numeric: true),
@@ -55,7 +55,7 @@ pub view EpisodeTable() {
   ]
   live rows = study.found.episodes.map(episode => Row.of(episode))
   live table =
-    data_table.table(@rows, row => "{row.start} {row.missed}", @columns, default_sort: "start")
+    data_table.table(@rows, row => "{row.start} {row.stalled}", @columns, default_sort: "start")
 
   <data_table.Table
     table={@table}
@@ -66,7 +66,7 @@ pub view EpisodeTable() {
     view cell(row, field) {
       match field {
         "start" => <Jump from={row.start} to={row.end}/>
-        "missed" => "{row.missed.with_commas()}{findings.of_unresolved(row.unresolved)}"
+        "stalled" => "{row.stalled.with_commas()}{findings.of_unresolved(row.unresolved)}"
         "owed" => "{words.dose(row.owed)}"
         "delay" => "{row.delay.map(time => words.length(time)) else "–"}"
         "largest" => "{row.largest.map(dose => words.dose(dose)) else "–"}"

@@ -1,5 +1,5 @@
 // The link in a table's row, which shows that row's part of the record in the close-up.
-import ../charts/span { Span }
+import ../charts/time_range { TimeRange }
 import ../rules/units { Seconds }
 import ../study
 import ../viewport
@@ -10,7 +10,7 @@ pub view Jump(from: Seconds, to: Seconds, pointed: Seconds? = none, label: Secon
     class="link row-link"
     on.click={
       viewport.point_at(pointed)
-      viewport.glide_to(Span.around(from, to, study.found.episodes).within(study.duration))
+      viewport.glide_to(TimeRange.around(from, to, study.found.episodes).within(study.duration))
       Window.scroll_into_view("stretch")
     }
   >
