@@ -45,14 +45,14 @@ pub fn assemble(weights: Log, rates: Rates, boluses: Frozen<Log>? = none) -> Rec
 
   // Files are refused only if there are no weights, their clocks differ or they last over 60 days.
   claim if fails {
-    weights.rows.all(row => row.weight is none)
+    weights.rows.all(row => not row.has_weight())
       or clocks_differ(weights, rates, boluses)
       or any row in weights.rows {
-        row.weight is not none and second_of(row.ms, origin(weights)) > 60 * 24 * 3600
+        row.has_weight() and second_of(row.ms, origin(weights)) > 60 * 24 * 3600
       }
   }
 
-  start = weights.rows.first_where(row => row.weight is not none)?.ms
+  start = weights.rows.first_where(row => row.has_weight())?.ms
     else fail Problem { message: "{weights.name} has no weights." }
   var noted_resets = List<Int>()
   if rates is :logged(log) {
@@ -148,7 +148,7 @@ fn weighings_of(log: Log, start: Int, noted_resets: [Int]) -> Weighings {
     }
 
     is_marked = is_marked or row.is_reset or has_between(in_order, last_kept, row.ms)
-    weight = row.weight else continue
+    :known(weight) = row.weight else continue
     if weighings.add(Reading { time: seconds(row.ms - start), weight, is_marked }) {
       (is_marked, last_kept) = (false, row.ms)
     }
@@ -197,9 +197,7 @@ spec fn is_broken_in(readings: [Reading], second: Seconds) -> Bool {
 }
 
 // The time of the first weight.
-spec fn origin(weights: Log) -> Int {
-  weights.rows.first_where(row => row.weight is not none)?.ms else 0
-}
+spec fn origin(weights: Log) -> Int { weights.rows.first_where(row => row.has_weight())?.ms else 0 }
 
 spec fn second_of(ms: Int, start: Int) -> Seconds { (ms - start + 500).floor_div(1000) }
 
@@ -233,7 +231,7 @@ spec fn kept(rows: [Row], end: Int, start: Int) -> [Int] {
   earlier = kept(rows, end - 1, start)
   is_first = earlier.last() is none
     or second_of(rows[earlier[earlier.size - 1]].ms, start) < second_of(rows[end - 1].ms, start)
-  if rows[end - 1].weight is not none and is_first { earlier + [end - 1] } else { earlier }
+  if rows[end - 1].has_weight() and is_first { earlier + [end - 1] } else { earlier }
 }
 
 spec fn are_read(readings: [Reading], rows: [Row], noted: [Int], start: Int) -> Bool {
@@ -250,7 +248,7 @@ spec fn are_from(
   readings.size == sources.size and every n, reading in readings {
     0 <= sources[n] < rows.size
       and reading.time == second_of(rows[sources[n]].ms, start)
-      and rows[sources[n]].weight == some(reading.weight)
+      and rows[sources[n]].weight == :known(reading.weight)
       and (n == 0
         or reading.is_marked == is_marked_between(rows, sources[n - 1], sources[n], noted))
   }

@@ -20,19 +20,17 @@ pub type Clock = elapsed | dated
 // A date with no zone is read as UTC, so it can only be compared with another that has none.
 pub data Date { ms: Int, has_zone: Bool }
 
-// `ms` is the time on the file's own clock. A row whose weight is garbled has no weight, but keeps
-// the rest, since the pump did as it was told whatever the balance printed.
-pub data Row {
-  ms: Int,
-  weight: Micrograms?,
-  is_garbled: Bool = false,
-  rate: Dose?,
-  bolus: Dose? = none,
-  is_reset: Bool,
-}
+// A cell of weights is garbled if it isn't blank, and isn't a number within 1 kg of zero.
+pub type Weight = known(Micrograms) | blank | garbled
 
-// A cell of weights that isn't blank, and isn't a number within 1 kg of zero. `quote` is the start
-// of its text, in quotation marks.
+// `ms` is the time on the file's own clock. A row whose weight is garbled keeps the rest, since the
+// pump did as it was told whatever the balance printed.
+pub data Row { ms: Int, weight: Weight, rate: Dose?, bolus: Dose? = none, is_reset: Bool }
+
+pub fn Row.has_weight(self) -> Bool { @weight is :known(_) }
+fn Row.is_garbled(self) -> Bool { @weight is :garbled }
+
+// Where a garbled weight is. `quote` is the start of its text, in quotation marks.
 pub data Garbled { line: Int, quote: Text }
 
 // A column whose cells aren't read into the rows. `number` counts from 1, and `is_date` says that
@@ -52,14 +50,13 @@ pub type Log {
   claim every later in 0..@rows.size {
     every earlier in 0..later { @rows[earlier].ms <= @rows[later].ms }
   }
-  // A garbled weight is never used, and is never without a line for the page to name.
-  claim every row in @rows { not row.is_garbled or row.weight is none }
-  claim (@first_garbled is not none) == @rows.any(row => row.is_garbled)
+  // A garbled weight is never without a line for the page to name.
+  claim (@first_garbled is not none) == @rows.any(row => row.is_garbled())
   // At most a tenth of the weights are garbled, which leaves nine good ones for each.
-  claim 9 * @rows.count(row => row.is_garbled) <= @rows.count(row => row.weight is not none)
+  claim 9 * @rows.count(row => row.is_garbled()) <= @rows.count(row => row.has_weight())
 
-pub fn Log.weight_count(self) -> Int { @rows.count(row => row.weight is not none) }
-pub fn Log.garbled_count(self) -> Int { @rows.count(row => row.is_garbled) }
+pub fn Log.weight_count(self) -> Int { @rows.count(row => row.has_weight()) }
+pub fn Log.garbled_count(self) -> Int { @rows.count(row => row.is_garbled()) }
 pub fn Log.rate_count(self) -> Int { @rows.count(row => row.rate is not none) }
 pub fn Log.bolus_count(self) -> Int { @rows.count(row => row.bolus is not none) }
 
@@ -114,7 +111,7 @@ fn read_rows(name: Str, text: Str) -> Log {
       fail Problem { message: "Line {reader.line}: there are over 20,000 boluses." }
     }
 
-    if row.is_garbled {
+    if row.is_garbled() {
       cell = layout.weight_cell(reader.row)
       garbled = Garbled { line: reader.line, quote: quoted(cell.trim()) }
 
@@ -147,10 +144,10 @@ fn read_rows(name: Str, text: Str) -> Log {
 
 // If over a tenth of the weights are garbled, the column is probably wrong.
 fn check_garbled(rows: [Row], first: Garbled) {
-  claim fails == (9 * rows.count(it => it.is_garbled) > rows.count(it => it.weight is not none))
+  claim fails == (9 * rows.count(it => it.is_garbled()) > rows.count(it => it.has_weight()))
 
-  garbled = rows.count(row => row.is_garbled)
-  cells = garbled + rows.count(row => row.weight is not none)
+  garbled = rows.count(row => row.is_garbled())
+  cells = garbled + rows.count(row => row.has_weight())
   if 10 * garbled > cells {
     share = "{garbled.with_commas()} of {cells.with_commas()}"
     fail Problem {
@@ -231,22 +228,20 @@ fn Layout.row(self, cells: [Text]) -> Row {
   }
 
   // No weight is made up: each is the number in its own cell, and is within 1 kg of zero.
-  claim if succeeds and result.weight is some(weight) {
-    not result.is_garbled
-      and -1_000_000_000 <= weight <= 1_000_000_000
-      and any i, meaning in @meanings {
-        meaning is :weight(factor) and @scaled(cell_at(cells, i), factor, heaviest) == some(weight)
-      }
+  claim if succeeds and result.weight is :known(weight) {
+    -1_000_000_000 <= weight <= 1_000_000_000 and any i, meaning in @meanings {
+      meaning is :weight(factor) and @scaled(cell_at(cells, i), factor, heaviest) == some(weight)
+    }
   }
 
   // A cell of weights that isn't blank gives a weight or is counted as garbled, and no other is.
   claim if succeeds {
-    (result.weight is not none or result.is_garbled)
+    (result.weight is not :blank)
       == any i, meaning in @meanings { meaning is :weight(_) and not cell_at(cells, i).is_empty() }
   }
 
   // It's counted as garbled only if it isn't such a number.
-  claim if succeeds and result.is_garbled {
+  claim if succeeds and result.weight is :garbled {
     any i, meaning in @meanings {
       meaning is :weight(factor)
         and not cell_at(cells, i).is_empty()
@@ -259,8 +254,8 @@ fn Layout.row(self, cells: [Text]) -> Row {
     fail Problem { message: "there are more cells than headings." }
   }
 
-  var ms: Int? = none, weight: Micrograms? = none, rate: Dose? = none, bolus: Dose? = none
-  var is_reset = false, is_garbled = false
+  var ms: Int? = none, weight = Weight.blank, rate: Dose? = none, bolus: Dose? = none
+  var is_reset = false
   for i, meaning in @meanings {
     cell = cells.get(i)?.trim() else ""
     if cell.is_empty() { continue }
@@ -268,10 +263,7 @@ fn Layout.row(self, cells: [Text]) -> Row {
     match meaning {
       :elapsed(factor) => ms = @number(cell, factor, latest_ms, "a time")
       :date => ms = @date_ms(cell)
-      :weight(factor) => {
-        weight = @scaled(cell, factor, heaviest)
-        is_garbled = weight is none
-      }
+      :weight(factor) => weight = @weight(cell, factor)
       :rate => rate = @rate(cell)
       :bolus => bolus = @bolus(cell)
       :note | :reset_flag | :ignored => {}
@@ -281,7 +273,6 @@ fn Layout.row(self, cells: [Text]) -> Row {
   Row {
     ms: ms else fail Problem { message: "the time is missing." },
     weight,
-    is_garbled,
     rate,
     bolus,
     is_reset,
@@ -310,6 +301,10 @@ fn Layout.scaled(self, cell: Str, factor: F64, limit: Int) -> Int? {
 
 fn Layout.number(self, cell: Str, factor: F64, limit: Int, wanted: Str) -> Int {
   @scaled(cell, factor, limit) else fail unreadable(cell, wanted)
+}
+
+fn Layout.weight(self, cell: Str, factor: F64) -> Weight {
+  if @scaled(cell, factor, heaviest) is some(weight) { :known(weight) } else { :garbled }
 }
 
 fn Layout.rate(self, cell: Str) -> Dose {

@@ -7,8 +7,8 @@ test "columns are found by name, in any unit, and a cell may be blank" {
   text =
     "Note,Mass (g),Humidity,time_min,Rate (U/h)\n,1.000250,40,0,0.025\n,,,,\nTared,-0.0001,41,0.5\n"
   expect read("a.csv", text).rows == [
-    Row { ms: 0, weight: 1_000_250, rate: 25_000, is_reset: false },
-    Row { ms: 30_000, weight: -100, rate: none, is_reset: true },
+    Row { ms: 0, weight: :known(1_000_250), rate: 25_000, is_reset: false },
+    Row { ms: 30_000, weight: :known(-100), rate: none, is_reset: true },
   ]
 }
 
@@ -18,7 +18,8 @@ test "a file may have dates, semicolons and decimal commas" {
     "timestamp;weight_mg;reset\r\n2027-01-09 23:59:55Z;0,5;0\r\n2027-01-10T01:00:05+01:00;1,25;1\r\n",
   )
   expect log.clock == :dated and log.rows[1].ms - log.rows[0].ms == 10_000
-  expect log.rows.map(row => (row.weight, row.is_reset)) == [(some(500), false), (some(1250), true)]
+  expect log.rows.map(row => (row.weight, row.is_reset))
+    == [(:known(500), false), (:known(1250), true)]
 }
 
 test "elapsed time is preferred to a date" {
@@ -122,21 +123,15 @@ test "a garbled weight is skipped, however it's garbled" {
 
 test "a weight that rounds to 1 kg isn't garbled" {
   log = read("a.csv", "time_s;weight_g\n0;1000\n1;-1000,0000004\n")
-  expect log.rows.map(row => row.weight) == [some(1_000_000_000), some(-1_000_000_000)]
+  expect log.rows.map(row => row.weight) == [:known(1_000_000_000), :known(-1_000_000_000)]
   expect log.garbled_count() == 0 and log.first_garbled is none
 }
 
 const every_heading = "time_s,weight_mg,rate_u_h,bolus_u,event"
 
 test "a skipped row keeps its rate, its bolus and its mark" {
-  expect read("a.csv", "{every_heading}\n5,OL,1,2,tare\n{good_rows}").rows[0] == Row {
-    ms: 5000,
-    weight: none,
-    is_garbled: true,
-    rate: 1_000_000,
-    bolus: 2_000_000,
-    is_reset: true,
-  }
+  expect read("a.csv", "{every_heading}\n5,OL,1,2,tare\n{good_rows}").rows[0]
+    == Row { ms: 5000, weight: :garbled, rate: 1_000_000, bolus: 2_000_000, is_reset: true }
 }
 
 test "any other fault in a skipped row refuses the file" {
