@@ -29,6 +29,7 @@ pub data Row { ms: Int, weight: Weight, rate: Dose?, bolus: Dose? = none, is_res
 
 pub fn Row.has_weight(self) -> Bool { @weight is :known(_) }
 fn Row.is_garbled(self) -> Bool { @weight is :garbled }
+fn Row.has_amount(self) -> Bool { @has_weight() or @rate is not none or @bolus is not none }
 
 // Where a garbled weight is. `quote` is the start of its text, in quotation marks.
 pub data Garbled { line: Int, quote: Text }
@@ -46,14 +47,17 @@ pub type Log {
   pub readonly unused: List<Column>,
   pub readonly first_garbled: Garbled?,
 }
-  // The rows are in order of time.
-  claim every later in 0..@rows.size {
-    every earlier in 0..later { @rows[earlier].ms <= @rows[later].ms }
-  }
+  claim are_in_order(@rows)
   // A garbled weight is never without a line for the page to name.
   claim (@first_garbled is not none) == @rows.any(row => row.is_garbled())
   // At most a tenth of the weights are garbled, which leaves nine good ones for each.
   claim 9 * @rows.count(row => row.is_garbled()) <= @rows.count(row => row.has_weight())
+
+spec fn are_in_order(rows: [Row]) -> Bool {
+  every later in 0..rows.size {
+    every earlier in 0..later { rows[earlier].ms <= rows[later].ms }
+  }
+}
 
 pub fn Log.weight_count(self) -> Int { @rows.count(row => row.has_weight()) }
 pub fn Log.garbled_count(self) -> Int { @rows.count(row => row.is_garbled()) }
@@ -81,92 +85,103 @@ pub fn Log.mismatch(self, other: Log) -> Mismatch? {
 }
 
 pub fn read(name: Str, text: Str) -> Log {
-  read_rows(name, text) catch csv.ParseError(e) {
+  separator = csv.guess_separator(text)
+  repaired = csv.repair(text, separator)
+  var reader = csv.reader(repaired, separator)
+  read_log(name, edit reader, separator) catch csv.ParseError(e) {
     fail Problem { message: "Line {e.line} isn't valid CSV: {e.kind.message()}." }
   }
 }
 
-fn read_rows(name: Str, text: Str) -> Log {
-  separator = csv.guess_separator(text)
-  repaired = csv.repair(text, separator)
-  var reader = csv.reader(repaired, separator)
+fn read_log(name: Str, edit reader: csv.Reader, separator: csv.Separator) -> Log {
   if not reader.next() { fail Problem { message: "It's empty." } }
-  var layout = Layout.of(reader.row, has_decimal_comma: separator == ';')
+  layout = Layout.of(reader.row, separator)
   unused = layout.unused(reader.row)
+  if not next_row(edit reader) { fail layout.nothing_to_read() }
 
-  var rows = List<Row>(), boluses = 0, first_garbled: Garbled? = none
+  var body = Body { first_date: layout.date_in(reader.row) }
+  loop {
+    body.add(reader.row, reader.line, layout) catch e { fail e.at_line(reader.line) }
+    if not next_row(edit reader) { break }
+  }
+
+  check_garbled(body)
+  if not body.rows.any(row => row.has_amount()) { fail layout.nothing_to_read() }
+  zero = body.zero()
+  Body { rows, first_garbled, .. } = take body
+  Log { name, clock: layout.clock, zero, rows, unused, first_garbled }
+}
+
+// Moves on to the next row that isn't blank, if there is one.
+fn next_row(edit reader: csv.Reader) -> Bool {
   while reader.next() {
-    if reader.row.all(cell => cell.is_blank()) { continue }
-    if rows.is_empty() { layout.first_date = layout.date_in(reader.row) }
-    row = layout.row(reader.row) catch e {
-      fail Problem { message: "Line {reader.line}: {e.message}" }
-    }
-
-    if rows.last() is some(last) and row.ms < last.ms {
-      fail Problem { message: "Line {reader.line}: the time goes backward." }
-    }
-
-    if row.bolus is not none { boluses += 1 }
-    if boluses > most_boluses {
-      fail Problem { message: "Line {reader.line}: there are over 20,000 boluses." }
-    }
-
-    if row.is_garbled() {
-      cell = layout.weight_cell(reader.row)
-      garbled = Garbled { line: reader.line, quote: quoted(cell.trim()) }
-
-      // Two stray quotes make one cell of the rows between them, which would be lost uncounted.
-      if cell.has(separator) and (cell.has('\n') or cell.has('\r')) {
-        fail Problem { message: "{garbled.complaint()} Its quotes take in other rows." }
-      }
-
-      if first_garbled is none { first_garbled = garbled }
-    }
-
-    rows.push(row)
+    if not reader.row.all(cell => cell.is_blank()) { return true }
   }
 
-  if first_garbled is some(first) { check_garbled(rows, first) }
-  zero = layout.first_date.map(date => Date { ..date, ms: date.ms - rows[0].ms })
-  log = Log { name, clock: layout.clock, zero, rows, unused, first_garbled }
-  if log.weight_count() + log.rate_count() + boluses == 0 {
-    wanted = if layout.meanings.has(:bolus) {
-      "weights, rates or boluses"
-    } else {
-      "weights or rates"
-    }
+  false
+}
 
-    fail Problem { message: "It has no {wanted} under its headings." }
+// The rows that have been read from under the headings. `first_date` is the date in the first.
+type Body {
+  first_date: Date?,
+  rows: List<Row> = [],
+  bolus_count: Int = 0,
+  first_garbled: Garbled? = none,
+}
+  claim are_in_order(@rows)
+  claim (@first_garbled is not none) == @rows.any(row => row.is_garbled())
+
+fn Body.add(edit self, cells: [Text], line: Int, layout: Layout) {
+  row = layout.row(cells, @first_date)
+  if @rows.last() is some(last) and row.ms < last.ms {
+    fail Problem { message: "the time goes backward." }
   }
 
-  log
+  if row.bolus is not none { @bolus_count += 1 }
+  if @bolus_count > most_boluses { fail Problem { message: "there are over 20,000 boluses." } }
+  if row.is_garbled() {
+    cell = layout.weight_cell(cells)
+    check_quotes(cell, layout.separator)
+    if @first_garbled is none {
+      @first_garbled = Garbled { line, quote: quoted(cell.trim()) }
+    }
+  }
+
+  @rows.push(row)
+}
+
+// The date at which the file's clock reads 0.
+fn Body.zero(self) -> Date? {
+  date = try @first_date
+  Date { ..date, ms: date.ms - (try @rows.first()).ms }
+}
+
+// Two stray quotes make one cell of the rows between them, which would be lost uncounted.
+fn check_quotes(garbled: Str, separator: csv.Separator) {
+  if garbled.has(separator) and (garbled.has('\n') or garbled.has('\r')) {
+    fail not_a_weight(quoted(garbled.trim()), "Its quotes take in other rows.")
+  }
 }
 
 // If over a tenth of the weights are garbled, the column is probably wrong.
-fn check_garbled(rows: [Row], first: Garbled) {
-  claim fails == (9 * rows.count(it => it.is_garbled()) > rows.count(it => it.has_weight()))
+fn check_garbled(body: Body) {
+  claim fails
+    == (9 * body.rows.count(it => it.is_garbled()) > body.rows.count(it => it.has_weight()))
 
-  garbled = rows.count(row => row.is_garbled())
-  cells = garbled + rows.count(row => row.has_weight())
+  first = body.first_garbled else return
+  garbled = body.rows.count(row => row.is_garbled())
+  cells = garbled + body.rows.count(row => row.has_weight())
   if 10 * garbled > cells {
     share = "{garbled.with_commas()} of {cells.with_commas()}"
-    fail Problem {
-      message: "{first.complaint()} Over a tenth of the weights are garbled: {share}.",
-    }
+    fail not_a_weight(first.quote, "Over a tenth of the weights are garbled: {share}.")
+      .at_line(first.line)
   }
 }
 
-fn Garbled.complaint(self) -> Text { "Line {@line}: {@quote} isn't a weight of at most 1 kg." }
+// What the headings say of the cells below them.
+data Layout { meanings: List<Meaning>, clock: Clock, separator: csv.Separator, date_column: Int? }
 
-data Layout {
-  meanings: List<Meaning>,
-  clock: Clock,
-  has_decimal_comma: Bool,
-  date_column: Int?,
-  first_date: Date? = none,
-}
-
-fn Layout.of(headings: [Text], has_decimal_comma: Bool = false) -> Layout {
+fn Layout.of(headings: [Text], separator: csv.Separator) -> Layout {
   var meanings = headings.map(heading => columns.meaning(heading))
 
   // A logger often writes the date beside the elapsed time, and only one of them is needed.
@@ -196,7 +211,7 @@ fn Layout.of(headings: [Text], has_decimal_comma: Bool = false) -> Layout {
     fail Problem { message: "It has more than one column of boluses." }
   }
 
-  Layout { meanings, clock, has_decimal_comma, date_column }
+  Layout { meanings, clock, separator, date_column }
 }
 
 fn Layout.unused(self, headings: [Text]) -> List<Column> {
@@ -221,7 +236,7 @@ fn Layout.weight_cell(self, cells: [Text]) -> Str {
   cells[@meanings.find_where(it => it is :weight(_)) else panic("there's a column of weights")]
 }
 
-fn Layout.row(self, cells: [Text]) -> Row {
+fn Layout.row(self, cells: [Text], first_date: Date?) -> Row {
   // A mark in any column counts, whatever the other cells say.
   claim if succeeds {
     result.is_reset == any i, meaning in @meanings { is_mark(meaning, cell_at(cells, i)) }
@@ -262,7 +277,7 @@ fn Layout.row(self, cells: [Text]) -> Row {
     is_reset = is_reset or is_mark(meaning, cell)
     match meaning {
       :elapsed(factor) => ms = @number(cell, factor, latest_ms, "a time")
-      :date => ms = @date_ms(cell)
+      :date => ms = date_ms(cell, first_date)
       :weight(factor) => weight = @weight(cell, factor)
       :rate => rate = @rate(cell)
       :bolus => bolus = @bolus(cell)
@@ -290,8 +305,9 @@ fn is_mark(meaning: Meaning, cell: Str) -> Bool {
   }
 }
 
+// A file that's split at semicolons may have decimal commas.
 fn Layout.float(self, cell: Str) -> F64? {
-  (if @has_decimal_comma { cell.replace(",", ".") } else { "{cell}" }).to_float()
+  (if @separator == ';' { cell.replace(",", ".") } else { "{cell}" }).to_float()
 }
 
 fn Layout.scaled(self, cell: Str, factor: F64, limit: Int) -> Int? {
@@ -323,12 +339,12 @@ fn Layout.bolus(self, cell: Str) -> Dose? {
   (amount * F64(one_unit)).round().to_int() else panic("it's within the limits")
 }
 
-fn Layout.date_ms(self, cell: Str) -> Int {
+fn date_ms(cell: Str, first_date: Date?) -> Int {
   date = date_of(cell) else fail unreadable(
     cell,
     "a date like 2027-01-09 14:30:00. For seconds, name the column time_s",
   )
-  if @first_date is some(first) and first.has_zone != date.has_zone {
+  if first_date is some(first) and first.has_zone != date.has_zone {
     fail Problem { message: "some dates have a time zone and others don't." }
   }
 
@@ -339,6 +355,18 @@ fn date_of(cell: Str) -> Date? {
   stamp = cell.replace(" ", "T")
   if time.parse(stamp) is some(moment) { return Date { ms: moment.ms(), has_zone: true } }
   Date { ms: (try time.parse("{stamp}Z")).ms(), has_zone: false }
+}
+
+fn Problem.at_line(self, line: Int) -> Problem { Problem { message: "Line {line}: {@message}" } }
+
+fn Layout.nothing_to_read(self) -> Problem {
+  wanted = if @meanings.has(:bolus) { "weights, rates or boluses" } else { "weights or rates" }
+  Problem { message: "It has no {wanted} under its headings." }
+}
+
+// `reason` says why the row can't just be skipped.
+fn not_a_weight(quote: Str, reason: Str) -> Problem {
+  Problem { message: "{quote} isn't a weight of at most 1 kg. {reason}" }
 }
 
 fn unreadable(cell: Str, wanted: Str) -> Problem {
