@@ -1,5 +1,11 @@
 import ../rules/units { one_unit }
 
+// The recording in one file that has its weights, its rates and its boluses.
+pub fn recording_in(text: Str) -> Recording {
+  source = Frozen.of(log.read("log.csv", text))
+  assemble(source, :logged(source), boluses: source)
+}
+
 fn assembled(weights: Str, rates: Str) -> Recording {
   assemble(log.read("weights.csv", weights), :logged(Frozen.of(log.read("rates.csv", rates))))
 }

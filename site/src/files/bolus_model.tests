@@ -6,12 +6,11 @@ import ../rules/analysis { Analysis }
 import ../rules/boluses { Timing }
 import ../rules/commands { Pulsing }
 import ../rules/funnel
+import ../rules/helpers { analyzed }
 import ../rules/inputs { Settings }
-import ../rules/passes { analyze }
 import ../rules/pulses { Pulse }
 import ../rules/trace { Point }
-import ./assembly
-import ./log
+import ./assembly { recording_in }
 
 data Run { text: Text, boluses: List<(Int, Int)>, settings: Settings }
 
@@ -104,14 +103,9 @@ fn hiding(pulse: Pulse, all: [Group], found: Analysis) -> Group? {
   all.filter(it => overlaps(it, from, to)).min_by(it => max(max(it.from - lands, lands - it.to), 0))
 }
 
-fn analyzed(run: Run) -> Analysis {
-  source = Frozen.of(log.read("log.csv", run.text))
-  analyze(assembly.assemble(source, :logged(source), boluses: source), run.settings)
-}
-
 test "each row and each pulse has the water that the rules give it" (seed: u32) {
   run = random_run(seed)
-  found = analyzed(run)
+  found = analyzed(recording_in(run.text), settings: run.settings)
   points = found.trace.points
   all = groups(run, found)
   expect found.deliveries.map(row => {
@@ -151,7 +145,7 @@ test "each row and each pulse has the water that the rules give it" (seed: u32) 
 
 test "Basal only agrees with trying every window that overlaps no span" (seed: u32) {
   run = random_run(seed)
-  found = analyzed(run)
+  found = analyzed(recording_in(run.text), settings: run.settings)
   (points, minutes) = (found.trace.points, 2 + Int(seed % 9))
   all = groups(run, found)
   var errors = List<Int>()

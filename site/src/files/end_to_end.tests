@@ -201,8 +201,7 @@ test "nor does anything with boluses" (
     }
   }
 
-  source = Frozen.of(log.read("log.csv", text))
-  found = analyze(assembly.assemble(source, :logged(source), boluses: source), Settings {
+  found = analyze(assembly.recording_in(text), Settings {
     pulsing: :fixed_interval(7200),
     strength,
     evaporation: 100_000,

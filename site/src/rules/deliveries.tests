@@ -1,8 +1,6 @@
-import ./helpers { analyzed, dropped, drops, nudged, thousandths }
+import ./helpers { analyzed, dropped, drops, nudged, steady_drops, thousandths }
 import ./inputs { Recording, Settings }
 import ./units { one_unit }
-
-fn basal() -> List<Seconds> { drops(0, 180, 40) }
 
 fn doses(recording: Recording, settings: Settings = Settings {}) -> List<Int?> {
   analyzed(recording, settings: settings).deliveries.map(row => row.dose().map(thousandths))
@@ -14,7 +12,7 @@ fn outcomes(recording: Recording) -> List<Outcome> {
 
 // The bolus's span hides one pulse. Twenty drops are a little under 1 U.
 fn verdict_with(count: Int, dose: Dose) -> Verdict {
-  analyzed(dropped(basal() + drops(3650, 2, count), [(3650, dose)])).deliveries[0].verdict()
+  analyzed(dropped(steady_drops() + drops(3650, 2, count), [(3650, dose)])).deliveries[0].verdict()
 }
 
 test verdict_with {
@@ -25,7 +23,7 @@ test verdict_with {
 }
 
 test "a pulse that's missed beside a bolus is charged to it, but not below zero" {
-  others = basal().filter(time => time != 3780)
+  others = steady_drops(missed: [3780])
   expect doses(dropped(others + drops(3650, 2, 40), [(3650, 2 * one_unit)])) == [some(1950)]
   expect analyzed(dropped(others, [(3650, 2 * one_unit)])).deliveries[0].dose() == some(0)
 }
@@ -38,26 +36,28 @@ test "a pulse whose slot overlaps two spans comes off the one that it lands in" 
 
 test "a bolus has no figure if an end of the record cuts its span" {
   (early, late, is_cut) = each((0, 7040, false), (-1, 7041, true))
-  found = outcomes(dropped(basal(), [(early, one_unit), (late, one_unit)]))
+  found = outcomes(dropped(steady_drops(), [(early, one_unit), (late, one_unit)]))
   expect found.map(it => it == :cut_short) == [is_cut, is_cut]
 }
 
 test "nor if a break does, though one may come just outside it" {
   (time, is_cut) = each((3650, false), (3660, true), (3850, true), (3860, false))
-  recording = nudged(dropped(basal() + drops(3650, 2, 40), [(3650, 2 * one_unit)]), -90_000, time)
+  recording =
+    nudged(dropped(steady_drops() + drops(3650, 2, 40), [(3650, 2 * one_unit)]), -90_000, time)
   row = analyzed(recording, settings: Settings { resets_by_hand: [time] }).deliveries[0]
   expect (row.outcome == :broken(:by_hand)) == is_cut
   expect row.dose().map(thousandths) == if is_cut { none } else { some(2000) }
 }
 
 test "a bolus that comes just after a fall that nobody marked is taken for a knock" {
-  recording = nudged(dropped(basal() + drops(3650, 2, 40), [(3650, 2 * one_unit)]), -90_000, 3650)
+  recording =
+    nudged(dropped(steady_drops() + drops(3650, 2, 40), [(3650, 2 * one_unit)]), -90_000, 3650)
   expect outcomes(recording) == [:broken(:knock)]
 }
 
 test "nor if it's under three times the noise, or the balance's step" {
   // A bolus of 0.15 U weighs 1,497 µg.
-  plain = dropped(basal() + drops(3650, 2, 3), [(3650, 150_000)])
+  plain = dropped(steady_drops() + drops(3650, 2, 3), [(3650, 150_000)])
   expect doses(nudged(plain, -499, 3700, to: 3710)) == [some(150)]
   expect outcomes(nudged(plain, -500, 3700, to: 3710)) == [:faint(150_270)]
 
@@ -68,7 +68,7 @@ test "nor if it's under three times the noise, or the balance's step" {
 
 test "a bolus isn't called missed for a high reading at its start and a low one at its end" {
   // No fall is over 140 µg, but the span's two ends show only 219 of the drop's 499.
-  plain = dropped(basal() + [3645], [(3620, 50_000)])
+  plain = dropped(steady_drops() + [3645], [(3620, 50_000)])
   noisy = nudged(nudged(plain, 140, 3620, to: 3630), -140, 3660, to: 3670)
   settings = Settings { settling: 30 }
   expect doses(plain, settings: settings) == [some(50)]
@@ -76,7 +76,7 @@ test "a bolus isn't called missed for a high reading at its start and a low one 
 }
 
 test "the spread leaves out a row with no figure" {
-  landings = basal() + drops(1000, 2, 10) + drops(2000, 2, 42) + drops(3000, 2, 22)
+  landings = steady_drops() + drops(1000, 2, 10) + drops(2000, 2, 42) + drops(3000, 2, 22)
   boluses = [(1000, one_unit), (2000, 2 * one_unit), (3000, one_unit), (7190, one_unit)]
   rows = analyzed(dropped(landings, boluses)).deliveries
   found = spread(rows) else panic("three have a figure")

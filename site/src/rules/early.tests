@@ -1,7 +1,7 @@
 // A bolus whose water comes before its logged time.
 import ../findings
 import ./boluses { Queue, usual_settling, usual_speed }
-import ./helpers { analyzed, dropped, drops, harmlessly_broken, nudged, tared, thousandths }
+import ./helpers { analyzed, dropped, drops, harmlessly_broken, nudged, steady_drops, tared, thousandths }
 import ./inputs { Recording }
 import ./pulses { tally }
 import ./units { hour }
@@ -127,10 +127,6 @@ fn is_clear_of_breaks(row: Delivery, found: Analysis) -> Bool {
   slots.observe(found.trace, row.span.time - clock_slack, row.span.to).is_whole
 }
 
-fn basal_without(missed: [Seconds]) -> List<Seconds> {
-  drops(0, 180, 40).filter(it => not missed.has(it))
-}
-
 // The remark and the figure, in thousandths, for a bolus of this many pulses at 3,650 s.
 fn judged(landings: [Seconds], count: Int, tare: Seconds? = none) -> (Text, Int?) {
   recording = dropped(landings, [(3650, count * pulse)])
@@ -143,19 +139,19 @@ const cut = "It may have come early, and a reset cuts its span"
 const unclear = "The water just before it may be its own, or a burst"
 
 test "a bolus that's early and short is still short, and so is one that's over a minute early" {
-  expect judged(basal_without([]) + drops(3605, 2, 14), 20) == (widened, some(700))
+  expect judged(steady_drops() + drops(3605, 2, 14), 20) == (widened, some(700))
 
   // Five drops come too soon, and one of those stands in for the pulse at 3,600 s.
-  expect judged(basal_without([]) + drops(3580, 2, 20), 20) == (widened, some(800))
-  expect judged(basal_without([]) + drops(3430, 2, 20), 20) == ("", some(0))
+  expect judged(steady_drops() + drops(3580, 2, 20), 20) == (widened, some(800))
+  expect judged(steady_drops() + drops(3430, 2, 20), 20) == ("", some(0))
 }
 
 test "a basal pulse just before a bolus that never came isn't taken for it" {
-  expect judged(basal_without([]), 1) == ("", some(0))
+  expect judged(steady_drops(), 1) == ("", some(0))
 }
 
 test "a catch-up just before a bolus that never came doesn't make it seen, and repays its stall" {
-  landings = basal_without([2880, 3060, 3240, 3420]) + List.filled(4, 3620)
+  landings = steady_drops(missed: [2880, 3060, 3240, 3420]) + List.filled(4, 3620)
   expect judged(landings, 4) == (unclear, none)
   expect analyzed(dropped(landings, [(3650, 4 * pulse)])).episodes
       .map(it => thousandths(it.caught_up()))
@@ -163,20 +159,20 @@ test "a catch-up just before a bolus that never came doesn't make it seen, and r
 }
 
 test "nor does a burst that's far more than it lacks" {
-  expect judged(basal_without([]) + List.filled(5, 3620), 2) == (unclear, none)
+  expect judged(steady_drops() + List.filled(5, 3620), 2) == (unclear, none)
 }
 
 test "but a small stall doesn't cast doubt on a large bolus" {
-  expect judged(basal_without([3420]) + drops(3605, 2, 20), 20) == (widened, some(1000))
+  expect judged(steady_drops(missed: [3420]) + drops(3605, 2, 20), 20) == (widened, some(1000))
 }
 
 test "a tare leaves a short bolus with no figure only if the balance showed spare water" {
-  expect judged(basal_without([]) + drops(3605, 2, 20), 20, tare: 3630) == (cut, none)
-  expect judged(basal_without([]) + drops(3638, 2, 20), 20, tare: 3650) == (cut, none)
-  expect judged(basal_without([]) + drops(3640, 2, 20), 20, tare: 3650) == ("", some(750))
-  expect judged(basal_without([]) + drops(3620, 2, 2), 2, tare: 3630) == ("", some(0))
-  expect judged(basal_without([]) + drops(3650, 2, 15), 20, tare: 3630) == ("", some(750))
-  expect judged(basal_without([]), 20, tare: 3650) == ("", some(0))
+  expect judged(steady_drops() + drops(3605, 2, 20), 20, tare: 3630) == (cut, none)
+  expect judged(steady_drops() + drops(3638, 2, 20), 20, tare: 3650) == (cut, none)
+  expect judged(steady_drops() + drops(3640, 2, 20), 20, tare: 3650) == ("", some(750))
+  expect judged(steady_drops() + drops(3620, 2, 2), 2, tare: 3630) == ("", some(0))
+  expect judged(steady_drops() + drops(3650, 2, 15), 20, tare: 3630) == ("", some(750))
+  expect judged(steady_drops(), 20, tare: 3650) == ("", some(0))
 }
 
 test "and so does the start of the record" {
@@ -184,13 +180,13 @@ test "and so does the start of the record" {
     (0, "", some(750)),
     (10, "It may have come early, and an end of the record cuts its span", none),
   )
-  recording = dropped(basal_without([]) + drops(time - 10, 2, 20), [(time, 20 * pulse)])
+  recording = dropped(steady_drops() + drops(time - 10, 2, 20), [(time, 20 * pulse)])
   row = analyzed(recording).deliveries[0]
   expect findings.of_bolus(row) == remark and row.dose().map(thousandths) == dose
 }
 
 test "a basal drop isn't spare water for being heavy, or for being due before the record" {
-  heavy = nudged(dropped(basal_without([]) + drops(3650, 2, 18), [(3650, 20 * pulse)]), 200, 3600)
+  heavy = nudged(dropped(steady_drops() + drops(3650, 2, 18), [(3650, 20 * pulse)]), 200, 3600)
   expect figures(tared(heavy, 3620)) == [some(900)]
 
   landings = drops(-170, 180, 40) + drops(30, 2, 18)
@@ -198,14 +194,14 @@ test "a basal drop isn't spare water for being heavy, or for being due before th
 }
 
 test "nor for landing in the last bolus's span, if a tare is before that span or in it" {
-  landings = basal_without([]) + drops(3650, 2, 20) + drops(3820, 2, 9)
+  landings = steady_drops() + drops(3650, 2, 20) + drops(3820, 2, 9)
   recording = dropped(landings, [(3650, 20 * pulse), (3820, 10 * pulse)])
   expect figures(tared(recording, 3630)) == [some(1000), some(450)]
   expect figures(tared(recording, 3720)) == [none, some(450)]
 }
 
 test "a bolus that's just after a tare keeps its figure when an early one joins it" {
-  landings = basal_without([]) + drops(3650, 2, 2) + drops(3755, 2, 20)
+  landings = steady_drops() + drops(3650, 2, 2) + drops(3755, 2, 20)
   recording = dropped(landings, [(3650, 2 * pulse), (3800, 20 * pulse)])
   expect figures(tared(recording, 3630)) == [some(1100)]
 }
@@ -221,7 +217,7 @@ fn figures(recording: Recording) -> List<Int?> {
 }
 
 test "a bolus that's early into another's span is measured with it" {
-  landings = basal_without([]) + drops(3650, 2, 2) + drops(3755, 2, 20)
+  landings = steady_drops() + drops(3650, 2, 2) + drops(3755, 2, 20)
   rows = analyzed(dropped(landings, [(3650, 2 * pulse), (3800, 20 * pulse)])).deliveries
   expect rows.map(it => (it.span.count, it.dose().map(thousandths))) == [(2, some(1100))]
 }
@@ -242,7 +238,7 @@ test "nor is its drop taken for a pulse that should have landed in another's spa
 }
 
 test "a bolus that never came isn't merged with the last for a basal pulse in that one's span" {
-  landings = basal_without([]) + drops(3650, 2, 20)
+  landings = steady_drops() + drops(3650, 2, 20)
   rows = analyzed(dropped(landings, [(3650, 20 * pulse), (3820, pulse)])).deliveries
   expect rows.map(it => it.dose().map(thousandths)) == [some(1000), some(0)]
 }

@@ -52,6 +52,17 @@ pub fn steady_drops(missed: [Seconds] = []) -> List<Seconds> {
   drops(0, 180, 40).filter(time => not missed.has(time))
 }
 
+// A recording whose balance shows `weight_at` each reading's time, from 0 up to `length`.
+pub fn logged(
+  rates: [(Seconds, Dose)],
+  length: Seconds,
+  weight_at: fn(Seconds) -> Micrograms,
+  interval: Seconds = 10,
+) -> Recording {
+  weights = List.filled_by(length / interval + 1, i => weight_at(i * interval))
+  Recording { weighings: weighed(weights, interval: interval), schedule: Schedule.of(rates) }
+}
+
 // A recording in which a drop of 0.05 U lands at each of these times.
 pub fn dropped(
   landings: [Seconds],
@@ -61,15 +72,13 @@ pub fn dropped(
   length: Seconds = 7200,
 ) -> Recording {
   times = landings.sorted()
-  weights = List.filled_by(length / interval + 1, i => {
-    pulse_weight * times.partition_point(time => time <= i * interval)
-  })
-
-  Recording {
-    weighings: weighed(weights, interval: interval),
-    schedule: Schedule.of(rates),
-    boluses: boluses.map(((time, dose)) => Bolus { time, dose }),
-  }
+  recording = logged(
+    rates,
+    length,
+    now => pulse_weight * times.partition_point(time => time <= now),
+    interval: interval,
+  )
+  Recording { ..recording, boluses: boluses.map(((time, dose)) => Bolus { time, dose }) }
 }
 
 pub fn analyzed(recording: Recording, settings: Settings = Settings {}) -> Analysis {
@@ -79,42 +88,39 @@ pub fn analyzed(recording: Recording, settings: Settings = Settings {}) -> Analy
 // A dose to the nearest 0.001 U, as the page shows it.
 pub fn thousandths(dose: Dose) -> Int { (dose + 500).floor_div(1000) }
 
-// The balance is tared at the reading at this time, so whatever landed since the last is lost.
-pub fn tared(recording: Recording, time: Seconds) -> Recording {
-  var weighings = Weighings(), zero = 0
-  for it in recording.weighings.readings {
-    if it.time == time { zero = it.weight }
-    weighings.add(Reading {
-      ..it,
-      weight: it.weight - zero,
-      is_marked: it.is_marked or it.time == time,
-    })
+// The same recording, in which each reading is changed, or lost if `change` gives none.
+pub fn reread(recording: Recording, change: fn(Reading) -> Reading?) -> Recording {
+  var weighings = Weighings()
+  for reading in recording.weighings.readings {
+    if change(reading) is some(changed) { weighings.add(changed) }
   }
 
   Recording { ..recording, weighings }
 }
 
-// Adds `change` to each weight from `from` until `to`.
-pub fn nudged(recording: Recording, change: Int, from: Seconds, to: Seconds = 9999) -> Recording {
-  var weighings = Weighings()
-  for it in recording.weighings.readings {
-    weighings.add(Reading {
-      ..it,
-      weight: it.weight + if from <= it.time < to { change } else { 0 },
-    })
-  }
+// The balance is tared at the reading at this time, so whatever landed since the last is lost.
+pub fn tared(recording: Recording, time: Seconds) -> Recording {
+  zero = recording.weighings.readings.first_where(it => it.time == time)?.weight else 0
+  reread(nudged(recording, -zero, time), it => {
+    Reading { ..it, is_marked: it.is_marked or it.time == time }
+  })
+}
 
-  Recording { ..recording, weighings }
+// Adds `change` to each weight from `from` on, or until `to`.
+pub fn nudged(recording: Recording, change: Int, from: Seconds, to: Seconds? = none) -> Recording {
+  reread(recording, it => {
+    is_moved = from <= it.time and not (to is some(end) and it.time >= end)
+    Reading { ..it, weight: it.weight + if is_moved { change } else { 0 } }
+  })
 }
 
 // The readings after `from` and before `to` are lost.
 pub fn gapped(recording: Recording, from: Seconds, to: Seconds) -> Recording {
-  var weighings = Weighings()
-  for it in recording.weighings.readings {
-    if not (from < it.time < to) { weighings.add(it) }
-  }
+  reread(recording, it => if from < it.time < to { none } else { it })
+}
 
-  Recording { ..recording, weighings }
+pub fn rounded(recording: Recording, step: Micrograms) -> Recording {
+  reread(recording, it => Reading { ..it, weight: (it.weight + step / 2) / step * step })
 }
 
 // Each of these is a reading's time, and the length of a gap before it, or none for a tare at it.

@@ -1,14 +1,9 @@
 // What becomes of the basal pulses, the stalls and the bursts around a bolus.
 import ./analysis { Analysis }
-import ./helpers { analyzed, dropped, drops, nudged, thousandths }
+import ./helpers { analyzed, dropped, drops, nudged, steady_drops, thousandths }
 import ./inputs { Recording, Settings }
 import ./pulses { Tally, tally }
 import ./units { Seconds, one_unit }
-
-// The pulses at 1 U/h, but for those that are due from `from` to `to`.
-fn basal_without(from: Seconds, to: Seconds) -> List<Seconds> {
-  drops(0, 180, 40).filter(time => not (from <= time <= to))
-}
 
 // A flawless bolus of 2 U at 3,650 s, whose span ends at 3,850 unless it settles for longer.
 fn around_bolus(others: [Seconds]) -> Recording {
@@ -24,7 +19,7 @@ fn outline(found: Analysis) -> List<(Int, Int)> {
 }
 
 test "a pulse that lands in a span is hidden, and one that lands beside it keeps just its own drop" {
-  found = analyzed(around_bolus(drops(0, 180, 40)))
+  found = analyzed(around_bolus(steady_drops()))
   expect hidden(found) == [3780]
     and tally(found.pulses) == Tally { seen: 39, missed: 0, too_small: 1 }
   expect found.pulses[19].landed().map(thousandths) == some(50) and found.pulses[19].time() == 3600
@@ -34,21 +29,21 @@ test "a pulse that lands in a span is hidden, and one that lands beside it keeps
 test "a pulse that's missed beside a span is hidden too, but not if its slot only touches it" {
   // The slot of the pulse at 3,600 s ends at 3,690.
   (time, missed) = each((3689, 0), (3690, 1))
-  found = analyzed(dropped(basal_without(3600, 3600) + drops(time, 2, 2), [(time, 100_000)]))
+  found = analyzed(dropped(steady_drops(missed: [3600]) + drops(time, 2, 2), [(time, 100_000)]))
   expect tally(found.pulses).missed == missed and hidden(found).has(3600) == (missed == 0)
 }
 
 test "a stall that goes on through a long span is one stall, and its burst repays it" {
   // The span lasts until 4,630 s. Two pulses are missed on each side of the seven that it hides.
   found = analyzed(
-    around_bolus(basal_without(3240, 5040) + List.filled(4, 5220)),
+    around_bolus(steady_drops(missed: drops(3060, 180, 11)) + List.filled(4, 5220)),
     settings: Settings { settling: 900 },
   )
   expect hidden(found).size == 7 and outline(found) == [(4, 200)]
 }
 
 test "a burst beside a span is measured without the bolus's water" {
-  found = analyzed(around_bolus(drops(0, 180, 40) + [3620, 3620]))
+  found = analyzed(around_bolus(steady_drops() + [3620, 3620]))
   expect outline(found) == [(0, 100)] and found.episodes[0].start == 3620
 }
 
@@ -61,7 +56,7 @@ test "a bolus in a long stop isn't a burst, though a drop after its span is" {
 }
 
 test "a pulse that comes in two parts, one on each side of a short span, is seen" {
-  recording = dropped(basal_without(3600, 3600) + [3592], [(3590, 50_000)])
+  recording = dropped(steady_drops(missed: [3600]) + [3592], [(3590, 50_000)])
   found =
     analyzed(nudged(nudged(recording, 200, 3580), 200, 3630), settings: Settings { settling: 10 })
 
@@ -70,7 +65,7 @@ test "a pulse that comes in two parts, one on each side of a short span, is seen
 }
 
 test "a fall in a span is still noise for the pulse beside it" {
-  found = analyzed(nudged(around_bolus(drops(0, 180, 40)), -200, 3760, to: 3770))
+  found = analyzed(nudged(around_bolus(steady_drops()), -200, 3760, to: 3770))
   expect found.pulses[19].verdict == :too_small and not found.pulses[19].is_hidden
 }
 

@@ -1,9 +1,8 @@
 import ./boluses { Bolus }
-import ./helpers { analyzed, dropped, drops, gapped, nudged, tared, thousandths }
+import ./helpers { analyzed, dropped, drops, gapped, nudged, rounded, tared, thousandths }
 import ./inputs { Recording, Settings }
 import ./schedule { Schedule }
 import ./units { hour, one_unit }
-import ./weighings { Reading, Weighings }
 
 expect Totals { delivered: 3, commanded: 4 }.error() == some(-250_000)
 expect Totals { delivered: each(0, 3), commanded: 0 }.error() is none
@@ -114,9 +113,9 @@ test "just the pulses whose drops were in a break are left out, whatever any of 
 
   // The first drop is always weighed, so that the log shows when they land.
   var recording = dropped([], [], rates: [(0, 50_000 * hour / spacing)], length: length)
-  recording = nudged(recording, 601, landings[0], to: 24 * hour)
+  recording = nudged(recording, 601, landings[0])
   for i, (weight, _, _) in drips {
-    recording = nudged(recording, 4 * Int(weight), landings[i + 1], to: 24 * hour)
+    recording = nudged(recording, 4 * Int(weight), landings[i + 1])
   }
 
   // A bolus that a tare cuts is left out too, though no pulse lands in its span.
@@ -136,13 +135,4 @@ test "just the pulses whose drops were in a break are left out, whatever any of 
   last = found.trace.points[found.trace.points.size - 1]
   expect of(found).commanded == recording.schedule.commanded_by(last.time) - 50_000 * unseen
   expect of(found).delivered == slots.gain(found.trace.points, 0, found.trace.points.size - 1)
-}
-
-fn rounded(recording: Recording, step: Int) -> Recording {
-  var weighings = Weighings()
-  for it in recording.weighings.readings {
-    weighings.add(Reading { ..it, weight: (it.weight + step / 2) / step * step })
-  }
-
-  Recording { ..recording, weighings }
 }

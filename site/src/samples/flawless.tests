@@ -3,44 +3,20 @@ import ../files/assembly { Rates, assemble }
 import ../files/log
 import ../rules/analysis { Analysis }
 import ../rules/commands { Pulsing }
-import ../rules/inputs { Recording, Settings }
+import ../rules/helpers { analyzed, nudged, reread }
+import ../rules/inputs { Settings }
 import ../rules/overall
-import ../rules/passes { analyze }
 import ../rules/pulses { Tally, tally }
 import ../rules/units { Dose, Micrograms, Seconds, hour, one_unit }
-import ../rules/weighings { Reading, Weighings }
-import ./bench { Bench, Meal, Mishap }
-
-// It rests for an hour, and then gives 1 U/h for two.
-fn flawless() -> Bench {
-  Bench {
-    seed: 1,
-    duration: 4 * hour,
-    rates: [(hour, one_unit), (3 * hour, 0)],
-    evaporation: 0,
-    scatter: 0.0,
-    wobble: 0.0,
-  }
-}
-
-// Every weight from `time` on is out by `offset`, as it is after a tare.
-fn shifted(recording: Recording, time: Seconds, offset: Micrograms) -> Recording {
-  var weighings = Weighings()
-  for reading in recording.weighings.readings {
-    weighings.add(Reading {
-      ..reading,
-      weight: reading.weight + if reading.time >= time { offset } else { 0 },
-    })
-  }
-
-  Recording { ..recording, weighings }
-}
+import ../rules/weighings { Reading }
+import ./bench { Bench, Meal, Mishap, flawless, settings_for }
 
 // The balance is logged only from `from` to `to`.
-fn excerpt(bench: Bench, from: Seconds, to: Seconds, rates: Rates) -> Recording {
+fn excerpt(bench: Bench, from: Seconds, to: Seconds, rates: Rates) -> Analysis {
   readings = bench.record().weighings.readings.filter(reading => from <= reading.time <= to)
   lines = readings.map(reading => "{reading.time},{reading.weight}\n")
-  assemble(log.read("weights.csv", "time_s,weight_ug\n{lines.join("")}"), rates)
+  weights = log.read("weights.csv", "time_s,weight_ug\n{lines.join("")}")
+  analyzed(assemble(weights, rates), settings: settings_for(bench))
 }
 
 fn pump_log(bench: Bench) -> Rates {
@@ -48,21 +24,15 @@ fn pump_log(bench: Bench) -> Rates {
   :logged(Frozen.of(log.read("rates.csv", "time_s,rate_u_h\n{lines.join("")}")))
 }
 
-// The reset threshold is kept above the flicker of the balance's last digit.
-fn analyzed(bench: Bench, recording: Recording) -> Analysis {
-  settings = Settings { pulsing: bench.pulsing, largest_fall: max(bench.last_digit, 1000) }
-  analyze(recording, settings) catch e { panic("{e.message}") }
-}
-
 test "pulses of 0.5 mg are too small for a 1 mg balance, even if its zero isn't a round number" {
   bench = Bench { ..flawless(), last_digit: 1000 }
-  found = analyzed(bench, shifted(bench.record(), 0, 370))
+  found = analyzed(nudged(bench.record(), 370, 0), settings: settings_for(bench))
   expect tally(found.pulses) == Tally { seen: 0, missed: 0, too_small: 40 }
 }
 
 test "pulses of 0.35 mg are too small for a balance that counts in steps of 0.5 mg" {
   bench = Bench { ..flawless(), last_digit: 500, pulsing: :fixed_size(35_000) }
-  expect tally(analyzed(bench, bench.record()).pulses)
+  expect tally(analyzed(bench.record(), settings: settings_for(bench)).pulses)
     == Tally { seen: 0, missed: 0, too_small: 57 }
 }
 
@@ -83,8 +53,8 @@ test "no balance's steps, zero or tare make a pulse look missed or doubled" (
     last_digit: step,
   }
 
-  recording = shifted(shifted(bench.record(), 0, zero), 2 * hour, -200_000 - tare - 8 * step)
-  found = analyzed(bench, recording)
+  recording = nudged(nudged(bench.record(), zero, 0), -200_000 - tare - 8 * step, 2 * hour)
+  found = analyzed(recording, settings: settings_for(bench))
   expect tally(found.pulses).missed == 0
 
   // The bench's 4 µg of noise can fake a burst by itself, unless that's well under a step.
@@ -101,7 +71,8 @@ test "nor does a balance hide pulses that are well clear of its steps" (zero: u1
     last_digit: step,
   }
 
-  expect tally(analyzed(bench, shifted(bench.record(), 0, zero)).pulses).seen == 40
+  found = analyzed(nudged(bench.record(), zero, 0), settings: settings_for(bench))
+  expect tally(found.pulses).seen == 40
 }
 
 // A jump of under 0.06 mg can't be told from this bench's noise.
@@ -109,19 +80,20 @@ type Jump = Int where 60 <= it <= 3000
 
 test "no jump while the pump rests changes its evaporation" (jump: Jump, time: u16, rate: u8) {
   bench = Bench { ..flawless(), evaporation: 4 * Int(rate) }
-  recording = shifted(bench.record(), time % (4 * hour), each(jump, -jump))
-  expect (analyzed(bench, recording).correction.evaporation - bench.evaporation).abs() <= 5
+  recording = nudged(bench.record(), each(jump, -jump), time % (4 * hour))
+  found = analyzed(recording, settings: settings_for(bench))
+  expect (found.correction.evaporation - bench.evaporation).abs() <= 5
 }
 
 test "no pulse is missed because the balance's log began two minutes after the pump's" {
   rates = [(0, one_unit / 2), (9000, 2 * one_unit), (9900, one_unit / 2)]
   bench = Bench { ..flawless(), rates }
-  expect tally(analyzed(bench, excerpt(bench, 120, 4 * hour, pump_log(bench))).pulses).missed == 0
+  expect tally(excerpt(bench, 120, 4 * hour, pump_log(bench)).pulses).missed == 0
 }
 
 test "nor because it began partway through one of the pump's intervals" {
   bench = Bench { ..flawless(), pulsing: :fixed_interval(300) }
-  expect tally(analyzed(bench, excerpt(bench, 120, 4 * hour, pump_log(bench))).pulses)
+  expect tally(excerpt(bench, 120, 4 * hour, pump_log(bench)).pulses)
     == Tally { seen: 24, missed: 0, too_small: 0 }
 }
 
@@ -142,7 +114,7 @@ test "the pulses listed are the pump's own, whenever the balance's log begins" (
 
   bench = Bench { ..flawless(), rates: rates + [(2 * hour, one_unit)], pulsing: each(pulsings) }
   from = 10 * Int(tens)
-  found = analyzed(bench, excerpt(bench, from, 3 * hour, pump_log(bench)))
+  found = excerpt(bench, from, 3 * hour, pump_log(bench))
   expect found.pulses.map(it => (from + it.due, it.size))
     == bench.drips().filter(it => from < it.due <= 3 * hour).map(it => (it.due, it.size))
 }
@@ -150,12 +122,12 @@ test "the pulses listed are the pump's own, whenever the balance's log begins" (
 test "a recording that begins or ends while the pump runs has no burst there" {
   bench = flawless()
   from = hour + each(180, 240)
-  expect analyzed(bench, excerpt(bench, from, from + 3590, :constant(one_unit))).episodes.is_empty()
+  expect excerpt(bench, from, from + 3590, :constant(one_unit)).episodes.is_empty()
 }
 
 test "the drop before a recording's first pulse doesn't stand in for it" {
   bench = Bench { ..flawless(), mishaps: [:stall(hour + 360, hour + 361, 0.0)] }
-  found = analyzed(bench, excerpt(bench, hour + 180, 2 * hour, pump_log(bench)))
+  found = excerpt(bench, hour + 180, 2 * hour, pump_log(bench))
   expect (found.pulses[0].due, found.pulses[0].verdict) == (180, :missed)
 }
 
@@ -168,7 +140,7 @@ test "each pulse in any excerpt is credited with its own drop and no other" (
   bench = Bench { ..flawless(), pulsing: each(pulsings), lag: lag % 70 }
   from = hour + 10 * Int(start)
   rates = [pump_log(bench), :constant(one_unit)]
-  found = analyzed(bench, excerpt(bench, from, from + 1200 + 10 * Int(length), rates[each(0, 1)]))
+  found = excerpt(bench, from, from + 1200 + 10 * Int(length), rates[each(0, 1)])
   expect found.episodes.is_empty()
 
   // An end of the record may hide the drop of an outer pulse, but not of any other.
@@ -187,7 +159,7 @@ test "no knock that's over in a minute, or in one reading, adds water or a burst
   from = (1 + time % (3 * hour / bench.interval)) * bench.interval
   until = from + (1 + length % max(60 / bench.interval, 1)) * bench.interval
   offset = each(knock, -knock)
-  found = analyzed(bench, shifted(shifted(bench.record(), from, offset), until, -offset))
+  found = analyzed(nudged(bench.record(), offset, from, to: until), settings: settings_for(bench))
   listed = found.trace.interruptions()
   expect listed.filter(it => it.kind != :shaken).map(it => it.to) == [from, until]
   expect listed.any(it => it.kind == :shaken) == (bench.interval < 10 and until - from <= 10)
@@ -214,14 +186,13 @@ test "no knock that dies away in 10 s leaves anything in what's weighed, whateve
   // The knock begins between two readings or at one, and one of them catches its peak.
   from = (10 + time % 100) * bench.interval - peak_at % shape.size
   (size, sign) = (1600 + Int(peak), each(1, -1))
-  calm = shifted(bench.record(), 0, 25_000_000).weighings.readings
-  var weighings = Weighings()
-  for it in calm {
-    offset = sign * size * (shape.get(it.time - from) else 0) / 1000
-    weighings.add(Reading { ..it, weight: it.weight + offset })
-  }
+  loaded = nudged(bench.record(), 25_000_000, 0)
+  shaken = reread(loaded, it => {
+    Reading { ..it, weight: it.weight + sign * size * (shape.get(it.time - from) else 0) / 1000 }
+  })
 
-  points = analyzed(bench, Recording { ..bench.record(), weighings }).trace.points
+  calm = loaded.weighings.readings
+  points = analyzed(shaken, settings: settings_for(bench)).trace.points
   var weighed = 0, landed = 0
   for i in 1..points.size {
     if points[i].break_before is not none { continue }
@@ -261,7 +232,7 @@ test "boluses are measured wherever they fall, and a flawless basal isn't blamed
     interval: each(2, 10),
   }
 
-  found = analyze(bench.record(), Settings {
+  found = analyzed(bench.record(), settings: Settings {
     pulsing: bench.pulsing,
     settling: 90 + settling % 600,
     evaporation: 0,
@@ -319,6 +290,6 @@ test "no tares or gaps change the overall error of a pump that's flawless or eve
     meals,
   }
 
-  totals = overall.of(analyzed(bench, bench.record()))
+  totals = overall.of(analyzed(bench.record(), settings: settings_for(bench)))
   expect (F64(totals.delivered) / F64(totals.commanded)).is_near(gain, 0.005)
 }

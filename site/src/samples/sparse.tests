@@ -1,11 +1,7 @@
 // What's held back and let go is measured, however few readings there are to a pulse.
 import ../rules/analysis { Analysis }
-import ../rules/helpers
-import ../rules/inputs { Recording, Settings }
-import ../rules/passes { analyze }
-import ../rules/schedule { Schedule }
+import ../rules/helpers { analyzed, dropped, drops, logged }
 import ../rules/units { Seconds, hour }
-import ../rules/weighings { Reading, Weighings }
 
 const pulse = 50_000
 
@@ -14,35 +10,28 @@ const spacings: List<Seconds> = [6, 18, 36, 72, 90, 180]
 
 type Interval = Int where 5 <= it <= 90
 
-// Two hours in which `landed` says how many drops have landed by each time.
-fn analyzed(rates: [(Seconds, Int)], interval: Seconds, landed: fn(Seconds) -> Int) -> Analysis {
-  var weighings = Weighings()
-  for time in 0..2 * hour by interval {
-    weighings.add(Reading { time, weight: landed(time) * 4991 / 10 })
-  }
-
-  analyze(Recording { weighings, schedule: Schedule.of(rates) }, Settings {}) catch e {
-    panic("{e.message}")
-  }
+// Just under two hours, in which `landed` says how many drops have landed by each time.
+fn read_every(interval: Seconds, rates: [(Seconds, Int)], landed: fn(Seconds) -> Int) -> Analysis {
+  analyzed(logged(rates, 2 * hour - 1, time => landed(time) * 4991 / 10, interval: interval))
 }
 
 fn rate_for(spacing: Seconds) -> Int { pulse * hour / spacing }
 
 test "extra drops are one burst, measured to within a pulse" (interval: Interval, extra: u8) {
   spacing = each(spacings)
-  drops = 4 + Int(extra)
-  found = analyzed([(0, rate_for(spacing))], interval, time => {
-    time / spacing + if time >= hour { drops } else { 0 }
+  count = 4 + Int(extra)
+  found = read_every(interval, [(0, rate_for(spacing))], time => {
+    time / spacing + if time >= hour { count } else { 0 }
   })
 
   bursts = found.episodes.flat_map(it => it.bursts)
   expect bursts.map(it => it.time) == [hour.ceil_div(interval) * interval]
-  expect (bursts[0].surplus - drops * pulse).abs() <= pulse + 100
+  expect (bursts[0].surplus - count * pulse).abs() <= pulse + 100
 }
 
 test "a flawless pump has no stall or burst" (interval: Interval) {
   spacing = each(spacings)
-  expect analyzed([(0, rate_for(spacing))], interval, time => time / spacing).episodes.is_empty()
+  expect read_every(interval, [(0, rate_for(spacing))], time => time / spacing).episodes.is_empty()
 }
 
 // The pump gives a pulse every six minutes for an hour, so that some are always resolved, and then
@@ -55,7 +44,7 @@ test "a stall is one row, which owes what was held back and gets it all back" (
 ) {
   spacing = each(spacings)
   (first, last) = (7 - Int(before % 4), 10 + Int(after % 12))
-  found = analyzed([(0, rate_for(360)), (hour, rate_for(spacing))], interval, time => {
+  found = read_every(interval, [(0, rate_for(360)), (hour, rate_for(spacing))], time => {
     due = if time <= hour { time / 360 } else { 10 + (time - hour) / spacing }
     if first <= due <= last { first - 1 } else { due }
   })
@@ -81,16 +70,11 @@ test "a bolus is measured to within a pulse at each end, and adds no stall or bu
   lag: u8,
 ) {
   (spacing, time) = (each(spacings), hour + Int(late))
-  basal = helpers.drops(lag % (spacing / 3), spacing, 2 * hour / spacing)
+  basal = drops(lag % (spacing / 3), spacing, 2 * hour / spacing)
   rates = [(0, rate_for(spacing))]
-  plain = helpers.analyzed(helpers.dropped(basal, [], rates: rates, interval: interval))
-  found = helpers.analyzed(
-    helpers.dropped(
-      basal + helpers.drops(time, 2, 40),
-      [(time, 40 * pulse)],
-      rates: rates,
-      interval: interval,
-    )
+  plain = analyzed(dropped(basal, [], rates: rates, interval: interval))
+  found = analyzed(
+    dropped(basal + drops(time, 2, 40), [(time, 40 * pulse)], rates: rates, interval: interval)
   )
   dose = found.deliveries[0].dose() else panic("nothing hides it")
 
