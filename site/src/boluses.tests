@@ -188,19 +188,3 @@ test "the whole record and the close-up draw each span by its verdict" {
     == ["", "M41.379,0H58.621V100H41.379Z"]
   expect tab.texts(css(".bolus-label")) == ["1.500 of 2.000 U"]
 }
-
-test "a full bolus that comes up to a minute early is seen in full, with no burst beside it" {
-  set_time_limit(2m)
-  tab = DripLog { boluses: [(3650, "1")], extra: drops(each(3590, 3605, 3640), 2, 20) }.open()
-  expect rows(tab, "Boluses")[0].starts_with("1:00:50|1|Seen|1.000 U|1.000 U|0.000 U|0.0%|")
-  expect counts(tab)[1] == "0" and rows(tab, "Stalls and bursts").is_empty()
-}
-
-test "one that's on time is seen, and one that never comes is missed, even just after a tare" {
-  set_time_limit(2m)
-  tares: List<Int> = if each(false, true) { [3630] } else { [] }
-  expect rows(DripLog { ..with_bolus("1", 20), tares }.open(), "Boluses")
-    == ["1:00:50|1|Seen|1.000 U|1.000 U|0.000 U|0.0%|"]
-  expect rows(DripLog { ..with_bolus("1", 0), tares }.open(), "Boluses")
-    == ["1:00:50|1|Missed|1.000 U|0.000 U|−1.000 U|−100.0%|"]
-}

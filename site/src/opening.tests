@@ -1,7 +1,7 @@
 import test_tabs { css, open_tab, role }
 import ./jam { jam_csv, jam_tab }
 import ./logs { DripLog, csv_of, steady }
-import ./page { counts, drop_file, press_analyze, rows, tab_with }
+import ./page { counts, drop_file, press_analyze }
 
 with test_tabs
 
@@ -103,16 +103,6 @@ test "a week of readings, one a second, is analyzed" {
   drop_file(tab, "week.csv", text)
   press_analyze(tab)
   expect tab.texts(css(".summary .figure"))[..4] == ["0.0%", "3,360", "0", "0"]
-}
-
-test "a tare in a column of comments breaks the record" {
-  tab = tab_with(csv_of("weight_ug,rate_u_h,comment", time => {
-    "{steady(time) - if time >= 200 { 499 } else { 0 }},1,{if time == 200 { "tare" } else { "" }}"
-  }))
-
-  expect counts(tab) == ["40", "0", "0"]
-  expect rows(tab, "Resets and gaps") == ["0:03:10|0:03:20|−0.499 mg|The log marks a reset here.|"]
-  expect rows(tab, "Windows").last_where(row => row.contains("%"))?.cut('|').0 == some("1 h 45 min")
 }
 
 test "the files and columns that won't be used are named before Analyze" {

@@ -1,6 +1,9 @@
+import ../samples/bench { Bench, Meal, flawless }
+import ./commands { Pulsing }
 import ./helpers { analyzed, dropped, drops, nudged, steady_drops, thousandths }
 import ./inputs { Recording, Settings }
-import ./units { one_unit }
+import ./pulses { tally }
+import ./units { hour, one_unit }
 
 fn doses(recording: Recording, settings: Settings = Settings {}) -> List<Int?> {
   analyzed(recording, settings: settings).deliveries.map(row => row.dose().map(thousandths))
@@ -82,4 +85,46 @@ test "the spread leaves out a row with no figure" {
   found = spread(rows) else panic("three have a figure")
   expect [found.mean, found.lowest, found.highest].map(thousandths) == [-117, -500, 100]
   expect spread(rows[3..]) is none
+}
+
+// Each is the wait since the last bolus, its size and how much of it comes.
+type Meals = List<(u16, u8, u8)> where 1 <= it.size <= 6
+
+test "boluses are measured wherever they fall, and a flawless basal isn't blamed for them" (
+  drawn: Meals,
+  lag: u8,
+  settling: u16,
+) {
+  var meals = List<Meal>(), time = hour - 600
+  for (wait, size, share) in drawn {
+    time += wait % 1500
+    meals.push(Meal { time, dose: 50_000 + 20_000 * Int(size), share: F64(share % 13) / 10.0 })
+  }
+
+  pulsings: List<Pulsing> = [:fixed_size(50_000), :fixed_interval(300)]
+  bench = Bench {
+    ..flawless(),
+    meals,
+    lag: lag % 40,
+    noise: 0.0,
+    pulsing: each(pulsings),
+    interval: each(2, 10),
+  }
+
+  found = analyzed(bench.record(), settings: Settings {
+    pulsing: bench.pulsing,
+    settling: 90 + settling % 600,
+    evaporation: 0,
+  })
+
+  expect tally(found.pulses).missed == 0 and found.episodes.is_empty()
+  expect found.deliveries.sum(row => row.span.count) == meals.size
+  for row in found.deliveries {
+    given =
+      meals[row.span.first..row.span.first + row.span.count].sum(it => F64(it.dose) * it.share)
+    dose = row.dose() else panic("nothing hides it")
+
+    // The balance takes a reading or two to follow a drop, so 15% of one can cross each end.
+    expect F64(dose).is_near(given, 0.3 * F64(found.pulses[0].size))
+  }
 }

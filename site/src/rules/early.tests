@@ -1,7 +1,9 @@
 // A bolus whose water comes before its logged time.
 import ../findings
 import ./boluses { Queue, usual_settling, usual_speed }
-import ./helpers { analyzed, dropped, drops, harmlessly_broken, nudged, steady_drops, tared, thousandths }
+import ./helpers {
+  analyzed, dropped, drops, harmlessly_broken, nudged, steady_drops, tared, thousandths,
+}
 import ./inputs { Recording }
 import ./pulses { tally }
 import ./units { hour }

@@ -1,6 +1,7 @@
 import random
+import ../samples/bench { Bench, flawless, settings_for }
 import ./boluses { Bolus }
-import ./helpers { usual_limits, weighed }
+import ./helpers { analyzed, nudged, usual_limits, weighed }
 import ./units { one_unit }
 
 fn estimated(weights: [Int], rates: [(Seconds, Int)]) -> Estimate? {
@@ -147,4 +148,14 @@ test "a slow drop is found on a coarse balance whose last digit flickers" {
   rest = Rest { seed: 25_660, length: 2 * hour, rate: 400, interval: 10, step: 100, noise: 44 }
   found = rest.estimated([Drop { time: 3599, length: 49, weight: 499 }]) else panic("it's quiet")
   expect 360 <= found.rate <= 440
+}
+
+// A jump of under 0.06 mg can't be told from this bench's noise.
+type Jump = Int where 60 <= it <= 3000
+
+test "no jump while the pump rests changes its evaporation" (jump: Jump, time: u16, rate: u8) {
+  bench = Bench { ..flawless(), evaporation: 4 * Int(rate) }
+  recording = nudged(bench.record(), each(jump, -jump), time % (4 * hour))
+  found = analyzed(recording, settings: settings_for(bench))
+  expect (found.correction.evaporation - bench.evaporation).abs() <= 5
 }

@@ -1,3 +1,4 @@
+import ../samples/bench { Bench, Meal, Mishap, flawless, settings_for }
 import ./boluses { Bolus }
 import ./helpers { analyzed, dropped, drops, gapped, nudged, rounded, tared, thousandths }
 import ./inputs { Recording, Settings }
@@ -135,4 +136,48 @@ test "just the pulses whose drops were in a break are left out, whatever any of 
   last = found.trace.points[found.trace.points.size - 1]
   expect of(found).commanded == recording.schedule.commanded_by(last.time) - 50_000 * unseen
   expect of(found).delivered == slots.gain(found.trace.points, 0, found.trace.points.size - 1)
+}
+
+// Each is the pulse that it's near, how long after that one it comes, and its length if it's a gap.
+type Cuts = List<(u8, u8, u16?)> where it.size <= 6
+
+test "no tares or gaps change the overall error of a pump that's flawless or evenly weak" (
+  cuts: Cuts,
+  lag: u8,
+  meal: u8?,
+) {
+  (spacing, gain) = (each(36, 180, 1800), each(0.6, 1.0))
+  var mishaps = List<Mishap>()
+  for (pulse, late, length) in cuts {
+    time = (hour + spacing * (1 + pulse % 24) + late - 60) / 10 * 10
+    mishaps.push(
+      if length is some(it) {
+        :outage(time, time + 70 + it % (2 * spacing))
+      } else {
+        :tare(time, true)
+      }
+    )
+  }
+
+  // The record begins and ends at rest, so that neither end cuts a pulse off.
+  meals: List<Meal> = if meal is some(it) and gain == 1.0 {
+    [Meal { time: hour + spacing + 10 * Int(it), dose: one_unit }]
+  } else {
+    []
+  }
+
+  end = hour + 48 * max(spacing, 180)
+  bench = Bench {
+    ..flawless(),
+    duration: end + hour,
+    rates: [(hour, 50_000 * hour / spacing), (end, 0)],
+    lag: lag % 12,
+    noise: 0.0,
+    gain,
+    mishaps,
+    meals,
+  }
+
+  totals = of(analyzed(bench.record(), settings: settings_for(bench)))
+  expect (F64(totals.delivered) / F64(totals.commanded)).is_near(gain, 0.005)
 }

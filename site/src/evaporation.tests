@@ -1,6 +1,8 @@
+// The evaporation that the summary gives, with its margin and its warning.
+import random
 import test_tabs { BrowserTab, css }
 import ./logs { csv_of }
-import ./page { tab_with }
+import ./page { counts, overall, rows, tab_with }
 
 with test_tabs
 
@@ -44,4 +46,41 @@ test "a flawless pump isn't over 1% out for its evaporation without a warning" {
   // At 1 U/h, 1% is about 0.1 mg/h.
   expect error <= 0.1 or not warnings(tab).is_empty()
   expect parts[1] == "±" and error <= number_in(parts[2])
+}
+
+// The pan loses 0.4 mg/h, and the pump gives 1 U/h from 2:00 to 8:00. `extra` has the micrograms
+// that are added to each weight, before it's rounded to `step`.
+fn long_rest_tab(interval: Int, step: Int, extra: fn(Int) -> F64) -> BrowserTab {
+  tab_with(
+    csv_of("weight_ug,rate_u_h", time => {
+      weight = F64(max(time - 7200, 0) / 180 * 499) - F64(time) / 9.0 + extra(time)
+      "{(weight / F64(step)).round().to_int_clamped() * step},{if time < 7200 { 0 } else { 1 }}"
+    }, interval: interval, hours: 8)
+  )
+}
+
+fn check_evaporation(tab: BrowserTab) {
+  rate = number_in(evaporation(tab).cut(' ').0)
+  expect 0.36 <= rate <= 0.44
+  expect 0.0 <= overall(tab) <= 1.5
+}
+
+test "a priming drop that takes five seconds to show is a burst, and not less evaporation" {
+  set_time_limit(2m)
+  tab = long_rest_tab(1, 100, time => F64(100 * (time - 3599).clamp(0, 5)))
+  check_evaporation(tab)
+  expect counts(tab) == ["120", "0", "0"]
+
+  // The drop is measured between two readings that are each rounded to 0.01 U.
+  expect rows(tab, "Stalls and bursts")
+    == ["1:00:00|0|0.000 U|–|1|0.052 U|0.052 U|+0.052 U|Mark as a reset"]
+}
+
+test "nor does one among 70 µg of noise spoil the evaporation" {
+  set_time_limit(2m)
+  var rng = random.new(each(1, 2))
+  noise = List.filled_by(2881, _ => 70.0 * rng.normal())
+  check_evaporation(
+    long_rest_tab(10, 10, time => noise[time / 10] + if time >= 3600 { 500.0 } else { 0.0 })
+  )
 }

@@ -1,10 +1,27 @@
-// Boluses that come just after a tare, or at the start of the record.
+// Boluses whose water comes early, and those that only might have, since a tare or the start of the
+// record is just before them.
 import test_tabs { BrowserTab, css }
 import ./logs { DripLog, with_bolus }
-import ./page { overall, rows }
+import ./page { counts, overall, rows }
 import ./rules/helpers { drops }
 
 with test_tabs
+
+test "a full bolus that comes up to a minute early is seen in full, with no burst beside it" {
+  set_time_limit(2m)
+  tab = DripLog { boluses: [(3650, "1")], extra: drops(each(3590, 3605, 3640), 2, 20) }.open()
+  expect rows(tab, "Boluses")[0].starts_with("1:00:50|1|Seen|1.000 U|1.000 U|0.000 U|0.0%|")
+  expect counts(tab)[1] == "0" and rows(tab, "Stalls and bursts").is_empty()
+}
+
+test "one that's on time is seen, and one that never comes is missed, even just after a tare" {
+  set_time_limit(2m)
+  tares: List<Int> = if each(false, true) { [3630] } else { [] }
+  expect rows(DripLog { ..with_bolus("1", 20), tares }.open(), "Boluses")
+    == ["1:00:50|1|Seen|1.000 U|1.000 U|0.000 U|0.0%|"]
+  expect rows(DripLog { ..with_bolus("1", 0), tares }.open(), "Boluses")
+    == ["1:00:50|1|Missed|1.000 U|0.000 U|−1.000 U|−100.0%|"]
+}
 
 // Ten boluses, of which the first is 10% over and the rest are 10% short. Each is `wait` seconds
 // after a tare, and is `count` drops when it's flawless.
