@@ -8,7 +8,7 @@ with test_tabs
 // The bolus gives 1.5 U of 2.
 fn short_tab() -> BrowserTab { with_bolus("2", 30).open() }
 
-test "the funnel and its list follow the switch, and the overall error doesn't" {
+test "the funnel and its list follow Basal only, and the overall error doesn't" {
   tab = short_tab()
   expect not tab.is_checked("Basal only") and longest(tab) == "2 h"
   tab.click("Basal only")
@@ -18,7 +18,7 @@ test "the funnel and its list follow the switch, and the overall error doesn't" 
   expect [extremes(tab, "30 min")[0], extremes(tab, "1 h")[0]] == ["−50.0%", "−16.7%"]
 }
 
-test "so do typed lengths and the funnel's file" {
+test "typed lengths and the funnel's file follow Basal only" {
   tab = short_tab()
   tab.click("Basal only")
   for (minutes, heading) in [
@@ -35,7 +35,7 @@ test "so do typed lengths and the funnel's file" {
     == some("60,shortfall,-0.0201,0,3600,1.000000,0.999799")
 }
 
-test "it's off in each recording that's opened, and absent without boluses" {
+test "Basal only is off in each recording that's opened, and absent without boluses" {
   tab = short_tab()
   tab.click("Basal only")
   drop_file(tab, "next.csv", with_bolus("2", 40).csv())

@@ -31,7 +31,7 @@ test "a flawless bolus is seen, and is no burst or excess" {
   check_flawless(with_bolus("2", 40).open())
 }
 
-test "the same comes of a bolus in a file of its own" {
+test "a flawless bolus is seen when it's in a file of its own" {
   tab = open_tab("/")
   drop_file(tab, "log.csv", DripLog { extra: drops(3650, 2, 40) }.csv())
   drop_file(tab, "boluses.csv", "time_s,bolus_u\n3650,2\n")
@@ -39,7 +39,7 @@ test "the same comes of a bolus in a file of its own" {
   check_flawless(tab)
 }
 
-test "and of downloading the recording and opening it again" {
+test "a flawless bolus is seen when its recording is downloaded and opened again" {
   set_time_limit(2m)
   tab = with_bolus("2", 40).open()
   drop_file(tab, "again.csv", download(tab, "The recording, as CSV").1.join("\n"))
@@ -93,7 +93,7 @@ test "a stall before a bolus is repaid by a burst after it" {
   expect rows(tab, "Stalls and bursts") == ["0:54:00|2|0.100 U|15 min|1|0.100 U|0.100 U|0.000 U|"]
 }
 
-test "but not by water in its span" {
+test "a stall before a bolus isn't repaid by water in the bolus's span" {
   tab = DripLog { ..with_bolus("2", 42), basal: steady_drops(missed: [3240, 3420]) }.open()
   expect rows(tab, "Boluses") == ["1:00:50|1|Seen|2.000 U|2.100 U|+0.100 U|+5.0%|"]
   expect rows(tab, "Stalls and bursts") == ["0:54:00|2|0.100 U|–|0|–|0.000 U|−0.100 U|"]

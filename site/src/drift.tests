@@ -23,7 +23,7 @@ test "a pump whose clock is 0.01% slow or fast has no missed pulse or burst" {
   expect counts(tab).join(" ") == expected and rows(tab, "Stalls and bursts").is_empty()
 }
 
-test "nor has one that's 0.1% slow" {
+test "a pump whose clock is 0.1% slow has no missed pulse or burst, and the summary gives its drift" {
   set_time_limit(2m)
   tab = drifting_tab("0.8", 2_252_250)
   expect counts(tab) == ["1,150", "0", "2"] and rows(tab, "Stalls and bursts").is_empty()
@@ -35,7 +35,7 @@ test "nor has one that's 0.1% slow" {
   expect download(tab, "Every pulse, as CSV").1[1100].starts_with("247500,seen,")
 }
 
-test "but its stall is still found, and so is the burst that repays it" {
+test "a drifting pump's stall is still found, and so is the burst that repays it" {
   set_time_limit(2m)
   tab = drifting_tab("5", 360_036, is_held: true)
   expect counts(tab) == ["7,194", "5", "1"]

@@ -14,7 +14,7 @@ test "a full bolus that comes up to a minute early is seen in full, with no burs
   expect counts(tab)[1] == "0" and rows(tab, "Stalls and bursts").is_empty()
 }
 
-test "one that's on time is seen, and one that never comes is missed, even just after a tare" {
+test "a bolus that's on time is seen, and one that never comes is missed, even just after a tare" {
   set_time_limit(2m)
   tares: List<Int> = if each(false, true) { [3630] } else { [] }
   expect rows(DripLog { ..with_bolus("1", 20), tares }.open(), "Boluses")

@@ -76,7 +76,7 @@ test "a priming drop that takes five seconds to show is a burst, and not less ev
     == ["1:00:00|0|0.000 U|–|1|0.052 U|0.052 U|+0.052 U|Mark as a reset"]
 }
 
-test "nor does one among 70 µg of noise spoil the evaporation" {
+test "a priming drop among 70 µg of noise doesn't spoil the evaporation" {
   set_time_limit(2m)
   var rng = random.new(each(1, 2))
   noise = List.filled_by(2881, _ => 70.0 * rng.normal())

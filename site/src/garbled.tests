@@ -56,7 +56,7 @@ test "one garbled weight is skipped, and the page says so before Analyze and aft
   expect rows(tab, "Resets and gaps").is_empty() and longest(tab) == "2 h"
 }
 
-test "the number stays when a setting changes, and goes with the recording" {
+test "the count of skipped rows stays when a setting changes, and goes with the recording" {
   tab = opened(overloaded_at([1000]))
   tab.click("Settings")
   tab.type("Pulse size (U)", "0.1")
@@ -68,7 +68,7 @@ test "the number stays when a setting changes, and goes with the recording" {
   expect extent(tab) == "17,281 readings over 2 days"
 }
 
-test "the notice goes when the weights are replaced or removed" {
+test "the notice of skipped rows goes when the weights are replaced or removed" {
   tab = choosing(overloaded_at([1000]))
   tab.click("Remove the weights")
   expect notices(tab).is_empty()

@@ -29,7 +29,7 @@ test "boluses need no rate, and are measured with the evaporation between them" 
   expect extremes(tab, "1 h")[0] == "−0.100 U"
 }
 
-test "its funnel is in units only, and the next recording's is in percent again" {
+test "with no basal the funnel is in units only, and the next recording's is in percent again" {
   tab = tab_with(three_boluses())
   expect not tab.is_visible("Percent") and not tab.has_text(css(".charts"), "%")
   expect download(tab, "The funnel, as CSV").1[0].contains(",error_units,")
@@ -38,7 +38,7 @@ test "its funnel is in units only, and the next recording's is in percent again"
   expect extremes(tab, "1 h")[0].ends_with("%")
 }
 
-test "a rough evaporation has its margin, but no warning" {
+test "with no basal a rough evaporation has its margin, but no warning" {
   tab = tab_with(three_boluses(step: 100))
   expect tab.has_text(css(".summary"), "± 0.200 mg/h") and tab.count(css(".summary .alert")) == 0
 }

@@ -19,7 +19,7 @@ test "a pulse that a tare hid counts neither against the pump nor for it" {
   expect tab.texts(css(".summary dd"))[..2] == ["0.0%", "1.250 U of 1.250 U"]
 }
 
-test "one that lands just before a tare counts as usual" {
+test "a pulse that lands just before a tare counts in the overall error" {
   set_time_limit(2m)
   expect tared_hourly(10).open().texts(css(".summary dd"))[..2] == ["0.0%", "2.399 U of 2.400 U"]
 }

@@ -53,7 +53,7 @@ test "local times aren't lined up with times that have a zone" {
   }
 }
 
-test "nor are two elapsed times whose dates show that they began apart" {
+test "two elapsed times aren't lined up if their dates show that they began apart" {
   weights = "timestamp,time_s,weight_mg\n2027-01-09 10:00:00,0,0\n2027-01-09 14:00:00,14400,0\n"
   expect assembled(weights, "timestamp,time_s,rate_u_h\n2027-01-09 11:00:00,0,1\n") fails Problem {
     ..,

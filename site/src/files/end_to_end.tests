@@ -186,7 +186,7 @@ table Shot | units: Str {
 
 type BolusLines = List<(Wait, Load, Flow, Shot)> where it.size <= 12
 
-test "nor does anything with boluses" (
+test "nothing within the limits overflows in a recording with boluses" (
   lines: BolusLines,
   strength: Strength,
   is_fast: Bool,

@@ -48,7 +48,7 @@ test "a mistake is explained, with its line" {
   expect problem_with("time_s,weight_g\n5,\"1\n").starts_with("Line 2 isn't valid CSV")
 }
 
-test "no text makes it panic" (text: Text) {
+test "no text makes the reading of a file panic" (text: Text) {
   _ = problem_with(each("", "time_s,weight_g,rate_u_h\n1,", "timestamp;weight_mg\n") + text)
 }
 
@@ -95,7 +95,7 @@ test "boluses are read beside anything or alone, and a blank or a zero is none" 
   expect log.bolus_count() == 2 and log.unused.is_empty()
 }
 
-test "any other bolus is refused, however near it is to one that's allowed" {
+test "a bolus outside the limits is refused, however near it is to one that's allowed" {
   cell = each("-1", "50.001", "two", "0.0009", "0.0000001", "50.0000001", "NaN", "inf", "1e300")
   expect problem_with("time_s,bolus_u\n0,1\n5,{cell}\n")
     == "Line 3: “{cell}” isn't 0, or a bolus from 0.001 to 50 U."

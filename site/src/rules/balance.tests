@@ -51,7 +51,7 @@ test "no balance's steps, zero or tare make a pulse look missed or doubled" (
   expect step < 50 or found.episodes.is_empty()
 }
 
-test "nor does a balance hide pulses that are well clear of its steps" (zero: u16) {
+test "a balance hides no pulse that's well clear of its steps" (zero: u16) {
   // The weights start above zero, since a jump to zero from below counts as a reset.
   step = each(tried_steps.filter(it => it >= 100))
   bench = Bench {

@@ -26,7 +26,7 @@ test "no rounding builds up along a queue" {
 
 type Presses = List<(u8, u16)> where it.size <= 8
 
-test "it agrees with a pump that works off what it owes, a second at a time" (
+test "a queue agrees with a pump that works off what it owes, a second at a time" (
   presses: Presses,
   pace: u8,
 ) {

@@ -58,7 +58,7 @@ test "a knock breaks the record for 10 s on each side of its fall" {
   expect breaks_for([5000, 2500, 1500, 500, 0])[3..] == [(:shaken, 101, 111)]
 }
 
-test "so does a fall that comes back by degrees, but not one that stays" {
+test "a fall that comes back by degrees breaks the record for 10 s each side, unlike one that stays" {
   expect breaks_for([-2000, -1200, -600, 0])
     == [(:shaken, 89, 99), (:fall, 99, 100), (:shaken, 100, 110)]
   expect breaks_for([-2000, -1200, -1000]) == [(:fall, 99, 100)]

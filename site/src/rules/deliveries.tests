@@ -43,7 +43,7 @@ test "a bolus has no figure if an end of the record cuts its span" {
   expect found.map(it => it == :cut_short) == [is_cut, is_cut]
 }
 
-test "nor if a break does, though one may come just outside it" {
+test "a bolus has no figure if a break cuts its span, but keeps it if one is just outside" {
   (time, is_cut) = each((3650, false), (3660, true), (3850, true), (3860, false))
   recording =
     nudged(dropped(steady_drops() + drops(3650, 2, 40), [(3650, 2 * one_unit)]), -90_000, time)
@@ -58,7 +58,7 @@ test "a bolus that comes just after a fall that nobody marked is taken for a kno
   expect outcomes(recording) == [:broken(:knock)]
 }
 
-test "nor if it's under three times the noise, or the balance's step" {
+test "a bolus has no figure if it's under three times the noise, or the balance's step" {
   // A bolus of 0.15 U weighs 1,497 µg.
   plain = dropped(steady_drops() + drops(3650, 2, 3), [(3650, 150_000)])
   expect doses(nudged(plain, -499, 3700, to: 3710)) == [some(150)]

@@ -160,11 +160,11 @@ test "a catch-up just before a bolus that never came doesn't make it seen, and r
     == [200]
 }
 
-test "nor does a burst that's far more than it lacks" {
+test "a burst just before a bolus, of far more than it lacks, doesn't make it seen" {
   expect judged(steady_drops() + List.filled(5, 3620), 2) == (unclear, none)
 }
 
-test "but a small stall doesn't cast doubt on a large bolus" {
+test "a small stall doesn't cast doubt on a large bolus that's early" {
   expect judged(steady_drops(missed: [3420]) + drops(3605, 2, 20), 20) == (widened, some(1000))
 }
 
@@ -177,7 +177,7 @@ test "a tare leaves a short bolus with no figure only if the balance showed spar
   expect judged(steady_drops(), 20, tare: 3650) == ("", some(0))
 }
 
-test "and so does the start of the record" {
+test "the record's start leaves a short bolus with no figure only if the balance showed spare water" {
   (time, remark, dose) = each(
     (0, "", some(750)),
     (10, "It may have come early, and an end of the record cuts its span", none),
@@ -195,7 +195,7 @@ test "a basal drop isn't spare water for being heavy, or for being due before th
   expect figures(dropped(landings, [(30, 20 * pulse)], rates: [(-185, 20 * pulse)])) == [some(900)]
 }
 
-test "nor for landing in the last bolus's span, if a tare is before that span or in it" {
+test "a basal drop in the last bolus's span isn't spare water, if a tare is before that span or in it" {
   landings = steady_drops() + drops(3650, 2, 20) + drops(3820, 2, 9)
   recording = dropped(landings, [(3650, 20 * pulse), (3820, 10 * pulse)])
   expect figures(tared(recording, 3630)) == [some(1000), some(450)]
@@ -224,7 +224,7 @@ test "a bolus that's early into another's span is measured with it" {
   expect rows.map(it => (it.span.count, it.dose().map(thousandths))) == [(2, some(1100))]
 }
 
-test "though a pulse at first makes up for what it lacks" {
+test "a bolus that's early into another's span joins it, though a pulse at first makes up its lack" {
   landings = drops(125, 1800, 3) + [3598, 3600, 3724]
   found = analyzed(
     dropped(landings, [(3600, 2 * pulse), (3724, pulse)], rates: [(0, 100_000)], interval: 2)
@@ -232,7 +232,7 @@ test "though a pulse at first makes up for what it lacks" {
   expect found.deliveries.map(it => it.dose().map(thousandths)) == [some(150)]
 }
 
-test "nor is its drop taken for a pulse that should have landed in another's span" {
+test "an early bolus's drop isn't taken for a pulse that should have landed in another's span" {
   landings = drops(1, 1800, 3) + [3603, 3858]
   found =
     analyzed(dropped(landings, [(3601, pulse), (3858, pulse)], rates: [(0, 100_000)], interval: 2))

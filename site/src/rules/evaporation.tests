@@ -33,7 +33,7 @@ test "a slow leak isn't taken for evaporation" {
   expect estimated(List.filled_by(100, i => i), [])?.rate == some(0)
 }
 
-test "nor is a spill" {
+test "a spill isn't taken for evaporation" {
   expect estimated(List.filled_by(100, i => -900 * i), []) is none
 }
 
@@ -60,7 +60,7 @@ test roughness_of {
   :u500, 2_000_000 => some(25_045)
 }
 
-test "nor is a bolus's span used, or the five minutes after it" {
+test "evaporation isn't measured in a bolus's span, or in the five minutes after it" {
   // The bolus is from 1,205 to 1,245 s. Its water creeps out too slowly to be a jump.
   (settling, resumes) = each((120, 1550), (600, 1850))
   weights = List.filled_by(361, i => -3 * i + 10 * (i - 120).clamp(0, resumes / 10 - 120))
@@ -137,7 +137,7 @@ test "a rest with no drop is measured whole, however noisy it is" {
   expect rest.estimated([])?.seconds == some(hour)
 }
 
-test "and so is one in which the balance wanders, or the evaporation doubles" {
+test "a rest is measured whole though the balance wanders, or the evaporation doubles" {
   wandering = List.filled_by(3601, i => (80.0 * (F64(i) / 40.0).sin()).to_int_clamped() - i / 9)
   doubling = List.filled_by(3601, i => -(i + max(i - 3000, 0)) / 9)
   weighings = weighed(each(wandering, doubling), interval: 1)

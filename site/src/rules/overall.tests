@@ -34,11 +34,11 @@ test "a pulse that never came still counts, unless a tare comes just when drops 
   expect doses(tared(slowly([1800, 5400, 7200]), time)) == (150, commanded)
 }
 
-test "or as far from it as another drop was seen to land" {
+test "a pulse is left out if a tare is as far from the usual time as another drop was seen to land" {
   expect doses(tared(slowly([1500, 3900, 5400, 7200]), 3900)) == (150, 150)
 }
 
-test "or within a minute of its time, if no drop shows when that is" {
+test "if no drop shows when they land, a pulse within a minute of a tare is left out" {
   (time, commanded) = each((3540, 200), (3550, 150), (3660, 150), (3670, 200))
   expect doses(tared(slowly([]), time)) == (0, commanded)
 }
@@ -58,7 +58,7 @@ test "if drops take two readings to show, one that a tare cuts is left out whole
   expect doses(tared(in_two_parts(each(260, 300, 600)), 3600)) == (150, 150)
 }
 
-test "but if the others show at once, one that a tare cut in two is taken to be light" {
+test "if the other drops show at once, one that a tare cut in two is taken to be light" {
   expect doses(tared(nudged(nudged(slowly([1800, 5400, 7200]), 300, 3600), 199, 3610), 3610))
     == (180, 200)
 }

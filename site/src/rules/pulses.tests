@@ -49,7 +49,7 @@ test "a pulse that may have landed during a reset isn't called missed" {
   expect verdicts(weights, 6) == [:seen, :seen, :seen, :too_small, :seen, :seen]
 }
 
-test "nor is one that's due in a gap, or as the record ends" {
+test "a pulse that's due in a gap, or as the record ends, isn't called missed" {
   var weighings = Weighings()
   for i, weight in dripped([p, p, p, p, p, p, 0])[..127] {
     if not 34 < i < 75 { weighings.add(Reading { time: i * 10, weight }) }
@@ -82,7 +82,7 @@ test "a drop long after the last pulse, or before the first, isn't taken for the
   expect find(traced(weighed(primed), []), commands, 100).lag == 0
 }
 
-test "a drip during a stop isn't taken for the lag either" {
+test "a drip during a stop isn't taken for the pump's lag" {
   // The third pulse is the last before an hour's stop, and the only drop comes 20 minutes into
   // that.
   commands = [180, 360, 540, 4320, 4500].map(due => Command { due, size: 50_000 })

@@ -22,7 +22,7 @@ test "a rate from over 60 days before the recording is counted from then" {
   expect Schedule.of([(-2_000_000_000_000, 100 * one_unit)]).commanded_by(0) == 144_000 * one_unit
 }
 
-test "it agrees with adding up the rate second by second" (steps: List<(u8, u16)>) {
+test "a schedule agrees with adding up the rate second by second" (steps: List<(u8, u16)>) {
   var rates = List<(Seconds, Dose)>(), each_second = List<Dose>()
   for (seconds, rate) in steps {
     rates.push((each_second.size, Int(rate)))

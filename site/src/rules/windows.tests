@@ -58,7 +58,10 @@ test "a leak from a stopped pump is a share of the slowest rate" {
 
 data Step { seconds: u8, gain: i8, is_marked: u8 }
 
-test "it agrees with trying every window on uneven readings" (steps: List<Step>, size: u8) {
+test "the extremes agree with trying every window on uneven readings" (
+  steps: List<Step>,
+  size: u8,
+) {
   var weighings = Weighings(), time = 0, weight = 0
   for step in steps {
     weighings.add(Reading { time, weight, is_marked: step.is_marked % 16 == 1 })

@@ -27,7 +27,7 @@ test "no pulse is missed because the balance's log began two minutes after the p
   expect tally(excerpt(bench, 120, 4 * hour, pump_log(bench)).pulses).missed == 0
 }
 
-test "nor because it began partway through one of the pump's intervals" {
+test "no pulse is missed because the balance's log began partway through one of the pump's intervals" {
   bench = Bench { ..flawless(), pulsing: :fixed_interval(300) }
   expect tally(excerpt(bench, 120, 4 * hour, pump_log(bench)).pulses)
     == Tally { seen: 24, missed: 0, too_small: 0 }

@@ -121,7 +121,7 @@ test "water in a stop is listed though the record ends before the next pulse" {
     == [2400, 5000]
 }
 
-test "and though the pulse before the stop came before the record" {
+test "water in a stop is listed though the pulse before the stop came before the record" {
   rates = [(-2400, one_unit), (-600, 0), (3600, one_unit)]
   recording = dropped([100] + drops(3600, 180, 7), [], rates: rates, length: 4990)
   expect burst_times(analyzed(recording)) == [100]
