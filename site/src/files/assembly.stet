@@ -45,10 +45,10 @@ pub fn assemble(weights: Log, rates: Rates, boluses: Frozen<Log>? = none) -> Rec
 
   // Files are refused only if there are no weights, their clocks differ or they last over 60 days.
   claim if fails {
-    weights.rows.all(row => not row.has_weight())
+    weights.rows.all(row => row.weight is not :known(_))
       or clocks_differ(weights, rates, boluses)
       or any row in weights.rows {
-        row.has_weight() and second_of(row.ms, origin(weights)) > 60 * 24 * 3600
+        row.weight is :known(_) and second_of(row.ms, origin(weights)) > 60 * 24 * 3600
       }
   }
 
@@ -197,7 +197,9 @@ spec fn is_broken_in(readings: [Reading], second: Seconds) -> Bool {
 }
 
 // The time of the first weight.
-spec fn origin(weights: Log) -> Int { weights.rows.first_where(row => row.has_weight())?.ms else 0 }
+spec fn origin(weights: Log) -> Int {
+  weights.rows.first_where(row => row.weight is :known(_))?.ms else 0
+}
 
 spec fn second_of(ms: Int, start: Int) -> Seconds { (ms - start + 500).floor_div(1000) }
 
@@ -231,7 +233,7 @@ spec fn kept(rows: [Row], end: Int, start: Int) -> [Int] {
   earlier = kept(rows, end - 1, start)
   is_first = earlier.last() is none
     or second_of(rows[earlier[earlier.size - 1]].ms, start) < second_of(rows[end - 1].ms, start)
-  if rows[end - 1].has_weight() and is_first { earlier + [end - 1] } else { earlier }
+  if rows[end - 1].weight is :known(_) and is_first { earlier + [end - 1] } else { earlier }
 }
 
 spec fn are_read(readings: [Reading], rows: [Row], noted: [Int], start: Int) -> Bool {

@@ -49,9 +49,10 @@ pub type Log {
 }
   claim are_in_order(@rows)
   // A garbled weight is never without a line for the page to name.
-  claim (@first_garbled is not none) == @rows.any(row => row.is_garbled())
+  claim (@first_garbled is not none) == @rows.any(row => row.weight is :garbled)
   // At most a tenth of the weights are garbled, which leaves nine good ones for each.
-  claim 9 * @rows.count(row => row.is_garbled()) <= @rows.count(row => row.has_weight())
+  claim 9 * @rows.count(row => row.weight is :garbled)
+    <= @rows.count(row => row.weight is :known(_))
 
 spec fn are_in_order(rows: [Row]) -> Bool {
   every later in 0..rows.size {
@@ -129,7 +130,7 @@ type Body {
   first_garbled: Garbled? = none,
 }
   claim are_in_order(@rows)
-  claim (@first_garbled is not none) == @rows.any(row => row.is_garbled())
+  claim (@first_garbled is not none) == @rows.any(row => row.weight is :garbled)
 
 fn Body.add(edit self, cells: [Text], line: Int, layout: Layout) {
   row = layout.row(cells, @first_date)
@@ -166,7 +167,8 @@ fn check_quotes(garbled: Str, separator: csv.Separator) {
 // If over a tenth of the weights are garbled, the column is probably wrong.
 fn check_garbled(body: Body) {
   claim fails
-    == (9 * body.rows.count(it => it.is_garbled()) > body.rows.count(it => it.has_weight()))
+    == (9 * body.rows.count(it => it.weight is :garbled)
+      > body.rows.count(it => it.weight is :known(_)))
 
   first = body.first_garbled else return
   garbled = body.rows.count(row => row.is_garbled())
