@@ -10,6 +10,7 @@ import ./pulses
 import ./schedule
 import ./slots
 import ./spans
+import ./stops
 import ./trace { Point }
 import ./units { Seconds }
 import ./windows { Scale }
@@ -153,7 +154,7 @@ pub proof fn no_priming_drop_is_a_pulse(
   }
 
   if analyze(recording, settings) returns found {
-    prove any stop in found.timetable.stops.list { stop.to == found.drift.on_balance(restart) }
+    stops.end_at_a_restart(found.timetable.stops, recording.schedule, found.drift, restart)
   }
 }
 

@@ -53,6 +53,11 @@ pub spec fn Stops.are_of(self, schedule: Schedule, drift: Drift) -> Bool {
   }) and every stop in @list { is_true(stop, schedule, drift) }
 }
 
+pub proof fn end_at_a_restart(stops: Stops, schedule: Schedule, drift: Drift, restart: Seconds) {
+  require stops.are_of(schedule, drift) and schedule.restarts_at(restart)
+  claim any stop in stops.list { stop.to == drift.on_balance(restart) }
+}
+
 spec fn is_true(stop: Stop, schedule: Schedule, drift: Drift) -> Bool {
   any change in schedule.changes {
     any from in earliest - 600..change.time {
